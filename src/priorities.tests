@@ -1,0 +1,21 @@
+test "only a higher priority outranks" {
+  handlers = parse("uart 7 1\ntimer 0 20 # the fastest\nadc 3 1")
+  expect handlers.map(handler => handler.name) == ["timer", "adc", "uart"]
+  expect outranking(handlers, main_priority) == 0b1000_1001
+  expect outranking(handlers, 1) == 0b0000_0001
+  expect outranking(handlers, 20) == 0
+}
+
+fn problem_in(text: Str) -> Text {
+  _ = parse(text) catch e { return "{e.line_number}: {e.message}" }
+  "no problem"
+}
+
+test "priorities that can't be right are refused" {
+  expect problem_in(each("a 1", "a 1 1 1")) == "1: expected NAME LINE PRIORITY"
+  expect problem_in("a 8 1") == "1: a line has to be a number from 0 to 7, and not '8'"
+  expect problem_in("a 0 0").starts_with("1: a priority has to be a number from 1 to ")
+  expect problem_in("main 0 1") == "1: main is the name of the reset code"
+  expect problem_in("a 0 1\na 1 1") == "2: a is listed twice"
+  expect problem_in("a 0 1\nb 0 1") == "2: line 0 is a's"
+}
