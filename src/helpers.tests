@@ -1,0 +1,30 @@
+// The map and the priorities that most tests share.
+import ./assembly
+import ./flow { Flow }
+import ./priorities { Handler }
+import ./variables { VariableMap }
+
+pub fn sample_map() -> VariableMap {
+  variables.parse("""
+    flags   0x10 1
+    other   0x11 1
+    spare   0x12 1
+    ticks   0x20 2
+    total   0x30 4
+    buffer  0x40 1 16
+    samples 0x60 2 4
+    """)
+}
+
+// Returns those of the usual handlers that the source has a label for.
+pub fn handlers_in(source: Str) -> List<Handler> {
+  priorities.parse("low 0 1\nmiddle 1 2\nhigh 2 3\npeer 3 2")
+    .filter(handler => source.contains("irq{handler.line}:"))
+}
+
+// In a test's source, a semicolon ends a line.
+pub fn image_of(source: Str) -> List<u8> {
+  assembly.assemble(source.replace(";", "\n"), sample_map())
+}
+
+pub fn flow_of(source: Str) -> Flow { flow.follow(image_of(source), handlers_in(source)) }
