@@ -1,4 +1,4 @@
-// The handlers' names, lines and priorities.
+// The handlers' names, lines and priorities, and the rule for which of them can cut in.
 import ./isa { Line, Lines }
 import ./syntax
 
@@ -6,7 +6,7 @@ pub const main_priority = 0
 
 pub data Handler { name: Text, line: Line, priority: Int }
 
-// Each line is NAME LINE PRIORITY. The handlers are returned in the order of their lines.
+// Each line is NAME LINE PRIORITY. The handlers are returned with the lowest priority first.
 pub fn parse(text: Str) -> List<Handler> {
   var handlers = List<Handler>()
   for row in syntax.rows(text) {
@@ -27,7 +27,7 @@ pub fn parse(text: Str) -> List<Handler> {
     handlers.push(handler)
   }
 
-  handlers.sorted_by(handler => handler.line)
+  handlers.sorted_by(handler => (handler.priority, handler.line))
 }
 
 // Returns the lines of the handlers that may cut into code that runs at this priority.
@@ -43,4 +43,38 @@ pub fn outranking(handlers: [Handler], priority: Int) -> Lines {
   }
 
   lines
+}
+
+// Returns the handlers that could run at a place where the `enabled` lines are, in code of this
+// priority. A handler that cuts in can let in a higher one, even if the code that it interrupted
+// had disabled it: `opened[n]` has the lines that handler n enables while it runs.
+pub fn cutting_in(
+  handlers: [Handler],
+  opened: [Lines; isa.line_count],
+  priority: Int,
+  enabled: Lines,
+) -> Lines {
+  // Only a handler that outranks the running code ever cuts in.
+  claim result & ~outranking(handlers, priority) == 0
+
+  // Each of those does if it's enabled, and nobody does if none of them is.
+  claim enabled & outranking(handlers, priority) & ~result == 0
+  claim if enabled & outranking(handlers, priority) == 0 { result == 0 }
+
+  // A disabled handler only cuts in if another one that cuts in enables it.
+  claim every line in 0..isa.line_count {
+    if isa.includes(result, line) and not isa.includes(enabled, line) {
+      handlers.any(by => isa.includes(result, by.line) and isa.includes(opened[by.line], line))
+    }
+  }
+
+  // One pass is enough, since a handler comes before any that it can let in.
+  var found = enabled & outranking(handlers, priority)
+  for handler in handlers {
+    if isa.includes(found, handler.line) {
+      found |= opened[handler.line] & outranking(handlers, max(priority, handler.priority))
+    }
+  }
+
+  found
 }

@@ -1,9 +1,17 @@
 test "only a higher priority outranks" {
   handlers = parse("uart 7 1\ntimer 0 20 # the fastest\nadc 3 1")
-  expect handlers.map(handler => handler.name) == ["timer", "adc", "uart"]
+  expect handlers.map(handler => handler.name) == ["adc", "uart", "timer"]
   expect outranking(handlers, main_priority) == 0b1000_1001
   expect outranking(handlers, 1) == 0b0000_0001
   expect outranking(handlers, 20) == 0
+}
+
+test "a handler lets in the higher ones that it enables, and they let in others" {
+  handlers = parse("c 0 3\nb 1 2\npeer 3 1\na 2 1")
+  opened: [Lines; 8] = [0, 0b0001, 0b1010, 0, 0, 0, 0, 0]
+  expect cutting_in(handlers, opened, main_priority, 0b0100) == 0b0111
+  expect cutting_in(handlers, opened, main_priority, 0b1000) == 0b1000
+  expect cutting_in(handlers, opened, 1, 0b1100) == 0
 }
 
 fn problem_in(text: Str) -> Text {
