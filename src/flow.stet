@@ -145,3 +145,11 @@ fn bad_target(from: Address?, target: Int, problem: Str) -> BadFirmware {
   origin = if from is some(address) { address_text(address) } else { "a vector" }
   BadFirmware { message: "{origin} leads to {address_text(target)}, which is {problem}" }
 }
+
+// Sorts the points by address, and keeps one for each instruction.
+pub fn Flow.in_address_order(self, points: [PointId]) -> List<PointId> {
+  var sorted = copy points
+  sorted.sort_by_int(id => @points[id].address)
+  sorted.dedup_by(id => @points[id].address)
+  sorted
+}

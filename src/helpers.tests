@@ -1,5 +1,6 @@
 // The map and the priorities that most tests share.
 import ./assembly
+import ./firmware { Firmware }
 import ./flow { Flow }
 import ./priorities { Handler }
 import ./variables { VariableMap }
@@ -28,3 +29,7 @@ pub fn image_of(source: Str) -> List<u8> {
 }
 
 pub fn flow_of(source: Str) -> Flow { flow.follow(image_of(source), handlers_in(source)) }
+
+pub fn firmware_of(source: Str) -> Firmware {
+  firmware.analyze(image_of(source), sample_map(), handlers_in(source))
+}

@@ -3,11 +3,19 @@ import cli
 import io
 import system
 import ./assembly
+import ./firmware { Firmware }
+import ./isa
+import ./priorities
+import ./report
 import ./syntax
 import ./variables
 
 // Finds the accesses in firmware that an interrupt handler could disturb.
-type Command = assemble(source: cli.File, map: cli.File)  // write an image to standard output
+type Command =
+  // say what each handler touches, and where it can cut in
+  | handlers(image: cli.File, map: cli.File, priorities: cli.File)
+  // write an image to standard output
+  | assemble(source: cli.File, map: cli.File)
 
 Command is cli.Cli
 
@@ -20,8 +28,21 @@ fn parse_file<T: Owned>(file: cli.File, parse: fn(Str) -> T fails syntax.BadLine
   }
 }
 
+fn load(image_file: cli.File, map_file: cli.File, priorities_file: cli.File) -> Firmware {
+  image = io.read(image_file.path(), max_bytes: isa.max_image_size) catch e {
+    fail BadInput { message: "{e.unquoted()}" }
+  }
+
+  map = parse_file(map_file, text => variables.parse(text))
+  handlers = parse_file(priorities_file, text => priorities.parse(text))
+  firmware.analyze(image, map, handlers) catch e {
+    fail BadInput { message: "{image_file.path()}: {e.message}" }
+  }
+}
+
 fn run(command: Command) -> List<u8> {
   match command {
+    :handlers(image, map, ranks) => report.handlers_text(load(image, map, ranks)).into_bytes()
     :assemble(source, map_file) => {
       map = parse_file(map_file, text => variables.parse(text))
       parse_file(source, text => assembly.assemble(text, map))

@@ -1,8 +1,14 @@
 // These tests run the real main on a simulated machine.
 import server/scenarios { CommandResult, run_command, write_file }
+import ./helpers { image_of }
 
 fn with_tool(scene: fn()) {
-  scenarios.run(main, autostart: false, files: [("map", "ticks 0x100 2\n")], scene)
+  scenarios.run(
+    main,
+    autostart: false,
+    files: [("map", "ticks 32 2"), ("ranks", "timer 0 1")],
+    scene,
+  )
 }
 
 fn refused(message: Str) -> CommandResult {
@@ -24,5 +30,25 @@ test "a mistake in a file is reported with the file's name" with scenarios {
     expect run_command("assemble source source")
       == refused("source:1: expected NAME ADDRESS SIZE [COUNT]")
     expect run_command("assemble gone map") == refused("gone: no such file or folder")
+  })
+}
+
+test "handlers describes each handler" with scenarios {
+  with_tool(() => {
+    write_file("image", image_of("reset: ei 1; ret; irq0: st [ticks], r0; ret"))
+    expect run_command("handlers image map ranks") == CommandResult {
+      stdout: "timer (line 0, priority 1) at 0x0015\n  reads nothing\n  writes ticks\n"
+        + "  can cut into main at 0x0014\n",
+    }
+  })
+}
+
+test "an image that can't be followed is refused" with scenarios {
+  with_tool(() => {
+    write_file("image", image_of("reset: ret; irq0: nop"))
+    expect run_command("handlers image map ranks")
+      == refused("image: 0x0013 leads to 0x0014, which is outside the code")
+    write_file("image", List.filled(65_537, u8(1)))
+    expect run_command("handlers image map ranks") == refused("image: it's too large")
   })
 }
