@@ -3,6 +3,7 @@ import ./assembly
 import ./firmware { Firmware }
 import ./flow { Flow }
 import ./priorities { Handler }
+import ./search { Stretch }
 import ./variables { VariableMap }
 
 pub fn sample_map() -> VariableMap {
@@ -32,4 +33,19 @@ pub fn flow_of(source: Str) -> Flow { flow.follow(image_of(source), handlers_in(
 
 pub fn firmware_of(source: Str) -> Firmware {
   firmware.analyze(image_of(source), sample_map(), handlers_in(source))
+}
+
+// Writes the instructions in each stretch, counted from 0 at the start of the source, as in "1
+// 2|4".
+pub fn positions_text(firmware: Firmware, stretches: [Stretch]) -> Text {
+  code = firmware.flow
+  addresses = Set.of(code.points.map(point => point.address)).keys().sorted()
+  stretches
+    .map(stretch => {
+      code.in_address_order(stretch.points)
+        .filter_map(id => addresses.find(code.points[id].address))
+    })
+    .sorted()
+    .map(positions => positions.map(position => "{position}").join(" "))
+    .join("|")
 }
