@@ -1,0 +1,79 @@
+import ./helpers { firmware_of }
+
+// Writes each race as its variable, its kinds, who cuts into whom, and the lines to disable.
+fn races_in(source: Str) -> List<Text> {
+  firmware = firmware_of(source)
+  find(firmware).flat_map(finding => {
+    finding.races.map(race => {
+      kinds = race.kinds.map(kind => kind.title).join(", ")
+      threats = race.threats.map(threat => {
+        "{threat.handlers} into {firmware.flow.runners[threat.runner].name}"
+      })
+
+      "{firmware.map.name(finding.variable)}: {kinds}; {threats.join(", ")}; di {race.guard()}"
+    })
+  })
+}
+
+const reading = "ld r0, [ticks]; ld r1, [ticks+1];"
+const writing = "st [ticks], r2; st [ticks+1], r3;"
+const setting = "ld r0, [flags]; or r0, 1; st [flags], r0;"
+
+test "two reads never conflict" {
+  expect races_in("reset: ei 1; {reading} ret; irq0: {reading} ret") == []
+}
+
+test "a write conflicts with a read, whichever of them is the handler's" {
+  expect races_in("reset: ei 1; {reading} ret; irq0: {writing} ret")
+    == ["ticks: multi-byte read; 1 into main; di 1"]
+  expect races_in("reset: ei 1; {writing} ret; irq0: {each(reading, writing)} ret")
+    == ["ticks: multi-byte write; 1 into main; di 1"]
+}
+
+test "a read-modify-write is only disturbed by a write" {
+  expect races_in("reset: ei 1; {setting} ret; irq0: ld r0, [flags]; ret") == []
+  expect races_in("reset: ei 1; {setting} ret; irq0: inc [other]; ret") == []
+  expect races_in("reset: ei 1; {setting} ret; irq0: inc [flags]; ret")
+    == ["flags: read-modify-write; 1 into main; di 1"]
+}
+
+test "a handler that's disabled is no threat, even while others are enabled" {
+  expect races_in("reset: ei 3; di 1; {reading} ret; irq0: {writing} ret; irq1: ret") == []
+}
+
+test "a handler is only disturbed by a higher one" {
+  source = "reset: ei 0xff; ret; irq0:; irq1:; irq3: {setting} ret"
+  expect races_in(source) == ["flags: read-modify-write; 10 into low; di 10"]
+  expect races_in("reset: ei 0xff; ret; irq1:; irq3: {setting} ret") == []
+}
+
+test "a disabled handler that another one lets in is a threat, and the other has to be disabled" {
+  expect races_in("reset: ei 1; {reading} ret; irq0: ei 2; ret; irq1: {writing} ret")
+    == ["ticks: multi-byte read; 2 into main; di 1"]
+}
+
+test "one careless caller exposes a shared subroutine, and it's the one that's named" {
+  rest = "ret; sub: {reading} ret; irq0: call sub; {writing} ret"
+  expect races_in("reset: call sub; ei 1; di 1; call sub; {rest}") == []
+  firmware = firmware_of("reset: call sub; ei 1; call sub; di 1; call sub; {rest}")
+  [Finding { races: [Race { threats: [threat], .. }], .. }] = find(firmware) else panic("one race")
+  expect threat.call is some(call) and firmware.flow.points[call].address == 18 + 3 + 2
+}
+
+test "the sequences in a two-byte increment are one race" {
+  source = "reset: ei 1; ld r0, [ticks]; add r0, 1; st [ticks], r0;"
+    + "ld r0, [ticks+1]; adc r0, 0; st [ticks+1], r0; ret; irq0: {writing} ret"
+  expect races_in(source)
+    == ["ticks: read-modify-write, multi-byte read, multi-byte write; 1 into main; di 1"]
+}
+
+test "a handler that keeps to another element doesn't compete" {
+  source = "reset: ei 1; ld r0, [samples]; ld r1, [samples+1]; ret; irq0:"
+  expect races_in("{source} st [samples+2], r0; ret") == []
+  expect races_in("{source} st [samples+r1], r0; ret").size == 1
+}
+
+test "a byte that isn't in the map is still checked" {
+  expect races_in("reset: ei 1; ld r0, [9]; st [9], r0; ret; irq0: dec [9]; ret")
+    == ["0x0009: read-modify-write; 1 into main; di 1"]
+}
