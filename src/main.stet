@@ -6,12 +6,15 @@ import ./assembly
 import ./firmware { Firmware }
 import ./isa
 import ./priorities
+import ./races
 import ./report
 import ./syntax
 import ./variables
 
 // Finds the accesses in firmware that an interrupt handler could disturb.
 type Command =
+  // list the sequences that a handler could disturb
+  | check(image: cli.File, map: cli.File, priorities: cli.File)
   // say what each handler touches, and where it can cut in
   | handlers(image: cli.File, map: cli.File, priorities: cli.File)
   // write an image to standard output
@@ -20,6 +23,8 @@ type Command =
 Command is cli.Cli
 
 type BadInput { message: Text }
+
+type Outcome { output: List<u8>, has_races: Bool = false }
 
 fn parse_file<T: Owned>(file: cli.File, parse: fn(Str) -> T fails syntax.BadLine) -> T {
   text = io.read_text(file.path()) catch e { fail BadInput { message: "{e.unquoted()}" } }
@@ -40,12 +45,22 @@ fn load(image_file: cli.File, map_file: cli.File, priorities_file: cli.File) -> 
   }
 }
 
-fn run(command: Command) -> List<u8> {
+fn run(command: Command) -> Outcome {
   match command {
-    :handlers(image, map, ranks) => report.handlers_text(load(image, map, ranks)).into_bytes()
+    :check(image, map, ranks) => {
+      loaded = load(image, map, ranks)
+      findings = races.find(loaded)
+      Outcome {
+        output: report.races_text(loaded, findings).into_bytes(),
+        has_races: not findings.is_empty(),
+      }
+    }
+    :handlers(image, map, ranks) => Outcome {
+      output: report.handlers_text(load(image, map, ranks)).into_bytes(),
+    }
     :assemble(source, map_file) => {
       map = parse_file(map_file, text => variables.parse(text))
-      parse_file(source, text => assembly.assemble(text, map))
+      Outcome { output: parse_file(source, text => assembly.assemble(text, map)) }
     }
   }
 }
@@ -56,10 +71,10 @@ fn report_error(exit_code: u8, message: Str) -> u8 {
 
 fn main() -> u8 {
   command = cli.read<Command>("irqrace") catch e { return cli.report(e) }
-  output = run(command) catch e { return report_error(2, e.message) }
-  io.with_stdout(add => add(output)) catch e {
+  outcome = run(command) catch e { return report_error(2, e.message) }
+  io.with_stdout(add => add(outcome.output)) catch e {
     return report_error(3, "the output is incomplete: {e.text()}")
   }
 
-  0
+  if outcome.has_races { 1 } else { 0 }
 }

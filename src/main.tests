@@ -52,3 +52,26 @@ test "an image that can't be followed is refused" with scenarios {
     expect run_command("handlers image map ranks") == refused("image: it's too large")
   })
 }
+
+const demo_source: [u8] = embed "../demo/pump.asm"
+const demo_map: [u8] = embed "../demo/pump.map"
+const demo_priorities: [u8] = embed "../demo/pump.priorities"
+const demo_report: [u8] = embed "../demo/pump.report"
+
+test "check lists the demo's races, and exits with 1" with scenarios {
+  with_tool(() => {
+    map = variables.parse(demo_map.utf8_lossy())
+    write_file("image", assembly.assemble(demo_source.utf8_lossy(), map))
+    write_file("map", demo_map)
+    write_file("ranks", demo_priorities)
+    expect run_command("check image map ranks")
+      == CommandResult { exit_code: 1, stdout: demo_report.utf8_lossy() }
+  })
+}
+
+test "check exits with 0 if there are no races" with scenarios {
+  with_tool(() => {
+    write_file("image", image_of("reset: ei 1; ret; irq0: st [ticks], r0; ret"))
+    expect run_command("check image map ranks") == CommandResult { stdout: "No races.\n" }
+  })
+}

@@ -1,8 +1,79 @@
 // Words the results for people.
 import ./accesses { Access }
+import ./assembly
 import ./firmware { Firmware }
 import ./flow { Flow, PointId }
-import ./isa { Line, address_text }
+import ./isa { Line, Lines, address_text }
+import ./races { Finding, Race, Threat }
+import ./variables { Variable }
+
+pub fn races_text(firmware: Firmware, findings: [Finding]) -> Text {
+  if findings.is_empty() { return "No races.\n" }
+  var text = ""
+  for finding in findings {
+    text.add(heading(firmware, finding.variable))
+    text.add("  competing accesses\n")
+    for competitor in finding.competitors {
+      line = listing(firmware, competitor.point).pad_end(36)
+      text.add("    {line}  by {names(firmware.flow, competitor.handlers)}\n")
+    }
+
+    for race in finding.races { text.add(race_text(firmware, race)) }
+    text.add("\n")
+  }
+
+  count = findings.sum(finding => finding.races.size)
+  text + "{count.with_noun("race")} in {findings.size.with_noun("variable")}.\n"
+}
+
+fn heading(firmware: Firmware, variable: Variable) -> Text {
+  var shape = variable.size.with_noun("byte")
+  if variable.count > 1 { shape = "{variable.count.with_noun("element")} of {shape}" }
+  "{firmware.map.name(variable)} ({shape} at {address_text(variable.address)})\n"
+}
+
+fn race_text(firmware: Firmware, race: Race) -> Text {
+  flow = firmware.flow
+  kinds = race.kinds.map(kind => kind.title).join(" and ")
+  routines = race.routines.map(id => address_text(flow.routines[id].address)).join(" and ")
+  var text =
+    "  {kinds} in the routine{if race.routines.size > 1 { "s" } else { "" }} at {routines}\n"
+  for point in race.ends { text.add("    {listing(firmware, point)}\n") }
+  for threat in race.threats { text.add("    {threat_text(flow, threat)}\n") }
+
+  length = race.points.size.with_noun("instruction")
+  guard = assembly.instruction_text(:disable(race.guard()), firmware.map)
+  text.add("    protect {ranges_text(flow, race.points)} ({length}) with {guard}\n")
+  reopeners = race.reopeners(firmware)
+  if not reopeners.is_empty() {
+    text.add("    and take care, since that may be undone at {ranges_text(flow, reopeners)}\n")
+  }
+
+  text
+}
+
+fn threat_text(flow: Flow, threat: Threat) -> Text {
+  var text = "{names(flow, threat.handlers)} can cut into {flow.runners[threat.runner].name}"
+  others = threat.guard & ~threat.handlers
+  if others != 0 { text.add(", let in by {names(flow, others)}") }
+  if threat.call is some(call) {
+    text.add(", as in the call at {address_text(flow.points[call].address)}")
+  }
+
+  text
+}
+
+fn listing(firmware: Firmware, id: PointId) -> Text {
+  point = firmware.flow.points[id]
+  "{address_text(point.address)}  {assembly.instruction_text(point.instruction, firmware.map)}"
+}
+
+fn names(flow: Flow, lines: Lines) -> Text {
+  flow.runners
+    .filter(runner => runner.line is some(line) and isa.includes(lines, line))
+    .map(runner => runner.name)
+    .join(" and ")
+}
 
 // Says what each handler touches, and where it can cut in.
 pub fn handlers_text(firmware: Firmware) -> Text {

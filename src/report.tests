@@ -29,3 +29,27 @@ test "a handler touches what its subroutines do, and cuts in where it's enabled"
 test "firmware needn't have handlers" {
   expect handlers_text(firmware_of("reset: ret")) == "There are no handlers.\n"
 }
+
+test "a report says who lets a handler in, and what would undo the protection" {
+  firmware = firmware_of("""
+    reset: ld r0, [samples+r2]; jz far; call open; back: ld r1, [samples+1+r2]; ret
+    far:   ei 1; jmp back
+    open:  ei 1; ret
+    irq0:  ei 2; ret
+    irq1:  st [samples+4], r0; st [other], r0; ld r0, [samples]; ret
+    """)
+  expect races_text(firmware, races.find(firmware)) == """
+    samples (4 elements of 2 bytes at 0x0060)
+      competing accesses
+        0x002c  st [samples+4], r0            by middle
+      multi-byte read in the routine at 0x0012
+        0x0012  ld r0, [samples+r2]
+        0x001c  ld r1, [samples+1+r2]
+        middle can cut into main, let in by low
+        protect 0x0012-0x001c, 0x0021-0x0023 (6 instructions) with di 0x01
+        and take care, since that may be undone at 0x0019, 0x0021
+
+    1 race in 1 variable.
+
+    """
+}

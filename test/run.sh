@@ -2,7 +2,26 @@
 # Tests the output and exit codes of the built program, $PROGRAM. It runs in an empty folder.
 set -eu
 
-echo 'ticks 0x100 2' > map
-echo 'reset: mov r0, 0xff' > source
-"$PROGRAM" assemble source map > image
-test "$(tail -c 3 image | od -An -tx1 | tr -d ' ')" = 3000ff
+expect_exit() {
+  expected_code=$1
+  shift
+  code=0
+  "$@" || code=$?
+  if [ "$code" != "$expected_code" ]; then
+    echo "$*: expected exit code $expected_code, but got $code" >&2
+    exit 1
+  fi
+}
+
+cp "$(dirname "$0")"/../demo/* .
+expect_exit 0 "$PROGRAM" assemble pump.asm pump.map > pump.bin
+expect_exit 1 "$PROGRAM" check pump.bin pump.map pump.priorities > report
+diff pump.report report
+
+head -c 100 pump.bin > short.bin
+expect_exit 2 "$PROGRAM" check short.bin pump.map pump.priorities 2> errors
+grep -q 'not a legal instruction' errors
+
+if [ -w /dev/full ]; then
+  expect_exit 3 "$PROGRAM" check pump.bin pump.map pump.priorities > /dev/full 2> errors
+fi

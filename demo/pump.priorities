@@ -1,0 +1,3 @@
+# name  line  priority
+timer   0     2
+uart    1     1
