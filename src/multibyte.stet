@@ -16,10 +16,10 @@ pub fn find(
   sites: [Site],
   is_risky: fn(Element, RoutineId, Effect) -> Bool,
 ) -> List<(Element, Stretch)> {
-  size = sites.first()?.access.variable.size else return []
+  variable = sites.first()?.access.variable else return []
   var touches = sites.map(site => (firmware.flow.points[site.point].address, site.access))
   touches.dedup()
-  roles = bursts.roles(inlets, touches, size)
+  roles = bursts.roles(inlets, touches, variable.size)
   var steps = Map<PointId, Step>()
   for site in sites {
     role = roles.get(firmware.flow.points[site.point].address) else panic("each access has a role")
@@ -29,7 +29,7 @@ pub fn find(
   // Accesses that leave the same bytes to come are searched from together.
   var groups = Map<(Element, List<u64>), List<PointId>>()
   for point, step in steps {
-    if step.role.so_far.count() == size { continue }
+    if step.role.so_far.count() == variable.size { continue }
     groups.get_or_insert((step.element, copy step.role.so_far.key()), []).push(point)
   }
 
@@ -37,6 +37,7 @@ pub fn find(
   for (element, so_far), firsts in groups {
     tracker = NextByte {
       firmware,
+      variable: variable.address,
       steps,
       element,
       so_far: BitSet.of_words(so_far),
@@ -64,6 +65,7 @@ data Open {}
 // Follows an element that's partly done as far as its next access.
 type NextByte {
   firmware: read Firmware,
+  variable: Address,
   steps: read Map<PointId, Step>,
   element: Element,
   so_far: BitSet,
@@ -83,7 +85,9 @@ NextByte is Tracker {
     step.element.may_be(@element) and step.role.continues(@so_far)
   }
 
-  fn enters(self, _call: PointId, _fact: Open) -> Bool { true }
+  fn enters(self, callee: RoutineId, _fact: Open) -> Bool {
+    @firmware.footprints.touches(callee, @variable)
+  }
 
   // A burst stays open across a call, even to a subroutine that reads the same variable.
   fn survives(self, call: PointId, _fact: Open) -> Bool {

@@ -17,10 +17,10 @@ pub trait Tracker {
   // Returns whether the instruction is the last access of a sequence. It's never a call.
   step(self, point: PointId, fact: Self.Fact, keep: fn(Self.Fact)) -> Bool
 
-  // Whether a call's subroutine has to be followed with this fact.
-  enters(self, call: PointId, fact: Self.Fact) -> Bool
+  // Whether a subroutine has to be followed with this fact. If not, the fact holds after the call.
+  enters(self, callee: RoutineId, fact: Self.Fact) -> Bool
 
-  // Whether the fact still holds after a call, whatever the subroutine does.
+  // Whether the fact still holds after a call that's entered, whatever the subroutine does.
   survives(self, call: PointId, fact: Self.Fact) -> Bool
 }
 
@@ -130,8 +130,12 @@ fn visit<T: Tracker>(edit search: Search<T.Fact>, firmware: Firmware, tracker: T
   trace = search.nodes[id].trace
   point = firmware.flow.points[place.point]
   if point.callee is some(callee) {
-    if tracker.enters(place.point, place.fact) { search.enter(firmware, id, callee) }
-    if tracker.survives(place.point, place.fact) and firmware.enables.exit(callee) is some(exit) {
+    if tracker.enters(callee, place.fact) {
+      search.enter(firmware, id, callee)
+      if not tracker.survives(place.point, place.fact) { return }
+    }
+
+    if firmware.enables.exit(callee) is some(exit) {
       search.advance(firmware, id, place.fact, trace.after_call(exit))
     }
 

@@ -81,9 +81,12 @@ WriteBack is Tracker {
     false
   }
 
-  fn enters(self, _call: PointId, value: Value) -> Bool { not value.is_local() }
+  fn enters(self, callee: RoutineId, value: Value) -> Bool {
+    if value.holder is :register(_) | :carry { return not value.is_local() }
+    value.parked_in is some(variable) and @firmware.footprints.touches(callee, variable)
+  }
 
-  fn survives(self, _call: PointId, value: Value) -> Bool { value.is_local() }
+  fn survives(self, _call: PointId, _value: Value) -> Bool { false }
 }
 
 fn WriteBack.access(self, point: PointId) -> Access {
