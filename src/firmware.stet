@@ -4,6 +4,7 @@ import ./enables { Enables }
 import ./flow { Flow }
 import ./footprints { Footprints }
 import ./priorities { Handler }
+import ./registers { Survey }
 import ./variables { VariableMap }
 
 pub data Firmware {
@@ -11,6 +12,7 @@ pub data Firmware {
   flow: Flow,
   accesses: Accesses,
   footprints: Footprints,
+  survey: Survey,
   enables: Enables,
 }
 
@@ -18,6 +20,7 @@ pub fn analyze(image: [u8], take map: VariableMap, handlers: [Handler]) -> Firmw
   code = flow.follow(image, handlers)
   touched = accesses.collect(code, map)
   footprints = Footprints.of(code, touched)
+  survey = Survey.of(code, touched)
   enabled = enables.analyze(code, handlers)
-  Firmware { map, flow: code, accesses: touched, footprints, enables: enabled }
+  Firmware { map, flow: code, accesses: touched, footprints, survey, enables: enabled }
 }

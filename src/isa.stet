@@ -20,9 +20,6 @@ pub fn only(line: Line) -> Lines { u8(1) << line }
 
 pub fn includes(lines: Lines, line: Line) -> Bool { lines & only(line) != 0 }
 
-// Each call has r8 to r15 to itself, while r0 to r7 are shared with its caller.
-pub fn is_local(register: Register) -> Bool { register >= 8 }
-
 pub table Operation | mnemonic: Str | reads_target: Bool | reads_carry: Bool | writes_carry: Bool {
   move              | "mov"         | false              | false             | false
   add               | "add"         | true               | false             | true
