@@ -88,6 +88,10 @@ fn handlers_of_points(flow: Flow) -> SideTable<PointId, Lines> {
   handlers
 }
 
+pub fn Accesses.is_of(self, point: PointId, variable: Address) -> Bool {
+  @at[point] is some(access) and access.variable.address == variable
+}
+
 // Returns the variables in which this line's handler makes an access that passes the test.
 pub fn Accesses.touched_by(self, line: Line, is_wanted: fn(Access) -> Bool) -> List<Variable> {
   @by_variable.filter_map((variable, sites) => {

@@ -14,6 +14,7 @@ pub data Point {
   next: PointId? = none,    // A call only has one if its subroutine can return.
   branch: PointId? = none,  // This is a jump's target.
   callee: RoutineId? = none,
+  is_join: Bool = false,  // There's more than one way to arrive here.
 }
 
 // The code that's reached from a vector or a call's target, without going into further calls.
@@ -131,7 +132,10 @@ fn Flow.routine_at(edit self, image: [u8], address: Address, from: Address?) -> 
 fn Flow.point_at(edit self, image: [u8], routine: RoutineId, at: Int, from: Address?) -> PointId {
   if not isa.vector_table_size <= at < image.size { fail bad_target(from, at, "outside the code") }
   address = u16(at)
-  if @point_ids.get((routine, address)) is some(known) { return known }
+  if @point_ids.get((routine, address)) is some(known) {
+    @points[known].is_join = true
+    return known
+  }
 
   instruction = isa.decode(image[at..]) else fail bad_target(from, at, "not a legal instruction")
   @points.push(Point { address, instruction, routine })

@@ -85,6 +85,10 @@ NextByte is Tracker {
     step.element.may_be(@element) and step.role.continues(@so_far)
   }
 
+  fn ignores(self, point: PointId, _fact: Open) -> Bool {
+    not @firmware.accesses.is_of(point, @variable)
+  }
+
   fn enters(self, callee: RoutineId, _fact: Open) -> Bool {
     @firmware.footprints.touches(callee, @variable)
   }

@@ -1,5 +1,6 @@
 // Puts the sequences, the enabled interrupts and the competing accesses together.
 import graph { UnionFind }
+import parallel
 import ./accesses { Element, Site }
 import ./bursts { Inlets }
 import ./conflicts { Kind, Use }
@@ -37,9 +38,11 @@ pub data Finding { variable: Variable, races: List<Race>, competitors: List<Comp
 // Returns a finding for each variable that has a race, in the order of their addresses.
 pub fn find(firmware: Firmware) -> List<Finding> {
   inlets = Inlets.of(firmware.flow)
-  firmware.accesses.by_variable.filter_map((variable, sites) => {
-    check_variable(firmware, inlets, variable, sites)
+  findings = parallel.map(firmware.accesses.by_variable.entry_list(), entry => {
+    check_variable(firmware, inlets, entry.key, entry.value)
   })
+
+  findings.filter_map(finding => finding)
 }
 
 type Sequence { kind: Kind, element: Element, stretch: Stretch, threats: List<Threat> }

@@ -17,6 +17,9 @@ pub trait Tracker {
   // Returns whether the instruction is the last access of a sequence. It's never a call.
   step(self, point: PointId, fact: Self.Fact, keep: fn(Self.Fact)) -> Bool
 
+  // Whether `step` is sure to do nothing but keep the fact. This only saves time.
+  ignores(self, point: PointId, fact: Self.Fact) -> Bool
+
   // Whether a subroutine has to be followed with this fact. If not, the fact holds after the call.
   enters(self, callee: RoutineId, fact: Self.Fact) -> Bool
 
@@ -36,9 +39,11 @@ pub data Stretch {
 // or none if the sequence began in this routine, or in a call that has returned.
 data Place<F: Key + Plain> { point: PointId, inherited: F?, fact: F }
 
-// The trace's `seen` covers just the part of the sequence that's in this routine.
+// A node covers the straight-line code from its place to `last`, and nothing happens to its fact
+// before that. The trace is for its place, and has only `seen` this routine's part of the sequence.
 type Node<F: Key + Plain> {
   place: Place<F>,
+  last: PointId,
   trace: Trace,
   is_due: Bool = true,
   is_listed: Bool = false,
@@ -97,7 +102,7 @@ fn starting_at(firmware: Firmware, point: PointId) -> Trace {
 fn Search.reach(edit self, place: Place<F>, trace: Trace, origin: Origin) {
   id = @ids.get_or_insert(place, @nodes.size)
   if id == @nodes.size {
-    @nodes.push(Node { place, trace })
+    @nodes.push(Node { place, last: place.point, trace })
     @due.push_back(id)
   } else {
     joined = @nodes[id].trace.join(trace)
@@ -119,7 +124,7 @@ fn Search.make_due(edit self, id: Int) {
 fn Search.advance(edit self, firmware: Firmware, id: Int, fact: F, trace: Trace) {
   place = @nodes[id].place
   origin: Origin = if place.inherited is none { :node(id) } else { :inherited }
-  firmware.flow.points[place.point].each_successor(next => {
+  firmware.flow.points[@nodes[id].last].each_successor(next => {
     @reach(Place { point: next, inherited: place.inherited, fact }, trace, origin)
   })
 }
@@ -127,12 +132,13 @@ fn Search.advance(edit self, firmware: Firmware, id: Int, fact: F, trace: Trace)
 fn visit<T: Tracker>(edit search: Search<T.Fact>, firmware: Firmware, tracker: T, id: Int) {
   search.nodes[id].is_due = false
   place = search.nodes[id].place
-  trace = search.nodes[id].trace
-  point = firmware.flow.points[place.point]
+  (last, trace) = skip_ahead(firmware, tracker, place, search.nodes[id].trace)
+  search.nodes[id].last = last
+  point = firmware.flow.points[last]
   if point.callee is some(callee) {
     if tracker.enters(callee, place.fact) {
-      search.enter(firmware, id, callee)
-      if not tracker.survives(place.point, place.fact) { return }
+      search.enter(firmware, id, callee, trace)
+      if not tracker.survives(last, place.fact) { return }
     }
 
     if firmware.enables.exit(callee) is some(exit) {
@@ -143,7 +149,7 @@ fn visit<T: Tracker>(edit search: Search<T.Fact>, firmware: Firmware, tracker: T
   }
 
   after = trace.after(point.instruction)
-  is_last = tracker.step(place.point, place.fact, fact => {
+  is_last = tracker.step(last, place.fact, fact => {
     if point.instruction is :ret {
       search.leave(firmware, Place { ..place, fact }, trace)
     } else {
@@ -154,10 +160,35 @@ fn visit<T: Tracker>(edit search: Search<T.Fact>, firmware: Firmware, tracker: T
   if is_last { search.finish(firmware, id, trace.seen) }
 }
 
+// Returns the first point from here on that matters to the fact, or where paths part or meet.
+fn skip_ahead<T: Tracker>(
+  firmware: Firmware,
+  tracker: T,
+  place: Place<T.Fact>,
+  from: Trace,
+) -> (PointId, Trace) {
+  var id = place.point, trace = from
+  loop {
+    point = firmware.flow.points[id]
+    next = point.next else break
+    if point.branch is not none or firmware.flow.points[next].is_join { break }
+    if point.callee is some(callee) {
+      if tracker.enters(callee, place.fact) { break }
+      trace = trace.after_call(firmware.enables.exit(callee) else panic("it has a next point"))
+    } else {
+      if not tracker.ignores(id, place.fact) { break }
+      trace = trace.after(point.instruction)
+    }
+
+    id = next
+  }
+
+  (id, trace)
+}
+
 // Applies what's known so far about a call's subroutine. The call is due again if more is learned.
-fn Search.enter(edit self, firmware: Firmware, id: Int, callee: RoutineId) {
+fn Search.enter(edit self, firmware: Firmware, id: Int, callee: RoutineId, trace: Trace) {
   fact = @nodes[id].place.fact
-  trace = @nodes[id].trace
   entry = firmware.flow.routines[callee].entry()
   @reach(Place { point: entry, inherited: fact, fact }, enables.at_entry, :inherited)
 
@@ -215,10 +246,15 @@ fn Search.gather(self, firmware: Firmware) -> List<Stretch> {
   var found = Map<Int, Stretch>()
   for id, node in @nodes {
     if not is_needed[id] { continue }
-    point = node.place.point
+    var point = node.place.point
     routine = firmware.flow.points[point].routine
     edit stretch = found.get_or_insert(groups.find(id), Stretch { routine })
     stretch.points.push(point)
+    while point != node.last {
+      point = firmware.flow.points[point].next else panic("a node's points follow one another")
+      stretch.points.push(point)
+    }
+
     if @finishes.get(id) is some(exposure) {
       stretch.ends.push(point)
       stretch.exposure = stretch.exposure.join(exposure)

@@ -55,6 +55,15 @@ WriteBack is Tracker {
     false
   }
 
+  fn ignores(self, point: PointId, value: Value) -> Bool {
+    if value.holder is :register(held) {
+      transfer = registers.transfer(@firmware.flow.points[point].instruction)
+      return held & (transfer.inputs | transfer.outputs | transfer.stored) == 0
+    }
+
+    not (value.parked_in is some(variable) and @firmware.accesses.is_of(point, variable))
+  }
+
   fn enters(self, callee: RoutineId, value: Value) -> Bool {
     if value.holder is :register(held) { return held & registers.locals == 0 }
     value.parked_in is some(variable) and @firmware.footprints.touches(callee, variable)
