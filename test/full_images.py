@@ -1,0 +1,132 @@
+#!/usr/bin/env python3
+"""Checks images that fill all 64 KiB, in an ordinary shape and in several awkward ones."""
+import os
+import random
+import subprocess
+import sys
+import time
+
+PROGRAM = os.environ["PROGRAM"]
+ROOM = 0x10000 - 18
+SECONDS = int(os.environ.get("SECONDS_EACH", 40))  # The machine may be slow or busy.
+
+
+def size_of(line):
+    mnemonic, _, operands = line.split(":")[-1].strip().partition(" ")
+    if mnemonic in ("ld", "st"):
+        return 4 if "+r" in operands else 3
+    if ", r" in operands or mnemonic in ("ei", "di"):
+        return 2
+    return 3 if operands else 1 if mnemonic else 0
+
+
+def words(count):
+    return [f"v{n} {2 * n} 2" for n in range(count)]
+
+
+def writer_of(count):
+    return ["irq0:"] + [f"st [v{n}], r0" for n in range(count)] + ["ret"]
+
+
+def layered():
+    """A thousand subroutines that call one another, with every other read protected."""
+    rng = random.Random(1)
+    count = 1000
+    code = ["reset: ei 0xff"] + [f"call f{n}" for n in range(count)] + ["jmp reset"]
+    for n in range(count):
+        read = [f"ld r8, [v{n}]", f"call f{rng.randrange(n, count) + 1}", f"ld r9, [v{n}+1]"]
+        code += [f"f{n}: jz e{n}"] + (["save", "di 1"] + read + ["restore"] if n % 2 else read)
+        code += [f"ld r0, [{0x8000 + n}]", "add r0, r8", f"st [{0x8000 + n}], r0", f"e{n}: ret"]
+    return code + [f"f{count}: ret"] + writer_of(count), words(count), count // 2
+
+
+def tangled(registers=range(8, 16)):
+    """Eight handlers and main share random subroutines, which mix their variables at random."""
+    rng = random.Random(2)
+    count = 400
+    code = ["reset: ei 0xff"] + [f"call f{n}" for n in range(count)] + ["jmp reset"]
+    for line in range(8):
+        code += [f"irq{line}:"] + [f"call f{rng.randrange(count)}" for _ in range(4)] + ["ret"]
+    for n in range(count):
+        code.append(f"f{n}:")
+        for label in range(9):
+            a, b = (f"r{register}" for register in rng.sample(registers, 2))
+            x, y, z = (f"[v{rng.randrange(500)}+{rng.randrange(2)}]" for _ in range(3))
+            call = f"call f{rng.randrange(n, count) + 1}"
+            middle = rng.choice([call, f"ei {1 << label % 8}", f"di {1 << label % 8}", "nop"])
+            code += [f"l{n}_{label}: ld {a}, {x}", f"ld {b}, {y}", middle, f"add {a}, {b}"]
+            code += [f"st {z}, {a}", f"jz l{n}_{rng.randrange(9)}"]
+        code.append("ret")
+    return code + [f"f{count}: ret"], words(500), None
+
+
+def scrambled():
+    """The same, but calls overwrite their callers' registers, so most values reach most variables."""
+    return tangled(range(12))
+
+
+def flat():
+    """One loop, in which each variable's two bytes are read half the image apart."""
+    count = 7000
+    reads = [f"ld r0, [v{n}+{byte}]" for byte in (0, 1) for n in range(count)]
+    return ["reset: ei 1"] + reads + ["jmp reset"] + writer_of(count), words(count), count
+
+
+def deep():
+    """A value is carried down a chain of 16,000 calls."""
+    chain = [line for n in range(16000) for line in (f"f{n}: call f{n + 1}", "ret")]
+    code = ["reset: ei 1", "ld r0, [v0]"] + chain + ["f16000: st [v0], r0", "ret"]
+    return code + writer_of(1), words(1), 1
+
+
+def wide(size=256):
+    """Each of a large record's bytes is read, or not, in a loop."""
+    count = 10000
+    reads = [line for n in range(count) for line in (f"l{n}: jz l{n + 1}", f"ld r0, [v0+{n % size}]")]
+    code = ["reset: ei 1"] + reads + [f"l{count}: jmp reset"]
+    return code + writer_of(1), [f"v0 0 {size}"], 1
+
+
+def widest():
+    """The same, with a different byte for every read."""
+    return wide(10000)
+
+
+def tails():
+    """A thousand subroutines end by jumping into the same long piece of code."""
+    count = 1000
+    code = ["reset: ei 1"] + [f"call f{n}" for n in range(count)] + ["jmp reset"]
+    code += [line for n in range(count) for line in (f"f{n}: ld r0, [v{n}]", "jmp tail")]
+    code += ["tail:"] + ["add r0, 1"] * 2000 + ["st [v0], r0", "ret"]
+    return code + writer_of(count), words(count), 1
+
+
+def check(shape):
+    code, variables, race_count = shape()
+    handlers = [f"h{n} {n} {n + 1}" for n in range(8) if f"irq{n}:" in code]
+
+    # The rest of the image is code too, which main runs first.
+    spare = ROOM - sum(size_of(line) for line in code)
+    assert spare >= 0, spare
+    code[0:1] = ["reset:"] + ["nop"] * spare + [code[0].partition(":")[2]]
+    for name, lines in ("source", code), ("map", variables), ("priorities", handlers):
+        with open(name, "w") as file:
+            file.write("\n".join(lines))
+    with open("image", "wb") as image:
+        subprocess.run([PROGRAM, "assemble", "source", "map"], stdout=image, check=True)
+    assert os.path.getsize("image") == 0x10000
+
+    for command, exit_code in ("handlers", 0), ("check", 1):
+        start = time.monotonic()
+        run = subprocess.run(
+            [PROGRAM, command, "image", "map", "priorities"],
+            stdout=subprocess.PIPE, text=True, timeout=SECONDS)
+        print(f"{shape.__name__}: {command} took {time.monotonic() - start:.2f} s", flush=True)
+        assert run.returncode == exit_code, run.returncode
+    summary = run.stdout.splitlines()[-1]
+    assert race_count is None or summary.startswith(f"{race_count:,} race"), summary
+
+
+# The shapes that are left out here are run by slow/hostile.sh.
+for name in sys.argv[1:] or ["layered", "tangled", "flat", "deep", "wide", "tails"]:
+    check(globals()[name])
