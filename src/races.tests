@@ -77,3 +77,17 @@ test "a byte that isn't in the map is still checked" {
   expect races_in("reset: ei 1; ld r0, [9]; st [9], r0; ret; irq0: dec [9]; ret")
     == ["0x0009: read-modify-write; 1 into main; di 1"]
 }
+
+test "a carry that's added to the next byte makes two indivisible steps one sequence" {
+  expect races_in("reset: ei 1; inc [ticks]; jnz end; inc [ticks+1]; end: ret; irq0: {reading} ret")
+    == ["ticks: multi-byte write; 1 into main; di 1"]
+}
+
+test "the stretch leaves out the bytes that are already protected from one another" {
+  firmware = firmware_of(
+    "reset: ld r0, [total]; ld r1, [total+1]; ei 1;"
+      + "ld r2, [total+2]; ld r3, [total+3]; ret; irq0: inc [total]; ret"
+  )
+  [Finding { races: [race], .. }] = find(firmware) else panic("one race")
+  expect race.points.map(id => firmware.flow.points[id].address) == [21, 24, 26, 29]
+}

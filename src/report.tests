@@ -1,4 +1,5 @@
-import ./helpers { firmware_of }
+import random
+import ./helpers { firmware_of, handlers_in, image_of, sample_map }
 
 test "a handler touches what its subroutines do, and cuts in where it's enabled" {
   source = """
@@ -52,4 +53,59 @@ test "a report says who lets a handler in, and what would undo the protection" {
     1 race in 1 variable.
 
     """
+}
+
+// Jumps and calls go anywhere, so there's recursion, and code that several routines share.
+fn wild_source(edit rng: random.Rng) -> Text {
+  count = 24
+  places = ["flags", "other", "ticks", "ticks+1", "total+2", "total+r0", "samples+1+r1", "samples"]
+  var source = "reset: ei 7;"
+  for line in 0..count {
+    if line > 0 and line % 6 == 0 { source.add("irq{line / 6 - 1}:;") }
+    register = "r{[0, 1, 8][rng.below(3)]}"
+    place = places[rng.below(places.size)]
+    source.add(
+      "l{line}: " + match rng.below(12) {
+        0..=2 => "ld {register}, [{place}];"
+        3..=5 => "st [{place}], {register};"
+        6 => "adc {register}, r{rng.below(2)};"
+        7 => "{["ei", "di"][rng.below(2)]} {rng.below(8)};"
+        8 => "{["save", "restore", "ret"][rng.below(3)]};"
+        9 => "call l{rng.below(count)};"
+        else => "{["jmp", "jz", "jc"][rng.below(3)]} l{rng.below(count)};"
+      }
+    )
+  }
+
+  source + "ret"
+}
+
+test "any legal code gets a report, in which no handler cuts into its equal or better" (seed: Int) {
+  var rng = random.new(seed)
+  checked = firmware_of(wild_source(edit rng))
+  findings = races.find(checked)
+  expect (races_text(checked, findings) == "No races.\n") == findings.is_empty()
+  expect handlers_text(checked).starts_with("high")
+  for finding in findings {
+    expect not finding.competitors.is_empty()
+    for threat in finding.races.flat_map(race => race.threats) {
+      for handler in checked.flow.runners {
+        if handler.line is some(line) and isa.includes(threat.handlers, line) {
+          expect handler.priority > checked.flow.runners[threat.runner].priority
+        }
+      }
+    }
+  }
+}
+
+test "a damaged image is refused or reported on, without a crash" (
+  seed: Int,
+  damage: [(u8, u8); 3],
+) {
+  var rng = random.new(seed)
+  source = wild_source(edit rng)
+  var image = image_of(source)
+  for (position, byte) in damage { image[Int(position) % image.size] = byte }
+  checked = firmware.analyze(image, sample_map(), handlers_in(source)) catch _ { return }
+  expect not races_text(checked, races.find(checked)).is_empty()
 }
