@@ -237,6 +237,8 @@ fn Search.finish(edit self, firmware: Firmware, id: Int, exposure: Effect) {
 // Walks back from the last accesses, which leaves out every path that doesn't lead to one.
 fn Search.gather(self, firmware: Firmware) -> List<Stretch> {
   backward = Graph.from_edges(@nodes.size, @steps_back) else panic("a search has too many steps")
+
+  // allow(slow-guard): it checks each last access once, which costs less than the walk itself.
   is_needed = backward.reached(@finishes.keys())
   var groups = UnionFind()
   for (later, earlier) in @steps_back {

@@ -61,7 +61,7 @@ def tangled(registers=range(8, 16)):
 
 
 def scrambled():
-    """The same, but calls overwrite their callers' registers, so most values reach most variables."""
+    """The same, but calls overwrite their callers' registers, so values spread everywhere."""
     return tangled(range(12))
 
 
@@ -69,7 +69,8 @@ def flat():
     """One loop, in which each variable's two bytes are read half the image apart."""
     count = 7000
     reads = [f"ld r0, [v{n}+{byte}]" for byte in (0, 1) for n in range(count)]
-    return ["reset: ei 1"] + reads + ["jmp reset"] + writer_of(count), words(count), count
+    code = ["reset: ei 1"] + reads + ["jmp reset"]
+    return code + writer_of(count), words(count), count
 
 
 def deep():
