@@ -83,7 +83,9 @@ def deep():
 def wide(size=256):
     """Each of a large record's bytes is read, or not, in a loop."""
     count = 10000
-    reads = [line for n in range(count) for line in (f"l{n}: jz l{n + 1}", f"ld r0, [v0+{n % size}]")]
+    reads = []
+    for n in range(count):
+        reads += [f"l{n}: jz l{n + 1}", f"ld r0, [v0+{n % size}]"]
     code = ["reset: ei 1"] + reads + [f"l{count}: jmp reset"]
     return code + writer_of(1), [f"v0 0 {size}"], 1
 
