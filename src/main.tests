@@ -75,3 +75,53 @@ test "check exits with 0 if there are no races" with scenarios {
     expect run_command("check image map ranks") == CommandResult { stdout: "No races.\n" }
   })
 }
+
+// Checks the source, in which a semicolon ends a line, with the timer on line 0.
+fn check_source(source: Str) -> CommandResult {
+  map = "ticks 0x0100 2\nspeed 0x0104 2\ntotal 0x0108 4\ncopy 0x010c 4\n"
+  write_file("image", assembly.assemble(source.replace(";", "\n"), variables.parse(map)))
+  write_file("map", map)
+  run_command("check image map ranks")
+}
+
+const clean = CommandResult { stdout: "No races.\n" }
+
+fn one_race(finding: Str) -> CommandResult {
+  CommandResult { exit_code: 1, stdout: "{finding}\n\n1 race in 1 variable.\n" }
+}
+
+test "a write that begins in either of two branches is one access" with scenarios {
+  write = "jz fast; st [speed], r0; jmp high; fast: st [speed], r1; high: st [speed+1], r2"
+  timer = "irq0: ld r0, [speed]; ret"
+  with_tool(() => {
+    expect check_source("reset: ei 1; loop: di 1; {write}; ei 1; jmp loop; {timer}") == clean
+    expect check_source("reset: ei 1; loop: {write}; jmp loop; {timer}") == one_race("""
+      speed (2 bytes at 0x0104)
+        competing accesses
+          0x0026  ld r0, [speed]                by timer
+        multi-byte write in the routine at 0x0012
+          0x0017  st [speed], r0
+          0x001d  st [speed], r1
+          0x0020  st [speed+1], r2
+          timer can cut into main
+          protect 0x0017-0x0020 (4 instructions) with di 0x01
+      """)
+  })
+}
+
+test "a read by a subroutine for each byte is one access" with scenarios {
+  rest = "jmp loop; low: ld r0, [ticks]; ret; high: ld r1, [ticks+1]; ret; irq0: inc [ticks]; ret"
+  with_tool(() => {
+    expect check_source("reset: ei 1; loop: di 1; call low; call high; ei 1; {rest}") == clean
+    expect check_source("reset: ei 1; loop: call low; call high; {rest}") == one_race("""
+      ticks (2 bytes at 0x0100)
+        competing accesses
+          0x0025  inc [ticks]                   by timer
+        multi-byte read in the routine at 0x0012
+          0x0014  call 0x001d
+          0x0017  call 0x0021
+          timer can cut into main
+          protect 0x0014-0x0017 (2 instructions) with di 0x01
+      """)
+  })
+}
