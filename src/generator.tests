@@ -4,18 +4,26 @@ import random { Rng }
 import ./conflicts { Kind }
 import ./isa { Instruction, Operand, Register }
 
-pub const map_text = "ticks 0x10 2\nspeed 0x12 2\nflags 0x14 1\nstate 0x15 1"
-
-const words = [u16(0x10), 0x12]
+const words = [u16(0x10), 0x12, 0x20]
 const bytes = [u16(0x14), 0x15]
+const multi_byte_kinds = [Kind.multi_byte_read, Kind.multi_byte_write]
 const handler_count = 4
 const subroutine_count = 4
 
-// `first` and `last` are positions in the code. Each is an access, or a call of an accessor.
-pub data Intent { kind: Kind, variable: u16, first: Int, last: Int }
+// A read-modify-write, or the way from one byte of a multi-byte access to the next. The lists hold
+// positions in the code. A path goes from one of `firsts` to one of `lasts`, each of which is an
+// access or a call of an accessor.
+pub data Intent {
+  kind: Kind,
+  variable: u16,
+  firsts: List<Int>,
+  lasts: List<Int>,
+  stretch: List<Int>,
+}
 
 // Jumps and calls have positions as their targets, and not addresses.
 pub data Program {
+  total_size: Int,
   code: List<Instruction> = [],
   entries: List<Int> = [],     // There's one for each line, and then main's.
   priorities: List<Int> = [],  // These are in the same order.
@@ -24,19 +32,35 @@ pub data Program {
 
 type Writer {
   rng: Rng,
-  program: Program = Program {},
+  program: Program,
   subroutines: List<u16> = [],
-  accessors: Map<u16, (u16, u16)> = Map(),  // Each one-byte variable has a getter and a setter.
+  accessors: Map<Instruction, u16> = Map(),  // These are subroutines that make just one access.
 }
 
 pub fn generate(seed: Int) -> Program {
-  var writer = Writer { rng: random.new(seed) }
+  var rng = random.new(seed)
+  total_size = 3 + rng.below(4)
+  var writer = Writer { rng, program: Program { total_size } }
   for address in bytes {
-    getter = writer.accessor(:load(0, Operand { address }))
-    writer.accessors[address] = (getter, writer.accessor(:store(Operand { address }, 0)))
+    writer.accessor(:load(0, Operand { address }))
+    writer.accessor(:store(Operand { address }, 0))
   }
 
-  for _ in 0..subroutine_count { writer.subroutines.push(writer.routine(3)) }
+  for variable in words {
+    for byte in 0..writer.program.size_of(variable) {
+      operand = Operand { address: variable + u16(byte) }
+      for kind in multi_byte_kinds { writer.accessor(touch(kind, operand)) }
+    }
+  }
+
+  for _ in 0..subroutine_count {
+    if writer.rng.chance(0.2) {
+      writer.shared_tail()
+    } else {
+      writer.subroutines.push(writer.routine(3))
+    }
+  }
+
   for _ in 0..handler_count {
     writer.program.entries.push(writer.routine(3))
     writer.program.priorities.push(1 + writer.rng.below(3))
@@ -62,13 +86,18 @@ fn Writer.routine(edit self, length: Int) -> u16 {
   entry
 }
 
-fn Writer.accessor(edit self, access: Instruction) -> u16 {
-  entry = @here()
+fn Writer.accessor(edit self, access: Instruction) {
+  @accessors[access] = @here()
   if @rng.chance(0.5) { @change_lines() }
   @add(access)
   if @rng.chance(0.5) { @change_lines() }
   @add(:ret)
-  entry
+}
+
+// Makes the access on the spot, or by calling its accessor.
+fn Writer.access(edit self, access: Instruction, call_chance: F64) {
+  accessor = @accessors.get(access) else panic("the accessors are written first")
+  @add(if @rng.chance(call_chance) { :call(accessor) } else { access })
 }
 
 fn Writer.change_lines(edit self) {
@@ -105,25 +134,95 @@ fn Writer.block(edit self, length: Int, is_in_sequence: Bool) {
   }
 }
 
-fn Writer.multi_byte(edit self) {
-  variable = words[@rng.below(2)]
-  kind: Kind = if @rng.chance(0.6) { :multi_byte_read } else { :multi_byte_write }
-  first = @here()
-  for index, offset in if @rng.chance(0.5) { [u16(0), 1] } else { [u16(1), 0] } {
-    if index == 1 { @block(2, true) }
-    operand = Operand { address: variable + offset }
-    @add(if kind is :multi_byte_read { :load(6, operand) } else { :store(operand, 7) })
+fn touch(kind: Kind, operand: Operand) -> Instruction {
+  if kind is :multi_byte_read { :load(6, operand) } else { :store(operand, 7) }
+}
+
+fn positions(first: Int, end: Int) -> List<Int> { List.filled_by(end - first, n => first + n) }
+
+// A multi-byte access that's still to be written, with its bytes in the order that they come.
+data Plan { kind: Kind, variable: u16, bytes: List<Int> }
+
+fn Writer.plan(edit self) -> Plan {
+  variable = words[@rng.below(words.size)]
+  var order = positions(0, @program.size_of(variable))
+  @rng.shuffle(edit order)
+  Plan { kind: multi_byte_kinds[if @rng.chance(0.6) { 0 } else { 1 }], variable, bytes: order }
+}
+
+// The ways out of the byte that an access touched last, as far as they've been written.
+data Lead { firsts: List<Int>, stretch: List<Int> }
+
+// Touches some of a plan's bytes, each in a shape of its own. The first follows each of `earlier`.
+fn Writer.touch_bytes(edit self, plan: Plan, some_bytes: [Int], earlier: [Lead]) -> List<Lead> {
+  var leads = copy earlier
+  for byte in some_bytes {
+    start = @here()
+    if not leads.is_empty() { @block(2, true) }
+    access = touch(plan.kind, Operand { address: plan.variable + u16(byte) })
+    var touches = List<Int>()
+    var stretch = positions(start, @here() + 1)
+    if @rng.chance(0.25) {
+      fork = @here()
+      for instruction in [:jump(:zero, fork + 3), access, :jump(:always, fork + 4), access] {
+        @add(instruction)
+      }
+
+      touches = [fork + 1, fork + 3]
+      stretch.extend(touches)
+    } else {
+      touches = [@here()]
+      @access(access, 0.3)
+    }
+
+    for lead in leads {
+      @program.intents.push(Intent {
+        kind: plan.kind,
+        variable: plan.variable,
+        firsts: lead.firsts,
+        lasts: touches,
+        stretch: lead.stretch + stretch,
+      })
+    }
+
+    leads = [Lead { firsts: touches, stretch: positions(touches[0], @here()) }]
   }
 
-  @program.intents.push(Intent { kind, variable, first, last: @here() - 1 })
+  leads
+}
+
+fn Writer.multi_byte(edit self) {
+  plan = @plan()
+  _ = @touch_bytes(plan, plan.bytes, [])
+}
+
+// Two subroutines each begin an access in their own way, and jump to the code that finishes it.
+fn Writer.shared_tail(edit self) {
+  var plan = @plan(), entries = List<u16>(), jumps = List<Int>(), leads = List<Lead>()
+  split = 1 + @rng.below(plan.bytes.size - 1)
+  for _ in 0..2 {
+    entries.push(@here())
+    @block(2, false)
+    @rng.shuffle(edit plan.bytes[..split])
+    for lead in @touch_bytes(plan, plan.bytes[..split], []) {
+      leads.push(Lead { ..lead, stretch: lead.stretch + [Int(@here())] })
+    }
+
+    jumps.push(@here())
+    @add(:nop)
+  }
+
+  for jump in jumps { @program.code[jump] = :jump(:always, @here()) }
+  _ = @touch_bytes(plan, plan.bytes[split..], leads)
+  _ = @routine(2)
+  @subroutines.extend(entries)
 }
 
 // The value waits in a local register, or in a temporary that no other sequence uses.
 fn Writer.update(edit self) {
   variable = bytes[@rng.below(2)]
-  (getter, setter) = @accessors.get(variable) else panic("the accessors are written first")
   first = @here()
-  @add(if @rng.chance(0.5) { :call(getter) } else { :load(0, Operand { address: variable }) })
+  @access(:load(0, Operand { address: variable }), 0.5)
   temporary = Operand { address: 0x100 + first }
   local: Register = 8
   is_parked = @rng.chance(0.5)
@@ -131,8 +230,22 @@ fn Writer.update(edit self) {
   @block(2, true)
   @add(if is_parked { :load(0, temporary) } else { :compute(:move, 0, :register(local)) })
   @add(:compute(:bit_or, 0, :constant(1)))
-  @add(if @rng.chance(0.5) { :call(setter) } else { :store(Operand { address: variable }, 0) })
-  @program.intents.push(Intent { kind: :read_modify_write, variable, first, last: @here() - 1 })
+  @access(:store(Operand { address: variable }, 0), 0.5)
+  @program.intents.push(Intent {
+    kind: :read_modify_write,
+    variable,
+    firsts: [first],
+    lasts: [@here() - 1],
+    stretch: positions(first, @here()),
+  })
+}
+
+pub fn Program.size_of(self, variable: u16) -> Int {
+  if bytes.has(variable) { 1 } else if variable == words[2] { @total_size } else { 2 }
+}
+
+pub fn Program.map_text(self) -> Text {
+  "ticks 0x10 2\nspeed 0x12 2\nflags 0x14 1\nstate 0x15 1\ntotal 0x20 {@total_size}"
 }
 
 // Returns the address of each position.

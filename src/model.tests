@@ -1,6 +1,6 @@
 // Compares the checker with a slow model of the processor, which tries every path with a real call
 // stack and a real enable register, and starts every handler wherever it can start.
-import graph
+import graph { UnionFind }
 import ./conflicts { Kind }
 import ./firmware
 import ./generator { Intent, Program }
@@ -58,23 +58,26 @@ fn reached(program: Program, starts: [State]) -> Set<State> {
   graph.reachable(starts, state => next_states(program, state) + interrupts(program, state))
 }
 
-// Whether the state is about to make the access at this position, or in the accessor called there.
-fn is_at(program: Program, state: State, position: Int) -> Bool {
+// Whether the state is about to make the access at one of these positions, or in the accessor
+// that's called there.
+fn is_at(program: Program, state: State, positions: [Int]) -> Bool {
   program.code[state.position] is :load(_, _) | :store(_, _)
-    and (state.position == position or state.stack.last()?.call == position)
+    and positions.any(
+      position => state.position == position or state.stack.last()?.call == position
+    )
 }
 
-fn up_to(program: Program, starts: [State], position: Int) -> List<State> {
+fn up_to(program: Program, starts: [State], positions: [Int]) -> List<State> {
   graph
     .reachable(starts, state => {
-      if is_at(program, state, position) { [] } else { next_states(program, state) }
+      if is_at(program, state, positions) { [] } else { next_states(program, state) }
     })
     .keys()
 }
 
 fn competes(program: Program, line: Int, intent: Intent) -> Bool {
   graph.reachable([starting(program, line, 0)], state => next_states(program, state)).any(state => {
-    size = if intent.kind is :read_modify_write { 1 } else { 2 }
+    size = program.size_of(intent.variable)
     match program.code[state.position] {
       :store(operand, _) => intent.variable <= operand.address < intent.variable + size
       :load(_, operand) => intent.kind is :multi_byte_write
@@ -88,12 +91,12 @@ fn competes(program: Program, line: Int, intent: Intent) -> Bool {
 // `guard` lines are disabled before its first instruction.
 fn threats(program: Program, states: Set<State>, intent: Intent, guard: u8) -> Set<(Int, Int)> {
   arrivals = states
-    .filter(state => state.position == intent.first)
+    .filter(state => intent.firsts.has(state.position))
     .map(state => State { ..state, enabled: state.enabled & ~guard })
-  starts = up_to(program, arrivals, intent.first)
-    .filter(state => is_at(program, state, intent.first))
+  starts = up_to(program, arrivals, intent.firsts)
+    .filter(state => is_at(program, state, intent.firsts))
     .flat_map(state => next_states(program, state))
-  inside = up_to(program, starts, intent.last)
+  inside = up_to(program, starts, intent.lasts)
   var found = Set<(Int, Int)>()
   for runner, own in inside.group_by(state => state.runner) {
     started = reached(program, own.flat_map(state => interrupts(program, state)))
@@ -107,27 +110,44 @@ fn threats(program: Program, states: Set<State>, intent: Intent, guard: u8) -> S
 
 data Verdict { kinds: List<Kind>, stretch: List<u16>, threats: Set<(Int, Int)> }
 
+// Groups the sequences that share an instruction, since each such group is one race.
+fn overlapping(intents: [Intent]) -> List<List<Intent>> {
+  var groups = UnionFind(), owners = Map<Int, Int>()
+  for index, intent in intents {
+    for position in intent.stretch {
+      _ = groups.union(index, owners.get_or_insert(position, index))
+    }
+  }
+
+  var by_group = Map<Int, List<Intent>>()
+  for index, intent in intents { by_group.get_or_insert(groups.find(index), []).push(intent) }
+  by_group.values()
+}
+
 // Returns how many of the program's sequences were risky, and how many were safe.
 fn compare(seed: Int) -> (Int, Int) {
   program = generator.generate(seed)
   addresses = program.addresses()
   main = program.entries.size - 1
   states = reached(program, [starting(program, main, 0)])
-  var expected = Map<(u16, u16), Verdict>(), intents = Map<(u16, u16), Intent>()
-  for intent in program.intents {
-    found = threats(program, states, intent, 0)
-    if found.is_empty() { continue }
-    key = (intent.variable, addresses[intent.first])
-    intents[key] = intent
-    expected[key] = Verdict {
-      kinds: [intent.kind],
-      stretch: copy addresses[intent.first..intent.last + 1],
-      threats: found,
+  threats_of = Map.of(program.intents, intent => (intent, threats(program, states, intent, 0)))
+  risky = threats_of.filter_map((intent, found) => if found.is_empty() { none } else { intent })
+  var expected = Map<(u16, u16), Verdict>(), intents = Map<(u16, u16), List<Intent>>()
+  for group in overlapping(risky) {
+    stretch = group.flat_map(intent => intent.stretch.map(position => addresses[position]))
+    verdict = Verdict {
+      kinds: [group[0].kind],
+      stretch: Set.of(stretch).keys().sorted(),
+      threats: Set.of(group.flat_map(intent => threats_of.get(intent)?.keys() else [])),
     }
+
+    key = (group[0].variable, verdict.stretch[0])
+    intents[key] = group
+    expected[key] = verdict
   }
 
   handlers = priorities.parse(program.priorities_text())
-  checked = firmware.analyze(program.image(), variables.parse(generator.map_text), handlers)
+  checked = firmware.analyze(program.image(), variables.parse(program.map_text()), handlers)
   var actual = Map<(u16, u16), Verdict>()
   for finding in races.find(checked) {
     if checked.map.listed_at(finding.variable.address) is none { continue }  // It's a temporary.
@@ -145,14 +165,14 @@ fn compare(seed: Int) -> (Int, Int) {
       actual[key] = Verdict { kinds: race.kinds, stretch, threats: found }
 
       // The advice has to work, unless it comes with a warning.
-      if intents.get(key) is some(intent) and race.reopeners(checked).is_empty() {
-        expect threats(program, states, intent, race.guard()).is_empty()
+      if intents.get(key) is some(group) and race.reopeners(checked).is_empty() {
+        expect group.all(intent => threats(program, states, intent, race.guard()).is_empty())
       }
     }
   }
 
   expect actual == expected
-  (expected.size, program.intents.size - expected.size)
+  (risky.size, program.intents.size - risky.size)
 }
 
 test "the races are just those that the processor can run into" (seed: Int) { _ = compare(seed) }
