@@ -40,7 +40,7 @@ pub type Flow {
 
 pub data BadFirmware { message: Text }
 
-pub fn Point.each_successor(self, visit: fn(PointId)) {
+pub fn Point.each_successor<E>(self, visit: fn(PointId) fails E) {
   if @next is some(next) { visit(next) }
   if @branch is some(target) { visit(target) }
 }
@@ -148,6 +148,12 @@ fn Flow.point_at(edit self, image: [u8], routine: RoutineId, at: Int, from: Addr
 fn bad_target(from: Address?, target: Int, problem: Str) -> BadFirmware {
   origin = if from is some(address) { address_text(address) } else { "a vector" }
   BadFirmware { message: "{origin} leads to {address_text(target)}, which is {problem}" }
+}
+
+// Returns the point that follows this one, unless paths part or meet between them.
+pub fn Flow.only_after(self, id: PointId) -> PointId? {
+  next = try @points[id].next
+  if @points[id].branch is none and not @points[next].is_join { next } else { none }
 }
 
 // Sorts the points by address, and keeps one for each instruction.

@@ -170,8 +170,7 @@ fn skip_ahead<T: Tracker>(
   var id = place.point, trace = from
   loop {
     point = firmware.flow.points[id]
-    next = point.next else break
-    if point.branch is not none or firmware.flow.points[next].is_join { break }
+    next = firmware.flow.only_after(id) else break
     if point.callee is some(callee) {
       if tracker.enters(callee, place.fact) { break }
       trace = trace.after_call(firmware.enables.exit(callee) else panic("it has a next point"))
