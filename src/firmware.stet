@@ -3,6 +3,7 @@ import ./accesses { Accesses }
 import ./enables { Enables }
 import ./flow { Flow }
 import ./footprints { Footprints }
+import ./loops { Loops }
 import ./priorities { Handler }
 import ./registers { Survey }
 import ./variables { VariableMap }
@@ -10,6 +11,7 @@ import ./variables { VariableMap }
 pub data Firmware {
   map: VariableMap,
   flow: Flow,
+  loops: Loops,
   accesses: Accesses,
   footprints: Footprints,
   survey: Survey,
@@ -22,5 +24,6 @@ pub fn analyze(image: [u8], take map: VariableMap, handlers: [Handler]) -> Firmw
   footprints = Footprints.of(code, touched)
   survey = Survey.of(code, touched)
   enabled = enables.analyze(code, handlers)
-  Firmware { map, flow: code, accesses: touched, footprints, survey, enables: enabled }
+  loops = Loops.of(code)
+  Firmware { map, flow: code, loops, accesses: touched, footprints, survey, enables: enabled }
 }

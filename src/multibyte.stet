@@ -1,7 +1,8 @@
 // Finds the reads of a variable that take several instructions, or the writes.
 import bitset { BitSet }
 import ./accesses { Element, Site }
-import ./bursts { Inlets, Role }
+import ./bursts { Inlets }
+import ./courses { Course, Touch, Touches }
 import ./effects { Effect }
 import ./firmware { Firmware }
 import ./flow { PointId, RoutineId }
@@ -17,48 +18,58 @@ pub fn find(
   is_risky: fn(Element, RoutineId, Effect) -> Bool,
 ) -> List<(Element, Stretch)> {
   variable = sites.first()?.access.variable else return []
-  var touches = sites.map(site => (firmware.flow.points[site.point].address, site.access))
-  touches.dedup()
-  roles = bursts.roles(inlets, touches, variable.size)
-  var steps = Map<PointId, Step>()
+  var accessed = sites.map(site => (firmware.flow.points[site.point].address, site.access))
+  accessed.dedup()
+  roles = bursts.roles(inlets, accessed, variable.size)
+  var steps = Map<PointId, Step>(), by_element = Map<Element, Touches>()
   for site in sites {
-    role = roles.get(firmware.flow.points[site.point].address) else panic("each access has a role")
-    steps[site.point] = Step { element: site.access.element(), role }
-  }
-
-  // Accesses that leave the same bytes to come are searched from together.
-  var groups = Map<(Element, List<u64>), List<PointId>>()
-  for point, step in steps {
-    if step.role.so_far.count() == variable.size { continue }
-    groups.get_or_insert((step.element, copy step.role.so_far.key()), []).push(point)
+    address = firmware.flow.points[site.point].address
+    role = roles.get(address) else panic("each access has a role")
+    step = Step { element: site.access.element(), touch: Touch { byte: site.access.byte(), role } }
+    edit touches = by_element.get_or_insert(step.element, Touches { size: variable.size })
+    touches.at[site.point] = step.touch
+    if role.next is some(next) { touches.gaps.push((address, next)) }
+    steps[site.point] = step
   }
 
   var found = List<(Element, Stretch)>()
-  for (element, so_far), firsts in groups {
-    tracker = NextByte {
-      firmware,
-      variable: variable.address,
-      steps,
-      element,
-      so_far: BitSet.of_words(so_far),
-      gaps: firsts.filter_map(point => {
-        (firmware.flow.points[point].address, try steps.get(point)?.role.next)
-      }),
+  for element, touches in by_element {
+    // Two accesses with one index register needn't be to one element, so paths can't tell more.
+    course = if element.index is none {
+      courses.chart(firmware, touches)
+    } else {
+      courses.by_bursts(touches)
     }
 
-    stretches = search.stretches(
-      firmware,
-      tracker,
-      firsts.map(point => (point, Open {})),
-      (routine, exposure) => is_risky(element, routine, exposure),
-    )
-    for stretch in take stretches { found.push((element, stretch)) }
+    // Accesses that leave the same bytes to come are searched from together.
+    var groups = Map<List<u64>, List<(PointId, Open)>>()
+    for point, so_far in course.so_far {
+      groups.get_or_insert(so_far.key(), []).push((point, Open {}))
+    }
+
+    for so_far, firsts in groups {
+      tracker = NextByte {
+        firmware,
+        variable: variable.address,
+        steps,
+        element,
+        touches,
+        course,
+        so_far: BitSet.of_words(so_far),
+      }
+
+      stretches = search.stretches(firmware, tracker, firsts, (routine, exposure) => {
+        is_risky(element, routine, exposure)
+      })
+
+      for stretch in take stretches { found.push((element, stretch)) }
+    }
   }
 
   found
 }
 
-type Step { element: Element, role: Role }
+type Step { element: Element, touch: Touch }
 
 data Open {}
 
@@ -68,8 +79,9 @@ type NextByte {
   variable: Address,
   steps: read Map<PointId, Step>,
   element: Element,
+  touches: read Touches,
+  course: read Course,
   so_far: BitSet,
-  gaps: List<(Address, Address)>,  // These go from each first access to the next in its burst.
 }
 
 NextByte is Tracker {
@@ -82,7 +94,7 @@ NextByte is Tracker {
     }
 
     if step.element != @element { keep(fact) }
-    step.element.may_be(@element) and step.role.continues(@so_far)
+    step.element.may_be(@element) and @course.continues(point, step.touch, @so_far)
   }
 
   fn ignores(self, point: PointId, _fact: Open) -> Bool {
@@ -93,10 +105,11 @@ NextByte is Tracker {
     @firmware.footprints.touches(callee, @variable)
   }
 
-  // A burst stays open across a call, even to a subroutine that reads the same variable.
   fn survives(self, call: PointId, _fact: Open) -> Bool {
-    address = @firmware.flow.points[call].address
-    after = @gaps.partition_point(((first, _)) => first < address)
-    @gaps.get(after - 1) is some((_, next)) and address < next
+    @course.outlasts(@touches, call, @firmware.flow.points[call].address)
   }
+
+  fn begins_in(self, call: PointId, _fact: Open) -> Bool { not @course.closed_after.has(call) }
+
+  fn ends_in(self, call: PointId, _fact: Open) -> Bool { not @course.closed_before.has(call) }
 }

@@ -25,6 +25,11 @@ pub trait Tracker {
 
   // Whether the fact still holds after a call that's entered, whatever the subroutine does.
   survives(self, call: PointId, fact: Self.Fact) -> Bool
+
+  // Whether a sequence can begin inside this call, and whether one can end there. The same access
+  // in a subroutine can be the first byte for one caller, and the last for another.
+  begins_in(self, call: PointId, fact: Self.Fact) -> Bool
+  ends_in(self, call: PointId, fact: Self.Fact) -> Bool
 }
 
 // Sequences in one routine that share some of their code.
@@ -137,7 +142,7 @@ fn visit<T: Tracker>(edit search: Search<T.Fact>, firmware: Firmware, tracker: T
   point = firmware.flow.points[last]
   if point.callee is some(callee) {
     if tracker.enters(callee, place.fact) {
-      search.enter(firmware, id, callee, trace)
+      search.enter(firmware, id, callee, trace, can_end: tracker.ends_in(last, place.fact))
       if not tracker.survives(last, place.fact) { return }
     }
 
@@ -151,7 +156,7 @@ fn visit<T: Tracker>(edit search: Search<T.Fact>, firmware: Firmware, tracker: T
   after = trace.after(point.instruction)
   is_last = tracker.step(last, place.fact, fact => {
     if point.instruction is :ret {
-      search.leave(firmware, Place { ..place, fact }, trace)
+      search.leave(firmware, Place { ..place, fact }, trace, call => tracker.begins_in(call, fact))
     } else {
       search.advance(firmware, id, fact, after)
     }
@@ -186,7 +191,14 @@ fn skip_ahead<T: Tracker>(
 }
 
 // Applies what's known so far about a call's subroutine. The call is due again if more is learned.
-fn Search.enter(edit self, firmware: Firmware, id: Int, callee: RoutineId, trace: Trace) {
+fn Search.enter(
+  edit self,
+  firmware: Firmware,
+  id: Int,
+  callee: RoutineId,
+  trace: Trace,
+  can_end: Bool,
+) {
   fact = @nodes[id].place.fact
   entry = firmware.flow.routines[callee].entry()
   @reach(Place { point: entry, inherited: fact, fact }, enables.at_entry, :inherited)
@@ -198,12 +210,18 @@ fn Search.enter(edit self, firmware: Firmware, id: Int, callee: RoutineId, trace
     @advance(firmware, id, left, trace.after_call(exit else continue))
   }
 
-  if finish is some(inside) {
+  if can_end and finish is some(inside) {
     @finish(firmware, id, trace.seen.join(trace.now.then(inside)))
   }
 }
 
-fn Search.leave(edit self, firmware: Firmware, place: Place<F>, trace: Trace) {
+fn Search.leave(
+  edit self,
+  firmware: Firmware,
+  place: Place<F>,
+  trace: Trace,
+  begins_in: fn(PointId) -> Bool,
+) {
   routine = firmware.flow.points[place.point].routine
   edit summary = @summaries.get_or_insert((routine, place.inherited), Summary {})
   if not enables.merge(edit summary.exits.get_or_insert(place.fact, none), trace) { return }
@@ -212,6 +230,7 @@ fn Search.leave(edit self, firmware: Firmware, place: Place<F>, trace: Trace) {
 
   // The sequence began in this routine, so to each caller it begins at the call.
   for call in firmware.flow.routines[routine].call_sites {
+    if not begins_in(call) { continue }
     after = starting_at(firmware, call).after_call(trace)
     firmware.flow.points[call].each_successor(next => {
       @reach(Place { ..place, point: next }, after, :start(call))

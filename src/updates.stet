@@ -70,6 +70,10 @@ WriteBack is Tracker {
   }
 
   fn survives(self, _call: PointId, _value: Value) -> Bool { false }
+
+  fn begins_in(self, _call: PointId, _value: Value) -> Bool { true }
+
+  fn ends_in(self, _call: PointId, _value: Value) -> Bool { true }
 }
 
 // Returns whether the instruction writes the value back.
