@@ -29,7 +29,7 @@ pub fn Inlets.of(flow: Flow) -> Inlets {
 }
 
 // Whether the code from `first` to `last` can only be entered at `first`.
-fn Inlets.is_one_way(self, first: Address, last: Address) -> Bool {
+pub fn Inlets.is_one_way(self, first: Address, last: Address) -> Bool {
   start = @by_target.partition_point(((target, _)) => target <= first)
   end = @by_target.partition_point(((target, _)) => target <= last)
   @by_target[start..end].all(((_, jump)) => jump is some(from) and first <= from < last)

@@ -5,7 +5,7 @@
 // touched every byte, and the bursts only settle what can be told in more than one way.
 import bitset { BitSet }
 import graph
-import ./bursts { Role }
+import ./bursts { Inlets, Role }
 import ./firmware { Firmware }
 import ./flow { PointId, RoutineId }
 import ./isa { Address }
@@ -51,14 +51,14 @@ pub fn Course.outlasts(self, touches: Touches, call: PointId, address: Address) 
   if @outlasted is some(calls) { calls.has(call) } else { touches.is_in_gap(address) }
 }
 
-pub fn chart(firmware: Firmware, touches: Touches) -> Course {
+pub fn chart(firmware: Firmware, inlets: Inlets, touches: Touches) -> Course {
   // Nearly all code is of this kind, and a walk would find nothing more.
   is_settled = touches.at.all((_, touch) => {
     touch.role.next is not none or touch.role.so_far.count() == touches.size
   })
 
   if is_settled { return by_bursts(touches) }
-  by_paths(firmware, touches) catch _ { by_bursts(touches) }
+  by_paths(firmware, inlets, touches) catch _ { by_bursts(touches) }
 }
 
 pub fn by_bursts(touches: Touches) -> Course {
@@ -114,6 +114,10 @@ fn Ground.callee_at(self, point: PointId) -> RoutineId? {
   if @routines.has(callee) { callee } else { none }
 }
 
+fn Ground.is_event(self, point: PointId) -> Bool {
+  @touch_at(point) is not none or @callee_at(point) is not none
+}
+
 // The move at anything but a touch, for a rule that looks ahead. It rejects an access that's still
 // open when its runner ends.
 fn Ground.between_touches(self, id: PointId, progress: Progress) -> Move {
@@ -152,15 +156,45 @@ fn Ground.strictly(self, point: PointId, progress: Progress, looks_on: Bool) -> 
 }
 
 // Says whether a touch carries on the access before it.
-type Judge { ground: read Ground, ahead: Walk = Walk() }
+type Judge { ground: read Ground, inlets: read Inlets, ahead: Walk = Walk() }
 
 // A burst keeps its bytes together, as in "high, low, high", unless sharing them out makes every
-// access whole, as in "high, low, high, low".
+// access whole, as in "high, low, high, low", or the code itself parts them.
 fn Judge.continues(edit self, point: PointId, touch: Touch, so_far: BitSet) -> Bool {
   if so_far.has(touch.byte) { return false }
   touch.role.continues(so_far)
     or @ground.self_contained.has(@ground.firmware.flow.points[point].routine)
     or @comes_out_whole(point, :open(copy so_far.key()))
+    or (@is_enabled_before_repeat(point, so_far) and @is_led_into(point))
+}
+
+// Whether an `ei` or a `restore` comes after this touch, before one of these bytes comes again.
+fn Judge.is_enabled_before_repeat(self, start: PointId, so_far: BitSet) -> Bool {
+  flow = @ground.firmware.flow
+  var point = start
+  while flow.only_after(point) is some(next) {
+    if flow.points[next].instruction is :enable(_) | :restore { return true }
+    if @ground.touch_at(next) is some(touch) and so_far.has(touch.byte) { return false }
+    point = next
+  }
+
+  false
+}
+
+// Whether a call or a branch leads straight into this touch, with no `di` to mark a new beginning.
+// If the bursts were cut between this touch and the last, they've already gone by which are
+// closest.
+fn Judge.is_led_into(self, start: PointId) -> Bool {
+  flow = @ground.firmware.flow
+  address = flow.points[start].address
+  marks = flow.routines[flow.points[start].routine].points.filter(id => {
+    flow.points[id].address < address
+      and (flow.points[id].instruction is :disable(_) or @ground.is_event(id))
+  })
+
+  last = marks.max_by(id => flow.points[id].address) else return true
+  touch = @ground.touch_at(last) else return flow.points[last].callee is not none
+  touch.role.next == address or not @inlets.is_one_way(flow.points[last].address, address)
 }
 
 fn Judge.comes_out_whole(edit self, start: PointId, progress: Progress) -> Bool {
@@ -192,9 +226,9 @@ type Charter {
   calls: List<(PointId, RoutineId, Progress)> = [],
 }
 
-fn by_paths(firmware: Firmware, touches: Touches) -> Course {
+fn by_paths(firmware: Firmware, inlets: Inlets, touches: Touches) -> Course {
   ground = Ground.of(firmware, touches)
-  var charter = Charter { ground, judge: Judge { ground } }, walk = Walk()
+  var charter = Charter { ground, judge: Judge { ground, inlets } }, walk = Walk()
   for runner in firmware.flow.runners {
     if not ground.routines.has(runner.routine) { continue }
     _ = walk.rejects_in(firmware.flow, runner.routine, :idle, (point, progress) => {
@@ -218,6 +252,10 @@ fn by_paths(firmware: Firmware, touches: Touches) -> Course {
 }
 
 fn Charter.step(edit self, point: PointId, progress: Progress) -> Move {
+  // A stray byte would otherwise put a main loop's whole accesses out of step for good.
+  is_carried_round = progress is :open(_) and @ground.firmware.loops.begins_endless(point)
+  if is_carried_round and @judge.comes_out_whole(point, :idle) { return :restart }
+
   if @ground.callee_at(point) is some(callee) { return @step_call(point, callee, progress) }
   touch = @ground.touch_at(point) else return :pass
   var so_far = bytes_of(progress)

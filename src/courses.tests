@@ -95,3 +95,24 @@ test "a lone byte doesn't steal from a burst that's some way off" {
   pairs = "di 1; {high} {low} ei 1; di 1; call get_high; call get_low"
   expect stretches_in("ei 1; call get_low; {pairs}; ret; {getters}") == ""
 }
+
+test "a finished access isn't paired with a lone byte after it" {
+  whole = shapes("a")[each(0..8)]
+  expect stretches_in("di 1; {whole} ei 1; {each(low, high)} ret; {getters}") == ""
+}
+
+test "a lone byte from elsewhere doesn't hide a burst whose bytes are protected one by one" {
+  expect stretches_in("call get_low; di 1; {high} ei 1; di 1; {low} ei 1; ret; {getters}")
+    == "2 3 4 5"
+}
+
+test "a lone byte doesn't put a main loop's accesses out of step" {
+  rest = "jmp turn; {getters}"
+  expect stretches_in("{high} turn: di 1; call get_low; call get_high; ei 1; {rest}") == ""
+  expect stretches_in("{high} turn: call get_low; ei 1; di 1; call get_high; {rest}") == "1 2 3 4"
+  expect stretches_in("nop; turn: di 1; call get_low; call get_high; ei 1; {high} {rest}") == ""
+}
+
+test "a lone byte still pairs with one in the main loop" {
+  expect stretches_in("ei 1; {high} turn: {low} jmp turn") == "1 2"
+}

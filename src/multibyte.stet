@@ -36,7 +36,7 @@ pub fn find(
   for element, touches in by_element {
     // Two accesses with one index register needn't be to one element, so paths can't tell more.
     course = if element.index is none {
-      courses.chart(firmware, touches)
+      courses.chart(firmware, inlets, touches)
     } else {
       courses.by_bursts(touches)
     }
