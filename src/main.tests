@@ -125,3 +125,69 @@ test "a read by a subroutine for each byte is one access" with scenarios {
       """)
   })
 }
+
+const copying = "st [copy+r1], r0; add r1, 1; cmp r1, 4; jnz next"
+const counting = "irq0: inc [total]; ret"
+
+test "a loop that copies a value is over when it's left" with scenarios {
+  copy_loop = "mov r1, 0; next: ld r0, [total+r1]; {copying}"
+  whole = "ld r0, [total]; ld r1, [total+1]; ld r2, [total+2]; ld r3, [total+3]"
+  with_tool(() => {
+    expect check_source("reset: ei 1; loop: di 1; {copy_loop}; ei 1; jmp loop; {counting}") == clean
+    expect check_source(
+      "reset: ei 1; loop: call snap; di 1; {whole}; ei 1; jmp loop;"
+        + "snap: save; di 1; {copy_loop}; restore; ret; {counting}"
+    ) == clean
+  })
+}
+
+test "the stretch for a loop that copies a value is that loop" with scenarios {
+  with_tool(() => {
+    expect check_source(
+      "reset: ei 1; loop: mov r1, 0; next: ld r0, [total+r1]; {copying}; jmp loop; {counting}"
+    )
+      == one_race("""
+        total (4 bytes at 0x0108)
+          competing accesses
+            0x002b  inc [total]                   by timer
+          multi-byte read in the routine at 0x0012
+            0x0017  ld r0, [total+r1]
+            timer can cut into main
+            protect 0x0017-0x0025 (5 instructions) with di 0x01
+        """)
+  })
+}
+
+test "protecting each turn of a copying loop isn't enough" with scenarios {
+  turn = "di 1; ld r0, [total+r1]; ei 1"
+  with_tool(() => {
+    expect check_source(
+      "reset: ei 1; loop: mov r1, 0; next: {turn}; {copying}; jmp loop; {counting}"
+    )
+      == one_race("""
+        total (4 bytes at 0x0108)
+          competing accesses
+            0x002f  inc [total]                   by timer
+          multi-byte read in the routine at 0x0012
+            0x0019  ld r0, [total+r1]
+            timer can cut into main
+            protect 0x0017-0x0029 (7 instructions) with di 0x01
+            and take care, since that may be undone at 0x001d
+        """)
+  })
+}
+
+test "the main loop itself can be the one that copies a value" with scenarios {
+  turn = "ld r0, [total+r1]; st [copy+r1], r0; add r1, 1; and r1, 3"
+  with_tool(() => {
+    expect check_source("reset: ei 1; loop: {turn}; jmp loop; {counting}") == one_race("""
+      total (4 bytes at 0x0108)
+        competing accesses
+          0x0025  inc [total]                   by timer
+        multi-byte read in the routine at 0x0012
+          0x0014  ld r0, [total+r1]
+          timer can cut into main
+          protect 0x0014-0x0022 (5 instructions) with di 0x01
+      """)
+  })
+}
