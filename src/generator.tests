@@ -19,6 +19,7 @@ pub data Intent {
   firsts: List<Int>,
   lasts: List<Int>,
   stretch: List<Int>,
+  exit: Int? = none,  // A loop's access is over once the code gets here.
 }
 
 // Jumps and calls have positions as their targets, and not addresses.
@@ -34,6 +35,10 @@ type Writer {
   rng: Rng,
   program: Program,
   subroutines: List<u16> = [],
+
+  // These hold a copying loop, or call one. It would pair with a byte of any access around it.
+  copiers: Set<u16> = Set(),
+  has_copied: Bool = false,
   accessors: Map<Instruction, u16> = Map(),  // These are subroutines that make just one access.
 }
 
@@ -54,11 +59,10 @@ pub fn generate(seed: Int) -> Program {
   }
 
   for _ in 0..subroutine_count {
-    if writer.rng.chance(0.2) {
-      writer.shared_tail()
-    } else {
-      writer.subroutines.push(writer.routine(3))
-    }
+    writer.has_copied = false
+    entries: List<u16> = if writer.rng.chance(0.2) { writer.shared_tail() } else { [writer.routine(3)] }
+    writer.subroutines.extend(entries)
+    if writer.has_copied { writer.copiers.extend(entries) }
   }
 
   for _ in 0..handler_count {
@@ -114,9 +118,14 @@ fn Writer.change_lines(edit self) {
 
 fn Writer.block(edit self, length: Int, is_in_sequence: Bool) {
   for _ in 0..@rng.below(length + 1) {
-    match @rng.below(if is_in_sequence { 7 } else { 10 }) {
+    match @rng.below(if is_in_sequence { 7 } else { 11 }) {
       0..=2 => @change_lines()
-      3 | 4 => if @rng.choice(@subroutines) is some(target) { @add(:call(target)) }
+      3 | 4 => {
+        targets = @subroutines.filter(entry => not (is_in_sequence and @copiers.has(entry)))
+        target = @rng.choice(targets) else continue
+        if @copiers.has(target) { @has_copied = true }
+        @add(:call(target))
+      }
       5 => {
         jump = @here()
         @add(:nop)
@@ -129,6 +138,7 @@ fn Writer.block(edit self, length: Int, is_in_sequence: Bool) {
         @add(:jump(:carry, top))
       }
       7 | 8 => @multi_byte()
+      9 => @copying_loop()
       else => @update()
     }
   }
@@ -197,7 +207,7 @@ fn Writer.multi_byte(edit self) {
 }
 
 // Two subroutines each begin an access in their own way, and jump to the code that finishes it.
-fn Writer.shared_tail(edit self) {
+fn Writer.shared_tail(edit self) -> List<u16> {
   var plan = @plan(), entries = List<u16>(), jumps = List<Int>(), leads = List<Lead>()
   split = 1 + @rng.below(plan.bytes.size - 1)
   for _ in 0..2 {
@@ -215,7 +225,31 @@ fn Writer.shared_tail(edit self) {
   for jump in jumps { @program.code[jump] = :jump(:always, @here()) }
   _ = @touch_bytes(plan, plan.bytes[split..], leads)
   _ = @routine(2)
-  @subroutines.extend(entries)
+  entries
+}
+
+// The loop is tested at its top or at its bottom.
+fn Writer.copying_loop(edit self) {
+  plan = @plan()
+  @has_copied = true
+  @add(:compute(:move, 1, :constant(0)))
+  top = @here()
+  is_tested_first = @rng.chance(0.5)
+  if is_tested_first { @add(:nop) }
+  @block(2, true)
+  access = Int(@here())
+  @add(touch(plan.kind, Operand { address: plan.variable, index: 1 }))
+  @block(2, true)
+  @add(:jump(if is_tested_first { :always } else { :not_zero }, top))
+  if is_tested_first { @program.code[top] = :jump(:zero, @here()) }
+  @program.intents.push(Intent {
+    kind: plan.kind,
+    variable: plan.variable,
+    firsts: [access],
+    lasts: [access],
+    stretch: positions(top, @here()),
+    exit: Int(@here()),
+  })
 }
 
 // The value waits in a local register, or in a temporary that no other sequence uses.

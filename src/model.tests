@@ -67,10 +67,11 @@ fn is_at(program: Program, state: State, positions: [Int]) -> Bool {
     )
 }
 
-fn up_to(program: Program, starts: [State], positions: [Int]) -> List<State> {
+fn up_to(program: Program, starts: [State], positions: [Int], exit: Int? = none) -> List<State> {
   graph
     .reachable(starts, state => {
-      if is_at(program, state, positions) { [] } else { next_states(program, state) }
+      if is_at(program, state, positions) { return [] }
+      next_states(program, state).filter(next => next.position != exit)
     })
     .keys()
 }
@@ -96,7 +97,7 @@ fn threats(program: Program, states: Set<State>, intent: Intent, guard: u8) -> S
   starts = up_to(program, arrivals, intent.firsts)
     .filter(state => is_at(program, state, intent.firsts))
     .flat_map(state => next_states(program, state))
-  inside = up_to(program, starts, intent.lasts)
+  inside = up_to(program, starts, intent.lasts, intent.exit)
   var found = Set<(Int, Int)>()
   for runner, own in inside.group_by(state => state.runner) {
     started = reached(program, own.flat_map(state => interrupts(program, state)))
