@@ -60,7 +60,12 @@ pub fn generate(seed: Int) -> Program {
 
   for _ in 0..subroutine_count {
     writer.has_copied = false
-    entries: List<u16> = if writer.rng.chance(0.2) { writer.shared_tail() } else { [writer.routine(3)] }
+    entries: List<u16> = if writer.rng.chance(0.2) {
+      writer.shared_tail()
+    } else {
+      [writer.routine(3)]
+    }
+
     writer.subroutines.extend(entries)
     if writer.has_copied { writer.copiers.extend(entries) }
   }
