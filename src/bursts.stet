@@ -46,6 +46,9 @@ pub data Role {
 // begins a new one.
 pub fn Role.continues(self, so_far: BitSet) -> Bool { not @to_come.has_any(so_far) }
 
+// An indexed access that doesn't take a whole element could be to any byte.
+pub fn Role.is_any_byte(self) -> Bool { @so_far.is_empty() }
+
 type Member { address: Address, byte: Int }
 
 // Takes one variable's reads or its writes, in the order of their addresses, with each one once.

@@ -9,6 +9,7 @@ import ./bursts { Inlets, Role }
 import ./firmware { Firmware }
 import ./flow { PointId, RoutineId }
 import ./isa { Address }
+import ./loops { LoopId }
 import ./walks { Move, Progress, Walk }
 
 pub data Touch { byte: Int, role: Role }
@@ -17,11 +18,21 @@ pub data Touch { byte: Int, role: Role }
 pub data Touches {
   size: Int,
   at: Map<PointId, Touch> = Map(),
-  // These go from one touch to the next in its burst, in order.
+
+  // These go from one touch to the next in its burst.
   gaps: List<(Address, Address)> = [],
+
+  // The variable's indexed accesses that a loop steps through its bytes, and their innermost loops.
+  in_loops: read Map<PointId, LoopId>,
 }
 
-fn Touches.is_in_gap(self, address: Address) -> Bool {
+// Touches are added in the order of their addresses.
+pub fn Touches.add(edit self, point: PointId, address: Address, touch: Touch) {
+  @at[point] = touch
+  if touch.role.next is some(next) { @gaps.push((address, next)) }
+}
+
+pub fn Touches.is_in_gap(self, address: Address) -> Bool {
   after = @gaps.partition_point(((first, _)) => first < address)
   @gaps.get(after - 1) is some((_, next)) and address < next
 }
@@ -70,6 +81,20 @@ pub fn by_bursts(touches: Touches) -> Course {
   course
 }
 
+// Returns the touches, and the calls, at which an access can begin that's left unfinished.
+pub fn lone_starts(firmware: Firmware, inlets: Inlets, touches: Touches) -> List<PointId> {
+  flow = firmware.flow
+  {
+    ground = Ground.of(firmware, touches)
+    var judge = Judge { ground, inlets }, walk = Walk()
+    flow.with_calls_to(touches.at.keys()).filter(start => {
+      walk.rejects_from(flow, start, :idle, (point, progress) => judge.to_finish(point, progress))
+    })
+  } catch _ {
+    flow.with_calls_to(touches.at.keys())
+  }
+}
+
 // The code that can touch the element.
 type Ground {
   firmware: read Firmware,
@@ -82,14 +107,12 @@ type Ground {
 
 fn Ground.of(firmware: Firmware, touches: Touches) -> Ground {
   flow = firmware.flow
-  var calls = List<(RoutineId, RoutineId)>()
-  routines = graph.reachable(touches.at.map((point, _) => flow.points[point].routine), callee => {
-    callers = flow.routines[callee].call_sites.map(call => flow.points[call].routine)
-    for caller in callers { calls.push((caller, callee)) }
-    callers
+  routines = flow.routines_reaching(touches.at.keys() + touches.in_loops.keys()).keys()
+  calls = routines.flat_map(callee => {
+    flow.routines[callee].call_sites.map(call => (flow.points[call].routine, callee))
   })
 
-  in_order = graph.strongly_connected_components(routines.keys(), calls).flat_map(cycle => cycle)
+  in_order = graph.strongly_connected_components(routines, calls).flat_map(cycle => cycle)
   var ground = Ground { firmware, touches, routines: Set.of(in_order) }
   var walk = Walk()
   for routine in in_order {
@@ -108,10 +131,18 @@ fn Ground.touch_at(self, point: PointId) -> read Touch? {
   @touches.at.get(point)
 }
 
+fn Ground.is_loop_access(self, point: PointId) -> Bool {
+  @firmware.accesses.at[point] is not none and @touches.in_loops.has(point)
+}
+
 // Returns the subroutine that's called here, if it can touch the element.
 fn Ground.callee_at(self, point: PointId) -> RoutineId? {
   callee = try @firmware.flow.points[point].callee
   if @routines.has(callee) { callee } else { none }
+}
+
+fn Ground.is_in_gap(self, point: PointId) -> Bool {
+  @touches.is_in_gap(@firmware.flow.points[point].address)
 }
 
 fn Ground.is_event(self, point: PointId) -> Bool {
@@ -145,6 +176,10 @@ fn Ground.after(self, take so_far: BitSet, touch: Touch) -> Progress {
 fn Ground.strictly(self, point: PointId, progress: Progress, looks_on: Bool) -> Move {
   if @firmware.loops.begins_endless(point) and progress is not :idle {
     return if progress is :open(_) { :reject } else { :stop }
+  }
+
+  if @is_loop_access(point) {
+    return if progress is :finished(_) { :stop } else { :reject }
   }
 
   touch = @touch_at(point) else return @between_touches(point, progress)
@@ -207,6 +242,10 @@ fn Judge.comes_out_whole(edit self, start: PointId, progress: Progress) -> Bool 
 // The rule that follows one access, and rejects it if it's left unfinished.
 fn Judge.to_finish(edit self, point: PointId, progress: Progress) -> Move {
   if @ground.firmware.loops.begins_endless(point) and progress is :open(_) { return :reject }
+  if @ground.is_loop_access(point) {
+    return if progress is :open(_) { :reject } else { :stop }
+  }
+
   touch = @ground.touch_at(point) else return @ground.between_touches(point, progress)
   so_far = bytes_of(progress)
   if not @continues(point, touch, so_far) { return :reject }
@@ -257,6 +296,9 @@ fn Charter.step(edit self, point: PointId, progress: Progress) -> Move {
   if is_carried_round and @judge.comes_out_whole(point, :idle) { return :restart }
 
   if @ground.callee_at(point) is some(callee) { return @step_call(point, callee, progress) }
+
+  // A loop takes in the bytes before it, and they're over when it is.
+  if @ground.is_loop_access(point) and not @ground.is_in_gap(point) { return :become(:idle) }
   touch = @ground.touch_at(point) else return :pass
   var so_far = bytes_of(progress)
   if progress is :open(_) { @open_before.add(point) }
@@ -280,7 +322,7 @@ fn Charter.step_call(edit self, call: PointId, callee: RoutineId, progress: Prog
 
   // A burst isn't broken off by a subroutine that begins an access of its own.
   outlasts = is_self_contained
-    or (@ground.touches.is_in_gap(flow.points[call].address)
+    or (@ground.is_in_gap(call)
       and @finishing.rejects_in(flow, callee, progress, (point, reached) => {
         @judge.to_finish(point, reached)
       }))

@@ -116,3 +116,73 @@ test "a lone byte doesn't put a main loop's accesses out of step" {
 test "a lone byte still pairs with one in the main loop" {
   expect stretches_in("ei 1; {high} turn: {low} jmp turn") == "1 2"
 }
+
+// This takes three instructions.
+fn copying(name: Str, place: Str = "ticks+r1") -> Text {
+  "mov r1, 0; {name}: ld r0, [{place}]; jnz {name};"
+}
+
+test "a loop isn't paired with a whole access of any shape, before it or after" {
+  whole = shapes("a")[each(0..8)]
+  snap = "snap: {copying("b")} ret"
+  copy_loop = each(copying("c"), "call snap;")
+  source = "di 1; {copy_loop} ei 1; di 1; {whole} ei 1; jmp reset; {snap}; {getters}"
+  expect stretches_in(source) == ""
+}
+
+test "a loop isn't paired with another, whatever its index" {
+  second = copying("b", each("ticks+r1", "ticks+r2", "ticks+1+r1"))
+  expect stretches_in("di 1; {copying("a")} ei 1; di 1; {second} ei 1; jmp reset") == ""
+  expect stretches_in("ei 1; {copying("a")} {second} jmp reset") == "2 3|5 6"
+}
+
+test "a lone byte pairs with a loop, before it or after" {
+  lone = each(low, high, "call get_low;", "call get_high;", "ld r0, [ticks+r2];")
+  expect stretches_in("ei 1; {lone} di 1; {copying("a")} ret; {getters}") == "1 2 3 4 5"
+  expect stretches_in("{copying("a")} ei 1; {lone} ret; {getters}") == "1 2 3 4"
+  expect stretches_in("{lone} {copying("a")} {lone} ei 1; ret; {getters}") == ""
+}
+
+test "a lone byte is over with the loop that it pairs with" {
+  later = each(copying("b"), "call get_low; call get_high;", low + high)
+  expect stretches_in("{high} {copying("a")} ei 1; di 1; {later} ret; {getters}") == ""
+}
+
+test "a subroutine that reads one byte is only lone for the callers that read no more" {
+  rest = "ei 1; di 1; call get_low; call get_high; ei 1; call get_low; ret; {getters}"
+  expect stretches_in("{copying("a")} {rest}") == ""
+  expect stretches_in("{copying("a")} ei 1; call get_low; di 1; {low} {high} ret; {getters}")
+    == "1 2 3 4"
+}
+
+test "an access that can be left unfinished pairs with the loop before it" {
+  expect stretches_in("{copying("a")} ei 1; di 1; {high} jnz out; {low} out: ret")
+    == "1 2 3 4 5 6 7"
+}
+
+test "a loop between two bytes of a burst doesn't hide the rest of it" {
+  expect stretches_in("{low} {copying("a")} ei 1; {high} ret") == "0 1 2 3 4 5"
+}
+
+test "the whole of a loop is its stretch, wherever it's exposed" {
+  pair = "ld r0, [total+r1]; nop; ld r0, [total+1+r1]"
+  expect stretches_in("nop; turn: di 1; {pair}; ei 1; jnz turn; ret") == "1 2 3 4 5 6"
+  whole = "whole: ei 1; di 1; {low} {high} ret"
+  expect stretches_in("nop; turn: ld r0, [ticks+r1]; call whole; jnz turn; ret; {whole}") == "1 2 3"
+}
+
+test "a loop is left by a call outside it, as by any other instruction" {
+  turns = "turn: ld r0, [ticks+r1]; jz reset; jnz turn; ret"
+  expect stretches_in("call pause; {turns}; pause: ei 1; di 1; ret") == ""
+}
+
+test "other indexed accesses still pair with whatever comes next" {
+  byte = "byte: ld r0, [total+r1]; ret"
+  expect stretches_in("di 1; turn: call byte; jnz turn; ei 1; jmp reset; {byte}") == "0 1 2 3 4"
+  expect stretches_in("ld r0, [ticks+r1]; ei 1; di 1; {low} {high} ret") == "0 1 2 3 4"
+}
+
+test "a loop that takes a whole element at each turn has an access for each" {
+  element = "ld r0, [samples+r1]; ld r0, [samples+1+r1]"
+  expect stretches_in("nop; turn: di 1; {element}; ei 1; jnz turn; ret") == ""
+}

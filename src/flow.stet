@@ -1,4 +1,5 @@
 // Follows an image's jumps and calls from its vectors, to find all the code that can run.
+import graph
 import ./isa { Address, Instruction, Line, address_text }
 import ./priorities { Handler }
 
@@ -154,6 +155,19 @@ fn bad_target(from: Address?, target: Int, problem: Str) -> BadFirmware {
 pub fn Flow.only_after(self, id: PointId) -> PointId? {
   next = try @points[id].next
   if @points[id].branch is none and not @points[next].is_join { next } else { none }
+}
+
+// Returns the routines that run any of these points, themselves or through their calls.
+pub fn Flow.routines_reaching(self, points: [PointId]) -> Set<RoutineId> {
+  graph.reachable(points.map(id => @points[id].routine), callee => {
+    @routines[callee].call_sites.map(call => @points[call].routine)
+  })
+}
+
+// Returns these points, and the calls that can lead to one of them.
+pub fn Flow.with_calls_to(self, take points: List<PointId>) -> List<PointId> {
+  for routine in @routines_reaching(points) { points.extend(@routines[routine].call_sites) }
+  points
 }
 
 // Sorts the points by address, and keeps one for each instruction.
