@@ -81,18 +81,35 @@ pub fn by_bursts(touches: Touches) -> Course {
   course
 }
 
-// Returns the touches, and the calls, at which an access can begin that's left unfinished.
+// Returns the touches and the calls that can come next after a loop's access, and begin one that's
+// left unfinished.
 pub fn lone_starts(firmware: Firmware, inlets: Inlets, touches: Touches) -> List<PointId> {
-  flow = firmware.flow
-  {
-    ground = Ground.of(firmware, touches)
-    var judge = Judge { ground, inlets }, walk = Walk()
-    flow.with_calls_to(touches.at.keys()).filter(start => {
-      walk.rejects_from(flow, start, :idle, (point, progress) => judge.to_finish(point, progress))
-    })
-  } catch _ {
-    flow.with_calls_to(touches.at.keys())
+  lone_by_paths(firmware, inlets, touches) catch _ {
+    firmware.flow.with_calls_to(touches.at.filter_map((point, touch) => {
+      in_burst = touch.role.so_far.count() + touch.role.to_come.count() - 1
+      if in_burst < touches.size { point } else { none }
+    }))
   }
+}
+
+fn lone_by_paths(firmware: Firmware, inlets: Inlets, touches: Touches) -> List<PointId> {
+  flow = firmware.flow
+  ground = Ground.of(firmware, touches)
+  var judge = Judge { ground, inlets }, onward = Walk(), finishing = Walk(), lone = List<PointId>()
+  for access, _ in touches.in_loops {
+    _ = onward.rejects_from(flow, access, :idle, (start, _) => {
+      if not ground.is_event(start) { return :pass }
+      is_lone = finishing.rejects_from(flow, start, :idle, (point, progress) => {
+        judge.to_finish(point, progress)
+      })
+
+      if is_lone { lone.push(start) }
+      touch = ground.touch_at(start) else return :enter
+      if is_lone and touch.role.next is not none { :pass } else { :stop }
+    })
+  }
+
+  lone
 }
 
 // The code that can touch the element.

@@ -4,8 +4,9 @@ import ./search { Stretch }
 
 // Returns the stretch of each race in main, while a handler on line 0 changes every variable.
 fn stretches_in(source: Str) -> Text {
-  firmware =
-    firmware_of("reset: {source}; irq0: inc [ticks]; inc [total]; st [samples+r1], r0; ret")
+  firmware = firmware_of(
+    "reset: {source}; irq0: inc [ticks]; inc [total]; inc [record]; st [samples+r1], r0; ret"
+  )
   stretches = races.find(firmware).flat_map(finding => {
     finding.races.map(race => Stretch { routine: race.routines[0], points: race.points })
   })
@@ -186,3 +187,21 @@ test "a loop that takes a whole element at each turn has an access for each" {
   element = "ld r0, [samples+r1]; ld r0, [samples+1+r1]"
   expect stretches_in("nop; turn: di 1; {element}; ei 1; jnz turn; ret") == ""
 }
+
+test "a value of any size is finished by its last byte, beside a loop that copies it" {
+  bytes = List.filled_by(100, n => "ld r0, [record+{n}];")
+  calls = List.filled_by(100, n => "call byte{n};")
+  whole = each(bytes, calls).join("")
+  parts = List.filled_by(100, n => "byte{n}: {bytes[n]} ret").join(";")
+  copy_loop = copying("a", "record+r1")
+  expect stretches_in("di 1; {copy_loop} ei 1; di 1; {whole} ei 1; jmp reset; {parts}") == ""
+}
+
+test "with too many ways to follow, bursts decide, and an exposed gap is still found" {
+  options = List.filled_by(8, n => "jz over{n}; ld r0, [record+{n}]; over{n}: nop;").join("")
+  last = "ei 1; ld r0, [record+9]; ret"
+  expect stretches_in("ld r0, [record+8]; {options} {last}") == all_up_to(26)
+  expect stretches_in("{copying("a", "record+r1")} ei 1; di 1; {options} ret") == all_up_to(27)[2..]
+}
+
+fn all_up_to(last: Int) -> Text { List.filled_by(last + 1, n => "{n}").join(" ") }

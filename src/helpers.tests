@@ -15,6 +15,7 @@ pub fn sample_map() -> VariableMap {
     total   0x30 4
     buffer  0x40 1 16
     samples 0x60 2 4
+    record  0x200 100
     """)
 }
 
