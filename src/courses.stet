@@ -10,13 +10,14 @@ import ./firmware { Firmware }
 import ./flow { PointId, RoutineId }
 import ./isa { Address }
 import ./loops { LoopId }
+import ./variables { Variable }
 import ./walks { Move, Progress, Walk }
 
 pub data Touch { byte: Int, role: Role }
 
 // The reads of one element, or its writes.
 pub data Touches {
-  size: Int,
+  variable: Variable,
   at: Map<PointId, Touch> = Map(),
 
   // These go from one touch to the next in its burst.
@@ -65,17 +66,20 @@ pub fn Course.outlasts(self, touches: Touches, call: PointId, address: Address) 
 pub fn chart(firmware: Firmware, inlets: Inlets, touches: Touches) -> Course {
   // Nearly all code is of this kind, and a walk would find nothing more.
   is_settled = touches.at.all((_, touch) => {
-    touch.role.next is not none or touch.role.so_far.count() == touches.size
+    touch.role.next is not none or touch.role.so_far.count() == touches.variable.size
   })
 
-  if is_settled { return by_bursts(touches) }
+  is_one_byte = Set.of(touches.at.map((_, touch) => touch.byte)).size == 1
+  if is_settled or is_one_byte { return by_bursts(touches) }
   by_paths(firmware, inlets, touches) catch _ { by_bursts(touches) }
 }
 
 pub fn by_bursts(touches: Touches) -> Course {
   var course = Course {}
   for point, touch in touches.at {
-    if touch.role.so_far.count() < touches.size { course.so_far[point] = touch.role.so_far }
+    if touch.role.so_far.count() < touches.variable.size {
+      course.so_far[point] = touch.role.so_far
+    }
   }
 
   course
@@ -87,7 +91,7 @@ pub fn lone_starts(firmware: Firmware, inlets: Inlets, touches: Touches) -> List
   lone_by_paths(firmware, inlets, touches) catch _ {
     firmware.flow.with_calls_to(touches.at.filter_map((point, touch) => {
       in_burst = touch.role.so_far.count() + touch.role.to_come.count() - 1
-      if in_burst < touches.size { point } else { none }
+      if in_burst < touches.variable.size { point } else { none }
     }))
   }
 }
@@ -131,25 +135,29 @@ fn Ground.of(firmware: Firmware, touches: Touches) -> Ground {
 
   in_order = graph.strongly_connected_components(routines, calls).flat_map(cycle => cycle)
   var ground = Ground { firmware, touches, routines: Set.of(in_order) }
-  var walk = Walk()
+  var walk = Walk(), ragged = Set<RoutineId>()
   for routine in in_order {
-    is_ragged = walk.rejects_in(flow, routine, :idle, (point, progress) => {
+    is_ragged = ragged.has(routine) or walk.rejects_in(flow, routine, :idle, (point, progress) => {
       ground.strictly(point, progress, looks_on: true)
     })
 
-    if not is_ragged and not walk.leaves_open(routine, :idle) { ground.self_contained.add(routine) }
+    if is_ragged {
+      for call in flow.routines[routine].call_sites { ragged.add(flow.points[call].routine) }
+    } else if not walk.leaves_open(routine, :idle) {
+      ground.self_contained.add(routine)
+    }
   }
 
   ground
 }
 
 fn Ground.touch_at(self, point: PointId) -> read Touch? {
-  if @firmware.accesses.at[point] is none { return none }
+  if not @firmware.accesses.is_of(point, @touches.variable.address) { return none }
   @touches.at.get(point)
 }
 
 fn Ground.is_loop_access(self, point: PointId) -> Bool {
-  @firmware.accesses.at[point] is not none and @touches.in_loops.has(point)
+  @firmware.accesses.is_of(point, @touches.variable.address) and @touches.in_loops.has(point)
 }
 
 // Returns the subroutine that's called here, if it can touch the element.
@@ -185,7 +193,11 @@ fn bytes_of(progress: Progress) -> BitSet {
 
 fn Ground.after(self, take so_far: BitSet, touch: Touch) -> Progress {
   so_far.add(touch.byte)
-  if so_far.count() == @touches.size { :finished(touch.byte) } else { :open(copy so_far.key()) }
+  if so_far.count() == @touches.variable.size {
+    :finished(touch.byte)
+  } else {
+    :open(copy so_far.key())
+  }
 }
 
 // The rule that each byte carries on the access before it, and no access is left unfinished. Unless

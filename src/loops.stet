@@ -6,7 +6,7 @@ import graph { Graph, UnionFind }
 import ./flow { Flow, PointId, Routine }
 
 // A loop's number is lower than that of any loop around it.
-pub type LoopId = Int
+pub type LoopId = u32
 
 pub type Loops {
   innermost: Map<PointId, LoopId> = Map(),
@@ -88,7 +88,7 @@ fn Loops.add_routine(edit self, flow: Flow, routine: Routine) {
 
 // Walks back from the points that come round to the head.
 fn Loops.add_loop(edit self, edit nest: Nest, head: Int, latches: [Int]) {
-  id = @parents.size
+  id = u32(@parents.size)
   @parents.push(none)
   var due = copy latches, entries = List<Int>()
   due.push(head)

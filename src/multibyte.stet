@@ -6,7 +6,6 @@ import ./courses { Course, Touch, Touches }
 import ./effects { Effect }
 import ./firmware { Firmware }
 import ./flow { PointId, RoutineId }
-import ./isa { Address }
 import ./loops { LoopId }
 import ./search { Stretch, Tracker }
 
@@ -35,7 +34,7 @@ pub fn find(
 
   var by_element = Map<Element, Touches>()
   for point, step in steps {
-    edit touches = by_element.get_or_insert(step.element, Touches { size: variable.size, in_loops })
+    edit touches = by_element.get_or_insert(step.element, Touches { variable, in_loops })
     touches.add(point, firmware.flow.points[point].address, step.touch)
   }
 
@@ -52,7 +51,6 @@ pub fn find(
     for so_far, firsts in groups_of(course, in_loops) {
       tracker = NextByte {
         firmware,
-        variable: variable.address,
         steps,
         lone,
         element,
@@ -123,7 +121,6 @@ type Wait = next_byte | next_turn(LoopId) | lone_byte
 // Follows an element that's partly done as far as its next access.
 type NextByte {
   firmware: read Firmware,
-  variable: Address,
   steps: read Map<PointId, Step>,
   lone: read Set<PointId>,
   element: Element,
@@ -154,12 +151,12 @@ NextByte is Tracker {
 
   fn ignores(self, point: PointId, wait: Wait) -> Bool {
     if wait is :next_turn(id) and not @firmware.loops.holds(id, point) { return false }
-    not @firmware.accesses.is_of(point, @variable)
+    not @firmware.accesses.is_of(point, @touches.variable.address)
   }
 
   // Going into a subroutine leaves a loop, so the next turn is only awaited if it `survives`.
   fn enters(self, callee: RoutineId, wait: Wait) -> Bool {
-    wait is :next_turn(_) or @firmware.footprints.touches(callee, @variable)
+    wait is :next_turn(_) or @firmware.footprints.touches(callee, @touches.variable.address)
   }
 
   fn survives(self, call: PointId, wait: Wait) -> Bool {

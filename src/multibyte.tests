@@ -1,4 +1,5 @@
 import ./helpers { firmware_of, positions_text }
+import ./isa
 
 // Returns the multi-byte accesses in the source that main makes with line 0 enabled.
 fn exposed(source: Str) -> Text {

@@ -28,7 +28,8 @@ pub data TooManyWays {}
 data Place { point: PointId, inherited: Int?, progress: Int }
 
 // A node covers the straight-line code from its place up to the first move that isn't a pass.
-type Node { place: Place, is_rejected: Bool = false, last_link: Int? = none }
+// `older` is the node that was added before it at the same point.
+type Node { place: Place, older: Int?, is_rejected: Bool = false, last_link: Int? = none }
 
 // The nodes that lead to one node are chained together.
 type Link { from: Int, previous: Int? }
@@ -40,8 +41,7 @@ pub type Walk {
   known: Set<Progress> = Set(),
   nodes: List<Node> = [],
   links: List<Link> = [],
-  ids: Map<Place, Int> = Map(),
-  crowds: Map<PointId, Int> = Map(),
+  newest_at: Map<PointId, Int?> = Map(),
   summaries: Map<(RoutineId, Int), Summary> = Map(),
   visited: Int = 0,
 }
@@ -95,7 +95,7 @@ fn Walk.run<E>(
   rule: fn(PointId, Progress) -> Move fails E,
 ) -> Bool {
   first = @node_at(start)
-  while @visited < @nodes.size {
+  while @visited < @nodes.size and not @nodes[first].is_rejected {
     id = @visited
     @visited += 1
     var place = copy @nodes[id].place
@@ -162,15 +162,18 @@ fn Walk.advance(edit self, flow: Flow, id: Int, place: Place) {
 }
 
 fn Walk.node_at(edit self, place: Place) -> Int {
-  id = @ids.get_or_insert(place, @nodes.size)
-  if id == @nodes.size {
-    @nodes.push(Node { place })
-    edit crowd = @crowds.get_or_insert(place.point, 0)
-    crowd += 1
-    if crowd > max_nodes_per_point { fail TooManyWays {} }
+  edit newest = @newest_at.get_or_insert(place.point, none)
+  var chain = newest, count = 0
+  while chain is some(id) {
+    if @nodes[id].place == place { return id }
+    chain = @nodes[id].older
+    count += 1
   }
 
-  id
+  if count == max_nodes_per_point { fail TooManyWays {} }
+  @nodes.push(Node { place, older: newest })
+  newest = @nodes.size - 1
+  @nodes.size - 1
 }
 
 fn Walk.link(edit self, from: Int, place: Place) {

@@ -104,6 +104,30 @@ def tails():
     return code + writer_of(count), words(count), 1
 
 
+def shaped():
+    """A thousand values are each read by subroutines, by branches and by a loop, half in safety."""
+    count = 1000
+    code = ["reset: ei 1"] + [f"call f{n}" for n in range(count)] + ["jmp reset"]
+    for n in range(count):
+        low, high = f"ld r0, [v{n}]", f"ld r1, [v{n}+1]"
+        by_calls = [f"call low{n}", f"call high{n}"]
+        by_branches = [f"jz a{n}", low, f"jmp b{n}", f"a{n}: {low}", f"b{n}: {high}"]
+        by_loop = [f"c{n}: ld r0, [v{n}+r2]", f"jnz c{n}"]
+        code.append(f"f{n}:")
+        for read in by_calls, by_branches, by_loop:
+            code += ["di 1"] + read + ["ei 1"] if n % 2 else read
+        code += ["ret", f"low{n}: {low}", "ret", f"high{n}: {high}", "ret"]
+    return code + writer_of(count), words(count), 3 * count // 2
+
+
+def nested():
+    """Each of 1,000 loops is inside the last, and copies a value of its own."""
+    count = 1000
+    code = ["reset: ei 1"] + [f"l{n}: ld r0, [v{n}+r1]" for n in range(count)]
+    code += [f"jnz l{n}" for n in reversed(range(count))] + ["ret"]
+    return code + writer_of(count), words(count), count
+
+
 def check(shape):
     code, variables, race_count = shape()
     handlers = [f"h{n} {n} {n + 1}" for n in range(8) if f"irq{n}:" in code]
@@ -131,5 +155,6 @@ def check(shape):
 
 
 # The shapes that are left out here are run by slow/hostile.sh.
-for name in sys.argv[1:] or ["layered", "tangled", "flat", "deep", "wide", "tails"]:
+SHAPES = ["layered", "tangled", "flat", "deep", "wide", "tails", "shaped", "nested"]
+for name in sys.argv[1:] or SHAPES:
     check(globals()[name])
