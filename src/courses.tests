@@ -1,3 +1,4 @@
+import random
 import ./helpers { firmware_of, positions_text }
 import ./races
 import ./search { Stretch }
@@ -195,6 +196,17 @@ test "a value of any size is finished by its last byte, beside a loop that copie
   parts = List.filled_by(100, n => "byte{n}: {bytes[n]} ret").join(";")
   copy_loop = copying("a", "record+r1")
   expect stretches_in("di 1; {copy_loop} ei 1; di 1; {whole} ei 1; jmp reset; {parts}") == ""
+}
+
+test "subroutines for the bytes can be called in any number of orders" {
+  var rng = random.new(1), calls = List.filled_by(100, n => "call byte{n};"), source = ""
+  for _ in 0..100 {
+    rng.shuffle(edit calls)
+    source.add("di 1; {calls.join("")} ei 1;")
+  }
+
+  parts = List.filled_by(100, n => "byte{n}: ld r0, [record+{n}]; ret").join(";")
+  expect stretches_in("{source} jmp reset; {parts}") == ""
 }
 
 test "with too many ways to follow, bursts decide, and an exposed gap is still found" {

@@ -18,8 +18,9 @@ pub type Move =
   | reject            // the same, and reject every path that leads here
 
 // Optional accesses can leave any subset of a value's bytes touched, so a walk has to give up
-// somewhere. Whole accesses only bring one progress to a point for each order that they come in.
-const max_nodes_per_point = 64
+// somewhere. It allows a point this many nodes, and one more for each call of its routine, since
+// each caller may take the bytes in an order of its own.
+const spare_nodes_per_point = 64
 
 pub data TooManyWays {}
 
@@ -94,7 +95,7 @@ fn Walk.run<E>(
   start: Place,
   rule: fn(PointId, Progress) -> Move fails E,
 ) -> Bool {
-  first = @node_at(start)
+  first = @node_at(flow, start)
   while @visited < @nodes.size and not @nodes[first].is_rejected {
     id = @visited
     @visited += 1
@@ -125,7 +126,7 @@ fn Walk.make_move(edit self, flow: Flow, id: Int, place: Place, move: Move) {
       _ = @follow_call(flow, id, Place { ..place, progress: @number(progress) })
       @advance(flow, id, place)
     }
-    :restart => @link(id, Place { ..place, progress: @number(:idle) })
+    :restart => @link(flow, id, Place { ..place, progress: @number(:idle) })
     :stop => {}
     :reject => @reject(id)
   }
@@ -133,7 +134,7 @@ fn Walk.make_move(edit self, flow: Flow, id: Int, place: Place, move: Move) {
 
 fn Walk.follow_call(edit self, flow: Flow, id: Int, call: Place) -> RoutineId {
   callee = flow.points[call.point].callee else panic("a rule only follows calls")
-  @link(id, entry_of(flow, callee, call.progress))
+  @link(flow, id, entry_of(flow, callee, call.progress))
   callee
 }
 
@@ -141,7 +142,7 @@ fn Walk.follow_call(edit self, flow: Flow, id: Int, call: Place) -> RoutineId {
 fn Walk.advance(edit self, flow: Flow, id: Int, place: Place) {
   point = flow.points[place.point]
   if point.instruction is not :ret {
-    point.each_successor(next => @link(id, Place { ..place, point: next }))
+    point.each_successor(next => @link(flow, id, Place { ..place, point: next }))
     return
   }
 
@@ -161,7 +162,7 @@ fn Walk.advance(edit self, flow: Flow, id: Int, place: Place) {
   }
 }
 
-fn Walk.node_at(edit self, place: Place) -> Int {
+fn Walk.node_at(edit self, flow: Flow, place: Place) -> Int {
   edit newest = @newest_at.get_or_insert(place.point, none)
   var chain = newest, count = 0
   while chain is some(id) {
@@ -170,14 +171,15 @@ fn Walk.node_at(edit self, place: Place) -> Int {
     count += 1
   }
 
-  if count == max_nodes_per_point { fail TooManyWays {} }
+  calls = flow.routines[flow.points[place.point].routine].call_sites.size
+  if count == spare_nodes_per_point + calls { fail TooManyWays {} }
   @nodes.push(Node { place, older: newest })
   newest = @nodes.size - 1
   @nodes.size - 1
 }
 
-fn Walk.link(edit self, from: Int, place: Place) {
-  id = @node_at(place)
+fn Walk.link(edit self, flow: Flow, from: Int, place: Place) {
+  id = @node_at(flow, place)
   if @nodes[id].is_rejected { return @reject(from) }
   @links.push(Link { from, previous: @nodes[id].last_link })
   @nodes[id].last_link = @links.size - 1
