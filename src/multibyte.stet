@@ -2,11 +2,12 @@
 import bitset { BitSet }
 import ./accesses { Element, Site }
 import ./bursts { Inlets }
-import ./courses { Course, Touch, Touches }
+import ./courses { Course }
 import ./effects { Effect }
 import ./firmware { Firmware }
 import ./flow { PointId, RoutineId }
 import ./loops { LoopId }
+import ./pairing { Touch, Touches }
 import ./search { Stretch, Tracker }
 
 // Takes the sites that read one variable, or those that write it. Each stretch is returned with the
@@ -81,7 +82,7 @@ fn lone_starts(
   for element, touches in by_element {
     lone.extend(
       if element.index is none {
-        courses.lone_starts(firmware, inlets, touches)
+        pairing.lone_starts(firmware, inlets, touches)
       } else {
         firmware.flow.with_calls_to(touches.at.filter_map((point, touch) => {
           if touch.role.is_any_byte() and not touches.in_loops.has(point) { point } else { none }
@@ -114,8 +115,8 @@ fn groups_of(
 
 type Step { element: Element, touch: Touch }
 
-// What an access is waiting for. A loop's waits for its next turn for as long as it's in that loop,
-// and apart from that only pairs with a lone byte.
+// What an access is waiting for. One that a loop repeats waits for the next turn for as long as
+// it's in that loop, and apart from that only pairs with a lone byte.
 type Wait = next_byte | next_turn(LoopId) | lone_byte
 
 // Follows an element that's partly done as far as its next access.
