@@ -217,3 +217,19 @@ test "with too many ways to follow, bursts decide, and an exposed gap is still f
 }
 
 fn all_up_to(last: Int) -> Text { List.filled_by(last + 1, n => "{n}").join(" ") }
+
+const halves =
+  "lower: ld r0, [total]; ld r1, [total+1]; ret;" + "upper: ld r2, [total+2]; ld r3, [total+3]; ret"
+
+test "an access is one race, even if its subroutines have several bytes each" {
+  expect stretches_in("di 1; call lower; call upper; ei 1; jmp reset; {halves}") == ""
+  expect stretches_in("ei 1; call lower; call upper; jmp reset; {halves}") == "1 2"
+  expect stretches_in("ei 1; call outer; call upper; ret; outer: call lower; ret; {halves}")
+    == "1 2"
+}
+
+test "a subroutine's bytes are a race of their own if protecting the access wouldn't end it" {
+  expect stretches_in("ei 1; call lower; call upper; call upper; ret; {halves}") == "1 2|8 9"
+  opening = halves.replace("[total];", "[total]; ei 1; di 1;")
+  expect stretches_in("call lower; call upper; ret; {opening}") == "3 4 5 6"
+}

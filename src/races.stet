@@ -64,12 +64,20 @@ fn check_variable(
       not threats_to(firmware, routine, exposure, rivals_of(rivals, element)).is_empty()
     })
 
+    var found = List<Sequence>()
     for (element, stretch) in take stretches {
       var threats =
         threats_to(firmware, stretch.routine, stretch.exposure, rivals_of(rivals, element))
       for edit threat in threats { threat.call = exposing_call(firmware, stretch, threat) }
-      sequences.push(Sequence { kind, element, stretch, threats })
+      found.push(Sequence { kind, element, stretch, threats })
     }
+
+    // Only a value of over two bytes can have a sequence that's just a part of an access.
+    if kind != :read_modify_write and variable.size > 2 {
+      drop_parts(firmware, sites, kind, rivals, edit found)
+    }
+
+    sequences.append(found)
   }
 
   if sequences.is_empty() { return none }
@@ -124,6 +132,81 @@ fn threats_to(
   }
 
   threats
+}
+
+// Leaves out each sequence in a subroutine that has only some of an element's bytes, if protecting
+// the sequences that its calls are part of would protect it too.
+fn drop_parts(
+  firmware: Firmware,
+  sites: [Site],
+  kind: Kind,
+  rivals: Map<Element, Lines>,
+  edit sequences: List<Sequence>,
+) {
+  code = firmware.flow
+  if sequences.all(each => code.routines[each.stretch.routine].call_sites.is_empty()) { return }
+  var by_byte = Map<(Element, Int), List<PointId>>()
+  for site in sites {
+    is_of_kind = if kind is :multi_byte_read { site.access.reads } else { site.access.writes }
+    if is_of_kind and site.access.operand.index is none {
+      by_byte.get_or_insert((site.access.element(), site.access.byte()), []).push(site.point)
+    }
+  }
+
+  var parts = Parts { size: sites[0].access.variable.size }
+  for (element, _), points in by_byte {
+    for routine in code.routines_reaching(points) { parts.bytes.increment((element, routine)) }
+  }
+
+  for sequence in sequences {
+    for end in sequence.stretch.ends {
+      parts.threats.get_or_insert((sequence.element, end), []).extend(sequence.threats)
+    }
+  }
+
+  sequences.retain(each => not parts.covers(firmware, each, rivals_of(rivals, each.element)))
+}
+
+type Parts {
+  size: Int,
+
+  // How many of an element's bytes each routine can touch, itself or through its calls.
+  bytes: Map<(Element, RoutineId), Int> = Map(),
+
+  // The threats to the sequences that begin or end at each point.
+  threats: Map<(Element, PointId), List<Threat>> = Map(),
+}
+
+// Follows the sequence up through each call that exposes it, to a caller that has more of its
+// bytes.
+fn Parts.covers(self, firmware: Firmware, sequence: Sequence, rivals: Lines) -> Bool {
+  code = firmware.flow
+  own_bytes = @bytes.get((sequence.element, sequence.stretch.routine)) else return false
+  if own_bytes == @size { return false }
+  var due: List<(RoutineId, Effect)> = [(sequence.stretch.routine, sequence.stretch.exposure)]
+  var seen = Set.of(due)
+  while due.pop() is some((routine, inside)) {
+    if code.runners.any(runner => runner.routine == routine) { return false }
+    for call in code.routines[routine].call_sites {
+      caller = code.points[call].routine
+      exposure = firmware.enables.trace(call).now.then(inside)
+      threats = threats_to(firmware, caller, exposure, rivals)
+      if threats.is_empty() { continue }
+      if @bytes.get((sequence.element, caller)) == own_bytes {
+        if seen.add((caller, exposure)) { due.push((caller, exposure)) }
+        continue
+      }
+
+      known = @threats.get((sequence.element, call)) else return false
+      if not threats.all(threat => known.any(other => other.includes(threat))) { return false }
+    }
+  }
+
+  true
+}
+
+fn Threat.includes(self, other: Threat) -> Bool {
+  @runner == other.runner and other.handlers & ~@handlers == 0 and other.guard & ~@guard == 0
 }
 
 fn exposing_call(firmware: Firmware, stretch: Stretch, threat: Threat) -> PointId? {

@@ -91,3 +91,10 @@ test "the stretch leaves out the bytes that are already protected from one anoth
   [Finding { races: [race], .. }] = find(firmware) else panic("one race")
   expect race.points.map(id => firmware.flow.points[id].address) == [21, 24, 26, 29]
 }
+
+test "a handler that only gets into a subroutine's part of an access isn't lost" {
+  source = "reset: ei 1; call lower; ld r2, [total+2]; ld r3, [total+3]; ret;"
+    + "lower: ld r0, [total]; ei 2; di 2; ld r1, [total+1]; ret; irq0:; irq1: inc [total]; ret"
+  expect races_in(source)
+    == ["total: multi-byte read; 1 into main; di 1", "total: multi-byte read; 3 into main; di 3"]
+}
