@@ -8,9 +8,13 @@ import ./flow { Flow, PointId, Routine }
 // A loop's number is lower than that of any loop around it.
 pub type LoopId = u32
 
+// A range of numbers, which holds the ranges of the loops inside.
+data Span { start: Int, end: Int }
+
 pub type Loops {
   innermost: Map<PointId, LoopId> = Map(),
   parents: List<LoopId?> = [],
+  spans: List<Span> = [],
   is_endless_head: SideTable<PointId, Bool>,
 }
 
@@ -24,16 +28,35 @@ pub fn Loops.of(flow: Flow) -> Loops {
     if jumps_back { loops.add_routine(flow, routine) }
   }
 
+  loops.spans = spans_of(loops.parents)
   loops
+}
+
+fn spans_of(parents: [LoopId?]) -> List<Span> {
+  var sizes = List.filled(parents.size, 1)
+  for id, parent in parents {
+    if parent is some(outer) { sizes[outer] += sizes[id] }
+  }
+
+  // Each loop takes its span from the end of what's left of its parent's.
+  var spans = List.filled(parents.size, Span { start: 0, end: 0 })
+  var ends = List.filled(parents.size, 0), outermost_end = parents.size
+  for id, parent in reverse parents {
+    edit end = if parent is some(outer) { ends[outer] } else { outermost_end }
+    spans[id] = Span { start: end - sizes[id], end }
+    end = spans[id].start
+    ends[id] = spans[id].end
+  }
+
+  spans
 }
 
 // Returns the innermost loop around a point.
 pub fn Loops.around(self, point: PointId) -> LoopId? { @innermost.get(point) }
 
 pub fn Loops.holds(self, outer: LoopId, point: PointId) -> Bool {
-  var inner = @around(point)
-  while inner is some(id) and id < outer { inner = @parents[id] }
-  inner == outer
+  inner = @around(point) else return false
+  @spans[outer].start <= @spans[inner].start < @spans[outer].end
 }
 
 // Whether this is where a loop with no way out is entered, as a main loop is.
