@@ -1,17 +1,14 @@
 # Notes
 
 ## Open questions
-- SPEC.md doesn't describe the processor or the input files, so they are invented here. There's an
-  assembler because nothing else can make firmware for that processor.
-- Is a test followed by a write of a constant ("if the flag is set, clear it") a read-modify-write?
-  It's taken not to be, since the value that's written isn't computed from the one that was read.
-- How far does a read-modify-write reach? The value is followed through any registers, but through
-  only one other variable. One that's copied through two before it's written back isn't reported.
-  Beyond that, most of a program's state feeds back into itself, and the search takes far longer.
-- An image doesn't say where one multi-byte access ends and the next begins. If the bytes are read
-  by separate subroutines, or by an indexed loop, then one access's last byte is also paired with
-  the next one's first. That can be reported even though each is protected. Should there be a way
-  to silence it? Reading the bytes one after another in one routine avoids it.
+- Which access does a lone byte belong to? An image can't say, so bytes are counted as they come,
+  with the exceptions under "Other rules". That can go either way. "Low, `di`, high, low, `ei`,
+  high" is reported as two exposed accesses, though it may be one protected access between two lone
+  bytes. And if a lone byte is followed by an access that isn't one straight run, they pair, and the
+  gap inside that access isn't checked. Should doubtful cases be reported both ways?
+- Do two jumps back to one instruction make one loop or two? They're taken as one, which errs
+  towards a report. The exception is a loop with no way out, where the conditional ones make an
+  inner loop.
 
 ## Rules that must always hold
 1. If any path reaches a sequence with a competing interrupt enabled, I'm told about it.
@@ -22,11 +19,23 @@
    careful caller blamed.
 6. Protecting the stretch that I'm shown ends the race, and the stretch has nothing to spare.
 7. Firmware that can't be followed is refused, and never passed as clean.
+8. If each whole access to a value is protected from its first byte to its last, I'm told of no
+   multi-byte race on it, whatever their shapes, however often they run and in whatever order.
+9. If a competing handler can cut in between two bytes of such an access, on any path, I'm told.
 
 ## Other rules
 - A multi-byte access is a read of one byte of a value and the next read of another, or the same for
-  writes. A byte that comes again begins a new access. If that can be told in more than one way,
-  as in "high, low, high", the two that are closest together are paired.
+  writes. It's finished once it has touched every byte, and a byte that comes again begins a new
+  one. If a straight run can be told in more than one way, as in "high, low, high", the two that are
+  closest together are paired.
+- A byte from another branch or subroutine doesn't take a byte away from a straight run, unless that
+  makes every access whole, or it leads into the run with no `di` and an `ei` or a `restore`
+  follows.
+- A subroutine that makes only whole accesses takes no part in its caller's, which stays open across
+  the call. An endless loop that begins with whole accesses isn't paired with a byte from before.
+- A lone byte before a copying loop is over when that loop is. An access that some path leaves
+  unfinished counts as a lone byte, and only the next access after a loop can pair with it.
+- Indexed accesses that take a whole element in one straight run are a whole access, even in a loop.
 - A multi-byte read or a read-modify-write competes with a handler's writes. A multi-byte write also
   competes with its reads. Any byte of the same value counts.
 - Elements of an array are told apart only if both addresses are fixed. An indexed access is taken
@@ -36,7 +45,8 @@
   it. The `di` that's advised then covers that other handler.
 - A sequence that begins or ends inside a call is reported in the innermost routine that holds all
   of it, and its stretch includes that whole call.
-- Risky sequences of one variable that share an instruction are reported as one race.
+- Risky sequences of one variable that share an instruction are reported as one race. The bytes that
+  a subroutine adds to an access get no race of their own if protecting that access protects them.
 - If a stretch holds an `ei`, a `restore` or a call that might undo the advised `di`, the report
   says so.
 - Code that no vector leads to is ignored, and so are the sequences in a handler that never starts.

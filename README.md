@@ -41,8 +41,31 @@ hex or `0b` binary.
 - **Assembly source** has one instruction a line, and perhaps a `label:` before it. It can use the
   map's names, as in `[samples+1+r2]`. The labels `reset` and `irq0` to `irq7` set the vectors.
 
-Registers' values aren't tracked, so every branch is taken to go both ways. [NOTES.md](NOTES.md) says
-just what counts as a sequence, and where that errs.
+## Where an access ends
+
+Registers' values aren't tracked, so every branch is taken to go both ways. An access is finished
+once it has touched every byte of the value, whether in one run, in separate branches, in a shared
+tail or in separate subroutines. It isn't paired with the next one.
+
+If an indexed read or write is repeated by a loop in its own routine, the access is over once the
+code leaves the innermost loop around it. It isn't then paired with a later run of that loop, with
+another such loop, or with an access that takes the whole value. A lone byte before or after the
+loop still pairs with it. If a competing handler can cut in between two turns, that's a race, and
+the stretch is that loop. Any other indexed access that doesn't take a whole element pairs with
+whatever comes next, so one that's in a subroutine, with the loop in its caller, can be reported
+though it's protected. [NOTES.md](NOTES.md) has the finer rules.
+
+## What a clean run doesn't cover
+
+- **A value that's copied in pieces,** by two loops or by several runs of one. A loop is taken to
+  copy all of it, so a handler that cuts in between the loops isn't reported.
+- **A test followed by a write of a constant,** as in "if the flag is set, clear it". That isn't a
+  read-modify-write.
+- **A value that passes through two other variables** before it's written back. It's followed
+  through any registers, but through one other variable and no further.
+- **Dozens of combinations of one value's bytes** arriving at one instruction, as when many bytes
+  are each read or skipped. That value's bytes are then grouped by straight runs alone, which can
+  report a protected access of another shape, or miss an exposed one.
 
 ## What's proved
 
@@ -62,12 +85,15 @@ Following the code, carrying the enabled lines through it, finding the sequences
 stretches, reading the files and writing the report. The main test makes random firmware with known
 sequences, and runs every path and every nested interrupt on a model of the processor. The checker
 has to find just the same races, handlers and stretches, and its advice has to end each race. That
-firmware has no recursion, arrays or values of over two bytes, which are tested by examples.
+firmware has values of up to six bytes, taken in any order by straight runs, branches, shared tails,
+one-byte subroutines and loops. Recursion, arrays, lone bytes, larger values and subroutines that
+take several bytes of an access are tested by examples.
 
 ## Speed
 
-On four cores, the six 64 KiB images in test/full_images.py take from 0.02 to 2 seconds each, and up
-to 420 MB. The time grows with the number of sequences, times the code that each stays open across,
-and code that many routines jump into is analyzed once for each. Two images in slow/ are built to
-be bad at that. One with 41,000 races takes 15 seconds, and one that reads a 10,000-byte value a
-byte at a time, with a branch around each read, takes a minute and 5 GB.
+On four cores, the eight 64 KiB images in test/full_images.py take from 0.02 to 2 seconds each, and
+up to 420 MB. The time grows with the number of sequences, times the code that each stays open
+across, and code that many routines jump into is analyzed once for each. So is code that's inside
+many nested copying loops: 3,000 of them on one value take 8 seconds and 2 GB. Two images in slow/
+are built to be slow. One with 41,000 races takes 15 seconds, and one that reads a 10,000-byte value
+a byte at a time, with a branch around each read, takes a minute and 5 GB.

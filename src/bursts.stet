@@ -1,4 +1,4 @@
-// Decides which reads of a multi-byte variable belong together, or which writes.
+// Decides which reads of a multi-byte variable belong together in a straight run, or which writes.
 //
 // An image doesn't say where one access to a variable ends and the next begins. In a loop, "low,
 // high" is followed by "low" again, and the gap before that one needs no protection. So the

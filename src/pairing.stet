@@ -173,8 +173,7 @@ fn Judge.is_enabled_before_repeat(self, start: PointId, so_far: BitSet) -> Bool 
 }
 
 // Whether a call or a branch leads straight into this touch, with no `di` to mark a new beginning.
-// If the bursts were cut between this touch and the last, they've already gone by which are
-// closest.
+// If the last touch is in the same straight run, the bursts have already paired the closest.
 fn Judge.is_led_into(self, start: PointId) -> Bool {
   flow = @ground.firmware.flow
   address = flow.points[start].address

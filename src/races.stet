@@ -177,8 +177,7 @@ type Parts {
   threats: Map<(Element, PointId), List<Threat>> = Map(),
 }
 
-// Follows the sequence up through each call that exposes it, to a caller that has more of its
-// bytes.
+// Follows the sequence up through each call that exposes it, to a caller that has more bytes.
 fn Parts.covers(self, firmware: Firmware, sequence: Sequence, rivals: Lines) -> Bool {
   code = firmware.flow
   own_bytes = @bytes.get((sequence.element, sequence.stretch.routine)) else return false
