@@ -4,8 +4,8 @@
 - Which access does a lone byte belong to? An image can't say, so bytes are counted as they come,
   with the exceptions under "Other rules". That can go either way. "Low, `di`, high, low, `ei`,
   high" is reported as two exposed accesses, though it may be one protected access between two lone
-  bytes. And if a lone byte is followed by an access that isn't one straight run, they pair, and the
-  gap inside that access isn't checked. Should doubtful cases be reported both ways?
+  bytes. "`di`, high, `call` low, `ei`, `call` high" is clean, though it may be a lone byte and then
+  an exposed access. Should every doubtful case be reported both ways?
 - Do two jumps back to one instruction make one loop or two? They're taken as one, which errs
   towards a report. The exception is a loop with no way out, where the conditional ones make an
   inner loop.
@@ -28,6 +28,8 @@
   writes. It's finished once it has touched every byte, and a byte that comes again begins a new
   one. If a straight run can be told in more than one way, as in "high, low, high", the two that are
   closest together are paired.
+- If "high, low, high" isn't one straight run, the first two are paired. So are the last two if
+  they're closer, unless an `ei` or a `restore` parts them and no `di` parts the first two.
 - A byte from another branch or subroutine doesn't take a byte away from a straight run, unless that
   makes every access whole, or it leads into the run with no `di` and an `ei` or a `restore`
   follows.

@@ -91,7 +91,7 @@ take several bytes of an access are tested by examples.
 
 ## Speed
 
-On four cores, the eight 64 KiB images in test/full_images.py take from 0.02 to 2 seconds each, and
+On four cores, the eight 64 KiB images in test/full_images.py take from 0.02 to 3 seconds each, and
 up to 420 MB. The time grows with the number of sequences, times the code that each stays open
 across, and code that many routines jump into is analyzed once for each. So is code that's inside
 many nested copying loops: 3,000 of them on one value take 8 seconds and 2 GB. Two images in slow/

@@ -92,10 +92,20 @@ fn by_paths(firmware: Firmware, inlets: Inlets, touches: Touches) -> Course {
 }
 
 fn Charter.step(edit self, point: PointId, progress: Progress) -> Move {
+  if progress is not :open(_) { return @carry_on(point, progress) }
+
   // A stray byte would otherwise put a main loop's whole accesses out of step for good.
-  is_carried_round = progress is :open(_) and @ground.firmware.loops.begins_endless(point)
+  is_carried_round = @ground.firmware.loops.begins_endless(point)
   if is_carried_round and @judge.comes_out_whole(point, :idle) { return :restart }
 
+  move = @carry_on(point, progress)
+  is_doubtful = move is :enter | :become(_)
+    and @ground.is_event(point)
+    and @judge.may_begin_anew(point, progress)
+  if is_doubtful { :fork(move) } else { move }
+}
+
+fn Charter.carry_on(edit self, point: PointId, progress: Progress) -> Move {
   if @ground.callee_at(point) is some(callee) { return @step_call(point, callee, progress) }
 
   // A loop takes in the bytes before it, and they're over when it is.

@@ -233,3 +233,22 @@ test "a subroutine's bytes are a race of their own if protecting the access woul
   opening = halves.replace("[total];", "[total]; ei 1; di 1;")
   expect stretches_in("call lower; call upper; ret; {opening}") == "3 4 5 6"
 }
+
+test "a lone byte doesn't hide the gap in a closer pair that isn't one straight run" {
+  pair = "call get_low; call get_high"
+  expect stretches_in("ei 1; {high} nop; {pair}; ret; {getters}") == "1 2 3 4"
+  opening = getters.replace("get_high:", "get_high: ei 1;")
+  expect stretches_in("{high} nop; {pair}; ret; {opening}") == "2 3"
+  apart = "di 1; call get_low; ei 1; di 1; call get_high"
+  expect stretches_in("{high} nop; nop; nop; {apart}; ret; {getters}") == "5 6 7 8"
+}
+
+test "an access isn't paired with a lone byte that's further off, or that follows its ei" {
+  expect stretches_in("ei 1; call get_low; call get_high; {low} ret; {getters}") == "1 2"
+  expect stretches_in("di 1; {low} nop; nop; nop; call get_high; ei 1; {low} ret; {getters}") == ""
+}
+
+test "part of a value in one straight run is paired by its bursts alone" {
+  run = "ld r0, [total+3]; nop; ld r0, [total+2]; nop; ld r0, [total+1]; nop; nop; nop"
+  expect stretches_in("ei 1; {run}; ld r0, [total]; ld r0, [total+3]; ret") == "1 2 3 4 5|9 10"
+}

@@ -33,6 +33,11 @@ pub fn Touches.add(edit self, point: PointId, address: Address, touch: Touch) {
   if touch.role.next is some(next) { @gaps.push((address, next)) }
 }
 
+// Whether the burst that this role is in has every byte.
+fn Touches.is_whole(self, role: Role) -> Bool {
+  role.so_far.count() + role.to_come.count() - 1 == @variable.size
+}
+
 pub fn Touches.is_in_gap(self, address: Address) -> Bool {
   after = @gaps.partition_point(((first, _)) => first < address)
   @gaps.get(after - 1) is some((_, next)) and address < next
@@ -46,6 +51,9 @@ pub type Ground {
 
   // These make whole accesses and nothing else, so they take no part in their callers'.
   pub readonly self_contained: Set<RoutineId> = Set(),
+
+  // These break off an access, or have a loop's, or call a routine that does.
+  ragged: Set<RoutineId> = Set(),
 }
 
 pub fn Ground.of(firmware: Firmware, touches: Touches) -> Ground {
@@ -58,16 +66,16 @@ pub fn Ground.of(firmware: Firmware, touches: Touches) -> Ground {
   // A routine is judged after those that it calls, unless they call it too.
   in_order = graph.strongly_connected_components(routines, calls).flat_map(cycle => cycle)
   var ground = Ground { firmware, touches, routines: Set.of(in_order) }
-
-  // A ragged routine breaks off an access, or has a loop's, or calls one that does.
-  var walk = Walk(), ragged = Set<RoutineId>()
+  var walk = Walk()
   for routine in in_order {
-    is_ragged = ragged.has(routine) or walk.rejects_in(flow, routine, :idle, (point, progress) => {
-      ground.strictly(point, progress, looks_on: true)
-    })
+    is_ragged = ground.ragged.has(routine)
+      or walk.rejects_in(flow, routine, :idle, (point, progress) => {
+        ground.strictly(point, progress, looks_on: true)
+      })
 
     if is_ragged {
-      for call in flow.routines[routine].call_sites { ragged.add(flow.points[call].routine) }
+      ground.ragged.add(routine)
+      for call in flow.routines[routine].call_sites { ground.ragged.add(flow.points[call].routine) }
     } else if not walk.leaves_open(routine, :idle) {
       ground.self_contained.add(routine)
     }
@@ -95,8 +103,37 @@ pub fn Ground.is_in_gap(self, point: PointId) -> Bool {
   @touches.is_in_gap(@firmware.flow.points[point].address)
 }
 
-fn Ground.is_event(self, point: PointId) -> Bool {
+// Whether this is a touch, or a call that can lead to one.
+pub fn Ground.is_event(self, point: PointId) -> Bool {
   @touch_at(point) is not none or @callee_at(point) is not none
+}
+
+fn Ground.is_event_or_disable(self, point: PointId) -> Bool {
+  @is_event(point) or @firmware.flow.points[point].instruction is :disable(_)
+}
+
+// Returns the wanted point that's nearest before this one in its routine, by address.
+fn Ground.last_before(self, start: PointId, is_wanted: fn(PointId) -> Bool) -> PointId? {
+  flow = @firmware.flow
+  earlier = flow.routines[flow.points[start].routine].points.filter(id => {
+    flow.points[id].address < flow.points[start].address and is_wanted(id)
+  })
+
+  earlier.max_by(id => flow.points[id].address)
+}
+
+// Goes forward in a routine, taking no conditional jump, to the next touch or call of one. It's
+// returned with whether an `ei` or a `restore` came first.
+fn Ground.next_event(self, start: PointId) -> (PointId, Bool)? {
+  flow = @firmware.flow
+  var point = start, is_enabled = false
+  loop {
+    next = try (flow.points[point].next else flow.points[point].branch)
+    if flow.points[next].address <= flow.points[point].address { return none }
+    if @is_event(next) { return (next, is_enabled) }
+    if flow.points[next].instruction is :enable(_) | :restore { is_enabled = true }
+    point = next
+  }
 }
 
 // The move at anything but a touch, for a rule that looks ahead. It rejects an access that's still
@@ -177,14 +214,29 @@ fn Judge.is_enabled_before_repeat(self, start: PointId, so_far: BitSet) -> Bool 
 fn Judge.is_led_into(self, start: PointId) -> Bool {
   flow = @ground.firmware.flow
   address = flow.points[start].address
-  marks = flow.routines[flow.points[start].routine].points.filter(id => {
-    flow.points[id].address < address
-      and (flow.points[id].instruction is :disable(_) or @ground.is_event(id))
-  })
-
-  last = marks.max_by(id => flow.points[id].address) else return true
+  last = @ground.last_before(start, id => @ground.is_event_or_disable(id)) else return true
   touch = @ground.touch_at(last) else return flow.points[last].callee is not none
   touch.role.next == address or not @inlets.is_one_way(flow.points[last].address, address)
+}
+
+// Whether this touch or call may as well begin an access, as the middle of "high, low, high" may if
+// it's closer to the third. Outside one burst, distance is too rough a guide to rule out either.
+pub fn Judge.may_begin_anew(edit self, start: PointId, progress: Progress) -> Bool {
+  flow = @ground.firmware.flow
+  if @ground.callee_at(start) is some(callee) and @ground.ragged.has(callee) { return false }
+  if @ground.touch_at(start) is some(touch) {
+    if touch.role.so_far.count() > 1 or @ground.touches.is_whole(touch.role) { return false }
+  }
+
+  (next, is_enabled_between) = @ground.next_event(start) else return false
+  if @comes_out_whole(start, progress) or not @comes_out_whole(start, :idle) { return false }
+
+  last = @ground.last_before(start, id => @ground.is_event_or_disable(id))
+  follows_disable = last is some(id) and flow.points[id].instruction is :disable(_)
+  if is_enabled_between and not follows_disable { return false }
+  previous = @ground.last_before(start, id => @ground.is_event(id)) else return true
+  address = Int(flow.points[start].address)
+  flow.points[next].address - address < address - flow.points[previous].address
 }
 
 pub fn Judge.comes_out_whole(edit self, start: PointId, progress: Progress) -> Bool {
@@ -213,8 +265,7 @@ pub fn Judge.to_finish(edit self, point: PointId, progress: Progress) -> Move {
 pub fn lone_starts(firmware: Firmware, inlets: Inlets, touches: Touches) -> List<PointId> {
   lone_by_paths(firmware, inlets, touches) catch _ {
     firmware.flow.with_calls_to(touches.at.filter_map((point, touch) => {
-      in_burst = touch.role.so_far.count() + touch.role.to_come.count() - 1
-      if in_burst < touches.variable.size { point } else { none }
+      if touches.is_whole(touch.role) { none } else { point }
     }))
   }
 }

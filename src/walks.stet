@@ -14,6 +14,7 @@ pub type Move =
   | enter             // follow a call, and go on with whatever comes back
   | visit(Progress)   // follow a call with this progress, and step over it too
   | restart           // take this instruction again, with nothing open
+  | fork(Move)        // do that, and make this move too
   | stop              // leave this path
   | reject            // the same, and reject every path that leads here
 
@@ -44,7 +45,7 @@ pub type Walk {
   links: List<Link> = [],
   newest_at: Map<PointId, Int?> = Map(),
   summaries: Map<(RoutineId, Int), Summary> = Map(),
-  visited: Int = 0,
+  due: List<Int> = [],  // The newest come first, so a question needn't wait for an earlier one's.
 }
 
 pub fn Walk.new() -> Walk { Walk {} }
@@ -96,9 +97,7 @@ fn Walk.run<E>(
   rule: fn(PointId, Progress) -> Move fails E,
 ) -> Bool {
   first = @node_at(flow, start)
-  while @visited < @nodes.size and not @nodes[first].is_rejected {
-    id = @visited
-    @visited += 1
+  while not @nodes[first].is_rejected and @due.pop() is some(id) {
     var place = copy @nodes[id].place
     var move = rule(place.point, @known.key_at(place.progress))
     while move is :pass and flow.only_after(place.point) is some(next) {
@@ -127,6 +126,10 @@ fn Walk.make_move(edit self, flow: Flow, id: Int, place: Place, move: Move) {
       @advance(flow, id, place)
     }
     :restart => @link(flow, id, Place { ..place, progress: @number(:idle) })
+    :fork(other) => {
+      @make_move(flow, id, place, :restart)
+      @make_move(flow, id, place, other)
+    }
     :stop => {}
     :reject => @reject(id)
   }
@@ -174,6 +177,7 @@ fn Walk.node_at(edit self, flow: Flow, place: Place) -> Int {
   calls = flow.routines[flow.points[place.point].routine].call_sites.size
   if count == spare_nodes_per_point + calls { fail TooManyWays {} }
   @nodes.push(Node { place, older: newest })
+  @due.push(@nodes.size - 1)
   newest = @nodes.size - 1
   @nodes.size - 1
 }
