@@ -252,3 +252,9 @@ test "part of a value in one straight run is paired by its bursts alone" {
   run = "ld r0, [total+3]; nop; ld r0, [total+2]; nop; ld r0, [total+1]; nop; nop; nop"
   expect stretches_in("ei 1; {run}; ld r0, [total]; ld r0, [total+3]; ret") == "1 2 3 4 5|9 10"
 }
+
+test "the access around a call doesn't put the subroutine's own in doubt" {
+  pairs = "{low} nop; call get_high; call get_low; call get_high; ret"
+  expect stretches_in("call get_low; call sub; call get_low; ret; sub: ei 1; {pairs}; {getters}")
+    == "5 6 7|8 9"
+}

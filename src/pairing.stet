@@ -137,16 +137,17 @@ fn Ground.next_event(self, start: PointId) -> (PointId, Bool)? {
 }
 
 // The move at anything but a touch, for a rule that looks ahead. It rejects an access that's still
-// open when its runner ends.
+// open when its runner ends, or a self-contained routine.
 fn Ground.between_touches(self, id: PointId, progress: Progress) -> Move {
   if @callee_at(id) is some(callee) {
     return if @self_contained.has(callee) { :pass } else { :enter }
   }
 
   point = @firmware.flow.points[id]
-  is_end =
-    point.instruction is :ret and @firmware.flow.routines[point.routine].call_sites.is_empty()
-  if is_end and progress is :open(_) { :reject } else { :pass }
+  if point.instruction is not :ret { return :pass }
+  is_end = @self_contained.has(point.routine)
+    or @firmware.flow.routines[point.routine].call_sites.is_empty()
+  if not is_end { :pass } else if progress is :open(_) { :reject } else { :stop }
 }
 
 pub fn bytes_of(progress: Progress) -> BitSet {
@@ -191,7 +192,6 @@ pub fn Judge.new(ground: Ground, inlets: Inlets) -> Judge { Judge { ground, inle
 pub fn Judge.continues(edit self, point: PointId, touch: Touch, so_far: BitSet) -> Bool {
   if so_far.has(touch.byte) { return false }
   touch.role.continues(so_far)
-    or @ground.self_contained.has(@ground.firmware.flow.points[point].routine)
     or @comes_out_whole(point, :open(copy so_far.key()))
     or (@is_enabled_before_repeat(point, so_far) and @is_led_into(point))
 }
