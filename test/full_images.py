@@ -6,18 +6,12 @@ import subprocess
 import sys
 import time
 
+sys.dont_write_bytecode = True
+import compiler
+
 PROGRAM = os.environ["PROGRAM"]
 ROOM = 0x10000 - 18
 SECONDS = int(os.environ.get("SECONDS_EACH", 40))  # The machine may be slow or busy.
-
-
-def size_of(line):
-    mnemonic, _, operands = line.split(":")[-1].strip().partition(" ")
-    if mnemonic in ("ld", "st"):
-        return 4 if "+r" in operands else 3
-    if ", r" in operands or mnemonic in ("ei", "di"):
-        return 2
-    return 3 if operands else 1 if mnemonic else 0
 
 
 def words(count):
@@ -26,6 +20,12 @@ def words(count):
 
 def writer_of(count):
     return ["irq0:"] + [f"st [v{n}], r0" for n in range(count)] + ["ret"]
+
+
+def compiled():
+    """What a compiler might write. Its handlers share four priorities."""
+    code, variables, _ = compiler.firmware(0)
+    return code, variables, 3359
 
 
 def layered():
@@ -130,10 +130,11 @@ def nested():
 
 def check(shape):
     code, variables, race_count = shape()
-    handlers = [f"h{n} {n} {n + 1}" for n in range(8) if f"irq{n}:" in code]
+    peers = 2 if shape is compiled else 1
+    handlers = [f"h{n} {n} {1 + n // peers}" for n in range(8) if f"irq{n}:" in code]
 
     # The rest of the image is code too, which main runs first.
-    spare = ROOM - sum(size_of(line) for line in code)
+    spare = ROOM - sum(compiler.size_of(line) for line in code)
     assert spare >= 0, spare
     code[0:1] = ["reset:"] + ["nop"] * spare + [code[0].partition(":")[2]]
     for name, lines in ("source", code), ("map", variables), ("priorities", handlers):
@@ -155,6 +156,6 @@ def check(shape):
 
 
 # The shapes that are left out here are run by slow/hostile.sh.
-SHAPES = ["layered", "tangled", "flat", "deep", "wide", "tails", "shaped", "nested"]
+SHAPES = ["compiled", "layered", "tangled", "flat", "deep", "wide", "tails", "shaped", "nested"]
 for name in sys.argv[1:] or SHAPES:
     check(globals()[name])
