@@ -1,0 +1,29 @@
+// All that's known about an image before its sequences are looked for.
+import ./accesses { Accesses }
+import ./enables { Enables }
+import ./flow { Flow }
+import ./footprints { Footprints }
+import ./loops { Loops }
+import /src/priorities { Handler }
+import ./registers { Survey }
+import /src/variables { VariableMap }
+
+pub data Firmware {
+  map: VariableMap,
+  flow: Flow,
+  loops: Loops,
+  accesses: Accesses,
+  footprints: Footprints,
+  survey: Survey,
+  enables: Enables,
+}
+
+pub fn analyze(image: [u8], take map: VariableMap, handlers: [Handler]) -> Firmware {
+  code = flow.follow(image, handlers)
+  touched = accesses.collect(code, map)
+  footprints = Footprints.of(code, touched)
+  survey = Survey.of(code, touched)
+  enabled = enables.analyze(code, handlers)
+  loops = Loops.of(code)
+  Firmware { map, flow: code, loops, accesses: touched, footprints, survey, enables: enabled }
+}

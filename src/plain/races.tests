@@ -1,0 +1,305 @@
+// Puts the sequences, the enabled interrupts and the competing accesses together.
+import graph { UnionFind }
+import parallel
+import ./accesses { Element, Site }
+import ./bursts { Inlets }
+import ./conflicts { Kind, Use }
+import /src/effects { Effect, Enabled }
+import ./firmware { Firmware }
+import ./flow { PointId, RoutineId, Runner }
+import /src/isa { Address, Lines }
+import ./multibyte
+import ./search { Stretch }
+import ./updates
+import /src/variables { Variable }
+
+// The handlers that can disturb a sequence when one runner runs it.
+pub data Threat {
+  runner: Int,  // an index into the flow's runners
+  handlers: Lines,
+  guard: Lines,    // the enabled lines that are theirs, or whose handlers let them in
+  call: PointId?,  // one call that exposes the sequence, if it's in a subroutine
+}
+
+// Risky sequences of one variable that overlap, so that they have to be protected as one.
+pub data Race {
+  kinds: List<Kind> = [],
+  routines: List<RoutineId> = [],
+  // This is the stretch to protect. It and `ends` are in address order.
+  points: List<PointId> = [],
+  ends: List<PointId> = [],
+  threats: List<Threat> = [],  // There's at most one for each runner.
+}
+
+pub data Competitor { point: PointId, handlers: Lines }
+
+pub data Finding { variable: Variable, races: List<Race>, competitors: List<Competitor> }
+
+// Returns a finding for each variable that has a race, in the order of their addresses.
+pub fn find(firmware: Firmware) -> List<Finding> {
+  inlets = Inlets.of(firmware.flow)
+  findings = parallel.map(firmware.accesses.by_variable.entry_list(), entry => {
+    check_variable(firmware, inlets, entry.key, entry.value)
+  })
+
+  findings.filter_map(finding => finding)
+}
+
+type Sequence { kind: Kind, element: Element, stretch: Stretch, threats: List<Threat> }
+
+fn check_variable(
+  firmware: Firmware,
+  inlets: Inlets,
+  variable: Variable,
+  sites: [Site],
+) -> Finding? {
+  uses =
+    sites.map(site => Use { access: site.access, handlers: firmware.accesses.handlers[site.point] })
+  elements = Set.of(sites.map(site => site.access.element())).keys()
+  var sequences = List<Sequence>()
+  for kind in Kind.all {
+    rivals = Map.of(elements, element => (element, conflicts.competitors(uses, kind, element)))
+    if rivals.all((_, lines) => lines == 0) { continue }
+    stretches = find_stretches(firmware, inlets, sites, kind, (element, routine, exposure) => {
+      not threats_to(firmware, routine, exposure, rivals_of(rivals, element)).is_empty()
+    })
+
+    var found = List<Sequence>()
+    for (element, stretch) in take stretches {
+      var threats =
+        threats_to(firmware, stretch.routine, stretch.exposure, rivals_of(rivals, element))
+      for edit threat in threats { threat.call = exposing_call(firmware, stretch, threat) }
+      found.push(Sequence { kind, element, stretch, threats })
+    }
+
+    // Only a value of over two bytes can have a sequence that's just a part of an access.
+    if kind != :read_modify_write and variable.size > 2 {
+      drop_parts(firmware, sites, kind, rivals, edit found)
+    }
+
+    sequences.append(found)
+  }
+
+  if sequences.is_empty() { return none }
+  Finding {
+    variable,
+    races: merge(firmware, sequences),
+    competitors: competitors_of(firmware, sites, sequences),
+  }
+}
+
+fn rivals_of(rivals: Map<Element, Lines>, element: Element) -> Lines {
+  rivals.get(element) else panic("a sequence begins at one of its variable's sites")
+}
+
+fn find_stretches(
+  firmware: Firmware,
+  inlets: Inlets,
+  sites: [Site],
+  kind: Kind,
+  is_risky: fn(Element, RoutineId, Effect) -> Bool,
+) -> List<(Element, Stretch)> {
+  reads = sites.filter(site => site.access.reads)
+  writes = sites.filter(site => site.access.writes)
+  match kind {
+    :read_modify_write => updates.find(firmware, sites, is_risky)
+    :multi_byte_read => multibyte.find(firmware, inlets, reads, is_risky)
+    :multi_byte_write => multibyte.find(firmware, inlets, writes, is_risky)
+  }
+}
+
+fn threats_to(
+  firmware: Firmware,
+  routine: RoutineId,
+  exposure: Effect,
+  rivals: Lines,
+) -> List<Threat> {
+  enables = firmware.enables
+  var threats = List<Threat>()
+  for index, runner in firmware.flow.runners {
+    enabled = enables.enabled(index, routine, exposure)
+    handlers = enables.cutting_in(runner, enabled) & rivals
+    if handlers == 0 { continue }
+
+    var guard = u8(0)
+    for line in 0..isa.line_count {
+      if enables.cutting_in(runner, enabled & isa.only(line)) & handlers != 0 {
+        guard |= isa.only(line)
+      }
+    }
+
+    threats.push(Threat { runner: index, handlers, guard, call: none })
+  }
+
+  threats
+}
+
+// Leaves out each sequence in a subroutine that has only some of an element's bytes, if protecting
+// the sequences that its calls are part of would protect it too.
+fn drop_parts(
+  firmware: Firmware,
+  sites: [Site],
+  kind: Kind,
+  rivals: Map<Element, Lines>,
+  edit sequences: List<Sequence>,
+) {
+  code = firmware.flow
+  if sequences.all(each => code.routines[each.stretch.routine].call_sites.is_empty()) { return }
+  var by_byte = Map<(Element, Int), List<PointId>>()
+  for site in sites {
+    is_of_kind = if kind is :multi_byte_read { site.access.reads } else { site.access.writes }
+    if is_of_kind and site.access.operand.index is none {
+      by_byte.get_or_insert((site.access.element(), site.access.byte()), []).push(site.point)
+    }
+  }
+
+  var parts = Parts { size: sites[0].access.variable.size }
+  for (element, _), points in by_byte {
+    for routine in code.routines_reaching(points) { parts.bytes.increment((element, routine)) }
+  }
+
+  for sequence in sequences {
+    for end in sequence.stretch.ends {
+      parts.threats.get_or_insert((sequence.element, end), []).extend(sequence.threats)
+    }
+  }
+
+  sequences.retain(each => not parts.covers(firmware, each, rivals_of(rivals, each.element)))
+}
+
+type Parts {
+  size: Int,
+
+  // How many of an element's bytes each routine can touch, itself or through its calls.
+  bytes: Map<(Element, RoutineId), Int> = Map(),
+
+  // The threats to the sequences that begin or end at each point.
+  threats: Map<(Element, PointId), List<Threat>> = Map(),
+}
+
+// Follows the sequence up through each call that exposes it, to a caller that has more bytes.
+fn Parts.covers(self, firmware: Firmware, sequence: Sequence, rivals: Lines) -> Bool {
+  code = firmware.flow
+  own_bytes = @bytes.get((sequence.element, sequence.stretch.routine)) else return false
+  if own_bytes == @size { return false }
+  var due: List<(RoutineId, Effect)> = [(sequence.stretch.routine, sequence.stretch.exposure)]
+  var seen = Set.of(due)
+  while due.pop() is some((routine, inside)) {
+    if code.runners.any(runner => runner.routine == routine) { return false }
+    for call in code.routines[routine].call_sites {
+      caller = code.points[call].routine
+      exposure = firmware.enables.trace(call).now.then(inside)
+      threats = threats_to(firmware, caller, exposure, rivals)
+      if threats.is_empty() { continue }
+      if @bytes.get((sequence.element, caller)) == own_bytes {
+        if seen.add((caller, exposure)) { due.push((caller, exposure)) }
+        continue
+      }
+
+      known = @threats.get((sequence.element, call)) else return false
+      if not threats.all(threat => known.any(other => other.includes(threat))) { return false }
+    }
+  }
+
+  true
+}
+
+fn Threat.includes(self, other: Threat) -> Bool {
+  @runner == other.runner and other.handlers & ~@handlers == 0 and other.guard & ~@guard == 0
+}
+
+fn exposing_call(firmware: Firmware, stretch: Stretch, threat: Threat) -> PointId? {
+  firmware.flow.routines[stretch.routine].call_sites.first_where(call => {
+    exposure = firmware.enables.trace(call).now.then(stretch.exposure)
+    caller = firmware.flow.points[call].routine
+    firmware.enables.enabled(threat.runner, caller, exposure) & threat.guard != 0
+  })
+}
+
+fn merge(firmware: Firmware, sequences: [Sequence]) -> List<Race> {
+  code = firmware.flow
+  var groups = UnionFind(), owners = Map<Address, Int>()
+  for index, sequence in sequences {
+    for point in sequence.stretch.points {
+      _ = groups.union(index, owners.get_or_insert(code.points[point].address, index))
+    }
+  }
+
+  var by_group = Map<Int, Race>()
+  for index, sequence in sequences {
+    by_group.get_or_insert(groups.find(index), Race {}).add(sequence)
+  }
+
+  var races = by_group.values()
+  for edit race in races {
+    race.routines.sort_by(routine => code.routines[routine].address)
+    race.routines.dedup()
+    race.points = code.in_address_order(race.points)
+    race.ends = code.in_address_order(race.ends)
+    race.threats.sort_by(threat => threat.runner)
+  }
+
+  races.sorted_by(race => code.points[race.points[0]].address)
+}
+
+fn Race.add(edit self, sequence: Sequence) {
+  @kinds.push_unique(sequence.kind)
+  @routines.push(sequence.stretch.routine)
+  @points.extend(sequence.stretch.points)
+  @ends.extend(sequence.stretch.ends)
+  for threat in sequence.threats {
+    edit known = @threats.first_where(each => each.runner == threat.runner) else {
+      @threats.push(threat)
+      continue
+    }
+
+    known.handlers |= threat.handlers
+    known.guard |= threat.guard
+  }
+}
+
+// Returns the accesses that compete with any of the sequences, by handlers that can cut into it.
+fn competitors_of(firmware: Firmware, sites: [Site], sequences: [Sequence]) -> List<Competitor> {
+  var cutting_in = Map<(Kind, Element), Lines>()
+  for sequence in sequences {
+    for threat in sequence.threats {
+      cutting_in.get_or_insert((sequence.kind, sequence.element), 0) |= threat.handlers
+    }
+  }
+
+  var by_address = Map<Address, Competitor>()
+  for site in sites {
+    for (kind, element), lines in cutting_in {
+      handlers = lines & firmware.accesses.handlers[site.point]
+      if handlers == 0 or not conflicts.competes(site.access, kind, element) { continue }
+      address = firmware.flow.points[site.point].address
+      by_address.get_or_insert(address, Competitor {
+        point: site.point,
+        handlers,
+      }).handlers |= handlers
+    }
+  }
+
+  by_address.values()
+}
+
+// Returns the lines to disable for the whole of the stretch.
+pub fn Race.guard(self) -> Lines {
+  var lines = u8(0)
+  for threat in @threats { lines |= threat.guard }
+  lines
+}
+
+// Returns the instructions in the stretch that might undo a `di` that's put before it.
+pub fn Race.reopeners(self, firmware: Firmware) -> List<PointId> {
+  guard = @guard()
+  @points.filter(id => {
+    point = firmware.flow.points[id]
+    if point.callee is some(callee) {
+      exit = firmware.enables.exit(callee) else return true
+      return exit.seen.apply(Enabled.of(0)).lines() & guard != 0
+    }
+
+    point.instruction is :restore or (point.instruction is :enable(lines) and lines & guard != 0)
+  })
+}

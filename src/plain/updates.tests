@@ -1,0 +1,123 @@
+// Finds read-modify-write sequences: a value is read from a variable, and something that's computed
+// from it is written back. On the way it can pass through registers, the carry, and one other
+// variable, such as a compiler's temporary.
+import ./accesses { Element, Site }
+import /src/effects { Effect }
+import ./firmware { Firmware }
+import ./flow { PointId, RoutineId }
+import /src/isa { Address, Operand }
+import ./registers { Holders }
+import ./search { Stretch, Tracker }
+
+// Takes one variable's sites. Each stretch is returned with the element that it's about.
+pub fn find(
+  firmware: Firmware,
+  sites: [Site],
+  is_risky: fn(Element, RoutineId, Effect) -> Bool,
+) -> List<(Element, Stretch)> {
+  var loads = Map<Element, List<(PointId, Value)>>()
+  for site in sites {
+    if firmware.flow.points[site.point].instruction is :load(register, _) {
+      value = Value { holder: :register(registers.holder(register)) }
+      loads.get_or_insert(site.access.element(), []).push((site.point, value))
+    }
+  }
+
+  var found = List<(Element, Stretch)>()
+  for element, firsts in loads {
+    tracker = WriteBack { firmware, variable: sites[0].access.variable.address, element }
+    stretches = search.stretches(firmware, tracker, firsts, (routine, exposure) => {
+      is_risky(element, routine, exposure)
+    })
+
+    for stretch in take stretches { found.push((element, stretch)) }
+  }
+
+  found
+}
+
+// `register` has one bit, which may be the carry's. An indexed store could have put the value in
+// any byte of its variable.
+type Holder = register(Holders) | byte(Address) | any_byte
+
+// Something that's computed from what was read, and the variable that it has been parked in, if
+// any.
+data Value { holder: Holder, parked_in: Address? = none }
+
+type WriteBack { firmware: read Firmware, variable: Address, element: Element }
+
+WriteBack is Tracker {
+  Fact = Value
+
+  fn step(self, point: PointId, value: Value, keep: fn(Value)) -> Bool {
+    if value.holder is :register(held) { return @step_register(point, held, value.parked_in, keep) }
+    @step_parked(point, value, keep)
+    false
+  }
+
+  fn ignores(self, point: PointId, value: Value) -> Bool {
+    if value.holder is :register(held) {
+      transfer = registers.transfer(@firmware.flow.points[point].instruction)
+      return held & (transfer.inputs | transfer.outputs | transfer.stored) == 0
+    }
+
+    not (value.parked_in is some(variable) and @firmware.accesses.is_of(point, variable))
+  }
+
+  fn enters(self, callee: RoutineId, value: Value) -> Bool {
+    if value.holder is :register(held) { return held & registers.locals == 0 }
+    value.parked_in is some(variable) and @firmware.footprints.touches(callee, variable)
+  }
+
+  fn survives(self, _call: PointId, _value: Value) -> Bool { false }
+
+  fn begins_in(self, _call: PointId, _value: Value) -> Bool { true }
+
+  fn ends_in(self, _call: PointId, _value: Value) -> Bool { true }
+}
+
+// Returns whether the instruction writes the value back.
+fn WriteBack.step_register(
+  self,
+  point: PointId,
+  held: Holders,
+  parked_in: Address?,
+  keep: fn(Value),
+) -> Bool {
+  if held & @firmware.survey.useful_at(point) == 0 { return false }
+  transfer = registers.transfer(@firmware.flow.points[point].instruction)
+  var holders = transfer.forward(held)
+  while holders != 0 {
+    lowest = u32(1) << holders.trailing_zeros()
+    keep(Value { holder: :register(lowest), parked_in })
+    holders ^= lowest
+  }
+
+  if held & transfer.stored == 0 { return false }
+  access = @firmware.accesses.at[point] else panic("a store is an access")
+  target = access.variable.address
+  if target == @variable and access.element().may_be(@element) { return true }
+  if (parked_in is none or parked_in == target) and @firmware.survey.can_feed(target, @variable) {
+    keep(Value { holder: place_of(access.operand), parked_in: target })
+  }
+
+  false
+}
+
+fn WriteBack.step_parked(self, point: PointId, value: Value, keep: fn(Value)) {
+  access = @firmware.accesses.at[point] else return keep(value)
+  if value.parked_in != access.variable.address { return keep(value) }
+  place = place_of(access.operand)
+  is_surely_here = place is :byte(_) and place == value.holder
+  may_be_here = is_surely_here or place is :any_byte or value.holder is :any_byte
+  instruction = @firmware.flow.points[point].instruction
+  if instruction is :load(target, _) and may_be_here {
+    keep(Value { ..value, holder: :register(registers.holder(target)) })
+  }
+
+  if not (instruction is :store(_, _) and is_surely_here) { keep(value) }
+}
+
+fn place_of(operand: Operand) -> Holder {
+  if operand.index is none { :byte(operand.address) } else { :any_byte }
+}

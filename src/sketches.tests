@@ -1,0 +1,230 @@
+// Makes random firmware with no known answer, for comparing two checkers. Unlike the model's, it
+// has lone bytes, arrays, large values, shared temporaries, recursion and tangled jumps.
+import random { Rng }
+import ./assembly
+import ./variables
+
+pub data Sample { image: List<u8>, map: Text, priorities: Text }
+
+data Shape { name: Text, address: Int, size: Int, count: Int = 1 }
+
+// The bytes of these addresses are opcodes too, so a jump into an access can find legal code.
+const shapes: List<Shape> = [
+  Shape { name: "flags", address: 0x0101, size: 1 },
+  Shape { name: "state", address: 0x0103, size: 1 },
+  Shape { name: "ticks", address: 0x0303, size: 2 },
+  Shape { name: "speed", address: 0x0403, size: 2 },
+  Shape { name: "angle", address: 0x0120, size: 3 },
+  Shape { name: "total", address: 0x0320, size: 4 },
+  Shape { name: "spare", address: 0x0420, size: 4 },
+  Shape { name: "stamp", address: 0x0520, size: 8 },
+  Shape { name: "queue", address: 0x0620, size: 1, count: 3 },
+  Shape { name: "pairs", address: 0x2020, size: 2, count: 3 },
+  Shape { name: "block", address: 0x2120, size: 70 },
+]
+
+fn sample_of(code: [Text]) -> Sample {
+  map = shapes.map(shape => "{shape.name} {shape.address} {shape.size} {shape.count}").join("\n")
+  image = assembly.assemble(code.join("\n"), variables.parse(map))
+  Sample { image, map, priorities: "low 0 1\nmiddle 1 2\nhigh 2 3\npeer 3 2" }
+}
+
+// The chances differ from one sample to the next, so that each feature is sometimes common.
+type Sketch {
+  rng: Rng,
+  variables: List<Shape>,
+  routine_count: Int,
+  accessor_chance: F64,
+  lone_chance: F64,
+  recursion_chance: F64,
+  code: List<Text> = [],
+  accessors: Map<Text, Int> = Map(),
+}
+
+fn Sketch.new(seed: Int) -> Sketch {
+  var rng = random.new(seed)
+  variables = List.filled_by(1 + rng.below(5), _ => shapes[rng.below(shapes.size)])
+  routine_count = 1 + rng.below(9)
+  accessor_chance = [0.0, 0.2, 0.9][rng.below(3)]
+  lone_chance = [0.0, 0.1, 0.5][rng.below(3)]
+  recursion_chance = [0.0, 0.0, 0.3][rng.below(3)]
+  Sketch { rng, variables, routine_count, accessor_chance, lone_chance, recursion_chance }
+}
+
+fn Sketch.one_of(edit self, choices: [Str]) -> Text { choices[@rng.below(choices.size)] }
+
+fn Sketch.variable(edit self) -> Shape { @variables[@rng.below(@variables.size)] }
+
+fn Sketch.register(edit self) -> Text { @one_of(["r0", "r0", "r1", "r2", "r8"]) }
+
+fn Sketch.change_of_lines(edit self) -> Text {
+  lines = @rng.below(16)
+  @one_of(["save", "restore", "ei {lines}", "di {lines}", "di {lines}"])
+}
+
+fn Sketch.computation(edit self) -> Text {
+  operation = @one_of(["mov", "add", "adc", "xor", "cmp", "ror"])
+  target = @register()
+  "{operation} {target}, {@one_of(["r0", "r1", "r8", "1"])}"
+}
+
+// Returns the operands for an element's bytes, or for a few of them.
+fn Sketch.places(edit self) -> List<Text> {
+  shape = @variable()
+  start = shape.size * @rng.below(shape.count)
+  is_indexed = @rng.chance(if shape.count > 1 { 0.4 } else { @lone_chance / 4.0 })
+  index = if is_indexed { @one_of(["+r1", "+r9"]) } else { "" }
+  var places = List.filled_by(shape.size, byte => "[{shape.name}+{start + byte}{index}]")
+  if @rng.chance(0.3) { @rng.shuffle(edit places) }
+  if shape.size > 8 and @rng.chance(0.9) { places.truncate(1 + @rng.below(4)) }
+  if @rng.chance(@lone_chance) { places.truncate(1 + @rng.below(2)) }
+  places
+}
+
+fn Sketch.add_access(edit self, access: Text) {
+  if not @rng.chance(@accessor_chance) { return @code.push(access) }
+  number = @accessors.get_or_insert(access, @accessors.size)
+  @code.push("call access{number}")
+}
+
+fn Sketch.add_call(edit self, caller: Int) {
+  first = if @rng.chance(@recursion_chance) { 0 } else { caller + 1 }
+  if first < @routine_count {
+    @code.push("call f{first + @rng.below(@routine_count - first)}")
+  }
+}
+
+fn Sketch.add_run(edit self, routine: Int, places: [Text], is_load: Bool) {
+  for byte, place in places {
+    @add_access(if is_load { "ld r{byte % 4}, {place}" } else { "st {place}, r{byte % 4}" })
+    match @rng.below(16) {
+      0 | 1 => @code.push(@change_of_lines())
+      2 => @add_call(routine)
+      3 => @code.push(@computation())
+      else => {}
+    }
+  }
+}
+
+fn Sketch.add_statements(edit self, routine: Int, depth: Int) {
+  for _ in 0..@rng.below(6 - 2 * depth) { @add_statement(routine, depth) }
+}
+
+fn Sketch.add_statement(edit self, routine: Int, depth: Int) {
+  places = @places()
+  label = "l{@code.size}"
+  match @rng.below(if depth < 2 { 14 } else { 10 }) {
+    0 => @code.push(@change_of_lines())
+    1 => @code.push(@computation())
+    2 | 3 => @add_call(routine)
+    4 | 5 => @add_run(routine, places, is_load: @rng.chance(0.5))
+    6 | 7 => {
+      @add_run(routine, places, is_load: true)
+      if @rng.chance(0.4) {
+        parked = @places()
+        @add_run(routine, parked, is_load: false)
+        if depth < 2 { @add_statements(routine, depth + 1) }
+        @add_run(routine, parked, is_load: true)
+      }
+
+      @add_run(routine, places, is_load: false)
+    }
+    8 => {
+      @add_run(routine, places, is_load: true)
+      @add_run(routine, @places(), is_load: false)
+    }
+    9 => {
+      @code.push("{label}: ld r0, [{@variable().name}+r9]")
+      @code.push("st [{@variable().name}+r9], r0")
+      @code.push("jnz {label}")
+    }
+    10 | 11 => {
+      @code.push("jz {label}")
+      @add_statements(routine, depth + 1)
+      if @rng.chance(0.1) { @code.push(@one_of(["ret", "jmp f{@routine_count - 1}"])) }
+      @code.push("{label}:")
+    }
+    12 => {
+      @code.push("jz {label}")
+      @add_statements(routine, depth + 1)
+      @code.push("jmp {label}.end\n{label}:")
+      @add_statements(routine, depth + 1)
+      @code.push("{label}.end:")
+    }
+    else => {
+      @code.push("{label}:")
+      @add_statements(routine, depth + 1)
+      @code.push("{if @rng.chance(0.05) { "jmp" } else { "jc" }} {label}")
+    }
+  }
+}
+
+// Routines of nested statements, as a compiler writes them.
+pub fn structured(seed: Int) -> Sample {
+  var sketch = Sketch(seed)
+  sketch.code.push("reset: ei {sketch.rng.below(16)}")
+  sketch.add_statements(-1, 2)
+  sketch.code.push("turn:")
+  for _ in 0..sketch.routine_count + 2 {
+    sketch.add_call(-1)
+    sketch.code.push(sketch.change_of_lines())
+  }
+
+  sketch.code.push("ei {sketch.rng.below(16)}\njmp turn")
+  for line in 0..4 {
+    sketch.code.push("irq{line}:")
+    sketch.add_statements(-1, 1)
+    sketch.add_call(-1)
+    sketch.code.push("ret")
+  }
+
+  for routine in 0..sketch.routine_count {
+    sketch.code.push("f{routine}:")
+    sketch.add_statements(routine, 0)
+    sketch.code.push("ret")
+  }
+
+  for access, number in sketch.accessors { sketch.code.push("access{number}: {access}\nret") }
+  sample_of(sketch.code)
+}
+
+fn wild_code(seed: Int) -> List<Text> {
+  var sketch = Sketch(seed)
+  count = 5 * (2 + sketch.routine_count)
+  sketch.code.push("reset: ei {sketch.rng.below(16)}")
+  for line in 0..count {
+    if line > 0 and line % (count / 5) == 0 { sketch.code.push("irq{line / (count / 5) - 1}:") }
+    register = sketch.register()
+    places = sketch.places()
+    place = places[sketch.rng.below(places.size)]
+    target = "l{sketch.rng.below(count)}"
+    statement = match sketch.rng.below(16) {
+      0..=3 => "ld {register}, {place}"
+      4..=6 => "st {place}, {register}"
+      7 => "inc [{sketch.variable().name}]"
+      8 => sketch.computation()
+      9 | 10 => sketch.change_of_lines()
+      11 => "ret"
+      12 | 13 => "call {target}"
+      else => "{sketch.one_of(["jmp", "jz", "jc"])} {target}"
+    }
+
+    sketch.code.push("l{line}: {statement}")
+  }
+
+  sketch.code + ["ret", "ret", "ret", "ret"]
+}
+
+// Jumps and calls go to any instruction, so there's recursion, and code that routines share.
+pub fn wild(seed: Int) -> Sample { sample_of(wild_code(seed)) }
+
+// The same, with jumps to any byte. Many of these images are refused.
+pub fn overlapping(seed: Int) -> Sample {
+  var rng = random.new(seed), code = wild_code(seed)
+  size = sample_of(code).image.size
+  for _ in 0..1 + rng.below(2) {
+    code.insert(1 + rng.below(code.size - 4), "jz {18 + rng.below(size - 18)}")
+  }
+
+  sample_of(code)
+}
