@@ -109,6 +109,52 @@ fn decode_indexed(bytes: [u8]) -> Operand? {
   Operand { address: try bytes.le16(1), index }
 }
 
+// Four bytes of an image, from the start of an instruction. A pass over every instruction reads
+// what it needs from these, since `decode` takes a branch that can't be predicted.
+pub data Word { bits: u32 }
+
+pub fn Word.opcode(self) -> u8 { u8.wrap(@bits) }
+
+// Returns the target of a jump or a call, or the address that an access names.
+pub fn Word.address(self) -> Address { u16.wrap(@bits >> 8) }
+
+pub fn Word.is_call(self) -> Bool { @opcode() == 0x07 }
+
+pub fn Word.is_indexed(self) -> Bool { @opcode() >= 0x60 }
+
+// What an opcode says by itself. An illegal one has a size of 0.
+pub data Form {
+  zeros: u32 = 0,  // These bits of the word have to be zero.
+  size: u8 = 0,
+  is_straight: Bool = false,  // It isn't a jump, a call or a return.
+  reads: Bool = false,
+  writes: Bool = false,
+}
+
+const forms = List.filled_by(256, opcode => form_of(u8.wrap(opcode)))
+
+fn form_of(opcode: u8) -> Form {
+  instruction = decode([opcode, 0, 0, 0]) else return Form {}
+  Form {
+    zeros: match opcode {
+      0x30..=0x3f => 0xf000
+      0x60..=0x7f => 0xf000_0000
+      else => 0
+    },
+    size: u8.wrap(instruction.size()),
+    is_straight: instruction is not :ret | :call(_) | :jump(_, _),
+    reads: instruction is :load(_, _) | :increment(_) | :decrement(_),
+    writes: instruction is :store(_, _) | :increment(_) | :decrement(_),
+  }
+}
+
+pub fn Word.form(self) -> Form { forms[@opcode()] }
+
+// `room` is how many bytes are left in the image.
+pub fn Word.is_legal(self, room: Int) -> Bool {
+  0 < @form().size <= room and @bits & @form().zeros == 0
+}
+
 pub fn encode(instruction: Instruction) -> List<u8> {
   claim result.size == instruction.size()
   claim decode(result) == instruction

@@ -34,3 +34,19 @@ test "each instruction has only one encoding" (operands: [u8; 3]) {
     if decode(bytes) is some(instruction) { expect bytes.starts_with(encode(instruction)) }
   }
 }
+
+test "a word says what the decoder does" (operands: [u8; 3]) {
+  for opcode in 0..256 {
+    bytes = [u8(opcode), operands[0], operands[1], operands[2]]
+    word = Word { bits: bytes.load_le32(0) }
+    for room in 0..=4 {
+      expect word.is_legal(room) == (decode(bytes[..room]) is not none)
+    }
+
+    instruction = decode(bytes) else continue
+    expect word.form().size == instruction.size()
+    expect word.is_call() == (instruction == :call(word.address()))
+    is_indexed = instruction is :load(_, operand) | :store(operand, _) and operand.index is not none
+    expect word.is_indexed() == is_indexed
+  }
+}
