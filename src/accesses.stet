@@ -39,31 +39,34 @@ fn access_of(instruction: Instruction, map: VariableMap) -> Access? {
 pub data Site { point: PointId, access: Access }
 
 pub type Accesses {
-  pub readonly at: SideTable<PointId, Access?>,
+  pub readonly at: List<Access?>,
 
   // The variables, and each one's sites, are in the order of their addresses.
   pub readonly by_variable: Map<Variable, List<Site>>,
 
   // The handlers that run each point, themselves or through their calls.
-  pub readonly handlers: SideTable<PointId, Lines>,
+  pub readonly handlers: List<Lines>,
 }
 
 pub fn collect(flow: Flow, map: VariableMap) -> Accesses {
-  var at = SideTable<PointId, Access?>.filled(flow.points, none), sites = List<Site>()
-  for id: PointId, point in flow.points {
-    access = access_of(point.instruction, map) else continue
-    if access.operand.index is not none and map.listed_at(access.operand.address) is none {
+  for address in flow.indexed {
+    target = flow.word_at(address).address()
+    if map.listed_at(target) is none {
       fail BadFirmware {
-        message: "{isa.address_text(point.address)} indexes {map.name(access.variable)}, "
+        message: "{isa.address_text(address)} indexes {isa.address_text(target)}, "
           + "which isn't in the map, so there's no telling what it touches",
       }
     }
-
-    at[id] = access
-    sites.push(Site { point: id, access })
   }
 
-  sites.sort_by(site => (site.access.variable.address, flow.points[site.point].address))
+  var at = List<Access?>.filled(flow.points.size, none), sites = List<Site>()
+  for id, point in flow.points {
+    access = access_of(point.instruction, map) else continue
+    at[id] = access
+    sites.push(Site { point: u32(id), access })
+  }
+
+  sites.sort_by(site => (site.access.variable.address, flow.order_of(site.point)))
   var by_variable = Map<Variable, List<Site>>()
   for site in sites {
     by_variable.get_or_insert(site.access.variable, []).push(site)
@@ -72,8 +75,8 @@ pub fn collect(flow: Flow, map: VariableMap) -> Accesses {
   Accesses { at, by_variable, handlers: handlers_of_points(flow) }
 }
 
-fn handlers_of_points(flow: Flow) -> SideTable<PointId, Lines> {
-  var handlers = SideTable<PointId, Lines>.filled(flow.points, 0)
+fn handlers_of_points(flow: Flow) -> List<Lines> {
+  var handlers = List<Lines>.filled(flow.points.size, 0)
   for runner in flow.runners {
     line = runner.line else continue
     routines = graph.reachable<RoutineId>([runner.routine], routine => {

@@ -95,7 +95,7 @@ fn Charter.step(edit self, point: PointId, progress: Progress) -> Move {
   if progress is not :open(_) { return @carry_on(point, progress) }
 
   // A stray byte would otherwise put a main loop's whole accesses out of step for good.
-  is_carried_round = @ground.firmware.loops.begins_endless(point)
+  is_carried_round = @ground.firmware.loops.begins_endless(@ground.firmware.flow, point)
   if is_carried_round and @judge.comes_out_whole(point, :idle) { return :restart }
 
   move = @carry_on(point, progress)

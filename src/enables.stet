@@ -50,12 +50,12 @@ pub fn merge(edit known: Trace?, trace: Trace) -> Bool {
 }
 
 // What can be enabled when each routine is entered, or none if that never happens.
-type Entries = SideTable<RoutineId, Enabled?>
+type Entries = List<Enabled?>
 
 pub type Enables {
   handlers: List<Handler>,
-  traces: SideTable<PointId, Trace?>,
-  exits: SideTable<RoutineId, Trace?>,
+  traces: List<Trace?>,
+  exits: List<Trace?>,
   entries: List<Entries> = [],  // There's one for each of the flow's runners.
   opened: [Lines; isa.line_count] = [0; isa.line_count],
 }
@@ -63,8 +63,8 @@ pub type Enables {
 pub fn analyze(flow: Flow, handlers: [Handler]) -> Enables {
   var enables = Enables {
     handlers: copy handlers,
-    traces: SideTable<PointId, Trace?>.filled(flow.points, none),
-    exits: SideTable<RoutineId, Trace?>.filled(flow.routines, none),
+    traces: List<Trace?>.filled(flow.points.size, none),
+    exits: List<Trace?>.filled(flow.routines.size, none),
   }
 
   enables.trace_routines(flow)
@@ -75,8 +75,8 @@ pub fn analyze(flow: Flow, handlers: [Handler]) -> Enables {
 fn Enables.trace_routines(edit self, flow: Flow) {
   var due = Worklist<PointId>()
   for routine in flow.routines {
-    @traces[routine.entry()] = at_entry
-    due.add(routine.entry())
+    @traces[routine.entry] = at_entry
+    due.add(routine.entry)
   }
 
   while due.next() is some(id) {
@@ -92,7 +92,7 @@ fn Enables.trace_routines(edit self, flow: Flow) {
       trace.after(point.instruction)
     }
 
-    point.each_successor(next => if merge(edit @traces[next], after) { due.add(next) })
+    flow.each_successor(id, next => if merge(edit @traces[next], after) { due.add(next) })
   }
 }
 
@@ -121,7 +121,7 @@ fn Enables.enter_runners(edit self, flow: Flow) {
 
 // Carries what's enabled at the start of `root` down through its calls.
 fn Enables.spread(self, flow: Flow, root: RoutineId, start: Enabled?) -> Entries {
-  var entries = Entries.filled(flow.routines, none), due = Worklist<RoutineId>()
+  var entries = List<Enabled?>.filled(flow.routines.size, none), due = Worklist<RoutineId>()
   entries[root] = start
   due.add(root)
   while due.next() is some(routine) {
@@ -137,8 +137,10 @@ fn Enables.spread(self, flow: Flow, root: RoutineId, start: Enabled?) -> Entries
 
 fn Enables.anywhere(self, flow: Flow, entries: Entries) -> Enabled {
   var enabled = Enabled {}
-  for id: PointId, point in flow.points {
-    if entries[point.routine] is some(entry) { enabled = enabled.join(@trace(id).now.apply(entry)) }
+  for id, point in flow.points {
+    if entries[point.routine] is some(entry) {
+      enabled = enabled.join(@trace(u32(id)).now.apply(entry))
+    }
   }
 
   enabled

@@ -6,9 +6,9 @@ fn at_nops(source: Str, name: Str = "main") -> List<Lines> {
   enables = analyze(flow, handlers_in(source))
   index = flow.runners.find_where(runner => runner.name == name) else panic("no such runner")
   var found = List<(u16, Lines)>()
-  for id: PointId, point in flow.points {
+  for id, point in flow.points {
     if point.instruction is not :nop { continue }
-    enabled = enables.enabled(index, point.routine, enables.trace(id).now)
+    enabled = enables.enabled(index, point.routine, enables.trace(u32(id)).now)
     found.push((point.address, enables.cutting_in(flow.runners[index], enabled)))
   }
 

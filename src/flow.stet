@@ -1,10 +1,16 @@
-// Follows an image's jumps and calls from its vectors, to find all the code that can run.
-import graph
-import ./isa { Address, Instruction, Line, address_text }
+// All the code that can run, laid out as routines and blocks.
+part exploring
+
+import graph { Components, Graph }
+import ./isa { Address, Instruction, Line, Word, address_text }
+import ./marks { Marks }
 import ./priorities { Handler }
 
-pub type PointId = index of Flow.points
-pub type RoutineId = index of Flow.routines
+// These are positions in a Flow's lists. A routine's blocks have consecutive numbers, and so do
+// their points, so a range of numbers is a piece of code.
+pub type PointId = u32
+pub type BlockId = u32
+pub type RoutineId = u32
 
 // An instruction, as a part of one routine. Code that several routines jump into has a point for
 // each, so that every point has one entry to be measured from and one set of callers.
@@ -12,38 +18,57 @@ pub data Point {
   address: Address,
   instruction: Instruction,
   routine: RoutineId,
+  block: BlockId,
   next: PointId? = none,    // A call only has one if its subroutine can return.
   branch: PointId? = none,  // This is a jump's target.
   callee: RoutineId? = none,
-  is_join: Bool = false,  // There's more than one way to arrive here.
 }
+
+// Points that follow one another, with no paths parting or meeting between them.
+pub data Block { first: PointId, last: PointId, routine: RoutineId, returns: Bool }
 
 // The code that's reached from a vector or a call's target, without going into further calls.
 pub data Routine {
   address: Address,
+  entry: PointId = 0,
+  call_sites: List<PointId> = [],  // These are in the order that they were found.
   points: List<PointId> = [],
-  call_sites: List<PointId> = [],
-  can_return: Bool = false,
 }
-
-pub fn Routine.entry(self) -> PointId { @points[0] }
 
 // Code that the processor starts by itself: main, which has no line, or a handler.
 pub data Runner { name: Text, line: Line?, priority: Int, routine: RoutineId }
 
 pub type Flow {
+  image: List<u8> = [],
   pub readonly points: List<Point> = [],
-  pub readonly routines: List<Routine> = [],
-  pub readonly runners: List<Runner> = [],  // These go from the lowest priority to the highest.
-  point_ids: Map<(RoutineId, Address), PointId> = Map(),
-  routine_ids: Map<Address, RoutineId> = Map(),
+  pub readonly blocks: List<Block> = [],
+  pub readonly routines: List<Routine>,
+  pub readonly runners: List<Runner>,  // These go from the lowest priority to the highest.
+  pub readonly calls: Marks,
+
+  // These link the blocks. A jump's target comes after the block that it falls into.
+  pub readonly onward: Graph = Graph(),
+  pub readonly backward: Graph = Graph(),
+
+  // Each routine leads to those that it calls, which come before it in the order of the cycles.
+  pub readonly callees: Graph = Graph(),
+  pub readonly cycles: Components = Graph().strongly_connected_components(),
+
+  pub readonly indexed: List<Address> = [],  // the indexed accesses, in the order they were found
+
+  // Whether the points' addresses only rise, as they do unless code is shared or interleaved.
+  pub readonly is_tidy: Bool = true,
+  latecomers: Set<Spot> = Set(),
 }
 
 pub data BadFirmware { message: Text }
 
-pub fn Point.each_successor<E>(self, visit: fn(PointId) fails E) {
-  if @next is some(next) { visit(next) }
-  if @branch is some(target) { visit(target) }
+const padding = 3
+
+fn word_at(image: [u8], address: Address) -> Word { Word { bits: image.load_le32(address) } }
+
+fn instruction_at(image: [u8], address: Address) -> Instruction {
+  isa.decode(image[address..]) else panic("the code that was found is legal")
 }
 
 pub fn follow(image: [u8], handlers: [Handler]) -> Flow {
@@ -51,110 +76,175 @@ pub fn follow(image: [u8], handlers: [Handler]) -> Flow {
     fail BadFirmware { message: "an image has from 18 to 65,536 bytes, and not {image.size}" }
   }
 
-  var flow = Flow {}
-  flow.add_runners(image, handlers)
-
-  // Linking a point adds its successors to the end of the list, where they get their turn.
-  var linked = 0
-  while linked < flow.points.size {
-    flow.link(image, PointId.at(flow.points, linked))
-    linked += 1
-  }
-
+  padded = concat([image, [u8(0); padding]])
+  var flow = lay_out(explore(padded, handlers))
+  flow.image = padded
   flow
 }
 
-fn Flow.add_runners(edit self, image: [u8], handlers: [Handler]) {
-  reset = @routine_at(image, image.load_le16(0), none)
-  @runners.push(Runner {
-    name: "main",
-    line: none,
-    priority: priorities.main_priority,
-    routine: reset,
+// Where each call and each block's first point has gone, counted from its routine's first point.
+type Layout {
+  found: Explorer,  // Its table of owners is reused, for the owners' offsets.
+  latecomer_offsets: List<u16>,
+  firsts: List<PointId>,
+  starts: Marks = Marks(isa.max_image_size),  // the addresses where one routine's blocks start
+}
+
+fn Layout.offset(self, spot: Spot) -> edit u16 {
+  if @found.latecomers.position(spot) is some(position) { return @latecomer_offsets[position] }
+  @found.owners[spot.address]
+}
+
+fn Layout.point(self, spot: Spot) -> PointId { @firsts[spot.routine] + @offset(spot) }
+
+fn lay_out(take found: Explorer) -> Flow {
+  var flow = Flow {
+    routines: found.routines.map(routine => Routine { address: routine.address }),
+    runners: found.runners.take(),
+    calls: Marks(found.spot_count),
+  }
+
+  var starts = found.block_starts.take()
+  starts.sort_by_int(spot => (Int(found.routines[spot.routine].address) << 16) + spot.address)
+  starts.dedup()
+  flow.points.reserve_exact(found.spot_count)
+  flow.blocks.reserve_exact(starts.size)
+  var layout = Layout {
+    latecomer_offsets: List.filled(found.latecomers.size, u16(0)),
+    firsts: List.filled(found.routines.size, u32(0)),
+    found,
+  }
+
+  for own in starts.chunks_by(spot => spot.routine) { flow.add_routine(edit layout, own) }
+  flow.backward = flow.onward.reversed()
+  flow.link_calls(layout)
+  flow.indexed = layout.found.indexed.take()
+  swap(edit flow.latecomers, edit layout.found.latecomers)
+  flow
+}
+
+fn Flow.add_routine(edit self, edit layout: Layout, starts: [Spot]) {
+  routine = starts[0].routine
+  first_block = @blocks.size
+  layout.firsts[routine] = u32(@points.size)
+  layout.starts.clear()
+  for start in starts { layout.starts.add(start.address) }
+  for start in starts { @add_block(edit layout, start) }
+  @routines[routine].entry = layout.point(Spot { routine, address: @routines[routine].address })
+  for block in first_block..@blocks.size { @link_block(layout, routine, @blocks[block].last) }
+}
+
+fn Flow.add_block(edit self, edit layout: Layout, start: Spot) {
+  first = u32(@points.size)
+  block = u32(@blocks.size)
+  base = layout.firsts[start.routine]
+  layout.offset(start) = u16(first - base)
+  if @points.last() is some(previous) and previous.address >= start.address { @is_tidy = false }
+  var address = start.address
+  loop {
+    word = word_at(layout.found.image, address)
+    @routines[start.routine].points.push(u32(@points.size))
+    @points.push(Point {
+      address,
+      instruction: instruction_at(layout.found.image, address),
+      routine: start.routine,
+      block,
+    })
+
+    if not word.form().is_straight {
+      if not word.is_call() { break }
+      call = u32(@points.size - 1)
+      callee = layout.found.routine_ids[word.address()]
+      @points[call].callee = callee
+      @calls.add(call)
+      layout.offset(Spot { ..start, address }) = u16(call - base)
+      if not layout.found.routines[callee].can_return { break }
+    }
+
+    if layout.starts.has(address + word.form().size) { break }
+    @points[@points.size - 1].next = u32(@points.size)
+    address += word.form().size
+  }
+
+  returns = instruction_at(layout.found.image, address) is :ret
+  @blocks.push(Block { first, last: u32(@points.size - 1), routine: start.routine, returns })
+}
+
+fn Flow.link_block(edit self, layout: Layout, routine: u16, last: PointId) {
+  address = @address(last)
+  instruction = instruction_at(layout.found.image, address)
+  goes_on = if @callee(last) is some(callee) {
+    layout.found.routines[callee].can_return
+  } else {
+    instruction is not :ret | :jump(:always, _)
+  }
+
+  if goes_on {
+    next = layout.point(Spot { routine, address: address + u16(instruction.size()) })
+    @points[last].next = next
+    @onward.add(@points[next].block)
+  }
+
+  if instruction is :jump(_, target) {
+    branch = layout.point(Spot { routine, address: target })
+    @points[last].branch = branch
+    @onward.add(@points[branch].block)
+  }
+
+  @onward.end_node()
+}
+
+fn Flow.link_calls(edit self, layout: Layout) {
+  for id, edit routine in @routines {
+    routine.call_sites = layout.found.routines[id].calls.map(call => layout.point(call))
+  }
+
+  callers = Graph.of(@routines, (edit edges, routine) => {
+    for call in routine.call_sites { edges.add(@routine_of(call)) }
   })
 
-  for line in 0..isa.line_count {
-    vector = image.load_le16(2 + 2 * line)
-    handler = handlers.first_where(each => each.line == line) else {
-      if vector == 0 { continue }
-      fail BadFirmware { message: "line {line} has a handler, but it's given no priority" }
-    }
-
-    if vector == 0 {
-      fail BadFirmware { message: "{handler.name} has a priority, but line {line} has no handler" }
-    }
-
-    routine = @routine_at(image, vector, none)
-    @runners.push(Runner { name: handler.name, line, priority: handler.priority, routine })
-  }
-
-  @runners.sort_by(runner => runner.priority)
+  @callees = callers.reversed()
+  @cycles = @callees.strongly_connected_components()
 }
 
-fn Flow.link(edit self, image: [u8], id: PointId) {
-  point = @points[id]
-  match point.instruction {
-    :ret => {
-      if replace(edit @routines[point.routine].can_return, true) { return }
-      for site in copy @routines[point.routine].call_sites { @link_next(image, site) }
-    }
-    :jump(condition, target) => {
-      @points[id].branch = @point_at(image, point.routine, target, point.address)
-      if condition != :always { @link_next(image, id) }
-    }
-    :call(target) => {
-      callee = @routine_at(image, target, point.address)
-      @points[id].callee = callee
-      @routines[callee].call_sites.push(id)
+pub fn Flow.address(self, point: PointId) -> Address { @points[point].address }
 
-      // What follows a call that never returns needn't be code.
-      if @routines[callee].can_return { @link_next(image, id) }
-    }
-    else => @link_next(image, id)
-  }
+pub fn Flow.word_at(self, address: Address) -> Word { word_at(@image, address) }
+
+pub fn Flow.word(self, point: PointId) -> Word { @word_at(@address(point)) }
+
+pub fn Flow.instruction_at(self, address: Address) -> Instruction {
+  instruction_at(@image, address)
 }
 
-fn Flow.link_next(edit self, image: [u8], id: PointId) {
-  point = @points[id]
-  address = point.address + point.instruction.size()
-  @points[id].next = @point_at(image, point.routine, address, point.address)
+pub fn Flow.instruction(self, point: PointId) -> Instruction { @instruction_at(@address(point)) }
+
+pub fn Flow.block_of(self, point: PointId) -> BlockId { @points[point].block }
+
+pub fn Flow.routine_of(self, point: PointId) -> RoutineId { @blocks[@block_of(point)].routine }
+
+pub fn Flow.callee(self, point: PointId) -> RoutineId? { @points[point].callee }
+
+pub fn Flow.is_return(self, point: PointId) -> Bool {
+  block = @blocks[@block_of(point)]
+  block.returns and block.last == point
 }
 
-fn Flow.routine_at(edit self, image: [u8], address: Address, from: Address?) -> RoutineId {
-  if @routine_ids.get(address) is some(known) { return known }
-  @routines.push(Routine { address })
-  id = RoutineId.at(@routines, @routines.size - 1)
-  @routine_ids[address] = id
-  _ = @point_at(image, id, address, from)
-  id
-}
-
-// `from` is the instruction that leads here, or none for a vector.
-fn Flow.point_at(edit self, image: [u8], routine: RoutineId, at: Int, from: Address?) -> PointId {
-  if not isa.vector_table_size <= at < image.size { fail bad_target(from, at, "outside the code") }
-  address = u16(at)
-  if @point_ids.get((routine, address)) is some(known) {
-    @points[known].is_join = true
-    return known
-  }
-
-  instruction = isa.decode(image[at..]) else fail bad_target(from, at, "not a legal instruction")
-  @points.push(Point { address, instruction, routine })
-  id = PointId.at(@points, @points.size - 1)
-  @point_ids[(routine, address)] = id
-  @routines[routine].points.push(id)
-  id
-}
-
-fn bad_target(from: Address?, target: Int, problem: Str) -> BadFirmware {
-  origin = if from is some(address) { address_text(address) } else { "a vector" }
-  BadFirmware { message: "{origin} leads to {address_text(target)}, which is {problem}" }
+pub inline fn Flow.each_successor<E>(self, point: PointId, visit: fn(PointId) fails E) {
+  block = @block_of(point)
+  if point < @blocks[block].last { return visit(point + 1) }
+  for next in @onward.successors(block) { visit(@blocks[next].first) }
 }
 
 // Returns the point that follows this one, unless paths part or meet between them.
-pub fn Flow.only_after(self, id: PointId) -> PointId? {
-  next = try @points[id].next
-  if @points[id].branch is none and not @points[next].is_join { next } else { none }
+pub fn Flow.only_after(self, point: PointId) -> PointId? {
+  if point < @blocks[@block_of(point)].last { point + 1 } else { none }
+}
+
+// Points are ordered by address, and those of one instruction by when they were found.
+pub fn Flow.order_of(self, point: PointId) -> Int {
+  spot = Spot { routine: u16(@routine_of(point)), address: @address(point) }
+  (Int(spot.address) << 32) + (@latecomers.position(spot) else -1)
 }
 
 // Returns the routines that run any of these points, themselves or through their calls.

@@ -24,6 +24,23 @@ test "nothing after a call is followed unless its subroutine can return" {
   expect layout("reset: jz end; call reset; nop; end: ret") == [[18, 21, 24, 25]]
 }
 
+// Returns the addresses in each block.
+fn blocks_in(source: Str) -> List<List<Int>> {
+  flow = flow_of(source)
+  flow.blocks.map(
+    block => flow.points[block.first..block.last + 1].map(point => Int(point.address))
+  )
+}
+
+test "a block ends where paths part or meet, and not at a call" {
+  expect blocks_in("reset: nop; jz end; call sub; nop; end: ret; sub: ret")
+    == [[18, 19], [22, 25], [26], [27]]
+}
+
+test "a jump into the middle of an instruction begins a block of its own" {
+  expect blocks_in("reset: jz 22; inc [0x0101]; ret") == [[18], [21], [22, 23], [24]]
+}
+
 test "the runners are in order of priority" {
   flow = flow_of("reset:; irq0:; irq1:; irq2:; irq3: ret")
   expect flow.runners.map(runner => runner.name) == ["main", "low", "middle", "peer", "high"]

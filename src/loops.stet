@@ -3,7 +3,7 @@
 // A loop is the code on the cycles through one head, which is where a depth-first search first
 // enters it. Inner loops are found first, and are then taken whole into the ones around them.
 import graph { Graph, UnionFind }
-import ./flow { Flow, PointId, Routine }
+import ./flow { BlockId, Flow, PointId }
 
 // A loop's number is lower than that of any loop around it.
 pub type LoopId = u32
@@ -12,22 +12,23 @@ pub type LoopId = u32
 data Span { start: Int, end: Int }
 
 pub type Loops {
-  innermost: Map<PointId, LoopId> = Map(),
+  innermost: List<LoopId?>,  // for each block
   parents: List<LoopId?> = [],
   spans: List<Span> = [],
-  is_endless_head: SideTable<PointId, Bool>,
+  is_endless_head: List<Bool>,
 }
 
 pub fn Loops.of(flow: Flow) -> Loops {
-  var loops = Loops { is_endless_head: SideTable<PointId, Bool>.filled(flow.points, false) }
-  for routine in flow.routines {
-    jumps_back = routine.points.any(id => {
-      flow.points[id].instruction is :jump(_, target) and target <= flow.points[id].address
-    })
-
-    if jumps_back { loops.add_routine(flow, routine) }
+  // allow(slow-guard): it checks each entry once, which costs less than the search itself.
+  order = flow.onward.postorder(flow.routines.map(routine => Int(flow.block_of(routine.entry))))
+  var nest = Nest { backward: flow.backward, ranks: List.filled(order.size, u32(0)) }
+  for rank, block in order { nest.ranks[block] = u32(rank) }
+  var loops = Loops {
+    innermost: List<LoopId?>.filled(order.size, none),
+    is_endless_head: endless_heads(flow, nest.ranks),
   }
 
+  for head in order { loops.add_loops_at(flow, edit nest, head) }
   loops.spans = spans_of(loops.parents)
   loops
 }
@@ -51,101 +52,81 @@ fn spans_of(parents: [LoopId?]) -> List<Span> {
   spans
 }
 
-// Returns the innermost loop around a point.
-pub fn Loops.around(self, point: PointId) -> LoopId? { @innermost.get(point) }
+// Returns the innermost loop around a block.
+pub fn Loops.around(self, block: BlockId) -> LoopId? { @innermost[block] }
 
-pub fn Loops.holds(self, outer: LoopId, point: PointId) -> Bool {
-  inner = @around(point) else return false
+pub fn Loops.holds(self, outer: LoopId, block: BlockId) -> Bool {
+  inner = @around(block) else return false
   @spans[outer].start <= @spans[inner].start < @spans[outer].end
 }
 
 // Whether this is where a loop with no way out is entered, as a main loop is.
-pub fn Loops.begins_endless(self, point: PointId) -> Bool { @is_endless_head[point] }
+pub fn Loops.begins_endless(self, flow: Flow, point: PointId) -> Bool {
+  block = flow.block_of(point)
+  @is_endless_head[block] and flow.blocks[block].first == point
+}
 
-// One routine, whose points are numbered by their positions in its list.
 type Nest {
-  points: read List<PointId>,
-  backward: Graph,
-  ranks: List<Int>,  // Among the points that lead to a head, those in its loop rank no higher.
+  backward: read Graph,
+  ranks: List<u32>,  // Among the blocks that lead to a head, those in its loop rank no higher.
 
   // Each group has a loop and those inside it. It's known by its root, and has that loop's number
-  // and the points that lead into it.
+  // and the blocks that lead into it.
   groups: UnionFind = UnionFind(),
-  outermost: Map<Int, (LoopId, List<Int>)> = Map(),
+  outermost: Map<Int, (LoopId, List<BlockId>)> = Map(),
 }
 
-fn Loops.add_routine(edit self, flow: Flow, routine: Routine) {
-  positions = Set.of(routine.points)
-  onward = Graph.of(routine.points, (edit edges, id) => {
-    flow.points[id].each_successor(next => {
-      edges.add(positions.position(next) else panic("a point leads to one in its own routine"))
-    })
-  })
+fn Loops.add_loops_at(edit self, flow: Flow, edit nest: Nest, head: BlockId) {
+  latches = flow.backward.successors(head).filter(from => nest.ranks[from] <= nest.ranks[head])
+  if latches.is_empty() { return }
 
-  for head in endless_heads(onward) { @is_endless_head[routine.points[head]] = true }
-
-  // allow(slow-guard): there's only one start to check.
-  order = onward.postorder([0])
-  var ranks = List.filled(order.size, 0)
-  for rank, position in order { ranks[position] = rank }
-  var nest = Nest { points: routine.points, backward: onward.reversed(), ranks }
-  for head in order {
-    latches = nest.backward.successors(head)
-      .map(from => Int(from))
-      .filter(from => nest.ranks[from] <= nest.ranks[head])
-
-    // Jumps back to one head make one loop. But a main loop can begin with another loop, which is
-    // told by the test that lets it end.
-    if @begins_endless(routine.points[head]) {
-      tested = latches.filter(from => {
-        point = flow.points[routine.points[from]]
-        point.next is not none and point.branch == routine.points[head]
-      })
-
-      if 0 < tested.size < latches.size { @add_loop(edit nest, head, tested) }
-    }
-
-    if not latches.is_empty() { @add_loop(edit nest, head, latches) }
+  // Jumps back to one head make one loop. But a main loop can begin with another loop, which is
+  // told by the test that lets it end.
+  if @is_endless_head[head] {
+    tested = latches.filter(from => flow.onward.successors(from).get(1) == head)
+    if 0 < tested.size < latches.size { @add_loop(edit nest, head, tested) }
   }
+
+  @add_loop(edit nest, head, latches)
 }
 
-// Walks back from the points that come round to the head.
-fn Loops.add_loop(edit self, edit nest: Nest, head: Int, latches: [Int]) {
+// Walks back from the blocks that come round to the head.
+fn Loops.add_loop(edit self, edit nest: Nest, head: BlockId, take due: List<BlockId>) {
   id = u32(@parents.size)
   @parents.push(none)
-  var due = copy latches, entries = List<Int>()
+  var entries = List<BlockId>()
   due.push(head)
-  while due.pop() is some(position) {
-    if nest.ranks[position] > nest.ranks[head] {
-      entries.push(position)
-    } else if @around(nest.points[position]) is some(inner) {
+  while due.pop() is some(block) {
+    if nest.ranks[block] > nest.ranks[head] {
+      entries.push(block)
+    } else if @around(block) is some(inner) {
       (outer, ways_in) = nest.outermost.swap_remove(nest.groups.find(inner)) else continue
       @parents[outer] = id
       _ = nest.groups.union(inner, id)
       due.append(ways_in)
     } else {
-      @innermost[nest.points[position]] = id
-      for from in nest.backward.successors(position) {
-        if position == head { entries.push(from) } else { due.push(from) }
-      }
+      @innermost[block] = id
+      earlier = nest.backward.successors(block)
+      if block == head { entries.extend(earlier) } else { due.extend(earlier) }
     }
   }
 
   nest.outermost[nest.groups.find(id)] = (id, entries)
 }
 
-fn endless_heads(onward: Graph) -> List<Int> {
-  var heads = List<Int>()
-  components = onward.strongly_connected_components()
+// Says of each block whether it's the head of a loop with no way out.
+fn endless_heads(flow: Flow, ranks: [u32]) -> List<Bool> {
+  var is_head = List.filled(flow.blocks.size, false)
+  components = flow.onward.strongly_connected_components()
   for component in 0..components.count {
     members = components.members(component)
     is_endless = members.all(member => {
-      nexts = onward.successors(member)
+      nexts = flow.onward.successors(member)
       not nexts.is_empty() and nexts.all(next => components.labels[next] == component)
     })
 
-    if is_endless { heads.push(members[members.size - 1]) }
+    if is_endless and members.max_by(member => ranks[member]) is some(head) { is_head[head] = true }
   }
 
-  heads
+  is_head
 }

@@ -6,8 +6,8 @@ fn endless_in(source: Str) -> List<Int> {
   flow = flow_of("reset: {source}")
   loops = Loops.of(flow)
   var heads = List<Int>()
-  for id: PointId, point in flow.points {
-    if loops.begins_endless(id) { heads.push(point.address) }
+  for id, point in flow.points {
+    if loops.begins_endless(flow, u32(id)) { heads.push(point.address) }
   }
 
   heads
@@ -30,10 +30,10 @@ fn loop_in(source: Str) -> Text {
   loops = Loops.of(flow)
   points = flow.in_address_order(flow.routines[0].points)
   nop = points.first_where(id => flow.points[id].instruction is :nop) else panic("there's a nop")
-  innermost = loops.around(nop) else return ""
+  innermost = loops.around(flow.block_of(nop)) else return ""
   var positions = List<Text>()
   for position, id in points {
-    if loops.holds(innermost, id) { positions.push("{position}") }
+    if loops.holds(innermost, flow.block_of(id)) { positions.push("{position}") }
   }
 
   positions.join(" ")
@@ -69,9 +69,10 @@ test "a point is in a loop if it's on a cycle, and a loop's points all lead to o
   flow = flow_of("reset:; {lines.join("")} l12: ret")
   loops = Loops.of(flow)
   for id in flow.routines[0].points {
-    expect (loops.around(id) is not none) == reached_from(flow, id, _ => true).has(id)
-    innermost = loops.around(id) else continue
-    members = flow.routines[0].points.filter(other => loops.holds(innermost, other))
+    expect (loops.around(flow.block_of(id)) is not none)
+      == reached_from(flow, id, _ => true).has(id)
+    innermost = loops.around(flow.block_of(id)) else continue
+    members = flow.routines[0].points.filter(other => loops.holds(innermost, flow.block_of(other)))
     for member in members {
       expect reached_from(flow, member, other => members.has(other)) == Set.of(members)
     }
@@ -82,9 +83,7 @@ test "a point is in a loop if it's on a cycle, and a loop's points all lead to o
 fn reached_from(flow: Flow, start: PointId, is_allowed: fn(PointId) -> Bool) -> Set<PointId> {
   var reached = Set<PointId>(), due: List<PointId> = [start]
   while due.pop() is some(id) {
-    flow.points[id].each_successor(next => if is_allowed(next) and reached.add(next) {
-      due.push(next)
-    })
+    flow.each_successor(id, next => if is_allowed(next) and reached.add(next) { due.push(next) })
   }
 
   reached

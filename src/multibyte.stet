@@ -28,7 +28,8 @@ pub fn find(
     role = roles.get(address) else panic("each access has a role")
     touch = Touch { byte: site.access.byte(), role }
     steps[site.point] = Step { element: site.access.element(), touch }
-    if role.is_any_byte() and firmware.loops.around(site.point) is some(innermost) {
+    if role.is_any_byte()
+        and firmware.loops.around(firmware.flow.block_of(site.point)) is some(innermost) {
       in_loops[site.point] = innermost
     }
   }
@@ -135,7 +136,7 @@ NextByte is Tracker {
 
   fn step(self, point: PointId, wait: Wait, keep: fn(Wait)) -> Bool {
     if wait is :next_turn(id) {
-      if @firmware.loops.holds(id, point) { keep(wait) }
+      if @firmware.loops.holds(id, @firmware.flow.block_of(point)) { keep(wait) }
       return @touches.in_loops.get(point) == id
     }
 
@@ -151,7 +152,10 @@ NextByte is Tracker {
   }
 
   fn ignores(self, point: PointId, wait: Wait) -> Bool {
-    if wait is :next_turn(id) and not @firmware.loops.holds(id, point) { return false }
+    if wait is :next_turn(id) and not @firmware.loops.holds(id, @firmware.flow.block_of(point)) {
+      return false
+    }
+
     not @firmware.accesses.is_of(point, @touches.variable.address)
   }
 
@@ -163,7 +167,7 @@ NextByte is Tracker {
   fn survives(self, call: PointId, wait: Wait) -> Bool {
     match wait {
       :next_byte => @course.outlasts(@touches, call, @firmware.flow.points[call].address)
-      :next_turn(id) => @firmware.loops.holds(id, call)
+      :next_turn(id) => @firmware.loops.holds(id, @firmware.flow.block_of(call))
       :lone_byte => false
     }
   }

@@ -166,7 +166,7 @@ pub fn Ground.after(self, take so_far: BitSet, touch: Touch) -> Progress {
 // The rule that each byte carries on the access before it, and no access is left unfinished. Unless
 // it `looks_on`, a path is left where what follows can't have belonged to a finished access.
 fn Ground.strictly(self, point: PointId, progress: Progress, looks_on: Bool) -> Move {
-  if @firmware.loops.begins_endless(point) and progress is not :idle {
+  if @firmware.loops.begins_endless(@firmware.flow, point) and progress is not :idle {
     return if progress is :open(_) { :reject } else { :stop }
   }
 
@@ -248,7 +248,10 @@ pub fn Judge.comes_out_whole(edit self, start: PointId, progress: Progress) -> B
 
 // The rule that follows one access, and rejects it if it's left unfinished.
 pub fn Judge.to_finish(edit self, point: PointId, progress: Progress) -> Move {
-  if @ground.firmware.loops.begins_endless(point) and progress is :open(_) { return :reject }
+  if @ground.firmware.loops.begins_endless(@ground.firmware.flow, point) and progress is :open(_) {
+    return :reject
+  }
+
   if @ground.is_loop_access(point) {
     return if progress is :open(_) { :reject } else { :stop }
   }

@@ -94,7 +94,7 @@ pub fn Survey.can_feed(self, from: Address, to: Address) -> Bool {
 fn each_edge(flow: Flow, node: Int, visit: fn(Int, Holders)) {
   if node >= flow.points.size {
     for call in flow.routines[node - flow.points.size].call_sites {
-      flow.points[call].each_successor(next => visit(Int(next), ~locals))
+      flow.each_successor(call, next => visit(Int(next), ~locals))
     }
 
     return
@@ -102,8 +102,11 @@ fn each_edge(flow: Flow, node: Int, visit: fn(Int, Holders)) {
 
   point = flow.points[node]
   if point.instruction is :ret { visit(flow.points.size + Int(point.routine), ~locals) }
-  if point.callee is some(callee) { visit(Int(flow.routines[callee].entry()), ~locals) }
-  point.each_successor(next => visit(Int(next), if point.callee is none { ~0 } else { locals }))
+  if point.callee is some(callee) { visit(Int(flow.routines[callee].entry), ~locals) }
+  flow.each_successor(
+    u32(node),
+    next => visit(Int(next), if point.callee is none { ~0 } else { locals }),
+  )
 }
 
 fn transfer_at(flow: Flow, node: Int) -> Transfer {
@@ -145,7 +148,7 @@ fn Survey.stores_from(self, flow: Flow, accesses: Accesses, loads: [PointId]) ->
       held.get_or_insert(next, 0) |= fresh
       step = transfer_at(flow, next)
       due.push((next, step.forward(fresh)))
-      if fresh & step.stored != 0 and accesses.at[PointId.at(flow.points, next)] is some(access) {
+      if fresh & step.stored != 0 and accesses.at[next] is some(access) {
         targets.add(access.variable.address)
       }
     })

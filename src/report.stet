@@ -102,9 +102,9 @@ fn openings_text(firmware: Firmware, line: Line) -> Text {
   var text = ""
   for index, runner in flow.runners {
     var points = List<PointId>()
-    for id: PointId, point in flow.points {
-      enabled = enables.enabled(index, point.routine, enables.trace(id).now)
-      if isa.includes(enables.cutting_in(runner, enabled), line) { points.push(id) }
+    for id, point in flow.points {
+      enabled = enables.enabled(index, point.routine, enables.trace(u32(id)).now)
+      if isa.includes(enables.cutting_in(runner, enabled), line) { points.push(u32(id)) }
     }
 
     if not points.is_empty() {

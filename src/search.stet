@@ -86,7 +86,7 @@ pub fn stretches<T: Tracker>(
   for (id, fact) in firsts {
     point = firmware.flow.points[id]
     trace = starting_at(firmware, id).after(point.instruction)
-    point.each_successor(next => {
+    firmware.flow.each_successor(id, next => {
       search.reach(Place { point: next, inherited: none, fact }, trace, :start(id))
     })
   }
@@ -129,7 +129,7 @@ fn Search.make_due(edit self, id: Int) {
 fn Search.advance(edit self, firmware: Firmware, id: Int, fact: F, trace: Trace) {
   place = @nodes[id].place
   origin: Origin = if place.inherited is none { :node(id) } else { :inherited }
-  firmware.flow.points[@nodes[id].last].each_successor(next => {
+  firmware.flow.each_successor(@nodes[id].last, next => {
     @reach(Place { point: next, inherited: place.inherited, fact }, trace, origin)
   })
 }
@@ -200,7 +200,7 @@ fn Search.enter(
   can_end: Bool,
 ) {
   fact = @nodes[id].place.fact
-  entry = firmware.flow.routines[callee].entry()
+  entry = firmware.flow.routines[callee].entry
   @reach(Place { point: entry, inherited: fact, fact }, enables.at_entry, :inherited)
 
   edit summary = @summaries.get_or_insert((callee, fact), Summary {})
@@ -232,7 +232,7 @@ fn Search.leave(
   for call in firmware.flow.routines[routine].call_sites {
     if not begins_in(call) { continue }
     after = starting_at(firmware, call).after_call(trace)
-    firmware.flow.points[call].each_successor(next => {
+    firmware.flow.each_successor(call, next => {
       @reach(Place { ..place, point: next }, after, :start(call))
     })
   }

@@ -81,7 +81,7 @@ pub fn Walk.leaves_open(self, routine: RoutineId, progress: Progress) -> Bool {
 }
 
 fn entry_of(flow: Flow, routine: RoutineId, progress: Int) -> Place {
-  Place { point: flow.routines[routine].entry(), inherited: progress, progress }
+  Place { point: flow.routines[routine].entry, inherited: progress, progress }
 }
 
 fn Walk.number(edit self, progress: Progress) -> Int {
@@ -145,7 +145,7 @@ fn Walk.follow_call(edit self, flow: Flow, id: Int, call: Place) -> RoutineId {
 fn Walk.advance(edit self, flow: Flow, id: Int, place: Place) {
   point = flow.points[place.point]
   if point.instruction is not :ret {
-    point.each_successor(next => @link(flow, id, Place { ..place, point: next }))
+    flow.each_successor(place.point, next => @link(flow, id, Place { ..place, point: next }))
     return
   }
 

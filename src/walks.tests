@@ -38,8 +38,8 @@ test "a subroutine brings each caller's progress back to that caller" {
 
 test "a later question is answered by what an earlier one found" {
   flow = flow_of("reset: call sub; di 1; ret; sub: ei 1; ret")
-  sub = flow.points[flow.routines[flow.runners[0].routine].entry()].callee else panic("it's a call")
-  entry = flow.routines[sub].entry()
+  sub = flow.points[flow.routines[flow.runners[0].routine].entry].callee else panic("it's a call")
+  entry = flow.routines[sub].entry
   var walk = Walk()
   expect not walk.rejects_in(flow, sub, :idle, (at, progress) => marks(flow, at, progress))
   expect walk.leaves_open(sub, :idle)
