@@ -1,8 +1,8 @@
 import ./helpers { flow_of, sample_map }
 
 test "an offset is split into an element and a byte" {
-  access = access_of(:load(0, Operand { address: 0x65 }), sample_map()) else panic("it's a load")
-  expect access.element() == Element { number: 2, index: none } and access.byte() == 1
+  access = access_of(Word { bits: 0x6540 }, sample_map().at(0x65))  // This is `ld r0, [0x65]`.
+  expect access.element == Element { number: 2, index: none } and access.byte == 1
 }
 
 test "only two fixed elements can be told apart" {

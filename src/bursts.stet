@@ -55,7 +55,7 @@ type Member { address: Address, byte: Int }
 pub fn roles(inlets: Inlets, accesses: [(Address, Access)], size: Int) -> Map<Address, Role> {
   var by_element = Map<Element, List<Member>>()
   for (address, access) in accesses {
-    by_element.get_or_insert(access.element(), []).push(Member { address, byte: access.byte() })
+    by_element.get_or_insert(access.element, []).push(Member { address, byte: access.byte })
   }
 
   var found = Map<Address, Role>()

@@ -4,12 +4,12 @@ import ./helpers { firmware_of }
 fn bursts_in(source: Str) -> Text {
   firmware = firmware_of("reset: {source}; ret")
   var text = ""
-  for variable, sites in firmware.accesses.by_variable {
-    touches = sites.map(site => (firmware.flow.points[site.point].address, site.access))
-    found = roles(Inlets.of(firmware.flow), touches, variable.size)
+  for subject in firmware.accesses.subjects(firmware.flow) {
+    touches = subject.sites.map(site => (site.address, site.access))
+    found = roles(Inlets.of(firmware.flow), touches, subject.variable.size)
     for (address, access) in touches {
       role = found.get(address) else panic("every access has a role")
-      text.add(if role.so_far.is_empty() { "?" } else { "{access.byte()}" })
+      text.add(if role.so_far.is_empty() { "?" } else { "{access.byte}" })
       if role.next is none { text.add(" ") }
     }
   }

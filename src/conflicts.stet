@@ -1,5 +1,5 @@
 // Which handlers' accesses compete with a sequence.
-import ./accesses { Access, Element }
+import ./accesses { Access, Element, Site }
 import ./isa { Lines }
 
 pub table Kind      | title: Str {
@@ -8,17 +8,13 @@ pub table Kind      | title: Str {
   multi_byte_write  | "multi-byte write"
 }
 
-// An access to a variable, and the handlers that make it.
-pub data Use { access: Access, handlers: Lines }
-
 // A write spoils any sequence. A read only matters if it can see a value that's half written.
 pub fn competes(access: Access, kind: Kind, element: Element) -> Bool {
-  access.element().may_be(element)
-    and (access.writes or (access.reads and kind is :multi_byte_write))
+  access.element.may_be(element) and (access.writes or (access.reads and kind is :multi_byte_write))
 }
 
 // Takes the uses of the sequence's variable.
-pub fn competitors(uses: [Use], kind: Kind, element: Element) -> Lines {
+pub fn competitors(uses: [Site], kind: Kind, element: Element) -> Lines {
   // Two reads never conflict.
   claim every line in 0..isa.line_count {
     if kind is :multi_byte_read and isa.includes(result, line) {
@@ -28,7 +24,7 @@ pub fn competitors(uses: [Use], kind: Kind, element: Element) -> Lines {
 
   // No handler that writes the element is left out, nor one that reads it while it's being written.
   claim every use in uses {
-    if use.access.element().may_be(element) {
+    if use.access.element.may_be(element) {
       if use.access.writes or (use.access.reads and kind is :multi_byte_write) {
         use.handlers & ~result == 0
       }

@@ -1,37 +1,26 @@
 // Which variables each routine touches, itself or through its calls. A search steps over a call
 // whose subroutine leaves its variable alone, and so visits only a small part of most images.
-import graph { Graph }
-import ./accesses { Accesses }
+import ./accesses { Accesses, VariableId }
 import ./flow { Flow, RoutineId }
-import ./isa { Address }
 
-pub type Footprints {
-  numbers: Map<Address, Int>,  // The variables that the code touches are numbered from 0.
-  blocks: List<List<u64>>,     // Each block has a word for each routine, and covers 64 variables.
-}
+// Each column has a word for each routine, and covers 64 variables.
+pub type Footprints { columns: List<List<u64>> }
 
 pub fn Footprints.of(flow: Flow, accesses: Accesses) -> Footprints {
-  var numbers = Map<Address, Int>(), direct = List<List<u64>>()
-  for variable, sites in accesses.by_variable {
-    number = numbers.size
-    numbers[variable.address] = number
-    if number % 64 == 0 { direct.push(List.filled(flow.routines.size, u64(0))) }
-    for site in sites {
-      direct[number / 64][Int(flow.points[site.point].routine)] |= u64(1) << (number % 64)
+  columns = List.filled_by(accesses.variables.size.ceil_div(64), column => {
+    var direct = List.filled(flow.routines.size, u64(0))
+    for id in 64 * column..min(64 * column + 64, accesses.variables.size) {
+      for point in accesses.points_of(u16(id)) {
+        direct[flow.routine_of(point)] |= u64(1) << (id % 64)
+      }
     }
-  }
 
-  calls = Graph.of(flow.routines, (edit edges, routine) => {
-    for id in routine.points {
-      if flow.points[id].callee is some(callee) { edges.add(Int(callee)) }
-    }
+    flow.callees.gather_bits(flow.cycles, direct)
   })
 
-  cycles = calls.strongly_connected_components()
-  Footprints { numbers, blocks: direct.map(block => calls.gather_bits(cycles, block)) }
+  Footprints { columns }
 }
 
-pub fn Footprints.touches(self, routine: RoutineId, variable: Address) -> Bool {
-  number = @numbers.get(variable) else return false
-  (@blocks[number / 64][Int(routine)] >> (number % 64)) & 1 == 1
+pub fn Footprints.touches(self, routine: RoutineId, variable: VariableId) -> Bool {
+  (@columns[variable / 64][routine] >> (variable % 64)) & 1 == 1
 }

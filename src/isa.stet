@@ -122,6 +122,10 @@ pub fn Word.is_call(self) -> Bool { @opcode() == 0x07 }
 
 pub fn Word.is_indexed(self) -> Bool { @opcode() >= 0x60 }
 
+pub fn Word.index(self) -> Register? {
+  if @is_indexed() { u8(@bits >> 24) % 16 } else { none }
+}
+
 // What an opcode says by itself. An illegal one has a size of 0.
 pub data Form {
   zeros: u32 = 0,  // These bits of the word have to be zero.

@@ -1,6 +1,6 @@
 // Finds the reads of a variable that take several instructions, or the writes.
 import bitset { BitSet }
-import ./accesses { Element, Site }
+import ./accesses { Element, Site, Subject }
 import ./bursts { Inlets }
 import ./courses { Course }
 import ./effects { Effect }
@@ -15,10 +15,11 @@ import ./search { Stretch, Tracker }
 pub fn find(
   firmware: Firmware,
   inlets: Inlets,
+  subject: Subject,
   sites: [Site],
   is_risky: fn(Element, RoutineId, Effect) -> Bool,
 ) -> List<(Element, Stretch)> {
-  variable = sites.first()?.access.variable else return []
+  variable = subject.variable
   var accessed = sites.map(site => (firmware.flow.points[site.point].address, site.access))
   accessed.dedup()
   roles = bursts.roles(inlets, accessed, variable.size)
@@ -26,8 +27,8 @@ pub fn find(
   for site in sites {
     address = firmware.flow.points[site.point].address
     role = roles.get(address) else panic("each access has a role")
-    touch = Touch { byte: site.access.byte(), role }
-    steps[site.point] = Step { element: site.access.element(), touch }
+    touch = Touch { byte: site.access.byte, role }
+    steps[site.point] = Step { element: site.access.element, touch }
     if role.is_any_byte()
         and firmware.loops.around(firmware.flow.block_of(site.point)) is some(innermost) {
       in_loops[site.point] = innermost
@@ -36,7 +37,8 @@ pub fn find(
 
   var by_element = Map<Element, Touches>()
   for point, step in steps {
-    edit touches = by_element.get_or_insert(step.element, Touches { variable, in_loops })
+    edit touches =
+      by_element.get_or_insert(step.element, Touches { id: subject.id, variable, in_loops })
     touches.add(point, firmware.flow.points[point].address, step.touch)
   }
 
@@ -156,12 +158,12 @@ NextByte is Tracker {
       return false
     }
 
-    not @firmware.accesses.is_of(point, @touches.variable.address)
+    not @firmware.accesses.is_of(point, @touches.id)
   }
 
   // Going into a subroutine leaves a loop, so the next turn is only awaited if it `survives`.
   fn enters(self, callee: RoutineId, wait: Wait) -> Bool {
-    wait is :next_turn(_) or @firmware.footprints.touches(callee, @touches.variable.address)
+    wait is :next_turn(_) or @firmware.footprints.touches(callee, @touches.id)
   }
 
   fn survives(self, call: PointId, wait: Wait) -> Bool {

@@ -4,8 +4,8 @@ import ./isa
 // Returns the multi-byte accesses in the source that main makes with line 0 enabled.
 fn exposed(source: Str) -> Text {
   firmware = firmware_of("reset: {source}")
-  found = firmware.accesses.by_variable.values().flat_map(sites => {
-    find(firmware, Inlets.of(firmware.flow), sites, (_, routine, exposure) => {
+  found = firmware.accesses.subjects(firmware.flow).flat_map(subject => {
+    find(firmware, Inlets.of(firmware.flow), subject, subject.sites, (_, routine, exposure) => {
       isa.includes(firmware.enables.enabled(0, routine, exposure), 0)
     })
   })

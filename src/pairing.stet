@@ -5,6 +5,7 @@
 // touched every byte, and the bursts only settle what can be told in more than one way.
 import bitset { BitSet }
 import graph
+import ./accesses { VariableId }
 import ./bursts { Inlets, Role }
 import ./firmware { Firmware }
 import ./flow { PointId, RoutineId }
@@ -17,6 +18,7 @@ pub data Touch { byte: Int, role: Role }
 
 // The reads of one element, or its writes.
 pub data Touches {
+  id: VariableId,
   variable: Variable,
   at: Map<PointId, Touch> = Map(),
 
@@ -85,12 +87,12 @@ pub fn Ground.of(firmware: Firmware, touches: Touches) -> Ground {
 }
 
 pub fn Ground.touch_at(self, point: PointId) -> read Touch? {
-  if not @firmware.accesses.is_of(point, @touches.variable.address) { return none }
+  if not @firmware.accesses.is_of(point, @touches.id) { return none }
   @touches.at.get(point)
 }
 
 pub fn Ground.is_loop_access(self, point: PointId) -> Bool {
-  @firmware.accesses.is_of(point, @touches.variable.address) and @touches.in_loops.has(point)
+  @firmware.accesses.is_of(point, @touches.id) and @touches.in_loops.has(point)
 }
 
 // Returns the subroutine that's called here, if it can touch the element.

@@ -1,9 +1,9 @@
 // Puts the sequences, the enabled interrupts and the competing accesses together.
 import graph { UnionFind }
 import parallel
-import ./accesses { Element, Site }
+import ./accesses { Element, Site, Subject }
 import ./bursts { Inlets }
-import ./conflicts { Kind, Use }
+import ./conflicts { Kind }
 import ./effects { Effect, Enabled }
 import ./firmware { Firmware }
 import ./flow { PointId, RoutineId, Runner }
@@ -38,8 +38,8 @@ pub data Finding { variable: Variable, races: List<Race>, competitors: List<Comp
 // Returns a finding for each variable that has a race, in the order of their addresses.
 pub fn find(firmware: Firmware) -> List<Finding> {
   inlets = Inlets.of(firmware.flow)
-  findings = parallel.map(firmware.accesses.by_variable.entry_list(), entry => {
-    check_variable(firmware, inlets, entry.key, entry.value)
+  findings = parallel.filled_by(firmware.accesses.variables.size, id => {
+    check_variable(firmware, inlets, firmware.accesses.subject(firmware.flow, u16(id)))
   })
 
   findings.filter_map(finding => finding)
@@ -47,20 +47,15 @@ pub fn find(firmware: Firmware) -> List<Finding> {
 
 type Sequence { kind: Kind, element: Element, stretch: Stretch, threats: List<Threat> }
 
-fn check_variable(
-  firmware: Firmware,
-  inlets: Inlets,
-  variable: Variable,
-  sites: [Site],
-) -> Finding? {
-  uses =
-    sites.map(site => Use { access: site.access, handlers: firmware.accesses.handlers[site.point] })
-  elements = Set.of(sites.map(site => site.access.element())).keys()
+fn check_variable(firmware: Firmware, inlets: Inlets, subject: Subject) -> Finding? {
+  variable = subject.variable
+  sites = subject.sites
+  elements = Set.of(sites.map(site => site.access.element)).keys()
   var sequences = List<Sequence>()
   for kind in Kind.all {
-    rivals = Map.of(elements, element => (element, conflicts.competitors(uses, kind, element)))
+    rivals = Map.of(elements, element => (element, conflicts.competitors(sites, kind, element)))
     if rivals.all((_, lines) => lines == 0) { continue }
-    stretches = find_stretches(firmware, inlets, sites, kind, (element, routine, exposure) => {
+    stretches = find_stretches(firmware, inlets, subject, kind, (element, routine, exposure) => {
       not threats_to(firmware, routine, exposure, rivals_of(rivals, element)).is_empty()
     })
 
@@ -74,7 +69,7 @@ fn check_variable(
 
     // Only a value of over two bytes can have a sequence that's just a part of an access.
     if kind != :read_modify_write and variable.size > 2 {
-      drop_parts(firmware, sites, kind, rivals, edit found)
+      drop_parts(firmware, subject, kind, rivals, edit found)
     }
 
     sequences.append(found)
@@ -95,16 +90,16 @@ fn rivals_of(rivals: Map<Element, Lines>, element: Element) -> Lines {
 fn find_stretches(
   firmware: Firmware,
   inlets: Inlets,
-  sites: [Site],
+  subject: Subject,
   kind: Kind,
   is_risky: fn(Element, RoutineId, Effect) -> Bool,
 ) -> List<(Element, Stretch)> {
-  reads = sites.filter(site => site.access.reads)
-  writes = sites.filter(site => site.access.writes)
+  reads = subject.sites.filter(site => site.access.reads)
+  writes = subject.sites.filter(site => site.access.writes)
   match kind {
-    :read_modify_write => updates.find(firmware, sites, is_risky)
-    :multi_byte_read => multibyte.find(firmware, inlets, reads, is_risky)
-    :multi_byte_write => multibyte.find(firmware, inlets, writes, is_risky)
+    :read_modify_write => updates.find(firmware, subject, is_risky)
+    :multi_byte_read => multibyte.find(firmware, inlets, subject, reads, is_risky)
+    :multi_byte_write => multibyte.find(firmware, inlets, subject, writes, is_risky)
   }
 }
 
@@ -138,7 +133,7 @@ fn threats_to(
 // the sequences that its calls are part of would protect it too.
 fn drop_parts(
   firmware: Firmware,
-  sites: [Site],
+  subject: Subject,
   kind: Kind,
   rivals: Map<Element, Lines>,
   edit sequences: List<Sequence>,
@@ -146,14 +141,14 @@ fn drop_parts(
   code = firmware.flow
   if sequences.all(each => code.routines[each.stretch.routine].call_sites.is_empty()) { return }
   var by_byte = Map<(Element, Int), List<PointId>>()
-  for site in sites {
+  for site in subject.sites {
     is_of_kind = if kind is :multi_byte_read { site.access.reads } else { site.access.writes }
-    if is_of_kind and site.access.operand.index is none {
-      by_byte.get_or_insert((site.access.element(), site.access.byte()), []).push(site.point)
+    if is_of_kind and site.access.element.index is none {
+      by_byte.get_or_insert((site.access.element, site.access.byte), []).push(site.point)
     }
   }
 
-  var parts = Parts { size: sites[0].access.variable.size }
+  var parts = Parts { size: subject.variable.size }
   for (element, _), points in by_byte {
     for routine in code.routines_reaching(points) { parts.bytes.increment((element, routine)) }
   }
@@ -270,7 +265,7 @@ fn competitors_of(firmware: Firmware, sites: [Site], sequences: [Sequence]) -> L
   var by_address = Map<Address, Competitor>()
   for site in sites {
     for (kind, element), lines in cutting_in {
-      handlers = lines & firmware.accesses.handlers[site.point]
+      handlers = lines & site.handlers
       if handlers == 0 or not conflicts.competes(site.access, kind, element) { continue }
       address = firmware.flow.points[site.point].address
       by_address.get_or_insert(address, Competitor {

@@ -5,7 +5,7 @@
 // through most of an image.
 import bitset { BitSet }
 import graph { Graph }
-import ./accesses { Accesses }
+import ./accesses { Accesses, VariableId }
 import ./flow { Flow, PointId }
 import ./isa { Address, Instruction, Register }
 import ./worklist { Worklist }
@@ -68,14 +68,14 @@ fn Transfer.backward(self, useful: Holders) -> Holders {
 pub type Survey {
   useful: List<Holders>,  // For each node, these are the holders whose values can reach a store.
   // These are the variables where each one's loads are stored.
-  feeds: Map<Address, BitSet> = Map(),
+  feeds: Map<VariableId, BitSet> = Map(),
 }
 
 pub fn Survey.of(flow: Flow, accesses: Accesses) -> Survey {
   var survey = Survey { useful: useful_holders(flow) }
-  for variable, sites in accesses.by_variable {
-    loads = sites.map(site => site.point).filter(id => flow.points[id].instruction is :load(_, _))
-    survey.feeds[variable.address] = survey.stores_from(flow, accesses, loads)
+  for variable in 0..u16(accesses.variables.size) {
+    loads = accesses.points_of(variable).filter(id => flow.points[id].instruction is :load(_, _))
+    survey.feeds[variable] = survey.stores_from(flow, accesses, loads)
   }
 
   survey
@@ -85,7 +85,7 @@ pub fn Survey.of(flow: Flow, accesses: Accesses) -> Survey {
 pub fn Survey.useful_at(self, point: PointId) -> Holders { @useful[Int(point)] }
 
 // Whether a value that's loaded from one variable can be stored in another, by registers alone.
-pub fn Survey.can_feed(self, from: Address, to: Address) -> Bool {
+pub fn Survey.can_feed(self, from: VariableId, to: VariableId) -> Bool {
   @feeds.get(from) is some(targets) and targets.has(to)
 }
 
@@ -148,9 +148,7 @@ fn Survey.stores_from(self, flow: Flow, accesses: Accesses, loads: [PointId]) ->
       held.get_or_insert(next, 0) |= fresh
       step = transfer_at(flow, next)
       due.push((next, step.forward(fresh)))
-      if fresh & step.stored != 0 and accesses.at[next] is some(access) {
-        targets.add(access.variable.address)
-      }
+      if fresh & step.stored != 0 { targets.add(accesses.variable_at(u32(next))) }
     })
   }
 

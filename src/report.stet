@@ -1,5 +1,5 @@
 // Words the results for people.
-import ./accesses { Access }
+import ./accesses { Access, Subject }
 import ./assembly
 import ./firmware { Firmware }
 import ./flow { Flow, PointId }
@@ -79,20 +79,32 @@ fn names(flow: Flow, lines: Lines) -> Text {
 pub fn handlers_text(firmware: Firmware) -> Text {
   flow = firmware.flow
   var text = ""
+  subjects = firmware.accesses.subjects(flow)
   for handler in reverse flow.runners {
     line = handler.line else continue
     entry = address_text(flow.routines[handler.routine].address)
     text.add("{handler.name} (line {line}, priority {handler.priority}) at {entry}\n")
-    text.add("  reads {touched_text(firmware, line, access => access.reads)}\n")
-    text.add("  writes {touched_text(firmware, line, access => access.writes)}\n")
+    text.add("  reads {touched_text(firmware, subjects, line, access => access.reads)}\n")
+    text.add("  writes {touched_text(firmware, subjects, line, access => access.writes)}\n")
     text.add(openings_text(firmware, line))
   }
 
   if text.is_empty() { "There are no handlers.\n" } else { text }
 }
 
-fn touched_text(firmware: Firmware, line: Line, is_wanted: fn(Access) -> Bool) -> Text {
-  names = firmware.accesses.touched_by(line, is_wanted).map(variable => firmware.map.name(variable))
+fn touched_text(
+  firmware: Firmware,
+  subjects: [Subject],
+  line: Line,
+  is_wanted: fn(Access) -> Bool,
+) -> Text {
+  var names = List<Text>()
+  for subject in subjects {
+    if subject.sites.any(site => isa.includes(site.handlers, line) and is_wanted(site.access)) {
+      names.push(firmware.map.name(subject.variable))
+    }
+  }
+
   if names.is_empty() { "nothing" } else { names.join(", ") }
 }
 

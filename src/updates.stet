@@ -1,31 +1,31 @@
 // Finds read-modify-write sequences: a value is read from a variable, and something that's computed
 // from it is written back. On the way it can pass through registers, the carry, and one other
 // variable, such as a compiler's temporary.
-import ./accesses { Element, Site }
+import ./accesses { Element, Subject, VariableId }
 import ./effects { Effect }
 import ./firmware { Firmware }
 import ./flow { PointId, RoutineId }
-import ./isa { Address, Operand }
+import ./isa { Address, Word }
 import ./registers { Holders }
 import ./search { Stretch, Tracker }
 
 // Takes one variable's sites. Each stretch is returned with the element that it's about.
 pub fn find(
   firmware: Firmware,
-  sites: [Site],
+  subject: Subject,
   is_risky: fn(Element, RoutineId, Effect) -> Bool,
 ) -> List<(Element, Stretch)> {
   var loads = Map<Element, List<(PointId, Value)>>()
-  for site in sites {
+  for site in subject.sites {
     if firmware.flow.points[site.point].instruction is :load(register, _) {
       value = Value { holder: :register(registers.holder(register)) }
-      loads.get_or_insert(site.access.element(), []).push((site.point, value))
+      loads.get_or_insert(site.access.element, []).push((site.point, value))
     }
   }
 
   var found = List<(Element, Stretch)>()
   for element, firsts in loads {
-    tracker = WriteBack { firmware, variable: sites[0].access.variable.address, element }
+    tracker = WriteBack { firmware, subject, element }
     stretches = search.stretches(firmware, tracker, firsts, (routine, exposure) => {
       is_risky(element, routine, exposure)
     })
@@ -42,9 +42,9 @@ type Holder = register(Holders) | byte(Address) | any_byte
 
 // Something that's computed from what was read, and the variable that it has been parked in, if
 // any.
-data Value { holder: Holder, parked_in: Address? = none }
+data Value { holder: Holder, parked_in: VariableId? = none }
 
-type WriteBack { firmware: read Firmware, variable: Address, element: Element }
+type WriteBack { firmware: read Firmware, subject: read Subject, element: Element }
 
 WriteBack is Tracker {
   Fact = Value
@@ -81,7 +81,7 @@ fn WriteBack.step_register(
   self,
   point: PointId,
   held: Holders,
-  parked_in: Address?,
+  parked_in: VariableId?,
   keep: fn(Value),
 ) -> Bool {
   if held & @firmware.survey.useful_at(point) == 0 { return false }
@@ -94,20 +94,21 @@ fn WriteBack.step_register(
   }
 
   if held & transfer.stored == 0 { return false }
-  access = @firmware.accesses.at[point] else panic("a store is an access")
-  target = access.variable.address
-  if target == @variable and access.element().may_be(@element) { return true }
-  if (parked_in is none or parked_in == target) and @firmware.survey.can_feed(target, @variable) {
-    keep(Value { holder: place_of(access.operand), parked_in: target })
+  if @firmware.accesses.position(point, @subject.id) is some(site) {
+    if @subject.sites[site].access.element.may_be(@element) { return true }
+  }
+
+  target = @firmware.accesses.variable_at(point)
+  if (parked_in is none or parked_in == target) and @firmware.survey.can_feed(target, @subject.id) {
+    keep(Value { holder: place_of(@firmware.flow.word(point)), parked_in: target })
   }
 
   false
 }
 
 fn WriteBack.step_parked(self, point: PointId, value: Value, keep: fn(Value)) {
-  access = @firmware.accesses.at[point] else return keep(value)
-  if value.parked_in != access.variable.address { return keep(value) }
-  place = place_of(access.operand)
+  if @ignores(point, value) { return keep(value) }
+  place = place_of(@firmware.flow.word(point))
   is_surely_here = place is :byte(_) and place == value.holder
   may_be_here = is_surely_here or place is :any_byte or value.holder is :any_byte
   instruction = @firmware.flow.points[point].instruction
@@ -118,6 +119,6 @@ fn WriteBack.step_parked(self, point: PointId, value: Value, keep: fn(Value)) {
   if not (instruction is :store(_, _) and is_surely_here) { keep(value) }
 }
 
-fn place_of(operand: Operand) -> Holder {
-  if operand.index is none { :byte(operand.address) } else { :any_byte }
+fn place_of(word: Word) -> Holder {
+  if word.is_indexed() { :any_byte } else { :byte(word.address()) }
 }

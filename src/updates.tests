@@ -5,8 +5,9 @@ import ./helpers { firmware_of, positions_text }
 fn exposed(source: Str, name: Str = "flags") -> Text {
   firmware = firmware_of("reset: ei 1; {source}; ret")
   variable = firmware.map.at(firmware.map.address_of(name) else panic("it's in the map"))
-  sites = firmware.accesses.by_variable.get(variable) else panic("the source uses it")
-  found = find(firmware, sites, (_, routine, exposure) => {
+  id = firmware.accesses.variables.find(variable) else panic("the source uses it")
+  subject = firmware.accesses.subject(firmware.flow, u16(id))
+  found = find(firmware, subject, (_, routine, exposure) => {
     isa.includes(firmware.enables.enabled(0, routine, exposure), 0)
   })
 

@@ -14,7 +14,7 @@ pub fn Variable.end(self) -> Int { @address + @size * @count }
 pub fn Variable.holds(self, address: Address) -> Bool { @address <= address < @end() }
 
 pub type VariableMap {
-  by_address: List<Variable>,  // These are sorted, and don't overlap.
+  pub readonly by_address: List<Variable>,  // These are sorted, and don't overlap.
   names: Map<Address, Text>,
   addresses: Map<Text, Address>,
 }
