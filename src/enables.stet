@@ -4,10 +4,11 @@
 // entry. A call applies the summary to its own caller's register, so what one caller has enabled
 // never leaks through a shared subroutine into another.
 import ./effects { Effect, Enabled }
-import ./flow { Flow, PointId, RoutineId, Runner }
+import ./flow { BlockId, Flow, PointId, RoutineId, Runner }
 import ./isa { Instruction, Lines }
+import ./marks { Marks }
+import ./outlines { Change, Lanes, Outline }
 import ./priorities { Handler }
-import ./worklist { Worklist }
 
 // What some paths that arrive at an instruction have done since their routine was entered.
 pub data Trace {
@@ -49,118 +50,260 @@ pub fn merge(edit known: Trace?, trace: Trace) -> Bool {
   replace(edit known, joined) != joined
 }
 
-// What can be enabled when each routine is entered, or none if that never happens.
-type Entries = List<Enabled?>
+pub fn Trace.outline(self) -> Outline {
+  Outline.of(Change.of(@now), Change.of(@saved), Change.of(@seen))
+}
+
+// An image has few different traces, so each is kept once, and is known by its position.
+type TraceId = u32
+
+const at_entry_id: TraceId = 0
+
+// What's known about a routine, in the form that a search uses.
+data Summary {
+  exit: Outline? = none,
+  ceiling: Change,            // No sequence in the routine is exposed to more than this.
+  runners: Lanes = Lanes {},  // A runner's lane is full if it ever enters the routine.
+  entry: Lanes = Lanes {},    // the lines that can be enabled when it does
+}
 
 pub type Enables {
   handlers: List<Handler>,
-  traces: List<Trace?>,
-  exits: List<Trace?>,
-  entries: List<Entries> = [],  // There's one for each of the flow's runners.
+  traces: Set<Trace> = Set.of([at_entry]),
+  at_blocks: List<TraceId?>,
+  exits: List<TraceId?>,  // These leave out the save slot, which is lost on a return.
   opened: [Lines; isa.line_count] = [0; isa.line_count],
+
+  summaries: List<Summary> = [],
+  changers: Marks,            // the switches, and the calls that change anything
+  at_points: List<u32> = [],  // the `now` and `saved` of each point's outline
 }
 
 pub fn analyze(flow: Flow, handlers: [Handler]) -> Enables {
   var enables = Enables {
     handlers: copy handlers,
-    traces: List<Trace?>.filled(flow.points.size, none),
-    exits: List<Trace?>.filled(flow.routines.size, none),
+    at_blocks: List<TraceId?>.filled(flow.blocks.size, none),
+    exits: List<TraceId?>.filled(flow.routines.size, none),
+    changers: flow.switches,
   }
 
-  enables.trace_routines(flow)
-  enables.enter_runners(flow)
+  anywhere = enables.trace_routines(flow)
+  enables.outline_routines(flow, anywhere)
+  enables.outline_points(flow)
+  enables.start_runners(flow, anywhere)
+  enables.spread(flow)
   enables
 }
 
-fn Enables.trace_routines(edit self, flow: Flow) {
-  var due = Worklist<PointId>()
-  for routine in flow.routines {
-    @traces[routine.entry] = at_entry
-    due.add(routine.entry)
+// Returns what each routine can have done to the enable register, at any place in it or its calls.
+fn Enables.trace_routines(edit self, flow: Flow) -> List<Effect> {
+  var anywhere = List.filled(flow.routines.size, effects.unchanged), due = Deque<BlockId>()
+  for routine in flow.cycles.order {
+    entry = flow.block_of(flow.routines[routine].entry)
+    @at_blocks[entry] = at_entry_id
+    due.push_back(entry)
+    while due.pop_front() is some(id) { @trace_block(flow, id, edit anywhere, edit due) }
   }
 
-  while due.next() is some(id) {
-    point = flow.points[id]
-    trace = @traces[id] else continue  // A call is also due when its subroutine's exit changes.
-    if point.instruction is :ret and merge(edit @exits[point.routine], trace) {
-      for site in flow.routines[point.routine].call_sites { due.add(site) }
-    }
+  @add_endless_paths(flow, edit anywhere)
+  anywhere
+}
 
-    after = if point.callee is some(callee) {
-      trace.after_call(@exits[callee] else continue)
-    } else {
-      trace.after(point.instruction)
-    }
+fn Enables.trace_block(
+  edit self,
+  flow: Flow,
+  id: BlockId,
+  edit anywhere: [Effect],
+  edit due: Deque<BlockId>,
+) {
+  block = flow.blocks[id]
+  before = @at_blocks[id] else return  // A call is also due when its subroutine's exit changes.
+  var trace = copy @traces.key_at(before)
+  gets_through = @carry(flow, edit trace, block.first, block.last + 1)
+  anywhere[block.routine] = anywhere[block.routine].join(trace.seen)
+  if not gets_through { return }
 
-    flow.each_successor(id, next => if merge(edit @traces[next], after) { due.add(next) })
+  if block.returns {
+    trace.saved = effects.unchanged
+    exit = @joined(@exits[block.routine], @number(trace, likely: before))
+    if replace(edit @exits[block.routine], exit) == exit { return }
+    for call in flow.routines[block.routine].call_sites { due.push_back(flow.block_of(call)) }
+    return
+  }
+
+  after = @number(trace, likely: before)
+  for next in flow.onward.successors(id) {
+    joined = @joined(@at_blocks[next], after)
+    if replace(edit @at_blocks[next], joined) != joined { due.push_back(next) }
   }
 }
 
+fn Enables.number(edit self, trace: Trace, likely: TraceId) -> TraceId {
+  if @traces.key_at(likely) == trace { return likely }
+  @traces.add(trace)
+  u32(@traces.position(trace) else panic("it was just added"))
+}
+
+fn Enables.joined(edit self, known: TraceId?, added: TraceId) -> TraceId {
+  earlier = known else return added
+  if earlier == added { return added }
+  @number(@traces.key_at(earlier).join(@traces.key_at(added)), likely: earlier)
+}
+
+// A trace only sees the paths of a subroutine that return, but a handler can start on the others.
+fn Enables.add_endless_paths(self, flow: Flow, edit anywhere: [Effect]) {
+  var due = flow.cycles.order.filter(routine => @exit(routine)?.seen != anywhere[routine])
+  while due.pop() is some(callee) {
+    for call in flow.routines[callee].call_sites {
+      caller = flow.routine_of(call)
+      joined = anywhere[caller].join(@trace(flow, call).now.then(anywhere[callee]))
+      if replace(edit anywhere[caller], joined) != joined { due.push(caller) }
+    }
+  }
+}
+
+// Takes a trace past a range of one block's points. Returns false at a call with no known way back.
+pub fn Enables.carry(self, flow: Flow, edit trace: Trace, start: PointId, end: PointId) -> Bool {
+  stop = marks.first_bit(
+    start,
+    end,
+    index => flow.switches.word(index) | flow.calls.word(index),
+    point => {
+      if flow.callee(point) is some(callee) {
+        exit = @exits[callee] else return true
+        if exit != at_entry_id { trace = trace.after_call(@traces.key_at(exit)) }
+      } else {
+        trace = trace.after(flow.instruction(point))
+      }
+
+      false
+    },
+  )
+
+  stop == end
+}
+
+pub fn Enables.trace(self, flow: Flow, point: PointId) -> Trace {
+  block = flow.block_of(point)
+  var trace = copy @traces.key_at(@at_block(block))
+  _ = @carry(flow, edit trace, flow.blocks[block].first, point)
+  trace
+}
+
+fn Enables.at_block(self, block: BlockId) -> TraceId {
+  @at_blocks[block] else panic("every block can be reached from its routine's entry")
+}
+
+pub fn Enables.exit(self, routine: RoutineId) -> read Trace? { @traces.key_at(try @exits[routine]) }
+
+fn Enables.outline_routines(edit self, flow: Flow, anywhere: [Effect]) {
+  @summaries = List.filled_by(flow.routines.size, id => Summary {
+    exit: @exit(u32(id))?.outline(),
+    ceiling: Change.of(anywhere[id]),
+  })
+
+  for id, summary in @summaries {
+    if summary.exit is none or summary.exit == outlines.at_entry { continue }
+    for call in flow.routines[id].call_sites { @changers.add(call) }
+  }
+}
+
+fn Enables.outline_points(edit self, flow: Flow) {
+  known = @traces.map(trace => trace.outline())
+  var at_points = List.filled(flow.points.size, u32(0))
+  for id, block in flow.blocks {
+    var outline = known[@at_block(u32(id))], start = block.first
+    @changers.each_in(block.first, block.last, point => {
+      at_points[start..point + 1].fill(u32.wrap(outline.bits))
+      (outline, start) = (@past(flow, outline, point), point + 1)
+    })
+
+    at_points[start..block.last + 1].fill(u32.wrap(outline.bits))
+  }
+
+  @at_points = at_points
+}
+
+inline fn Enables.past(self, flow: Flow, outline: Outline, changer: PointId) -> Outline {
+  callee = flow.callee(changer) else return outline.after(flow.word(changer))
+  outline.after_call(@exit_outline(callee) else panic("a call that changes anything returns"))
+}
+
+// Takes an outline past a range of one block's points.
+pub inline fn Enables.carried(
+  self,
+  flow: Flow,
+  before: Outline,
+  start: PointId,
+  end: PointId,
+) -> Outline {
+  var outline = before
+  @changers.each_in(start, end, point => { outline = @past(flow, outline, point) })
+  outline
+}
+
+// Returns the outline of all the paths to a point, with nothing seen.
+pub fn Enables.outline(self, point: PointId) -> Outline { Outline { bits: @at_points[point] } }
+
+pub fn Enables.exit_outline(self, routine: RoutineId) -> Outline? { @summaries[routine].exit }
+
 // A handler starts with whatever is enabled beside it in the code that it outranks, and all of that
 // code comes earlier in the list.
-fn Enables.enter_runners(edit self, flow: Flow) {
+fn Enables.start_runners(edit self, flow: Flow, anywhere: [Effect]) {
   var starts: [Enabled?; isa.line_count] = [none; isa.line_count]
-  for runner in flow.runners {
-    var start: Enabled? = Enabled.of(0)
+  for index, runner in flow.runners {
+    var start = Enabled.of(0)
     if runner.line is some(line) {
-      start = starts[line]
-      alone = @spread(flow, runner.routine, Enabled.of(isa.only(line)))
-      @opened[line] = @anywhere(flow, alone).lines()
+      @opened[line] = anywhere[runner.routine].apply(Enabled.of(isa.only(line))).lines()
+      start = starts[line] else continue
     }
 
-    entries = @spread(flow, runner.routine, start)
-    enabled = @anywhere(flow, entries)
-    @entries.push(entries)
+    if index < outlines.lane_count {
+      _ = @enter(runner.routine, Lanes.only(index, 0xff), Lanes.only(index, start.lines()))
+    }
+
+    enabled = anywhere[runner.routine].apply(start)
     for handler in @handlers {
       if handler.priority > runner.priority and isa.includes(enabled.lines(), handler.line) {
-        _ = merge_enabled(edit starts[handler.line], enabled.together_with(handler.line))
+        starts[handler.line] =
+          enabled.together_with(handler.line).join(starts[handler.line] else Enabled {})
       }
     }
   }
 }
 
-// Carries what's enabled at the start of `root` down through its calls.
-fn Enables.spread(self, flow: Flow, root: RoutineId, start: Enabled?) -> Entries {
-  var entries = List<Enabled?>.filled(flow.routines.size, none), due = Worklist<RoutineId>()
-  entries[root] = start
-  due.add(root)
-  while due.next() is some(routine) {
-    entry = entries[routine] else continue
-    for id in flow.routines[routine].points {
-      callee = flow.points[id].callee else continue
-      if merge_enabled(edit entries[callee], @trace(id).now.apply(entry)) { due.add(callee) }
+// Returns whether any of these runners or lines is new to the routine.
+fn Enables.enter(edit self, routine: RoutineId, runners: Lanes, enabled: Lanes) -> Bool {
+  edit summary = @summaries[routine]
+  added = runners.without(summary.runners).join(enabled.without(summary.entry))
+  summary.runners = summary.runners.join(runners)
+  summary.entry = summary.entry.join(enabled)
+  not added.is_empty()
+}
+
+// Carries what's enabled where the runners start down through their calls, callers first.
+fn Enables.spread(edit self, flow: Flow) {
+  for cycle in reverse 0..flow.cycles.count {
+    loop {
+      var has_grown = false
+      for routine in reverse flow.cycles.members(cycle) {
+        for call in flow.routines[routine].call_sites {
+          caller = flow.routine_of(call)
+          is_new =
+            @enter(routine, @summaries[caller].runners, @enabled(caller, @outline(call).now()))
+          if is_new and flow.cycles.labels[caller] == cycle { has_grown = true }
+        }
+      }
+
+      if not has_grown { break }
     }
   }
-
-  entries
 }
 
-fn Enables.anywhere(self, flow: Flow, entries: Entries) -> Enabled {
-  var enabled = Enabled {}
-  for id, point in flow.points {
-    if entries[point.routine] is some(entry) {
-      enabled = enabled.join(@trace(u32(id)).now.apply(entry))
-    }
-  }
-
-  enabled
-}
-
-fn merge_enabled(edit known: Enabled?, enabled: Enabled) -> Bool {
-  joined = if known is some(earlier) { earlier.join(enabled) } else { enabled }
-  replace(edit known, joined) != joined
-}
-
-pub fn Enables.trace(self, point: PointId) -> read Trace {
-  @traces[point] else panic("every point can be reached from its routine's entry")
-}
-
-pub fn Enables.exit(self, routine: RoutineId) -> read Trace? { @exits[routine] }
-
-// Returns the lines that can be enabled where a routine has had this effect, when it's run by the
-// flow's runner with this index. There are none if that runner never gets there.
-pub fn Enables.enabled(self, runner: Int, routine: RoutineId, effect: Effect) -> Lines {
-  effect.apply(@entries[runner][routine] else return 0).lines()
+// Returns the lines that can be enabled where a routine has made this change, for each runner.
+// There are none for a runner that never gets there.
+pub inline fn Enables.enabled(self, routine: RoutineId, change: Change) -> Lanes {
+  @summaries[routine].entry.after(change).meet(@summaries[routine].runners)
 }
 
 pub fn Enables.cutting_in(self, runner: Runner, enabled: Lines) -> Lines {

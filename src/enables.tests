@@ -8,7 +8,7 @@ fn at_nops(source: Str, name: Str = "main") -> List<Lines> {
   var found = List<(u16, Lines)>()
   for id, point in flow.points {
     if point.instruction is not :nop { continue }
-    enabled = enables.enabled(index, point.routine, enables.trace(u32(id)).now)
+    enabled = enables.enabled(flow.routine_of(u32(id)), enables.outline(u32(id)).now()).at(index)
     found.push((point.address, enables.cutting_in(flow.runners[index], enabled)))
   }
 
@@ -66,4 +66,9 @@ test "a handler that's never enabled never runs" {
 
 test "a handler can let in one that main has disabled, but only while it's enabled itself" {
   expect at_nops("reset: ei 1; nop; di 1; nop; ret; irq0: ei 2; ret; irq1: ret") == [3, 0]
+}
+
+test "a handler can start in a subroutine that never returns" {
+  source = "reset: call sub; ret; sub: jz end; ei 3; hang: jmp hang; end: ret; irq0: nop; irq1: ret"
+  expect at_nops(source, "low") == [2]
 }

@@ -45,6 +45,7 @@ pub type Flow {
   pub readonly routines: List<Routine>,
   pub readonly runners: List<Runner>,  // These go from the lowest priority to the highest.
   pub readonly calls: Marks,
+  pub readonly switches: Marks,  // the points that change the enable register or the save slot
 
   // These link the blocks. A jump's target comes after the block that it falls into.
   pub readonly onward: Graph = Graph(),
@@ -102,6 +103,7 @@ fn lay_out(take found: Explorer) -> Flow {
     routines: found.routines.map(routine => Routine { address: routine.address }),
     runners: found.runners.take(),
     calls: Marks(found.spot_count),
+    switches: Marks(found.spot_count),
   }
 
   var starts = found.block_starts.take()
@@ -151,6 +153,7 @@ fn Flow.add_block(edit self, edit layout: Layout, start: Spot) {
       block,
     })
 
+    if word.is_switch() { @switches.add(u32(@points.size - 1)) }
     if not word.form().is_straight {
       if not word.is_call() { break }
       call = u32(@points.size - 1)

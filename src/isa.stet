@@ -118,6 +118,17 @@ pub fn Word.opcode(self) -> u8 { u8.wrap(@bits) }
 // Returns the target of a jump or a call, or the address that an access names.
 pub fn Word.address(self) -> Address { u16.wrap(@bits >> 8) }
 
+// Returns the lines that an `ei` or a `di` names.
+pub fn Word.lines(self) -> Lines { u8.wrap(@bits >> 8) }
+
+pub const save_opcode = 0x03
+pub const restore_opcode = 0x04
+pub const enable_opcode = 0x05
+pub const disable_opcode = 0x06
+
+// Whether it changes the enable register or the save slot.
+pub fn Word.is_switch(self) -> Bool { save_opcode <= @opcode() <= disable_opcode }
+
 pub fn Word.is_call(self) -> Bool { @opcode() == 0x07 }
 
 pub fn Word.is_indexed(self) -> Bool { @opcode() >= 0x60 }

@@ -3,7 +3,7 @@ import bitset { BitSet }
 import ./accesses { Element, Site, Subject }
 import ./bursts { Inlets }
 import ./courses { Course }
-import ./effects { Effect }
+import ./outlines { Change }
 import ./firmware { Firmware }
 import ./flow { PointId, RoutineId }
 import ./loops { LoopId }
@@ -17,7 +17,7 @@ pub fn find(
   inlets: Inlets,
   subject: Subject,
   sites: [Site],
-  is_risky: fn(Element, RoutineId, Effect) -> Bool,
+  is_risky: fn(Element, RoutineId, Change) -> Bool,
 ) -> List<(Element, Stretch)> {
   variable = subject.variable
   var accessed = sites.map(site => (firmware.flow.points[site.point].address, site.access))

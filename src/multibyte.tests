@@ -6,7 +6,7 @@ fn exposed(source: Str) -> Text {
   firmware = firmware_of("reset: {source}")
   found = firmware.accesses.subjects(firmware.flow).flat_map(subject => {
     find(firmware, Inlets.of(firmware.flow), subject, subject.sites, (_, routine, exposure) => {
-      isa.includes(firmware.enables.enabled(0, routine, exposure), 0)
+      isa.includes(firmware.enables.enabled(routine, exposure).at(0), 0)
     })
   })
 

@@ -4,7 +4,7 @@ import parallel
 import ./accesses { Element, Site, Subject }
 import ./bursts { Inlets }
 import ./conflicts { Kind }
-import ./effects { Effect, Enabled }
+import ./outlines { Change }
 import ./firmware { Firmware }
 import ./flow { PointId, RoutineId, Runner }
 import ./isa { Address, Lines }
@@ -92,7 +92,7 @@ fn find_stretches(
   inlets: Inlets,
   subject: Subject,
   kind: Kind,
-  is_risky: fn(Element, RoutineId, Effect) -> Bool,
+  is_risky: fn(Element, RoutineId, Change) -> Bool,
 ) -> List<(Element, Stretch)> {
   reads = subject.sites.filter(site => site.access.reads)
   writes = subject.sites.filter(site => site.access.writes)
@@ -106,13 +106,13 @@ fn find_stretches(
 fn threats_to(
   firmware: Firmware,
   routine: RoutineId,
-  exposure: Effect,
+  exposure: Change,
   rivals: Lines,
 ) -> List<Threat> {
   enables = firmware.enables
   var threats = List<Threat>()
-  for index, runner in firmware.flow.runners {
-    enabled = enables.enabled(index, routine, exposure)
+  for index, runner in firmware.flow.runners.first_items(outlines.lane_count) {
+    enabled = enables.enabled(routine, exposure).at(index)
     handlers = enables.cutting_in(runner, enabled) & rivals
     if handlers == 0 { continue }
 
@@ -177,13 +177,13 @@ fn Parts.covers(self, firmware: Firmware, sequence: Sequence, rivals: Lines) -> 
   code = firmware.flow
   own_bytes = @bytes.get((sequence.element, sequence.stretch.routine)) else return false
   if own_bytes == @size { return false }
-  var due: List<(RoutineId, Effect)> = [(sequence.stretch.routine, sequence.stretch.exposure)]
+  var due: List<(RoutineId, Change)> = [(sequence.stretch.routine, sequence.stretch.exposure)]
   var seen = Set.of(due)
   while due.pop() is some((routine, inside)) {
     if code.runners.any(runner => runner.routine == routine) { return false }
     for call in code.routines[routine].call_sites {
       caller = code.points[call].routine
-      exposure = firmware.enables.trace(call).now.then(inside)
+      exposure = firmware.enables.outline(call).now().then(inside)
       threats = threats_to(firmware, caller, exposure, rivals)
       if threats.is_empty() { continue }
       if @bytes.get((sequence.element, caller)) == own_bytes {
@@ -205,9 +205,9 @@ fn Threat.includes(self, other: Threat) -> Bool {
 
 fn exposing_call(firmware: Firmware, stretch: Stretch, threat: Threat) -> PointId? {
   firmware.flow.routines[stretch.routine].call_sites.first_where(call => {
-    exposure = firmware.enables.trace(call).now.then(stretch.exposure)
+    exposure = firmware.enables.outline(call).now().then(stretch.exposure)
     caller = firmware.flow.points[call].routine
-    firmware.enables.enabled(threat.runner, caller, exposure) & threat.guard != 0
+    firmware.enables.enabled(caller, exposure).at(threat.runner) & threat.guard != 0
   })
 }
 
@@ -291,8 +291,8 @@ pub fn Race.reopeners(self, firmware: Firmware) -> List<PointId> {
   @points.filter(id => {
     point = firmware.flow.points[id]
     if point.callee is some(callee) {
-      exit = firmware.enables.exit(callee) else return true
-      return exit.seen.apply(Enabled.of(0)).lines() & guard != 0
+      exit = firmware.enables.exit_outline(callee) else return true
+      return exit.seen().if_disabled() & guard != 0
     }
 
     point.instruction is :restore or (point.instruction is :enable(lines) and lines & guard != 0)

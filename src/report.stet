@@ -4,6 +4,7 @@ import ./assembly
 import ./firmware { Firmware }
 import ./flow { Flow, PointId }
 import ./isa { Line, Lines, address_text }
+import ./outlines
 import ./races { Finding, Race, Threat }
 import ./variables { Variable }
 
@@ -112,11 +113,11 @@ fn openings_text(firmware: Firmware, line: Line) -> Text {
   flow = firmware.flow
   enables = firmware.enables
   var text = ""
-  for index, runner in flow.runners {
+  for index, runner in flow.runners.first_items(outlines.lane_count) {
     var points = List<PointId>()
-    for id, point in flow.points {
-      enabled = enables.enabled(index, point.routine, enables.trace(u32(id)).now)
-      if isa.includes(enables.cutting_in(runner, enabled), line) { points.push(u32(id)) }
+    for point in 0..u32(flow.points.size) {
+      enabled = enables.enabled(flow.routine_of(point), enables.outline(point).now()).at(index)
+      if isa.includes(enables.cutting_in(runner, enabled), line) { points.push(point) }
     }
 
     if not points.is_empty() {

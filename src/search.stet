@@ -9,6 +9,7 @@ import ./effects { Effect }
 import ./enables { Trace }
 import ./firmware { Firmware }
 import ./flow { PointId, RoutineId }
+import ./outlines { Change }
 
 pub trait Tracker {
   type Fact: Key + Plain
@@ -37,7 +38,7 @@ pub data Stretch {
   routine: RoutineId,
   points: List<PointId> = [],    // every instruction on a path from a first access to a last one
   ends: List<PointId> = [],      // those accesses, or the calls that make them
-  exposure: Effect = Effect {},  // the enable register, wherever a handler could start between them
+  exposure: Change = Change {},  // the enable register, wherever a handler could start between them
 }
 
 // A fact that holds just before a point. `inherited` is the fact that its routine was entered with,
@@ -80,7 +81,7 @@ pub fn stretches<T: Tracker>(
   firmware: Firmware,
   tracker: T,
   firsts: [(PointId, T.Fact)],
-  is_risky: fn(RoutineId, Effect) -> Bool,
+  is_risky: fn(RoutineId, Change) -> Bool,
 ) -> List<Stretch> {
   var search = Search<T.Fact> {}
   for (id, fact) in firsts {
@@ -94,14 +95,14 @@ pub fn stretches<T: Tracker>(
   while search.due.pop_front() is some(id) { visit(edit search, firmware, tracker, id) }
 
   search.finishes.retain((id, exposure) => {
-    is_risky(firmware.flow.points[search.nodes[id].place.point].routine, exposure)
+    is_risky(firmware.flow.points[search.nodes[id].place.point].routine, Change.of(exposure))
   })
 
   if search.finishes.is_empty() { [] } else { search.gather(firmware) }
 }
 
 fn starting_at(firmware: Firmware, point: PointId) -> Trace {
-  Trace { ..firmware.enables.trace(point), seen: Effect {} }
+  Trace { ..firmware.enables.trace(firmware.flow, point), seen: Effect {} }
 }
 
 fn Search.reach(edit self, place: Place<F>, trace: Trace, origin: Origin) {
@@ -277,7 +278,7 @@ fn Search.gather(self, firmware: Firmware) -> List<Stretch> {
 
     if @finishes.get(id) is some(exposure) {
       stretch.ends.push(point)
-      stretch.exposure = stretch.exposure.join(exposure)
+      stretch.exposure = stretch.exposure.join(Change.of(exposure))
     }
   }
 

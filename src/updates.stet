@@ -2,7 +2,7 @@
 // from it is written back. On the way it can pass through registers, the carry, and one other
 // variable, such as a compiler's temporary.
 import ./accesses { Element, Subject, VariableId }
-import ./effects { Effect }
+import ./outlines { Change }
 import ./firmware { Firmware }
 import ./flow { PointId, RoutineId }
 import ./isa { Address, Word }
@@ -13,7 +13,7 @@ import ./search { Stretch, Tracker }
 pub fn find(
   firmware: Firmware,
   subject: Subject,
-  is_risky: fn(Element, RoutineId, Effect) -> Bool,
+  is_risky: fn(Element, RoutineId, Change) -> Bool,
 ) -> List<(Element, Stretch)> {
   var loads = Map<Element, List<(PointId, Value)>>()
   for site in subject.sites {

@@ -8,7 +8,7 @@ fn exposed(source: Str, name: Str = "flags") -> Text {
   id = firmware.accesses.variables.find(variable) else panic("the source uses it")
   subject = firmware.accesses.subject(firmware.flow, u16(id))
   found = find(firmware, subject, (_, routine, exposure) => {
-    isa.includes(firmware.enables.enabled(0, routine, exposure), 0)
+    isa.includes(firmware.enables.enabled(routine, exposure).at(0), 0)
   })
 
   positions_text(firmware, found.map(((_, stretch)) => stretch))

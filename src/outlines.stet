@@ -1,0 +1,113 @@
+// What code does to each line of the enable register by itself, over all of its paths at once.
+//
+// Pairs of lines only matter in working out what a handler starts with. After that, the diagonal of
+// an Effect is enough, and it takes two bytes in place of 32.
+import ./effects { Effect, Enabled }
+import ./isa { Lines, Word }
+
+must not panic
+
+// The low byte has the lines that can end up enabled if they start so, and the high byte has those
+// that can if they start disabled.
+pub data Change { bits: u16 = 0 }
+
+pub const unchanged = Change { bits: 0x00ff }
+
+pub fn Change.of(effect: Effect) -> Change {
+  if_enabled = u16(Enabled { pairs: effect.both }.lines())
+  if_disabled = u16(Enabled { pairs: effect.neither }.lines())
+  Change { bits: if_enabled | (if_disabled << 8) }
+}
+
+pub fn Change.if_enabled(self) -> Lines { u8.wrap(@bits) }
+
+pub fn Change.if_disabled(self) -> Lines { u8(@bits >> 8) }
+
+pub fn Change.apply(self, before: Lines) -> Lines { (before & @if_enabled()) | @if_disabled() }
+
+pub fn Change.join(self, other: Change) -> Change { Change { bits: @bits | other.bits } }
+
+pub fn Change.then(self, later: Change) -> Change {
+  Change { bits: (@bits & in_both(later.if_enabled())) | in_both(later.if_disabled()) }
+}
+
+fn in_both(lines: Lines) -> u16 { u16(lines) * 0x0101 }
+
+// A Trace's three effects, as changes that are packed into one word.
+pub data Outline { bits: u64 = 0 }
+
+pub fn Outline.of(now: Change, saved: Change, seen: Change) -> Outline {
+  Outline { bits: u64(now.bits) | (u64(saved.bits) << 16) | (u64(seen.bits) << 32) }
+}
+
+pub const at_entry = Outline.of(unchanged, unchanged, unchanged)
+
+pub fn Outline.now(self) -> Change { Change { bits: u16.wrap(@bits) } }
+
+pub fn Outline.saved(self) -> Change { Change { bits: u16.wrap(@bits >> 16) } }
+
+pub fn Outline.seen(self) -> Change { Change { bits: u16.wrap(@bits >> 32) } }
+
+pub fn Outline.join(self, other: Outline) -> Outline { Outline { bits: @bits | other.bits } }
+
+// Goes past any instruction but a call.
+pub inline fn Outline.after(self, word: Word) -> Outline {
+  lines = in_both(word.lines())
+  now = match word.opcode() {
+    isa.save_opcode => return Outline.of(@now(), @now(), @seen().join(@now()))
+    isa.restore_opcode => @saved()
+    isa.enable_opcode => Change { bits: @now().bits | lines }
+    isa.disable_opcode => Change { bits: @now().bits & ~lines }
+    else => @now()
+  }
+
+  Outline.of(now, @saved(), @seen().join(now))
+}
+
+// Goes past a call, whose subroutine arrives at its returns with `exit`.
+pub inline fn Outline.after_call(self, exit: Outline) -> Outline {
+  Outline.of(@now().then(exit.now()), @saved(), @seen().join(@now().then(exit.seen())))
+}
+
+// A byte for each of the first eight runners. A ninth has the highest priority, so nothing can cut
+// into it.
+pub data Lanes { bits: u64 = 0 }
+
+pub type Lane = Int where 0 <= it < lane_count
+pub const lane_count = 8
+
+const low_bits: u64 = 0x0101_0101_0101_0101
+const high_bits: u64 = 0x8080_8080_8080_8080
+
+pub fn Lanes.all(lines: Lines) -> Lanes { Lanes { bits: u64(lines) * low_bits } }
+
+pub fn Lanes.only(lane: Lane, lines: Lines) -> Lanes { Lanes { bits: u64(lines) << (8 * lane) } }
+
+pub fn Lanes.at(self, lane: Lane) -> Lines { u8.wrap(@bits >> (8 * lane)) }
+
+pub fn Lanes.join(self, other: Lanes) -> Lanes { Lanes { bits: @bits | other.bits } }
+
+pub fn Lanes.meet(self, other: Lanes) -> Lanes { Lanes { bits: @bits & other.bits } }
+
+pub fn Lanes.without(self, other: Lanes) -> Lanes { Lanes { bits: @bits & ~other.bits } }
+
+pub fn Lanes.is_empty(self) -> Bool { @bits == 0 }
+
+// Fills each lane that has any line.
+pub fn Lanes.in_use(self) -> Lanes {
+  tops = (((@bits & ~high_bits) +% ~high_bits) | @bits) & high_bits
+  Lanes { bits: (tops >> 7) *% 0xff }
+}
+
+pub fn Lanes.after(self, change: Change) -> Lanes {
+  @meet(Lanes.all(change.if_enabled())).join(Lanes.all(change.if_disabled()))
+}
+
+// Visits each lane that has any line.
+pub inline fn Lanes.each_in_use<E>(self, visit: fn(Lane) fails E) {
+  var left = @in_use().bits & low_bits
+  while left != 0 {
+    visit(left.trailing_zeros() / 8)
+    left &= left - 1
+  }
+}
