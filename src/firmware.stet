@@ -22,7 +22,7 @@ pub fn analyze(image: [u8], take map: VariableMap, handlers: [Handler]) -> Firmw
   code = flow.follow(image, handlers)
   touched = accesses.collect(code, map)
   footprints = Footprints.of(code, touched)
-  survey = Survey.of(code, touched)
+  survey = Survey.of(code)
   enabled = enables.analyze(code, handlers)
   loops = Loops.of(code)
   Firmware { map, flow: code, loops, accesses: touched, footprints, survey, enables: enabled }

@@ -33,6 +33,8 @@ pub data Routine {
   entry: PointId = 0,
   call_sites: List<PointId> = [],  // These are in the order that they were found.
   points: List<PointId> = [],
+  first_block: BlockId = 0,
+  end_block: BlockId = 0,
 }
 
 // Code that the processor starts by itself: main, which has no line, or a handler.
@@ -133,6 +135,8 @@ fn Flow.add_routine(edit self, edit layout: Layout, starts: [Spot]) {
   for start in starts { layout.starts.add(start.address) }
   for start in starts { @add_block(edit layout, start) }
   @routines[routine].entry = layout.point(Spot { routine, address: @routines[routine].address })
+  @routines[routine].first_block = u32(first_block)
+  @routines[routine].end_block = u32(@blocks.size)
   for block in first_block..@blocks.size { @link_block(layout, routine, @blocks[block].last) }
 }
 
@@ -237,6 +241,12 @@ pub inline fn Flow.each_successor<E>(self, point: PointId, visit: fn(PointId) fa
   block = @block_of(point)
   if point < @blocks[block].last { return visit(point + 1) }
   for next in @onward.successors(block) { visit(@blocks[next].first) }
+}
+
+pub inline fn Flow.each_return(self, routine: RoutineId, visit: fn(BlockId)) {
+  for block in @routines[routine].first_block..@routines[routine].end_block {
+    if @blocks[block].returns { visit(block) }
+  }
 }
 
 // Returns the point that follows this one, unless paths part or meet between them.

@@ -1,14 +1,10 @@
-// How values move among the registers, and two quick surveys of where they can end up.
+// How values move among the registers, and a quick survey of which can end up in memory.
 //
-// The surveys let a subroutine return to any of its callers, so they allow more than can happen.
-// They're only used to drop values that can't be written back, which would otherwise be followed
+// The survey lets a subroutine return to any of its callers, so it allows more than can happen.
+// It's only used to drop values that can't be written back, which would otherwise be followed
 // through most of an image.
-import bitset { BitSet }
-import graph { Graph }
-import ./accesses { Accesses, VariableId }
-import ./flow { Flow, PointId }
-import ./isa { Address, Instruction, Register }
-import ./worklist { Worklist }
+import ./flow { BlockId, Flow, PointId }
+import ./isa { Instruction, Register, Word }
 
 // A set with a bit for each register, and one more for the carry.
 pub type Holders = u32
@@ -65,92 +61,114 @@ fn Transfer.backward(self, useful: Holders) -> Holders {
   @stored | (useful & ~@outputs) | if useful & @outputs == 0 { 0 } else { @inputs }
 }
 
-pub type Survey {
-  useful: List<Holders>,  // For each node, these are the holders whose values can reach a store.
-  // These are the variables where each one's loads are stored.
-  feeds: Map<VariableId, BitSet> = Map(),
+// An instruction's transfer only depends on its opcode and on one byte that names registers. Those
+// are packed into a position in a table, which is made when the program is built.
+type Code = u16 where it < code_count
+
+const first_pair_code = 0x80 * 16  // From here on are the operations on two registers.
+const code_count = first_pair_code + 10 * 256
+
+fn code_of(word: Word) -> Code {
+  opcode = Int(word.opcode())
+  second = Int(word.bits >> 8) % 256
+  register = Int(word.bits >> (8 + 16 * Int(word.is_indexed()))) % 16
+  single = 16 * opcode + register
+  pair = first_pair_code + 256 * (opcode % 16) + second
+  u16(single + (pair - single) * Int(opcode / 16 == 2))
 }
 
-pub fn Survey.of(flow: Flow, accesses: Accesses) -> Survey {
-  var survey = Survey { useful: useful_holders(flow) }
-  for variable in 0..u16(accesses.variables.size) {
-    loads = accesses.points_of(variable).filter(id => flow.points[id].instruction is :load(_, _))
-    survey.feeds[variable] = survey.stores_from(flow, accesses, loads)
+fn instruction_of(code: Int) -> Instruction {
+  bytes: [u8; 4] = if code < first_pair_code {
+    [u8(code / 16), u8(code % 16), 0, u8(code % 16)]
+  } else {
+    [u8(0x20 + (code - first_pair_code) / 256), u8(code % 256), 0, 0]
+  }
+
+  isa.decode(bytes) else :nop  // No legal instruction has such a code.
+}
+
+const transfers = List.filled_by(code_count, code => transfer(instruction_of(code)))
+
+const concerned = List.filled_by(code_count, code => {
+  if instruction_of(code) is :call(_) { return ~locals }
+  transfers[code].inputs | transfers[code].outputs | transfers[code].stored
+})
+
+test "the table has each instruction's transfer" (instruction: Instruction, next: [u8; 3]) {
+  word = Word { bits: concat([isa.encode(instruction), next]).load_le32(0) }
+  expect transfers[code_of(word)] == transfer(instruction)
+}
+
+pub type Survey { codes: List<Code>, useful: List<Holders> }
+
+pub fn Survey.of(flow: Flow) -> Survey {
+  var survey = Survey {
+    codes: flow.points.map(point => code_of(flow.word_at(point.address))),
+    useful: List.filled(flow.points.size, u32(0)),
+  }
+
+  var agenda = Agenda {
+    is_due: List.filled(flow.blocks.size, false),
+    returned: List.filled(flow.routines.size, u32(0)),
+  }
+
+  for id in flow.cycles.order {
+    routine = flow.routines[id]
+    for block in reverse routine.first_block..routine.end_block { agenda.add(block) }
+  }
+
+  while agenda.due.pop_front() is some(block) {
+    agenda.is_due[block] = false
+    survey.go_back(flow, block, edit agenda)
   }
 
   survey
 }
 
-// Returns the holders whose values can reach a store from just before this point.
-pub fn Survey.useful_at(self, point: PointId) -> Holders { @useful[Int(point)] }
+pub fn Survey.transfer_at(self, point: PointId) -> Transfer { transfers[@codes[point]] }
 
-// Whether a value that's loaded from one variable can be stored in another, by registers alone.
-pub fn Survey.can_feed(self, from: VariableId, to: VariableId) -> Bool {
-  @feeds.get(from) is some(targets) and targets.has(to)
+// Whether an instruction uses or changes any of these holders, or passes them to a subroutine.
+pub fn Survey.concerns(self, point: PointId, holders: Holders) -> Bool {
+  concerned[@codes[point]] & holders != 0
 }
 
-// The nodes are the points, and then one for each routine, through which its returns pass. `visit`
-// is given each node that can come next, and the holders that keep their values on the way there.
-fn each_edge(flow: Flow, node: Int, visit: fn(Int, Holders)) {
-  if node >= flow.points.size {
-    for call in flow.routines[node - flow.points.size].call_sites {
-      flow.each_successor(call, next => visit(Int(next), ~locals))
+// Returns the holders whose values can reach a store from just before this point.
+pub fn Survey.useful_at(self, point: PointId) -> Holders { @useful[point] }
+
+type Agenda {
+  due: Deque<BlockId> = Deque(),
+  is_due: List<Bool>,
+  returned: List<Holders>,  // what's useful after each routine's calls
+}
+
+fn Agenda.add(edit self, block: BlockId) {
+  if not replace(edit @is_due[block], true) { @due.push_back(block) }
+}
+
+fn Survey.go_back(edit self, flow: Flow, id: BlockId, edit agenda: Agenda) {
+  block = flow.blocks[id]
+  before = @useful[block.first]
+  var useful = if block.returns { agenda.returned[block.routine] } else { 0 }
+  for next in flow.onward.successors(id) { useful |= @useful[flow.blocks[next].first] }
+  for point in reverse block.first..=block.last {
+    if flow.callee(point) is some(callee) {
+      if useful & ~locals & ~agenda.returned[callee] != 0 {
+        agenda.returned[callee] |= useful & ~locals
+        flow.each_return(callee, end => agenda.add(end))
+      }
+
+      useful = (useful & locals) | (@useful[flow.routines[callee].entry] & ~locals)
+    } else {
+      useful = @transfer_at(point).backward(useful)
     }
 
-    return
+    @useful[point] = useful
   }
 
-  point = flow.points[node]
-  if point.instruction is :ret { visit(flow.points.size + Int(point.routine), ~locals) }
-  if point.callee is some(callee) { visit(Int(flow.routines[callee].entry), ~locals) }
-  flow.each_successor(
-    u32(node),
-    next => visit(Int(next), if point.callee is none { ~0 } else { locals }),
-  )
-}
-
-fn transfer_at(flow: Flow, node: Int) -> Transfer {
-  if node < flow.points.size { transfer(flow.points[node].instruction) } else { Transfer {} }
-}
-
-fn useful_holders(flow: Flow) -> List<Holders> {
-  count = flow.points.size + flow.routines.size
-  edges =
-    Graph.filled_by(count, (edit row, node) => each_edge(flow, node, (next, _) => row.add(next)))
-  earlier = edges.reversed()
-  var useful = List.filled(count, u32(0)), due = Worklist<Int>()
-  for node, point in flow.points {
-    if point.instruction is :store(_, _) { due.add(node) }
+  if useful == before { return }
+  for earlier in flow.backward.successors(id) { agenda.add(earlier) }
+  routine = flow.routines[block.routine]
+  if routine.entry == block.first and (useful ^ before) & ~locals != 0 {
+    for call in routine.call_sites { agenda.add(flow.block_of(call)) }
   }
-
-  while due.next() is some(node) {
-    var after = u32(0)
-    each_edge(flow, node, (next, kept) => { after |= useful[next] & kept })
-    before = transfer_at(flow, node).backward(after)
-    if replace(edit useful[node], before) == before { continue }
-    for previous in earlier.successors(node) { due.add(previous) }
-  }
-
-  useful
-}
-
-fn Survey.stores_from(self, flow: Flow, accesses: Accesses, loads: [PointId]) -> BitSet {
-  var targets = BitSet(), held = Map<Int, Holders>(), due = List<(Int, Holders)>()
-  for load in loads {
-    due.push((Int(load), transfer(flow.points[load].instruction).outputs))
-  }
-
-  // Each item is a node, and the holders that have newly been found to have the value after it.
-  while due.pop() is some((node, after)) {
-    each_edge(flow, node, (next, kept) => {
-      fresh = after & kept & @useful[next] & ~(held.get(next) else 0)
-      if fresh == 0 { return }
-      held.get_or_insert(next, 0) |= fresh
-      step = transfer_at(flow, next)
-      due.push((next, step.forward(fresh)))
-      if fresh & step.stored != 0 { targets.add(accesses.variable_at(u32(next))) }
-    })
-  }
-
-  targets
 }

@@ -3,6 +3,7 @@
 // variable, such as a compiler's temporary.
 import ./accesses { Element, Subject, VariableId }
 import ./outlines { Change }
+import ./feeders { Feeders }
 import ./firmware { Firmware }
 import ./flow { PointId, RoutineId }
 import ./isa { Address, Word }
@@ -23,9 +24,12 @@ pub fn find(
     }
   }
 
+  var feeders = Feeders(firmware.flow)
+  for site in subject.sites { feeders.add(firmware.flow, firmware.survey, site.point) }
+  sources = Set.of(feeders.loads.map(load => firmware.accesses.variable_at(load)))
   var found = List<(Element, Stretch)>()
   for element, firsts in loads {
-    tracker = WriteBack { firmware, subject, element }
+    tracker = WriteBack { firmware, subject, sources, element }
     stretches = search.stretches(firmware, tracker, firsts, (routine, exposure) => {
       is_risky(element, routine, exposure)
     })
@@ -44,7 +48,12 @@ type Holder = register(Holders) | byte(Address) | any_byte
 // any.
 data Value { holder: Holder, parked_in: VariableId? = none }
 
-type WriteBack { firmware: read Firmware, subject: read Subject, element: Element }
+type WriteBack {
+  firmware: read Firmware,
+  subject: read Subject,
+  sources: read Set<VariableId>,
+  element: Element,
+}
 
 WriteBack is Tracker {
   Fact = Value
@@ -99,7 +108,7 @@ fn WriteBack.step_register(
   }
 
   target = @firmware.accesses.variable_at(point)
-  if (parked_in is none or parked_in == target) and @firmware.survey.can_feed(target, @subject.id) {
+  if (parked_in is none or parked_in == target) and @sources.has(target) {
     keep(Value { holder: place_of(@firmware.flow.word(point)), parked_in: target })
   }
 
