@@ -132,8 +132,7 @@ fn handlers_of_routines(flow: Flow) -> List<u64> {
     if runner.line is some(line) { own[runner.routine] |= isa.only(line) }
   }
 
-  callers = flow.callees.reversed()
-  callers.gather_bits(callers.strongly_connected_components(), own)
+  flow.callers.gather_bits(flow.callers.strongly_connected_components(), own)
 }
 
 pub fn Accesses.points_of(self, variable: VariableId) -> [PointId] {

@@ -2,11 +2,11 @@
 // They have to print the same, down to which call is given as an example.
 import ./firmware
 import ./generator
+import ./helpers
 import ./plain/firmware as plain_firmware
 import ./plain/races as plain_races
 import ./plain/report as plain_report
 import ./priorities
-import ./races
 import ./report
 import ./sketches { Sample }
 import ./variables
@@ -15,7 +15,7 @@ pub fn tuned_reports(sample: Sample) -> Text {
   map = variables.parse(sample.map)
   handlers = priorities.parse(sample.priorities)
   checked = firmware.analyze(sample.image, map, handlers) catch e { return e.message }
-  report.races_text(checked, races.find(checked)) + report.handlers_text(checked)
+  helpers.report_on(checked) + report.handlers_text(checked)
 }
 
 pub fn plain_reports(sample: Sample) -> Text {

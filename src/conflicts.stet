@@ -8,6 +8,11 @@ pub table Kind      | title: Str {
   multi_byte_write  | "multi-byte write"
 }
 
+// Whether a sequence of this kind can begin with the access.
+pub fn Kind.is_made_by(self, access: Access) -> Bool {
+  if self is :multi_byte_write { access.writes } else { access.reads }
+}
+
 // A write spoils any sequence. A read only matters if it can see a value that's half written.
 pub fn competes(access: Access, kind: Kind, element: Element) -> Bool {
   access.element.may_be(element) and (access.writes or (access.reads and kind is :multi_byte_write))

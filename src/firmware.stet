@@ -1,11 +1,14 @@
 // All that's known about an image before its sequences are looked for.
 import ./accesses { Accesses }
+import ./bursts { Inlets }
 import ./enables { Enables }
 import ./flow { Flow }
 import ./footprints { Footprints }
+import ./listing { Listing }
 import ./loops { Loops }
 import ./priorities { Handler }
 import ./registers { Survey }
+import ./threats { Openers }
 import ./variables { VariableMap }
 
 pub data Firmware {
@@ -16,6 +19,9 @@ pub data Firmware {
   footprints: Footprints,
   survey: Survey,
   enables: Enables,
+  openers: Openers,
+  inlets: Inlets,
+  listing: Listing,
 }
 
 pub fn analyze(image: [u8], take map: VariableMap, handlers: [Handler]) -> Firmware {
@@ -25,5 +31,19 @@ pub fn analyze(image: [u8], take map: VariableMap, handlers: [Handler]) -> Firmw
   survey = Survey.of(code)
   enabled = enables.analyze(code, handlers)
   loops = Loops.of(code)
-  Firmware { map, flow: code, loops, accesses: touched, footprints, survey, enables: enabled }
+  openers = Openers.of(code, enabled)
+  inlets = Inlets.of(code)
+  listing = Listing.of(code, enabled)
+  Firmware {
+    map,
+    flow: code,
+    loops,
+    accesses: touched,
+    footprints,
+    survey,
+    enables: enabled,
+    openers,
+    inlets,
+    listing,
+  }
 }

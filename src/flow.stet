@@ -55,6 +55,7 @@ pub type Flow {
 
   // Each routine leads to those that it calls, which come before it in the order of the cycles.
   pub readonly callees: Graph = Graph(),
+  pub readonly callers: Graph = Graph(),  // This has an edge for each of the call sites, in order.
   pub readonly cycles: Components = Graph().strongly_connected_components(),
 
   pub readonly indexed: List<Address> = [],  // the indexed accesses, in the order they were found
@@ -206,11 +207,11 @@ fn Flow.link_calls(edit self, layout: Layout) {
     routine.call_sites = layout.found.routines[id].calls.map(call => layout.point(call))
   }
 
-  callers = Graph.of(@routines, (edit edges, routine) => {
+  @callers = Graph.of(@routines, (edit edges, routine) => {
     for call in routine.call_sites { edges.add(@routine_of(call)) }
   })
 
-  @callees = callers.reversed()
+  @callees = @callers.reversed()
   @cycles = @callees.strongly_connected_components()
 }
 
@@ -225,6 +226,9 @@ pub fn Flow.instruction_at(self, address: Address) -> Instruction {
 }
 
 pub fn Flow.instruction(self, point: PointId) -> Instruction { @instruction_at(@address(point)) }
+
+// Returns the address that follows an instruction's last byte.
+pub fn Flow.end_of(self, address: Address) -> u32 { u32(address) + @word_at(address).form().size }
 
 pub fn Flow.block_of(self, point: PointId) -> BlockId { @points[point].block }
 

@@ -2,9 +2,12 @@
 import ./assembly
 import ./firmware { Firmware }
 import ./flow { Flow }
+import ./isa { Address }
 import ./priorities { Handler }
-import ./search { Stretch }
-import ./variables { VariableMap }
+import ./races { Checker, Competitor, Race }
+import ./report
+import ./stretches { Stretches }
+import ./variables { Variable, VariableMap }
 
 pub fn sample_map() -> VariableMap {
   variables.parse("""
@@ -36,17 +39,49 @@ pub fn firmware_of(source: Str) -> Firmware {
   firmware.analyze(image_of(source), sample_map(), handlers_in(source))
 }
 
-// Writes the instructions in each stretch, counted from 0 at the start of the source, as in "1
-// 2|4".
-pub fn positions_text(firmware: Firmware, stretches: [Stretch]) -> Text {
-  code = firmware.flow
-  addresses = Set.of(code.points.map(point => point.address)).keys().sorted()
+pub data Finding { variable: Variable, races: List<Race>, competitors: List<Competitor> }
+
+// Returns a finding for each variable that has a race.
+pub fn findings_in(firmware: Firmware) -> List<Finding> {
+  var checker = Checker(firmware), findings = List<Finding>()
+  for id, variable in firmware.accesses.variables {
+    if not checker.check(firmware, u16(id)) { continue }
+    var races = List<Race>()
+    checker.each_race(firmware, race => races.push(race))
+    findings.push(Finding { variable, races, competitors: checker.competitors })
+  }
+
+  findings
+}
+
+pub fn report_on(firmware: Firmware) -> Text { report.races_text(firmware).0 }
+
+pub fn addresses_in(firmware: Firmware) -> List<Address> {
+  Set.of(firmware.flow.points.map(point => point.address)).keys().sorted()
+}
+
+// Returns the addresses of the instructions to protect.
+pub fn stretch_of(firmware: Firmware, race: Race) -> List<Address> {
+  addresses_in(firmware).filter(address => race.runs.any(run => run.first <= address <= run.last))
+}
+
+// Writes the instructions in each stretch, counted from 0, as in "1 2|4".
+pub fn positions_text(firmware: Firmware, stretches: [List<Address>]) -> Text {
+  addresses = addresses_in(firmware)
   stretches
-    .map(stretch => {
-      code.in_address_order(stretch.points)
-        .filter_map(id => addresses.find(code.points[id].address))
-    })
+    .map(stretch => Set.of(stretch).filter_map(address => addresses.find(address)).sorted())
     .sorted()
     .map(positions => positions.map(position => "{position}").join(" "))
     .join("|")
+}
+
+pub fn stretches_text(firmware: Firmware, found: Stretches) -> Text {
+  var stretches = List.filled(found.all.size, List<Address>())
+  for piece in found.pieces {
+    for point in piece.first..=piece.last {
+      stretches[piece.stretch].push(firmware.flow.address(point))
+    }
+  }
+
+  positions_text(firmware, stretches)
 }

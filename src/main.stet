@@ -48,12 +48,8 @@ fn load(image_file: cli.File, map_file: cli.File, priorities_file: cli.File) -> 
 fn run(command: Command) -> Outcome {
   match command {
     :check(image, map, ranks) => {
-      loaded = load(image, map, ranks)
-      findings = races.find(loaded)
-      Outcome {
-        output: report.races_text(loaded, findings).into_bytes(),
-        has_races: not findings.is_empty(),
-      }
+      (text, has_races) = report.races_text(load(image, map, ranks))
+      Outcome { output: text.into_bytes(), has_races }
     }
     :handlers(image, map, ranks) => Outcome {
       output: report.handlers_text(load(image, map, ranks)).into_bytes(),

@@ -4,8 +4,8 @@ import graph { UnionFind }
 import ./conflicts { Kind }
 import ./firmware
 import ./generator { Intent, Program }
+import ./helpers
 import ./priorities
-import ./races
 import ./variables
 
 data Frame { call: Int, slot: u8 }
@@ -150,10 +150,10 @@ fn compare(seed: Int) -> (Int, Int) {
   handlers = priorities.parse(program.priorities_text())
   checked = firmware.analyze(program.image(), variables.parse(program.map_text()), handlers)
   var actual = Map<(u16, u16), Verdict>()
-  for finding in races.find(checked) {
+  for finding in helpers.findings_in(checked) {
     if checked.map.listed_at(finding.variable.address) is none { continue }  // It's a temporary.
     for race in finding.races {
-      stretch = race.points.map(id => checked.flow.points[id].address)
+      stretch = helpers.stretch_of(checked, race)
       var found = Set<(Int, Int)>()
       for threat in race.threats {
         runner = checked.flow.runners[threat.runner].line else main
@@ -166,8 +166,8 @@ fn compare(seed: Int) -> (Int, Int) {
       actual[key] = Verdict { kinds: race.kinds, stretch, threats: found }
 
       // The advice has to work, unless it comes with a warning.
-      if intents.get(key) is some(group) and race.reopeners(checked).is_empty() {
-        expect group.all(intent => threats(program, states, intent, race.guard()).is_empty())
+      if intents.get(key) is some(group) and race.reopeners.is_empty() {
+        expect group.all(intent => threats(program, states, intent, race.guard).is_empty())
       }
     }
   }

@@ -3,22 +3,24 @@ import bitset { BitSet }
 import ./accesses { Element, Site, Subject }
 import ./bursts { Inlets }
 import ./courses { Course }
-import ./outlines { Change }
+import ./outlines { Lanes }
 import ./firmware { Firmware }
 import ./flow { PointId, RoutineId }
 import ./loops { LoopId }
 import ./pairing { Touch, Touches }
-import ./search { Stretch, Tracker }
+import ./search { Tracker }
+import ./stretches { Stretches }
 
-// Takes the sites that read one variable, or those that write it. Each stretch is returned with the
-// element that it's about.
+// Takes the sites that read one variable, or those that write it.
 pub fn find(
   firmware: Firmware,
-  inlets: Inlets,
   subject: Subject,
   sites: [Site],
-  is_risky: fn(Element, RoutineId, Change) -> Bool,
-) -> List<(Element, Stretch)> {
+  edit found: Stretches,
+  danger: fn(Element) -> Lanes,
+) {
+  if sites.all(site => danger(site.access.element).is_empty()) { return }
+  inlets = firmware.inlets
   variable = subject.variable
   var accessed = sites.map(site => (firmware.flow.points[site.point].address, site.access))
   accessed.dedup()
@@ -43,7 +45,6 @@ pub fn find(
   }
 
   lone = if in_loops.is_empty() { Set() } else { lone_starts(firmware, inlets, by_element) }
-  var found = List<(Element, Stretch)>()
   for element, touches in by_element {
     // Two accesses with one index register needn't be to one element, so paths can't tell more.
     course = if element.index is none {
@@ -63,15 +64,9 @@ pub fn find(
         so_far: BitSet.of_words(so_far),
       }
 
-      stretches = search.stretches(firmware, tracker, firsts, (routine, exposure) => {
-        is_risky(element, routine, exposure)
-      })
-
-      for stretch in take stretches { found.push((element, stretch)) }
+      search.run(firmware, tracker, firsts, element, danger(element), edit found)
     }
   }
-
-  found
 }
 
 // Returns the accesses that needn't be part of a whole one or of a loop, and the calls that can

@@ -1,16 +1,14 @@
-import ./helpers { firmware_of, positions_text }
-import ./isa
+import ./helpers { firmware_of, stretches_text }
 
 // Returns the multi-byte accesses in the source that main makes with line 0 enabled.
 fn exposed(source: Str) -> Text {
   firmware = firmware_of("reset: {source}")
-  found = firmware.accesses.subjects(firmware.flow).flat_map(subject => {
-    find(firmware, Inlets.of(firmware.flow), subject, subject.sites, (_, routine, exposure) => {
-      isa.includes(firmware.enables.enabled(routine, exposure).at(0), 0)
-    })
-  })
+  var found = Stretches {}
+  for subject in firmware.accesses.subjects(firmware.flow) {
+    find(firmware, subject, subject.sites, edit found, _ => Lanes.only(0, 1))
+  }
 
-  positions_text(firmware, found.map(((_, stretch)) => stretch))
+  stretches_text(firmware, found)
 }
 
 const low = "ld r0, [ticks];"

@@ -93,6 +93,13 @@ pub fn Lanes.without(self, other: Lanes) -> Lanes { Lanes { bits: @bits & ~other
 
 pub fn Lanes.is_empty(self) -> Bool { @bits == 0 }
 
+// Returns the lines that are in any lane.
+pub fn Lanes.in_any(self) -> Lines {
+  halves = @bits | (@bits >> 32)
+  quarters = halves | (halves >> 16)
+  u8.wrap(quarters | (quarters >> 8))
+}
+
 // Fills each lane that has any line.
 pub fn Lanes.in_use(self) -> Lanes {
   tops = (((@bits & ~high_bits) +% ~high_bits) | @bits) & high_bits

@@ -1,300 +1,240 @@
 // Puts the sequences, the enabled interrupts and the competing accesses together.
-import graph { UnionFind }
-import parallel
-import ./accesses { Element, Site, Subject }
-import ./bursts { Inlets }
+import ./accesses { Element, Subject, VariableId }
 import ./conflicts { Kind }
-import ./outlines { Change }
 import ./firmware { Firmware }
-import ./flow { PointId, RoutineId, Runner }
+import ./flow { PointId }
 import ./isa { Address, Lines }
+import ./listing { Run }
 import ./multibyte
-import ./search { Stretch }
+import ./outlines { Lane, Lanes }
+import ./overlaps { Overlaps }
+import ./parts { Parts }
+import ./stretches { StretchId, Stretches }
+import ./threats { Threats }
 import ./updates
-import ./variables { Variable }
 
 // The handlers that can disturb a sequence when one runner runs it.
 pub data Threat {
   runner: Int,  // an index into the flow's runners
   handlers: Lines,
   guard: Lines,    // the enabled lines that are theirs, or whose handlers let them in
-  call: PointId?,  // one call that exposes the sequence, if it's in a subroutine
+  call: Address?,  // one call that exposes the sequence, if it's in a subroutine
 }
 
-// Risky sequences of one variable that overlap, so that they have to be protected as one.
+// Risky sequences of one variable that overlap, so that they have to be protected as one. Each list
+// of addresses is in order.
 pub data Race {
   kinds: List<Kind> = [],
-  routines: List<RoutineId> = [],
-  // This is the stretch to protect. It and `ends` are in address order.
-  points: List<PointId> = [],
-  ends: List<PointId> = [],
-  threats: List<Threat> = [],  // There's at most one for each runner.
+  routines: List<Address> = [],
+  runs: List<Run> = [],  // This is the stretch to protect.
+  ends: List<Address> = [],
+  threats: List<Threat> = [],     // There's at most one for each runner.
+  guard: Lines = 0,               // the lines to disable for the whole of the stretch
+  reopeners: List<Address> = [],  // the instructions in it that might undo that
 }
 
-pub data Competitor { point: PointId, handlers: Lines }
+pub data Competitor { address: Address, handlers: Lines }
 
-pub data Finding { variable: Variable, races: List<Race>, competitors: List<Competitor> }
+// What's known about the stretch with the same number.
+data Sequence { kind: Kind, threats: Threats, is_kept: Bool = true }
 
-// Returns a finding for each variable that has a race, in the order of their addresses.
-pub fn find(firmware: Firmware) -> List<Finding> {
-  inlets = Inlets.of(firmware.flow)
-  findings = parallel.filled_by(firmware.accesses.variables.size, id => {
-    check_variable(firmware, inlets, firmware.accesses.subject(firmware.flow, u16(id)))
-  })
-
-  findings.filter_map(finding => finding)
+// Checks one variable at a time, and keeps its memory for the next.
+pub type Checker {
+  pub readonly competitors: List<Competitor> = [],
+  stretches: Stretches = Stretches {},
+  sequences: List<Sequence> = [],
+  overlaps: Overlaps = Overlaps(),
+  race: Race = Race {},
 }
 
-type Sequence { kind: Kind, element: Element, stretch: Stretch, threats: List<Threat> }
+pub fn Checker.new(_firmware: Firmware) -> Checker { Checker {} }
 
-fn check_variable(firmware: Firmware, inlets: Inlets, subject: Subject) -> Finding? {
-  variable = subject.variable
-  sites = subject.sites
-  elements = Set.of(sites.map(site => site.access.element)).keys()
-  var sequences = List<Sequence>()
-  for kind in Kind.all {
-    rivals = Map.of(elements, element => (element, conflicts.competitors(sites, kind, element)))
-    if rivals.all((_, lines) => lines == 0) { continue }
-    stretches = find_stretches(firmware, inlets, subject, kind, (element, routine, exposure) => {
-      not threats_to(firmware, routine, exposure, rivals_of(rivals, element)).is_empty()
-    })
+// Returns whether the variable has any races.
+pub fn Checker.check(edit self, firmware: Firmware, variable: VariableId) -> Bool {
+  subject = firmware.accesses.subject(firmware.flow, variable)
+  if subject.sites.all(site => site.handlers == 0) { return false }
 
-    var found = List<Sequence>()
-    for (element, stretch) in take stretches {
-      var threats =
-        threats_to(firmware, stretch.routine, stretch.exposure, rivals_of(rivals, element))
-      for edit threat in threats { threat.call = exposing_call(firmware, stretch, threat) }
-      found.push(Sequence { kind, element, stretch, threats })
-    }
+  @stretches.clear()
+  @sequences.clear()
+  for kind in Kind.all { @add_sequences(firmware, subject, kind) }
+  if not @sequences.any(sequence => sequence.is_kept) { return false }
 
-    // Only a value of over two bytes can have a sequence that's just a part of an access.
-    if kind != :read_modify_write and variable.size > 2 {
-      drop_parts(firmware, subject, kind, rivals, edit found)
-    }
-
-    sequences.append(found)
-  }
-
-  if sequences.is_empty() { return none }
-  Finding {
-    variable,
-    races: merge(firmware, sequences),
-    competitors: competitors_of(firmware, sites, sequences),
-  }
-}
-
-fn rivals_of(rivals: Map<Element, Lines>, element: Element) -> Lines {
-  rivals.get(element) else panic("a sequence begins at one of its variable's sites")
-}
-
-fn find_stretches(
-  firmware: Firmware,
-  inlets: Inlets,
-  subject: Subject,
-  kind: Kind,
-  is_risky: fn(Element, RoutineId, Change) -> Bool,
-) -> List<(Element, Stretch)> {
-  reads = subject.sites.filter(site => site.access.reads)
-  writes = subject.sites.filter(site => site.access.writes)
-  match kind {
-    :read_modify_write => updates.find(firmware, subject, is_risky)
-    :multi_byte_read => multibyte.find(firmware, inlets, subject, reads, is_risky)
-    :multi_byte_write => multibyte.find(firmware, inlets, subject, writes, is_risky)
-  }
-}
-
-fn threats_to(
-  firmware: Firmware,
-  routine: RoutineId,
-  exposure: Change,
-  rivals: Lines,
-) -> List<Threat> {
-  enables = firmware.enables
-  var threats = List<Threat>()
-  for index, runner in firmware.flow.runners.first_items(outlines.lane_count) {
-    enabled = enables.enabled(routine, exposure).at(index)
-    handlers = enables.cutting_in(runner, enabled) & rivals
-    if handlers == 0 { continue }
-
-    var guard = u8(0)
-    for line in 0..isa.line_count {
-      if enables.cutting_in(runner, enabled & isa.only(line)) & handlers != 0 {
-        guard |= isa.only(line)
-      }
-    }
-
-    threats.push(Threat { runner: index, handlers, guard, call: none })
-  }
-
-  threats
-}
-
-// Leaves out each sequence in a subroutine that has only some of an element's bytes, if protecting
-// the sequences that its calls are part of would protect it too.
-fn drop_parts(
-  firmware: Firmware,
-  subject: Subject,
-  kind: Kind,
-  rivals: Map<Element, Lines>,
-  edit sequences: List<Sequence>,
-) {
-  code = firmware.flow
-  if sequences.all(each => code.routines[each.stretch.routine].call_sites.is_empty()) { return }
-  var by_byte = Map<(Element, Int), List<PointId>>()
-  for site in subject.sites {
-    is_of_kind = if kind is :multi_byte_read { site.access.reads } else { site.access.writes }
-    if is_of_kind and site.access.element.index is none {
-      by_byte.get_or_insert((site.access.element, site.access.byte), []).push(site.point)
-    }
-  }
-
-  var parts = Parts { size: subject.variable.size }
-  for (element, _), points in by_byte {
-    for routine in code.routines_reaching(points) { parts.bytes.increment((element, routine)) }
-  }
-
-  for sequence in sequences {
-    for end in sequence.stretch.ends {
-      parts.threats.get_or_insert((sequence.element, end), []).extend(sequence.threats)
-    }
-  }
-
-  sequences.retain(each => not parts.covers(firmware, each, rivals_of(rivals, each.element)))
-}
-
-type Parts {
-  size: Int,
-
-  // How many of an element's bytes each routine can touch, itself or through its calls.
-  bytes: Map<(Element, RoutineId), Int> = Map(),
-
-  // The threats to the sequences that begin or end at each point.
-  threats: Map<(Element, PointId), List<Threat>> = Map(),
-}
-
-// Follows the sequence up through each call that exposes it, to a caller that has more bytes.
-fn Parts.covers(self, firmware: Firmware, sequence: Sequence, rivals: Lines) -> Bool {
-  code = firmware.flow
-  own_bytes = @bytes.get((sequence.element, sequence.stretch.routine)) else return false
-  if own_bytes == @size { return false }
-  var due: List<(RoutineId, Change)> = [(sequence.stretch.routine, sequence.stretch.exposure)]
-  var seen = Set.of(due)
-  while due.pop() is some((routine, inside)) {
-    if code.runners.any(runner => runner.routine == routine) { return false }
-    for call in code.routines[routine].call_sites {
-      caller = code.points[call].routine
-      exposure = firmware.enables.outline(call).now().then(inside)
-      threats = threats_to(firmware, caller, exposure, rivals)
-      if threats.is_empty() { continue }
-      if @bytes.get((sequence.element, caller)) == own_bytes {
-        if seen.add((caller, exposure)) { due.push((caller, exposure)) }
-        continue
-      }
-
-      known = @threats.get((sequence.element, call)) else return false
-      if not threats.all(threat => known.any(other => other.includes(threat))) { return false }
-    }
-  }
-
+  @overlaps.group(firmware, @stretches, id => @sequences[id].is_kept)
+  @list_competitors(subject)
   true
 }
 
-fn Threat.includes(self, other: Threat) -> Bool {
-  @runner == other.runner and other.handlers & ~@handlers == 0 and other.guard & ~@guard == 0
-}
-
-fn exposing_call(firmware: Firmware, stretch: Stretch, threat: Threat) -> PointId? {
-  firmware.flow.routines[stretch.routine].call_sites.first_where(call => {
-    exposure = firmware.enables.outline(call).now().then(stretch.exposure)
-    caller = firmware.flow.points[call].routine
-    firmware.enables.enabled(caller, exposure).at(threat.runner) & threat.guard != 0
+fn Checker.add_sequences(edit self, firmware: Firmware, subject: Subject, kind: Kind) {
+  first_piece = @stretches.pieces.size
+  @add_stretches(firmware, subject, kind, element => {
+    firmware.openers.of_any(conflicts.competitors(subject.sites, kind, element))
   })
-}
 
-fn merge(firmware: Firmware, sequences: [Sequence]) -> List<Race> {
-  code = firmware.flow
-  var groups = UnionFind(), owners = Map<Address, Int>()
-  for index, sequence in sequences {
-    for point in sequence.stretch.points {
-      _ = groups.union(index, owners.get_or_insert(code.points[point].address, index))
+  // Each element's stretches come together.
+  while @stretches.all.get(@sequences.size)?.element is some(element) {
+    first = @sequences.size
+    rivals = conflicts.competitors(subject.sites, kind, element)
+    for stretch in @stretches.all[first..] {
+      if stretch.element != element { break }
+      enabled = firmware.enables.enabled(stretch.routine, stretch.exposure)
+      @sequences.push(Sequence { kind, threats: firmware.openers.threats(rivals, enabled) })
+    }
+
+    // Only a value of over two bytes can have a sequence that's just a part of an access.
+    if kind != :read_modify_write and subject.variable.size > 2 and element.index is none {
+      @drop_parts(firmware, subject, first, first_piece, rivals)
     }
   }
+}
 
-  var by_group = Map<Int, Race>()
-  for index, sequence in sequences {
-    by_group.get_or_insert(groups.find(index), Race {}).add(sequence)
+fn Checker.add_stretches(
+  edit self,
+  firmware: Firmware,
+  subject: Subject,
+  kind: Kind,
+  danger: fn(Element) -> Lanes,
+) {
+  if kind is :read_modify_write {
+    updates.find(firmware, subject, edit @stretches, danger)
+  } else if subject.variable.size > 1 {
+    multibyte.find(
+      firmware,
+      subject,
+      subject.sites.filter(site => kind.is_made_by(site.access)),
+      edit @stretches,
+      danger,
+    )
+  }
+}
+
+// Takes the sequences from `first` on, which are all of one kind and one element.
+fn Checker.drop_parts(
+  edit self,
+  firmware: Firmware,
+  subject: Subject,
+  first: Int,
+  first_piece: Int,
+  rivals: Lines,
+) {
+  (kind, element) = (@sequences[first].kind, @stretches.all[first].element)
+  var threats = List<(PointId, Threats)>()
+  for piece in @stretches.pieces[first_piece..] {
+    if not first <= piece.stretch < @sequences.size { continue }
+    piece.each_end(point => if firmware.flow.calls.has(point) {
+      threats.push((point, @sequences[piece.stretch].threats))
+    })
   }
 
-  var races = by_group.values()
-  for edit race in races {
-    race.routines.sort_by(routine => code.routines[routine].address)
+  // A part is only covered by a sequence with a call for an end.
+  if threats.is_empty() { return }
+  threats.sort_by_int(((point, _)) => point)
+  sites =
+    subject.sites.filter(site => site.access.element == element and kind.is_made_by(site.access))
+  known = Parts {
+    size: subject.variable.size,
+    rivals,
+    bytes: parts.count_bytes(firmware.flow, sites),
+    threats,
+  }
+
+  for id in first..@sequences.size {
+    @sequences[id].is_kept = not known.covers(firmware, @stretches.all[id])
+  }
+}
+
+// Lists the accesses that compete with any of the sequences, by handlers that can cut into it.
+fn Checker.list_competitors(edit self, subject: Subject) {
+  var cutting_in = List<(Kind, Element, Lines)>()
+  for id, sequence in @sequences {
+    if not sequence.is_kept { continue }
+    element = @stretches.all[id].element
+    is_listed =
+      cutting_in.last() is some((kind, last, _)) and kind == sequence.kind and last == element
+    if not is_listed { cutting_in.push((sequence.kind, element, 0)) }
+    cutting_in[cutting_in.size - 1].2 |= sequence.threats.handlers.in_any()
+  }
+
+  @competitors.clear()
+  for site in subject.sites {
+    if site.handlers == 0 { continue }
+    var handlers = u8(0)
+    for (kind, element, lines) in cutting_in {
+      if conflicts.competes(site.access, kind, element) { handlers |= lines & site.handlers }
+    }
+
+    if handlers == 0 { continue }
+    if edit @competitors.last() is some(last) and last.address == site.address {
+      last.handlers |= handlers
+    } else {
+      @competitors.push(Competitor { address: site.address, handlers })
+    }
+  }
+}
+
+// Visits the races of the variable that was last checked, in the order of their addresses.
+pub fn Checker.each_race(edit self, firmware: Firmware, visit: fn(Race)) {
+  var race = replace(edit @race, Race {})
+  @overlaps.each_group(root => {
+    @describe_sequences(firmware, root, edit race)
+    @describe_code(firmware, root, edit race)
+    visit(race)
+  })
+
+  @race = race
+}
+
+fn Checker.describe_sequences(self, firmware: Firmware, root: StretchId, edit race: Race) {
+  race.kinds.clear()
+  race.routines.clear()
+  var threats = Threats {}, examples = [root; outlines.lane_count]
+  @overlaps.each_from(root, id => {
+    sequence = @sequences[id]
+    if race.kinds.last() != sequence.kind { race.kinds.push(sequence.kind) }
+    routine = firmware.flow.routines[@stretches.all[id].routine].address
+    if race.routines.last() != routine { race.routines.push(routine) }
+    sequence.threats.guard.without(threats.guard.in_use())
+      .each_in_use(lane => { examples[lane] = id })
+    threats = threats.join(sequence.threats)
+  })
+
+  if race.routines.size > 1 {
+    race.routines.sort()
     race.routines.dedup()
-    race.points = code.in_address_order(race.points)
-    race.ends = code.in_address_order(race.ends)
-    race.threats.sort_by(threat => threat.runner)
   }
 
-  races.sorted_by(race => code.points[race.points[0]].address)
+  race.guard = threats.guard.in_any()
+  race.threats.clear()
+  threats.guard.each_in_use(runner => race.threats.push(Threat {
+    runner,
+    handlers: threats.handlers.at(runner),
+    guard: threats.guard.at(runner),
+    call: @exposing_call(firmware, examples[runner], runner),
+  }))
 }
 
-fn Race.add(edit self, sequence: Sequence) {
-  @kinds.push_unique(sequence.kind)
-  @routines.push(sequence.stretch.routine)
-  @points.extend(sequence.stretch.points)
-  @ends.extend(sequence.stretch.ends)
-  for threat in sequence.threats {
-    edit known = @threats.first_where(each => each.runner == threat.runner) else {
-      @threats.push(threat)
-      continue
-    }
+fn Checker.exposing_call(self, firmware: Firmware, id: StretchId, runner: Lane) -> Address? {
+  stretch = @stretches.all[id]
+  guard = @sequences[id].threats.guard
+  call = try firmware.flow.routines[stretch.routine].call_sites.first_where(call => {
+    exposure = firmware.enables.outline(call).now().then(stretch.exposure)
+    firmware.enables.enabled(firmware.flow.routine_of(call), exposure).meet(guard).at(runner) != 0
+  })
 
-    known.handlers |= threat.handlers
-    known.guard |= threat.guard
-  }
+  firmware.flow.address(call)
 }
 
-// Returns the accesses that compete with any of the sequences, by handlers that can cut into it.
-fn competitors_of(firmware: Firmware, sites: [Site], sequences: [Sequence]) -> List<Competitor> {
-  var cutting_in = Map<(Kind, Element), Lines>()
-  for sequence in sequences {
-    for threat in sequence.threats {
-      cutting_in.get_or_insert((sequence.kind, sequence.element), 0) |= threat.handlers
-    }
-  }
-
-  var by_address = Map<Address, Competitor>()
-  for site in sites {
-    for (kind, element), lines in cutting_in {
-      handlers = lines & site.handlers
-      if handlers == 0 or not conflicts.competes(site.access, kind, element) { continue }
-      address = firmware.flow.points[site.point].address
-      by_address.get_or_insert(address, Competitor {
-        point: site.point,
-        handlers,
-      }).handlers |= handlers
-    }
-  }
-
-  by_address.values()
-}
-
-// Returns the lines to disable for the whole of the stretch.
-pub fn Race.guard(self) -> Lines {
-  var lines = u8(0)
-  for threat in @threats { lines |= threat.guard }
-  lines
-}
-
-// Returns the instructions in the stretch that might undo a `di` that's put before it.
-pub fn Race.reopeners(self, firmware: Firmware) -> List<PointId> {
-  guard = @guard()
-  @points.filter(id => {
-    point = firmware.flow.points[id]
-    if point.callee is some(callee) {
-      exit = firmware.enables.exit_outline(callee) else return true
-      return exit.seen().if_disabled() & guard != 0
-    }
-
-    point.instruction is :restore or (point.instruction is :enable(lines) and lines & guard != 0)
+fn Checker.describe_code(self, firmware: Firmware, root: StretchId, edit race: Race) {
+  race.runs.clear()
+  race.ends.clear()
+  race.reopeners.clear()
+  @overlaps.each_run(root, run => {
+    race.runs.push(run)
+    @overlaps.each_end(run, address => race.ends.push(address))
+    firmware.listing.each_undoer(
+      firmware.flow,
+      run,
+      race.guard,
+      address => race.reopeners.push(address),
+    )
   })
 }

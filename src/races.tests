@@ -1,16 +1,16 @@
-import ./helpers { firmware_of }
+import ./helpers { Finding, findings_in, firmware_of, stretch_of }
 
 // Writes each race as its variable, its kinds, who cuts into whom, and the lines to disable.
 fn races_in(source: Str) -> List<Text> {
   firmware = firmware_of(source)
-  find(firmware).flat_map(finding => {
+  findings_in(firmware).flat_map(finding => {
     finding.races.map(race => {
       kinds = race.kinds.map(kind => kind.title).join(", ")
       threats = race.threats.map(threat => {
         "{threat.handlers} into {firmware.flow.runners[threat.runner].name}"
       })
 
-      "{firmware.map.name(finding.variable)}: {kinds}; {threats.join(", ")}; di {race.guard()}"
+      "{firmware.map.name(finding.variable)}: {kinds}; {threats.join(", ")}; di {race.guard}"
     })
   })
 }
@@ -56,8 +56,9 @@ test "one careless caller exposes a shared subroutine, and it's the one that's n
   rest = "ret; sub: {reading} ret; irq0: call sub; {writing} ret"
   expect races_in("reset: call sub; ei 1; di 1; call sub; {rest}") == []
   firmware = firmware_of("reset: call sub; ei 1; call sub; di 1; call sub; {rest}")
-  [Finding { races: [Race { threats: [threat], .. }], .. }] = find(firmware) else panic("one race")
-  expect threat.call is some(call) and firmware.flow.points[call].address == 18 + 3 + 2
+  [Finding { races: [Race { threats: [threat], .. }], .. }] =
+    findings_in(firmware) else panic("one race")
+  expect threat.call == 18 + 3 + 2
 }
 
 test "the sequences in a two-byte increment are one race" {
@@ -88,8 +89,8 @@ test "the stretch leaves out the bytes that are already protected from one anoth
     "reset: ld r0, [total]; ld r1, [total+1]; ei 1;"
       + "ld r2, [total+2]; ld r3, [total+3]; ret; irq0: inc [total]; ret"
   )
-  [Finding { races: [race], .. }] = find(firmware) else panic("one race")
-  expect race.points.map(id => firmware.flow.points[id].address) == [21, 24, 26, 29]
+  [Finding { races: [race], .. }] = findings_in(firmware) else panic("one race")
+  expect stretch_of(firmware, race) == [21, 24, 26, 29]
 }
 
 test "a handler that only gets into a subroutine's part of an access isn't lost" {

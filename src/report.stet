@@ -1,30 +1,55 @@
 // Words the results for people.
+import parallel
 import ./accesses { Access, Subject }
 import ./assembly
 import ./firmware { Firmware }
 import ./flow { Flow, PointId }
-import ./isa { Line, Lines, address_text }
+import ./isa { Address, Line, Lines, address_text }
+import ./listing { Run }
 import ./outlines
-import ./races { Finding, Race, Threat }
+import ./races { Checker, Race, Threat }
 import ./variables { Variable }
 
-pub fn races_text(firmware: Firmware, findings: [Finding]) -> Text {
-  if findings.is_empty() { return "No races.\n" }
-  var text = ""
-  for finding in findings {
-    text.add(heading(firmware, finding.variable))
-    text.add("  competing accesses\n")
-    for competitor in finding.competitors {
-      line = listing(firmware, competitor.point).pad_end(36)
-      text.add("    {line}  by {names(firmware.flow, competitor.handlers)}\n")
+const batch_size = 16
+
+data Section { text: Text = "", races: Int = 0, variables: Int = 0 }
+
+// Returns the report, and whether it has any races.
+pub fn races_text(firmware: Firmware) -> (Text, Bool) {
+  count = firmware.accesses.variables.size
+  sections = parallel.filled_by(count.ceil_div(batch_size), batch => {
+    var checker = Checker(firmware), section = Section {}
+    for id in batch * batch_size..min(count, (batch + 1) * batch_size) {
+      if checker.check(firmware, u16(id)) {
+        section.add(firmware, firmware.accesses.variables[id], edit checker)
+      }
     }
 
-    for race in finding.races { text.add(race_text(firmware, race)) }
-    text.add("\n")
+    section
+  })
+
+  races = sections.sum(section => section.races)
+  if races == 0 { return ("No races.\n", false) }
+  variables = sections.sum(section => section.variables)
+  text = sections.map(section => section.text).join("")
+  (text + "{races.with_noun("race")} in {variables.with_noun("variable")}.\n", true)
+}
+
+fn Section.add(edit self, firmware: Firmware, variable: Variable, edit checker: Checker) {
+  @text.add(heading(firmware, variable))
+  @text.add("  competing accesses\n")
+  for competitor in checker.competitors {
+    line = line_at(firmware, competitor.address).pad_end(36)
+    @text.add("    {line}  by {names(firmware.flow, competitor.handlers)}\n")
   }
 
-  count = findings.sum(finding => finding.races.size)
-  text + "{count.with_noun("race")} in {findings.size.with_noun("variable")}.\n"
+  checker.each_race(firmware, race => {
+    @text.add(race_text(firmware, race))
+    @races += 1
+  })
+
+  @text.add("\n")
+  @variables += 1
 }
 
 fn heading(firmware: Firmware, variable: Variable) -> Text {
@@ -36,16 +61,16 @@ fn heading(firmware: Firmware, variable: Variable) -> Text {
 fn race_text(firmware: Firmware, race: Race) -> Text {
   flow = firmware.flow
   kinds = race.kinds.map(kind => kind.title).join(" and ")
-  routines = race.routines.map(id => address_text(flow.routines[id].address)).join(" and ")
+  routines = race.routines.map(address => address_text(address)).join(" and ")
   var text =
     "  {kinds} in the routine{if race.routines.size > 1 { "s" } else { "" }} at {routines}\n"
-  for point in race.ends { text.add("    {listing(firmware, point)}\n") }
+  for end in race.ends { text.add("    {line_at(firmware, end)}\n") }
   for threat in race.threats { text.add("    {threat_text(flow, threat)}\n") }
 
-  length = race.points.size.with_noun("instruction")
-  guard = assembly.instruction_text(:disable(race.guard()), firmware.map)
-  text.add("    protect {ranges_text(flow, race.points)} ({length}) with {guard}\n")
-  reopeners = race.reopeners(firmware)
+  length = race.runs.sum(run => firmware.listing.length(run)).with_noun("instruction")
+  guard = assembly.instruction_text(:disable(race.guard), firmware.map)
+  text.add("    protect {ranges_text(flow, race.runs)} ({length}) with {guard}\n")
+  reopeners = race.reopeners.map(address => Run { first: address, last: address })
   if not reopeners.is_empty() {
     text.add("    and take care, since that may be undone at {ranges_text(flow, reopeners)}\n")
   }
@@ -57,16 +82,14 @@ fn threat_text(flow: Flow, threat: Threat) -> Text {
   var text = "{names(flow, threat.handlers)} can cut into {flow.runners[threat.runner].name}"
   others = threat.guard & ~threat.handlers
   if others != 0 { text.add(", let in by {names(flow, others)}") }
-  if threat.call is some(call) {
-    text.add(", as in the call at {address_text(flow.points[call].address)}")
-  }
+  if threat.call is some(call) { text.add(", as in the call at {address_text(call)}") }
 
   text
 }
 
-fn listing(firmware: Firmware, id: PointId) -> Text {
-  point = firmware.flow.points[id]
-  "{address_text(point.address)}  {assembly.instruction_text(point.instruction, firmware.map)}"
+fn line_at(firmware: Firmware, address: Address) -> Text {
+  instruction = firmware.flow.instruction_at(address)
+  "{address_text(address)}  {assembly.instruction_text(instruction, firmware.map)}"
 }
 
 fn names(flow: Flow, lines: Lines) -> Text {
@@ -114,14 +137,19 @@ fn openings_text(firmware: Firmware, line: Line) -> Text {
   enables = firmware.enables
   var text = ""
   for index, runner in flow.runners.first_items(outlines.lane_count) {
-    var points = List<PointId>()
+    var addresses = List<Address>()
     for point in 0..u32(flow.points.size) {
       enabled = enables.enabled(flow.routine_of(point), enables.outline(point).now()).at(index)
-      if isa.includes(enables.cutting_in(runner, enabled), line) { points.push(point) }
+      if isa.includes(enables.cutting_in(runner, enabled), line) {
+        addresses.push(flow.address(point))
+      }
     }
 
-    if not points.is_empty() {
-      text.add("  can cut into {runner.name} at {ranges_text(flow, points)}\n")
+    addresses.sort()
+    addresses.dedup()
+    runs = addresses.map(address => Run { first: address, last: address })
+    if not runs.is_empty() {
+      text.add("  can cut into {runner.name} at {ranges_text(flow, runs)}\n")
     }
   }
 
@@ -129,17 +157,16 @@ fn openings_text(firmware: Firmware, line: Line) -> Text {
 }
 
 // Writes each run of neighboring instructions as the addresses of its first and its last.
-fn ranges_text(flow: Flow, points: [PointId]) -> Text {
+fn ranges_text(flow: Flow, runs: [Run]) -> Text {
   var ranges = List<(Int, Int)>(), end = 0
-  for id in flow.in_address_order(points) {
-    point = flow.points[id]
-    if point.address == end {
-      ranges[ranges.size - 1].1 = point.address
+  for run in runs {
+    if run.first == end {
+      ranges[ranges.size - 1].1 = run.last
     } else {
-      ranges.push((point.address, point.address))
+      ranges.push((run.first, run.last))
     }
 
-    end = point.address + point.instruction.size()
+    end = flow.end_of(run.last)
   }
 
   ranges

@@ -1,5 +1,5 @@
 import random
-import ./helpers { firmware_of, handlers_in, image_of, sample_map }
+import ./helpers { findings_in, firmware_of, handlers_in, image_of, report_on, sample_map }
 
 test "a handler touches what its subroutines do, and cuts in where it's enabled" {
   source = """
@@ -39,7 +39,7 @@ test "a report says who lets a handler in, and what would undo the protection" {
     irq0:  ei 2; ret
     irq1:  st [samples+4], r0; st [other], r0; ld r0, [samples]; ret
     """)
-  expect races_text(firmware, races.find(firmware)) == """
+  expect report_on(firmware) == """
     samples (4 elements of 2 bytes at 0x0060)
       competing accesses
         0x002c  st [samples+4], r0            by middle
@@ -83,8 +83,8 @@ fn wild_source(edit rng: random.Rng) -> Text {
 test "any legal code gets a report, in which no handler cuts into its equal or better" (seed: Int) {
   var rng = random.new(seed)
   checked = firmware_of(wild_source(edit rng))
-  findings = races.find(checked)
-  expect (races_text(checked, findings) == "No races.\n") == findings.is_empty()
+  findings = findings_in(checked)
+  expect (report_on(checked) == "No races.\n") == findings.is_empty()
   expect handlers_text(checked).starts_with("high")
   for finding in findings {
     expect not finding.competitors.is_empty()
@@ -107,5 +107,5 @@ test "a damaged image is refused or reported on, without a crash" (
   var image = image_of(source)
   for (position, byte) in damage { image[Int(position) % image.size] = byte }
   checked = firmware.analyze(image, sample_map(), handlers_in(source)) catch _ { return }
-  expect not races_text(checked, races.find(checked)).is_empty()
+  expect not report_on(checked).is_empty()
 }

@@ -5,11 +5,13 @@
 // applied at each call. A sequence belongs to the innermost routine that holds both of its ends,
 // where either end may be a call.
 import graph { Graph, UnionFind }
+import ./accesses { Element }
 import ./effects { Effect }
 import ./enables { Trace }
 import ./firmware { Firmware }
 import ./flow { PointId, RoutineId }
-import ./outlines { Change }
+import ./outlines { Change, Lanes }
+import ./stretches { Piece, Stretch, Stretches }
 
 pub trait Tracker {
   type Fact: Key + Plain
@@ -31,14 +33,6 @@ pub trait Tracker {
   // in a subroutine can be the first byte for one caller, and the last for another.
   begins_in(self, call: PointId, fact: Self.Fact) -> Bool
   ends_in(self, call: PointId, fact: Self.Fact) -> Bool
-}
-
-// Sequences in one routine that share some of their code.
-pub data Stretch {
-  routine: RoutineId,
-  points: List<PointId> = [],    // every instruction on a path from a first access to a last one
-  ends: List<PointId> = [],      // those accesses, or the calls that make them
-  exposure: Change = Change {},  // the enable register, wherever a handler could start between them
 }
 
 // A fact that holds just before a point. `inherited` is the fact that its routine was entered with,
@@ -75,14 +69,16 @@ type Search<F: Key + Plain> {
   finishes: Map<Int, Effect> = Map(),
 }
 
-// Each of `firsts` is an access, and the fact that holds after it. A sequence is only returned if
-// `is_risky` accepts its routine and its exposure.
-pub fn stretches<T: Tracker>(
+// Each of `firsts` is an access, and the fact that holds after it. A sequence is only added if one
+// of the `danger` lines can be enabled during it.
+pub fn run<T: Tracker>(
   firmware: Firmware,
   tracker: T,
   firsts: [(PointId, T.Fact)],
-  is_risky: fn(RoutineId, Change) -> Bool,
-) -> List<Stretch> {
+  element: Element,
+  danger: Lanes,
+  edit found: Stretches,
+) {
   var search = Search<T.Fact> {}
   for (id, fact) in firsts {
     point = firmware.flow.points[id]
@@ -95,10 +91,11 @@ pub fn stretches<T: Tracker>(
   while search.due.pop_front() is some(id) { visit(edit search, firmware, tracker, id) }
 
   search.finishes.retain((id, exposure) => {
-    is_risky(firmware.flow.points[search.nodes[id].place.point].routine, Change.of(exposure))
+    routine = firmware.flow.routine_of(search.nodes[id].place.point)
+    not firmware.enables.enabled(routine, Change.of(exposure)).meet(danger).is_empty()
   })
 
-  if search.finishes.is_empty() { [] } else { search.gather(firmware) }
+  if not search.finishes.is_empty() { search.gather(firmware, element, edit found) }
 }
 
 fn starting_at(firmware: Firmware, point: PointId) -> Trace {
@@ -254,7 +251,7 @@ fn Search.finish(edit self, firmware: Firmware, id: Int, exposure: Effect) {
 }
 
 // Walks back from the last accesses, which leaves out every path that doesn't lead to one.
-fn Search.gather(self, firmware: Firmware) -> List<Stretch> {
+fn Search.gather(self, firmware: Firmware, element: Element, edit found: Stretches) {
   backward = Graph.from_edges(@nodes.size, @steps_back) else panic("a search has too many steps")
 
   // allow(slow-guard): it checks each last access once, which costs less than the walk itself.
@@ -264,29 +261,28 @@ fn Search.gather(self, firmware: Firmware) -> List<Stretch> {
     if is_needed[later] { _ = groups.union(later, earlier) }
   }
 
-  var found = Map<Int, Stretch>()
+  var ids = Map<Int, u32>()
   for id, node in @nodes {
     if not is_needed[id] { continue }
-    var point = node.place.point
-    routine = firmware.flow.points[point].routine
-    edit stretch = found.get_or_insert(groups.find(id), Stretch { routine })
-    stretch.points.push(point)
-    while point != node.last {
-      point = firmware.flow.points[point].next else panic("a node's points follow one another")
-      stretch.points.push(point)
+    stretch = ids.get_or_insert(groups.find(id), u32(found.all.size))
+    if stretch == found.all.size {
+      found.all.push(Stretch { routine: firmware.flow.routine_of(node.last), element })
     }
 
+    found.pieces.push(Piece {
+      stretch,
+      first: node.place.point,
+      last: node.last,
+      last_is_end: @finishes.has(id),
+    })
+
     if @finishes.get(id) is some(exposure) {
-      stretch.ends.push(point)
-      stretch.exposure = stretch.exposure.join(Change.of(exposure))
+      found.all[stretch].exposure = found.all[stretch].exposure.join(Change.of(exposure))
     }
   }
 
   for (id, first) in @starts {
-    edit stretch = found.get(groups.find(id)) else continue
-    stretch.points.push(first)
-    stretch.ends.push(first)
+    stretch = ids.get(groups.find(id)) else continue
+    found.pieces.push(Piece { stretch, first, last: first, first_is_end: true })
   }
-
-  found.values()
 }

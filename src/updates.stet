@@ -2,20 +2,22 @@
 // from it is written back. On the way it can pass through registers, the carry, and one other
 // variable, such as a compiler's temporary.
 import ./accesses { Element, Subject, VariableId }
-import ./outlines { Change }
+import ./outlines { Lanes }
 import ./feeders { Feeders }
 import ./firmware { Firmware }
 import ./flow { PointId, RoutineId }
 import ./isa { Address, Word }
 import ./registers { Holders }
-import ./search { Stretch, Tracker }
+import ./search { Tracker }
+import ./stretches { Stretches }
 
-// Takes one variable's sites. Each stretch is returned with the element that it's about.
+// `danger` gives the lines that let in a handler which competes for an element.
 pub fn find(
   firmware: Firmware,
   subject: Subject,
-  is_risky: fn(Element, RoutineId, Change) -> Bool,
-) -> List<(Element, Stretch)> {
+  edit found: Stretches,
+  danger: fn(Element) -> Lanes,
+) {
   var loads = Map<Element, List<(PointId, Value)>>()
   for site in subject.sites {
     if firmware.flow.points[site.point].instruction is :load(register, _) {
@@ -24,20 +26,14 @@ pub fn find(
     }
   }
 
+  if loads.all((element, _) => danger(element).is_empty()) { return }
   var feeders = Feeders(firmware.flow)
   for site in subject.sites { feeders.add(firmware.flow, firmware.survey, site.point) }
   sources = Set.of(feeders.loads.map(load => firmware.accesses.variable_at(load)))
-  var found = List<(Element, Stretch)>()
   for element, firsts in loads {
     tracker = WriteBack { firmware, subject, sources, element }
-    stretches = search.stretches(firmware, tracker, firsts, (routine, exposure) => {
-      is_risky(element, routine, exposure)
-    })
-
-    for stretch in take stretches { found.push((element, stretch)) }
+    search.run(firmware, tracker, firsts, element, danger(element), edit found)
   }
-
-  found
 }
 
 // `register` has one bit, which may be the carry's. An indexed store could have put the value in

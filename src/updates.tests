@@ -1,4 +1,4 @@
-import ./helpers { firmware_of, positions_text }
+import ./helpers { firmware_of, stretches_text }
 
 // Returns the read-modify-writes of a variable that main makes with line 0 enabled. The source is
 // put between `ei 1`, at position 0, and a `ret`.
@@ -7,11 +7,9 @@ fn exposed(source: Str, name: Str = "flags") -> Text {
   variable = firmware.map.at(firmware.map.address_of(name) else panic("it's in the map"))
   id = firmware.accesses.variables.find(variable) else panic("the source uses it")
   subject = firmware.accesses.subject(firmware.flow, u16(id))
-  found = find(firmware, subject, (_, routine, exposure) => {
-    isa.includes(firmware.enables.enabled(routine, exposure).at(0), 0)
-  })
-
-  positions_text(firmware, found.map(((_, stretch)) => stretch))
+  var found = Stretches {}
+  find(firmware, subject, edit found, _ => Lanes.only(0, 1))
+  stretches_text(firmware, found)
 }
 
 test "a stretch runs from the load to the store" {

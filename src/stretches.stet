@@ -1,0 +1,36 @@
+// The sequences that the searches of one variable have found.
+import ./accesses { Element }
+import ./flow { PointId, RoutineId }
+import ./outlines { Change }
+
+pub type StretchId = u32
+
+// Sequences in one routine that share some of their code.
+pub data Stretch {
+  routine: RoutineId,
+  element: Element,
+  exposure: Change = Change {},  // the enable register, wherever a handler could start in between
+}
+
+// Some of the points on a path from a stretch's first access to its last. The piece's own first or
+// last point may be one of the stretch's ends, which are those accesses or the calls that make
+// them.
+pub data Piece {
+  stretch: StretchId,
+  first: PointId,
+  last: PointId,
+  first_is_end: Bool = false,
+  last_is_end: Bool = false,
+}
+
+pub data Stretches { all: List<Stretch> = [], pieces: List<Piece> = [] }
+
+pub fn Stretches.clear(edit self) {
+  @all.clear()
+  @pieces.clear()
+}
+
+pub inline fn Piece.each_end(self, visit: fn(PointId)) {
+  if @first_is_end { visit(@first) }
+  if @last_is_end { visit(@last) }
+}
