@@ -8,15 +8,15 @@ import ./firmware { Firmware }
 import ./flow { PointId, RoutineId }
 import ./loops { LoopId }
 import ./pairing { Touch, Touches }
-import ./search { Tracker }
-import ./stretches { Stretches }
+import ./places { Fact }
+import ./search { First, Goal, Kept, Searcher, Tracker }
 
 // Takes the sites that read one variable, or those that write it.
 pub fn find(
   firmware: Firmware,
   subject: Subject,
   sites: [Site],
-  edit found: Stretches,
+  edit searcher: Searcher,
   danger: fn(Element) -> Lanes,
 ) {
   if sites.all(site => danger(site.access.element).is_empty()) { return }
@@ -54,7 +54,7 @@ pub fn find(
     }
 
     for so_far, firsts in groups_of(course, in_loops) {
-      tracker = NextByte {
+      var tracker = NextByte {
         firmware,
         steps,
         lone,
@@ -64,7 +64,7 @@ pub fn find(
         so_far: BitSet.of_words(so_far),
       }
 
-      search.run(firmware, tracker, firsts, element, danger(element), edit found)
+      searcher.run(firmware, edit tracker, firsts, Goal { element, danger: danger(element) })
     }
   }
 }
@@ -93,18 +93,15 @@ fn lone_starts(
 }
 
 // Accesses that leave the same bytes to come are searched from together.
-fn groups_of(
-  course: Course,
-  in_loops: Map<PointId, LoopId>,
-) -> Map<List<u64>, List<(PointId, Wait)>> {
-  var groups = Map<List<u64>, List<(PointId, Wait)>>()
+fn groups_of(course: Course, in_loops: Map<PointId, LoopId>) -> Map<List<u64>, List<First>> {
+  var groups = Map<List<u64>, List<First>>()
   for point, so_far in course.so_far {
     edit firsts = groups.get_or_insert(so_far.key(), [])
     if in_loops.get(point) is some(innermost) {
-      firsts.push((point, :next_turn(innermost)))
-      firsts.push((point, :lone_byte))
+      firsts.push(First { point, fact: innermost })
+      firsts.push(First { point, fact: lone_byte })
     } else {
-      firsts.push((point, :next_byte))
+      firsts.push(First { point, fact: next_byte })
     }
   }
 
@@ -114,8 +111,10 @@ fn groups_of(
 type Step { element: Element, touch: Touch }
 
 // What an access is waiting for. One that a loop repeats waits for the next turn for as long as
-// it's in that loop, and apart from that only pairs with a lone byte.
-type Wait = next_byte | next_turn(LoopId) | lone_byte
+// it's in that loop, and apart from that only pairs with a lone byte. The fact for the next
+// turn is the loop's number.
+const next_byte: Fact = 1 << 32
+const lone_byte: Fact = 2 << 32
 
 // Follows an element that's partly done as far as its next access.
 type NextByte {
@@ -129,65 +128,69 @@ type NextByte {
 }
 
 NextByte is Tracker {
-  Fact = Wait
+  fn next_event(self, wait: Fact, start: PointId, end: PointId) -> PointId {
+    flow = @firmware.flow
+    if not @is_alive(start, wait) and not flow.calls.has(start) { return start }
+    for point in start..end {
+      // Going into a subroutine leaves a loop, so the next turn is only awaited if it `survives`.
+      is_event = if flow.callee(point) is some(callee) {
+        wait < next_byte or @firmware.footprints.touches(callee, @touches.id)
+      } else {
+        @firmware.accesses.is_of(point, @touches.id)
+      }
 
-  fn step(self, point: PointId, wait: Wait, keep: fn(Wait)) -> Bool {
-    if wait is :next_turn(id) {
-      if @firmware.loops.holds(id, @firmware.flow.block_of(point)) { keep(wait) }
+      if is_event { return point }
+    }
+
+    end
+  }
+
+  fn step(edit self, point: PointId, wait: Fact, edit kept: Kept) -> Bool {
+    if LoopId.of(wait) is some(id) {
+      if @is_alive(point, wait) { kept.add(wait) }
       return @touches.in_loops.get(point) == id
     }
 
     step = @steps.get(point) else {
-      keep(wait)
+      kept.add(wait)
       return false
     }
 
-    if wait is :next_byte { return @step_to_next_byte(point, step, keep) }
+    if wait == next_byte { return @step_to_next_byte(point, step, edit kept) }
     is_lone = @lone.has(point)
-    if is_lone and step.touch.role.next is not none { keep(wait) }
+    if is_lone and step.touch.role.next is not none { kept.add(wait) }
     is_lone
   }
 
-  fn ignores(self, point: PointId, wait: Wait) -> Bool {
-    if wait is :next_turn(id) and not @firmware.loops.holds(id, @firmware.flow.block_of(point)) {
-      return false
-    }
-
-    not @firmware.accesses.is_of(point, @touches.id)
+  fn is_alive(self, point: PointId, wait: Fact) -> Bool {
+    @firmware.loops.holds(LoopId.of(wait) else return true, @firmware.flow.block_of(point))
   }
 
-  // Going into a subroutine leaves a loop, so the next turn is only awaited if it `survives`.
-  fn enters(self, callee: RoutineId, wait: Wait) -> Bool {
-    wait is :next_turn(_) or @firmware.footprints.touches(callee, @touches.id)
-  }
-
-  fn survives(self, call: PointId, wait: Wait) -> Bool {
+  fn survives(self, call: PointId, wait: Fact) -> Bool {
     match wait {
-      :next_byte => @course.outlasts(@touches, call, @firmware.flow.points[call].address)
-      :next_turn(id) => @firmware.loops.holds(id, @firmware.flow.block_of(call))
-      :lone_byte => false
+      multibyte.next_byte => @course.outlasts(@touches, call, @firmware.flow.address(call))
+      multibyte.lone_byte => false
+      else => @is_alive(call, wait)
     }
   }
 
-  fn begins_in(self, call: PointId, _wait: Wait) -> Bool { not @course.closed_after.has(call) }
+  fn begins_in(self, call: PointId, _wait: Fact) -> Bool { not @course.closed_after.has(call) }
 
-  fn ends_in(self, call: PointId, wait: Wait) -> Bool {
+  fn ends_in(self, call: PointId, wait: Fact) -> Bool {
     match wait {
-      :next_byte => not @course.closed_before.has(call)
-      :next_turn(_) => false
-      :lone_byte => @lone.has(call)
+      multibyte.next_byte => not @course.closed_before.has(call)
+      multibyte.lone_byte => @lone.has(call)
+      else => false
     }
   }
 }
 
-fn NextByte.step_to_next_byte(self, point: PointId, step: Step, keep: fn(Wait)) -> Bool {
+fn NextByte.step_to_next_byte(self, point: PointId, step: Step, edit kept: Kept) -> Bool {
   if step.element != @element {
     // A lone byte becomes part of the loop that it pairs with.
     is_lone =
       not @so_far.is_empty() and not @touches.is_in_gap(@firmware.flow.points[point].address)
-    keep(
-      if is_lone and @touches.in_loops.get(point) is some(id) { :next_turn(id) } else { :next_byte }
-    )
+    kept.add(if is_lone and @touches.in_loops.get(point) is some(id) { u64(id) } else { next_byte })
   }
 
   step.element.may_be(@element) and @course.continues(point, step.touch, @so_far)

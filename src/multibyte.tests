@@ -3,12 +3,12 @@ import ./helpers { firmware_of, stretches_text }
 // Returns the multi-byte accesses in the source that main makes with line 0 enabled.
 fn exposed(source: Str) -> Text {
   firmware = firmware_of("reset: {source}")
-  var found = Stretches {}
+  var searcher = Searcher()
   for subject in firmware.accesses.subjects(firmware.flow) {
-    find(firmware, subject, subject.sites, edit found, _ => Lanes.only(0, 1))
+    find(firmware, subject, subject.sites, edit searcher, _ => Lanes.only(0, 1))
   }
 
-  stretches_text(firmware, found)
+  stretches_text(firmware, searcher.found)
 }
 
 const low = "ld r0, [ticks];"

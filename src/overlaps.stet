@@ -3,12 +3,11 @@ import ./firmware { Firmware }
 import ./isa { Address }
 import ./listing { Run }
 import ./marks { Marks }
+import ./places { no_link }
 import ./stretches { StretchId, Stretches }
 import ./unions { Unions }
 
-// A group's stretches and its runs are each chained together in order, up to this.
-const no_link: u32 = 0xffff_ffff
-
+// A group's stretches and its runs are each chained together in order.
 // The root of a group, which is its first stretch, also has its first run.
 data Member { next: StretchId = no_link, first_run: u32 = no_link }
 

@@ -9,7 +9,8 @@ import ./multibyte
 import ./outlines { Lane, Lanes }
 import ./overlaps { Overlaps }
 import ./parts { Parts }
-import ./stretches { StretchId, Stretches }
+import ./search { Pace, Searcher }
+import ./stretches { StretchId }
 import ./threats { Threats }
 import ./updates
 
@@ -41,40 +42,74 @@ data Sequence { kind: Kind, threats: Threats, is_kept: Bool = true }
 // Checks one variable at a time, and keeps its memory for the next.
 pub type Checker {
   pub readonly competitors: List<Competitor> = [],
-  stretches: Stretches = Stretches {},
+  searcher: Searcher = Searcher(),
+  updates: updates.Finder,
   sequences: List<Sequence> = [],
   overlaps: Overlaps = Overlaps(),
   race: Race = Race {},
 }
 
-pub fn Checker.new(_firmware: Firmware) -> Checker { Checker {} }
+pub fn Checker.new(firmware: Firmware) -> Checker { Checker { updates: updates.Finder(firmware) } }
 
 // Returns whether the variable has any races.
 pub fn Checker.check(edit self, firmware: Firmware, variable: VariableId) -> Bool {
   subject = firmware.accesses.subject(firmware.flow, variable)
   if subject.sites.all(site => site.handlers == 0) { return false }
 
-  @stretches.clear()
-  @sequences.clear()
-  for kind in Kind.all { @add_sequences(firmware, subject, kind) }
-  if not @sequences.any(sequence => sequence.is_kept) { return false }
-
-  @overlaps.group(firmware, @stretches, id => @sequences[id].is_kept)
+  if not @search(firmware, subject, :quick) { return false }
+  if @depends_on_order(firmware) { _ = @search(firmware, subject, :strict) }
   @list_competitors(subject)
   true
 }
 
+fn Checker.search(edit self, firmware: Firmware, subject: Subject, pace: Pace) -> Bool {
+  @searcher.pace = pace
+  @searcher.found.clear()
+  @sequences.clear()
+  for kind in Kind.all { @add_sequences(firmware, subject, kind) }
+  if not @sequences.any(sequence => sequence.is_kept) { return false }
+
+  @overlaps.group(firmware, @searcher.found, id => @sequences[id].is_kept)
+  true
+}
+
+// Whether any race would give another call as its example if its tied stretches changed places.
+fn Checker.depends_on_order(self, firmware: Firmware) -> Bool {
+  stretches = @searcher.found.all
+  if stretches.all(stretch => stretch.tie is none) { return false }
+  var depends = false
+  @overlaps.each_group(root => {
+    var settled = Lanes {}
+    @overlaps.each_from(root, id => {
+      first_to_threaten = @sequences[id].threats.guard.in_use().without(settled)
+      settled = settled.join(first_to_threaten)
+      first = stretches[id]
+      if first_to_threaten.is_empty() or first.tie is none { return }
+      @overlaps.each_from(id, other => {
+        if stretches[other].tie != first.tie or stretches[other] == first { return }
+        first_to_threaten.meet(@sequences[other].threats.guard).each_in_use(runner => {
+          if @exposing_call(firmware, other, runner) != @exposing_call(firmware, id, runner) {
+            depends = true
+          }
+        })
+      })
+    })
+  })
+
+  depends
+}
+
 fn Checker.add_sequences(edit self, firmware: Firmware, subject: Subject, kind: Kind) {
-  first_piece = @stretches.pieces.size
+  first_piece = @searcher.found.pieces.size
   @add_stretches(firmware, subject, kind, element => {
     firmware.openers.of_any(conflicts.competitors(subject.sites, kind, element))
   })
 
   // Each element's stretches come together.
-  while @stretches.all.get(@sequences.size)?.element is some(element) {
+  while @searcher.found.all.get(@sequences.size)?.element is some(element) {
     first = @sequences.size
     rivals = conflicts.competitors(subject.sites, kind, element)
-    for stretch in @stretches.all[first..] {
+    for stretch in @searcher.found.all[first..] {
       if stretch.element != element { break }
       enabled = firmware.enables.enabled(stretch.routine, stretch.exposure)
       @sequences.push(Sequence { kind, threats: firmware.openers.threats(rivals, enabled) })
@@ -95,13 +130,13 @@ fn Checker.add_stretches(
   danger: fn(Element) -> Lanes,
 ) {
   if kind is :read_modify_write {
-    updates.find(firmware, subject, edit @stretches, danger)
+    @updates.find(firmware, subject, edit @searcher, danger)
   } else if subject.variable.size > 1 {
     multibyte.find(
       firmware,
       subject,
       subject.sites.filter(site => kind.is_made_by(site.access)),
-      edit @stretches,
+      edit @searcher,
       danger,
     )
   }
@@ -116,9 +151,9 @@ fn Checker.drop_parts(
   first_piece: Int,
   rivals: Lines,
 ) {
-  (kind, element) = (@sequences[first].kind, @stretches.all[first].element)
+  (kind, element) = (@sequences[first].kind, @searcher.found.all[first].element)
   var threats = List<(PointId, Threats)>()
-  for piece in @stretches.pieces[first_piece..] {
+  for piece in @searcher.found.pieces[first_piece..] {
     if not first <= piece.stretch < @sequences.size { continue }
     piece.each_end(point => if firmware.flow.calls.has(point) {
       threats.push((point, @sequences[piece.stretch].threats))
@@ -138,7 +173,7 @@ fn Checker.drop_parts(
   }
 
   for id in first..@sequences.size {
-    @sequences[id].is_kept = not known.covers(firmware, @stretches.all[id])
+    @sequences[id].is_kept = not known.covers(firmware, @searcher.found.all[id])
   }
 }
 
@@ -147,7 +182,7 @@ fn Checker.list_competitors(edit self, subject: Subject) {
   var cutting_in = List<(Kind, Element, Lines)>()
   for id, sequence in @sequences {
     if not sequence.is_kept { continue }
-    element = @stretches.all[id].element
+    element = @searcher.found.all[id].element
     is_listed =
       cutting_in.last() is some((kind, last, _)) and kind == sequence.kind and last == element
     if not is_listed { cutting_in.push((sequence.kind, element, 0)) }
@@ -190,7 +225,7 @@ fn Checker.describe_sequences(self, firmware: Firmware, root: StretchId, edit ra
   @overlaps.each_from(root, id => {
     sequence = @sequences[id]
     if race.kinds.last() != sequence.kind { race.kinds.push(sequence.kind) }
-    routine = firmware.flow.routines[@stretches.all[id].routine].address
+    routine = firmware.flow.routines[@searcher.found.all[id].routine].address
     if race.routines.last() != routine { race.routines.push(routine) }
     sequence.threats.guard.without(threats.guard.in_use())
       .each_in_use(lane => { examples[lane] = id })
@@ -213,7 +248,7 @@ fn Checker.describe_sequences(self, firmware: Firmware, root: StretchId, edit ra
 }
 
 fn Checker.exposing_call(self, firmware: Firmware, id: StretchId, runner: Lane) -> Address? {
-  stretch = @stretches.all[id]
+  stretch = @searcher.found.all[id]
   guard = @sequences[id].threats.guard
   call = try firmware.flow.routines[stretch.routine].call_sites.first_where(call => {
     exposure = firmware.enables.outline(call).now().then(stretch.exposure)

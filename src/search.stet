@@ -4,285 +4,460 @@
 // next. Each subroutine is followed once for each fact that enters it, and what comes of that is
 // applied at each call. A sequence belongs to the innermost routine that holds both of its ends,
 // where either end may be a call.
-import graph { Graph, UnionFind }
 import ./accesses { Element }
-import ./effects { Effect }
 import ./enables { Trace }
 import ./firmware { Firmware }
 import ./flow { PointId, RoutineId }
-import ./outlines { Change, Lanes }
+import ./outlines { Change, Lanes, Outline }
+import ./places { Fact, Place, Table, no_link }
 import ./stretches { Piece, Stretch, Stretches }
+import ./tracing { Tracing }
+import ./unions { Unions }
+
+// A value can stay in its register, and spread to another and to the carry.
+pub type Kept { facts: [Fact; 3] = [0; 3], count: Size = 0 }
+
+pub fn Kept.add(edit self, fact: Fact) {
+  @facts[@count] = fact
+  @count += 1
+}
 
 pub trait Tracker {
-  type Fact: Key + Plain
+  // Returns the first event in a range of points, or the range's end. An event is a call that has
+  // to be followed with this fact, or an instruction that might do more than keep it.
+  next_event(self, fact: Fact, start: PointId, end: PointId) -> PointId
 
-  // Passes `keep` each fact that holds after an instruction because this one held before it.
-  // Returns whether the instruction is the last access of a sequence. It's never a call.
-  step(self, point: PointId, fact: Self.Fact, keep: fn(Self.Fact)) -> Bool
+  // Adds to `kept` each fact that holds after an event because this one held before it. Returns
+  // whether the event is the last access of a sequence. It's never a call.
+  step(edit self, point: PointId, fact: Fact, edit kept: Kept) -> Bool
 
-  // Whether `step` is sure to do nothing but keep the fact. This only saves time.
-  ignores(self, point: PointId, fact: Self.Fact) -> Bool
+  // Whether a fact that holds before this point might still lead to a last access.
+  is_alive(self, point: PointId, fact: Fact) -> Bool
 
-  // Whether a subroutine has to be followed with this fact. If not, the fact holds after the call.
-  enters(self, callee: RoutineId, fact: Self.Fact) -> Bool
-
-  // Whether the fact still holds after a call that's entered, whatever the subroutine does.
-  survives(self, call: PointId, fact: Self.Fact) -> Bool
+  // Whether the fact still holds after a call that's followed, whatever the subroutine does.
+  survives(self, call: PointId, fact: Fact) -> Bool
 
   // Whether a sequence can begin inside this call, and whether one can end there. The same access
   // in a subroutine can be the first byte for one caller, and the last for another.
-  begins_in(self, call: PointId, fact: Self.Fact) -> Bool
-  ends_in(self, call: PointId, fact: Self.Fact) -> Bool
+  begins_in(self, call: PointId, fact: Fact) -> Bool
+  ends_in(self, call: PointId, fact: Fact) -> Bool
 }
 
-// A fact that holds just before a point. `inherited` is the fact that its routine was entered with,
-// or none if the sequence began in this routine, or in a call that has returned.
-data Place<F: Key + Plain> { point: PointId, inherited: F?, fact: F }
+// Both paces find the same stretches. But a race's example of a call comes from the first of its
+// stretches that a breadth-first search meets, and a quick search cuts corners that change that
+// order. So it says which stretches it can't put in order, and where that matters, which is seldom,
+// the variable is searched again strictly.
+pub type Pace = quick | strict
 
-// A node covers the straight-line code from its place to `last`, and nothing happens to its fact
-// before that. The trace is for its place, and has only `seen` this routine's part of the sequence.
-type Node<F: Key + Plain> {
-  place: Place<F>,
-  last: PointId,
-  trace: Trace,
-  is_due: Bool = true,
-  is_listed: Bool = false,
+// An access, and a fact that holds after it.
+pub data First { point: PointId, fact: Fact }
+
+// A sequence is only wanted if one of the `danger` lines can be enabled during it.
+pub data Goal { element: Element, danger: Lanes }
+
+pub type Searcher {
+  pub pace: Pace = :quick,
+  pub found: Stretches = Stretches {},
+  quick: Search<Outline> = Search<Outline> { pace: :quick },
+  strict: Search<Trace> = Search<Trace> { pace: :strict },
 }
 
-// What comes of entering a routine with one fact, or with none.
-type Summary<F: Key + Plain> {
-  exits: Map<F, Trace?> = Map(),
-  finish: Effect? = none,  // This is the exposure up to a last access, if there is one.
-  callers: List<Int> = [],
-}
+pub fn Searcher.new() -> Searcher { Searcher {} }
 
-// Where a fact has just come from. Only a sequence's own routine needs to remember that.
-type Origin = node(Int) | start(PointId) | inherited
-
-type Search<F: Key + Plain> {
-  nodes: List<Node<F>> = [],
-  ids: Map<Place<F>, Int> = Map(),
-  due: Deque<Int> = Deque(),
-  summaries: Map<(RoutineId, F?), Summary<F>> = Map(),
-  steps_back: List<(Int, Int)> = [],
-  starts: List<(Int, PointId)> = [],
-  finishes: Map<Int, Effect> = Map(),
-}
-
-// Each of `firsts` is an access, and the fact that holds after it. A sequence is only added if one
-// of the `danger` lines can be enabled during it.
-pub fn run<T: Tracker>(
+// Adds the stretches that begin with these accesses to those that have been found.
+pub fn Searcher.run<K: Tracker>(
+  edit self,
   firmware: Firmware,
-  tracker: T,
-  firsts: [(PointId, T.Fact)],
-  element: Element,
-  danger: Lanes,
-  edit found: Stretches,
+  edit tracker: K,
+  firsts: [First],
+  goal: Goal,
 ) {
-  var search = Search<T.Fact> {}
-  for (id, fact) in firsts {
-    point = firmware.flow.points[id]
-    trace = starting_at(firmware, id).after(point.instruction)
-    firmware.flow.each_successor(id, next => {
-      search.reach(Place { point: next, inherited: none, fact }, trace, :start(id))
-    })
+  match @pace {
+    :quick => {
+      explore(edit @quick, firmware, edit tracker, firsts)
+      @quick.gather(firmware, goal, edit @found)
+    }
+    :strict => {
+      explore(edit @strict, firmware, edit tracker, firsts)
+      @strict.gather(firmware, goal, edit @found)
+    }
+  }
+}
+
+// A place's context is the summary of the fact that its routine was entered with. It's this if the
+// sequence began in that routine, or in a call that has returned.
+const own_context = no_link
+
+// A fact that holds just before a point. A node covers the points from there to `last`, and nothing
+// happens to its fact before that. Its traces have only `seen` this routine's part of the sequence.
+data Node<T: Plain> {
+  trace: T,
+  last: PointId,
+  last_link: u32 = no_link,
+  caller: u32 = no_link,  // its position among the callers, if it ends in a call that's followed
+  group: u32 = no_link,   // one of the finishes that it leads to
+  is_due: Bool = true,
+}
+
+// The nodes that lead to one node are chained together. Only a sequence's own routine needs that.
+data Link { from: u32, previous: u32 }
+
+// The first and the last of some positions, each of which gives the next.
+data Chain { first: u32 = no_link, last: u32 = no_link }
+
+// What comes of entering a routine with one fact.
+data Summary<T: Plain> {
+  exits: Chain = Chain {},
+  callers: Chain = Chain {},
+  finish: T? = none,  // This has what's seen up to a last access, if there is one.
+}
+
+data Exit<T: Plain> { trace: T, next: u32 = no_link }
+
+data Caller<T: Plain> { trace: T, node: u32, next: u32 = no_link }
+
+// A node that comes just after a first access, or after the call that makes it.
+data Start { node: u32, point: PointId }
+
+data Finish { node: u32, exposure: Change }
+
+type Search<T: Tracing + Plain + Equal> {
+  pace: Pace,
+  nodes: Table<Node<T>> = Table<Node<T>>(),
+  due: List<u32> = [],
+  links: List<Link> = [],
+  // In these two, a routine stands for a point.
+  summaries: Table<Summary<T>> = Table<Summary<T>>(),
+  exits: Table<Exit<T>> = Table<Exit<T>>(),
+  callers: List<Caller<T>> = [],
+  starts: List<Start> = [],
+  direct_count: Int = 0,  // This many nodes come straight from the first accesses.
+  finishes: List<Finish> = [],
+  groups: Unions = Unions(),
+  stretch_ids: List<u32> = [],
+}
+
+// Returns the position that was last before this one was added, if any.
+fn Chain.add(edit self, position: u32) -> u32? {
+  previous = replace(edit @last, position)
+  if previous != no_link { return previous }
+  @first = position
+  none
+}
+
+fn Search.clear(edit self) {
+  @nodes.clear()
+  @due.clear()
+  @links.clear()
+  @summaries.clear()
+  @exits.clear()
+  @callers.clear()
+  @starts.clear()
+  @finishes.clear()
+}
+
+fn Search.node(self, id: u32) -> edit Node<T> { @nodes.entries[id].value }
+
+fn Search.place(self, id: u32) -> Place { @nodes.entries[id].place }
+
+fn explore<T: Tracing + Plain + Equal, K: Tracker>(
+  edit search: Search<T>,
+  firmware: Firmware,
+  edit tracker: K,
+  firsts: [First],
+) {
+  search.clear()
+  for first in firsts {
+    // An access does no more to the enable register than a call that returns at once.
+    trace = T.arriving(firmware, first.point).through_call(T.at_entry())
+    search.start(firmware, tracker, first, trace)
   }
 
-  while search.due.pop_front() is some(id) { visit(edit search, firmware, tracker, id) }
+  search.direct_count = search.nodes.entries.size
+  var visited = 0
+  while visited < search.due.size {
+    visit(edit search, firmware, edit tracker, search.due[visited])
+    visited += 1
+  }
+}
 
-  search.finishes.retain((id, exposure) => {
-    routine = firmware.flow.routine_of(search.nodes[id].place.point)
-    not firmware.enables.enabled(routine, Change.of(exposure)).meet(danger).is_empty()
+fn Search.start(edit self, firmware: Firmware, tracker: any Tracker, first: First, trace: T) {
+  firmware.flow.each_successor(first.point, point => {
+    node =
+      @reach(tracker, Place { point, context: own_context, fact: first.fact }, trace) else return
+    @starts.push(Start { node, point: first.point })
   })
-
-  if not search.finishes.is_empty() { search.gather(firmware, element, edit found) }
 }
 
-fn starting_at(firmware: Firmware, point: PointId) -> Trace {
-  Trace { ..firmware.enables.trace(firmware.flow, point), seen: Effect {} }
-}
-
-fn Search.reach(edit self, place: Place<F>, trace: Trace, origin: Origin) {
-  id = @ids.get_or_insert(place, @nodes.size)
-  if id == @nodes.size {
-    @nodes.push(Node { place, last: place.point, trace })
-    @due.push_back(id)
+inline fn Search.reach(edit self, tracker: any Tracker, place: Place, trace: T) -> u32? {
+  if @pace is :quick and not tracker.is_alive(place.point, place.fact) { return none }
+  (id, is_new) = @nodes.find_or_add(place, Node { trace, last: place.point })
+  if is_new {
+    @due.push(id)
   } else {
-    joined = @nodes[id].trace.join(trace)
-    if replace(edit @nodes[id].trace, joined) != joined { @make_due(id) }
+    joined = @node(id).trace.joined(trace)
+    if replace(edit @node(id).trace, joined) != joined { @make_due(id) }
   }
 
-  match origin {
-    :node(earlier) => @steps_back.push((id, earlier))
-    :start(point) => @starts.push((id, point))
-    :inherited => {}
-  }
+  id
 }
 
-fn Search.make_due(edit self, id: Int) {
-  if not replace(edit @nodes[id].is_due, true) { @due.push_back(id) }
+fn Search.make_due(edit self, id: u32) {
+  if not replace(edit @node(id).is_due, true) { @due.push(id) }
 }
 
 // Carries a node's sequence on to the instructions that follow it.
-fn Search.advance(edit self, firmware: Firmware, id: Int, fact: F, trace: Trace) {
-  place = @nodes[id].place
-  origin: Origin = if place.inherited is none { :node(id) } else { :inherited }
-  firmware.flow.each_successor(@nodes[id].last, next => {
-    @reach(Place { point: next, inherited: place.inherited, fact }, trace, origin)
-  })
-}
-
-fn visit<T: Tracker>(edit search: Search<T.Fact>, firmware: Firmware, tracker: T, id: Int) {
-  search.nodes[id].is_due = false
-  place = search.nodes[id].place
-  (last, trace) = skip_ahead(firmware, tracker, place, search.nodes[id].trace)
-  search.nodes[id].last = last
-  point = firmware.flow.points[last]
-  if point.callee is some(callee) {
-    if tracker.enters(callee, place.fact) {
-      search.enter(firmware, id, callee, trace, can_end: tracker.ends_in(last, place.fact))
-      if not tracker.survives(last, place.fact) { return }
-    }
-
-    if firmware.enables.exit(callee) is some(exit) {
-      search.advance(firmware, id, place.fact, trace.after_call(exit))
-    }
-
-    return
-  }
-
-  after = trace.after(point.instruction)
-  is_last = tracker.step(last, place.fact, fact => {
-    if point.instruction is :ret {
-      search.leave(firmware, Place { ..place, fact }, trace, call => tracker.begins_in(call, fact))
-    } else {
-      search.advance(firmware, id, fact, after)
-    }
-  })
-
-  if is_last { search.finish(firmware, id, trace.seen) }
-}
-
-// Returns the first point from here on that matters to the fact, or where paths part or meet.
-fn skip_ahead<T: Tracker>(
+fn Search.advance(
+  edit self,
   firmware: Firmware,
-  tracker: T,
-  place: Place<T.Fact>,
-  from: Trace,
-) -> (PointId, Trace) {
-  var id = place.point, trace = from
-  loop {
-    point = firmware.flow.points[id]
-    next = firmware.flow.only_after(id) else break
-    if point.callee is some(callee) {
-      if tracker.enters(callee, place.fact) { break }
-      trace = trace.after_call(firmware.enables.exit(callee) else panic("it has a next point"))
-    } else {
-      if not tracker.ignores(id, place.fact) { break }
-      trace = trace.after(point.instruction)
-    }
-
-    id = next
-  }
-
-  (id, trace)
+  tracker: any Tracker,
+  id: u32,
+  fact: Fact,
+  trace: T,
+) {
+  context = @place(id).context
+  firmware.flow.each_successor(@node(id).last, point => {
+    next = @reach(tracker, Place { point, context, fact }, trace) else return
+    if context != own_context { return }
+    previous = replace(edit @node(next).last_link, u32(@links.size))
+    @links.push(Link { from: id, previous })
+  })
 }
 
-// Applies what's known so far about a call's subroutine. The call is due again if more is learned.
+inline fn visit<T: Tracing + Plain + Equal, K: Tracker>(
+  edit search: Search<T>,
+  firmware: Firmware,
+  edit tracker: K,
+  id: u32,
+) {
+  flow = firmware.flow
+  Place { point, fact, .. } = search.place(id)
+  block = flow.blocks[flow.block_of(point)]
+  event = tracker.next_event(fact, point, block.last + 1)
+  last = min(event, block.last)
+  search.node(id).is_due = false
+  search.node(id).last = last
+
+  trace = search.node(id).trace.across(firmware, point, event)
+  returns = block.returns and last == block.last
+  if event > last {
+    search.go_on(firmware, tracker, id, fact, trace, returns)
+  } else if flow.callee(last) is some(callee) {
+    search.enter(firmware, tracker, id, callee, trace)
+    if tracker.survives(last, fact) {
+      search.advance(firmware, tracker, id, fact, trace.across(firmware, last, last + 1))
+    }
+  } else {
+    var kept = Kept {}
+    is_last = tracker.step(last, fact, edit kept)
+    for next in kept.facts[..kept.count] {
+      search.go_on(firmware, tracker, id, next, trace, returns)
+    }
+
+    if is_last { search.finish(id, trace) }
+  }
+}
+
+inline fn Search.go_on(
+  edit self,
+  firmware: Firmware,
+  tracker: any Tracker,
+  id: u32,
+  fact: Fact,
+  trace: T,
+  returns: Bool,
+) {
+  if returns {
+    @leave(firmware, tracker, id, fact, trace)
+  } else {
+    @advance(firmware, tracker, id, fact, trace)
+  }
+}
+
+// Applies what's known so far about a call's subroutine, and lists the call for what's learned
+// later.
 fn Search.enter(
   edit self,
   firmware: Firmware,
-  id: Int,
+  tracker: any Tracker,
+  id: u32,
   callee: RoutineId,
-  trace: Trace,
-  can_end: Bool,
+  trace: T,
 ) {
-  fact = @nodes[id].place.fact
-  entry = firmware.flow.routines[callee].entry
-  @reach(Place { point: entry, inherited: fact, fact }, enables.at_entry, :inherited)
-
-  edit summary = @summaries.get_or_insert((callee, fact), Summary {})
-  if not replace(edit @nodes[id].is_listed, true) { summary.callers.push(id) }
-  finish = summary.finish
-  for left, exit in copy summary.exits {
-    @advance(firmware, id, left, trace.after_call(exit else continue))
+  fact = @place(id).fact
+  (context, is_new) =
+    @summaries.find_or_add(Place { point: callee, context: 0, fact }, Summary<T> {})
+  if is_new {
+    _ = @reach(
+      tracker,
+      Place { point: firmware.flow.routines[callee].entry, context, fact },
+      T.at_entry(),
+    )
   }
 
-  if can_end and finish is some(inside) {
-    @finish(firmware, id, trace.seen.join(trace.now.then(inside)))
+  if @node(id).caller == no_link {
+    position = u32(@callers.size)
+    @node(id).caller = position
+    @callers.push(Caller { trace, node: id })
+    if @summary(context).callers.add(position) is some(previous) {
+      @callers[previous].next = position
+    }
+  } else {
+    @callers[@node(id).caller].trace = trace
+  }
+
+  var next = @summary(context).exits.first
+  while next != no_link {
+    exit = @exits.entries[next]
+    @advance(firmware, tracker, id, exit.place.fact, trace.through_call(exit.value.trace))
+    next = exit.value.next
+  }
+
+  if @summary(context).finish is some(inside) and tracker.ends_in(@node(id).last, fact) {
+    @finish(id, trace.through_call(inside))
   }
 }
+
+fn Search.summary(self, context: u32) -> edit Summary<T> { @summaries.entries[context].value }
 
 fn Search.leave(
   edit self,
   firmware: Firmware,
-  place: Place<F>,
-  trace: Trace,
-  begins_in: fn(PointId) -> Bool,
+  tracker: any Tracker,
+  id: u32,
+  fact: Fact,
+  trace: T,
 ) {
-  routine = firmware.flow.points[place.point].routine
-  edit summary = @summaries.get_or_insert((routine, place.inherited), Summary {})
-  if not enables.merge(edit summary.exits.get_or_insert(place.fact, none), trace) { return }
-  for caller in copy summary.callers { @make_due(caller) }
-  if place.inherited is not none { return }
-
-  // The sequence began in this routine, so to each caller it begins at the call.
-  for call in firmware.flow.routines[routine].call_sites {
-    if not begins_in(call) { continue }
-    after = starting_at(firmware, call).after_call(trace)
-    firmware.flow.each_successor(call, next => {
-      @reach(Place { ..place, point: next }, after, :start(call))
-    })
+  context = @place(id).context
+  routine = firmware.flow.routine_of(@node(id).last)
+  (exit, is_new) = @exits.find_or_add(Place { point: routine, context, fact }, Exit { trace })
+  if not is_new {
+    joined = @exits.entries[exit].value.trace.joined(trace)
+    if replace(edit @exits.entries[exit].value.trace, joined) == joined { return }
   }
-}
 
-fn Search.finish(edit self, firmware: Firmware, id: Int, exposure: Effect) {
-  place = @nodes[id].place
-  if place.inherited is none {
-    @finishes[id] = exposure  // A node's exposure only grows.
+  // If the sequence began in this routine, then to each caller it begins at the call.
+  if context == own_context {
+    for call in firmware.flow.routines[routine].call_sites {
+      if not tracker.begins_in(call, fact) { continue }
+      @start(
+        firmware,
+        tracker,
+        First { point: call, fact },
+        T.arriving(firmware, call).through_call(trace),
+      )
+    }
+
     return
   }
 
-  routine = firmware.flow.points[place.point].routine
-  edit summary = @summaries.get_or_insert((routine, place.inherited), Summary {})
-  joined = exposure.join(summary.finish else Effect {})
-  if replace(edit summary.finish, joined) == joined { return }
-  for caller in copy summary.callers { @make_due(caller) }
+  if is_new and @summary(context).exits.add(exit) is some(previous) {
+    @exits.entries[previous].value.next = exit
+  }
+
+  if @pace is :strict { return @make_callers_due(context) }
+  var next = @summary(context).callers.first
+  while next != no_link {
+    caller = @callers[next]
+    @advance(firmware, tracker, caller.node, fact, caller.trace.through_call(trace))
+    next = caller.next
+  }
 }
 
-// Walks back from the last accesses, which leaves out every path that doesn't lead to one.
-fn Search.gather(self, firmware: Firmware, element: Element, edit found: Stretches) {
-  backward = Graph.from_edges(@nodes.size, @steps_back) else panic("a search has too many steps")
+fn Search.make_callers_due(edit self, context: u32) {
+  var next = @summary(context).callers.first
+  while next != no_link {
+    @make_due(@callers[next].node)
+    next = @callers[next].next
+  }
+}
 
-  // allow(slow-guard): it checks each last access once, which costs less than the walk itself.
-  is_needed = backward.reached(@finishes.keys())
-  var groups = UnionFind()
-  for (later, earlier) in @steps_back {
-    if is_needed[later] { _ = groups.union(later, earlier) }
+fn Search.finish(edit self, id: u32, trace: T) {
+  context = @place(id).context
+  if context == own_context {
+    return @finishes.push(Finish { node: id, exposure: trace.exposure() })
   }
 
-  var ids = Map<Int, u32>()
-  for id, node in @nodes {
-    if not is_needed[id] { continue }
-    stretch = ids.get_or_insert(groups.find(id), u32(found.all.size))
-    if stretch == found.all.size {
-      found.all.push(Stretch { routine: firmware.flow.routine_of(node.last), element })
+  seen = trace.only_seen()
+  joined = seen.joined(@summary(context).finish else seen)
+  if replace(edit @summary(context).finish, joined) != joined { @make_callers_due(context) }
+}
+
+// Walks back from the risky last accesses, which leaves out every path that doesn't lead to one.
+fn Search.gather(edit self, firmware: Firmware, goal: Goal, edit found: Stretches) {
+  @finishes.retain(finish => {
+    routine = firmware.flow.routine_of(@nodes.entries[finish.node].value.last)
+    not firmware.enables.enabled(routine, finish.exposure).meet(goal.danger).is_empty()
+  })
+
+  if @finishes.is_empty() { return }
+  @group_nodes()
+  @stretch_ids.clear()
+  @stretch_ids.grow_by(@finishes.size, no_link)
+  search = u32(found.all.size)
+
+  // From here on, a node's group is its stretch, and its link is its piece.
+  for id, edit entry in @nodes.entries {
+    if entry.value.group == no_link { continue }
+    edit stretch = @stretch_ids[@groups.root(entry.value.group)]
+    if stretch == no_link {
+      stretch = u32(found.all.size)
+      is_in_order = @pace is :strict or id < @direct_count
+      found.all.push(Stretch {
+        routine: firmware.flow.routine_of(entry.place.point),
+        element: goal.element,
+        tie: if is_in_order { none } else { search },
+      })
     }
 
-    found.pieces.push(Piece {
-      stretch,
-      first: node.place.point,
-      last: node.last,
-      last_is_end: @finishes.has(id),
-    })
-
-    if @finishes.get(id) is some(exposure) {
-      found.all[stretch].exposure = found.all[stretch].exposure.join(Change.of(exposure))
-    }
+    (entry.value.group, entry.value.last_link) = (stretch, u32(found.pieces.size))
+    found.pieces.push(Piece { stretch, first: entry.place.point, last: entry.value.last })
   }
 
-  for (id, first) in @starts {
-    stretch = ids.get(groups.find(id)) else continue
-    found.pieces.push(Piece { stretch, first, last: first, first_is_end: true })
+  @add_ends(edit found)
+}
+
+fn Search.group_nodes(edit self) {
+  @groups.reset(@finishes.size)
+  @due.clear()
+  for group in 0..u32(@finishes.size) {
+    @due.push(@finishes[group].node)
+    while @due.pop() is some(id) {
+      if @node(id).group != no_link {
+        @groups.unite(group, @node(id).group)
+        continue
+      }
+
+      @node(id).group = group
+      var link = @node(id).last_link
+      while link != no_link {
+        @due.push(@links[link].from)
+        link = @links[link].previous
+      }
+    }
+  }
+}
+
+fn Search.add_ends(self, edit found: Stretches) {
+  for finish in @finishes {
+    node = @node(finish.node)
+    found.pieces[node.last_link].last_is_end = true
+    found.all[node.group].exposure = found.all[node.group].exposure.join(finish.exposure)
+  }
+
+  for start in @starts {
+    node = @node(start.node)
+    if node.group == no_link { continue }
+    edit piece = found.pieces[node.last_link]
+    if piece.first == start.point + 1 and not piece.first_is_end {
+      (piece.first, piece.first_is_end) = (start.point, true)
+    } else {
+      found.pieces.push(Piece {
+        stretch: node.group,
+        first: start.point,
+        last: start.point,
+        first_is_end: true,
+      })
+    }
   }
 }

@@ -10,6 +10,9 @@ pub data Stretch {
   routine: RoutineId,
   element: Element,
   exposure: Change = Change {},  // the enable register, wherever a handler could start in between
+
+  // Stretches with the same tie may be out of order among themselves, as search.Pace explains.
+  tie: u32?,
 }
 
 // Some of the points on a path from a stretch's first access to its last. The piece's own first or

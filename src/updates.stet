@@ -2,128 +2,159 @@
 // from it is written back. On the way it can pass through registers, the carry, and one other
 // variable, such as a compiler's temporary.
 import ./accesses { Element, Subject, VariableId }
-import ./outlines { Lanes }
-import ./feeders { Feeders }
 import ./firmware { Firmware }
-import ./flow { PointId, RoutineId }
-import ./isa { Address, Word }
-import ./registers { Holders }
-import ./search { Tracker }
-import ./stretches { Stretches }
+import ./flow { PointId }
+import ./isa { Word }
+import ./marks
+import ./outlines { Lanes }
+import ./parking { Parking }
+import ./places { Fact }
+import ./search { First, Goal, Kept, Searcher, Tracker }
 
-// `danger` gives the lines that let in a handler which competes for an element.
-pub fn find(
-  firmware: Firmware,
-  subject: Subject,
-  edit found: Stretches,
-  danger: fn(Element) -> Lanes,
-) {
-  var loads = Map<Element, List<(PointId, Value)>>()
-  for site in subject.sites {
-    if firmware.flow.points[site.point].instruction is :load(register, _) {
-      value = Value { holder: :register(registers.holder(register)) }
-      loads.get_or_insert(site.access.element, []).push((site.point, value))
-    }
-  }
-
-  if loads.all((element, _) => danger(element).is_empty()) { return }
-  var feeders = Feeders(firmware.flow)
-  for site in subject.sites { feeders.add(firmware.flow, firmware.survey, site.point) }
-  sources = Set.of(feeders.loads.map(load => firmware.accesses.variable_at(load)))
-  for element, firsts in loads {
-    tracker = WriteBack { firmware, subject, sources, element }
-    search.run(firmware, tracker, firsts, element, danger(element), edit found)
-  }
+pub type Finder {
+  parking: Parking?,  // This is lent to the tracker during a search.
+  firsts: List<First> = [],
+  elements: List<Element> = [],
 }
 
-// `register` has one bit, which may be the carry's. An indexed store could have put the value in
-// any byte of its variable.
-type Holder = register(Holders) | byte(Address) | any_byte
+pub fn Finder.new(firmware: Firmware) -> Finder { Finder { parking: Parking(firmware) } }
 
-// Something that's computed from what was read, and the variable that it has been parked in, if
-// any.
-data Value { holder: Holder, parked_in: VariableId? = none }
+// `danger` gives the lines that let in a handler which competes for an element.
+pub fn Finder.find(
+  edit self,
+  firmware: Firmware,
+  subject: Subject,
+  edit searcher: Searcher,
+  danger: fn(Element) -> Lanes,
+) {
+  var parking = @parking.take() else panic("a search gives it back")
+  parking.clear()
+  @elements.clear()
+  for position, first in subject.sites {
+    element = first.access.element
+    if first.access.writes or @elements.has(element) { continue }
+    @elements.push(element)
+    goal = Goal { element, danger: danger(element) }
+    if goal.danger.is_empty() { continue }
+
+    @firsts.clear()
+    for site in subject.sites[position..] {
+      if site.access.writes or site.access.element != element { continue }
+      value = Value { holder: firmware.survey.transfer_at(site.point).outputs }
+      @firsts.push(First { point: site.point, fact: value.fact() })
+    }
+
+    var tracker = WriteBack { firmware, subject, element, parking }
+    searcher.run(firmware, edit tracker, @firsts, goal)
+    parking = take tracker.parking
+  }
+
+  @parking = parking
+}
+
+// A holder is a register's bit or the carry's, or else a byte's address with this added.
+const in_memory: u32 = 1 << 31
+
+// An indexed store could have put the value in any byte of its variable.
+const any_byte: u32 = in_memory | (1 << 16)
+
+const not_parked: u32 = 1 << 16
+
+// Something that's computed from what was read, and the variable that it has been parked in.
+data Value { holder: u32, parked_in: u32 = not_parked }
+
+fn Value.fact(self) -> Fact { (u64(@parked_in) << 32) | @holder }
+
+fn Value.of(fact: Fact) -> Value { Value { holder: u32.wrap(fact), parked_in: u32(fact >> 32) } }
+
+fn Value.is_in_register(self) -> Bool { @holder < in_memory }
+
+fn holder_at(word: Word) -> u32 {
+  if word.is_indexed() { any_byte } else { in_memory | word.address() }
+}
 
 type WriteBack {
   firmware: read Firmware,
   subject: read Subject,
-  sources: read Set<VariableId>,
   element: Element,
+  parking: Parking,
 }
 
 WriteBack is Tracker {
-  Fact = Value
+  fn next_event(self, fact: Fact, start: PointId, end: PointId) -> PointId {
+    value = Value.of(fact)
+    if not value.is_in_register() { return @next_access(u16(value.parked_in), start, end) }
+    var point = start
+    while point < end and not @firmware.survey.concerns(point, value.holder) { point += 1 }
+    point
+  }
 
-  fn step(self, point: PointId, value: Value, keep: fn(Value)) -> Bool {
-    if value.holder is :register(held) { return @step_register(point, held, value.parked_in, keep) }
-    @step_parked(point, value, keep)
+  fn step(edit self, point: PointId, fact: Fact, edit kept: Kept) -> Bool {
+    value = Value.of(fact)
+    if value.is_in_register() { return @step_register(point, value, edit kept) }
+    @step_parked(point, value, edit kept)
     false
   }
 
-  fn ignores(self, point: PointId, value: Value) -> Bool {
-    if value.holder is :register(held) {
-      transfer = registers.transfer(@firmware.flow.points[point].instruction)
-      return held & (transfer.inputs | transfer.outputs | transfer.stored) == 0
-    }
-
-    not (value.parked_in is some(variable) and @firmware.accesses.is_of(point, variable))
+  fn is_alive(self, point: PointId, fact: Fact) -> Bool {
+    value = Value.of(fact)
+    not value.is_in_register() or value.holder & @firmware.survey.useful_at(point) != 0
   }
 
-  fn enters(self, callee: RoutineId, value: Value) -> Bool {
-    if value.holder is :register(held) { return held & registers.locals == 0 }
-    value.parked_in is some(variable) and @firmware.footprints.touches(callee, variable)
-  }
+  fn survives(self, _call: PointId, _fact: Fact) -> Bool { false }
 
-  fn survives(self, _call: PointId, _value: Value) -> Bool { false }
+  fn begins_in(self, _call: PointId, _fact: Fact) -> Bool { true }
 
-  fn begins_in(self, _call: PointId, _value: Value) -> Bool { true }
+  fn ends_in(self, _call: PointId, _fact: Fact) -> Bool { true }
+}
 
-  fn ends_in(self, _call: PointId, _value: Value) -> Bool { true }
+// Returns the first access to a variable in a range, or call that can lead to one.
+fn WriteBack.next_access(self, variable: VariableId, start: PointId, end: PointId) -> PointId {
+  flow = @firmware.flow
+  marks.first_bit(
+    start,
+    end,
+    index => @parking.sites.word(index) | flow.calls.word(index),
+    point => {
+      callee = flow.callee(point) else return @firmware.accesses.is_of(point, variable)
+      @firmware.footprints.touches(callee, variable)
+    },
+  )
 }
 
 // Returns whether the instruction writes the value back.
-fn WriteBack.step_register(
-  self,
-  point: PointId,
-  held: Holders,
-  parked_in: VariableId?,
-  keep: fn(Value),
-) -> Bool {
-  if held & @firmware.survey.useful_at(point) == 0 { return false }
-  transfer = registers.transfer(@firmware.flow.points[point].instruction)
-  var holders = transfer.forward(held)
+fn WriteBack.step_register(edit self, point: PointId, value: Value, edit kept: Kept) -> Bool {
+  if value.holder & @firmware.survey.useful_at(point) == 0 { return false }
+  transfer = @firmware.survey.transfer_at(point)
+  var holders = transfer.forward(value.holder)
   while holders != 0 {
     lowest = u32(1) << holders.trailing_zeros()
-    keep(Value { holder: :register(lowest), parked_in })
+    kept.add(Value { ..value, holder: lowest }.fact())
     holders ^= lowest
   }
 
-  if held & transfer.stored == 0 { return false }
+  if value.holder & transfer.stored == 0 { return false }
   if @firmware.accesses.position(point, @subject.id) is some(site) {
     if @subject.sites[site].access.element.may_be(@element) { return true }
   }
 
   target = @firmware.accesses.variable_at(point)
-  if (parked_in is none or parked_in == target) and @sources.has(target) {
-    keep(Value { holder: place_of(@firmware.flow.word(point)), parked_in: target })
+  can_park = value.parked_in == not_parked or value.parked_in == target
+  if can_park and @parking.can_feed(@firmware, target, @subject) {
+    kept.add(Value { holder: holder_at(@firmware.flow.word(point)), parked_in: target }.fact())
   }
 
   false
 }
 
-fn WriteBack.step_parked(self, point: PointId, value: Value, keep: fn(Value)) {
-  if @ignores(point, value) { return keep(value) }
-  place = place_of(@firmware.flow.word(point))
-  is_surely_here = place is :byte(_) and place == value.holder
-  may_be_here = is_surely_here or place is :any_byte or value.holder is :any_byte
-  instruction = @firmware.flow.points[point].instruction
-  if instruction is :load(target, _) and may_be_here {
-    keep(Value { ..value, holder: :register(registers.holder(target)) })
+fn WriteBack.step_parked(self, point: PointId, value: Value, edit kept: Kept) {
+  holder = holder_at(@firmware.flow.word(point))
+  is_surely_here = holder != any_byte and holder == value.holder
+  may_be_here = is_surely_here or holder == any_byte or value.holder == any_byte
+  transfer = @firmware.survey.transfer_at(point)
+  if transfer.outputs != 0 and may_be_here {
+    kept.add(Value { ..value, holder: transfer.outputs }.fact())
   }
 
-  if not (instruction is :store(_, _) and is_surely_here) { keep(value) }
-}
-
-fn place_of(word: Word) -> Holder {
-  if word.is_indexed() { :any_byte } else { :byte(word.address()) }
+  if not (transfer.stored != 0 and is_surely_here) { kept.add(value.fact()) }
 }

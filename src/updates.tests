@@ -7,9 +7,9 @@ fn exposed(source: Str, name: Str = "flags") -> Text {
   variable = firmware.map.at(firmware.map.address_of(name) else panic("it's in the map"))
   id = firmware.accesses.variables.find(variable) else panic("the source uses it")
   subject = firmware.accesses.subject(firmware.flow, u16(id))
-  var found = Stretches {}
-  find(firmware, subject, edit found, _ => Lanes.only(0, 1))
-  stretches_text(firmware, found)
+  var finder = Finder(firmware), searcher = Searcher()
+  finder.find(firmware, subject, edit searcher, _ => Lanes.only(0, 1))
+  stretches_text(firmware, searcher.found)
 }
 
 test "a stretch runs from the load to the store" {
