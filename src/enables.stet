@@ -285,17 +285,18 @@ fn Enables.enter(edit self, routine: RoutineId, runners: Lanes, enabled: Lanes) 
 fn Enables.spread(edit self, flow: Flow) {
   for cycle in reverse 0..flow.cycles.count {
     loop {
-      var has_grown = false
+      var has_grown = false, is_recursive = false
       for routine in reverse flow.cycles.members(cycle) {
         for call in flow.routines[routine].call_sites {
           caller = flow.routine_of(call)
           is_new =
             @enter(routine, @summaries[caller].runners, @enabled(caller, @outline(call).now()))
-          if is_new and flow.cycles.labels[caller] == cycle { has_grown = true }
+          if is_new { has_grown = true }
+          if flow.cycles.labels[caller] == cycle { is_recursive = true }
         }
       }
 
-      if not has_grown { break }
+      if not (has_grown and is_recursive) { break }
     }
   }
 }

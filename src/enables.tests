@@ -72,3 +72,8 @@ test "a handler can start in a subroutine that never returns" {
   source = "reset: call sub; ret; sub: jz end; ei 3; hang: jmp hang; end: ret; irq0: nop; irq1: ret"
   expect at_nops(source, "low") == [2]
 }
+
+test "a recursive call brings its lines in, even if it's found before its runner's own call" {
+  source = "reset: {"save;".repeat(9)} call sub; ret; sub: nop; ei 1; jz end; call sub; end: ret"
+  expect at_nops("{source}; irq0: call sub; ret") == [1]
+}
