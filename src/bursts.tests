@@ -1,16 +1,16 @@
 import ./helpers { firmware_of }
+import ./touches { Touches }
 
 // Writes the bytes of each burst in the source, which touches only one variable, as in "01 01".
 fn bursts_in(source: Str) -> Text {
   firmware = firmware_of("reset: {source}; ret")
   var text = ""
   for subject in firmware.accesses.subjects(firmware.flow) {
-    touches = subject.sites.map(site => (site.address, site.access))
-    found = roles(Inlets.of(firmware.flow), touches, subject.variable.size)
-    for (address, access) in touches {
-      role = found.get(address) else panic("every access has a role")
-      text.add(if role.so_far.is_empty() { "?" } else { "{access.byte}" })
-      if role.next is none { text.add(" ") }
+    var touches = Touches(), sets = ByteSets()
+    touches.collect(firmware, subject, :multi_byte_read, edit sets)
+    for touch in touches.all {
+      text.add(if touch.role.is_any_byte() { "?" } else { "{touch.byte}" })
+      if touch.role.next is none { text.add(" ") }
     }
   }
 

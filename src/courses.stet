@@ -1,144 +1,209 @@
 // Works out where the accesses to one element begin and end, by counting its bytes along each path.
-import bitset { BitSet }
-import ./bursts { Inlets }
-import ./firmware { Firmware }
-import ./flow { PointId, RoutineId }
-import ./isa { Address }
-import ./pairing { Ground, Judge, Touch, Touches, bytes_of }
-import ./walks { Move, Progress, Walk }
+import ./bytesets { ByteSet, ByteSets }
+import ./flow { Flow, PointId, RoutineId }
+import ./marks { Marks }
+import ./pairing { Judge }
+import ./terrain { Ground }
+import ./touches { Touch, Touches }
+import ./walks { Move, Progress, Walk, idle }
 
-pub data Course {
-  // The touches that can leave an access open, and the bytes that it's sure to have by then.
-  so_far: Map<PointId, BitSet> = Map(),
+// A touch that can leave an access open, and the bytes that the access is sure to have by then.
+pub data Opening { position: u32, so_far: ByteSet }
 
-  // The touches and calls that no open access comes to, and the calls that none comes out of.
-  closed_before: Set<PointId> = Set(),
-  closed_after: Set<PointId> = Set(),
+pub type Course {
+  pub readonly openings: List<Opening> = [],
+  opening_of: List<u32?> = [],  // for each touch
 
-  // The touches that carry on an access, although the rest of their burst repeats a byte of it.
-  overruled: Set<PointId> = Set(),
+  // Unless the paths were walked, bursts decide, and the marks mean nothing.
+  is_walked: Bool = false,
+  calls: List<(PointId, Progress)> = [],
+  is_called: Marks,
+  open_before: Marks,  // the touches and calls that an open access comes to
+  open_after: Marks,   // the calls that one comes out of
 
-  // The calls that an open access outlasts, whatever they touch. Without a walk, bursts decide.
-  outlasted: Set<PointId>? = none,
+  // The touches that carry on an access, although the rest of their burst repeats a byte of it, and
+  // the calls that an open access outlasts, whatever they touch.
+  exceptions: Marks,
 }
 
-// Whether a touch can carry on an access that has these bytes.
-pub fn Course.continues(self, point: PointId, touch: Touch, so_far: BitSet) -> Bool {
-  if @closed_before.has(point) { return false }
-  if @overruled.has(point) { not so_far.has(touch.byte) } else { touch.role.continues(so_far) }
+pub fn Course.new(flow: Flow) -> Course {
+  none_yet = Marks(flow.points.size)
+  Course { is_called: none_yet, open_before: none_yet, open_after: none_yet, exceptions: none_yet }
 }
 
-pub fn Course.outlasts(self, touches: Touches, call: PointId, address: Address) -> Bool {
-  if @outlasted is some(calls) { calls.has(call) } else { touches.is_in_gap(address) }
-}
-
-pub fn chart(firmware: Firmware, inlets: Inlets, touches: Touches) -> Course {
-  // A walk would find nothing more if each burst is whole, as most are, or if none can be.
-  is_settled = touches.at.all((_, touch) => {
-    touch.role.next is not none or touch.role.so_far.count() == touches.variable.size
-  })
-
-  is_one_byte = Set.of(touches.at.map((_, touch) => touch.byte)).size == 1
-  if is_settled or is_one_byte { return by_bursts(touches) }
-  by_paths(firmware, inlets, touches) catch _ { by_bursts(touches) }
-}
-
-pub fn by_bursts(touches: Touches) -> Course {
-  var course = Course {}
-  for point, touch in touches.at {
-    if touch.role.so_far.count() < touches.variable.size {
-      course.so_far[point] = touch.role.so_far
-    }
+// Whether a touch of any element can carry on an access that has these bytes.
+pub fn Course.continues(
+  self,
+  sets: ByteSets,
+  touches: Touches,
+  touch: Touch,
+  so_far: ByteSet,
+) -> Bool {
+  if @is_walked and touches.owns(touch) {
+    if not @open_before.has(touch.point) { return false }
+    if @exceptions.has(touch.point) { return not sets.has(so_far, touch.byte) }
   }
 
-  course
+  touch.role.continues(sets, so_far)
+}
+
+pub fn Course.outlasts(self, flow: Flow, touches: Touches, call: PointId) -> Bool {
+  if @is_walked { @exceptions.has(call) } else { touches.is_in_gap(flow.address(call)) }
+}
+
+pub fn Course.is_closed_before(self, call: PointId) -> Bool {
+  @is_walked and @is_called.has(call) and not @open_before.has(call)
+}
+
+pub fn Course.is_closed_after(self, call: PointId) -> Bool {
+  @is_walked and @is_called.has(call) and not @open_after.has(call)
+}
+
+// A walk would find nothing more if each burst is whole, as most are, or if none can be. Two
+// accesses with one index register needn't be to one element, so paths can't tell more about those.
+pub fn needs_walk(touches: Touches) -> Bool {
+  if touches.element.index is not none { return false }
+  ragged = touches.all.first_where(touch => touches.owns(touch) and not touch.role.is_whole)
+    else return false
+  touches.all.any(touch => touches.owns(touch) and touch.byte != ragged.byte)
+}
+
+pub fn Course.follow_bursts(edit self, sets: ByteSets, touches: Touches) {
+  @is_walked = false
+  @openings.clear()
+  for position, touch in touches.all {
+    if touches.owns(touch) and not sets.is_full(touch.role.so_far) {
+      @openings.push(Opening { position: u32(position), so_far: touch.role.so_far })
+    }
+  }
 }
 
 // Notes what happens to the accesses on every path from a vector.
-type Charter {
-  ground: read Ground,
-  judge: Judge,
-  finishing: Walk = Walk(),
-  so_far: Map<PointId, BitSet> = Map(),
-  open_before: Set<PointId> = Set(),
-  overruled: Set<PointId> = Set(),
-  outlasted: Set<PointId> = Set(),
-  calls: List<(PointId, RoutineId, Progress)> = [],
-}
-
-fn by_paths(firmware: Firmware, inlets: Inlets, touches: Touches) -> Course {
-  ground = Ground.of(firmware, touches)
-  var charter = Charter { ground, judge: Judge(ground, inlets) }, walk = Walk()
-  for runner in firmware.flow.runners {
-    if not ground.routines.has(runner.routine) { continue }
-    _ = walk.rejects_in(firmware.flow, runner.routine, :idle, (point, progress) => {
-      charter.step(point, progress)
+pub fn Course.follow_paths(
+  edit self,
+  ground: Ground,
+  edit judge: Judge,
+  edit walk: Walk,
+  edit finishing: Walk,
+) {
+  flow = ground.firmware.flow
+  @clear(ground.touches)
+  judge.ahead.clear()
+  walk.clear()
+  finishing.clear()
+  for runner in flow.runners {
+    if not ground.can_touch(runner.routine) { continue }
+    question = walk.in_routine(flow, runner.routine, idle)
+    _ = walk.rejects(ground.firmware, ground.events(), question, (point, progress) => {
+      @step(ground, edit judge, edit finishing, point, progress)
     })
   }
 
-  calls = Set.of(charter.calls.map(((call, _, _)) => call))
-  var closed_after = copy calls
-  for (call, callee, progress) in charter.calls {
-    if walk.leaves_open(callee, progress) { _ = closed_after.swap_remove(call) }
-  }
-
-  Course {
-    so_far: charter.so_far,
-    closed_before: Set.of(touches.at.keys()).union(calls).difference(charter.open_before),
-    closed_after,
-    overruled: charter.overruled,
-    outlasted: charter.outlasted,
+  for (call, progress) in @calls {
+    @is_called.add(call)
+    if flow.callee(call) is some(callee) and walk.leaves_open(callee, progress) {
+      @open_after.add(call)
+    }
   }
 }
 
-fn Charter.step(edit self, point: PointId, progress: Progress) -> Move {
-  if progress is not :open(_) { return @carry_on(point, progress) }
+fn Course.clear(edit self, touches: Touches) {
+  @is_walked = true
+  @openings.clear()
+  @opening_of.clear()
+  @opening_of.grow_by(touches.all.size, none)
+  @calls.clear()
+  @is_called.clear()
+  @open_before.clear()
+  @open_after.clear()
+  @exceptions.clear()
+}
 
+fn Course.step(
+  edit self,
+  ground: Ground,
+  edit judge: Judge,
+  edit finishing: Walk,
+  point: PointId,
+  progress: Progress,
+) -> Move {
   // A stray byte would otherwise put a main loop's whole accesses out of step for good.
-  is_carried_round = @ground.firmware.loops.begins_endless(@ground.firmware.flow, point)
-  if is_carried_round and @judge.comes_out_whole(point, :idle) { return :restart }
+  is_carried_round = progress.is_open() and ground.begins_endless(point)
+  if is_carried_round and judge.comes_out_whole(ground, point, idle) { return :restart }
 
-  move = @carry_on(point, progress)
-  is_doubtful = move is :enter | :become(_)
-    and @ground.is_event(point)
-    and @judge.may_begin_anew(point, progress)
-  if is_doubtful { :fork(move) } else { move }
+  move = if ground.callee_at(point) is some(callee) {
+    outlasts = progress.is_open()
+      and is_outlasted(ground, edit judge, edit finishing, point, callee, progress)
+    @step_call(point, progress, ground.is_self_contained(callee), outlasts)
+  } else {
+    position = ground.touches.position(ground.firmware, point) else return :pass
+    @step_touch(ground, edit judge, position, progress)
+  }
+
+  is_doubtful = progress.is_open()
+    and move is :enter | :become(_)
+    and ground.is_event(point)
+    and judge.may_begin_anew(ground, point, progress)
+  if not is_doubtful { move } else if move is :become(after) { :fork_as(after) } else { :fork_into }
 }
 
-fn Charter.carry_on(edit self, point: PointId, progress: Progress) -> Move {
-  if @ground.callee_at(point) is some(callee) { return @step_call(point, callee, progress) }
+fn Course.step_touch(
+  edit self,
+  ground: Ground,
+  edit judge: Judge,
+  position: u32,
+  progress: Progress,
+) -> Move {
+  touch = ground.touches.all[position]
 
   // A loop takes in the bytes before it, and they're over when it is.
-  if @ground.is_loop_access(point) and not @ground.is_in_gap(point) { return :become(:idle) }
-  touch = @ground.touch_at(point) else return :pass
-  var so_far = bytes_of(progress)
-  if progress is :open(_) { @open_before.add(point) }
-  if not @judge.continues(point, touch, so_far) { so_far.clear() }
-  if not touch.role.continues(so_far) { @overruled.add(point) }
+  if touch.in_loop is not none and not ground.is_in_gap(touch.point) { return :become(idle) }
+  if not ground.touches.owns(touch) { return :pass }
+  var so_far = progress.so_far()
+  if progress.is_open() {
+    @open_before.add(touch.point)
+    if not judge.continues(ground, touch, so_far) { so_far = bytesets.empty }
+    if not touch.role.continues(judge.sets, so_far) { @exceptions.add(touch.point) }
+  }
 
-  after = @ground.after(so_far, touch)
-  if after is :finished(_) { return :become(:idle) }
-  bytes = bytes_of(after)
-  @so_far.get_or_insert(point, bytes).retain_all(bytes)
+  after = terrain.after(edit judge.sets, so_far, touch)
+  if after.is_finished() { return :become(idle) }
+  if @opening_of[position] is some(known) {
+    @openings[known].so_far = judge.sets.common(@openings[known].so_far, after.so_far())
+  } else {
+    @opening_of[position] = u32(@openings.size)
+    @openings.push(Opening { position, so_far: after.so_far() })
+  }
+
   :become(after)
 }
 
-fn Charter.step_call(edit self, call: PointId, callee: RoutineId, progress: Progress) -> Move {
-  flow = @ground.firmware.flow
-  is_self_contained = @ground.self_contained.has(callee)
-  inner: Progress = if is_self_contained { :idle } else { progress }
-  @calls.push((call, callee, inner))
-  if progress is not :open(_) { return :enter }
-  @open_before.add(call)
+// A burst isn't broken off by a subroutine that begins an access of its own.
+fn is_outlasted(
+  ground: Ground,
+  edit judge: Judge,
+  edit finishing: Walk,
+  call: PointId,
+  callee: RoutineId,
+  progress: Progress,
+) -> Bool {
+  if ground.is_self_contained(callee) { return true }
+  if not ground.is_in_gap(call) { return false }
+  question = finishing.in_routine(ground.firmware.flow, callee, progress)
+  judge.leaves_unfinished(ground, edit finishing, question)
+}
 
-  // A burst isn't broken off by a subroutine that begins an access of its own.
-  outlasts = is_self_contained
-    or (@ground.is_in_gap(call)
-      and @finishing.rejects_in(flow, callee, progress, (point, reached) => {
-        @judge.to_finish(point, reached)
-      }))
-
+fn Course.step_call(
+  edit self,
+  call: PointId,
+  progress: Progress,
+  is_self_contained: Bool,
+  outlasts: Bool,
+) -> Move {
+  inner = if is_self_contained { idle } else { progress }
+  @calls.push((call, inner))
+  if progress.is_open() { @open_before.add(call) }
   if not outlasts { return :enter }
-  @outlasted.add(call)
+  @exceptions.add(call)
   :visit(inner)
 }

@@ -253,9 +253,9 @@ pub inline fn Flow.each_return(self, routine: RoutineId, visit: fn(BlockId)) {
   }
 }
 
-// Returns the point that follows this one, unless paths part or meet between them.
-pub fn Flow.only_after(self, point: PointId) -> PointId? {
-  if point < @blocks[@block_of(point)].last { point + 1 } else { none }
+// Returns the range of a routine's points.
+pub fn Flow.points_of(self, id: RoutineId) -> (PointId, PointId) {
+  (@blocks[@routines[id].first_block].first, @blocks[@routines[id].end_block - 1].last + 1)
 }
 
 // Points are ordered by address, and those of one instruction by when they were found.
@@ -264,16 +264,12 @@ pub fn Flow.order_of(self, point: PointId) -> Int {
   (Int(spot.address) << 32) + (@latecomers.position(spot) else -1)
 }
 
-// Returns the routines that run any of these points, themselves or through their calls.
-pub fn Flow.routines_reaching(self, points: [PointId]) -> Set<RoutineId> {
-  graph.reachable(points.map(id => @points[id].routine), callee => {
-    @routines[callee].call_sites.map(call => @points[call].routine)
-  })
-}
-
 // Returns these points, and the calls that can lead to one of them.
 pub fn Flow.with_calls_to(self, take points: List<PointId>) -> List<PointId> {
-  for routine in @routines_reaching(points) { points.extend(@routines[routine].call_sites) }
+  if points.is_empty() { return points }
+  routines =
+    graph.reachable(points.map(id => @routine_of(id)), id => @callers.successors(id).list())
+  for routine in routines { points.extend(@routines[routine].call_sites) }
   points
 }
 

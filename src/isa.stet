@@ -129,6 +129,10 @@ pub const disable_opcode = 0x06
 // Whether it changes the enable register or the save slot.
 pub fn Word.is_switch(self) -> Bool { save_opcode <= @opcode() <= disable_opcode }
 
+pub fn Word.may_enable(self) -> Bool { @opcode() == enable_opcode or @opcode() == restore_opcode }
+
+pub fn Word.is_jump(self) -> Bool { @opcode() / 16 == 1 }
+
 pub fn Word.is_call(self) -> Bool { @opcode() == 0x07 }
 
 pub fn Word.is_indexed(self) -> Bool { @opcode() >= 0x60 }

@@ -24,10 +24,7 @@ pub fn Listing.of(flow: Flow, enables: Enables) -> Listing {
   var addresses = Marks(isa.max_image_size), undoers = Marks(isa.max_image_size)
   for point in flow.points { addresses.add(point.address) }
   flow.switches.each_in(0, u32(flow.points.size), point => {
-    opcode = flow.word(point).opcode()
-    if opcode == isa.restore_opcode or opcode == isa.enable_opcode {
-      undoers.add(flow.address(point))
-    }
+    if flow.word(point).may_enable() { undoers.add(flow.address(point)) }
   })
 
   var undoing_calls = Map<Address, Lines>()

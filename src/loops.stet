@@ -16,6 +16,7 @@ pub type Loops {
   parents: List<LoopId?> = [],
   spans: List<Span> = [],
   is_endless_head: List<Bool>,
+  pub readonly endless_heads: List<PointId> = [],
 }
 
 pub fn Loops.of(flow: Flow) -> Loops {
@@ -29,6 +30,10 @@ pub fn Loops.of(flow: Flow) -> Loops {
   }
 
   for head in order { loops.add_loops_at(flow, edit nest, head) }
+  for id, block in flow.blocks {
+    if loops.is_endless_head[id] { loops.endless_heads.push(block.first) }
+  }
+
   loops.spans = spans_of(loops.parents)
   loops
 }

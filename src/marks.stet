@@ -15,6 +15,8 @@ pub fn Marks.new(limit: Int) -> Marks {
 
 pub fn Marks.has(self, number: u32) -> Bool { (@words[number / 64] >> (number % 64)) & 1 == 1 }
 
+pub fn Marks.is_empty(self) -> Bool { @end_used == 0 }
+
 // Returns whether the number is new.
 pub fn Marks.add(edit self, number: u32) -> ignorable Bool {
   index = Int(number / 64)

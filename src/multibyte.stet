@@ -1,197 +1,238 @@
 // Finds the reads of a variable that take several instructions, or the writes.
-import bitset { BitSet }
-import ./accesses { Element, Site, Subject }
-import ./bursts { Inlets }
+import ./accesses { Element, Subject }
+import ./bytesets { ByteSet, ByteSets }
+import ./conflicts { Kind }
 import ./courses { Course }
-import ./outlines { Lanes }
 import ./firmware { Firmware }
-import ./flow { PointId, RoutineId }
+import ./flow { PointId }
 import ./loops { LoopId }
-import ./pairing { Touch, Touches }
+import ./marks { Marks }
+import ./outlines { Lanes }
+import ./pairing { Judge }
 import ./places { Fact }
 import ./search { First, Goal, Kept, Searcher, Tracker }
+import ./terrain { Ground, Terrain }
+import ./touches { Touch, Touches }
+import ./walks { Walk }
 
-// Takes the sites that read one variable, or those that write it.
-pub fn find(
+pub type Finder {
+  sites: Marks,
+  touches: Touches = Touches(),
+  terrain: Terrain,
+  surveyed: Element? = none,  // the element that the terrain is for
+  course: Course,
+  judge: Judge = Judge {},
+  walk: Walk = Walk(),
+  finishing: Walk = Walk(),
+
+  // The accesses that needn't be part of a whole one or of a loop, and the calls that can begin
+  // with one.
+  lone: Marks,
+  groups: List<ByteSet> = [],
+  firsts: List<First> = [],
+}
+
+pub fn Finder.new(firmware: Firmware) -> Finder {
+  flow = firmware.flow
+  Finder {
+    sites: Marks(flow.points.size),
+    terrain: Terrain(flow),
+    course: Course(flow),
+    lone: Marks(flow.points.size),
+  }
+}
+
+// `danger` gives the lines that let in a handler which competes for an element.
+pub fn Finder.find(
+  edit self,
   firmware: Firmware,
   subject: Subject,
-  sites: [Site],
+  kind: Kind,
   edit searcher: Searcher,
   danger: fn(Element) -> Lanes,
 ) {
-  if sites.all(site => danger(site.access.element).is_empty()) { return }
-  inlets = firmware.inlets
-  variable = subject.variable
-  var accessed = sites.map(site => (firmware.flow.points[site.point].address, site.access))
-  accessed.dedup()
-  roles = bursts.roles(inlets, accessed, variable.size)
-  var steps = Map<PointId, Step>(), in_loops = Map<PointId, LoopId>()
-  for site in sites {
-    address = firmware.flow.points[site.point].address
-    role = roles.get(address) else panic("each access has a role")
-    touch = Touch { byte: site.access.byte, role }
-    steps[site.point] = Step { element: site.access.element, touch }
-    if role.is_any_byte()
-        and firmware.loops.around(firmware.flow.block_of(site.point)) is some(innermost) {
-      in_loops[site.point] = innermost
-    }
+  @touches.collect(firmware, subject, kind, edit @judge.sets)
+  @sites.clear()
+  for site in subject.sites { @sites.add(site.point) }
+  @surveyed = none
+  @lone.clear()
+  for index in 0..@touches.elements.size {
+    if not @touches.has_loops { break }
+    @touches.look_at(@touches.elements[index])
+    for point in @lone_starts(firmware) { @lone.add(point) }
   }
 
-  var by_element = Map<Element, Touches>()
-  for point, step in steps {
-    edit touches =
-      by_element.get_or_insert(step.element, Touches { id: subject.id, variable, in_loops })
-    touches.add(point, firmware.flow.points[point].address, step.touch)
-  }
-
-  lone = if in_loops.is_empty() { Set() } else { lone_starts(firmware, inlets, by_element) }
-  for element, touches in by_element {
-    // Two accesses with one index register needn't be to one element, so paths can't tell more.
-    course = if element.index is none {
-      courses.chart(firmware, inlets, touches)
-    } else {
-      courses.by_bursts(touches)
-    }
-
-    for so_far, firsts in groups_of(course, in_loops) {
-      var tracker = NextByte {
-        firmware,
-        steps,
-        lone,
-        element,
-        touches,
-        course,
-        so_far: BitSet.of_words(so_far),
-      }
-
-      searcher.run(firmware, edit tracker, firsts, Goal { element, danger: danger(element) })
-    }
+  for index in 0..@touches.elements.size {
+    goal = Goal { element: @touches.elements[index], danger: danger(@touches.elements[index]) }
+    if goal.danger.is_empty() { continue }
+    @touches.look_at(goal.element)
+    @chart(firmware)
+    @search(firmware, goal, edit searcher)
   }
 }
 
-// Returns the accesses that needn't be part of a whole one or of a loop, and the calls that can
-// begin with one.
-fn lone_starts(
-  firmware: Firmware,
-  inlets: Inlets,
-  by_element: Map<Element, Touches>,
-) -> Set<PointId> {
-  var lone = Set<PointId>()
-  for element, touches in by_element {
-    lone.extend(
-      if element.index is none {
-        pairing.lone_starts(firmware, inlets, touches)
-      } else {
-        firmware.flow.with_calls_to(touches.at.filter_map((point, touch) => {
-          if touch.role.is_any_byte() and not touches.in_loops.has(point) { point } else { none }
-        }))
-      }
-    )
+fn Finder.survey(edit self, firmware: Firmware) {
+  if @surveyed.take() != @touches.element {
+    @terrain.survey(firmware, @touches, edit @judge.sets, edit @walk)
   }
 
-  lone
+  @surveyed = @touches.element
+}
+
+fn Finder.lone_starts(edit self, firmware: Firmware) -> List<PointId> {
+  if @touches.element.index is not none { return @lone_by_bursts(firmware) }
+  @lone_by_paths(firmware) catch _ { @lone_by_bursts(firmware) }
+}
+
+fn Finder.lone_by_paths(edit self, firmware: Firmware) -> List<PointId> {
+  @survey(firmware)
+  @judge.lone_starts(
+    Ground { firmware, touches: @touches, terrain: @terrain },
+    edit @walk,
+    edit @finishing,
+  )
+}
+
+fn Finder.lone_by_bursts(self, firmware: Firmware) -> List<PointId> {
+  firmware.flow.with_calls_to(@touches.all.filter_map(touch => {
+    is_lone = @touches.owns(touch) and not touch.role.is_whole and touch.in_loop is none
+    if is_lone { touch.point } else { none }
+  }))
+}
+
+fn Finder.chart(edit self, firmware: Firmware) {
+  if not courses.needs_walk(@touches) { return @course.follow_bursts(@judge.sets, @touches) }
+  @chart_by_paths(firmware) catch _ { @course.follow_bursts(@judge.sets, @touches) }
+}
+
+fn Finder.chart_by_paths(edit self, firmware: Firmware) {
+  @survey(firmware)
+  ground = Ground { firmware, touches: @touches, terrain: @terrain }
+  @course.follow_paths(ground, edit @judge, edit @walk, edit @finishing)
 }
 
 // Accesses that leave the same bytes to come are searched from together.
-fn groups_of(course: Course, in_loops: Map<PointId, LoopId>) -> Map<List<u64>, List<First>> {
-  var groups = Map<List<u64>, List<First>>()
-  for point, so_far in course.so_far {
-    edit firsts = groups.get_or_insert(so_far.key(), [])
-    if in_loops.get(point) is some(innermost) {
-      firsts.push(First { point, fact: innermost })
-      firsts.push(First { point, fact: lone_byte })
-    } else {
-      firsts.push(First { point, fact: next_byte })
+fn Finder.search(edit self, firmware: Firmware, goal: Goal, edit searcher: Searcher) {
+  @groups.clear()
+  for opening in @course.openings { @groups.push_unique(opening.so_far) }
+  for so_far in @groups {
+    @firsts.clear()
+    for opening in @course.openings {
+      if opening.so_far != so_far { continue }
+      Touch { point, in_loop, .. } = @touches.all[opening.position]
+      if in_loop is some(innermost) {
+        @firsts.push(First { point, fact: innermost })
+        @firsts.push(First { point, fact: lone_byte })
+      } else {
+        @firsts.push(First { point, fact: next_byte })
+      }
     }
-  }
 
-  groups
+    var tracker = NextByte {
+      firmware,
+      sites: @sites,
+      touches: @touches,
+      sets: @judge.sets,
+      course: @course,
+      lone: @lone,
+      so_far,
+    }
+
+    searcher.run(firmware, edit tracker, @firsts, goal)
+  }
 }
 
-type Step { element: Element, touch: Touch }
-
 // What an access is waiting for. One that a loop repeats waits for the next turn for as long as
-// it's in that loop, and apart from that only pairs with a lone byte. The fact for the next
-// turn is the loop's number.
+// it's in that loop, and apart from that only pairs with a lone byte. The fact for the next turn is
+// the loop's number.
 const next_byte: Fact = 1 << 32
 const lone_byte: Fact = 2 << 32
 
 // Follows an element that's partly done as far as its next access.
 type NextByte {
   firmware: read Firmware,
-  steps: read Map<PointId, Step>,
-  lone: read Set<PointId>,
-  element: Element,
+  sites: read Marks,
   touches: read Touches,
+  sets: read ByteSets,
   course: read Course,
-  so_far: BitSet,
+  lone: read Marks,
+  so_far: ByteSet,
 }
 
 NextByte is Tracker {
   fn next_event(self, wait: Fact, start: PointId, end: PointId) -> PointId {
     flow = @firmware.flow
-    if not @is_alive(start, wait) and not flow.calls.has(start) { return start }
-    for point in start..end {
-      // Going into a subroutine leaves a loop, so the next turn is only awaited if it `survives`.
-      is_event = if flow.callee(point) is some(callee) {
-        wait < next_byte or @firmware.footprints.touches(callee, @touches.id)
-      } else {
-        @firmware.accesses.is_of(point, @touches.id)
-      }
+    is_turn = wait < next_byte
+    if is_turn and not @is_alive(start, wait) and not flow.calls.has(start) { return start }
 
-      if is_event { return point }
-    }
-
-    end
+    // Going into a subroutine leaves a loop, so the next turn is only awaited if it `survives`.
+    marks.first_bit(
+      start,
+      end,
+      index => @sites.word(index) | flow.calls.word(index),
+      point => {
+        callee = flow.callee(point) else return true
+        is_turn or @firmware.footprints.touches(callee, @touches.variable)
+      },
+    )
   }
 
   fn step(edit self, point: PointId, wait: Fact, edit kept: Kept) -> Bool {
+    position = @touches.position(@firmware, point)
     if LoopId.of(wait) is some(id) {
       if @is_alive(point, wait) { kept.add(wait) }
-      return @touches.in_loops.get(point) == id
+      return position is some(at) and @touches.all[at].in_loop == id
     }
 
-    step = @steps.get(point) else {
+    at = position else {
       kept.add(wait)
       return false
     }
 
-    if wait == next_byte { return @step_to_next_byte(point, step, edit kept) }
+    if wait == next_byte { return @step_to_next_byte(@touches.all[at], edit kept) }
     is_lone = @lone.has(point)
-    if is_lone and step.touch.role.next is not none { kept.add(wait) }
+    if is_lone and @touches.all[at].role.next is not none { kept.add(wait) }
     is_lone
   }
 
   fn is_alive(self, point: PointId, wait: Fact) -> Bool {
-    @firmware.loops.holds(LoopId.of(wait) else return true, @firmware.flow.block_of(point))
+    match wait {
+      multibyte.next_byte => true
+      multibyte.lone_byte => not @lone.is_empty()
+      else => @firmware.loops.holds(u32(wait), @firmware.flow.block_of(point))
+    }
   }
 
   fn survives(self, call: PointId, wait: Fact) -> Bool {
     match wait {
-      multibyte.next_byte => @course.outlasts(@touches, call, @firmware.flow.address(call))
+      multibyte.next_byte => @course.outlasts(@firmware.flow, @touches, call)
       multibyte.lone_byte => false
       else => @is_alive(call, wait)
     }
   }
 
-  fn begins_in(self, call: PointId, _wait: Fact) -> Bool { not @course.closed_after.has(call) }
+  fn begins_in(self, call: PointId, _wait: Fact) -> Bool { not @course.is_closed_after(call) }
 
   fn ends_in(self, call: PointId, wait: Fact) -> Bool {
     match wait {
-      multibyte.next_byte => not @course.closed_before.has(call)
+      multibyte.next_byte => not @course.is_closed_before(call)
       multibyte.lone_byte => @lone.has(call)
       else => false
     }
   }
 }
 
-fn NextByte.step_to_next_byte(self, point: PointId, step: Step, edit kept: Kept) -> Bool {
-  if step.element != @element {
+fn NextByte.step_to_next_byte(self, touch: Touch, edit kept: Kept) -> Bool {
+  if not @touches.owns(touch) {
     // A lone byte becomes part of the loop that it pairs with.
-    is_lone =
-      not @so_far.is_empty() and not @touches.is_in_gap(@firmware.flow.points[point].address)
-    kept.add(if is_lone and @touches.in_loops.get(point) is some(id) { u64(id) } else { next_byte })
+    if touch.in_loop is some(id)
+        and @so_far != bytesets.empty
+        and not @touches.is_in_gap(touch.address) {
+      kept.add(id)
+    } else {
+      kept.add(next_byte)
+    }
   }
 
-  step.element.may_be(@element) and @course.continues(point, step.touch, @so_far)
+  touch.element.may_be(@touches.element) and @course.continues(@sets, @touches, touch, @so_far)
 }

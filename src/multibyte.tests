@@ -3,9 +3,9 @@ import ./helpers { firmware_of, stretches_text }
 // Returns the multi-byte accesses in the source that main makes with line 0 enabled.
 fn exposed(source: Str) -> Text {
   firmware = firmware_of("reset: {source}")
-  var searcher = Searcher()
+  var finder = Finder(firmware), searcher = Searcher()
   for subject in firmware.accesses.subjects(firmware.flow) {
-    find(firmware, subject, subject.sites, edit searcher, _ => Lanes.only(0, 1))
+    finder.find(firmware, subject, :multi_byte_read, edit searcher, _ => Lanes.only(0, 1))
   }
 
   stretches_text(firmware, searcher.found)

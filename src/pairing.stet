@@ -3,209 +3,74 @@
 // Bursts only know the code in address order, so they can't tell that a byte finishes an access
 // which began in another branch or another subroutine. Here an access is finished once it has
 // touched every byte, and the bursts only settle what can be told in more than one way.
-import bitset { BitSet }
-import graph
-import ./accesses { VariableId }
-import ./bursts { Inlets, Role }
-import ./firmware { Firmware }
-import ./flow { PointId, RoutineId }
-import ./isa { Address }
-import ./loops { LoopId }
-import ./variables { Variable }
-import ./walks { Move, Progress, Walk }
+import ./bytesets { ByteSet, ByteSets }
+import ./flow { Flow, PointId }
+import ./terrain { Ground }
+import ./touches { Touch }
+import ./walks { Move, Progress, Question, Walk, idle }
+import ./isa
+import ./marks
 
-pub data Touch { byte: Int, role: Role }
-
-// The reads of one element, or its writes.
-pub data Touches {
-  id: VariableId,
-  variable: Variable,
-  at: Map<PointId, Touch> = Map(),
-
-  // These go from one touch to the next in its burst.
-  gaps: List<(Address, Address)> = [],
-
-  // The variable's indexed accesses that a loop steps through its bytes, and their innermost loops.
-  in_loops: read Map<PointId, LoopId>,
+fn is_disable(flow: Flow, point: PointId) -> Bool {
+  flow.word(point).opcode() == isa.disable_opcode
 }
 
-// Touches are added in the order of their addresses.
-pub fn Touches.add(edit self, point: PointId, address: Address, touch: Touch) {
-  @at[point] = touch
-  if touch.role.next is some(next) { @gaps.push((address, next)) }
-}
-
-// Whether the burst that this role is in has every byte.
-fn Touches.is_whole(self, role: Role) -> Bool {
-  role.so_far.count() + role.to_come.count() - 1 == @variable.size
-}
-
-pub fn Touches.is_in_gap(self, address: Address) -> Bool {
-  after = @gaps.partition_point(((first, _)) => first < address)
-  @gaps.get(after - 1) is some((_, next)) and address < next
-}
-
-// The code that can touch the element.
-pub type Ground {
-  pub readonly firmware: read Firmware,
-  pub readonly touches: read Touches,
-  pub readonly routines: Set<RoutineId>,
-
-  // These make whole accesses and nothing else, so they take no part in their callers'.
-  pub readonly self_contained: Set<RoutineId> = Set(),
-
-  // These break off an access, or have a loop's, or call a routine that does.
-  ragged: Set<RoutineId> = Set(),
-}
-
-pub fn Ground.of(firmware: Firmware, touches: Touches) -> Ground {
-  flow = firmware.flow
-  routines = flow.routines_reaching(touches.at.keys() + touches.in_loops.keys()).keys()
-  calls = routines.flat_map(callee => {
-    flow.routines[callee].call_sites.map(call => (flow.points[call].routine, callee))
-  })
-
-  // A routine is judged after those that it calls, unless they call it too.
-  in_order = graph.strongly_connected_components(routines, calls).flat_map(cycle => cycle)
-  var ground = Ground { firmware, touches, routines: Set.of(in_order) }
-  var walk = Walk()
-  for routine in in_order {
-    is_ragged = ground.ragged.has(routine)
-      or walk.rejects_in(flow, routine, :idle, (point, progress) => {
-        ground.strictly(point, progress, looks_on: true)
-      })
-
-    if is_ragged {
-      ground.ragged.add(routine)
-      for call in flow.routines[routine].call_sites { ground.ragged.add(flow.points[call].routine) }
-    } else if not walk.leaves_open(routine, :idle) {
-      ground.self_contained.add(routine)
-    }
-  }
-
-  ground
-}
-
-pub fn Ground.touch_at(self, point: PointId) -> read Touch? {
-  if not @firmware.accesses.is_of(point, @touches.id) { return none }
-  @touches.at.get(point)
-}
-
-pub fn Ground.is_loop_access(self, point: PointId) -> Bool {
-  @firmware.accesses.is_of(point, @touches.id) and @touches.in_loops.has(point)
-}
-
-// Returns the subroutine that's called here, if it can touch the element.
-pub fn Ground.callee_at(self, point: PointId) -> RoutineId? {
-  callee = try @firmware.flow.points[point].callee
-  if @routines.has(callee) { callee } else { none }
-}
-
-pub fn Ground.is_in_gap(self, point: PointId) -> Bool {
-  @touches.is_in_gap(@firmware.flow.points[point].address)
-}
-
-// Whether this is a touch, or a call that can lead to one.
-pub fn Ground.is_event(self, point: PointId) -> Bool {
-  @touch_at(point) is not none or @callee_at(point) is not none
-}
-
-fn Ground.is_event_or_disable(self, point: PointId) -> Bool {
-  @is_event(point) or @firmware.flow.points[point].instruction is :disable(_)
-}
+fn may_enable(flow: Flow, point: PointId) -> Bool { flow.word(point).may_enable() }
 
 // Returns the wanted point that's nearest before this one in its routine, by address.
-fn Ground.last_before(self, start: PointId, is_wanted: fn(PointId) -> Bool) -> PointId? {
-  flow = @firmware.flow
-  earlier = flow.routines[flow.points[start].routine].points.filter(id => {
-    flow.points[id].address < flow.points[start].address and is_wanted(id)
-  })
+fn last_before(flow: Flow, start: PointId, is_wanted: fn(PointId) -> Bool) -> PointId? {
+  (first, end) = flow.points_of(flow.routine_of(start))
+  var nearest: PointId? = none
+  for point in reverse first..(if flow.is_tidy { start } else { end }) {
+    if flow.address(point) >= flow.address(start) or not is_wanted(point) { continue }
+    if flow.is_tidy { return point }
+    if nearest is some(other) and flow.address(other) > flow.address(point) { continue }
+    nearest = point
+  }
 
-  earlier.max_by(id => flow.points[id].address)
+  nearest
+}
+
+fn last_event_or_disable(ground: Ground, start: PointId) -> PointId? {
+  flow = ground.firmware.flow
+  last_before(flow, start, point => ground.is_event(point) or is_disable(flow, point))
 }
 
 // Goes forward in a routine, taking no conditional jump, to the next touch or call of one. It's
 // returned with whether an `ei` or a `restore` came first.
-fn Ground.next_event(self, start: PointId) -> (PointId, Bool)? {
-  flow = @firmware.flow
-  var point = start, is_enabled = false
+fn next_event(ground: Ground, start: PointId) -> (PointId, Bool)? {
+  flow = ground.firmware.flow
+  var block = flow.block_of(start), point = start + 1, is_enabled = false
   loop {
-    next = try (flow.points[point].next else flow.points[point].branch)
-    if flow.points[next].address <= flow.points[point].address { return none }
-    if @is_event(next) { return (next, is_enabled) }
-    if flow.points[next].instruction is :enable(_) | :restore { is_enabled = true }
-    point = next
+    end = flow.blocks[block].last + 1
+    event =
+      marks.first_bit(point, end, index => ground.events().word(index), at => ground.is_event(at))
+    flow.switches.each_in(point, event, at => if may_enable(flow, at) { is_enabled = true })
+    if event < end { return (event, is_enabled) }
+    block = try flow.onward.successors(block).first()
+    point = flow.blocks[block].first
+    if flow.address(point) <= flow.address(end - 1) { return none }
   }
-}
-
-// The move at anything but a touch, for a rule that looks ahead. It rejects an access that's still
-// open when its runner ends, or a self-contained routine.
-fn Ground.between_touches(self, id: PointId, progress: Progress) -> Move {
-  if @callee_at(id) is some(callee) {
-    return if @self_contained.has(callee) { :pass } else { :enter }
-  }
-
-  point = @firmware.flow.points[id]
-  if point.instruction is not :ret { return :pass }
-  is_end = @self_contained.has(point.routine)
-    or @firmware.flow.routines[point.routine].call_sites.is_empty()
-  if not is_end { :pass } else if progress is :open(_) { :reject } else { :stop }
-}
-
-pub fn bytes_of(progress: Progress) -> BitSet {
-  if progress is :open(key) { BitSet.of_words(key) } else { BitSet() }
-}
-
-pub fn Ground.after(self, take so_far: BitSet, touch: Touch) -> Progress {
-  so_far.add(touch.byte)
-  if so_far.count() == @touches.variable.size {
-    :finished(touch.byte)
-  } else {
-    :open(copy so_far.key())
-  }
-}
-
-// The rule that each byte carries on the access before it, and no access is left unfinished. Unless
-// it `looks_on`, a path is left where what follows can't have belonged to a finished access.
-fn Ground.strictly(self, point: PointId, progress: Progress, looks_on: Bool) -> Move {
-  if @firmware.loops.begins_endless(@firmware.flow, point) and progress is not :idle {
-    return if progress is :open(_) { :reject } else { :stop }
-  }
-
-  if @is_loop_access(point) {
-    return if progress is :finished(_) { :stop } else { :reject }
-  }
-
-  touch = @touch_at(point) else return @between_touches(point, progress)
-  if progress == :finished(touch.byte) { return :stop }
-  so_far = bytes_of(progress)
-  if so_far.has(touch.byte) { return :reject }
-  after = @after(so_far, touch)
-  :become(if looks_on and after is :finished(_) { :idle } else { after })
 }
 
 // Says whether a touch carries on the access before it.
-pub type Judge { ground: read Ground, inlets: read Inlets, ahead: Walk = Walk() }
-
-pub fn Judge.new(ground: Ground, inlets: Inlets) -> Judge { Judge { ground, inlets } }
+pub data Judge { sets: ByteSets = ByteSets(), ahead: Walk = Walk() }
 
 // A burst keeps its bytes together, as in "high, low, high", unless sharing them out makes every
 // access whole, as in "high, low, high, low", or the code itself parts them.
-pub fn Judge.continues(edit self, point: PointId, touch: Touch, so_far: BitSet) -> Bool {
-  if so_far.has(touch.byte) { return false }
-  touch.role.continues(so_far)
-    or @comes_out_whole(point, :open(copy so_far.key()))
-    or (@is_enabled_before_repeat(point, so_far) and @is_led_into(point))
+pub fn Judge.continues(edit self, ground: Ground, touch: Touch, so_far: ByteSet) -> Bool {
+  if @sets.has(so_far, touch.byte) { return false }
+  touch.role.continues(@sets, so_far)
+    or @comes_out_whole(ground, touch.point, Progress.open(so_far))
+    or (@is_enabled_before_repeat(ground, touch.point, so_far) and is_led_into(ground, touch))
 }
 
 // Whether an `ei` or a `restore` comes after this touch, before one of these bytes comes again.
-fn Judge.is_enabled_before_repeat(self, start: PointId, so_far: BitSet) -> Bool {
-  flow = @ground.firmware.flow
-  var point = start
-  while flow.only_after(point) is some(next) {
-    if flow.points[next].instruction is :enable(_) | :restore { return true }
-    if @ground.touch_at(next) is some(touch) and so_far.has(touch.byte) { return false }
-    point = next
+fn Judge.is_enabled_before_repeat(self, ground: Ground, start: PointId, so_far: ByteSet) -> Bool {
+  flow = ground.firmware.flow
+  for point in start + 1..=flow.blocks[flow.block_of(start)].last {
+    if may_enable(flow, point) { return true }
+    if ground.touch_at(point) is some(touch) and @sets.has(so_far, touch.byte) { return false }
   }
 
   false
@@ -213,80 +78,94 @@ fn Judge.is_enabled_before_repeat(self, start: PointId, so_far: BitSet) -> Bool 
 
 // Whether a call or a branch leads straight into this touch, with no `di` to mark a new beginning.
 // If the last touch is in the same straight run, the bursts have already paired the closest.
-fn Judge.is_led_into(self, start: PointId) -> Bool {
-  flow = @ground.firmware.flow
-  address = flow.points[start].address
-  last = @ground.last_before(start, id => @ground.is_event_or_disable(id)) else return true
-  touch = @ground.touch_at(last) else return flow.points[last].callee is not none
-  touch.role.next == address or not @inlets.is_one_way(flow.points[last].address, address)
+fn is_led_into(ground: Ground, touch: Touch) -> Bool {
+  last = last_event_or_disable(ground, touch.point) else return true
+  previous = ground.touch_at(last) else return ground.firmware.flow.calls.has(last)
+  previous.role.next == touch.address
+    or not ground.firmware.inlets.is_one_way(previous.address, touch.address)
 }
 
 // Whether this touch or call may as well begin an access, as the middle of "high, low, high" may if
 // it's closer to the third. Outside one burst, distance is too rough a guide to rule out either.
-pub fn Judge.may_begin_anew(edit self, start: PointId, progress: Progress) -> Bool {
-  flow = @ground.firmware.flow
-  if @ground.callee_at(start) is some(callee) and @ground.ragged.has(callee) { return false }
-  if @ground.touch_at(start) is some(touch) {
-    if touch.role.so_far.count() > 1 or @ground.touches.is_whole(touch.role) { return false }
+pub fn Judge.may_begin_anew(edit self, ground: Ground, start: PointId, progress: Progress) -> Bool {
+  flow = ground.firmware.flow
+  if ground.callee_at(start) is some(callee) and ground.is_ragged(callee) { return false }
+  if ground.touch_at(start) is some(touch) {
+    if touch.role.is_whole or @sets.count(touch.role.so_far) > 1 { return false }
   }
 
-  (next, is_enabled_between) = @ground.next_event(start) else return false
-  if @comes_out_whole(start, progress) or not @comes_out_whole(start, :idle) { return false }
+  (next, is_enabled_between) = next_event(ground, start) else return false
+  if @comes_out_whole(ground, start, progress) or not @comes_out_whole(ground, start, idle) {
+    return false
+  }
 
-  last = @ground.last_before(start, id => @ground.is_event_or_disable(id))
-  follows_disable = last is some(id) and flow.points[id].instruction is :disable(_)
+  follows_disable = last_event_or_disable(ground, start) is some(last) and is_disable(flow, last)
   if is_enabled_between and not follows_disable { return false }
-  previous = @ground.last_before(start, id => @ground.is_event(id)) else return true
-  address = Int(flow.points[start].address)
-  flow.points[next].address - address < address - flow.points[previous].address
+  previous = last_before(flow, start, point => ground.is_event(point)) else return true
+  address = Int(flow.address(start))
+  flow.address(next) - address < address - flow.address(previous)
 }
 
-pub fn Judge.comes_out_whole(edit self, start: PointId, progress: Progress) -> Bool {
-  ground = @ground
-  not @ahead.rejects_from(ground.firmware.flow, start, progress, (point, reached) => {
-    ground.strictly(point, reached, looks_on: false)
+pub fn Judge.comes_out_whole(
+  edit self,
+  ground: Ground,
+  start: PointId,
+  progress: Progress,
+) -> Bool {
+  question = @ahead.from_point(ground.firmware.flow, start, progress)
+  not @ahead.rejects(ground.firmware, ground.events(), question, (point, reached) => {
+    ground.strictly(edit @sets, point, reached, looks_on: false)
   })
 }
 
-// The rule that follows one access, and rejects it if it's left unfinished.
-pub fn Judge.to_finish(edit self, point: PointId, progress: Progress) -> Move {
-  if @ground.firmware.loops.begins_endless(@ground.firmware.flow, point) and progress is :open(_) {
-    return :reject
+// Follows one access, and returns whether it can be left unfinished.
+pub fn Judge.leaves_unfinished(
+  edit self,
+  ground: Ground,
+  edit finishing: Walk,
+  question: Question,
+) -> Bool {
+  finishing.rejects(
+    ground.firmware,
+    ground.events(),
+    question,
+    (point, progress) => @to_finish(ground, point, progress),
+  )
+}
+
+fn Judge.to_finish(edit self, ground: Ground, point: PointId, progress: Progress) -> Move {
+  if progress.is_open() and ground.begins_endless(point) { return :reject }
+  touch = ground.access_at(point) else return ground.between_touches(point, progress)
+  if touch.in_loop is not none {
+    return if progress.is_open() { :reject } else { :stop }
   }
 
-  if @ground.is_loop_access(point) {
-    return if progress is :open(_) { :reject } else { :stop }
-  }
-
-  touch = @ground.touch_at(point) else return @ground.between_touches(point, progress)
-  so_far = bytes_of(progress)
-  if not @continues(point, touch, so_far) { return :reject }
-  after = @ground.after(so_far, touch)
-  if after is :finished(_) { :stop } else { :become(after) }
+  if not ground.touches.owns(touch) { return :pass }
+  if not @continues(ground, touch, progress.so_far()) { return :reject }
+  after = terrain.after(edit @sets, progress.so_far(), touch)
+  if after.is_finished() { :stop } else { :become(after) }
 }
 
 // Returns the touches and the calls that can come next after a loop's access, and begin one that's
 // left unfinished.
-pub fn lone_starts(firmware: Firmware, inlets: Inlets, touches: Touches) -> List<PointId> {
-  lone_by_paths(firmware, inlets, touches) catch _ {
-    firmware.flow.with_calls_to(touches.at.filter_map((point, touch) => {
-      if touches.is_whole(touch.role) { none } else { point }
-    }))
-  }
-}
-
-fn lone_by_paths(firmware: Firmware, inlets: Inlets, touches: Touches) -> List<PointId> {
-  flow = firmware.flow
-  ground = Ground.of(firmware, touches)
-  var judge = Judge(ground, inlets)
-  var onward = Walk(), finishing = Walk(), lone = List<PointId>()
-  for access, _ in touches.in_loops {
-    _ = onward.rejects_from(flow, access, :idle, (start, _) => {
+pub fn Judge.lone_starts(
+  edit self,
+  ground: Ground,
+  edit onward: Walk,
+  edit finishing: Walk,
+) -> List<PointId> {
+  flow = ground.firmware.flow
+  @ahead.clear()
+  onward.clear()
+  finishing.clear()
+  var lone = List<PointId>()
+  for access in ground.touches.all {
+    if access.in_loop is none { continue }
+    after_loop = onward.from_point(flow, access.point, idle)
+    _ = onward.rejects(ground.firmware, ground.events(), after_loop, (start, _) => {
       if not ground.is_event(start) { return :pass }
-      is_lone = finishing.rejects_from(flow, start, :idle, (point, progress) => {
-        judge.to_finish(point, progress)
-      })
-
+      question = finishing.from_point(flow, start, idle)
+      is_lone = @leaves_unfinished(ground, edit finishing, question)
       if is_lone { lone.push(start) }
       touch = ground.touch_at(start) else return :enter
       if is_lone and touch.role.next is not none { :pass } else { :stop }

@@ -10,6 +10,17 @@ pub data Place { point: PointId, context: u32, fact: Fact }
 // This ends a chain of positions.
 pub const no_link: u32 = 0xffff_ffff
 
+// The first and the last of some positions, each of which gives the next.
+pub data Chain { first: u32 = no_link, last: u32 = no_link }
+
+// Returns the position that was last before this one was added, if any.
+pub fn Chain.add(edit self, position: u32) -> u32? {
+  previous = replace(edit @last, position)
+  if previous != no_link { return previous }
+  @first = position
+  none
+}
+
 pub data Entry<V: Plain> { place: Place, older: u32, value: V }
 
 pub type Table<V: Plain> {
@@ -39,6 +50,17 @@ pub inline fn Table.find_or_add(edit self, place: Place, value: V) -> (u32, Bool
   @buckets[bucket] = added
   @entries.push(Entry { place, older, value })
   (added, true)
+}
+
+pub fn Table.get(self, place: Place) -> V? {
+  if @entries.is_empty() { return none }
+  var position = @buckets[@bucket_of(place)]
+  while position != no_link {
+    if @entries[position].place == place { return @entries[position].value }
+    position = @entries[position].older
+  }
+
+  none
 }
 
 fn Table.grow(edit self) {

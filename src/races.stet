@@ -44,12 +44,15 @@ pub type Checker {
   pub readonly competitors: List<Competitor> = [],
   searcher: Searcher = Searcher(),
   updates: updates.Finder,
+  multibyte: multibyte.Finder,
   sequences: List<Sequence> = [],
   overlaps: Overlaps = Overlaps(),
   race: Race = Race {},
 }
 
-pub fn Checker.new(firmware: Firmware) -> Checker { Checker { updates: updates.Finder(firmware) } }
+pub fn Checker.new(firmware: Firmware) -> Checker {
+  Checker { updates: updates.Finder(firmware), multibyte: multibyte.Finder(firmware) }
+}
 
 // Returns whether the variable has any races.
 pub fn Checker.check(edit self, firmware: Firmware, variable: VariableId) -> Bool {
@@ -100,6 +103,8 @@ fn Checker.depends_on_order(self, firmware: Firmware) -> Bool {
 }
 
 fn Checker.add_sequences(edit self, firmware: Firmware, subject: Subject, kind: Kind) {
+  // An indexed element could be any, so it has every element's competitors.
+  if conflicts.competitors(subject.sites, kind, Element { number: 0, index: 0 }) == 0 { return }
   first_piece = @searcher.found.pieces.size
   @add_stretches(firmware, subject, kind, element => {
     firmware.openers.of_any(conflicts.competitors(subject.sites, kind, element))
@@ -132,13 +137,7 @@ fn Checker.add_stretches(
   if kind is :read_modify_write {
     @updates.find(firmware, subject, edit @searcher, danger)
   } else if subject.variable.size > 1 {
-    multibyte.find(
-      firmware,
-      subject,
-      subject.sites.filter(site => kind.is_made_by(site.access)),
-      edit @searcher,
-      danger,
-    )
+    @multibyte.find(firmware, subject, kind, edit @searcher, danger)
   }
 }
 

@@ -9,7 +9,7 @@ import ./enables { Trace }
 import ./firmware { Firmware }
 import ./flow { PointId, RoutineId }
 import ./outlines { Change, Lanes, Outline }
-import ./places { Fact, Place, Table, no_link }
+import ./places { Chain, Fact, Place, Table, no_link }
 import ./stretches { Piece, Stretch, Stretches }
 import ./tracing { Tracing }
 import ./unions { Unions }
@@ -102,9 +102,6 @@ data Node<T: Plain> {
 // The nodes that lead to one node are chained together. Only a sequence's own routine needs that.
 data Link { from: u32, previous: u32 }
 
-// The first and the last of some positions, each of which gives the next.
-data Chain { first: u32 = no_link, last: u32 = no_link }
-
 // What comes of entering a routine with one fact.
 data Summary<T: Plain> {
   exits: Chain = Chain {},
@@ -135,14 +132,6 @@ type Search<T: Tracing + Plain + Equal> {
   finishes: List<Finish> = [],
   groups: Unions = Unions(),
   stretch_ids: List<u32> = [],
-}
-
-// Returns the position that was last before this one was added, if any.
-fn Chain.add(edit self, position: u32) -> u32? {
-  previous = replace(edit @last, position)
-  if previous != no_link { return previous }
-  @first = position
-  none
 }
 
 fn Search.clear(edit self) {

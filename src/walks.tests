@@ -1,25 +1,27 @@
-import bitset { BitSet }
-import ./helpers { flow_of }
+import ./helpers { firmware_of }
 
 // In these tests, `ei n` adds n to what's open, and `di n` rejects a path that has n.
-fn marks(flow: Flow, point: PointId, progress: Progress) -> Move {
-  var seen = if progress is :open(key) { BitSet.of_words(key) } else { BitSet() }
-  match flow.points[point].instruction {
-    :enable(mark) => {
-      seen.add(mark)
-      :become(:open(copy seen.key()))
-    }
-    :disable(mark) if seen.has(mark) => :reject
+fn rule(flow: Flow, point: PointId, progress: Progress) -> Move {
+  match flow.instruction(point) {
+    :enable(mark) => :become(Progress.open(progress.so_far() | (u32(1) << mark)))
+    :disable(mark) if (progress.so_far() >> mark) & 1 == 1 => :reject
     :restore => :stop
     :call(_) => :enter
     else => :pass
   }
 }
 
+fn Walk.answer(edit self, firmware: Firmware, question: Question) -> Bool {
+  var events = Marks(firmware.flow.points.size)
+  for point in 0..u32(firmware.flow.points.size) { events.add(point) }
+  @rejects(firmware, events, question, (at, progress) => rule(firmware.flow, at, progress))
+}
+
 fn is_rejected(source: Str) -> Bool {
-  flow = flow_of("reset: {source}")
+  firmware = firmware_of("reset: {source}")
   var walk = Walk()
-  walk.rejects_in(flow, flow.runners[0].routine, :idle, (at, progress) => marks(flow, at, progress))
+  question = walk.in_routine(firmware.flow, firmware.flow.runners[0].routine, idle)
+  walk.answer(firmware, question)
 }
 
 test "a rejection on any path counts" {
@@ -37,14 +39,16 @@ test "a subroutine brings each caller's progress back to that caller" {
 }
 
 test "a later question is answered by what an earlier one found" {
-  flow = flow_of("reset: call sub; di 1; ret; sub: ei 1; ret")
-  sub = flow.points[flow.routines[flow.runners[0].routine].entry].callee else panic("it's a call")
-  entry = flow.routines[sub].entry
+  firmware = firmware_of("reset: call sub; di 1; ret; sub: ei 1; ret")
+  flow = firmware.flow
+  sub = flow.callee(flow.routines[flow.runners[0].routine].entry) else panic("it's a call")
   var walk = Walk()
-  expect not walk.rejects_in(flow, sub, :idle, (at, progress) => marks(flow, at, progress))
-  expect walk.leaves_open(sub, :idle)
+  inside = walk.in_routine(flow, sub, idle)
+  expect not walk.answer(firmware, inside)
+  expect walk.leaves_open(sub, idle)
   for _ in 0..2 {
-    expect walk.rejects_from(flow, entry, :idle, (at, progress) => marks(flow, at, progress))
+    onward = walk.from_point(flow, flow.routines[sub].entry, idle)
+    expect walk.answer(firmware, onward)
   }
 }
 

@@ -1,0 +1,255 @@
+// The code that can touch one element, and what each routine in it does with its accesses.
+import graph
+import ./bytesets { ByteSet, ByteSets }
+import ./firmware { Firmware }
+import ./flow { Flow, PointId, RoutineId }
+import ./marks { Marks }
+import ./touches { Touch, Touches }
+import ./walks { Move, Progress, Walk, idle }
+
+type Standing =
+  | outside  // It can't touch the element.
+  | passive  // It has no touches, and so far all that it calls is self-contained.
+  | active   // It has yet to be judged, or it isn't self-contained.
+  // It makes whole accesses and nothing else, so it takes no part in its callers'.
+  | self_contained
+
+pub type Terrain {
+  routines: List<RoutineId> = [],  // These are the ones that aren't outside, nearest first.
+  standings: List<Standing>,
+  ragged: Marks,  // These break off an access, or have a loop's, or call a routine that does.
+
+  // The touches, the loops' accesses, the calls that lead to either, and the heads of endless
+  // loops.
+  events: Marks,
+  cycles: Marks,
+}
+
+pub fn Terrain.new(flow: Flow) -> Terrain {
+  Terrain {
+    standings: List.filled(flow.routines.size, Standing.outside),
+    ragged: Marks(flow.routines.size),
+    events: Marks(flow.points.size),
+    cycles: Marks(flow.cycles.count),
+  }
+}
+
+// Maps the code for the element that's being looked at.
+pub fn Terrain.survey(
+  edit self,
+  firmware: Firmware,
+  touches: Touches,
+  edit sets: ByteSets,
+  edit walk: Walk,
+) {
+  @mark(firmware, touches)
+  is_done = @judge_quickly(firmware, touches, edit sets, edit walk) catch _ { false }
+  if is_done { return }
+
+  // In a cycle, the order of judging can change the answers. It can also decide whether a walk gets
+  // to where there are too many ways.
+  @mark(firmware, touches)
+  walk.clear()
+  for routine in @usual_order(firmware.flow) {
+    @judge(firmware, touches, routine, edit sets, edit walk)
+  }
+}
+
+fn Terrain.mark(edit self, firmware: Firmware, touches: Touches) {
+  flow = firmware.flow
+  for routine in @routines { @standings[routine] = :outside }
+  @routines.clear()
+  @ragged.clear()
+  @events.clear()
+  for head in firmware.loops.endless_heads { @events.add(head) }
+  for touch in touches.all {
+    if touches.owns(touch) { @add_event(flow, touch.point, :active) }
+  }
+
+  for touch in touches.all {
+    if touch.in_loop is not none { @add_event(flow, touch.point, :active) }
+  }
+
+  var done = 0
+  while done < @routines.size {
+    for call in flow.routines[@routines[done]].call_sites { @add_event(flow, call, :passive) }
+    done += 1
+  }
+}
+
+inline fn Terrain.add_event(edit self, flow: Flow, point: PointId, standing: Standing) {
+  @events.add(point)
+  routine = flow.routine_of(point)
+  if @standings[routine] is not :outside { return }
+  @standings[routine] = standing
+  @routines.push(routine)
+}
+
+// Judges each routine after those that it calls. Returns false if some of them call one another.
+fn Terrain.judge_quickly(
+  edit self,
+  firmware: Firmware,
+  touches: Touches,
+  edit sets: ByteSets,
+  edit walk: Walk,
+) -> Bool {
+  cycles = firmware.flow.cycles
+  @cycles.clear()
+  for routine in @routines {
+    if not @cycles.add(cycles.labels[routine]) { return false }
+  }
+
+  walk.clear()
+  end = u32(cycles.count)
+  var cycle = @cycles.first_in(0, end)
+  while cycle < end {
+    routine = cycles.members(cycle)[0]
+    if @standings[routine] is :passive {
+      @standings[routine] = :self_contained
+    } else {
+      @judge(firmware, touches, routine, edit sets, edit walk)
+    }
+
+    cycle = @cycles.first_in(cycle + 1, end)
+  }
+
+  // If there's room for every way, there would have been in any order.
+  _ = @rejects(firmware, touches, walks.the_rest, edit sets, edit walk)
+  true
+}
+
+// A routine comes after those that it calls, unless they call it too.
+fn Terrain.usual_order(self, flow: Flow) -> List<RoutineId> {
+  var calls = List<(RoutineId, RoutineId)>()
+  for callee in @routines {
+    for caller in flow.callers.successors(callee) { calls.push((caller, callee)) }
+  }
+
+  graph.strongly_connected_components(@routines, calls).flatten()
+}
+
+fn Terrain.judge(
+  edit self,
+  firmware: Firmware,
+  touches: Touches,
+  routine: RoutineId,
+  edit sets: ByteSets,
+  edit walk: Walk,
+) {
+  if not @ragged.has(routine) {
+    question = walk.in_routine(firmware.flow, routine, idle)
+    if @rejects(firmware, touches, question, edit sets, edit walk) {
+      @ragged.add(routine)
+    } else if not walk.leaves_open(routine, idle) {
+      @standings[routine] = :self_contained
+      return
+    }
+  }
+
+  for caller in firmware.flow.callers.successors(routine) {
+    if @ragged.has(routine) { @ragged.add(caller) }
+    if @standings[caller] is :passive { @standings[caller] = :active }
+  }
+}
+
+fn Terrain.rejects(
+  self,
+  firmware: Firmware,
+  touches: Touches,
+  question: walks.Question,
+  edit sets: ByteSets,
+  edit walk: Walk,
+) -> Bool {
+  ground = Ground { firmware, touches, terrain: self }
+  walk.rejects(firmware, @events, question, (point, progress) => {
+    ground.strictly(edit sets, point, progress, looks_on: true)
+  })
+}
+
+// All that the rules for one element look at.
+pub data Ground { firmware: read Firmware, touches: read Touches, terrain: read Terrain }
+
+pub fn Ground.events(self) -> read Marks { @terrain.events }
+
+pub fn Ground.can_touch(self, routine: RoutineId) -> Bool {
+  @terrain.standings[routine] is not :outside
+}
+
+pub fn Ground.is_self_contained(self, routine: RoutineId) -> Bool {
+  @terrain.standings[routine] is :self_contained
+}
+
+pub fn Ground.is_ragged(self, routine: RoutineId) -> Bool { @terrain.ragged.has(routine) }
+
+// Returns a point's touch of any element.
+pub inline fn Ground.access_at(self, point: PointId) -> read Touch? {
+  @touches.all[try @touches.position(@firmware, point)]
+}
+
+pub fn Ground.touch_at(self, point: PointId) -> read Touch? {
+  touch = try @access_at(point)
+  if @touches.owns(touch) { touch } else { none }
+}
+
+// Returns the subroutine that's called here, if it can touch the element.
+pub inline fn Ground.callee_at(self, point: PointId) -> RoutineId? {
+  callee = try @firmware.flow.callee(point)
+  if @can_touch(callee) { callee } else { none }
+}
+
+pub fn Ground.is_in_gap(self, point: PointId) -> Bool {
+  @touches.is_in_gap(@firmware.flow.address(point))
+}
+
+pub inline fn Ground.begins_endless(self, point: PointId) -> Bool {
+  @firmware.loops.begins_endless(@firmware.flow, point)
+}
+
+// Whether this is a touch, or a call that can lead to one.
+pub fn Ground.is_event(self, point: PointId) -> Bool {
+  @events().has(point) and (@touch_at(point) is not none or @callee_at(point) is not none)
+}
+
+// The move at anything but a touch, for a rule that looks ahead. It rejects an access that's still
+// open when its runner ends, or a self-contained routine.
+pub inline fn Ground.between_touches(self, point: PointId, progress: Progress) -> Move {
+  flow = @firmware.flow
+  if @callee_at(point) is some(callee) {
+    return if @is_self_contained(callee) { :pass } else { :enter }
+  }
+
+  if not flow.is_return(point) { return :pass }
+  routine = flow.routine_of(point)
+  is_end = @is_self_contained(routine) or flow.routines[routine].call_sites.is_empty()
+  if not is_end { :pass } else if progress.is_open() { :reject } else { :stop }
+}
+
+pub inline fn after(edit sets: ByteSets, so_far: ByteSet, touch: Touch) -> Progress {
+  bytes = sets.adding(so_far, touch.byte)
+  if sets.is_full(bytes) { Progress.finished(touch.byte) } else { Progress.open(bytes) }
+}
+
+// The rule that each byte carries on the access before it, and no access is left unfinished. Unless
+// it `looks_on`, a path is left where what follows can't have belonged to a finished access.
+pub inline fn Ground.strictly(
+  self,
+  edit sets: ByteSets,
+  point: PointId,
+  progress: Progress,
+  looks_on: Bool,
+) -> Move {
+  if progress != idle and @begins_endless(point) {
+    return if progress.is_open() { :reject } else { :stop }
+  }
+
+  touch = @access_at(point) else return @between_touches(point, progress)
+  if touch.in_loop is not none {
+    return if progress.is_finished() { :stop } else { :reject }
+  }
+
+  if not @touches.owns(touch) { return :pass }
+  if progress == Progress.finished(touch.byte) { return :stop }
+  if sets.has(progress.so_far(), touch.byte) { return :reject }
+  next = after(edit sets, progress.so_far(), touch)
+  :become(if looks_on and next.is_finished() { idle } else { next })
+}

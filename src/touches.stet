@@ -1,0 +1,112 @@
+// The reads of one multi-byte variable, or its writes, and their roles in their bursts.
+import ./accesses { Element, Site, Subject, VariableId }
+import ./bursts { Cutter, Member, Role }
+import ./bytesets { ByteSets }
+import ./conflicts { Kind }
+import ./firmware { Firmware }
+import ./flow { PointId }
+import ./isa { Address }
+import ./loops { LoopId }
+
+pub data Touch {
+  point: PointId,
+  address: Address,
+  element: Element,
+  byte: u16,
+  role: Role = Role {},
+
+  // If a loop steps this access through the variable's bytes, this is the innermost one.
+  in_loop: LoopId? = none,
+}
+
+pub type Touches {
+  pub readonly variable: VariableId = 0,
+  pub readonly all: List<Touch> = [],  // These are in the order of their addresses.
+  pub readonly elements: List<Element> = [],
+  pub readonly has_loops: Bool = false,
+  positions: List<u32?> = [],  // where each of the variable's sites is in `all`
+
+  // One element is looked at at a time. A gap goes from one of its touches to the next in its
+  // burst.
+  pub readonly element: Element = Element { number: 0, index: none },
+  gaps: List<(Address, Address)> = [],
+
+  members: List<Member> = [],
+  cutter: Cutter = Cutter(),
+}
+
+pub fn Touches.new() -> Touches { Touches {} }
+
+pub fn Touches.collect(
+  edit self,
+  firmware: Firmware,
+  subject: Subject,
+  kind: Kind,
+  edit sets: ByteSets,
+) {
+  (@variable, @has_loops) = (subject.id, false)
+  @all.clear()
+  @elements.clear()
+  @positions.clear()
+  for Site { point, address, access, .. } in subject.sites {
+    if not kind.is_made_by(access) {
+      @positions.push(none)
+      continue
+    }
+
+    @positions.push(u32(@all.size))
+    @all.push(Touch { point, address, element: access.element, byte: access.byte })
+    @elements.push_unique(access.element)
+  }
+
+  sets.reset(subject.variable.size)
+  for index in 0..@elements.size { @give_roles(firmware, @elements[index], edit sets) }
+}
+
+fn Touches.give_roles(edit self, firmware: Firmware, element: Element, edit sets: ByteSets) {
+  @members.clear()
+  for touch in @all {
+    if touch.element == element and @members.last()?.address != touch.address {
+      @members.push(Member { address: touch.address, byte: touch.byte })
+    }
+  }
+
+  @cutter.give_roles(
+    firmware.inlets,
+    edit @members,
+    edit sets,
+    is_indexed: element.index is not none,
+  )
+  var member = 0
+  for edit touch in @all {
+    if touch.element != element { continue }
+    if @members[member].address != touch.address { member += 1 }
+    touch.role = @members[member].role
+    if not touch.role.is_any_byte() { continue }
+    touch.in_loop = firmware.loops.around(firmware.flow.block_of(touch.point))
+    if touch.in_loop is not none { @has_loops = true }
+  }
+}
+
+pub fn Touches.look_at(edit self, element: Element) {
+  @element = element
+  @gaps.clear()
+  for touch in @all {
+    if touch.element == element and touch.role.next is some(next) {
+      @gaps.push((touch.address, next))
+    }
+  }
+}
+
+// Whether a touch is to the element that's being looked at.
+pub fn Touches.owns(self, touch: Touch) -> Bool { touch.element == @element }
+
+// Returns where a point's touch is in `all`, if it has one.
+pub inline fn Touches.position(self, firmware: Firmware, point: PointId) -> u32? {
+  @positions[try firmware.accesses.position(point, @variable)]
+}
+
+pub fn Touches.is_in_gap(self, address: Address) -> Bool {
+  after = @gaps.partition_point(((first, _)) => first < address)
+  @gaps.get(after - 1) is some((_, next)) and address < next
+}
