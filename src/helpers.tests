@@ -54,7 +54,9 @@ pub fn findings_in(firmware: Firmware) -> List<Finding> {
   findings
 }
 
-pub fn report_on(firmware: Firmware) -> Text { report.races_text(firmware).0 }
+pub fn report_on(firmware: Firmware) -> Text {
+  report.races_text(firmware).0.flatten().utf8_lossy()
+}
 
 pub fn addresses_in(firmware: Firmware) -> List<Address> {
   Set.of(firmware.flow.points.map(point => point.address)).keys().sorted()

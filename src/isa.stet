@@ -137,6 +137,9 @@ pub fn Word.is_call(self) -> Bool { @opcode() == 0x07 }
 
 pub fn Word.is_indexed(self) -> Bool { @opcode() >= 0x60 }
 
+// Returns the register that a load or a store moves.
+pub fn Word.register(self) -> Register { @opcode() % 16 }
+
 pub fn Word.index(self) -> Register? {
   if @is_indexed() { u8(@bits >> 24) % 16 } else { none }
 }

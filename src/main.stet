@@ -24,7 +24,7 @@ Command is cli.Cli
 
 type BadInput { message: Text }
 
-type Outcome { output: List<u8>, has_races: Bool = false }
+type Outcome { output: List<List<u8>>, has_races: Bool = false }
 
 fn parse_file<T: Owned>(file: cli.File, parse: fn(Str) -> T fails syntax.BadLine) -> T {
   text = io.read_text(file.path()) catch e { fail BadInput { message: "{e.unquoted()}" } }
@@ -48,15 +48,15 @@ fn load(image_file: cli.File, map_file: cli.File, priorities_file: cli.File) -> 
 fn run(command: Command) -> Outcome {
   match command {
     :check(image, map, ranks) => {
-      (text, has_races) = report.races_text(load(image, map, ranks))
-      Outcome { output: text.into_bytes(), has_races }
+      (output, has_races) = report.races_text(load(image, map, ranks))
+      Outcome { output, has_races }
     }
     :handlers(image, map, ranks) => Outcome {
-      output: report.handlers_text(load(image, map, ranks)).into_bytes(),
+      output: [report.handlers_text(load(image, map, ranks)).into_bytes()],
     }
     :assemble(source, map_file) => {
       map = parse_file(map_file, text => variables.parse(text))
-      Outcome { output: parse_file(source, text => assembly.assemble(text, map)) }
+      Outcome { output: [parse_file(source, text => assembly.assemble(text, map))] }
     }
   }
 }
@@ -68,7 +68,7 @@ fn report_error(exit_code: u8, message: Str) -> u8 {
 fn main() -> u8 {
   command = cli.read<Command>("irqrace") catch e { return cli.report(e) }
   outcome = run(command) catch e { return report_error(2, e.message) }
-  io.with_stdout(add => add(outcome.output)) catch e {
+  io.with_stdout(add => for piece in outcome.output { add(piece) }) catch e {
     return report_error(3, "the output is incomplete: {e.text()}")
   }
 

@@ -29,9 +29,9 @@ pub data Race {
   routines: List<Address> = [],
   runs: List<Run> = [],  // This is the stretch to protect.
   ends: List<Address> = [],
-  threats: List<Threat> = [],     // There's at most one for each runner.
-  guard: Lines = 0,               // the lines to disable for the whole of the stretch
-  reopeners: List<Address> = [],  // the instructions in it that might undo that
+  threats: List<Threat> = [],  // There's at most one for each runner.
+  guard: Lines = 0,            // the lines to disable for the whole of the stretch
+  reopeners: List<Run> = [],   // the instructions in it that might undo that
 }
 
 pub data Competitor { address: Address, handlers: Lines }
@@ -268,7 +268,7 @@ fn Checker.describe_code(self, firmware: Firmware, root: StretchId, edit race: R
       firmware.flow,
       run,
       race.guard,
-      address => race.reopeners.push(address),
+      address => race.reopeners.push(Run { first: address, last: address }),
     )
   })
 }
