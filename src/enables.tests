@@ -7,7 +7,7 @@ fn at_nops(source: Str, name: Str = "main") -> List<Lines> {
   index = flow.runners.find_where(runner => runner.name == name) else panic("no such runner")
   var found = List<(u16, Lines)>()
   for id, point in flow.points {
-    if point.instruction is not :nop { continue }
+    if flow.instruction(u32(id)) is not :nop { continue }
     enabled = enables.enabled(flow.routine_of(u32(id)), enables.outline(u32(id)).now()).at(index)
     found.push((point.address, enables.cutting_in(flow.runners[index], enabled)))
   }

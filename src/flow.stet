@@ -14,15 +14,10 @@ pub type RoutineId = u32
 
 // An instruction, as a part of one routine. Code that several routines jump into has a point for
 // each, so that every point has one entry to be measured from and one set of callers.
-pub data Point {
-  address: Address,
-  instruction: Instruction,
-  routine: RoutineId,
-  block: BlockId,
-  next: PointId? = none,    // A call only has one if its subroutine can return.
-  branch: PointId? = none,  // This is a jump's target.
-  callee: RoutineId? = none,
-}
+pub type Point { pub readonly address: Address, callee: u16 = no_callee, block: BlockId }
+
+// There are fewer routines than addresses, since none begins among the vectors.
+const no_callee: u16 = 0xffff
 
 // Points that follow one another, with no paths parting or meeting between them.
 pub data Block { first: PointId, last: PointId, routine: RoutineId, returns: Bool }
@@ -32,7 +27,6 @@ pub data Routine {
   address: Address,
   entry: PointId = 0,
   call_sites: List<PointId> = [],  // These are in the order that they were found.
-  points: List<PointId> = [],
   first_block: BlockId = 0,
   end_block: BlockId = 0,
 }
@@ -150,13 +144,7 @@ fn Flow.add_block(edit self, edit layout: Layout, start: Spot) {
   var address = start.address
   loop {
     word = word_at(layout.found.image, address)
-    @routines[start.routine].points.push(u32(@points.size))
-    @points.push(Point {
-      address,
-      instruction: instruction_at(layout.found.image, address),
-      routine: start.routine,
-      block,
-    })
+    @points.push(Point { address, block })
 
     if word.is_switch() { @switches.add(u32(@points.size - 1)) }
     if not word.form().is_straight {
@@ -170,7 +158,6 @@ fn Flow.add_block(edit self, edit layout: Layout, start: Spot) {
     }
 
     if layout.starts.has(address + word.form().size) { break }
-    @points[@points.size - 1].next = u32(@points.size)
     address += word.form().size
   }
 
@@ -189,13 +176,11 @@ fn Flow.link_block(edit self, layout: Layout, routine: u16, last: PointId) {
 
   if goes_on {
     next = layout.point(Spot { routine, address: address + u16(instruction.size()) })
-    @points[last].next = next
     @onward.add(@points[next].block)
   }
 
   if instruction is :jump(_, target) {
     branch = layout.point(Spot { routine, address: target })
-    @points[last].branch = branch
     @onward.add(@points[branch].block)
   }
 
@@ -234,7 +219,9 @@ pub fn Flow.block_of(self, point: PointId) -> BlockId { @points[point].block }
 
 pub fn Flow.routine_of(self, point: PointId) -> RoutineId { @blocks[@block_of(point)].routine }
 
-pub fn Flow.callee(self, point: PointId) -> RoutineId? { @points[point].callee }
+pub fn Flow.callee(self, point: PointId) -> RoutineId? {
+  if @points[point].callee == no_callee { none } else { @points[point].callee }
+}
 
 pub fn Flow.is_return(self, point: PointId) -> Bool {
   block = @blocks[@block_of(point)]
@@ -271,12 +258,4 @@ pub fn Flow.with_calls_to(self, take points: List<PointId>) -> List<PointId> {
     graph.reachable(points.map(id => @routine_of(id)), id => @callers.successors(id).list())
   for routine in routines { points.extend(@routines[routine].call_sites) }
   points
-}
-
-// Sorts the points by address, and keeps one for each instruction.
-pub fn Flow.in_address_order(self, points: [PointId]) -> List<PointId> {
-  var sorted = copy points
-  sorted.sort_by_int(id => @points[id].address)
-  sorted.dedup_by(id => @points[id].address)
-  sorted
 }

@@ -1,9 +1,12 @@
-import ./helpers { flow_of, handlers_in, image_of }
+import ./helpers { flow_of, handlers_in, image_of, points_in }
 
 // Returns the addresses in each routine. The code begins at 18.
 fn layout(source: Str) -> List<List<Int>> {
   flow = flow_of(source)
-  flow.routines.map(routine => routine.points.map(id => Int(flow.points[id].address)).sorted())
+  List.filled_by(
+    flow.routines.size,
+    id => points_in(flow, u32(id)).map(at => Int(flow.address(at))),
+  )
 }
 
 test "both ways of a branch are followed, and dead code is left out" {

@@ -1,7 +1,7 @@
 // The map and the priorities that most tests share.
 import ./assembly
 import ./firmware { Firmware }
-import ./flow { Flow }
+import ./flow { Flow, PointId, RoutineId }
 import ./isa { Address }
 import ./priorities { Handler }
 import ./races { Checker, Competitor, Race }
@@ -34,6 +34,12 @@ pub fn image_of(source: Str) -> List<u8> {
 }
 
 pub fn flow_of(source: Str) -> Flow { flow.follow(image_of(source), handlers_in(source)) }
+
+// Returns a routine's points, in the order of their addresses.
+pub fn points_in(code: Flow, routine: RoutineId) -> List<PointId> {
+  (first, end) = code.points_of(routine)
+  List.filled_by(end - first, offset => first + u32(offset)).sorted_by(id => code.address(id))
+}
 
 pub fn firmware_of(source: Str) -> Firmware {
   firmware.analyze(image_of(source), sample_map(), handlers_in(source))

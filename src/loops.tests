@@ -1,5 +1,5 @@
 import random
-import ./helpers { flow_of }
+import ./helpers { flow_of, points_in }
 
 // The code begins at 18.
 fn endless_in(source: Str) -> List<Int> {
@@ -28,8 +28,8 @@ test "a loop with a way out isn't endless" {
 fn loop_in(source: Str) -> Text {
   flow = flow_of("reset: {source}")
   loops = Loops.of(flow)
-  points = flow.in_address_order(flow.routines[0].points)
-  nop = points.first_where(id => flow.points[id].instruction is :nop) else panic("there's a nop")
+  points = points_in(flow, 0)
+  nop = points.first_where(id => flow.instruction(id) is :nop) else panic("there's a nop")
   innermost = loops.around(flow.block_of(nop)) else return ""
   var positions = List<Text>()
   for position, id in points {
@@ -68,11 +68,11 @@ test "a point is in a loop if it's on a cycle, and a loop's points all lead to o
   lines = List.filled_by(12, n => "l{n}: {["jz", "jc", "jmp"][rng.below(3)]} l{rng.below(13)};")
   flow = flow_of("reset:; {lines.join("")} l12: ret")
   loops = Loops.of(flow)
-  for id in flow.routines[0].points {
+  for id in points_in(flow, 0) {
     expect (loops.around(flow.block_of(id)) is not none)
       == reached_from(flow, id, _ => true).has(id)
     innermost = loops.around(flow.block_of(id)) else continue
-    members = flow.routines[0].points.filter(other => loops.holds(innermost, flow.block_of(other)))
+    members = points_in(flow, 0).filter(other => loops.holds(innermost, flow.block_of(other)))
     for member in members {
       expect reached_from(flow, member, other => members.has(other)) == Set.of(members)
     }
