@@ -245,6 +245,17 @@ pub inline fn Enables.carried(
 // Returns the outline of all the paths to a point, with nothing seen.
 pub fn Enables.outline(self, point: PointId) -> Outline { Outline { bits: @at_points[point] } }
 
+// Whether an outline has all the paths to a point, and has seen all there is to see in its routine.
+// Then so has the outline at any later point that can only be reached through this one.
+pub inline fn Enables.is_saturated(
+  self,
+  routine: RoutineId,
+  point: PointId,
+  outline: Outline,
+) -> Bool {
+  outline == @outline(point).join(Outline.of(Change {}, Change {}, @summaries[routine].ceiling))
+}
+
 pub fn Enables.exit_outline(self, routine: RoutineId) -> Outline? { @summaries[routine].exit }
 
 // A handler starts with whatever is enabled beside it in the code that it outranks, and all of that

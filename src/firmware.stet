@@ -8,6 +8,7 @@ import ./listing { Listing }
 import ./loops { Loops }
 import ./priorities { Handler }
 import ./registers { Survey }
+import ./shortcuts { Shortcuts }
 import ./threats { Openers }
 import ./variables { VariableMap }
 
@@ -15,6 +16,7 @@ pub data Firmware {
   map: VariableMap,
   flow: Flow,
   loops: Loops,
+  shortcuts: Shortcuts,
   accesses: Accesses,
   footprints: Footprints,
   survey: Survey,
@@ -31,6 +33,7 @@ pub fn analyze(image: [u8], take map: VariableMap, handlers: [Handler]) -> Firmw
   survey = Survey.of(code)
   enabled = enables.analyze(code, handlers)
   loops = Loops.of(code)
+  shortcuts = Shortcuts.of(code, loops)
   openers = Openers.of(code, enabled)
   inlets = Inlets.of(code)
   listing = Listing.of(code, enabled)
@@ -38,6 +41,7 @@ pub fn analyze(image: [u8], take map: VariableMap, handlers: [Handler]) -> Firmw
     map,
     flow: code,
     loops,
+    shortcuts,
     accesses: touched,
     footprints,
     survey,

@@ -203,6 +203,8 @@ NextByte is Tracker {
     }
   }
 
+  fn can_skip_blocks(self, wait: Fact) -> Bool { wait >= next_byte }
+
   fn survives(self, call: PointId, wait: Fact) -> Bool {
     match wait {
       multibyte.next_byte => @course.outlasts(@firmware.flow, @touches, call)

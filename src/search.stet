@@ -27,6 +27,9 @@ pub trait Tracker {
   // to be followed with this fact, or an instruction that might do more than keep it.
   next_event(self, fact: Fact, start: PointId, end: PointId) -> PointId
 
+  // Whether that range may take in several blocks.
+  can_skip_blocks(self, fact: Fact) -> Bool
+
   // Adds to `kept` each fact that holds after an event because this one held before it. Returns
   // whether the event is the last access of a sequence. It's never a call.
   step(edit self, point: PointId, fact: Fact, edit kept: Kept) -> Bool
@@ -221,16 +224,30 @@ inline fn visit<T: Tracing + Plain + Equal, K: Tracker>(
 ) {
   flow = firmware.flow
   Place { point, fact, .. } = search.place(id)
-  block = flow.blocks[flow.block_of(point)]
-  event = tracker.next_event(fact, point, block.last + 1)
+  var trace = copy search.node(id).trace
+  block_id = flow.block_of(point)
+  is_saturated = tracker.can_skip_blocks(fact) and trace.is_saturated(firmware, point)
+  end = if is_saturated {
+    firmware.shortcuts.horizon(block_id)
+  } else {
+    flow.blocks[block_id].last + 1
+  }
+
+  event = tracker.next_event(fact, point, end)
+  block = flow.blocks[firmware.shortcuts.follow(block_id, min(event + 1, end))]
   last = min(event, block.last)
   search.node(id).is_due = false
   search.node(id).last = last
 
-  trace = search.node(id).trace.across(firmware, point, event)
+  trace = if is_saturated {
+    T.arriving(firmware, last).joined(trace.only_seen())
+  } else {
+    trace.across(firmware, point, last)
+  }
+
   returns = block.returns and last == block.last
   if event > last {
-    search.go_on(firmware, tracker, id, fact, trace, returns)
+    search.go_on(firmware, tracker, id, fact, trace.across(firmware, last, last + 1), returns)
   } else if flow.callee(last) is some(callee) {
     search.enter(firmware, tracker, id, callee, trace)
     if tracker.survives(last, fact) {

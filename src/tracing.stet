@@ -14,6 +14,9 @@ pub trait Tracing {
   // Goes past a range of one block's points, and over any calls among them.
   across(self, firmware: Firmware, start: PointId, end: PointId) -> Self
 
+  // Whether shortcuts may be taken from this point on, with `arriving` for the trace.
+  is_saturated(self, firmware: Firmware, point: PointId) -> Bool
+
   through_call(self, exit: Self) -> Self
   joined(self, other: Self) -> Self
   only_seen(self) -> Self
@@ -27,6 +30,10 @@ Outline is Tracing {
 
   fn across(self, firmware: Firmware, start: PointId, end: PointId) -> Outline {
     firmware.enables.carried(firmware.flow, self, start, end)
+  }
+
+  fn is_saturated(self, firmware: Firmware, point: PointId) -> Bool {
+    firmware.enables.is_saturated(firmware.flow.routine_of(point), point, self)
   }
 
   fn through_call(self, exit: Outline) -> Outline { @after_call(exit) }
@@ -50,6 +57,9 @@ Trace is Tracing {
     _ = firmware.enables.carry(firmware.flow, edit trace, start, end)
     trace
   }
+
+  // A shortcut would change the order of the search.
+  fn is_saturated(self, _firmware: Firmware, _point: PointId) -> Bool { false }
 
   fn through_call(self, exit: Trace) -> Trace { @after_call(exit) }
 

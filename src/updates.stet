@@ -101,6 +101,8 @@ WriteBack is Tracker {
     not value.is_in_register() or value.holder & @firmware.survey.useful_at(point) != 0
   }
 
+  fn can_skip_blocks(self, _fact: Fact) -> Bool { true }
+
   fn survives(self, _call: PointId, _fact: Fact) -> Bool { false }
 
   fn begins_in(self, _call: PointId, _fact: Fact) -> Bool { true }

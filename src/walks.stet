@@ -114,22 +114,38 @@ pub fn Walk.rejects<E>(
   question: Question,
   rule: fn(PointId, Progress) -> Move fails E,
 ) -> Bool {
-  flow = firmware.flow
   loop {
     if question.node is some(first) and @nodes[first].is_rejected { return true }
     id = @due.pop() else return false
-    var place = copy @nodes[id].place, move = Move.pass
-    block = flow.blocks[flow.block_of(place.point)]
-    loop {
-      event = events.first_in(place.point, block.last + 1)
-      place.point = min(event, block.last)
-      if event > block.last and not block.returns { break }
-      move = rule(place.point, place.progress)
-      if move is not :pass or place.point == block.last { break }
-      place.point += 1
+    @visit(firmware, events, id, rule)
+  }
+}
+
+inline fn Walk.visit<E>(
+  edit self,
+  firmware: Firmware,
+  events: Marks,
+  id: u32,
+  rule: fn(PointId, Progress) -> Move fails E,
+) {
+  flow = firmware.flow
+  var place = copy @nodes[id].place
+  block_id = flow.block_of(place.point)
+  block = flow.blocks[block_id]
+  loop {
+    event = events.first_in(place.point, firmware.shortcuts.horizon(block_id))
+    place.point = min(event, block.last)
+    if event > block.last and not block.returns {
+      // There's a node where a shortcut lands, and that's never at an event. So the nodes come in
+      // the same order as without shortcuts, and run out of room in just the same cases.
+      landing = firmware.shortcuts.follow(block_id, event)
+      if landing == block_id { return @go_past(flow, id, place) }
+      return @link(flow, id, Place { ..place, point: flow.blocks[landing].first })
     }
 
-    @make_move(flow, id, place, move)
+    move = rule(place.point, place.progress)
+    if move is not :pass or place.point == block.last { return @make_move(flow, id, place, move) }
+    place.point += 1
   }
 }
 
