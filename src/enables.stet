@@ -256,6 +256,17 @@ pub inline fn Enables.is_saturated(
   outline == @outline(point).join(Outline.of(Change {}, Change {}, @summaries[routine].ceiling))
 }
 
+// Whether a sequence that begins in this call sees all there is before the next call.
+pub inline fn Enables.is_soon_saturated(self, flow: Flow, call: PointId) -> Bool {
+  block = flow.blocks[flow.block_of(call)]
+  if @outline(call).now() == @ceiling(block.routine) { return true }
+  end = flow.calls.first_in(call + 1, block.last + 1)
+  @carried(flow, @outline(call).after_call(outlines.at_entry), call + 1, end).seen()
+    == @ceiling(block.routine)
+}
+
+pub fn Enables.ceiling(self, routine: RoutineId) -> Change { @summaries[routine].ceiling }
+
 pub fn Enables.exit_outline(self, routine: RoutineId) -> Outline? { @summaries[routine].exit }
 
 // A handler starts with whatever is enabled beside it in the code that it outranks, and all of that

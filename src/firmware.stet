@@ -1,6 +1,7 @@
 // All that's known about an image before its sequences are looked for.
 import ./accesses { Accesses }
 import ./bursts { Inlets }
+import ./calm
 import ./enables { Enables }
 import ./flow { Flow }
 import ./footprints { Footprints }
@@ -21,6 +22,7 @@ pub data Firmware {
   footprints: Footprints,
   survey: Survey,
   enables: Enables,
+  is_calm: List<Bool>,  // for each routine
   openers: Openers,
   inlets: Inlets,
   listing: Listing,
@@ -46,6 +48,7 @@ pub fn analyze(image: [u8], take map: VariableMap, handlers: [Handler]) -> Firmw
     footprints,
     survey,
     enables: enabled,
+    is_calm: calm.routines_in(code),
     openers,
     inlets,
     listing,

@@ -4,6 +4,7 @@ import ./bytesets { ByteSet, ByteSets }
 import ./conflicts { Kind }
 import ./courses { Course }
 import ./firmware { Firmware }
+import ./floods { Flood }
 import ./flow { PointId }
 import ./loops { LoopId }
 import ./marks { Marks }
@@ -204,6 +205,10 @@ NextByte is Tracker {
   }
 
   fn can_skip_blocks(self, wait: Fact) -> Bool { wait >= next_byte }
+
+  fn holds_back(self, _wait: Fact) -> Bool { false }
+
+  fn release(edit self, edit _flood: Flood) {}
 
   fn survives(self, call: PointId, wait: Fact) -> Bool {
     match wait {

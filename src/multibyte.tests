@@ -3,7 +3,7 @@ import ./helpers { firmware_of, stretches_text }
 // Returns the multi-byte accesses in the source that main makes with line 0 enabled.
 fn exposed(source: Str) -> Text {
   firmware = firmware_of("reset: {source}")
-  var finder = Finder(firmware), searcher = Searcher()
+  var finder = Finder(firmware), searcher = Searcher(firmware.flow)
   for subject in firmware.accesses.subjects(firmware.flow) {
     finder.find(firmware, subject, :multi_byte_read, edit searcher, _ => Lanes.only(0, 1))
   }

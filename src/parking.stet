@@ -3,7 +3,40 @@
 import ./accesses { Subject, VariableId }
 import ./feeders { Feeders }
 import ./firmware { Firmware }
+import ./floods { Flood }
+import ./flow { PointId }
+import ./isa { Word }
 import ./marks { Marks }
+import ./places { Fact }
+
+// A holder is a register's bit or the carry's, or else a byte's address with this added.
+const in_memory: u32 = 1 << 31
+
+// An indexed store could have put the value in any byte of its variable.
+pub const any_byte: u32 = in_memory | (1 << 16)
+
+pub const not_parked: u32 = 1 << 16
+
+// Something that's computed from what was read, and the variable that it has been parked in.
+pub data Value { holder: u32, parked_in: u32 = not_parked }
+
+pub fn Value.fact(self) -> Fact { (u64(@parked_in) << 32) | @holder }
+
+pub fn Value.of(fact: Fact) -> Value {
+  Value { holder: u32.wrap(fact), parked_in: u32(fact >> 32) }
+}
+
+pub fn Value.is_in_register(self) -> Bool { @holder < in_memory }
+
+pub fn Value.is_surely_in(self, place: u32) -> Bool { place != any_byte and place == @holder }
+
+pub fn Value.may_be_in(self, place: u32) -> Bool {
+  place == @holder or place == any_byte or @holder == any_byte
+}
+
+pub fn holder_at(word: Word) -> u32 {
+  if word.is_indexed() { any_byte } else { in_memory | word.address() }
+}
 
 pub type Parking {
   feeders: Feeders,
@@ -11,6 +44,8 @@ pub type Parking {
   sources: Marks,             // the variables whose loads can be stored in this one
   used: Marks,                // those of them that a value has been parked in
   pub readonly sites: Marks,  // the accesses to those
+  values: List<Value> = [],   // the parked values that are still held back
+  released: Marks,            // the variables of the others
 }
 
 pub fn Parking.new(firmware: Firmware) -> Parking {
@@ -18,6 +53,7 @@ pub fn Parking.new(firmware: Firmware) -> Parking {
     feeders: Feeders(firmware.flow),
     sources: Marks(firmware.accesses.variables.size),
     used: Marks(firmware.accesses.variables.size),
+    released: Marks(firmware.accesses.variables.size),
     sites: Marks(firmware.flow.points.size),
   }
 }
@@ -29,6 +65,12 @@ pub fn Parking.clear(edit self) {
   @sources.clear()
   @used.clear()
   @sites.clear()
+}
+
+// Makes it ready for another search of the same variable.
+pub fn Parking.restart(edit self) {
+  @values.clear()
+  @released.clear()
 }
 
 // Whether a value that's loaded from a variable can be stored in the subject, by registers alone.
@@ -49,4 +91,87 @@ pub fn Parking.can_feed(
   }
 
   true
+}
+
+pub fn Parking.add(edit self, value: Value) { @values.push(value) }
+
+pub fn Parking.holds_back(self, value: Value) -> Bool {
+  value.parked_in != not_parked and not @released.has(value.parked_in)
+}
+
+// Whether what this load takes from where a value is parked can be stored back in either variable.
+pub fn Parking.may_lead_back(self, load: PointId) -> Bool {
+  @released.is_empty() or @feeders.is_load.has(load)
+}
+
+// Lets the values go on from as many variables as the flood has room for.
+pub fn Parking.release(edit self, firmware: Firmware, edit flood: Flood) {
+  if @released.is_empty() {
+    @values.sort_by(value => value.fact())
+    @values.dedup()
+  }
+
+  while @values.last() is some(last) {
+    variable = u16(last.parked_in)
+    start = @values.partition_point(value => value.parked_in < variable)
+    facts = @likely_facts(firmware, variable, @values[start..].map(value => value.fact()))
+    if flood.size() + facts.size > floods.max_facts { return }
+    @add_to_flood(firmware, variable, facts, edit flood)
+    @released.add(variable)
+    @values.truncate(start)
+  }
+}
+
+// Adds the other bytes of a variable, if its values seem to move among them. Any that are left out
+// are still followed, though not in a flood.
+fn Parking.likely_facts(
+  edit self,
+  firmware: Firmware,
+  variable: VariableId,
+  take facts: List<Fact>,
+) -> List<Fact> {
+  known = @feeders.loads.size
+  points = firmware.accesses.points_of(variable)
+  for point in points { @feeders.add(firmware.flow, firmware.survey, point) }
+  if @feeders.loads[known..].any(load => firmware.accesses.is_of(load, variable)) {
+    for point in points {
+      if firmware.survey.transfer_at(point).stored == 0 or facts.size >= floods.max_facts {
+        continue
+      }
+
+      facts.push_unique(
+        Value { holder: holder_at(firmware.flow.word(point)), parked_in: variable }.fact()
+      )
+    }
+  }
+
+  facts.truncate(floods.max_facts)
+  facts
+}
+
+fn Parking.add_to_flood(
+  self,
+  firmware: Firmware,
+  variable: VariableId,
+  facts: [Fact],
+  edit flood: Flood,
+) {
+  flow = firmware.flow
+  first = flood.size()
+  flood.add_kin(flow, variable, facts)
+  for point in firmware.accesses.points_of(variable) {
+    place = holder_at(flow.word(point))
+    if @feeders.is_load.has(point) {
+      var loaded = u64(0)
+      for index, fact in facts {
+        if Value.of(fact).may_be_in(place) { loaded |= u64(1) << (first + index) }
+      }
+
+      flood.add_busy(flow.routine_of(point), loaded)
+      flood.make_due(flow, flow.routine_of(point))
+    } else if firmware.survey.transfer_at(point).stored != 0 {
+      index = facts.find_where(fact => Value.of(fact).is_surely_in(place)) else continue
+      flood.add_overwrite(flow, point, first + index)
+    }
+  }
 }

@@ -42,7 +42,7 @@ data Sequence { kind: Kind, threats: Threats, is_kept: Bool = true }
 // Checks one variable at a time, and keeps its memory for the next.
 pub type Checker {
   pub readonly competitors: List<Competitor> = [],
-  searcher: Searcher = Searcher(),
+  searcher: Searcher,
   updates: updates.Finder,
   multibyte: multibyte.Finder,
   sequences: List<Sequence> = [],
@@ -51,7 +51,11 @@ pub type Checker {
 }
 
 pub fn Checker.new(firmware: Firmware) -> Checker {
-  Checker { updates: updates.Finder(firmware), multibyte: multibyte.Finder(firmware) }
+  Checker {
+    searcher: Searcher(firmware.flow),
+    updates: updates.Finder(firmware),
+    multibyte: multibyte.Finder(firmware),
+  }
 }
 
 // Returns whether the variable has any races.

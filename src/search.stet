@@ -4,12 +4,16 @@
 // next. Each subroutine is followed once for each fact that enters it, and what comes of that is
 // applied at each call. A sequence belongs to the innermost routine that holds both of its ends,
 // where either end may be a call.
+part flooding
+
 import ./accesses { Element }
 import ./enables { Trace }
 import ./firmware { Firmware }
-import ./flow { PointId, RoutineId }
+import ./floods { Flood, Passage }
+import ./flow { Flow, PointId, RoutineId }
 import ./outlines { Change, Lanes, Outline }
 import ./places { Chain, Fact, Place, Table, no_link }
+import ./stages { Facts }
 import ./stretches { Piece, Stretch, Stretches }
 import ./tracing { Tracing }
 import ./unions { Unions }
@@ -44,6 +48,11 @@ pub trait Tracker {
   // in a subroutine can be the first byte for one caller, and the last for another.
   begins_in(self, call: PointId, fact: Fact) -> Bool
   ends_in(self, call: PointId, fact: Fact) -> Bool
+
+  // A quick search lets a tracker hold facts back until all the others have been followed. It then
+  // releases some of them at a time, and can add those to a flood.
+  holds_back(self, fact: Fact) -> Bool
+  release(edit self, edit flood: Flood)
 }
 
 // Both paces find the same stretches. But a race's example of a call comes from the first of its
@@ -58,14 +67,24 @@ pub data First { point: PointId, fact: Fact }
 // A sequence is only wanted if one of the `danger` lines can be enabled during it.
 pub data Goal { element: Element, danger: Lanes }
 
+inline fn Goal.is_risky(self, firmware: Firmware, routine: RoutineId, exposure: Change) -> Bool {
+  not firmware.enables.enabled(routine, exposure).meet(@danger).is_empty()
+}
+
 pub type Searcher {
   pub pace: Pace = :quick,
   pub found: Stretches = Stretches {},
-  quick: Search<Outline> = Search<Outline> { pace: :quick },
-  strict: Search<Trace> = Search<Trace> { pace: :strict },
+  flooded: Stretches = Stretches {},  // These all begin at calls, so they come after the others.
+  quick: Search<Outline>,
+  strict: Search<Trace>,
 }
 
-pub fn Searcher.new() -> Searcher { Searcher {} }
+pub fn Searcher.new(flow: Flow) -> Searcher {
+  Searcher {
+    quick: Search<Outline> { pace: :quick, flood: Flood(flow) },
+    strict: Search<Trace> { pace: :strict, flood: Flood(flow) },
+  }
+}
 
 // Adds the stretches that begin with these accesses to those that have been found.
 pub fn Searcher.run<K: Tracker>(
@@ -77,8 +96,11 @@ pub fn Searcher.run<K: Tracker>(
 ) {
   match @pace {
     :quick => {
+      @quick.tie = u32(@found.all.size)
       explore(edit @quick, firmware, edit tracker, firsts)
+      follow_floods(edit @quick, firmware, edit tracker, goal, edit @flooded)
       @quick.gather(firmware, goal, edit @found)
+      @found.move_from(edit @flooded)
     }
     :strict => {
       explore(edit @strict, firmware, edit tracker, firsts)
@@ -123,8 +145,11 @@ data Finish { node: u32, exposure: Change }
 
 type Search<T: Tracing + Plain + Equal> {
   pace: Pace,
+  tie: u32? = none,
   nodes: Table<Node<T>> = Table<Node<T>>(),
   due: List<u32> = [],
+  waiting: List<u32> = [],  // the nodes whose facts are held back
+  flood: Flood,
   links: List<Link> = [],
   // In these two, a routine stands for a point.
   summaries: Table<Summary<T>> = Table<Summary<T>>(),
@@ -140,6 +165,7 @@ type Search<T: Tracing + Plain + Equal> {
 fn Search.clear(edit self) {
   @nodes.clear()
   @due.clear()
+  @flood.clear()
   @links.clear()
   @summaries.clear()
   @exits.clear()
@@ -159,18 +185,33 @@ fn explore<T: Tracing + Plain + Equal, K: Tracker>(
   firsts: [First],
 ) {
   search.clear()
-  for first in firsts {
-    // An access does no more to the enable register than a call that returns at once.
-    trace = T.arriving(firmware, first.point).through_call(T.at_entry())
-    search.start(firmware, tracker, first, trace)
-  }
-
+  for first in firsts { search.begin(firmware, tracker, first) }
   search.direct_count = search.nodes.entries.size
+  drain(edit search, firmware, edit tracker)
+}
+
+fn drain<T: Tracing + Plain + Equal, K: Tracker>(
+  edit search: Search<T>,
+  firmware: Firmware,
+  edit tracker: K,
+) {
   var visited = 0
   while visited < search.due.size {
-    visit(edit search, firmware, edit tracker, search.due[visited])
+    id = search.due[visited]
     visited += 1
+    if search.pace is :quick and tracker.holds_back(search.place(id).fact) {
+      search.waiting.push(id)
+    } else {
+      visit(edit search, firmware, edit tracker, id)
+    }
   }
+
+  search.due.clear()
+}
+
+// An access does no more to the enable register than a call that returns at once.
+fn Search.begin(edit self, firmware: Firmware, tracker: any Tracker, first: First) {
+  @start(firmware, tracker, first, T.arriving(firmware, first.point).through_call(T.at_entry()))
 }
 
 fn Search.start(edit self, firmware: Firmware, tracker: any Tracker, first: First, trace: T) {
@@ -291,16 +332,19 @@ fn Search.enter(
   trace: T,
 ) {
   fact = @place(id).fact
-  (context, is_new) =
-    @summaries.find_or_add(Place { point: callee, context: 0, fact }, Summary<T> {})
-  if is_new {
-    _ = @reach(
-      tracker,
-      Place { point: firmware.flow.routines[callee].entry, context, fact },
-      T.at_entry(),
-    )
+  bit = @flood.bit_of(fact)
+  if bit != 0 and @flood.passage(callee).intricate & bit == 0 {
+    Passage { stops, finishes, .. } = @flood.passage(callee)
+    call = @node(id).last
+    if stops & bit == 0 {
+      @advance(firmware, tracker, id, fact, trace.across(firmware, call, call + 1))
+    }
+
+    if finishes & bit != 0 { @finish(id, trace) }
+    return
   }
 
+  context = @context_for(firmware, tracker, callee, fact)
   if @node(id).caller == no_link {
     position = u32(@callers.size)
     @node(id).caller = position
@@ -324,6 +368,26 @@ fn Search.enter(
   }
 }
 
+fn Search.context_for(
+  edit self,
+  firmware: Firmware,
+  tracker: any Tracker,
+  routine: RoutineId,
+  fact: Fact,
+) -> u32 {
+  (context, is_new) =
+    @summaries.find_or_add(Place { point: routine, context: 0, fact }, Summary<T> {})
+  if is_new {
+    _ = @reach(
+      tracker,
+      Place { point: firmware.flow.routines[routine].entry, context, fact },
+      T.at_entry(),
+    )
+  }
+
+  context
+}
+
 fn Search.summary(self, context: u32) -> edit Summary<T> { @summaries.entries[context].value }
 
 fn Search.leave(
@@ -344,6 +408,11 @@ fn Search.leave(
 
   // If the sequence began in this routine, then to each caller it begins at the call.
   if context == own_context {
+    bit = @flood.bit_of(fact)
+    if bit != 0 and firmware.is_calm[routine] {
+      return @flood.add_starts(firmware.flow, routine, bit)
+    }
+
     for call in firmware.flow.routines[routine].call_sites {
       if not tracker.begins_in(call, fact) { continue }
       @start(
@@ -393,14 +462,13 @@ fn Search.finish(edit self, id: u32, trace: T) {
 fn Search.gather(edit self, firmware: Firmware, goal: Goal, edit found: Stretches) {
   @finishes.retain(finish => {
     routine = firmware.flow.routine_of(@nodes.entries[finish.node].value.last)
-    not firmware.enables.enabled(routine, finish.exposure).meet(goal.danger).is_empty()
+    goal.is_risky(firmware, routine, finish.exposure)
   })
 
   if @finishes.is_empty() { return }
   @group_nodes()
   @stretch_ids.clear()
   @stretch_ids.grow_by(@finishes.size, no_link)
-  search = u32(found.all.size)
 
   // From here on, a node's group is its stretch, and its link is its piece.
   for id, edit entry in @nodes.entries {
@@ -408,11 +476,10 @@ fn Search.gather(edit self, firmware: Firmware, goal: Goal, edit found: Stretche
     edit stretch = @stretch_ids[@groups.root(entry.value.group)]
     if stretch == no_link {
       stretch = u32(found.all.size)
-      is_in_order = @pace is :strict or id < @direct_count
       found.all.push(Stretch {
         routine: firmware.flow.routine_of(entry.place.point),
         element: goal.element,
-        tie: if is_in_order { none } else { search },
+        tie: if id < @direct_count { none } else { @tie },
       })
     }
 

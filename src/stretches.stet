@@ -33,6 +33,27 @@ pub fn Stretches.clear(edit self) {
   @pieces.clear()
 }
 
+pub fn Stretches.move_from(edit self, edit other: Stretches) {
+  for piece in other.pieces {
+    @pieces.push(Piece { ..piece, stretch: piece.stretch + u32(@all.size) })
+  }
+
+  @all.extend(other.all)
+  other.clear()
+}
+
+// Adds stretches that differ only in their pieces. Each of those has the position of its stretch's
+// first piece in place of its stretch.
+pub fn Stretches.add_alike(edit self, stretch: Stretch, pieces: [Piece]) {
+  start = @pieces.size
+  for position, piece in pieces {
+    is_first = piece.stretch == position
+    id = if is_first { u32(@all.size) } else { @pieces[start + piece.stretch].stretch }
+    if is_first { @all.push(stretch) }
+    @pieces.push(Piece { ..piece, stretch: id })
+  }
+}
+
 pub inline fn Piece.each_end(self, visit: fn(PointId)) {
   if @first_is_end { visit(@first) }
   if @last_is_end { visit(@last) }

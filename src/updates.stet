@@ -3,11 +3,11 @@
 // variable, such as a compiler's temporary.
 import ./accesses { Element, Subject, VariableId }
 import ./firmware { Firmware }
+import ./floods { Flood }
 import ./flow { PointId }
-import ./isa { Word }
 import ./marks
 import ./outlines { Lanes }
-import ./parking { Parking }
+import ./parking { Parking, Value, holder_at, not_parked }
 import ./places { Fact }
 import ./search { First, Goal, Kept, Searcher, Tracker }
 
@@ -44,33 +44,13 @@ pub fn Finder.find(
       @firsts.push(First { point: site.point, fact: value.fact() })
     }
 
+    parking.restart()
     var tracker = WriteBack { firmware, subject, element, parking }
     searcher.run(firmware, edit tracker, @firsts, goal)
     parking = take tracker.parking
   }
 
   @parking = parking
-}
-
-// A holder is a register's bit or the carry's, or else a byte's address with this added.
-const in_memory: u32 = 1 << 31
-
-// An indexed store could have put the value in any byte of its variable.
-const any_byte: u32 = in_memory | (1 << 16)
-
-const not_parked: u32 = 1 << 16
-
-// Something that's computed from what was read, and the variable that it has been parked in.
-data Value { holder: u32, parked_in: u32 = not_parked }
-
-fn Value.fact(self) -> Fact { (u64(@parked_in) << 32) | @holder }
-
-fn Value.of(fact: Fact) -> Value { Value { holder: u32.wrap(fact), parked_in: u32(fact >> 32) } }
-
-fn Value.is_in_register(self) -> Bool { @holder < in_memory }
-
-fn holder_at(word: Word) -> u32 {
-  if word.is_indexed() { any_byte } else { in_memory | word.address() }
 }
 
 type WriteBack {
@@ -102,6 +82,10 @@ WriteBack is Tracker {
   }
 
   fn can_skip_blocks(self, _fact: Fact) -> Bool { true }
+
+  fn holds_back(self, fact: Fact) -> Bool { @parking.holds_back(Value.of(fact)) }
+
+  fn release(edit self, edit flood: Flood) { @parking.release(@firmware, edit flood) }
 
   fn survives(self, _call: PointId, _fact: Fact) -> Bool { false }
 
@@ -143,20 +127,20 @@ fn WriteBack.step_register(edit self, point: PointId, value: Value, edit kept: K
   target = @firmware.accesses.variable_at(point)
   can_park = value.parked_in == not_parked or value.parked_in == target
   if can_park and @parking.can_feed(@firmware, target, @subject) {
-    kept.add(Value { holder: holder_at(@firmware.flow.word(point)), parked_in: target }.fact())
+    parked = Value { holder: holder_at(@firmware.flow.word(point)), parked_in: target }
+    if value.parked_in == not_parked { @parking.add(parked) }
+    kept.add(parked.fact())
   }
 
   false
 }
 
 fn WriteBack.step_parked(self, point: PointId, value: Value, edit kept: Kept) {
-  holder = holder_at(@firmware.flow.word(point))
-  is_surely_here = holder != any_byte and holder == value.holder
-  may_be_here = is_surely_here or holder == any_byte or value.holder == any_byte
+  place = holder_at(@firmware.flow.word(point))
   transfer = @firmware.survey.transfer_at(point)
-  if transfer.outputs != 0 and may_be_here {
+  if transfer.outputs != 0 and value.may_be_in(place) and @parking.may_lead_back(point) {
     kept.add(Value { ..value, holder: transfer.outputs }.fact())
   }
 
-  if not (transfer.stored != 0 and is_surely_here) { kept.add(value.fact()) }
+  if not (transfer.stored != 0 and value.is_surely_in(place)) { kept.add(value.fact()) }
 }
