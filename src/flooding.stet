@@ -48,25 +48,53 @@ fn sum_up(
 ) {
   if not firmware.is_calm[routine] {
     touched = search.flood.touched_by(firmware, routine)
-    return search.flood.sum_up(firmware.flow, routine, stops: 0, finishes: 0, intricate: touched)
+    return search.flood.sum_up(firmware.flow, routine, Event {}, intricate: touched)
   }
 
   busy = search.flood.passage(routine).busy
   outcome = search.flood.cross(firmware, routine, entering: ~busy, starting: 0)
-  var stops = ~outcome.returned, finishes = outcome.finished, intricate = u64(0)
-  floods.each_position(busy, position => {
-    (fact, bit) = (search.flood.fact(position), u64(1) << position)
-    context = search.context_for(firmware, tracker, routine, fact)
-    drain(edit search, firmware, edit tracker)
-    summary = search.summary(context)
-    if summary.finish is not none { finishes |= bit }
-    if summary.exits.first == no_link { return }
-    is_kept = summary.exits.first == summary.exits.last
-      and search.exits.entries[summary.exits.first].place.fact == fact
-    if is_kept { stops &= ~bit } else { intricate |= bit }
+  var event = Event { stops: ~outcome.returned, finishes: outcome.finished }, intricate = u64(0)
+  if busy | outcome.spread == 0 {
+    return search.flood.sum_up(firmware.flow, routine, event, intricate)
+  }
+
+  // Where facts have spread, there's no telling which came of which, so those are carried singly.
+  mixed = search.flood.with_kin(outcome.spread)
+  by_nodes = busy | (mixed & search.flood.with_kin(busy))
+  event.first_row = u32(search.flood.stages.rows.size)
+  each_position(busy | mixed, position => {
+    bit = u64(1) << position
+    var single = Outcome {}
+    if by_nodes & bit == 0 {
+      single = search.flood.stages.carry(firmware.flow, routine, entering: bit)
+    } else {
+      context = search.context_for(firmware, tracker, routine, search.flood.fact(position))
+      drain(edit search, firmware, edit tracker)
+      if search.outcome_of(context) is some(known) { single = known } else { intricate |= bit }
+    }
+
+    event.stops = (event.stops & ~bit) | (bit & ~single.returned)
+    event.finishes = if single.finished == 0 { event.finishes & ~bit } else { event.finishes | bit }
+    if single.returned & ~bit == 0 { return }
+    event.spreads |= bit
+    search.flood.stages.rows.push(single.returned & ~bit)
   })
 
-  search.flood.sum_up(firmware.flow, routine, stops, finishes, intricate)
+  search.flood.sum_up(firmware.flow, routine, event, intricate)
+}
+
+// Returns what a summary says, unless it has a fact that isn't in the flood.
+fn Search.outcome_of(self, context: u32) -> Outcome? {
+  var outcome = Outcome {}, next = @summary(context).exits.first
+  if @summary(context).finish is not none { outcome.finished = ~0 }
+  while next != no_link {
+    bit = @flood.bit_of(@exits.entries[next].place.fact)
+    if bit == 0 { return none }
+    outcome.returned |= bit
+    next = @exits.entries[next].value.next
+  }
+
+  outcome
 }
 
 // Follows the facts that come out of a routine's calls.
@@ -98,7 +126,7 @@ fn start_at_calls(
     flow.calls.each_in(
       first,
       end,
-      point => floods.each_position(search.starts_in(flow, point) & busy, position => {
+      point => each_position(search.starts_in(flow, point) & busy, position => {
         search.begin(firmware, tracker, First { point, fact: search.flood.fact(position) })
       }),
     )
@@ -116,8 +144,8 @@ fn start_at_calls(
   }
 }
 
-inline fn Search.starts_in(self, flow: Flow, call: PointId) -> Facts {
-  @flood.passage(flow.callee(call) else panic("it's a call")).starts
+inline fn Search.starts_in(self, flow: Flow, call: PointId) -> stages.Facts {
+  @flood.passage(flow.callee(call) else panic("it's a call")).event.starts
 }
 
 // Visits the nodes that are due, and tells the flood of those whose sequences begin in their

@@ -8,14 +8,12 @@ import ./firmware { Firmware }
 import ./flow { Flow, PointId, RoutineId }
 import ./marks { Marks }
 import ./places { Fact }
-import ./stages { Event, Facts, Outcome, Stages }
+import ./stages { Event, Facts, Outcome, Stages, each_position }
 
 // What a call of one routine does to each fact. Unless a fact is intricate, the call doesn't change
-// the enable register on the way, nor turn the fact into another.
+// the enable register on the way, nor turn the fact into one that isn't in the flood.
 pub data Passage {
-  stops: Facts = 0,
-  starts: Facts = 0,
-  finishes: Facts = 0,
+  event: Event = Event {},
   intricate: Facts = 0,  // These have to be followed into the routine.
   busy: Facts = 0,       // These have to be followed by themselves inside it.
 }
@@ -44,6 +42,7 @@ pub fn Flood.clear(edit self) {
   for routine in @used { @passages[routine] = Passage {} }
   @used.clear()
   @overwrites.clear()
+  @stages.rows.clear()
 }
 
 pub fn Flood.size(self) -> Int { @members.size }
@@ -83,14 +82,6 @@ pub fn Flood.bit_of(self, fact: Fact) -> Facts {
   u64(1) << (@members.find_where(member => member.fact == fact) else return 0)
 }
 
-pub inline fn each_position(facts: Facts, visit: fn(Int)) {
-  var left = facts
-  while left != 0 {
-    visit(left.trailing_zeros())
-    left &= left - 1
-  }
-}
-
 pub fn Flood.with_kin(self, facts: Facts) -> Facts {
   var kin = u64(0)
   each_position(facts, position => { kin |= @members[position].kin })
@@ -119,14 +110,13 @@ pub inline fn Flood.sum_up(
   edit self,
   flow: Flow,
   routine: RoutineId,
-  stops: Facts,
-  finishes: Facts,
+  event: Event,
   intricate: Facts,
 ) {
-  if stops | finishes | intricate == 0 { return }
+  if event.stops | event.finishes | event.spreads | intricate == 0 { return }
   @used.push(routine)
-  edit passage = @passages[routine]
-  (passage.stops, passage.finishes, passage.intricate) = (stops, finishes, intricate)
+  @passages[routine].event = event
+  @passages[routine].intricate = intricate
   for caller in flow.callers.successors(routine) {
     @make_due(flow, caller)
     if intricate != 0 { @add_busy(caller, intricate) }
@@ -136,12 +126,12 @@ pub inline fn Flood.sum_up(
 // Records that a routine can return with facts that began in it.
 pub fn Flood.add_starts(edit self, flow: Flow, routine: RoutineId, facts: Facts) {
   if facts == 0 { return }
-  if @passages[routine].starts == 0 {
+  if @passages[routine].event.starts == 0 {
     @used.push(routine)
     for caller in flow.callers.successors(routine) { @make_due(flow, caller) }
   }
 
-  @passages[routine].starts |= facts
+  @passages[routine].event.starts |= facts
 }
 
 // Carries the `entering` facts from a routine's entry, and the `starting` ones from its calls.
@@ -161,10 +151,9 @@ pub fn Flood.cross(
     index => flow.calls.word(index) | @overwrites.word(index),
     point => {
       if flow.callee(point) is some(callee) {
-        Passage { stops, starts, finishes, .. } = @passages[callee]
-        if stops | finishes | starts != 0 {
-          @stages.add(Event { point, stops, starts: starts & starting, finishes })
-        }
+        event = @passages[callee].event
+        if event.stops | event.finishes | event.starts | event.spreads == 0 { return false }
+        @stages.add(Event { ..event, point, starts: event.starts & starting })
       } else {
         @stages.add(Event { point, stops: u64(1) << @overwritten[point] })
       }
@@ -173,5 +162,6 @@ pub fn Flood.cross(
     },
   )
 
-  @stages.carry(firmware, routine, entering)
+  @stages.cut(firmware, routine)
+  @stages.carry(flow, routine, entering)
 }

@@ -13,7 +13,7 @@ import ./floods { Flood, Passage }
 import ./flow { Flow, PointId, RoutineId }
 import ./outlines { Change, Lanes, Outline }
 import ./places { Chain, Fact, Place, Table, no_link }
-import ./stages { Facts }
+import ./stages { Event, Outcome, each_position }
 import ./stretches { Piece, Stretch, Stretches }
 import ./tracing { Tracing }
 import ./unions { Unions }
@@ -334,13 +334,13 @@ fn Search.enter(
   fact = @place(id).fact
   bit = @flood.bit_of(fact)
   if bit != 0 and @flood.passage(callee).intricate & bit == 0 {
-    Passage { stops, finishes, .. } = @flood.passage(callee)
-    call = @node(id).last
-    if stops & bit == 0 {
-      @advance(firmware, tracker, id, fact, trace.across(firmware, call, call + 1))
-    }
+    event = Event { ..@flood.passage(callee).event, starts: 0 }
+    after = trace.across(firmware, @node(id).last, @node(id).last + 1)
+    each_position(event.forward(@flood.stages.rows, bit), position => {
+      @advance(firmware, tracker, id, @flood.fact(position), after)
+    })
 
-    if finishes & bit != 0 { @finish(id, trace) }
+    if event.finishes & bit != 0 { @finish(id, trace) }
     return
   }
 

@@ -1,5 +1,5 @@
-// Carries up to 64 facts through one routine at once, with a bit for each. The facts never turn
-// into one another: an event can only stop some, start some, or be the last access for some.
+// Carries up to 64 facts through one routine at once, with a bit for each. An event can stop some,
+// start some, spread some to others, or be the last access for some.
 import ./firmware { Firmware }
 import ./flow { BlockId, Flow, PointId, RoutineId }
 import ./places { no_link }
@@ -8,7 +8,43 @@ import ./unions { Unions }
 
 pub type Facts = u64
 
-pub data Event { point: PointId, stops: Facts, starts: Facts = 0, finishes: Facts = 0 }
+pub inline fn each_position(facts: Facts, visit: fn(Int)) {
+  var left = facts
+  while left != 0 {
+    visit(left.trailing_zeros())
+    left &= left - 1
+  }
+}
+
+// Each fact that `spreads` has a row, with the other facts that it leads to.
+pub data Event {
+  point: PointId = 0,
+  first_row: u32 = 0,
+  stops: Facts = 0,
+  starts: Facts = 0,
+  finishes: Facts = 0,
+  spreads: Facts = 0,
+}
+
+inline fn Event.row(self, rows: [Facts], position: Int) -> Facts {
+  rows[@first_row + (@spreads & ~(~u64(0) <<% position)).count_ones()]
+}
+
+pub inline fn Event.forward(self, rows: [Facts], held: Facts) -> Facts {
+  var after = (held & ~@stops) | @starts
+  each_position(held & @spreads, position => { after |= @row(rows, position) })
+  after
+}
+
+inline fn Event.backward(self, rows: [Facts], wanted: Facts) -> Facts {
+  var before = (wanted & ~@stops) | @finishes
+  if wanted == 0 { return before }
+  each_position(@spreads & ~before, position => if @row(rows, position) & wanted != 0 {
+    before |= u64(1) << position
+  })
+
+  before
+}
 
 // Blocks that follow one another by shortcuts, and the range of their events.
 data Stage {
@@ -22,10 +58,11 @@ data Stage {
   last_piece: u32 = no_link,
 }
 
-// The facts that can get to a return, and those that can get to a last access.
-pub data Outcome { returned: Facts = 0, finished: Facts = 0 }
+// The facts that can get to a return, to a last access, and to an event that spreads them.
+pub data Outcome { returned: Facts = 0, finished: Facts = 0, spread: Facts = 0 }
 
 pub type Stages {
+  pub rows: List<Facts> = [],
   stages: List<Stage> = [],
   stage_at: List<u32>,  // for each block that begins one
   events: List<Event> = [],
@@ -47,9 +84,8 @@ pub fn Stages.clear(edit self) {
 pub inline fn Stages.add(edit self, event: Event) { @events.push(event) }
 
 // Follows the facts that hold at the routine's entry, and those that its events start.
-pub fn Stages.carry(edit self, firmware: Firmware, routine: RoutineId, entering: Facts) -> Outcome {
-  flow = firmware.flow
-  @cut(firmware, routine)
+pub fn Stages.carry(edit self, flow: Flow, routine: RoutineId, entering: Facts) -> Outcome {
+  for edit stage in @stages { stage.held = 0 }
   @stages[@stage_at[flow.block_of(flow.routines[routine].entry)]].held = entering
   var outcome = Outcome {}, position = 0
   while position < @stages.size {
@@ -57,7 +93,8 @@ pub fn Stages.carry(edit self, firmware: Firmware, routine: RoutineId, entering:
     var held = stage.held
     for event in @events[stage.first_event..stage.end_event] {
       outcome.finished |= held & event.finishes
-      held = (held & ~event.stops) | event.starts
+      outcome.spread |= held & event.spreads
+      held = event.forward(@rows, held)
     }
 
     last = stage.last
@@ -73,7 +110,8 @@ pub fn Stages.carry(edit self, firmware: Firmware, routine: RoutineId, entering:
   outcome
 }
 
-inline fn Stages.cut(edit self, firmware: Firmware, id: RoutineId) {
+// Divides the routine up, once it has all of its events.
+pub inline fn Stages.cut(edit self, firmware: Firmware, id: RoutineId) {
   flow = firmware.flow
   end_block = flow.routines[id].end_block
   count = u32(@events.size)
@@ -126,7 +164,7 @@ fn Stages.carry_back(edit self, flow: Flow) {
       Stage { last, first_event, end_event, .. } = @stages[position]
       var wanted = @wanted_after(flow, last)
       for event in reverse first_event..end_event {
-        wanted = (wanted & ~@events[event].stops) | @events[event].finishes
+        wanted = @events[event].backward(@rows, wanted)
         @wanted_at[event] = wanted
       }
 
@@ -157,7 +195,7 @@ inline fn Stages.add_pieces(edit self, flow: Flow, position: Int) {
 
     // An end splits a piece in two, but they share its point, so they end up in one race.
     wanted = if index + 1 < stage.end_event { @wanted_at[index + 1] } else { wanted_at_end }
-    stage.held = (stage.held & ~event.stops) | event.starts
+    stage.held = event.forward(@rows, stage.held)
     was_open = replace(edit is_open, stage.held & wanted != 0)
     is_start = event.starts & wanted != 0
     if is_start or (is_open and not was_open) {
