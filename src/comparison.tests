@@ -50,3 +50,7 @@ test "both agree on a fixed set of each kind" {
     compare(sketches.overlapping(seed))
   }
 }
+
+test "both agree where an endless loop begins with a call that only touches another element" {
+  compare(sketches.structured(each(1734, 5330, 15066)))
+}

@@ -3,6 +3,7 @@ import ./bytesets { ByteSet, ByteSets }
 import ./flow { Flow, PointId, RoutineId }
 import ./marks { Marks }
 import ./pairing { Judge }
+import ./routes { Leg }
 import ./terrain { Ground }
 import ./touches { Touch, Touches }
 import ./walks { Move, Progress, Walk, idle }
@@ -16,10 +17,10 @@ pub type Course {
 
   // Unless the paths were walked, bursts decide, and the marks mean nothing.
   is_walked: Bool = false,
-  calls: List<(PointId, Progress)> = [],
-  is_called: Marks,
-  open_before: Marks,  // the touches and calls that an open access comes to
-  open_after: Marks,   // the calls that one comes out of
+  visits: List<(PointId, Progress)> = [],  // the calls that are outlasted, and what enters them
+  events: Marks,                           // The walk comes to each call among these.
+  open_before: Marks,                      // the touches and calls that an open access comes to
+  open_after: Marks,                       // the calls that one comes out of
 
   // The touches that carry on an access, although the rest of their burst repeats a byte of it, and
   // the calls that an open access outlasts, whatever they touch.
@@ -28,7 +29,7 @@ pub type Course {
 
 pub fn Course.new(flow: Flow) -> Course {
   none_yet = Marks(flow.points.size)
-  Course { is_called: none_yet, open_before: none_yet, open_after: none_yet, exceptions: none_yet }
+  Course { events: none_yet, open_before: none_yet, open_after: none_yet, exceptions: none_yet }
 }
 
 // Whether a touch of any element can carry on an access that has these bytes.
@@ -52,11 +53,11 @@ pub fn Course.outlasts(self, flow: Flow, touches: Touches, call: PointId) -> Boo
 }
 
 pub fn Course.is_closed_before(self, call: PointId) -> Bool {
-  @is_walked and @is_called.has(call) and not @open_before.has(call)
+  @is_walked and @events.has(call) and not @open_before.has(call)
 }
 
 pub fn Course.is_closed_after(self, call: PointId) -> Bool {
-  @is_walked and @is_called.has(call) and not @open_after.has(call)
+  @is_walked and @events.has(call) and not @open_after.has(call)
 }
 
 // A walk would find nothing more if each burst is whole, as most are, or if none can be. Two
@@ -89,18 +90,26 @@ pub fn Course.follow_paths(
   flow = ground.firmware.flow
   @clear(ground.touches)
   judge.ahead.clear()
-  walk.clear()
+  @events = ground.events()
+  for head in ground.firmware.loops.endless_heads {
+    if not ground.is_event(head) { @events.remove(head) }
+  }
+
+  walk.clear(can_reject: false)
   finishing.clear()
   for runner in flow.runners {
     if not ground.can_touch(runner.routine) { continue }
-    question = walk.in_routine(flow, runner.routine, idle)
-    _ = walk.rejects(ground.firmware, ground.events(), question, (point, progress) => {
-      @step(ground, edit judge, edit finishing, point, progress)
+    question = walk.in_routine(flow, ground.route(), runner.routine, idle)
+    _ = walk.rejects(flow, ground.route(), question, (leg, progress) => {
+      // Most moves are these two, so they're kept clear of the rest.
+      if leg.ending is :return_from(_) { return :pass }
+      if progress == idle and leg.ending is :call(_) { return :enter }
+      @step(ground, edit judge, edit finishing, leg, progress)
     })
   }
 
-  for (call, progress) in @calls {
-    @is_called.add(call)
+  walk.each_call_left_open(ground.route(), call => { @open_after.add(call) })
+  for (call, progress) in @visits {
     if flow.callee(call) is some(callee) and walk.leaves_open(callee, progress) {
       @open_after.add(call)
     }
@@ -112,8 +121,7 @@ fn Course.clear(edit self, touches: Touches) {
   @openings.clear()
   @opening_of.clear()
   @opening_of.grow_by(touches.all.size, none)
-  @calls.clear()
-  @is_called.clear()
+  @visits.clear()
   @open_before.clear()
   @open_after.clear()
   @exceptions.clear()
@@ -124,14 +132,16 @@ fn Course.step(
   ground: Ground,
   edit judge: Judge,
   edit finishing: Walk,
-  point: PointId,
+  leg: Leg,
   progress: Progress,
 ) -> Move {
+  point = leg.point
+
   // A stray byte would otherwise put a main loop's whole accesses out of step for good.
-  is_carried_round = progress.is_open() and ground.begins_endless(point)
+  is_carried_round = progress.is_open() and leg.begins_endless
   if is_carried_round and judge.comes_out_whole(ground, point, idle) { return :restart }
 
-  move = if ground.callee_at(point) is some(callee) {
+  move = if leg.ending is :call(callee) {
     outlasts = progress.is_open()
       and is_outlasted(ground, edit judge, edit finishing, point, callee, progress)
     @step_call(point, progress, ground.is_self_contained(callee), outlasts)
@@ -142,7 +152,7 @@ fn Course.step(
 
   is_doubtful = progress.is_open()
     and move is :enter | :become(_)
-    and ground.is_event(point)
+    and (move is :enter or ground.is_event(point))
     and judge.may_begin_anew(ground, point, progress)
   if not is_doubtful { move } else if move is :become(after) { :fork_as(after) } else { :fork_into }
 }
@@ -189,7 +199,7 @@ fn is_outlasted(
 ) -> Bool {
   if ground.is_self_contained(callee) { return true }
   if not ground.is_in_gap(call) { return false }
-  question = finishing.in_routine(ground.firmware.flow, callee, progress)
+  question = finishing.in_routine(ground.firmware.flow, ground.route(), callee, progress)
   judge.leaves_unfinished(ground, edit finishing, question)
 }
 
@@ -201,9 +211,9 @@ fn Course.step_call(
   outlasts: Bool,
 ) -> Move {
   inner = if is_self_contained { idle } else { progress }
-  @calls.push((call, inner))
   if progress.is_open() { @open_before.add(call) }
   if not outlasts { return :enter }
   @exceptions.add(call)
+  @visits.push((call, inner))
   :visit(inner)
 }

@@ -15,6 +15,7 @@ pub fn Marks.new(limit: Int) -> Marks {
 
 pub fn Marks.has(self, number: u32) -> Bool { (@words[number / 64] >> (number % 64)) & 1 == 1 }
 
+// Whether nothing has been added since it was last cleared.
 pub fn Marks.is_empty(self) -> Bool { @end_used == 0 }
 
 // Returns whether the number is new.
@@ -26,6 +27,8 @@ pub fn Marks.add(edit self, number: u32) -> ignorable Bool {
   @words[index] = before | (u64(1) << (number % 64))
   @words[index] != before
 }
+
+pub fn Marks.remove(edit self, number: u32) { @words[number / 64] &= ~(u64(1) << (number % 64)) }
 
 pub fn Marks.clear(edit self) {
   if @end_used == 0 { return }

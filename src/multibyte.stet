@@ -78,10 +78,12 @@ fn Finder.survey(edit self, firmware: Firmware) {
   }
 
   @surveyed = @touches.element
+  @terrain.route_all(firmware)
 }
 
 fn Finder.lone_starts(edit self, firmware: Firmware) -> List<PointId> {
   if @touches.element.index is not none { return @lone_by_bursts(firmware) }
+  if @touches.are_unbroken(firmware.flow) { return [] }
   @lone_by_paths(firmware) catch _ { @lone_by_bursts(firmware) }
 }
 

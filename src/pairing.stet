@@ -5,6 +5,7 @@
 // touched every byte, and the bursts only settle what can be told in more than one way.
 import ./bytesets { ByteSet, ByteSets }
 import ./flow { Flow, PointId }
+import ./routes { Leg }
 import ./terrain { Ground }
 import ./touches { Touch }
 import ./walks { Move, Progress, Question, Walk, idle }
@@ -112,9 +113,9 @@ pub fn Judge.comes_out_whole(
   start: PointId,
   progress: Progress,
 ) -> Bool {
-  question = @ahead.from_point(ground.firmware.flow, start, progress)
-  not @ahead.rejects(ground.firmware, ground.events(), question, (point, reached) => {
-    ground.strictly(edit @sets, point, reached, looks_on: false)
+  question = @ahead.from_event(ground.firmware.flow, ground.route(), start, progress)
+  not @ahead.rejects(ground.firmware.flow, ground.route(), question, (leg, reached) => {
+    ground.strictly(edit @sets, leg, reached, looks_on: false)
   })
 }
 
@@ -126,16 +127,17 @@ pub fn Judge.leaves_unfinished(
   question: Question,
 ) -> Bool {
   finishing.rejects(
-    ground.firmware,
-    ground.events(),
+    ground.firmware.flow,
+    ground.route(),
     question,
-    (point, progress) => @to_finish(ground, point, progress),
+    (leg, progress) => @to_finish(ground, leg, progress),
   )
 }
 
-fn Judge.to_finish(edit self, ground: Ground, point: PointId, progress: Progress) -> Move {
-  if progress.is_open() and ground.begins_endless(point) { return :reject }
-  touch = ground.access_at(point) else return ground.between_touches(point, progress)
+inline fn Judge.to_finish(edit self, ground: Ground, leg: Leg, progress: Progress) -> Move {
+  if progress.is_open() and leg.begins_endless { return :reject }
+  if leg.ending is not :other_event { return ground.between_touches(leg, progress) }
+  touch = ground.access_at(leg.point) else return :pass
   if touch.in_loop is not none {
     return if progress.is_open() { :reject } else { :stop }
   }
@@ -156,15 +158,16 @@ pub fn Judge.lone_starts(
 ) -> List<PointId> {
   flow = ground.firmware.flow
   @ahead.clear()
-  onward.clear()
+  onward.clear(can_reject: false)
   finishing.clear()
   var lone = List<PointId>()
   for access in ground.touches.all {
     if access.in_loop is none { continue }
-    after_loop = onward.from_point(flow, access.point, idle)
-    _ = onward.rejects(ground.firmware, ground.events(), after_loop, (start, _) => {
-      if not ground.is_event(start) { return :pass }
-      question = finishing.from_point(flow, start, idle)
+    after_loop = onward.from_event(flow, ground.route(), access.point, idle)
+    _ = onward.rejects(ground.firmware.flow, ground.route(), after_loop, (leg, _) => {
+      start = leg.point
+      if leg.ending is not :call(_) and not ground.is_event(start) { return :pass }
+      question = finishing.from_event(flow, ground.route(), start, idle)
       is_lone = @leaves_unfinished(ground, edit finishing, question)
       if is_lone { lone.push(start) }
       touch = ground.touch_at(start) else return :enter

@@ -1,5 +1,6 @@
 // A hash table of places in a search. Most searches are tiny and a few are huge, so unlike a Map,
 // it's cleared in a time that depends only on what it holds.
+import hint
 import ./flow { PointId }
 
 // What keeps a sequence open. Each tracker packs its own facts.
@@ -52,18 +53,8 @@ pub inline fn Table.find_or_add(edit self, place: Place, value: V) -> (u32, Bool
   (added, true)
 }
 
-pub fn Table.get(self, place: Place) -> V? {
-  if @entries.is_empty() { return none }
-  var position = @buckets[@bucket_of(place)]
-  while position != no_link {
-    if @entries[position].place == place { return @entries[position].value }
-    position = @entries[position].older
-  }
-
-  none
-}
-
 fn Table.grow(edit self) {
+  hint.no_inline()
   @buckets = List.filled(max(2 * @buckets.size, 512), no_link)
   for position in 0..u32(@entries.size) {
     bucket = @bucket_of(@entries[position].place)

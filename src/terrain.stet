@@ -4,6 +4,7 @@ import ./bytesets { ByteSet, ByteSets }
 import ./firmware { Firmware }
 import ./flow { Flow, PointId, RoutineId }
 import ./marks { Marks }
+import ./routes { Leg, Route }
 import ./touches { Touch, Touches }
 import ./walks { Move, Progress, Walk, idle }
 
@@ -23,6 +24,10 @@ pub type Terrain {
   // loops.
   events: Marks,
   cycles: Marks,
+
+  // A rule that looks ahead never enters a passive routine, so those are only routed on request.
+  route: Route = Route(),
+  unrouted: List<RoutineId> = [],
 }
 
 pub fn Terrain.new(flow: Flow) -> Terrain {
@@ -49,10 +54,19 @@ pub fn Terrain.survey(
   // In a cycle, the order of judging can change the answers. It can also decide whether a walk gets
   // to where there are too many ways.
   @mark(firmware, touches)
+  for routine in copy @routines { @add_to_route(firmware, routine) }
   walk.clear()
   for routine in @usual_order(firmware.flow) {
     @judge(firmware, touches, routine, edit sets, edit walk)
   }
+}
+
+pub fn Terrain.route_all(edit self, firmware: Firmware) {
+  while @unrouted.pop() is some(routine) { @add_to_route(firmware, routine) }
+}
+
+fn Terrain.add_to_route(edit self, firmware: Firmware, routine: RoutineId) {
+  @route.add(firmware, @events, routine, callee => @standings[callee] is not :outside)
 }
 
 fn Terrain.mark(edit self, firmware: Firmware, touches: Touches) {
@@ -61,6 +75,8 @@ fn Terrain.mark(edit self, firmware: Firmware, touches: Touches) {
   @routines.clear()
   @ragged.clear()
   @events.clear()
+  @route.clear(flow)
+  @unrouted.clear()
   for head in firmware.loops.endless_heads { @events.add(head) }
   for touch in touches.all {
     if touches.owns(touch) { @add_event(flow, touch.point, :active) }
@@ -106,7 +122,9 @@ fn Terrain.judge_quickly(
     routine = cycles.members(cycle)[0]
     if @standings[routine] is :passive {
       @standings[routine] = :self_contained
+      @unrouted.push(routine)
     } else {
+      @add_to_route(firmware, routine)
       @judge(firmware, touches, routine, edit sets, edit walk)
     }
 
@@ -137,7 +155,7 @@ fn Terrain.judge(
   edit walk: Walk,
 ) {
   if not @ragged.has(routine) {
-    question = walk.in_routine(firmware.flow, routine, idle)
+    question = walk.in_routine(firmware.flow, @route, routine, idle)
     if @rejects(firmware, touches, question, edit sets, edit walk) {
       @ragged.add(routine)
     } else if not walk.leaves_open(routine, idle) {
@@ -161,8 +179,8 @@ fn Terrain.rejects(
   edit walk: Walk,
 ) -> Bool {
   ground = Ground { firmware, touches, terrain: self }
-  walk.rejects(firmware, @events, question, (point, progress) => {
-    ground.strictly(edit sets, point, progress, looks_on: true)
+  walk.rejects(firmware.flow, @route, question, (leg, progress) => {
+    ground.strictly(edit sets, leg, progress, looks_on: true)
   })
 }
 
@@ -170,6 +188,8 @@ fn Terrain.rejects(
 pub data Ground { firmware: read Firmware, touches: read Touches, terrain: read Terrain }
 
 pub fn Ground.events(self) -> read Marks { @terrain.events }
+
+pub fn Ground.route(self) -> read Route { @terrain.route }
 
 pub fn Ground.can_touch(self, routine: RoutineId) -> Bool {
   @terrain.standings[routine] is not :outside
@@ -201,10 +221,6 @@ pub fn Ground.is_in_gap(self, point: PointId) -> Bool {
   @touches.is_in_gap(@firmware.flow.address(point))
 }
 
-pub inline fn Ground.begins_endless(self, point: PointId) -> Bool {
-  @firmware.loops.begins_endless(@firmware.flow, point)
-}
-
 // Whether this is a touch, or a call that can lead to one.
 pub fn Ground.is_event(self, point: PointId) -> Bool {
   @events().has(point) and (@touch_at(point) is not none or @callee_at(point) is not none)
@@ -212,16 +228,15 @@ pub fn Ground.is_event(self, point: PointId) -> Bool {
 
 // The move at anything but a touch, for a rule that looks ahead. It rejects an access that's still
 // open when its runner ends, or a self-contained routine.
-pub inline fn Ground.between_touches(self, point: PointId, progress: Progress) -> Move {
-  flow = @firmware.flow
-  if @callee_at(point) is some(callee) {
-    return if @is_self_contained(callee) { :pass } else { :enter }
+pub inline fn Ground.between_touches(self, leg: Leg, progress: Progress) -> Move {
+  match leg.ending {
+    :call(callee) => if @is_self_contained(callee) { :pass } else { :enter }
+    :return_from(routine) => {
+      is_end = @is_self_contained(routine) or @firmware.flow.routines[routine].call_sites.is_empty()
+      if not is_end { :pass } else if progress.is_open() { :reject } else { :stop }
+    }
+    :nothing | :other_event => :pass
   }
-
-  if not flow.is_return(point) { return :pass }
-  routine = flow.routine_of(point)
-  is_end = @is_self_contained(routine) or flow.routines[routine].call_sites.is_empty()
-  if not is_end { :pass } else if progress.is_open() { :reject } else { :stop }
 }
 
 pub inline fn after(edit sets: ByteSets, so_far: ByteSet, touch: Touch) -> Progress {
@@ -234,15 +249,16 @@ pub inline fn after(edit sets: ByteSets, so_far: ByteSet, touch: Touch) -> Progr
 pub inline fn Ground.strictly(
   self,
   edit sets: ByteSets,
-  point: PointId,
+  leg: Leg,
   progress: Progress,
   looks_on: Bool,
 ) -> Move {
-  if progress != idle and @begins_endless(point) {
+  if progress != idle and leg.begins_endless {
     return if progress.is_open() { :reject } else { :stop }
   }
 
-  touch = @access_at(point) else return @between_touches(point, progress)
+  if leg.ending is not :other_event { return @between_touches(leg, progress) }
+  touch = @access_at(leg.point) else return :pass
   if touch.in_loop is not none {
     return if progress.is_finished() { :stop } else { :reject }
   }

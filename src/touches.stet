@@ -4,7 +4,7 @@ import ./bursts { Cutter, Member, Role }
 import ./bytesets { ByteSets }
 import ./conflicts { Kind }
 import ./firmware { Firmware }
-import ./flow { PointId }
+import ./flow { Flow, PointId }
 import ./isa { Address }
 import ./loops { LoopId }
 
@@ -109,4 +109,20 @@ pub inline fn Touches.position(self, firmware: Firmware, point: PointId) -> u32?
 pub fn Touches.is_in_gap(self, address: Address) -> Bool {
   after = @gaps.partition_point(((first, _)) => first < address)
   @gaps.get(after - 1) is some((_, next)) and address < next
+}
+
+// Whether the element is only touched by whole bursts, each in one block with nothing else that
+// could touch the variable in its way. Then no path can leave an access unfinished.
+pub fn Touches.are_unbroken(self, flow: Flow) -> Bool {
+  for position, touch in @all {
+    if not @owns(touch) { continue }
+    if not touch.role.is_whole { return false }
+    if touch.role.next is none { continue }
+    next = @all[position + 1]
+    is_straight =
+      next.address == touch.role.next and flow.block_of(next.point) == flow.block_of(touch.point)
+    if not is_straight or flow.calls.first_in(touch.point, next.point) < next.point { return false }
+  }
+
+  flow.is_tidy
 }

@@ -4,11 +4,11 @@
 // each return. A subroutine is followed once for each progress that enters it, so what one caller
 // has touched never leaks into another. A walk keeps what it has learned for the next question, so
 // it has to be given the same rule until it's cleared.
+import hint
 import ./bytesets { ByteSet }
-import ./firmware { Firmware }
 import ./flow { Flow, PointId, RoutineId }
-import ./marks { Marks }
-import ./places { Chain, Table, no_link }
+import ./places { Chain, no_link }
+import ./routes { Leg, LegId, Route }
 
 // An access is idle, or open with some bytes so far, or has just been finished by one byte.
 pub data Progress { bits: u32 }
@@ -47,31 +47,43 @@ const spare_nodes_per_point = 64
 
 pub data TooManyWays {}
 
-// `inherited` is the progress that the routine was entered with.
-data Place { point: PointId, inherited: Progress, progress: Progress }
+// A progress, at the point where a leg begins or at the one where it ends. A slot is twice the
+// leg's number, plus one if it's the latter. A node covers the code from there up to the first move
+// that isn't a pass. Its context is its routine's summary, and `older` is the slot's node before
+// it.
+data Node { context: u32, progress: Progress, slot: u32, older: u32, last_link: u32 = no_link }
 
-// This is inherited where the caller could be any.
-const unknown = Progress { bits: 0xffff_ffff }
+// This is the context where the caller could be any.
+const any_caller = no_link
 
-// A node covers the code from its place up to the first move that isn't a pass. `older` is the node
-// that was added before it in the same bucket.
-data Node { place: Place, older: u32, last_link: u32 = no_link, is_rejected: Bool = false }
+// This takes the place of a rejected node's links.
+const rejected = no_link - 1
 
 // The nodes that lead to one node are chained together.
 data Link { from: u32, previous: u32 }
 
-// What comes of entering a routine with one progress.
-data Summary { exits: Chain = Chain {}, callers: Chain = Chain {}, leaves_open: Bool = false }
+// What comes of entering a routine with one progress. `older` is the routine's summary before it.
+data Summary {
+  routine: RoutineId,
+  progress: Progress,
+  older: u32,
+  node: u32,
+  exits: Chain = Chain {},
+  callers: Chain = Chain {},
+  leaves_open: Bool = false,
+}
 
 data Exit { progress: Progress, next: u32 = no_link }
 
-data Caller { node: u32, call: PointId, next: u32 = no_link }
+data Caller { node: u32, leg: LegId, next: u32 = no_link }
 
 pub type Walk {
+  can_reject: Bool = true,  // Otherwise there's no need for links.
   nodes: List<Node> = [],
-  buckets: List<u32> = [],  // There's a power of two of these, and a point's nodes share one.
+  newest_nodes: List<u32> = [],  // for each slot
   links: List<Link> = [],
-  summaries: Table<Summary> = Table<Summary>(),
+  summaries: List<Summary> = [],
+  newest_summaries: List<u32> = [],  // for each routine
   exits: List<Exit> = [],
   callers: List<Caller> = [],
   due: List<u32> = [],  // The newest come first, so a question needn't wait for an earlier one's.
@@ -80,10 +92,11 @@ pub type Walk {
 
 pub fn Walk.new() -> Walk { Walk {} }
 
-pub fn Walk.clear(edit self) {
-  if @nodes.is_empty() { return }
-  for node in @nodes { @buckets[node.place.point & (@buckets.size - 1)] = no_link }
+pub fn Walk.clear(edit self, can_reject: Bool = true) {
+  @can_reject = can_reject
+  for summary in @summaries { @newest_summaries[summary.routine] = no_link }
   @nodes.clear()
+  @newest_nodes.clear()
   @links.clear()
   @summaries.clear()
   @exits.clear()
@@ -91,14 +104,40 @@ pub fn Walk.clear(edit self) {
   @due.clear()
 }
 
-// Asks about the code from a point on, and on into all of its routine's callers.
-pub fn Walk.from_point(edit self, flow: Flow, point: PointId, progress: Progress) -> Question {
-  Question { node: @node_at(flow, Place { point, inherited: unknown, progress }) }
+fn Walk.make_room(edit self, flow: Flow, route: Route) {
+  @newest_nodes.grow_to(2 * route.legs.size, no_link)
+  @newest_summaries.grow_to(flow.routines.size, no_link)
+}
+
+// Asks about the code from an event on, and on into all of its routine's callers.
+pub fn Walk.from_event(
+  edit self,
+  flow: Flow,
+  route: Route,
+  event: PointId,
+  progress: Progress,
+) -> Question {
+  @make_room(flow, route)
+  Question {
+    node: @node_at(flow, route, end_slot(route, route.leading_to(event)), any_caller, progress),
+  }
 }
 
 // Asks about the code from a routine's entry as far as its returns.
-pub fn Walk.in_routine(edit self, flow: Flow, routine: RoutineId, progress: Progress) -> Question {
-  Question { node: @node_at(flow, entry_of(flow, routine, progress)) }
+pub fn Walk.in_routine(
+  edit self,
+  flow: Flow,
+  route: Route,
+  routine: RoutineId,
+  progress: Progress,
+) -> Question {
+  @make_room(flow, route)
+  summary = @summary_for(flow, route, routine, progress)
+  Question { node: @summaries[summary].node }
+}
+
+fn end_slot(route: Route, leg: LegId) -> u32 {
+  if route.legs[leg].is_one_point { 2 * leg } else { 2 * leg + 1 }
 }
 
 // With no node, a question takes in all that earlier ones have left unexplored.
@@ -109,134 +148,190 @@ pub const the_rest = Question { node: none }
 // Returns whether the rule rejects any path.
 pub fn Walk.rejects<E>(
   edit self,
-  firmware: Firmware,
-  events: Marks,
+  flow: Flow,
+  route: Route,
   question: Question,
-  rule: fn(PointId, Progress) -> Move fails E,
+  rule: fn(Leg, Progress) -> Move fails E,
 ) -> Bool {
   loop {
-    if question.node is some(first) and @nodes[first].is_rejected { return true }
+    if question.node is some(first) and @nodes[first].last_link == rejected { return true }
     id = @due.pop() else return false
-    @visit(firmware, events, id, rule)
+    @visit(flow, route, id, rule)
   }
 }
 
 inline fn Walk.visit<E>(
   edit self,
-  firmware: Firmware,
-  events: Marks,
+  flow: Flow,
+  route: Route,
   id: u32,
-  rule: fn(PointId, Progress) -> Move fails E,
+  rule: fn(Leg, Progress) -> Move fails E,
 ) {
-  flow = firmware.flow
-  var place = copy @nodes[id].place
-  block_id = flow.block_of(place.point)
-  block = flow.blocks[block_id]
-  loop {
-    event = events.first_in(place.point, firmware.shortcuts.horizon(block_id))
-    place.point = min(event, block.last)
-    if event > block.last and not block.returns {
-      // There's a node where a shortcut lands, and that's never at an event. So the nodes come in
-      // the same order as without shortcuts, and run out of room in just the same cases.
-      landing = firmware.shortcuts.follow(block_id, event)
-      if landing == block_id { return @go_past(flow, id, place) }
-      return @link(flow, id, Place { ..place, point: flow.blocks[landing].first })
+  context = @nodes[id].context
+  var leg = @nodes[id].slot / 2, progress = copy @nodes[id].progress
+  while route.legs[leg].ending is not :nothing {
+    match rule(route.legs[leg], progress) {
+      :pass if route.legs[leg].runs_on => {
+        leg += 1
+        continue
+      }
+      :pass => {}
+      :become(after) => progress = after
+      :enter => return @enter(flow, route, id, leg)
+      :visit(inner) => _ = @follow_call(flow, route, id, leg, inner)
+      :restart => return @restart(flow, route, id, leg)
+      :fork_into => {
+        @restart(flow, route, id, leg)
+        return @enter(flow, route, id, leg)
+      }
+      :fork_as(after) => {
+        @restart(flow, route, id, leg)
+        progress = after
+      }
+      :stop => return
+      :reject => return @reject(id)
     }
 
-    move = rule(place.point, place.progress)
-    if move is not :pass or place.point == block.last { return @make_move(flow, id, place, move) }
-    place.point += 1
+    if route.legs[leg].ending is :return_from(routine) {
+      return @leave(flow, route, id, routine, progress)
+    }
+
+    break
   }
+
+  @go_past(flow, route, id, leg, context, progress)
+}
+
+fn Walk.restart(edit self, flow: Flow, route: Route, id: u32, leg: LegId) {
+  @link(id, @node_at(flow, route, end_slot(route, leg), @nodes[id].context, idle))
 }
 
 // Whether a routine that has been entered with this progress can return with an access open.
 pub fn Walk.leaves_open(self, routine: RoutineId, progress: Progress) -> Bool {
-  @summaries.get(summary_key(routine, progress)) is some(summary) and summary.leaves_open
+  @summaries[
+    @find_summary(routine, progress) else panic("the routine was entered with it")
+  ].leaves_open
 }
 
-fn summary_key(routine: RoutineId, progress: Progress) -> places.Place {
-  places.Place { point: routine, context: progress.bits, fact: 0 }
-}
-
-fn Walk.summary(self, position: u32) -> edit Summary { @summaries.entries[position].value }
-
-fn entry_of(flow: Flow, routine: RoutineId, progress: Progress) -> Place {
-  Place { point: flow.routines[routine].entry, inherited: progress, progress }
-}
-
-inline fn Walk.make_move(edit self, flow: Flow, id: u32, place: Place, move: Move) {
-  if move is :restart | :fork_into | :fork_as(_) {
-    @link(flow, id, Place { ..place, progress: idle })
-  }
-
-  match move {
-    :pass => @advance(flow, id, place)
-    :become(progress) | :fork_as(progress) => @advance(flow, id, Place { ..place, progress })
-    :enter | :fork_into => @enter(flow, id, place)
-    :visit(progress) => {
-      _ = @follow_call(flow, id, Place { ..place, progress })
-      @advance(flow, id, place)
+// Visits the calls that have been entered, and can return with an access open.
+pub fn Walk.each_call_left_open(self, route: Route, visit: fn(PointId)) {
+  for summary in @summaries {
+    var next = if summary.leaves_open { summary.callers.first } else { no_link }
+    while next != no_link {
+      visit(route.legs[@callers[next].leg].point)
+      next = @callers[next].next
     }
-    :restart | :stop => {}
-    :reject => @reject(id)
   }
 }
 
-fn Walk.enter(edit self, flow: Flow, id: u32, call: Place) {
-  callee = @follow_call(flow, id, call)
-  (summary, _) = @summaries.find_or_add(summary_key(callee, call.progress), Summary {})
+inline fn Walk.find_summary(self, routine: RoutineId, progress: Progress) -> u32? {
+  var next = @newest_summaries[routine]
+  while next != no_link {
+    if @summaries[next].progress == progress { return next }
+    next = @summaries[next].older
+  }
+
+  none
+}
+
+inline fn Walk.summary_for(
+  edit self,
+  flow: Flow,
+  route: Route,
+  routine: RoutineId,
+  progress: Progress,
+) -> u32 {
+  if @find_summary(routine, progress) is some(known) { return known }
+  id = u32(@summaries.size)
+  node = @node_at(flow, route, 2 * route.entry(routine), id, progress)
+  @summaries.push(Summary {
+    routine,
+    progress,
+    older: replace(edit @newest_summaries[routine], id),
+    node,
+  })
+
+  id
+}
+
+inline fn Walk.follow_call(
+  edit self,
+  flow: Flow,
+  route: Route,
+  id: u32,
+  leg: LegId,
+  progress: Progress,
+) -> u32 {
+  :call(callee) = route.legs[leg].ending else panic("a rule only follows calls")
+  summary = @summary_for(flow, route, callee, progress)
+  @link(id, @summaries[summary].node)
+  summary
+}
+
+fn Walk.enter(edit self, flow: Flow, route: Route, id: u32, leg: LegId) {
+  Node { context, progress, .. } = @nodes[id]
+  summary = @follow_call(flow, route, id, leg, progress)
   position = u32(@callers.size)
-  @callers.push(Caller { node: id, call: call.point })
-  if @summary(summary).callers.add(position) is some(previous) {
+  @callers.push(Caller { node: id, leg })
+  if @summaries[summary].callers.add(position) is some(previous) {
     @callers[previous].next = position
   }
 
-  var next = @summary(summary).exits.first
+  var next = @summaries[summary].exits.first
   while next != no_link {
-    @go_past(flow, id, Place { ..call, progress: @exits[next].progress })
-    next = @exits[next].next
+    exit = @exits[next]
+    @go_past(flow, route, id, leg, context, exit.progress)
+    next = exit.next
   }
 }
 
-fn Walk.follow_call(edit self, flow: Flow, id: u32, call: Place) -> RoutineId {
-  callee = flow.callee(call.point) else panic("a rule only follows calls")
-  @link(flow, id, entry_of(flow, callee, call.progress))
-  callee
+// Goes on from a leg that has left this progress.
+inline fn Walk.go_past(
+  edit self,
+  flow: Flow,
+  route: Route,
+  id: u32,
+  leg: LegId,
+  context: u32,
+  progress: Progress,
+) {
+  var next = route.legs[leg].next, later = route.legs[leg].branch
+  while next != no_link {
+    @link(id, @node_at(flow, route, 2 * next, context, progress))
+    (next, later) = (later, no_link)
+  }
 }
 
-// Goes on from an instruction that has left this progress.
-inline fn Walk.advance(edit self, flow: Flow, id: u32, place: Place) {
-  if flow.is_return(place.point) { @leave(flow, id, place) } else { @go_past(flow, id, place) }
-}
-
-fn Walk.go_past(edit self, flow: Flow, id: u32, place: Place) {
-  flow.each_successor(place.point, next => @link(flow, id, Place { ..place, point: next }))
-}
-
-fn Walk.leave(edit self, flow: Flow, id: u32, place: Place) {
-  routine = flow.routine_of(place.point)
-  if place.inherited == unknown {
+fn Walk.leave(
+  edit self,
+  flow: Flow,
+  route: Route,
+  id: u32,
+  routine: RoutineId,
+  progress: Progress,
+) {
+  summary = @nodes[id].context
+  if summary == any_caller {
     for call in flow.routines[routine].call_sites {
-      @go_past(flow, id, Place { ..place, point: call })
+      @go_past(flow, route, id, route.leading_to(call), any_caller, progress)
     }
 
     return
   }
 
-  (summary, _) = @summaries.find_or_add(summary_key(routine, place.inherited), Summary {})
-  if not @add_exit(summary, place.progress) { return }
-  var next = @summary(summary).callers.first
+  if not @add_exit(summary, progress) { return }
+  var next = @summaries[summary].callers.first
   while next != no_link {
     caller = @callers[next]
-    inherited = @nodes[caller.node].place.inherited
-    @go_past(flow, caller.node, Place { point: caller.call, inherited, progress: place.progress })
+    @go_past(flow, route, caller.node, caller.leg, @nodes[caller.node].context, progress)
     next = caller.next
   }
 }
 
 // Returns whether the exit is new.
-fn Walk.add_exit(edit self, summary: u32, progress: Progress) -> Bool {
-  var next = @summary(summary).exits.first
+inline fn Walk.add_exit(edit self, id: u32, progress: Progress) -> Bool {
+  edit summary = @summaries[id]
+  var next = summary.exits.first
   while next != no_link {
     if @exits[next].progress == progress { return false }
     next = @exits[next].next
@@ -244,54 +339,60 @@ fn Walk.add_exit(edit self, summary: u32, progress: Progress) -> Bool {
 
   position = u32(@exits.size)
   @exits.push(Exit { progress })
-  if @summary(summary).exits.add(position) is some(previous) { @exits[previous].next = position }
-  if progress.is_open() { @summary(summary).leaves_open = true }
+  if summary.exits.add(position) is some(previous) { @exits[previous].next = position }
+  if progress.is_open() { summary.leaves_open = true }
   true
 }
 
-inline fn Walk.node_at(edit self, flow: Flow, place: Place) -> u32 {
-  if 2 * @nodes.size >= @buckets.size { @grow() }
-  bucket = place.point & (@buckets.size - 1)
-  var next = @buckets[bucket], count = 0
+inline fn Walk.node_at(
+  edit self,
+  flow: Flow,
+  route: Route,
+  slot: u32,
+  context: u32,
+  progress: Progress,
+) -> u32 {
+  older = @newest_nodes[slot]
+  var next = older, count = 0
   while next != no_link {
-    if @nodes[next].place == place { return next }
-    count += Int(@nodes[next].place.point == place.point)
-    next = @nodes[next].older
+    node = @nodes[next]
+    if (node.context == context) & (node.progress == progress) { return next }
+    count += 1
+    next = node.older
   }
 
-  if count >= spare_nodes_per_point {
-    calls = flow.routines[flow.routine_of(place.point)].call_sites.size
-    if count == spare_nodes_per_point + calls { fail TooManyWays {} }
-  }
-
+  if count >= spare_nodes_per_point { check_room(flow, route.legs[slot / 2].point, count) }
   id = u32(@nodes.size)
-  @nodes.push(Node { place, older: replace(edit @buckets[bucket], id) })
+  @newest_nodes[slot] = id
+  @nodes.push(Node { context, progress, slot, older })
   @due.push(id)
   id
 }
 
-fn Walk.grow(edit self) {
-  @buckets = List.filled(max(2 * @buckets.size, 1024), no_link)
-  for id, edit node in @nodes {
-    node.older = replace(edit @buckets[node.place.point & (@buckets.size - 1)], u32(id))
-  }
+fn check_room(flow: Flow, point: PointId, count: Int) {
+  hint.no_inline()
+  calls = flow.routines[flow.routine_of(point)].call_sites.size
+  if count == spare_nodes_per_point + calls { fail TooManyWays {} }
 }
 
-fn Walk.link(edit self, flow: Flow, from: u32, place: Place) {
-  id = @node_at(flow, place)
-  if @nodes[id].is_rejected { return @reject(from) }
-  previous = replace(edit @nodes[id].last_link, u32(@links.size))
+inline fn Walk.link(edit self, from: u32, to: u32) {
+  if not @can_reject { return }
+  previous = @nodes[to].last_link
+  if previous == rejected { return @reject(from) }
+  @nodes[to].last_link = u32(@links.size)
   @links.push(Link { from, previous })
 }
 
 fn Walk.reject(edit self, start: u32) {
-  @rejecting.push(start)
-  while @rejecting.pop() is some(id) {
-    @nodes[id].is_rejected = true
-    var link = replace(edit @nodes[id].last_link, no_link)
-    while link != no_link {
+  hint.no_inline()
+  var id = start
+  loop {
+    var link = replace(edit @nodes[id].last_link, rejected)
+    while link < rejected {
       @rejecting.push(@links[link].from)
       link = @links[link].previous
     }
+
+    id = @rejecting.pop() else return
   }
 }

@@ -1,4 +1,6 @@
+import ./firmware { Firmware }
 import ./helpers { firmware_of }
+import ./marks { Marks }
 
 // In these tests, `ei n` adds n to what's open, and `di n` rejects a path that has n.
 fn rule(flow: Flow, point: PointId, progress: Progress) -> Move {
@@ -11,16 +13,28 @@ fn rule(flow: Flow, point: PointId, progress: Progress) -> Move {
   }
 }
 
-fn Walk.answer(edit self, firmware: Firmware, question: Question) -> Bool {
-  var events = Marks(firmware.flow.points.size)
+// Every point is an event.
+fn route_of(firmware: Firmware) -> Route {
+  var events = Marks(firmware.flow.points.size), route = Route()
   for point in 0..u32(firmware.flow.points.size) { events.add(point) }
-  @rejects(firmware, events, question, (at, progress) => rule(firmware.flow, at, progress))
+  route.clear(firmware.flow)
+  for routine in 0..u32(firmware.flow.routines.size) {
+    route.add(firmware, events, routine, _ => true)
+  }
+
+  route
+}
+
+fn Walk.answer(edit self, firmware: Firmware, question: Question) -> Bool {
+  flow = firmware.flow
+  @rejects(flow, route_of(firmware), question, (leg, progress) => rule(flow, leg.point, progress))
 }
 
 fn is_rejected(source: Str) -> Bool {
   firmware = firmware_of("reset: {source}")
   var walk = Walk()
-  question = walk.in_routine(firmware.flow, firmware.flow.runners[0].routine, idle)
+  question =
+    walk.in_routine(firmware.flow, route_of(firmware), firmware.flow.runners[0].routine, idle)
   walk.answer(firmware, question)
 }
 
@@ -43,11 +57,11 @@ test "a later question is answered by what an earlier one found" {
   flow = firmware.flow
   sub = flow.callee(flow.routines[flow.runners[0].routine].entry) else panic("it's a call")
   var walk = Walk()
-  inside = walk.in_routine(flow, sub, idle)
+  inside = walk.in_routine(flow, route_of(firmware), sub, idle)
   expect not walk.answer(firmware, inside)
   expect walk.leaves_open(sub, idle)
   for _ in 0..2 {
-    onward = walk.from_point(flow, flow.routines[sub].entry, idle)
+    onward = walk.from_event(flow, route_of(firmware), flow.routines[sub].entry, idle)
     expect walk.answer(firmware, onward)
   }
 }
