@@ -1,5 +1,6 @@
 // The command line. Only this module reads files or prints.
 import cli
+import cores
 import io
 import system
 import ./assembly
@@ -48,7 +49,7 @@ fn load(image_file: cli.File, map_file: cli.File, priorities_file: cli.File) -> 
 fn run(command: Command) -> Outcome {
   match command {
     :check(image, map, ranks) => {
-      (output, has_races) = report.races_text(load(image, map, ranks))
+      (output, has_races) = report.races_text(load(image, map, ranks), cores.count())
       Outcome { output, has_races }
     }
     :handlers(image, map, ranks) => Outcome {

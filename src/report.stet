@@ -1,55 +1,17 @@
 // Words the results for people.
-import parallel
-import ./accesses { Access, Subject, VariableId }
+import ./accesses { Access, Subject }
+import ./batches
 import ./firmware { Firmware }
 import ./isa { Address, Line, address_text }
 import ./listing { Run }
 import ./outlines
-import ./races { Checker }
-import ./wording { Names }
-
-// Variables are checked in batches that have about this many sites.
-const batch_sites = 200
-
-data Batch { first: VariableId, end: VariableId }
-
-fn batches_of(firmware: Firmware) -> List<Batch> {
-  var batches = List<Batch>(), sites = 0
-  for id in 0..u16(firmware.accesses.variables.size) {
-    count = firmware.accesses.points_of(id).size
-    if batches.is_empty() or sites + count > batch_sites {
-      batches.push(Batch { first: id, end: id })
-      sites = 0
-    }
-
-    batches[batches.size - 1].end += 1
-    sites += count
-  }
-
-  batches
-}
-
-data Section { text: List<u8> = [], races: Int = 0, variables: Int = 0 }
-
-fn section_for(firmware: Firmware, names: Names, batch: Batch, edit checker: Checker) -> Section {
-  var section = Section {}
-  for id in batch.first..batch.end {
-    if not checker.check(firmware, id) { continue }
-    section.races += wording.add_finding(edit section.text, firmware, names, id, edit checker)
-    section.variables += 1
-  }
-
-  section
-}
+import ./wording
 
 // Returns the pieces of the report, and whether it has any races.
-pub fn races_text(firmware: Firmware) -> (List<List<u8>>, Bool) {
-  names = Names.of(firmware.flow)
-  sections = parallel.map(batches_of(firmware), batch => {
-    var checker = Checker(firmware)
-    section_for(firmware, names, batch, edit checker)
-  })
+pub fn races_text(firmware: Firmware, core_count: Int = 1) -> (List<List<u8>>, Bool) {
+  require core_count > 0
 
+  sections = batches.check_all(firmware, at_once: core_count)
   races = sections.sum(section => section.races)
   variables = sections.sum(section => section.variables)
   var pieces = List<List<u8>>()
