@@ -38,6 +38,8 @@ test "both agree on the model's firmware" (seed: Int) {
 
 test "both agree on structured code" (seed: Int) { compare(sketches.structured(seed)) }
 
+test "both agree on code that spills values" (seed: Int) { compare(sketches.spilling(seed)) }
+
 test "both agree on code that jumps anywhere" (seed: Int) { compare(sketches.wild(seed)) }
 
 test "both agree on instructions that overlap" (seed: Int) { compare(sketches.overlapping(seed)) }
@@ -46,6 +48,7 @@ test "both agree on a fixed set of each kind" {
   set_time_limit(120s)
   for seed in 0..150 {
     compare(sketches.structured(seed))
+    compare(sketches.spilling(seed))
     compare(sketches.wild(seed))
     compare(sketches.overlapping(seed))
   }
@@ -53,4 +56,8 @@ test "both agree on a fixed set of each kind" {
 
 test "both agree where an endless loop begins with a call that only touches another element" {
   compare(sketches.structured(each(1734, 5330, 15066)))
+}
+
+test "both agree where a spilled value is spilled again by a callee, or by an indexed store" {
+  compare(sketches.spilling(each(22, 476, 242, 772)))
 }

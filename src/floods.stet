@@ -28,19 +28,28 @@ pub type Flood {
   passages: List<Passage> = [],
   used: List<RoutineId> = [],  // The other routines' passages are empty.
   due: Marks,                  // the cycles of routines that are still to be crossed
+  scope: Marks,                // the routines that matter, unless the flood is loose
+  is_loose: Bool = false,
   overwrites: Marks,
   overwritten: List<u8> = [],  // the member that each of those points stops
   pub stages: Stages,
 }
 
 pub fn Flood.new(flow: Flow) -> Flood {
-  Flood { due: Marks(flow.cycles.count), overwrites: Marks(flow.points.size), stages: Stages(flow) }
+  Flood {
+    due: Marks(flow.cycles.count),
+    scope: Marks(flow.routines.size),
+    overwrites: Marks(flow.points.size),
+    stages: Stages(flow),
+  }
 }
 
 pub fn Flood.clear(edit self) {
   @members.clear()
   for routine in @used { @passages[routine] = Passage {} }
   @used.clear()
+  @scope.clear()
+  @is_loose = false
   @overwrites.clear()
   @stages.rows.clear()
 }
@@ -57,6 +66,12 @@ pub fn Flood.add_kin(edit self, flow: Flow, variable: VariableId, facts: [Fact])
   for fact in facts { @members.push(Member { fact, variable, kin }) }
 }
 
+pub fn Flood.let_into(edit self, flow: Flow, routines: Marks) {
+  routines.each_in(0, u32(flow.routines.size), routine => { @scope.add(routine) })
+}
+
+pub fn Flood.let_loose(edit self) { @is_loose = true }
+
 pub fn Flood.add_overwrite(edit self, flow: Flow, point: PointId, position: Int) {
   @overwrites.add(point)
   @overwritten[point] = u8(position)
@@ -64,7 +79,7 @@ pub fn Flood.add_overwrite(edit self, flow: Flow, point: PointId, position: Int)
 }
 
 pub fn Flood.make_due(edit self, flow: Flow, routine: RoutineId) {
-  @due.add(flow.cycles.labels[routine])
+  if @is_loose or @scope.has(routine) { @due.add(flow.cycles.labels[routine]) }
 }
 
 // Returns the first cycle that's due from this one on. Once there's none, it forgets them all.

@@ -8,6 +8,7 @@ import ./flow { PointId }
 import ./isa { Word }
 import ./marks { Marks }
 import ./places { Fact }
+import ./spills { Spills }
 
 // A holder is a register's bit or the carry's, or else a byte's address with this added.
 const in_memory: u32 = 1 << 31
@@ -40,6 +41,7 @@ pub fn holder_at(word: Word) -> u32 {
 
 pub type Parking {
   feeders: Feeders,
+  spills: Spills,
   has_sources: Bool = false,
   sources: Marks,             // the variables whose loads can be stored in this one
   used: Marks,                // those of them that a value has been parked in
@@ -51,6 +53,7 @@ pub type Parking {
 pub fn Parking.new(firmware: Firmware) -> Parking {
   Parking {
     feeders: Feeders(firmware.flow),
+    spills: Spills(firmware.flow),
     sources: Marks(firmware.accesses.variables.size),
     used: Marks(firmware.accesses.variables.size),
     released: Marks(firmware.accesses.variables.size),
@@ -114,39 +117,37 @@ pub fn Parking.release(edit self, firmware: Firmware, edit flood: Flood) {
   while @values.last() is some(last) {
     variable = u16(last.parked_in)
     start = @values.partition_point(value => value.parked_in < variable)
-    facts = @likely_facts(firmware, variable, @values[start..].map(value => value.fact()))
+    known = @feeders.loads.size
+    is_spilled = @values[start..].all(value => value.holder != any_byte)
+      and @spills.trace(firmware, variable, edit @feeders)
+    if not is_spilled {
+      for point in firmware.accesses.points_of(variable) {
+        @feeders.add(firmware.flow, firmware.survey, point)
+      }
+    }
+
+    var facts = @values[start..].map(value => value.fact())
+    if @feeders.loads[known..].any(load => firmware.accesses.is_of(load, variable)) {
+      add_other_bytes(firmware, variable, edit facts)
+    }
+
+    // Any that are left out are still followed, though not in a flood.
+    facts.truncate(floods.max_facts)
     if flood.size() + facts.size > floods.max_facts { return }
-    @add_to_flood(firmware, variable, facts, edit flood)
+    @add_to_flood(firmware, variable, facts, is_spilled, edit flood)
     @released.add(variable)
     @values.truncate(start)
   }
 }
 
-// Adds the other bytes of a variable, if its values seem to move among them. Any that are left out
-// are still followed, though not in a flood.
-fn Parking.likely_facts(
-  edit self,
-  firmware: Firmware,
-  variable: VariableId,
-  take facts: List<Fact>,
-) -> List<Fact> {
-  known = @feeders.loads.size
-  points = firmware.accesses.points_of(variable)
-  for point in points { @feeders.add(firmware.flow, firmware.survey, point) }
-  if @feeders.loads[known..].any(load => firmware.accesses.is_of(load, variable)) {
-    for point in points {
-      if firmware.survey.transfer_at(point).stored == 0 or facts.size >= floods.max_facts {
-        continue
-      }
-
-      facts.push_unique(
-        Value { holder: holder_at(firmware.flow.word(point)), parked_in: variable }.fact()
-      )
-    }
+// This is for a variable whose values seem to move among its bytes.
+fn add_other_bytes(firmware: Firmware, variable: VariableId, edit facts: List<Fact>) {
+  for point in firmware.accesses.points_of(variable) {
+    if facts.size >= floods.max_facts { return }
+    if firmware.survey.transfer_at(point).stored == 0 { continue }
+    parked = Value { holder: holder_at(firmware.flow.word(point)), parked_in: variable }
+    facts.push_unique(parked.fact())
   }
-
-  facts.truncate(floods.max_facts)
-  facts
 }
 
 fn Parking.add_to_flood(
@@ -154,12 +155,15 @@ fn Parking.add_to_flood(
   firmware: Firmware,
   variable: VariableId,
   facts: [Fact],
+  is_spilled: Bool,
   edit flood: Flood,
 ) {
   flow = firmware.flow
   first = flood.size()
   flood.add_kin(flow, variable, facts)
+  if is_spilled { flood.let_into(flow, @spills.scope) } else { flood.let_loose() }
   for point in firmware.accesses.points_of(variable) {
+    if is_spilled and not @spills.scope.has(flow.routine_of(point)) { continue }
     place = holder_at(flow.word(point))
     if @feeders.is_load.has(point) {
       var loaded = u64(0)

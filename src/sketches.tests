@@ -188,6 +188,37 @@ pub fn structured(seed: Int) -> Sample {
   sample_of(sketch.code)
 }
 
+// Short routines that spill values around their calls, so that one's spill can end up in another's.
+pub fn spilling(seed: Int) -> Sample {
+  var sketch = Sketch(seed)
+  sketch.code.push("reset: ei 1\ncall f0\njmp reset\nirq0: inc [flags]\nret")
+  sketch.code.push("irq1: ret\nirq2: ret\nirq3: ret")
+  for routine in 0..sketch.routine_count {
+    sketch.code.push("f{routine}:")
+    for _ in 0..1 + sketch.rng.below(5) {
+      (first, second) = (sketch.register(), sketch.register())
+      spare = "[spare+{sketch.rng.below(3)}]"
+      match sketch.rng.below(12) {
+        0..=3 => {
+          sketch.code.push("st {spare}, {first}")
+          sketch.add_call(routine)
+          sketch.code.push("ld {second}, {spare}")
+        }
+        4 | 5 => sketch.code.push("ld {first}, [flags]")
+        6 | 7 => sketch.code.push("st [flags], {first}")
+        8 => sketch.code.push("st {sketch.one_of([spare, "[spare+r9]"])}, {first}")
+        9 => sketch.code.push(sketch.change_of_lines())
+        10 => sketch.code.push(sketch.computation())
+        else => sketch.add_call(routine)
+      }
+    }
+
+    sketch.code.push("ret")
+  }
+
+  sample_of(sketch.code)
+}
+
 fn wild_code(seed: Int) -> List<Text> {
   var sketch = Sketch(seed)
   count = 5 * (2 + sketch.routine_count)
