@@ -61,3 +61,21 @@ test "both agree where an endless loop begins with a call that only touches anot
 test "both agree where a spilled value is spilled again by a callee, or by an indexed store" {
   compare(sketches.spilling(each(22, 476, 242, 772)))
 }
+
+test "both agree where the example of a call takes a strict search" {
+  compare(sketches.structured(2408))
+  compare(sketches.wild(988))
+}
+
+test "both agree where a value is parked in more bytes than one flood holds" {
+  places = List.filled_by(70, n => "[block+{n}]") + List.filled_by(8, n => "[stamp+{n}]")
+  sample = sketches.sample_of([
+    "reset: ei 1\ncall park\ncall spoil\ncall fetch\njmp reset",
+    "irq0: inc [flags]\nirq1:\nirq2:\nirq3: ret",
+    "park: ld r0, [flags]\n{places.map(place => "st {place}, r0").join("\n")}\nmov r0, 0\nret",
+    "spoil: st [block+1], r0\nret",
+    "fetch: ld r0, {places[each(0, 1, 63, 64, 69, 70, 77)]}\nst [flags], r0\nret",
+  ])
+
+  compare(sample)
+}

@@ -23,7 +23,7 @@ const shapes: List<Shape> = [
   Shape { name: "block", address: 0x2120, size: 70 },
 ]
 
-fn sample_of(code: [Text]) -> Sample {
+pub fn sample_of(code: [Text]) -> Sample {
   map = shapes.map(shape => "{shape.name} {shape.address} {shape.size} {shape.count}").join("\n")
   image = assembly.assemble(code.join("\n"), variables.parse(map))
   Sample { image, map, priorities: "low 0 1\nmiddle 1 2\nhigh 2 3\npeer 3 2" }
