@@ -70,5 +70,6 @@ fn Job.run(take self, firmware: Firmware, names: Names) -> Done {
     section.variables += 1
   }
 
+  section.text.shrink_to_fit()
   Done { position: @batch.position, section, checker }
 }

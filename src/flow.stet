@@ -259,3 +259,11 @@ pub fn Flow.with_calls_to(self, take points: List<PointId>) -> List<PointId> {
   for routine in routines { points.extend(@routines[routine].call_sites) }
   points
 }
+
+// Returns an empty list with room for an item at each point. The room costs no memory until it's
+// used, whereas a list that has to grow leaves its smaller copies behind.
+pub fn Flow.roomy_list<T: Plain>(self) -> List<T> {
+  var list = List<T>()
+  list.reserve(@points.size)
+  list
+}

@@ -22,9 +22,9 @@ pub type Finder {
   terrain: Terrain,
   surveyed: Element? = none,  // the element that the terrain is for
   course: Course,
-  judge: Judge = Judge {},
-  walk: Walk = Walk(),
-  finishing: Walk = Walk(),
+  judge: Judge,
+  walk: Walk,
+  finishing: Walk,
 
   // The accesses that needn't be part of a whole one or of a loop, and the calls that can begin
   // with one.
@@ -39,6 +39,9 @@ pub fn Finder.new(firmware: Firmware) -> Finder {
     sites: Marks(flow.points.size),
     terrain: Terrain(flow),
     course: Course(flow),
+    judge: Judge { ahead: Walk(flow) },
+    walk: Walk(flow),
+    finishing: Walk(flow),
     lone: Marks(flow.points.size),
   }
 }

@@ -55,7 +55,7 @@ fn next_event(ground: Ground, start: PointId) -> (PointId, Bool)? {
 }
 
 // Says whether a touch carries on the access before it.
-pub data Judge { sets: ByteSets = ByteSets(), ahead: Walk = Walk() }
+pub data Judge { sets: ByteSets = ByteSets(), ahead: Walk }
 
 // A burst keeps its bytes together, as in "high, low, high", unless sharing them out makes every
 // access whole, as in "high, low, high, low", or the code itself parts them.

@@ -38,7 +38,7 @@ fn Table.bucket_of(self, place: Place) -> Int {
 
 // Returns the place's position, and whether it has just been added, with this value.
 pub inline fn Table.find_or_add(edit self, place: Place, value: V) -> (u32, Bool) {
-  if 4 * @entries.size >= @buckets.size { @grow() }
+  if 2 * @entries.size >= @buckets.size { @grow() }
   bucket = @bucket_of(place)
   older = @buckets[bucket]
   var position = older

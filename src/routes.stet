@@ -21,12 +21,12 @@ pub data Leg {
 }
 
 pub type Route {
-  pub readonly legs: List<Leg> = [],
+  pub readonly legs: List<Leg>,
   leg_at: List<LegId> = [],   // for each event, and each point where a block's first leg begins
   entries: List<LegId> = [],  // for each routine
 }
 
-pub fn Route.new() -> Route { Route {} }
+pub fn Route.new(flow: Flow) -> Route { Route { legs: flow.roomy_list() } }
 
 pub fn Route.clear(edit self, flow: Flow) {
   @legs.clear()

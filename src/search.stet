@@ -80,8 +80,17 @@ pub type Searcher {
 }
 
 pub fn Searcher.new(flow: Flow) -> Searcher {
+  var quick = Search<Outline> {
+    pace: :quick,
+    flood: Flood(flow),
+    links: flow.roomy_list(),
+    callers: flow.roomy_list(),
+  }
+
+  quick.nodes.entries = flow.roomy_list()
   Searcher {
-    quick: Search<Outline> { pace: :quick, flood: Flood(flow) },
+    found: Stretches { pieces: flow.roomy_list() },
+    quick,
     strict: Search<Trace> { pace: :strict, flood: Flood(flow) },
   }
 }

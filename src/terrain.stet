@@ -26,7 +26,7 @@ pub type Terrain {
   cycles: Marks,
 
   // A rule that looks ahead never enters a passive routine, so those are only routed on request.
-  route: Route = Route(),
+  route: Route,
   unrouted: List<RoutineId> = [],
 }
 
@@ -36,6 +36,7 @@ pub fn Terrain.new(flow: Flow) -> Terrain {
     ragged: Marks(flow.routines.size),
     events: Marks(flow.points.size),
     cycles: Marks(flow.cycles.count),
+    route: Route(flow),
   }
 }
 

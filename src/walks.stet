@@ -90,7 +90,9 @@ pub type Walk {
   rejecting: List<u32> = [],
 }
 
-pub fn Walk.new() -> Walk { Walk {} }
+pub fn Walk.new(flow: Flow) -> Walk {
+  Walk { nodes: flow.roomy_list(), links: flow.roomy_list(), callers: flow.roomy_list() }
+}
 
 pub fn Walk.clear(edit self, can_reject: Bool = true) {
   @can_reject = can_reject

@@ -15,7 +15,7 @@ fn rule(flow: Flow, point: PointId, progress: Progress) -> Move {
 
 // Every point is an event.
 fn route_of(firmware: Firmware) -> Route {
-  var events = Marks(firmware.flow.points.size), route = Route()
+  var events = Marks(firmware.flow.points.size), route = Route(firmware.flow)
   for point in 0..u32(firmware.flow.points.size) { events.add(point) }
   route.clear(firmware.flow)
   for routine in 0..u32(firmware.flow.routines.size) {
@@ -32,7 +32,7 @@ fn Walk.answer(edit self, firmware: Firmware, question: Question) -> Bool {
 
 fn is_rejected(source: Str) -> Bool {
   firmware = firmware_of("reset: {source}")
-  var walk = Walk()
+  var walk = Walk(firmware.flow)
   question =
     walk.in_routine(firmware.flow, route_of(firmware), firmware.flow.runners[0].routine, idle)
   walk.answer(firmware, question)
@@ -56,7 +56,7 @@ test "a later question is answered by what an earlier one found" {
   firmware = firmware_of("reset: call sub; di 1; ret; sub: ei 1; ret")
   flow = firmware.flow
   sub = flow.callee(flow.routines[flow.runners[0].routine].entry) else panic("it's a call")
-  var walk = Walk()
+  var walk = Walk(firmware.flow)
   inside = walk.in_routine(flow, route_of(firmware), sub, idle)
   expect not walk.answer(firmware, inside)
   expect walk.leaves_open(sub, idle)
