@@ -31,10 +31,16 @@ pub fn Overlaps.group(
 ) {
   @keys.clear()
   @ends.clear()
-  for piece in stretches.pieces {
+  var start = 0
+  for position, piece in stretches.pieces {
+    if is_kept(piece.stretch) {
+      piece.each_end(point => { @ends.add(firmware.flow.address(point)) })
+    }
+
+    if stretches.pieces.get(position + 1) is some(next) and piece.runs_into(next) { continue }
+    first = stretches.pieces[replace(edit start, position + 1)].first
     if not is_kept(piece.stretch) { continue }
-    piece.each_end(point => { @ends.add(firmware.flow.address(point)) })
-    firmware.listing.each_run(firmware.flow, piece.first, piece.last, run => {
+    firmware.listing.each_run(firmware.flow, first, piece.last, run => {
       @keys.push((u64(run.first) << 48) | (u64(run.last) << 32) | piece.stretch)
     })
   }

@@ -58,3 +58,7 @@ pub inline fn Piece.each_end(self, visit: fn(PointId)) {
   if @first_is_end { visit(@first) }
   if @last_is_end { visit(@last) }
 }
+
+pub fn Piece.runs_into(self, next: Piece) -> Bool {
+  next.stretch == @stretch and next.first == @last + 1
+}
