@@ -44,12 +44,6 @@ pub fn Trace.after_call(self, exit: Trace) -> Trace {
   Trace { now: @now.then(exit.now), saved: @saved, seen: @seen.join(@now.then(exit.seen)) }
 }
 
-// Joins `trace` into `known`, and returns whether that changed it.
-pub fn merge(edit known: Trace?, trace: Trace) -> Bool {
-  joined = if known is some(earlier) { earlier.join(trace) } else { trace }
-  replace(edit known, joined) != joined
-}
-
 pub fn Trace.outline(self) -> Outline {
   Outline.of(Change.of(@now), Change.of(@saved), Change.of(@seen))
 }

@@ -223,11 +223,6 @@ pub fn Flow.callee(self, point: PointId) -> RoutineId? {
   if @points[point].callee == no_callee { none } else { @points[point].callee }
 }
 
-pub fn Flow.is_return(self, point: PointId) -> Bool {
-  block = @blocks[@block_of(point)]
-  block.returns and block.last == point
-}
-
 pub inline fn Flow.each_successor<E>(self, point: PointId, visit: fn(PointId) fails E) {
   block = @block_of(point)
   if point < @blocks[block].last { return visit(point + 1) }

@@ -110,11 +110,31 @@ pub fn Lanes.after(self, change: Change) -> Lanes {
   @meet(Lanes.all(change.if_enabled())).join(Lanes.all(change.if_disabled()))
 }
 
-// Visits each lane that has any line.
-pub inline fn Lanes.each_in_use<E>(self, visit: fn(Lane) fails E) {
-  var left = @in_use().bits & low_bits
-  while left != 0 {
-    visit(left.trailing_zeros() / 8)
-    left &= left - 1
-  }
+// Empties the first lane that has any line, and returns it.
+pub fn Lanes.take_first(edit self) -> Lane? {
+  if @is_empty() { return none }
+  lane = @bits.trailing_zeros() / 8
+  self = @without(Lanes.only(lane, 0xff))
+  lane
+}
+
+// For one path, a change gives just what the processor's register would hold.
+pub proof fn one_path_is_exact(register: Lines, kept: Lines, enabled: Lines) {
+  claim Change.of(Effect.of(kept, enabled)).apply(register) == (register & kept) | enabled by bits
+}
+
+// No line is lost or made up when paths are joined, or when one follows another.
+pub proof fn changes_combine_exactly(a: Change, b: Change, register: Lines) {
+  claim a.join(b).apply(register) == a.apply(register) | b.apply(register) by bits
+  claim a.then(b).apply(register) == b.apply(a.apply(register)) by bits
+}
+
+pub proof fn changes_follow_joins(a: Effect, b: Effect) {
+  claim Change.of(a.join(b)) == Change.of(a).join(Change.of(b)) by bits
+}
+
+// No runner's lines leak into another's.
+pub proof fn lanes_keep_apart(lanes: Lanes, change: Change, lane: Lane) {
+  claim lanes.after(change).at(lane) == change.apply(lanes.at(lane)) by bits
+  claim lanes.in_use().at(lane) == if lanes.at(lane) == 0 { 0 } else { 0xff } by bits
 }

@@ -17,8 +17,8 @@ test "an outline follows its trace through branches and calls" (steps: List<[Ins
 
 test "each lane is changed by itself" (lines: [Lines; lane_count], change: Change) {
   lanes = Lanes { bits: lines.load_le64(0) }
-  var in_use = List<Int>()
-  lanes.each_in_use(lane => in_use.push(lane))
+  var in_use = List<Int>(), left = copy lanes
+  while left.take_first() is some(lane) { in_use.push(lane) }
   for lane in 0..lane_count {
     expect lanes.after(change).at(lane) == change.apply(lines[lane])
     expect in_use.has(lane) == (lines[lane] != 0)

@@ -94,11 +94,12 @@ fn Checker.depends_on_order(self, firmware: Firmware) -> Bool {
       if first_to_threaten.is_empty() or first.tie is none { return }
       @overlaps.each_from(id, other => {
         if stretches[other].tie != first.tie or stretches[other] == first { return }
-        first_to_threaten.meet(@sequences[other].threats.guard).each_in_use(runner => {
+        var shared = first_to_threaten.meet(@sequences[other].threats.guard)
+        while shared.take_first() is some(runner) {
           if @exposing_call(firmware, other, runner) != @exposing_call(firmware, id, runner) {
             depends = true
           }
-        })
+        }
       })
     })
   })
@@ -230,8 +231,8 @@ fn Checker.describe_sequences(self, firmware: Firmware, root: StretchId, edit ra
     if race.kinds.last() != sequence.kind { race.kinds.push(sequence.kind) }
     routine = firmware.flow.routines[@searcher.found.all[id].routine].address
     if race.routines.last() != routine { race.routines.push(routine) }
-    sequence.threats.guard.without(threats.guard.in_use())
-      .each_in_use(lane => { examples[lane] = id })
+    var first_to_threaten = sequence.threats.guard.without(threats.guard.in_use())
+    while first_to_threaten.take_first() is some(runner) { examples[runner] = id }
     threats = threats.join(sequence.threats)
   })
 
@@ -242,12 +243,15 @@ fn Checker.describe_sequences(self, firmware: Firmware, root: StretchId, edit ra
 
   race.guard = threats.guard.in_any()
   race.threats.clear()
-  threats.guard.each_in_use(runner => race.threats.push(Threat {
-    runner,
-    handlers: threats.handlers.at(runner),
-    guard: threats.guard.at(runner),
-    call: @exposing_call(firmware, examples[runner], runner),
-  }))
+  var left = copy threats.guard
+  while left.take_first() is some(runner) {
+    race.threats.push(Threat {
+      runner,
+      handlers: threats.handlers.at(runner),
+      guard: threats.guard.at(runner),
+      call: @exposing_call(firmware, examples[runner], runner),
+    })
+  }
 }
 
 fn Checker.exposing_call(self, firmware: Firmware, id: StretchId, runner: Lane) -> Address? {
