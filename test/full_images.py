@@ -154,6 +154,13 @@ def check(shape):
     summary = run.stdout.splitlines()[-1]
     assert race_count is None or summary.startswith(f"{race_count:,} race"), summary
 
+    # The cores finish their batches in any order, and pass their memory on to one another.
+    for cores in ["1", "7"] if shape is compiled else []:
+        again = subprocess.run(
+            run.args, env={**os.environ, "STET_CORES": cores},
+            stdout=subprocess.PIPE, text=True, timeout=SECONDS)
+        assert again.stdout == run.stdout, f"the report differs on {cores} cores"
+
 
 # The shapes that are left out here are run by slow/hostile.sh.
 SHAPES = ["compiled", "layered", "tangled", "flat", "deep", "wide", "tails", "shaped", "nested"]
