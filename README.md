@@ -74,10 +74,13 @@ though it's protected. [NOTES.md](NOTES.md) has the finer rules.
   multi-byte write. Working out which element an access touches is only tested.
 - Given the lines that are enabled, only handlers that outrank the running code are said to cut in.
   Each of those that's enabled is among them, and a disabled one only is if one of them enables it.
-  That every such disabled one is found is only tested.
+  That every such disabled one is found is only tested, and so is the table of these answers that
+  `check` works from.
 - The arithmetic that sums up paths is exact: for one path it gives just what the enable register
-  would hold, and joining paths neither loses an enabled line nor makes one up.
+  would hold, and joining paths neither loses an enabled line nor makes one up. Which sum an
+  instruction or a call leads to is only tested.
 - Every instruction decodes to what was encoded, and no bytes can crash the instruction decoder.
+  Most instructions are read by a quicker way, and that it agrees with the decoder is only tested.
 
 ## What's only tested
 
@@ -89,11 +92,20 @@ firmware has values of up to six bytes, taken in any order by straight runs, bra
 one-byte subroutines and loops. Recursion, arrays, lone bytes, larger values and subroutines that
 take several bytes of an access are tested by examples.
 
+src/plain/ has a second checker, which is written without regard for speed, and is the easier one to
+read. The two have to print the same on that firmware, and on random code with recursion, spilled
+values, tangled jumps and overlapping instructions. They share the decoder, the readers of the
+files, the rule for priorities and the arithmetic of paths.
+
 ## Speed
 
-On four cores, the eight 64 KiB images in test/full_images.py take from 0.02 to 3 seconds each, and
-up to 420 MB. The time grows with the number of sequences, times the code that each stays open
-across, and code that many routines jump into is analyzed once for each. So is code that's inside
-many nested copying loops: 3,000 of them on one value take 8 seconds and 2 GB. Two images in slow/
-are built to be slow. One with 41,000 races takes 15 seconds, and one that reads a 10,000-byte value
-a byte at a time, with a branch around each read, takes a minute and 5 GB.
+On four cores, `check` takes 15 to 25 ms and up to 16 MB for a full 64 KiB image that's shaped like
+compiled firmware, with 3,000 to 5,000 races. On one core it takes three times as long, in 9 MB.
+test/compiler.py makes such images, and slow/timing.py times any builds on twenty of them.
+
+The eight awkward images in test/full_images.py take from 0.01 seconds to one second each, and up to
+140 MB. The time grows with the number of sequences, times the code that each stays open across, and
+code that many routines jump into is analyzed once for each. So is code that's inside many nested
+copying loops: 3,000 of them on one value take 7 seconds and 1 GB. Two images in slow/ are built to
+be slow. One with 41,000 races takes 5 seconds, and one that reads a 10,000-byte value a byte at a
+time, with a branch around each read, takes half a minute and 3 GB.
