@@ -1,7 +1,6 @@
 // Sets of the bytes of one value, each known by a number. For a small value, the number has a bit
 // for each byte. For a large one, it's the set's position among those that have come up so far.
 import bitset { BitSet }
-import hint
 
 pub type ByteSet = u32
 
@@ -30,7 +29,6 @@ pub fn ByteSets.reset(edit self, size: Int) {
 fn ByteSets.is_small(self) -> Bool { @size <= max_small_size }
 
 fn ByteSets.number(edit self, take set: BitSet) -> ByteSet {
-  hint.no_inline()
   if @keys.position(set.key()) is some(position) { return u32(position) }
   @keys.add(copy set.key())
   @large.push(set)

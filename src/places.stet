@@ -1,6 +1,5 @@
 // A hash table of places in a search. Most searches are tiny and a few are huge, so unlike a Map,
 // it's cleared in a time that depends only on what it holds.
-import hint
 import ./flow { PointId }
 
 // What keeps a sequence open. Each tracker packs its own facts.
@@ -54,7 +53,6 @@ pub inline fn Table.find_or_add(edit self, place: Place, value: V) -> (u32, Bool
 }
 
 fn Table.grow(edit self) {
-  hint.no_inline()
   @buckets = List.filled(max(2 * @buckets.size, 512), no_link)
   for position in 0..u32(@entries.size) {
     bucket = @bucket_of(@entries[position].place)

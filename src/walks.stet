@@ -4,7 +4,6 @@
 // each return. A subroutine is followed once for each progress that enters it, so what one caller
 // has touched never leaks into another. A walk keeps what it has learned for the next question, so
 // it has to be given the same rule until it's cleared.
-import hint
 import ./bytesets { ByteSet }
 import ./flow { Flow, PointId, RoutineId }
 import ./places { Chain, no_link }
@@ -372,7 +371,6 @@ inline fn Walk.node_at(
 }
 
 fn check_room(flow: Flow, point: PointId, count: Int) {
-  hint.no_inline()
   calls = flow.routines[flow.routine_of(point)].call_sites.size
   if count == spare_nodes_per_point + calls { fail TooManyWays {} }
 }
@@ -386,7 +384,6 @@ inline fn Walk.link(edit self, from: u32, to: u32) {
 }
 
 fn Walk.reject(edit self, start: u32) {
-  hint.no_inline()
   var id = start
   loop {
     var link = replace(edit @nodes[id].last_link, rejected)
