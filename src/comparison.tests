@@ -10,6 +10,7 @@ import ./priorities
 import ./report
 import ./sketches { Sample }
 import ./variables
+import ./wiring
 
 pub fn tuned_reports(sample: Sample) -> Text {
   map = variables.parse(sample.map)
@@ -52,6 +53,20 @@ test "both agree on a fixed set of each kind" {
     compare(sketches.wild(seed))
     compare(sketches.overlapping(seed))
   }
+}
+
+fn compare_on_any_lines(seed: Int) {
+  wired = wiring.drawn(seed)
+  compare(sketches.structured(seed, wired))
+  compare(sketches.wild(seed, wired))
+  compare(sketches.overlapping(seed, wired))
+}
+
+test "both agree with handlers on any lines" (seed: Int) { compare_on_any_lines(seed) }
+
+test "both agree on a fixed set with handlers on any lines" {
+  set_time_limit(120s)
+  for seed in 0..100 { compare_on_any_lines(seed) }
 }
 
 test "both agree where an endless loop begins with a call that only touches another element" {

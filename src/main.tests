@@ -191,3 +191,45 @@ test "the main loop itself can be the one that copies a value" with scenarios {
       """)
   })
 }
+
+const exposed_read = "ld r0, [ticks]; ld r1, [ticks+1]; ret"
+
+test "a handler on any line is a threat" with scenarios {
+  line = each(0..8)
+  with_tool(() => {
+    write_file("ranks", "timer {line} 1")
+    expect check_source("reset: ei {1 << line}; {exposed_read}; irq{line}: inc [ticks]; ret")
+      == one_race("""
+        ticks (2 bytes at 0x0100)
+          competing accesses
+            0x001b  inc [ticks]                   by timer
+          multi-byte read in the routine at 0x0012
+            0x0014  ld r0, [ticks]
+            0x0017  ld r1, [ticks+1]
+            timer can cut into main
+            protect 0x0014-0x0017 (2 instructions) with di 0x{(1 << line).hex(2)}
+        """)
+  })
+}
+
+test "each of eight handlers is a threat to each one below it" with scenarios {
+  writer = each(1..8)
+  reader = each(0..writer)
+  others =
+    List.filled_by(8, line => if line == reader or line == writer { "" } else { "irq{line}:" })
+  source = "reset: ei 0xff; {others.join(";")}; ret;"
+    + "irq{reader}: {exposed_read}; irq{writer}: inc [ticks]; ret"
+  with_tool(() => {
+    write_file("ranks", List.filled_by(8, line => "h{line} {line} {line + 1}").join("\n"))
+    expect check_source(source) == one_race("""
+      ticks (2 bytes at 0x0100)
+        competing accesses
+          0x001c  inc [ticks]                   by h{writer}
+        multi-byte read in the routine at 0x0015
+          0x0015  ld r0, [ticks]
+          0x0018  ld r1, [ticks+1]
+          h{writer} can cut into h{reader}
+          protect 0x0015-0x0018 (2 instructions) with di 0x{(1 << writer).hex(2)}
+      """)
+  })
+}

@@ -3,6 +3,7 @@
 import random { Rng }
 import ./assembly
 import ./variables
+import ./wiring { Wiring }
 
 pub data Sample { image: List<u8>, map: Text, priorities: Text }
 
@@ -23,15 +24,16 @@ const shapes: List<Shape> = [
   Shape { name: "block", address: 0x2120, size: 70 },
 ]
 
-pub fn sample_of(code: [Text]) -> Sample {
+pub fn sample_of(code: [Text], wired: Wiring = wiring.usual()) -> Sample {
   map = shapes.map(shape => "{shape.name} {shape.address} {shape.size} {shape.count}").join("\n")
   image = assembly.assemble(code.join("\n"), variables.parse(map))
-  Sample { image, map, priorities: "low 0 1\nmiddle 1 2\nhigh 2 3\npeer 3 2" }
+  Sample { image, map, priorities: wired.text() }
 }
 
 // The chances differ from one sample to the next, so that each feature is sometimes common.
 type Sketch {
   rng: Rng,
+  wired: Wiring,
   variables: List<Shape>,
   routine_count: Int,
   accessor_chance: F64,
@@ -41,14 +43,14 @@ type Sketch {
   accessors: Map<Text, Int> = Map(),
 }
 
-fn Sketch.new(seed: Int) -> Sketch {
+fn Sketch.new(seed: Int, wired: Wiring) -> Sketch {
   var rng = random.new(seed)
   variables = List.filled_by(1 + rng.below(5), _ => shapes[rng.below(shapes.size)])
   routine_count = 1 + rng.below(9)
   accessor_chance = [0.0, 0.2, 0.9][rng.below(3)]
   lone_chance = [0.0, 0.1, 0.5][rng.below(3)]
   recursion_chance = [0.0, 0.0, 0.3][rng.below(3)]
-  Sketch { rng, variables, routine_count, accessor_chance, lone_chance, recursion_chance }
+  Sketch { rng, wired, variables, routine_count, accessor_chance, lone_chance, recursion_chance }
 }
 
 fn Sketch.one_of(edit self, choices: [Str]) -> Text { choices[@rng.below(choices.size)] }
@@ -57,8 +59,10 @@ fn Sketch.variable(edit self) -> Shape { @variables[@rng.below(@variables.size)]
 
 fn Sketch.register(edit self) -> Text { @one_of(["r0", "r0", "r1", "r2", "r8"]) }
 
+fn Sketch.lines(edit self) -> u8 { @wired.some_lines(edit @rng) }
+
 fn Sketch.change_of_lines(edit self) -> Text {
-  lines = @rng.below(16)
+  lines = @lines()
   @one_of(["save", "restore", "ei {lines}", "di {lines}", "di {lines}"])
 }
 
@@ -160,9 +164,9 @@ fn Sketch.add_statement(edit self, routine: Int, depth: Int) {
 }
 
 // Routines of nested statements, as a compiler writes them.
-pub fn structured(seed: Int) -> Sample {
-  var sketch = Sketch(seed)
-  sketch.code.push("reset: ei {sketch.rng.below(16)}")
+pub fn structured(seed: Int, wired: Wiring = wiring.usual()) -> Sample {
+  var sketch = Sketch(seed, wired)
+  sketch.code.push("reset: ei {sketch.lines()}")
   sketch.add_statements(-1, 2)
   sketch.code.push("turn:")
   for _ in 0..sketch.routine_count + 2 {
@@ -170,9 +174,9 @@ pub fn structured(seed: Int) -> Sample {
     sketch.code.push(sketch.change_of_lines())
   }
 
-  sketch.code.push("ei {sketch.rng.below(16)}\njmp turn")
-  for line in 0..4 {
-    sketch.code.push("irq{line}:")
+  sketch.code.push("ei {sketch.lines()}\njmp turn")
+  for handler in wired.handlers {
+    sketch.code.push("irq{handler.line}:")
     sketch.add_statements(-1, 1)
     sketch.add_call(-1)
     sketch.code.push("ret")
@@ -185,12 +189,12 @@ pub fn structured(seed: Int) -> Sample {
   }
 
   for access, number in sketch.accessors { sketch.code.push("access{number}: {access}\nret") }
-  sample_of(sketch.code)
+  sample_of(sketch.code, wired)
 }
 
 // Short routines that spill values around their calls, so that one's spill can end up in another's.
 pub fn spilling(seed: Int) -> Sample {
-  var sketch = Sketch(seed)
+  var sketch = Sketch(seed, wiring.usual())
   sketch.code.push("reset: ei 1\ncall f0\njmp reset\nirq0: inc [flags]\nret")
   sketch.code.push("irq1: ret\nirq2: ret\nirq3: ret")
   for routine in 0..sketch.routine_count {
@@ -219,12 +223,16 @@ pub fn spilling(seed: Int) -> Sample {
   sample_of(sketch.code)
 }
 
-fn wild_code(seed: Int) -> List<Text> {
-  var sketch = Sketch(seed)
-  count = 5 * (2 + sketch.routine_count)
-  sketch.code.push("reset: ei {sketch.rng.below(16)}")
+fn wild_code(seed: Int, wired: Wiring) -> List<Text> {
+  var sketch = Sketch(seed, wired)
+  spacing = 2 + sketch.routine_count
+  count = spacing * (1 + wired.handlers.size)
+  sketch.code.push("reset: ei {sketch.lines()}")
   for line in 0..count {
-    if line > 0 and line % (count / 5) == 0 { sketch.code.push("irq{line / (count / 5) - 1}:") }
+    if line > 0 and line % spacing == 0 {
+      sketch.code.push("irq{wired.handlers[line / spacing - 1].line}:")
+    }
+
     register = sketch.register()
     places = sketch.places()
     place = places[sketch.rng.below(places.size)]
@@ -247,15 +255,17 @@ fn wild_code(seed: Int) -> List<Text> {
 }
 
 // Jumps and calls go to any instruction, so there's recursion, and code that routines share.
-pub fn wild(seed: Int) -> Sample { sample_of(wild_code(seed)) }
+pub fn wild(seed: Int, wired: Wiring = wiring.usual()) -> Sample {
+  sample_of(wild_code(seed, wired), wired)
+}
 
 // The same, with jumps to any byte. Many of these images are refused.
-pub fn overlapping(seed: Int) -> Sample {
-  var rng = random.new(seed), code = wild_code(seed)
+pub fn overlapping(seed: Int, wired: Wiring = wiring.usual()) -> Sample {
+  var rng = random.new(seed), code = wild_code(seed, wired)
   size = sample_of(code).image.size
   for _ in 0..1 + rng.below(2) {
     code.insert(1 + rng.below(code.size - 4), "jz {18 + rng.below(size - 18)}")
   }
 
-  sample_of(code)
+  sample_of(code, wired)
 }

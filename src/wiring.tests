@@ -1,0 +1,37 @@
+// Chooses which lines have handlers in random firmware, and their priorities.
+import random { Rng }
+import ./isa
+import ./priorities { Handler }
+
+// The handlers are in the order of their lines.
+pub data Wiring { handlers: List<Handler> }
+
+pub fn usual() -> Wiring {
+  handlers = priorities.parse("low 0 1\nmiddle 1 2\nhigh 2 3\npeer 3 2")
+  Wiring { handlers: handlers.sorted_by(handler => handler.line) }
+}
+
+// Every line often has a handler, each at a priority of its own, since only then can a handler cut
+// into the eighth runner.
+pub fn drawn(seed: Int) -> Wiring {
+  var rng = random.stream(seed, 1)
+  count = if rng.chance(0.4) { isa.line_count } else { rng.between(1, isa.line_count) }
+  has_ties = rng.chance(0.4)
+  var handlers = List<Handler>(), lines = List.filled_by(isa.line_count, line => line)
+  rng.shuffle(edit lines)
+  for rank, line in lines[..count] {
+    priority = if has_ties { rng.between(1, 3) } else { rank + 1 }
+    handlers.push(Handler { name: "h{line}", line, priority })
+  }
+
+  Wiring { handlers: handlers.sorted_by(handler => handler.line) }
+}
+
+pub fn Wiring.text(self) -> Text {
+  @handlers.map(handler => "{handler.name} {handler.line} {handler.priority}").join("\n")
+}
+
+// Returns any of the lines up to the last one that has a handler.
+pub fn Wiring.some_lines(self, edit rng: Rng) -> u8 {
+  u8(rng.below(2 << @handlers[@handlers.size - 1].line))
+}
