@@ -33,7 +33,7 @@ test "both agree on the model's firmware" (seed: Int) {
   compare(Sample {
     image: program.image(),
     map: program.map_text(),
-    priorities: program.priorities_text(),
+    priorities: program.wired.text(),
   })
 }
 

@@ -3,11 +3,11 @@
 import random { Rng }
 import ./conflicts { Kind }
 import ./isa { Instruction, Operand, Register }
+import ./wiring { Wiring }
 
 const words = [u16(0x10), 0x12, 0x20]
 const bytes = [u16(0x14), 0x15]
 const multi_byte_kinds = [Kind.multi_byte_read, Kind.multi_byte_write]
-const handler_count = 4
 const subroutine_count = 4
 
 // A read-modify-write, or the way from one byte of a multi-byte access to the next. The lists hold
@@ -26,8 +26,9 @@ pub data Intent {
 pub data Program {
   total_size: Int,
   code: List<Instruction> = [],
-  entries: List<Int> = [],     // There's one for each line, and then main's.
-  priorities: List<Int> = [],  // These are in the same order.
+  wired: Wiring,
+  reset: Int = 0,
+  vectors: Map<Int, Int> = Map(),  // where each line's handler begins
   intents: List<Intent> = [],
 }
 
@@ -45,7 +46,7 @@ type Writer {
 pub fn generate(seed: Int) -> Program {
   var rng = random.new(seed)
   total_size = 3 + rng.below(4)
-  var writer = Writer { rng, program: Program { total_size } }
+  var writer = Writer { rng, program: Program { total_size, wired: wiring.drawn(seed) } }
   for address in bytes {
     writer.accessor(:load(0, Operand { address }))
     writer.accessor(:store(Operand { address }, 0))
@@ -70,17 +71,16 @@ pub fn generate(seed: Int) -> Program {
     if writer.has_copied { writer.copiers.extend(entries) }
   }
 
-  for _ in 0..handler_count {
-    writer.program.entries.push(writer.routine(3))
-    writer.program.priorities.push(1 + writer.rng.below(3))
+  for handler in copy writer.program.wired.handlers {
+    entry = writer.routine(3)
+    writer.program.vectors[handler.line] = entry
   }
 
   start = writer.here()
-  writer.add(:enable(u8(writer.rng.below(1 << handler_count))))
+  writer.program.reset = start
+  writer.add(:enable(writer.lines()))
   writer.block(12, false)
   writer.add(:jump(:always, start))
-  writer.program.entries.push(start)
-  writer.program.priorities.push(0)
   writer.program
 }
 
@@ -109,15 +109,17 @@ fn Writer.access(edit self, access: Instruction, call_chance: F64) {
   @add(if @rng.chance(call_chance) { :call(accessor) } else { access })
 }
 
+fn Writer.lines(edit self) -> u8 { @program.wired.some_lines(edit @rng) }
+
 fn Writer.change_lines(edit self) {
-  lines = u8(@rng.below(1 << handler_count))
+  lines = @lines()
   @add(match @rng.below(6) {
     0 => :save
     1 => :restore
-    2 => :enable(lines & u8(@rng.below(1 << handler_count)))
+    2 => :enable(lines & @lines())
     3 => :disable(lines)
     4 => :disable(0xff)
-    else => :enable(u8(1) << @rng.below(handler_count))
+    else => :enable(u8(1) << @rng.below(isa.line_count))
   })
 }
 
@@ -288,7 +290,7 @@ pub fn Program.map_text(self) -> Text {
 }
 
 // Returns the address of each position.
-pub fn Program.addresses(self) -> List<u16> {
+fn Program.addresses(self) -> List<u16> {
   var addresses = List<u16>(), next = isa.vector_table_size
   for instruction in @code {
     addresses.push(u16(next))
@@ -301,9 +303,9 @@ pub fn Program.addresses(self) -> List<u16> {
 pub fn Program.image(self) -> List<u8> {
   addresses = @addresses()
   var image = List<u8>()
-  image.put_le16(addresses[@entries[handler_count]])
+  image.put_le16(addresses[@reset])
   for line in 0..isa.line_count {
-    image.put_le16(if line < handler_count { addresses[@entries[line]] } else { 0 })
+    image.put_le16(@vectors.get(line).map(entry => addresses[entry]) else 0)
   }
 
   for instruction in @code {
@@ -317,6 +319,14 @@ pub fn Program.image(self) -> List<u8> {
   image
 }
 
-pub fn Program.priorities_text(self) -> Text {
-  List.filled_by(handler_count, line => "h{line} {line} {@priorities[line]}").join("\n")
+// Returns the intents with addresses in place of positions.
+pub fn Program.placed_intents(self) -> List<Intent> {
+  addresses = @addresses().map(address => Int(address))
+  @intents.map(intent => Intent {
+    ..intent,
+    firsts: intent.firsts.map(position => addresses[position]),
+    lasts: intent.lasts.map(position => addresses[position]),
+    stretch: intent.stretch.map(position => addresses[position]),
+    exit: intent.exit.map(position => addresses[position]),
+  })
 }

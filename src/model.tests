@@ -1,123 +1,138 @@
-// Compares the checker with a slow model of the processor, which tries every path with a real call
-// stack and a real enable register, and starts every handler wherever it can start.
+// Compares the checker with the model of the processor, on firmware whose sequences are known.
 import graph { UnionFind }
 import ./conflicts { Kind }
-import ./firmware
+import ./firmware { Firmware }
 import ./generator { Intent, Program }
 import ./helpers
 import ./priorities
+import ./processor { Processor, State }
+import ./races { Race }
 import ./variables
 
-data Frame { call: Int, slot: u8 }
+// An access by a handler's code.
+data Use { at: Int, handler: Int, address: Int, writes: Bool }
 
-// A runner is a line's number, or the one after the last for main.
-data State { runner: Int, position: Int, enabled: u8, slot: u8, stack: List<Frame> }
-
-fn starting(program: Program, runner: Int, enabled: u8) -> State {
-  State { runner, position: program.entries[runner], enabled, slot: enabled, stack: [] }
+type Model {
+  program: read Program,
+  processor: Processor,
+  uses: List<Use> = [],
+  arrivals: Map<Int, List<(Int, State)>> = Map(),  // each address's states, with their runners
 }
 
-fn next_states(program: Program, state: State) -> List<State> {
-  var next = State { ..state, position: state.position + 1 }
-  match program.code[state.position] {
-    :enable(lines) => next.enabled |= lines
-    :disable(lines) => next.enabled &= ~lines
-    :save => next.slot = state.enabled
-    :restore => next.enabled = state.slot
-    :jump(:always, target) => next.position = target
-    :jump(_, target) => return [State { ..state, position: target }, next]
-    :call(target) => {
-      next.stack.push(Frame { call: state.position, slot: state.slot })
-      next.position = target
-      next.slot = state.enabled
-    }
-    :ret => {
-      frame = next.stack.pop() else return []
-      next.position = frame.call + 1
-      next.slot = frame.slot
-    }
-    else => {}
-  }
-
-  [next]
-}
-
-// Returns the first state of each handler that can start here.
-fn interrupts(program: Program, state: State) -> List<State> {
-  var started = List<State>()
-  for line, priority in program.priorities {
-    if (state.enabled >> line) & 1 == 1 and priority > program.priorities[state.runner] {
-      started.push(starting(program, line, state.enabled))
+fn Model.of(program: Program) -> Model {
+  var model = Model { program, processor: processor.run(program.image(), program.wired.handlers) }
+  for runner in model.processor.runners() {
+    for state in model.processor.states_of(runner) {
+      model.arrivals.get_or_insert(state.at, []).push((runner, state))
     }
   }
 
-  started
-}
-
-fn reached(program: Program, starts: [State]) -> Set<State> {
-  graph.reachable(starts, state => next_states(program, state) + interrupts(program, state))
-}
-
-// Whether the state is about to make the access at one of these positions, or in the accessor
-// that's called there.
-fn is_at(program: Program, state: State, positions: [Int]) -> Bool {
-  program.code[state.position] is :load(_, _) | :store(_, _)
-    and positions.any(
-      position => state.position == position or state.stack.last()?.call == position
-    )
-}
-
-fn up_to(program: Program, starts: [State], positions: [Int], exit: Int? = none) -> List<State> {
-  graph
-    .reachable(starts, state => {
-      if is_at(program, state, positions) { return [] }
-      next_states(program, state).filter(next => next.position != exit)
-    })
-    .keys()
-}
-
-fn competes(program: Program, line: Int, intent: Intent) -> Bool {
-  graph.reachable([starting(program, line, 0)], state => next_states(program, state)).any(state => {
-    size = program.size_of(intent.variable)
-    match program.code[state.position] {
-      :store(operand, _) => intent.variable <= operand.address < intent.variable + size
-      :load(_, operand) => intent.kind is :multi_byte_write
-        and intent.variable <= operand.address < intent.variable + size
-      else => false
+  for handler in program.wired.handlers {
+    for at in model.processor.code_of(handler.line) {
+      (address, writes) = model.access_at(at) else continue
+      model.uses.push(Use { at, handler: handler.line, address, writes })
     }
+  }
+
+  model
+}
+
+// Returns the address that an instruction names, and whether it writes there.
+fn Model.access_at(self, at: Int) -> (Int, Bool)? {
+  match @processor.instruction(at) {
+    :load(_, operand) => (Int(operand.address), false)
+    :store(operand, _) => (Int(operand.address), true)
+    else => none
+  }
+}
+
+fn Model.competitors(self, intent: Intent) -> List<Use> {
+  @uses.filter(use => {
+    0 <= use.address - intent.variable < @program.size_of(intent.variable)
+      and (use.writes or intent.kind is :multi_byte_write)
   })
 }
 
-// Returns each runner and competing handler that can cut into it during the sequence, if the
-// `guard` lines are disabled before its first instruction.
-fn threats(program: Program, states: Set<State>, intent: Intent, guard: u8) -> Set<(Int, Int)> {
-  arrivals = states
-    .filter(state => intent.firsts.has(state.position))
-    .map(state => State { ..state, enabled: state.enabled & ~guard })
-  starts = up_to(program, arrivals, intent.firsts)
-    .filter(state => is_at(program, state, intent.firsts))
-    .flat_map(state => next_states(program, state))
-  inside = up_to(program, starts, intent.lasts, intent.exit)
-  var found = Set<(Int, Int)>()
-  for runner, own in inside.group_by(state => state.runner) {
-    started = reached(program, own.flat_map(state => interrupts(program, state)))
-    for line in Set.of(started.map(state => state.runner)) {
-      if competes(program, line, intent) { found.add((runner, line)) }
+// Returns the states of a call of an accessor, which has no branches.
+fn Model.trail(edit self, callee: State) -> List<State> {
+  var trail: List<State> = [callee]
+  while @processor.next_states(trail[trail.size - 1]) is [next] { trail.push(next) }
+  trail
+}
+
+// Returns all that the register can hold after the sequence's first access and before its last.
+fn Model.registers_during(edit self, intent: Intent, firsts: [State]) -> Set<u8> {
+  var registers = Set<u8>()
+  for first in firsts {
+    for step in reverse @trail(@processor.callee(first) else continue) {
+      if @access_at(step.at) is not none { break }
+      registers.add(step.enabled)
     }
   }
 
-  found
+  inside = graph.reachable(firsts.flat_map(first => @processor.next_states(first)), state => {
+    if intent.lasts.has(state.at) { return [] }
+    @processor.next_states(state).filter(next => next.at != intent.exit)
+  })
+
+  for state in inside {
+    registers.add(state.enabled)
+    callee = @processor.callee(state) else continue
+    if not intent.lasts.has(state.at) {
+      registers.add_all(@processor.registers_in(callee))
+      continue
+    }
+
+    for step in @trail(callee) {
+      registers.add(step.enabled)
+      if @access_at(step.at) is not none { break }
+    }
+  }
+
+  registers
 }
 
-data Verdict { kinds: List<Kind>, stretch: List<u16>, threats: Set<(Int, Int)> }
+// For each runner that's at risk, the competing handlers that can cut in, and the enabled lines
+// that let one of them in.
+type Threats = Map<Int, (u8, u8)>
+
+fn add_threat(edit threats: Threats, runner: Int, handlers: u8, guard: u8) {
+  edit threat = threats.get_or_insert(runner, (0, 0))
+  threat = (threat.0 | handlers, threat.1 | guard)
+}
+
+// The `disabled` lines are disabled just before the sequence's first instruction.
+fn Model.threats(edit self, intent: Intent, disabled: u8 = 0) -> Threats {
+  var rivals = u8(0), threats = Threats()
+  for use in @competitors(intent) { rivals |= u8(1) << use.handler }
+  arrivals = intent.firsts.flat_map(at => @arrivals.get(at) else [])
+  for runner, own in arrivals.group_by(((runner, _)) => runner) {
+    firsts = own.map(((_, state)) => State { ..state, enabled: state.enabled & ~disabled })
+    for enabled in @registers_during(intent, firsts) {
+      handlers = @processor.cutting_in(runner, enabled) & rivals
+      if handlers == 0 { continue }
+      for line in 0..8 {
+        alone = enabled & (u8(1) << line)
+        if @processor.cutting_in(runner, alone) & rivals != 0 {
+          add_threat(edit threats, runner, handlers, alone)
+        }
+      }
+    }
+  }
+
+  threats
+}
+
+data Verdict { kinds: List<Kind>, stretch: List<Int>, threats: Threats, guard: u8 }
+
+// Each race is known by its variable and its first address, and each competitor by its address.
+data Verdicts { races: Map<(u16, Int), Verdict> = Map(), competitors: Map<Int, u8> = Map() }
 
 // Groups the sequences that share an instruction, since each such group is one race.
 fn overlapping(intents: [Intent]) -> List<List<Intent>> {
   var groups = UnionFind(), owners = Map<Int, Int>()
   for index, intent in intents {
-    for position in intent.stretch {
-      _ = groups.union(index, owners.get_or_insert(position, index))
-    }
+    for at in intent.stretch { _ = groups.union(index, owners.get_or_insert(at, index)) }
   }
 
   var by_group = Map<Int, List<Intent>>()
@@ -125,61 +140,83 @@ fn overlapping(intents: [Intent]) -> List<List<Intent>> {
   by_group.values()
 }
 
-// Returns how many of the program's sequences were risky, and how many were safe.
-fn compare(seed: Int) -> (Int, Int) {
-  program = generator.generate(seed)
-  addresses = program.addresses()
-  main = program.entries.size - 1
-  states = reached(program, [starting(program, main, 0)])
-  threats_of = Map.of(program.intents, intent => (intent, threats(program, states, intent, 0)))
-  risky = threats_of.filter_map((intent, found) => if found.is_empty() { none } else { intent })
-  var expected = Map<(u16, u16), Verdict>(), intents = Map<(u16, u16), List<Intent>>()
-  for group in overlapping(risky) {
-    stretch = group.flat_map(intent => intent.stretch.map(position => addresses[position]))
-    verdict = Verdict {
-      kinds: [group[0].kind],
-      stretch: Set.of(stretch).keys().sorted(),
-      threats: Set.of(group.flat_map(intent => threats_of.get(intent)?.keys() else [])),
+fn Model.verdicts(self, risky: Map<Intent, Threats>) -> Verdicts {
+  var verdicts = Verdicts {}
+  for group in overlapping(risky.keys()) {
+    var verdict = Verdict {
+      kinds: Kind.all.filter(kind => group.any(intent => intent.kind == kind)),
+      stretch: Set.of(group.flat_map(intent => intent.stretch)).keys().sorted(),
+      threats: Map(),
+      guard: 0,
     }
 
-    key = (group[0].variable, verdict.stretch[0])
-    intents[key] = group
-    expected[key] = verdict
-  }
-
-  handlers = priorities.parse(program.priorities_text())
-  checked = firmware.analyze(program.image(), variables.parse(program.map_text()), handlers)
-  var actual = Map<(u16, u16), Verdict>()
-  for finding in helpers.findings_in(checked) {
-    if checked.map.listed_at(finding.variable.address) is none { continue }  // It's a temporary.
-    for race in finding.races {
-      stretch = helpers.stretch_of(checked, race)
-      var found = Set<(Int, Int)>()
-      for threat in race.threats {
-        runner = checked.flow.runners[threat.runner].line else main
-        for line in 0..8 {
-          if (threat.handlers >> line) & 1 == 1 { found.add((runner, line)) }
+    for intent in group {
+      for runner, (handlers, guard) in risky[intent] {
+        add_threat(edit verdict.threats, runner, handlers, guard)
+        verdict.guard |= guard
+        for use in @competitors(intent) {
+          line = handlers & (u8(1) << use.handler)
+          if line != 0 { verdicts.competitors.get_or_insert(use.at, 0) |= line }
         }
       }
+    }
 
-      key = (finding.variable.address, stretch[0])
-      actual[key] = Verdict { kinds: race.kinds, stretch, threats: found }
+    verdicts.races[(group[0].variable, verdict.stretch[0])] = verdict
+  }
+
+  verdicts
+}
+
+fn verdict_of(checked: Firmware, race: Race) -> Verdict {
+  Verdict {
+    kinds: race.kinds,
+    stretch: helpers.stretch_of(checked, race).map(address => Int(address)),
+    threats: Map.of(race.threats, threat => {
+      runner = checked.flow.runners[threat.runner].line else processor.main
+      (Int(runner), (threat.handlers, threat.guard))
+    }),
+    guard: race.guard,
+  }
+}
+
+// Returns the program's risky sequences, and its safe ones.
+fn compare(program: Program) -> (List<Intent>, List<Intent>) {
+  var model = Model.of(program), risky = Map<Intent, Threats>(), safe = List<Intent>()
+  for intent in program.placed_intents() {
+    threats = model.threats(intent)
+    if threats.is_empty() { safe.push(intent) } else { risky[intent] = threats }
+  }
+
+  handlers = priorities.parse(program.wired.text())
+  checked = firmware.analyze(program.image(), variables.parse(program.map_text()), handlers)
+  var actual = Verdicts {}
+  for finding in helpers.findings_in(checked) {
+    if checked.map.listed_at(finding.variable.address) is none { continue }  // It's a temporary.
+    for rival in finding.competitors { actual.competitors[rival.address] = rival.handlers }
+    for race in finding.races {
+      verdict = verdict_of(checked, race)
+      actual.races[(finding.variable.address, verdict.stretch[0])] = verdict
 
       // The advice has to work, unless it comes with a warning.
-      if intents.get(key) is some(group) and race.reopeners.is_empty() {
-        expect group.all(intent => threats(program, states, intent, race.guard).is_empty())
+      for intent, _ in risky {
+        if race.reopeners.is_empty() and verdict.stretch.has(intent.firsts[0]) {
+          expect model.threats(intent, disabled: race.guard).is_empty()
+        }
       }
     }
   }
 
-  expect actual == expected
-  (risky.size, program.intents.size - risky.size)
+  expect actual == model.verdicts(risky)
+  (risky.keys(), safe)
 }
 
-test "the races are just those that the processor can run into" (seed: Int) { _ = compare(seed) }
+test "the races are just those that the processor can run into" (seed: Int) {
+  _ = compare(generator.generate(seed))
+}
 
 test "the generated firmware has plenty of risky sequences, and of safe ones" {
-  counts = List.filled_by(500, seed => compare(seed))
-  expect counts.sum(((risky, _)) => risky) > 400
-  expect counts.sum(((_, safe)) => safe) > 400
+  set_time_limit(120s)
+  outcomes = List.filled_by(500, seed => compare(generator.generate(seed)))
+  expect outcomes.sum(((risky, _)) => risky.size) > 400
+  expect outcomes.sum(((_, safe)) => safe.size) > 400
 }

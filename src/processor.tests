@@ -54,9 +54,7 @@ pub fn run(image: [u8], handlers: [Handler]) -> Processor {
 }
 
 // These go from the lowest priority to the highest.
-pub fn Processor.runners(self) -> List<Int> {
-  [main] + @handlers.map(handler => Int(handler.line))
-}
+pub fn Processor.runners(self) -> List<Int> { [main] + @handlers.map(handler => Int(handler.line)) }
 
 pub fn Processor.start_of(self, runner: Int, enabled: u8) -> State {
   vector = if runner == main { 0 } else { 2 + 2 * runner }
