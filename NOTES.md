@@ -35,6 +35,8 @@
   follows.
 - A subroutine that makes only whole accesses takes no part in its caller's, which stays open across
   the call. An endless loop that begins with whole accesses isn't paired with a byte from before.
+- Recursive subroutines make only whole accesses if they do so once their calls of one another are
+  left out. In a cycle of up to 16, so does any one that does once the calls of itself are left out.
 - A lone byte before a copying loop is over when that loop is. An access that some path leaves
   unfinished counts as a lone byte, and only the next access after a loop can pair with it.
 - Indexed accesses that take a whole element in one straight run are a whole access, even in a loop.

@@ -64,6 +64,22 @@ test "a whole access in a subroutine doesn't break off the one around it" {
   expect stretches_in("ei 1; call get_low; call whole; call get_high; {rest}") == "1 2 3"
 }
 
+// Each of these reads the whole value, and may call itself between the two bytes.
+const recursions: List<Text> = [
+  "sub: call get_low; jz end; call sub; end: call get_high; ret",
+  "sub: call get_low; jz end; call back; end: call get_high; ret; back: call sub; ret",
+  "sub: call get_low; call rest; ret; rest: jz end; call sub; end: call get_high; ret",
+]
+
+test "a recursive call between two bytes doesn't leave their access out of step" {
+  expect stretches_in("di 1; call sub; ei 1; jmp reset; {each(recursions)}; {getters}") == ""
+}
+
+test "a recursive call between two bytes doesn't hide the gap after it" {
+  source = "call sub; ret; {each(recursions[..2])}; {getters}"
+  expect stretches_in(source.replace("; end:", "; ei 1; di 1; end:")) == "2 3 4 5 6 7"
+}
+
 test "a subroutine that peeks at a byte doesn't break off a burst" {
   expect stretches_in("ei 1; {low} di 1; call get_low; {high} ret; {getters}") == "1 2 3 4"
 }

@@ -35,18 +35,23 @@ pub data Program {
 type Writer {
   rng: Rng,
   program: Program,
-  subroutines: List<u16> = [],
+  subroutines: List<List<u16>> = [],  // the entries of those that have been written
 
-  // These hold a copying loop, or call one. It would pair with a byte of any access around it.
-  copiers: Set<u16> = Set(),
-  has_copied: Bool = false,
+  // The subroutines from this one on may hold a copying loop, or call one. No sequence calls them,
+  // since the loop would pair with a byte of any access around it.
+  first_copier: Int,
+  recursion_chance: F64,
+  early_calls: List<(u16, Int)> = [],  // the calls that come before their subroutines are written
   accessors: Map<Instruction, u16> = Map(),  // These are subroutines that make just one access.
 }
 
 pub fn generate(seed: Int) -> Program {
   var rng = random.new(seed)
   total_size = 3 + rng.below(4)
-  var writer = Writer { rng, program: Program { total_size, wired: wiring.drawn(seed) } }
+  first_copier = rng.below(subroutine_count + 1)
+  recursion_chance = [0.0, 0.2, 0.6][rng.below(3)]
+  program = Program { total_size, wired: wiring.drawn(seed) }
+  var writer = Writer { rng, program, first_copier, recursion_chance }
   for address in bytes {
     writer.accessor(:load(0, Operand { address }))
     writer.accessor(:store(Operand { address }, 0))
@@ -60,15 +65,17 @@ pub fn generate(seed: Int) -> Program {
   }
 
   for _ in 0..subroutine_count {
-    writer.has_copied = false
     entries: List<u16> = if writer.rng.chance(0.2) {
       writer.shared_tail()
     } else {
       [writer.routine(3)]
     }
 
-    writer.subroutines.extend(entries)
-    if writer.has_copied { writer.copiers.extend(entries) }
+    writer.subroutines.push(entries)
+  }
+
+  for (call, number) in writer.early_calls {
+    writer.program.code[call] = :call(writer.subroutines[number][0])
   }
 
   for handler in copy writer.program.wired.handlers {
@@ -127,12 +134,7 @@ fn Writer.block(edit self, length: Int, is_in_sequence: Bool) {
   for _ in 0..@rng.below(length + 1) {
     match @rng.below(if is_in_sequence { 7 } else { 11 }) {
       0..=2 => @change_lines()
-      3 | 4 => {
-        targets = @subroutines.filter(entry => not (is_in_sequence and @copiers.has(entry)))
-        target = @rng.choice(targets) else continue
-        if @copiers.has(target) { @has_copied = true }
-        @add(:call(target))
-      }
+      3 | 4 => @call(is_in_sequence)
       5 => {
         jump = @here()
         @add(:nop)
@@ -145,9 +147,28 @@ fn Writer.block(edit self, length: Int, is_in_sequence: Bool) {
         @add(:jump(:carry, top))
       }
       7 | 8 => @multi_byte()
-      9 => @copying_loop()
+      9 => if @may_copy() { @copying_loop() }
       else => @update()
     }
+  }
+}
+
+fn Writer.may_copy(self) -> Bool { @subroutines.size >= @first_copier }
+
+fn Writer.may_recur(self) -> Bool {
+  @recursion_chance > 0.0 and @subroutines.size < subroutine_count
+}
+
+// A call that might be recursive has a branch around it, so that every call can return.
+fn Writer.call(edit self, is_in_sequence: Bool) {
+  end = if @may_copy() and not is_in_sequence { subroutine_count } else { @first_copier }
+  written = @subroutines.size
+  if written < end and @rng.chance(@recursion_chance) {
+    @add(:jump(:zero, @here() + 2))
+    @early_calls.push((@here(), @rng.between(written, end - 1)))
+    @add(:nop)
+  } else if @rng.choice(@subroutines.first_items(end).flatten()) is some(entry) {
+    @add(:call(entry))
   }
 }
 
@@ -238,7 +259,6 @@ fn Writer.shared_tail(edit self) -> List<u16> {
 // The loop is tested at its top or at its bottom.
 fn Writer.copying_loop(edit self) {
   plan = @plan()
-  @has_copied = true
   @add(:compute(:move, 1, :constant(0)))
   top = @here()
   is_tested_first = @rng.chance(0.5)
@@ -259,14 +279,15 @@ fn Writer.copying_loop(edit self) {
   })
 }
 
-// The value waits in a local register, or in a temporary that no other sequence uses.
+// The value waits in a local register, or in a temporary that no other sequence uses. Recursion
+// would overwrite a temporary.
 fn Writer.update(edit self) {
   variable = bytes[@rng.below(2)]
   first = @here()
   @access(:load(0, Operand { address: variable }), 0.5)
   temporary = Operand { address: 0x100 + first }
   local: Register = 8
-  is_parked = @rng.chance(0.5)
+  is_parked = not @may_recur() and @rng.chance(0.5)
   @add(if is_parked { :store(temporary, 0) } else { :compute(:move, local, :register(0)) })
   @block(2, true)
   @add(if is_parked { :load(0, temporary) } else { :compute(:move, 0, :register(local)) })

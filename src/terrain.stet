@@ -28,6 +28,8 @@ pub type Terrain {
   // A rule that looks ahead never enters a passive routine, so those are only routed on request.
   route: Route,
   unrouted: List<RoutineId> = [],
+
+  trial: Walk?,  // What this learns only holds while some routines are presumed whole.
 }
 
 pub fn Terrain.new(flow: Flow) -> Terrain {
@@ -37,6 +39,7 @@ pub fn Terrain.new(flow: Flow) -> Terrain {
     events: Marks(flow.points.size),
     cycles: Marks(flow.cycles.count),
     route: Route(flow),
+    trial: none,
   }
 }
 
@@ -57,8 +60,8 @@ pub fn Terrain.survey(
   @mark(firmware, touches)
   for routine in copy @routines { @add_to_route(firmware, routine) }
   walk.clear()
-  for routine in @usual_order(firmware.flow) {
-    @judge(firmware, touches, routine, edit sets, edit walk)
+  for cycle in @usual_order(firmware.flow) {
+    @judge_cycle(firmware, touches, cycle, edit sets, edit walk)
   }
 }
 
@@ -126,7 +129,7 @@ fn Terrain.judge_quickly(
       @unrouted.push(routine)
     } else {
       @add_to_route(firmware, routine)
-      @judge(firmware, touches, routine, edit sets, edit walk)
+      @judge_cycle(firmware, touches, [routine], edit sets, edit walk)
     }
 
     cycle = @cycles.first_in(cycle + 1, end)
@@ -138,13 +141,67 @@ fn Terrain.judge_quickly(
 }
 
 // A routine comes after those that it calls, unless they call it too.
-fn Terrain.usual_order(self, flow: Flow) -> List<RoutineId> {
+fn Terrain.usual_order(self, flow: Flow) -> List<List<RoutineId>> {
   var calls = List<(RoutineId, RoutineId)>()
   for callee in @routines {
     for caller in flow.callers.successors(callee) { calls.push((caller, callee)) }
   }
 
-  graph.strongly_connected_components(@routines, calls).flatten()
+  graph.strongly_connected_components(@routines, calls)
+}
+
+// A routine can be whole though others in its cycle only have a part of its access. Trying each by
+// itself takes a time that grows with the square of the cycle's size.
+const max_small_cycle = 16
+
+// Takes routines that call one another, or one that's in no cycle.
+fn Terrain.judge_cycle(
+  edit self,
+  firmware: Firmware,
+  touches: Touches,
+  cycle: [RoutineId],
+  edit sets: ByteSets,
+  edit walk: Walk,
+) {
+  is_recursive = cycle.size > 1 or firmware.flow.callees.successors(cycle[0]).has(cycle[0])
+  if is_recursive and not cycle.any(routine => @ragged.has(routine)) {
+    if @presume_whole(firmware, touches, cycle, edit sets) { return }
+    if 1 < cycle.size <= max_small_cycle {
+      for routine in cycle { _ = @presume_whole(firmware, touches, [routine], edit sets) }
+    }
+  }
+
+  for routine in cycle {
+    if @standings[routine] is :self_contained { continue }
+    @judge(firmware, touches, routine, edit sets, edit walk)
+  }
+}
+
+// A recursive call between two bytes would seem to break their access off. So these routines are
+// presumed to be self-contained, and stay so if they then make only whole accesses.
+fn Terrain.presume_whole(
+  edit self,
+  firmware: Firmware,
+  touches: Touches,
+  routines: [RoutineId],
+  edit sets: ByteSets,
+) -> Bool {
+  var trial = @trial.take() else Walk(firmware.flow)
+  trial.clear()
+  for routine in routines { @standings[routine] = :self_contained }
+  are_whole = routines.all(routine => {
+    question = trial.in_routine(firmware.flow, @route, routine, idle)
+    not @rejects(firmware, touches, question, edit sets, edit trial)
+  }) catch _ {
+    false
+  }
+
+  @trial = trial
+  if not are_whole {
+    for routine in routines { @standings[routine] = :active }
+  }
+
+  are_whole
 }
 
 fn Terrain.judge(

@@ -128,6 +128,18 @@ def nested():
     return code + writer_of(count), words(count), count
 
 
+def ring():
+    """Three thousand routines call one another in a ring, and one has half of each of 100 reads."""
+    count, length = 100, 3000
+    code = ["reset: ei 1", "call high", "call f0", "jmp reset"]
+    for n in range(length):
+        code += [f"f{n}: jz e{n}", f"call f{(n + 1) % length}", f"e{n}:"]
+        code += ["call low", "ret"] if n == 0 else ["ret"]
+    for name, byte in ("low", 0), ("high", 1):
+        code += [f"{name}:"] + [f"ld r0, [v{n}+{byte}]" for n in range(count)] + ["ret"]
+    return code + writer_of(count), words(count), count
+
+
 def check(shape):
     code, variables, race_count = shape()
     peers = 2 if shape is compiled else 1
@@ -163,6 +175,6 @@ def check(shape):
 
 
 # The shapes that are left out here are run by slow/hostile.sh.
-SHAPES = ["compiled", "layered", "tangled", "flat", "deep", "wide", "tails", "shaped", "nested"]
+SHAPES = "compiled layered tangled flat deep wide tails shaped nested ring".split()
 for name in sys.argv[1:] or SHAPES:
     check(globals()[name])

@@ -64,24 +64,48 @@ pub fn Ground.of(firmware: Firmware, touches: Touches) -> Ground {
   })
 
   // A routine is judged after those that it calls, unless they call it too.
-  in_order = graph.strongly_connected_components(routines, calls).flat_map(cycle => cycle)
-  var ground = Ground { firmware, touches, routines: Set.of(in_order) }
+  var ground = Ground { firmware, touches, routines: Set.of(routines) }
   var walk = Walk()
-  for routine in in_order {
-    is_ragged = ground.ragged.has(routine)
-      or walk.rejects_in(flow, routine, :idle, (point, progress) => {
-        ground.strictly(point, progress, looks_on: true)
-      })
+  for cycle in graph.strongly_connected_components(routines, calls) {
+    if calls.has((cycle[0], cycle[0])) or cycle.size > 1 {
+      ground.presume_whole(cycle, cycle)
+      for routine in cycle {
+        if cycle.size <= 16 { ground.presume_whole(cycle, [routine]) }
+      }
+    }
 
-    if is_ragged {
-      ground.ragged.add(routine)
-      for call in flow.routines[routine].call_sites { ground.ragged.add(flow.points[call].routine) }
-    } else if not walk.leaves_open(routine, :idle) {
-      ground.self_contained.add(routine)
+    for routine in cycle {
+      if not ground.self_contained.has(routine) { ground.judge(routine, edit walk) }
     }
   }
 
   ground
+}
+
+// Recursive routines are self-contained if they're whole once their own calls are taken to be.
+fn Ground.presume_whole(edit self, cycle: [RoutineId], group: [RoutineId]) {
+  if cycle.any(routine => @ragged.has(routine)) { return }
+  before = copy @self_contained
+  @self_contained.extend(group)
+  var walk = Walk()
+  is_wrong = group.any(routine => @breaks_off(routine, edit walk)) catch _ { true }
+  if is_wrong { @self_contained = before }
+}
+
+fn Ground.breaks_off(self, routine: RoutineId, edit walk: Walk) -> Bool {
+  walk.rejects_in(@firmware.flow, routine, :idle, (point, progress) => {
+    @strictly(point, progress, looks_on: true)
+  })
+}
+
+fn Ground.judge(edit self, routine: RoutineId, edit walk: Walk) {
+  flow = @firmware.flow
+  if @ragged.has(routine) or @breaks_off(routine, edit walk) {
+    @ragged.add(routine)
+    for call in flow.routines[routine].call_sites { @ragged.add(flow.points[call].routine) }
+  } else if not walk.leaves_open(routine, :idle) {
+    @self_contained.add(routine)
+  }
 }
 
 pub fn Ground.touch_at(self, point: PointId) -> read Touch? {
