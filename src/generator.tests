@@ -5,17 +5,33 @@ import ./conflicts { Kind }
 import ./isa { Instruction, Operand, Register }
 import ./wiring { Wiring }
 
-const words = [u16(0x10), 0x12, 0x20]
-const bytes = [u16(0x14), 0x15]
-const multi_byte_kinds = [Kind.multi_byte_read, Kind.multi_byte_write]
 const subroutine_count = 4
+
+pub data Shape { name: Text, address: Int, size: Int, count: Int = 1 }
+
+// A program has few variables, so that its sequences often compete.
+fn draw_shapes(edit rng: Rng) -> List<Shape> {
+  var shapes: List<Shape> = [
+    Shape { name: "flags", address: 0x10, size: 1 },
+    Shape { name: "queue", address: 0x11, size: 1, count: rng.between(1, 3) },
+    Shape { name: "ticks", address: 0x14, size: 2 },
+    Shape { name: "total", address: 0x16, size: rng.between(3, 6) },
+    Shape { name: "table", address: 0x1c, size: rng.between(2, 3), count: rng.between(1, 3) },
+  ]
+
+  // The checker keeps a set of bytes in other ways beyond 31 of them, and beyond 64.
+  size = [8, 31, 32, 33, 64, 65][rng.below(6)]
+  if rng.chance(0.1) { shapes.push(Shape { name: "record", address: 0x30, size }) }
+  shapes
+}
 
 // A read-modify-write, or the way from one byte of a multi-byte access to the next. The lists hold
 // positions in the code. A path goes from one of `firsts` to one of `lasts`, each of which is an
 // access or a call of an accessor.
 pub data Intent {
   kind: Kind,
-  variable: u16,
+  variable: Shape,
+  element: Int?,  // This is none if the access is indexed.
   firsts: List<Int>,
   lasts: List<Int>,
   stretch: List<Int>,
@@ -24,7 +40,7 @@ pub data Intent {
 
 // Jumps and calls have positions as their targets, and not addresses.
 pub data Program {
-  total_size: Int,
+  shapes: List<Shape>,
   code: List<Instruction> = [],
   wired: Wiring,
   reset: Int = 0,
@@ -42,28 +58,18 @@ type Writer {
   first_copier: Int,
   recursion_chance: F64,
   early_calls: List<(u16, Int)> = [],  // the calls that come before their subroutines are written
-  accessors: Map<Instruction, u16> = Map(),  // These are subroutines that make just one access.
+
+  // An accessor is a subroutine that makes just one access. These are the calls of each.
+  accessors: Map<Instruction, List<u16>> = Map(),
 }
 
 pub fn generate(seed: Int) -> Program {
   var rng = random.new(seed)
-  total_size = 3 + rng.below(4)
+  shapes = draw_shapes(edit rng)
   first_copier = rng.below(subroutine_count + 1)
   recursion_chance = [0.0, 0.2, 0.6][rng.below(3)]
-  program = Program { total_size, wired: wiring.drawn(seed) }
+  program = Program { shapes, wired: wiring.drawn(seed) }
   var writer = Writer { rng, program, first_copier, recursion_chance }
-  for address in bytes {
-    writer.accessor(:load(0, Operand { address }))
-    writer.accessor(:store(Operand { address }, 0))
-  }
-
-  for variable in words {
-    for byte in 0..writer.program.size_of(variable) {
-      operand = Operand { address: variable + u16(byte) }
-      for kind in multi_byte_kinds { writer.accessor(touch(kind, operand)) }
-    }
-  }
-
   for _ in 0..subroutine_count {
     entries: List<u16> = if writer.rng.chance(0.2) {
       writer.shared_tail()
@@ -88,6 +94,7 @@ pub fn generate(seed: Int) -> Program {
   writer.add(:enable(writer.lines()))
   writer.block(12, false)
   writer.add(:jump(:always, start))
+  for access, calls in copy writer.accessors { writer.accessor(access, calls) }
   writer.program
 }
 
@@ -102,8 +109,8 @@ fn Writer.routine(edit self, length: Int) -> u16 {
   entry
 }
 
-fn Writer.accessor(edit self, access: Instruction) {
-  @accessors[access] = @here()
+fn Writer.accessor(edit self, access: Instruction, calls: [u16]) {
+  for call in calls { @program.code[call] = :call(@here()) }
   if @rng.chance(0.5) { @change_lines() }
   @add(access)
   if @rng.chance(0.5) { @change_lines() }
@@ -112,8 +119,8 @@ fn Writer.accessor(edit self, access: Instruction) {
 
 // Makes the access on the spot, or by calling its accessor.
 fn Writer.access(edit self, access: Instruction, call_chance: F64) {
-  accessor = @accessors.get(access) else panic("the accessors are written first")
-  @add(if @rng.chance(call_chance) { :call(accessor) } else { access })
+  if @rng.chance(call_chance) { @accessors.get_or_insert(access, []).push(@here()) }
+  @add(access)
 }
 
 fn Writer.lines(edit self) -> u8 { @program.wired.some_lines(edit @rng) }
@@ -178,14 +185,33 @@ fn touch(kind: Kind, operand: Operand) -> Instruction {
 
 fn positions(first: Int, end: Int) -> List<Int> { List.filled_by(end - first, n => first + n) }
 
-// A multi-byte access that's still to be written, with its bytes in the order that they come.
-data Plan { kind: Kind, variable: u16, bytes: List<Int> }
+// An access that's still to be written, with its bytes in the order that they come.
+data Plan { kind: Kind, variable: Shape, element: Int?, bytes: List<Int> }
 
-fn Writer.plan(edit self) -> Plan {
-  variable = words[@rng.below(words.size)]
-  var order = positions(0, @program.size_of(variable))
+fn Writer.plan(edit self, kind: Kind) -> Plan {
+  fitting = @program.shapes.filter(shape => (shape.size == 1) == (kind is :read_modify_write))
+  variable = fitting[@rng.below(fitting.size)]
+  is_indexed = variable.count > 1 and @rng.chance(0.3)
+  element: Int? = if is_indexed { none } else { @rng.below(variable.count) }
+  var order = positions(0, variable.size)
   @rng.shuffle(edit order)
-  Plan { kind: multi_byte_kinds[if @rng.chance(0.6) { 0 } else { 1 }], variable, bytes: order }
+  Plan { kind, variable, element, bytes: order }
+}
+
+fn Writer.multi_byte_plan(edit self) -> Plan {
+  @plan(if @rng.chance(0.6) { :multi_byte_read } else { :multi_byte_write })
+}
+
+fn Plan.operand(self, byte: Int) -> Operand {
+  address = u16(@variable.address + @variable.size * (@element else 0) + byte)
+  Operand { address, index: if @element is none { 2 } else { none } }
+}
+
+// An indexed element is only a whole access in one straight run.
+fn Plan.is_straight(self) -> Bool { @element is none }
+
+fn Plan.intent(self, firsts: [Int], lasts: [Int], stretch: [Int]) -> Intent {
+  Intent { kind: @kind, variable: @variable, element: @element, firsts, lasts, stretch }
 }
 
 // The ways out of the byte that an access touched last, as far as they've been written.
@@ -197,10 +223,10 @@ fn Writer.touch_bytes(edit self, plan: Plan, some_bytes: [Int], earlier: [Lead])
   for byte in some_bytes {
     start = @here()
     if not leads.is_empty() { @block(2, true) }
-    access = touch(plan.kind, Operand { address: plan.variable + u16(byte) })
+    access = touch(plan.kind, plan.operand(byte))
     var touches = List<Int>()
     var stretch = positions(start, @here() + 1)
-    if @rng.chance(0.25) {
+    if not plan.is_straight() and @rng.chance(0.25) {
       fork = @here()
       for instruction in [:jump(:zero, fork + 3), access, :jump(:always, fork + 4), access] {
         @add(instruction)
@@ -210,17 +236,11 @@ fn Writer.touch_bytes(edit self, plan: Plan, some_bytes: [Int], earlier: [Lead])
       stretch.extend(touches)
     } else {
       touches = [@here()]
-      @access(access, 0.3)
+      @access(access, if plan.is_straight() { 0.0 } else { 0.3 })
     }
 
     for lead in leads {
-      @program.intents.push(Intent {
-        kind: plan.kind,
-        variable: plan.variable,
-        firsts: lead.firsts,
-        lasts: touches,
-        stretch: lead.stretch + stretch,
-      })
+      @program.intents.push(plan.intent(lead.firsts, touches, lead.stretch + stretch))
     }
 
     leads = [Lead { firsts: touches, stretch: positions(touches[0], @here()) }]
@@ -230,13 +250,14 @@ fn Writer.touch_bytes(edit self, plan: Plan, some_bytes: [Int], earlier: [Lead])
 }
 
 fn Writer.multi_byte(edit self) {
-  plan = @plan()
+  plan = @multi_byte_plan()
   _ = @touch_bytes(plan, plan.bytes, [])
 }
 
 // Two subroutines each begin an access in their own way, and jump to the code that finishes it.
 fn Writer.shared_tail(edit self) -> List<u16> {
-  var plan = @plan(), entries = List<u16>(), jumps = List<Int>(), leads = List<Lead>()
+  var plan = @multi_byte_plan(), entries = List<u16>(), jumps = List<Int>(), leads = List<Lead>()
+  while plan.is_straight() { plan = @multi_byte_plan() }
   split = 1 + @rng.below(plan.bytes.size - 1)
   for _ in 0..2 {
     entries.push(@here())
@@ -258,33 +279,27 @@ fn Writer.shared_tail(edit self) -> List<u16> {
 
 // The loop is tested at its top or at its bottom.
 fn Writer.copying_loop(edit self) {
-  plan = @plan()
+  plan = @multi_byte_plan()
   @add(:compute(:move, 1, :constant(0)))
   top = @here()
   is_tested_first = @rng.chance(0.5)
   if is_tested_first { @add(:nop) }
   @block(2, true)
   access = Int(@here())
-  @add(touch(plan.kind, Operand { address: plan.variable, index: 1 }))
+  @add(touch(plan.kind, Operand { address: u16(plan.variable.address), index: 1 }))
   @block(2, true)
   @add(:jump(if is_tested_first { :always } else { :not_zero }, top))
   if is_tested_first { @program.code[top] = :jump(:zero, @here()) }
-  @program.intents.push(Intent {
-    kind: plan.kind,
-    variable: plan.variable,
-    firsts: [access],
-    lasts: [access],
-    stretch: positions(top, @here()),
-    exit: Int(@here()),
-  })
+  turn = plan.intent([access], [access], positions(top, @here()))
+  @program.intents.push(Intent { ..turn, element: none, exit: Int(@here()) })
 }
 
 // The value waits in a local register, or in a temporary that no other sequence uses. Recursion
 // would overwrite a temporary.
 fn Writer.update(edit self) {
-  variable = bytes[@rng.below(2)]
+  plan = @plan(:read_modify_write)
   first = @here()
-  @access(:load(0, Operand { address: variable }), 0.5)
+  @access(:load(0, plan.operand(0)), 0.5)
   temporary = Operand { address: 0x100 + first }
   local: Register = 8
   is_parked = not @may_recur() and @rng.chance(0.5)
@@ -292,22 +307,12 @@ fn Writer.update(edit self) {
   @block(2, true)
   @add(if is_parked { :load(0, temporary) } else { :compute(:move, 0, :register(local)) })
   @add(:compute(:bit_or, 0, :constant(1)))
-  @access(:store(Operand { address: variable }, 0), 0.5)
-  @program.intents.push(Intent {
-    kind: :read_modify_write,
-    variable,
-    firsts: [first],
-    lasts: [@here() - 1],
-    stretch: positions(first, @here()),
-  })
-}
-
-pub fn Program.size_of(self, variable: u16) -> Int {
-  if bytes.has(variable) { 1 } else if variable == words[2] { @total_size } else { 2 }
+  @access(:store(plan.operand(0), 0), 0.5)
+  @program.intents.push(plan.intent([first], [@here() - 1], positions(first, @here())))
 }
 
 pub fn Program.map_text(self) -> Text {
-  "ticks 0x10 2\nspeed 0x12 2\nflags 0x14 1\nstate 0x15 1\ntotal 0x20 {@total_size}"
+  @shapes.map(shape => "{shape.name} {shape.address} {shape.size} {shape.count}").join("\n")
 }
 
 // Returns the address of each position.

@@ -4,23 +4,23 @@ import ./conflicts { Kind }
 import ./firmware { Firmware }
 import ./generator { Intent, Program }
 import ./helpers
+import ./isa { Operand }
 import ./priorities
 import ./processor { Processor, State }
 import ./races { Race }
 import ./variables
 
 // An access by a handler's code.
-data Use { at: Int, handler: Int, address: Int, writes: Bool }
+data Use { at: Int, handler: Int, operand: Operand, writes: Bool }
 
 type Model {
-  program: read Program,
   processor: Processor,
   uses: List<Use> = [],
   arrivals: Map<Int, List<(Int, State)>> = Map(),  // each address's states, with their runners
 }
 
 fn Model.of(program: Program) -> Model {
-  var model = Model { program, processor: processor.run(program.image(), program.wired.handlers) }
+  var model = Model { processor: processor.run(program.image(), program.wired.handlers) }
   for runner in model.processor.runners() {
     for state in model.processor.states_of(runner) {
       model.arrivals.get_or_insert(state.at, []).push((runner, state))
@@ -29,26 +29,29 @@ fn Model.of(program: Program) -> Model {
 
   for handler in program.wired.handlers {
     for at in model.processor.code_of(handler.line) {
-      (address, writes) = model.access_at(at) else continue
-      model.uses.push(Use { at, handler: handler.line, address, writes })
+      (operand, writes) = model.access_at(at) else continue
+      model.uses.push(Use { at, handler: handler.line, operand, writes })
     }
   }
 
   model
 }
 
-// Returns the address that an instruction names, and whether it writes there.
-fn Model.access_at(self, at: Int) -> (Int, Bool)? {
+// Returns the place that an instruction names, and whether it writes there.
+fn Model.access_at(self, at: Int) -> (Operand, Bool)? {
   match @processor.instruction(at) {
-    :load(_, operand) => (Int(operand.address), false)
-    :store(operand, _) => (Int(operand.address), true)
+    :load(_, operand) => (operand, false)
+    :store(operand, _) => (operand, true)
     else => none
   }
 }
 
 fn Model.competitors(self, intent: Intent) -> List<Use> {
   @uses.filter(use => {
-    0 <= use.address - intent.variable < @program.size_of(intent.variable)
+    offset = use.operand.address - intent.variable.address
+    is_indexed = use.operand.index is not none or intent.element is none
+    0 <= offset < intent.variable.size * intent.variable.count
+      and (is_indexed or offset / intent.variable.size == intent.element)
       and (use.writes or intent.kind is :multi_byte_write)
   })
 }
@@ -126,7 +129,7 @@ fn Model.threats(edit self, intent: Intent, disabled: u8 = 0) -> Threats {
 data Verdict { kinds: List<Kind>, stretch: List<Int>, threats: Threats, guard: u8 }
 
 // Each race is known by its variable and its first address, and each competitor by its address.
-data Verdicts { races: Map<(u16, Int), Verdict> = Map(), competitors: Map<Int, u8> = Map() }
+data Verdicts { races: Map<(Int, Int), Verdict> = Map(), competitors: Map<Int, u8> = Map() }
 
 // Groups the sequences that share an instruction, since each such group is one race.
 fn overlapping(intents: [Intent]) -> List<List<Intent>> {
@@ -161,7 +164,7 @@ fn Model.verdicts(self, risky: Map<Intent, Threats>) -> Verdicts {
       }
     }
 
-    verdicts.races[(group[0].variable, verdict.stretch[0])] = verdict
+    verdicts.races[(group[0].variable.address, verdict.stretch[0])] = verdict
   }
 
   verdicts
@@ -195,7 +198,7 @@ fn compare(program: Program) -> (List<Intent>, List<Intent>) {
     for rival in finding.competitors { actual.competitors[rival.address] = rival.handlers }
     for race in finding.races {
       verdict = verdict_of(checked, race)
-      actual.races[(finding.variable.address, verdict.stretch[0])] = verdict
+      actual.races[(Int(finding.variable.address), verdict.stretch[0])] = verdict
 
       // The advice has to work, unless it comes with a warning.
       for intent, _ in risky {
