@@ -35,7 +35,8 @@ pub data Intent {
   firsts: List<Int>,
   lasts: List<Int>,
   stretch: List<Int>,
-  exit: Int? = none,  // A loop's access is over once the code gets here.
+  exit: Int? = none,      // A loop's access is over once the code gets here.
+  calls: List<Int> = [],  // If it's inside an accessor, these are the calls of that.
 }
 
 // Jumps and calls have positions as their targets, and not addresses.
@@ -58,10 +59,11 @@ type Writer {
   first_copier: Int,
   recursion_chance: F64,
   early_calls: List<(u16, Int)> = [],  // the calls that come before their subroutines are written
-
-  // An accessor is a subroutine that makes just one access. These are the calls of each.
-  accessors: Map<Instruction, List<u16>> = Map(),
+  accessors: Map<Accessor, List<Int>> = Map(),  // the calls of each
 }
+
+// A subroutine with no branches, which makes some of an access. Its plan has no bytes.
+data Accessor { plan: Plan, accesses: List<Instruction> }
 
 pub fn generate(seed: Int) -> Program {
   var rng = random.new(seed)
@@ -94,7 +96,7 @@ pub fn generate(seed: Int) -> Program {
   writer.add(:enable(writer.lines()))
   writer.block(12, false)
   writer.add(:jump(:always, start))
-  for access, calls in copy writer.accessors { writer.accessor(access, calls) }
+  for accessor, calls in copy writer.accessors { writer.accessor(accessor, calls) }
   writer.program
 }
 
@@ -109,18 +111,32 @@ fn Writer.routine(edit self, length: Int) -> u16 {
   entry
 }
 
-fn Writer.accessor(edit self, access: Instruction, calls: [u16]) {
+fn Writer.accessor(edit self, accessor: Accessor, calls: [Int]) {
   for call in calls { @program.code[call] = :call(@here()) }
-  if @rng.chance(0.5) { @change_lines() }
-  @add(access)
+  var previous: Int? = none
+  for access in accessor.accesses {
+    if @rng.chance(0.5) { @change_lines() }
+    if replace(edit previous, Int(@here())) is some(first) {
+      gap = accessor.plan.intent([first], [@here()], positions(first, @here() + 1))
+      @program.intents.push(Intent { ..gap, calls })
+    }
+
+    @add(access)
+  }
+
   if @rng.chance(0.5) { @change_lines() }
   @add(:ret)
 }
 
+fn Writer.call_accessor(edit self, plan: Plan, accesses: [Instruction]) {
+  accessor = Accessor { plan: Plan { ..plan, bytes: [] }, accesses }
+  @accessors.get_or_insert(accessor, []).push(@here())
+  @add(:nop)
+}
+
 // Makes the access on the spot, or by calling its accessor.
-fn Writer.access(edit self, access: Instruction, call_chance: F64) {
-  if @rng.chance(call_chance) { @accessors.get_or_insert(access, []).push(@here()) }
-  @add(access)
+fn Writer.access(edit self, plan: Plan, access: Instruction, call_chance: F64) {
+  if @rng.chance(call_chance) { @call_accessor(plan, [access]) } else { @add(access) }
 }
 
 fn Writer.lines(edit self) -> u8 { @program.wired.some_lines(edit @rng) }
@@ -218,15 +234,23 @@ fn Plan.intent(self, firsts: [Int], lasts: [Int], stretch: [Int]) -> Intent {
 data Lead { firsts: List<Int>, stretch: List<Int> }
 
 // Touches some of a plan's bytes, each in a shape of its own. The first follows each of `earlier`.
-fn Writer.touch_bytes(edit self, plan: Plan, some_bytes: [Int], earlier: [Lead]) -> List<Lead> {
-  var leads = copy earlier
-  for byte in some_bytes {
+// An accessor takes at most `max_taken` of them.
+fn Writer.touch_bytes(
+  edit self,
+  plan: Plan,
+  some_bytes: [Int],
+  earlier: [Lead],
+  max_taken: Int,
+) -> List<Lead> {
+  var leads = copy earlier, left = some_bytes.map(byte => touch(plan.kind, plan.operand(byte)))
+  while left.pop() is some(access) {
     start = @here()
     if not leads.is_empty() { @block(2, true) }
-    access = touch(plan.kind, plan.operand(byte))
-    var touches = List<Int>()
+    var touches: List<Int> = [@here()]
     var stretch = positions(start, @here() + 1)
-    if not plan.is_straight() and @rng.chance(0.25) {
+    if plan.is_straight() {
+      @add(access)
+    } else if @rng.chance(0.25) {
       fork = @here()
       for instruction in [:jump(:zero, fork + 3), access, :jump(:always, fork + 4), access] {
         @add(instruction)
@@ -234,9 +258,11 @@ fn Writer.touch_bytes(edit self, plan: Plan, some_bytes: [Int], earlier: [Lead])
 
       touches = [fork + 1, fork + 3]
       stretch.extend(touches)
+    } else if @rng.chance(0.4) {
+      others = left.split_off(left.size - @rng.below(min(max_taken, left.size + 1)))
+      @call_accessor(plan, [access] + others)
     } else {
-      touches = [@here()]
-      @access(access, if plan.is_straight() { 0.0 } else { 0.3 })
+      @add(access)
     }
 
     for lead in leads {
@@ -251,7 +277,7 @@ fn Writer.touch_bytes(edit self, plan: Plan, some_bytes: [Int], earlier: [Lead])
 
 fn Writer.multi_byte(edit self) {
   plan = @multi_byte_plan()
-  _ = @touch_bytes(plan, plan.bytes, [])
+  _ = @touch_bytes(plan, plan.bytes, [], max_taken: min(plan.bytes.size - 1, 4))
 }
 
 // Two subroutines each begin an access in their own way, and jump to the code that finishes it.
@@ -263,7 +289,7 @@ fn Writer.shared_tail(edit self) -> List<u16> {
     entries.push(@here())
     @block(2, false)
     @rng.shuffle(edit plan.bytes[..split])
-    for lead in @touch_bytes(plan, plan.bytes[..split], []) {
+    for lead in @touch_bytes(plan, plan.bytes[..split], [], max_taken: 1) {
       leads.push(Lead { ..lead, stretch: lead.stretch + [Int(@here())] })
     }
 
@@ -272,7 +298,7 @@ fn Writer.shared_tail(edit self) -> List<u16> {
   }
 
   for jump in jumps { @program.code[jump] = :jump(:always, @here()) }
-  _ = @touch_bytes(plan, plan.bytes[split..], leads)
+  _ = @touch_bytes(plan, plan.bytes[split..], leads, max_taken: 1)
   _ = @routine(2)
   entries
 }
@@ -299,7 +325,7 @@ fn Writer.copying_loop(edit self) {
 fn Writer.update(edit self) {
   plan = @plan(:read_modify_write)
   first = @here()
-  @access(:load(0, plan.operand(0)), 0.5)
+  @access(plan, :load(0, plan.operand(0)), 0.5)
   temporary = Operand { address: 0x100 + first }
   local: Register = 8
   is_parked = not @may_recur() and @rng.chance(0.5)
@@ -307,7 +333,7 @@ fn Writer.update(edit self) {
   @block(2, true)
   @add(if is_parked { :load(0, temporary) } else { :compute(:move, 0, :register(local)) })
   @add(:compute(:bit_or, 0, :constant(1)))
-  @access(:store(plan.operand(0), 0), 0.5)
+  @access(plan, :store(plan.operand(0), 0), 0.5)
   @program.intents.push(plan.intent([first], [@here() - 1], positions(first, @here())))
 }
 
@@ -353,6 +379,7 @@ pub fn Program.placed_intents(self) -> List<Intent> {
     firsts: intent.firsts.map(position => addresses[position]),
     lasts: intent.lasts.map(position => addresses[position]),
     stretch: intent.stretch.map(position => addresses[position]),
+    calls: intent.calls.map(position => addresses[position]),
     exit: intent.exit.map(position => addresses[position]),
   })
 }

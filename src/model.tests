@@ -106,12 +106,17 @@ fn add_threat(edit threats: Threats, runner: Int, handlers: u8, guard: u8) {
 
 // The `disabled` lines are disabled just before the sequence's first instruction.
 fn Model.threats(edit self, intent: Intent, disabled: u8 = 0) -> Threats {
+  arrivals = intent.firsts.flat_map(at => @arrivals.get(at) else [])
+  @threats_from(intent, arrivals.map(((runner, state)) => {
+    (runner, State { ..state, enabled: state.enabled & ~disabled })
+  }))
+}
+
+fn Model.threats_from(edit self, intent: Intent, arrivals: [(Int, State)]) -> Threats {
   var rivals = u8(0), threats = Threats()
   for use in @competitors(intent) { rivals |= u8(1) << use.handler }
-  arrivals = intent.firsts.flat_map(at => @arrivals.get(at) else [])
   for runner, own in arrivals.group_by(((runner, _)) => runner) {
-    firsts = own.map(((_, state)) => State { ..state, enabled: state.enabled & ~disabled })
-    for enabled in @registers_during(intent, firsts) {
+    for enabled in @registers_during(intent, own.map(((_, state)) => state)) {
       handlers = @processor.cutting_in(runner, enabled) & rivals
       if handlers == 0 { continue }
       for line in 0..8 {
@@ -124,6 +129,24 @@ fn Model.threats(edit self, intent: Intent, disabled: u8 = 0) -> Threats {
   }
 
   threats
+}
+
+// Whether each call of a gap's accessor is an end of a sequence that has all of the gap's threats.
+fn Model.is_covered(edit self, gap: Intent, risky: Map<Intent, Threats>) -> Bool {
+  gap.calls.all(call => {
+    var firsts = List<(Int, State)>()
+    for (runner, state) in copy @arrivals.get_or_insert(call, []) {
+      for step in @trail(@processor.callee(state) else panic("it's a call")) {
+        if gap.firsts.has(step.at) { firsts.push((runner, step)) }
+      }
+    }
+
+    @threats_from(gap, firsts).all((runner, (handlers, guard)) => risky.any((outer, threats) => {
+      (outer.firsts.has(call) or outer.lasts.has(call))
+        and threats.get(runner) is some(known)
+        and (handlers & ~known.0) | (guard & ~known.1) == 0
+    }))
+  })
 }
 
 data Verdict { kinds: List<Kind>, stretch: List<Int>, threats: Threats, guard: u8 }
@@ -185,9 +208,15 @@ fn verdict_of(checked: Firmware, race: Race) -> Verdict {
 // Returns the program's risky sequences, and its safe ones.
 fn compare(program: Program) -> (List<Intent>, List<Intent>) {
   var model = Model.of(program), risky = Map<Intent, Threats>(), safe = List<Intent>()
+
+  // The accessors' own sequences come last.
   for intent in program.placed_intents() {
     threats = model.threats(intent)
-    if threats.is_empty() { safe.push(intent) } else { risky[intent] = threats }
+    if threats.is_empty() {
+      safe.push(intent)
+    } else if intent.calls.is_empty() or not model.is_covered(intent, risky) {
+      risky[intent] = threats
+    }
   }
 
   handlers = priorities.parse(program.wired.text())
