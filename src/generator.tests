@@ -149,7 +149,7 @@ fn Writer.change_lines(edit self) {
     2 => :enable(lines & @lines())
     3 => :disable(lines)
     4 => :disable(0xff)
-    else => :enable(u8(1) << @rng.below(isa.line_count))
+    else => :enable(@program.wired.banks[@rng.below(@program.wired.banks.size)])
   })
 }
 

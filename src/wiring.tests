@@ -3,12 +3,15 @@ import random { Rng }
 import ./isa
 import ./priorities { Handler }
 
-// The handlers are in the order of their lines.
-pub data Wiring { handlers: List<Handler> }
+// The handlers are in the order of their lines. The lines in one bank are switched together.
+pub data Wiring { handlers: List<Handler>, banks: List<u8> }
+
+// The model's time can grow with the cube of the number of values that the enable register takes.
+const bank_count = 6
 
 pub fn usual() -> Wiring {
   handlers = priorities.parse("low 0 1\nmiddle 1 2\nhigh 2 3\npeer 3 2")
-  Wiring { handlers: handlers.sorted_by(handler => handler.line) }
+  Wiring { handlers: handlers.sorted_by(handler => handler.line), banks: [1, 2, 4, 8] }
 }
 
 // Every line often has a handler, each at a priority of its own, since only then can a handler cut
@@ -24,14 +27,22 @@ pub fn drawn(seed: Int) -> Wiring {
     handlers.push(Handler { name: "h{line}", line, priority })
   }
 
-  Wiring { handlers: handlers.sorted_by(handler => handler.line) }
+  var banks = List.filled(bank_count, u8(0))
+  rng.shuffle(edit lines)
+  for position, line in lines { banks[position % bank_count] |= u8(1) << line }
+  Wiring { handlers: handlers.sorted_by(handler => handler.line), banks }
 }
 
 pub fn Wiring.text(self) -> Text {
   @handlers.map(handler => "{handler.name} {handler.line} {handler.priority}").join("\n")
 }
 
-// Returns any of the lines up to the last one that has a handler.
 pub fn Wiring.some_lines(self, edit rng: Rng) -> u8 {
-  u8(rng.below(2 << @handlers[@handlers.size - 1].line))
+  chosen = rng.below(1 << @banks.size)
+  var lines = u8(0)
+  for position, bank in @banks {
+    if (chosen >> position) & 1 == 1 { lines |= bank }
+  }
+
+  lines
 }
