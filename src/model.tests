@@ -104,10 +104,13 @@ fn add_threat(edit threats: Threats, runner: Int, handlers: u8, guard: u8) {
   threat = (threat.0 | handlers, threat.1 | guard)
 }
 
+fn Model.arrivals_at(self, addresses: [Int]) -> List<(Int, State)> {
+  addresses.flat_map(at => @arrivals.get(at) else [])
+}
+
 // The `disabled` lines are disabled just before the sequence's first instruction.
 fn Model.threats(edit self, intent: Intent, disabled: u8 = 0) -> Threats {
-  arrivals = intent.firsts.flat_map(at => @arrivals.get(at) else [])
-  @threats_from(intent, arrivals.map(((runner, state)) => {
+  @threats_from(intent, @arrivals_at(intent.firsts).map(((runner, state)) => {
     (runner, State { ..state, enabled: state.enabled & ~disabled })
   }))
 }
@@ -132,19 +135,26 @@ fn Model.threats_from(edit self, intent: Intent, arrivals: [(Int, State)]) -> Th
 }
 
 // Whether each call of a gap's accessor is an end of a sequence that has all of the gap's threats.
-fn Model.is_covered(edit self, gap: Intent, risky: Map<Intent, Threats>) -> Bool {
-  gap.calls.all(call => {
+// Code that routines share is judged once for each.
+fn Model.is_covered(edit self, gap: Intent, intents: [Intent]) -> Bool {
+  by_call = @arrivals_at(gap.calls).group_by(((_, state)) => (state.routine, state.at))
+  by_call.all(((routine, call), callers) => {
     var firsts = List<(Int, State)>()
-    for (runner, state) in copy @arrivals.get_or_insert(call, []) {
+    for (runner, state) in callers {
       for step in @trail(@processor.callee(state) else panic("it's a call")) {
         if gap.firsts.has(step.at) { firsts.push((runner, step)) }
       }
     }
 
-    @threats_from(gap, firsts).all((runner, (handlers, guard)) => risky.any((outer, threats) => {
-      (outer.firsts.has(call) or outer.lasts.has(call))
-        and threats.get(runner) is some(known)
-        and (handlers & ~known.0) | (guard & ~known.1) == 0
+    around = intents.filter(outer => outer.firsts.has(call) or outer.lasts.has(call)).map(outer => {
+      @threats_from(
+        outer,
+        @arrivals_at(outer.firsts).filter(((_, state)) => state.routine == routine),
+      )
+    })
+
+    @threats_from(gap, firsts).all((runner, (handlers, guard)) => around.any(threats => {
+      threats.get(runner) is some(known) and (handlers & ~known.0) | (guard & ~known.1) == 0
     }))
   })
 }
@@ -208,13 +218,12 @@ fn verdict_of(checked: Firmware, race: Race) -> Verdict {
 // Returns the program's risky sequences, and its safe ones.
 fn compare(program: Program) -> (List<Intent>, List<Intent>) {
   var model = Model.of(program), risky = Map<Intent, Threats>(), safe = List<Intent>()
-
-  // The accessors' own sequences come last.
-  for intent in program.placed_intents() {
+  intents = program.placed_intents()
+  for intent in intents {
     threats = model.threats(intent)
     if threats.is_empty() {
       safe.push(intent)
-    } else if intent.calls.is_empty() or not model.is_covered(intent, risky) {
+    } else if intent.calls.is_empty() or not model.is_covered(intent, intents) {
       risky[intent] = threats
     }
   }

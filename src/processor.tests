@@ -7,16 +7,17 @@ import ./isa { Instruction }
 import ./priorities { Handler }
 
 // A place in one call of a routine, just before an instruction.
-pub data State { at: Int, enabled: u8, slot: u8 }
+pub data State { routine: Int, at: Int, enabled: u8, slot: u8 }
 
 // A call is known by its first state.
-pub fn entering(at: Int, enabled: u8) -> State { State { at, enabled, slot: enabled } }
+pub fn entering(at: Int, enabled: u8) -> State { State { routine: at, at, enabled, slot: enabled } }
 
 type Call {
   states: Set<State> = Set(),
-  exits: Set<u8> = Set(),  // what the register can hold at a return
+  exits: Set<u8> = Set(),      // what the register can hold at a return
+  registers: Set<u8> = Set(),  // what it can hold anywhere in this call, or in those that it makes
   callees: Set<State> = Set(),
-  callers: List<(State, State)> = [],  // Each has the calling call, and its state.
+  callers: Map<State, List<State>> = Map(),  // each call that makes this one, and in what states
 }
 
 // The code can reach an illegal instruction, or leave the image.
@@ -30,7 +31,6 @@ pub type Processor {
   pub readonly handlers: List<Handler>,
   calls: Map<State, Call> = Map(),
   starts: Map<Int, Set<State>> = Map(),  // how each runner can be entered
-  registers: Map<State, Set<u8>> = Map(),
   intruders: Map<(Int, u8), u8> = Map(),
 }
 
@@ -103,16 +103,27 @@ fn Processor.follow(edit self, start: State) {
   var due: List<(State, State)> = [(start, start)]
   while due.pop() is some((call, state)) {
     if not @calls.get_or_insert(call, Call {}).states.add(state) { continue }
+    @note_register(call, state.enabled)
     for next in @known_next_states(state) { due.push((call, next)) }
     if @callee(state) is some(callee) {
-      @calls[call].callees.add(callee)
-      @calls.get_or_insert(callee, Call {}).callers.push((call, state))
+      @calls.get_or_insert(callee, Call {}).callers.get_or_insert(call, []).push(state)
+      if not @calls[call].callees.add(callee) { continue }
+      for enabled in copy @calls[callee].registers { @note_register(call, enabled) }
       due.push((callee, callee))
     } else if @instruction(state.at) is :ret and @calls[call].exits.add(state.enabled) {
-      for (caller, calling) in @calls[call].callers {
-        for next in @known_next_states(calling) { due.push((caller, next)) }
+      for caller, states in @calls[call].callers {
+        for calling in states {
+          due.push((caller, State { ..calling, at: calling.at + 3, enabled: state.enabled }))
+        }
       }
     }
+  }
+}
+
+fn Processor.note_register(edit self, start: State, enabled: u8) {
+  var due: List<State> = [start]
+  while due.pop() is some(call) {
+    if @calls[call].registers.add(enabled) { due.append(@calls[call].callers.keys()) }
   }
 }
 
@@ -133,10 +144,8 @@ pub fn Processor.states_of(edit self, runner: Int) -> Set<State> {
 
 // Returns all that the register can hold during a call.
 pub fn Processor.registers_in(edit self, start: State) -> Set<u8> {
-  if @registers.get(start) is some(known) { return known }
-  found = Set.of(@states_in([start]).map(state => state.enabled))
-  @registers[start] = found
-  found
+  @follow(start)
+  @calls[start].registers
 }
 
 // Returns the lines whose handlers can start at once.
