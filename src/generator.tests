@@ -7,7 +7,14 @@ import ./wiring { Wiring }
 
 const subroutine_count = 4
 
-pub data Shape { name: Text, address: Int, size: Int, count: Int = 1 }
+// An image can't always say which access a lone byte belongs to, and an access that stops early
+// leaves one. So a value that has them keeps to the shapes for which NOTES.md leaves no doubt.
+pub type Habit =
+  | any_shape    // Each access is whole, in any shape.
+  | stops_early  // Each is a straight run, which a branch may leave after any byte.
+  | polled       // Each is a straight run after a `di`, and the first byte is also touched alone.
+
+pub data Shape { name: Text, address: Int, size: Int, count: Int = 1, habit: Habit = :any_shape }
 
 // A program has few variables, so that its sequences often compete.
 fn draw_shapes(edit rng: Rng) -> List<Shape> {
@@ -17,6 +24,8 @@ fn draw_shapes(edit rng: Rng) -> List<Shape> {
     Shape { name: "ticks", address: 0x14, size: 2 },
     Shape { name: "total", address: 0x16, size: rng.between(3, 6) },
     Shape { name: "table", address: 0x1c, size: rng.between(2, 3), count: rng.between(1, 3) },
+    Shape { name: "limit", address: 0x28, size: rng.between(2, 4), habit: :stops_early },
+    Shape { name: "clock", address: 0x2c, size: rng.between(2, 4), habit: :polled },
   ]
 
   // The checker keeps a set of bytes in other ways beyond 31 of them, and beyond 64.
@@ -54,8 +63,8 @@ type Writer {
   program: Program,
   subroutines: List<List<u16>> = [],  // the entries of those that have been written
 
-  // The subroutines from this one on may hold a copying loop, or call one. No sequence calls them,
-  // since the loop would pair with a byte of any access around it.
+  // The subroutines from this one on may have a copying loop or a lone byte, or call one that
+  // does. No sequence calls them, since those would pair with a byte of any access around it.
   first_copier: Int,
   recursion_chance: F64,
   early_calls: List<(u16, Int)> = [],  // the calls that come before their subroutines are written
@@ -170,7 +179,7 @@ fn Writer.block(edit self, length: Int, is_in_sequence: Bool) {
         @add(:jump(:carry, top))
       }
       7 | 8 => @multi_byte()
-      9 => if @may_copy() { @copying_loop() }
+      9 => if @may_copy() { @piecemeal() }
       else => @update()
     }
   }
@@ -224,7 +233,7 @@ fn Plan.operand(self, byte: Int) -> Operand {
 }
 
 // An indexed element is only a whole access in one straight run.
-fn Plan.is_straight(self) -> Bool { @element is none }
+fn Plan.is_straight(self) -> Bool { @element is none or @variable.habit != :any_shape }
 
 fn Plan.intent(self, firsts: [Int], lasts: [Int], stretch: [Int]) -> Intent {
   Intent { kind: @kind, variable: @variable, element: @element, firsts, lasts, stretch }
@@ -277,7 +286,37 @@ fn Writer.touch_bytes(
 
 fn Writer.multi_byte(edit self) {
   plan = @multi_byte_plan()
+  if plan.variable.habit is :stops_early { return @stopping_run(plan) }
+  if plan.variable.habit is :polled { @add(:disable(@lines())) }
   _ = @touch_bytes(plan, plan.bytes, [], max_taken: min(plan.bytes.size - 1, 4))
+}
+
+// This is a comparison that stops at the first byte that differs, a write that may leave some bytes
+// alone, or an increment that stops when there's no carry.
+fn Writer.stopping_run(edit self, plan: Plan) {
+  is_increment = @rng.chance(0.4)
+  var touches = List<Int>(), stops = List<Int>()
+  for byte in plan.bytes {
+    if not touches.is_empty() {
+      @block(1, true)
+      stops.push(@here())
+      @add(:nop)
+      @block(1, true)
+    }
+
+    touches.push(@here())
+    operand = plan.operand(byte)
+    @add(if is_increment { :increment(operand.address) } else { touch(plan.kind, operand) })
+  }
+
+  for stop in stops { @program.code[stop] = :jump(:not_zero, @here()) }
+  for index in 1..touches.size {
+    (first, last) = (touches[index - 1], touches[index])
+    gap = Intent { ..plan.intent([first], [last], positions(first, last + 1)), exit: Int(@here()) }
+    for kind in [Kind.multi_byte_read, :multi_byte_write] {
+      if is_increment or kind == plan.kind { @program.intents.push(Intent { ..gap, kind }) }
+    }
+  }
 }
 
 // Two subroutines each begin an access in their own way, and jump to the code that finishes it.
@@ -303,9 +342,26 @@ fn Writer.shared_tail(edit self) -> List<u16> {
   entries
 }
 
-// The loop is tested at its top or at its bottom.
-fn Writer.copying_loop(edit self) {
+// Touches a value a byte at a time, if its habit allows that.
+fn Writer.piecemeal(edit self) {
   plan = @multi_byte_plan()
+  match plan.variable.habit {
+    :any_shape => @copying_loop(plan)
+    :polled => @lone_byte(plan)
+    :stops_early => {}
+  }
+}
+
+// It's in a subroutine, or in a loop that waits for it to change. Either way it's in no sequence.
+fn Writer.lone_byte(edit self, plan: Plan) {
+  access = touch(plan.kind, plan.operand(0))
+  if @rng.chance(0.5) { return @call_accessor(plan, [access]) }
+  fork = @here()
+  for instruction in [:jump(:zero, fork + 3), access, :jump(:carry, fork + 1)] { @add(instruction) }
+}
+
+// The loop is tested at its top or at its bottom.
+fn Writer.copying_loop(edit self, plan: Plan) {
   @add(:compute(:move, 1, :constant(0)))
   top = @here()
   is_tested_first = @rng.chance(0.5)

@@ -2,7 +2,7 @@
 import graph { UnionFind }
 import ./conflicts { Kind }
 import ./firmware { Firmware }
-import ./generator { Intent, Program }
+import ./generator { Habit, Intent, Program }
 import ./helpers
 import ./isa { Operand }
 import ./priorities
@@ -42,6 +42,7 @@ fn Model.access_at(self, at: Int) -> (Operand, Bool)? {
   match @processor.instruction(at) {
     :load(_, operand) => (operand, false)
     :store(operand, _) => (operand, true)
+    :increment(address) => (Operand { address }, true)
     else => none
   }
 }
@@ -255,9 +256,27 @@ test "the races are just those that the processor can run into" (seed: Int) {
   _ = compare(generator.generate(seed))
 }
 
-test "the generated firmware has plenty of risky sequences, and of safe ones" {
+test "the generated firmware has plenty of risky sequences of each sort, and of safe ones" {
   set_time_limit(120s)
   outcomes = List.filled_by(500, seed => compare(generator.generate(seed)))
-  expect outcomes.sum(((risky, _)) => risky.size) > 400
-  expect outcomes.sum(((_, safe)) => safe.size) > 400
+  for intents in [
+    outcomes.flat_map(((risky, _)) => risky),
+    outcomes.flat_map(((_, safe)) => safe),
+  ] {
+    expect intents.size > 400
+    for kind in Kind.all { expect intents.count(intent => intent.kind == kind) > 50 }
+    for habit in Habit.all {
+      expect intents.count(intent => intent.variable.habit == habit) > 50
+    }
+
+    expect intents.count(intent => intent.variable.count > 1 and intent.element is not none) > 50
+    expect intents.count(intent => intent.element is none and intent.exit is none) > 20
+    expect intents.count(intent => intent.element is none and intent.exit is not none) > 20
+    expect intents.count(intent => intent.variable.size > 32) > 20
+    expect intents.any(intent => not intent.calls.is_empty())
+  }
+}
+
+test "an accessor's gap is judged by each routine that shares its call" {
+  _ = compare(generator.generate(1_099_511_627_888))
 }
