@@ -72,8 +72,11 @@ pub type Enables {
   changers: Marks,            // the switches, and the calls that change anything
   at_points: List<u32> = [],  // the `now` and `saved` of each point's outline
 }
+  claim priorities.are_in_order(@handlers)
 
 pub fn analyze(flow: Flow, handlers: [Handler]) -> Enables {
+  proved require priorities.are_in_order(handlers)
+
   var enables = Enables {
     handlers: copy handlers,
     at_blocks: List<TraceId?>.filled(flow.blocks.size, none),

@@ -29,6 +29,8 @@ pub data Firmware {
 }
 
 pub fn analyze(image: [u8], take map: VariableMap, handlers: [Handler]) -> Firmware {
+  proved require priorities.are_in_order(handlers)
+
   code = flow.follow(image, handlers)
   touched = accesses.collect(code, map)
   footprints = Footprints.of(code, touched)

@@ -6,10 +6,24 @@ pub const main_priority = 0
 
 pub data Handler { name: Text, line: Line, priority: Int }
 
+// No two handlers share a line, and none outranks a later one.
+pub spec fn are_in_order(handlers: [Handler]) -> Bool {
+  handlers.all_distinct(handler => handler.line) and every i in 0..handlers.size {
+    every j in i + 1..handlers.size { handlers[i].priority <= handlers[j].priority }
+  }
+}
+
 // Each line is NAME LINE PRIORITY. The handlers are returned with the lowest priority first.
 pub fn parse(text: Str) -> List<Handler> {
+  claim if succeeds { are_in_order(result) }
+  claim if succeeds {
+    every handler in result { handler.priority > main_priority }
+  }
+
   var handlers = List<Handler>()
   for row in syntax.rows(text) {
+    invariant handlers.all_distinct(handler => handler.line)
+
     [name, line, priority] =
       row.text.words().list() else fail row.problem("expected NAME LINE PRIORITY")
     handler = Handler {
@@ -27,7 +41,10 @@ pub fn parse(text: Str) -> List<Handler> {
     handlers.push(handler)
   }
 
-  handlers.sorted_by(handler => (handler.priority, handler.line))
+  spec listed = handlers
+  sorted = handlers.sorted_by(handler => (handler.priority, handler.line))
+  proof permutation_distinct(sorted, listed, handler => handler.line)
+  sorted
 }
 
 // Returns the lines of the handlers that may cut into code that runs at this priority.
@@ -54,6 +71,8 @@ pub fn cutting_in(
   priority: Int,
   enabled: Lines,
 ) -> Lines {
+  proved require are_in_order(handlers)
+
   // Only a handler that outranks the running code ever cuts in.
   claim result & ~outranking(handlers, priority) == 0
 
@@ -61,17 +80,39 @@ pub fn cutting_in(
   claim enabled & outranking(handlers, priority) & ~result == 0
   claim if enabled & outranking(handlers, priority) == 0 { result == 0 }
 
-  // A disabled handler only cuts in if another one that cuts in enables it.
+  // A disabled handler only cuts in if a lower one that cuts in enables it.
   claim every line in 0..isa.line_count {
     if isa.includes(result, line) and not isa.includes(enabled, line) {
-      handlers.any(by => isa.includes(result, by.line) and isa.includes(opened[by.line], line))
+      handlers.any(by => {
+        isa.includes(result, by.line)
+          and isa.includes(opened[by.line] & outranking(handlers, by.priority), line)
+      })
+    }
+  }
+
+  // Every higher handler that one of them enables is among them, however long the chain.
+  claim every by in handlers {
+    if isa.includes(result, by.line) {
+      opened[by.line] & outranking(handlers, by.priority) & ~result == 0
     }
   }
 
   // One pass is enough, since a handler comes before any that it can let in.
   var found = enabled & outranking(handlers, priority)
-  for handler in handlers {
+  for at, handler in handlers {
+    invariant found & ~outranking(handlers, priority) == 0
+    invariant every i in 0..at {
+      if isa.includes(found, handlers[i].line) {
+        opened[handlers[i].line] & outranking(handlers, handlers[i].priority) & ~found == 0
+      }
+    }
+
     if isa.includes(found, handler.line) {
+      prove handler.priority > priority
+      prove every i in 0..=at {
+        not isa.includes(outranking(handlers, handler.priority), handlers[i].line)
+      }
+
       found |= opened[handler.line] & outranking(handlers, max(priority, handler.priority))
     }
   }
