@@ -327,5 +327,19 @@ pub inline fn Enables.enabled(self, routine: RoutineId, change: Change) -> Lanes
 }
 
 pub fn Enables.cutting_in(self, runner: Runner, enabled: Lines) -> Lines {
+  claim result == @let_in(runner, enabled)
+
   priorities.cutting_in(@handlers, @opened, runner.priority, enabled)
+}
+
+pub spec fn Enables.let_in(self, runner: Runner, enabled: Lines) -> Lines {
+  priorities.let_in(@handlers, @opened, runner.priority, enabled, @handlers.size)
+}
+
+pub proof fn Enables.lines_act_alone(self, runner: Runner, enabled: Lines, handler: isa.Line) {
+  claim isa.includes(@let_in(runner, enabled), handler) == any line in 0..isa.line_count {
+    isa.includes(enabled, line) and isa.includes(@let_in(runner, isa.only(line)), handler)
+  }
+
+  priorities.lines_act_alone(@handlers, @opened, runner.priority, enabled, @handlers.size)
 }

@@ -95,6 +95,8 @@ pub fn Lanes.is_empty(self) -> Bool { @bits == 0 }
 
 // Returns the lines that are in any lane.
 pub fn Lanes.in_any(self) -> Lines {
+  claim result == @at(0) | @at(1) | @at(2) | @at(3) | @at(4) | @at(5) | @at(6) | @at(7) by bits
+
   halves = @bits | (@bits >> 32)
   quarters = halves | (halves >> 16)
   u8.wrap(quarters | (quarters >> 8))
@@ -112,6 +114,14 @@ pub fn Lanes.after(self, change: Change) -> Lanes {
 
 // Empties the first lane that has any line, and returns it.
 pub fn Lanes.take_first(edit self) -> Lane? {
+  claim (result is none) == every lane in 0..lane_count { (old self).at(lane) == 0 }
+  claim if result is some(first) {
+    (old self).at(first) != 0 and every lane in 0..lane_count {
+      @at(lane) == if lane <= first { 0 } else { (old self).at(lane) }
+        and if lane < first { (old self).at(lane) == 0 }
+    }
+  }
+
   if @is_empty() { return none }
   lane = @bits.trailing_zeros() / 8
   self = @without(Lanes.only(lane, 0xff))
@@ -137,4 +147,14 @@ pub proof fn changes_follow_joins(a: Effect, b: Effect) {
 pub proof fn lanes_keep_apart(lanes: Lanes, change: Change, lane: Lane) {
   claim lanes.after(change).at(lane) == change.apply(lanes.at(lane)) by bits
   claim lanes.in_use().at(lane) == if lanes.at(lane) == 0 { 0 } else { 0xff } by bits
+}
+
+// Each operation on lanes is that operation on each lane's lines.
+pub proof fn lanes_are_sets(a: Lanes, b: Lanes, lines: Lines, lane: Lane, other: Lane) {
+  claim Lanes.all(lines).at(lane) == lines by bits
+  claim Lanes.only(other, lines).at(lane) == if lane == other { lines } else { 0 } by bits
+  claim a.join(b).at(lane) == a.at(lane) | b.at(lane) by bits
+  claim a.meet(b).at(lane) == a.at(lane) & b.at(lane) by bits
+  claim a.without(b).at(lane) == a.at(lane) & ~b.at(lane) by bits
+  claim a.is_empty() == (a.in_any() == 0) by bits
 }

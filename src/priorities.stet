@@ -49,6 +49,7 @@ pub fn parse(text: Str) -> List<Handler> {
 
 // Returns the lines of the handlers that may cut into code that runs at this priority.
 pub fn outranking(handlers: [Handler], priority: Int) -> Lines {
+  claim never panics
   claim every line in 0..isa.line_count {
     isa.includes(result, line)
       == handlers.any(handler => handler.line == line and handler.priority > priority)
@@ -97,9 +98,12 @@ pub fn cutting_in(
     }
   }
 
+  claim result == let_in(handlers, opened, priority, enabled, handlers.size)
+
   // One pass is enough, since a handler comes before any that it can let in.
   var found = enabled & outranking(handlers, priority)
   for at, handler in handlers {
+    invariant found == let_in(handlers, opened, priority, enabled, at)
     invariant found & ~outranking(handlers, priority) == 0
     invariant every i in 0..at {
       if isa.includes(found, handlers[i].line) {
@@ -118,4 +122,44 @@ pub fn cutting_in(
   }
 
   found
+}
+
+// What `cutting_in` has found after the first `count` handlers. It's for proofs that compare calls.
+pub spec fn let_in(
+  handlers: [Handler],
+  opened: [Lines; isa.line_count],
+  priority: Int,
+  enabled: Lines,
+  count: Int,
+) -> Lines {
+  decreases count
+
+  if not 0 < count <= handlers.size { return enabled & outranking(handlers, priority) }
+  found = let_in(handlers, opened, priority, enabled, count - 1)
+  last = handlers[count - 1]
+  if not isa.includes(found, last.line) { return found }
+  found | (opened[last.line] & outranking(handlers, max(priority, last.priority)))
+}
+
+// Each line lets its handlers in by itself, whatever else is enabled.
+pub proof fn lines_act_alone(
+  handlers: [Handler],
+  opened: [Lines; isa.line_count],
+  priority: Int,
+  enabled: Lines,
+  count: Int,
+) {
+  claim every handler in 0..isa.line_count {
+    isa.includes(let_in(handlers, opened, priority, enabled, count), handler)
+      == any line in 0..isa.line_count {
+        isa.includes(enabled, line)
+          and isa.includes(let_in(handlers, opened, priority, isa.only(line), count), handler)
+      }
+  }
+
+  decreases count
+
+  if 0 < count <= handlers.size {
+    lines_act_alone(handlers, opened, priority, enabled, count - 1)
+  }
 }
