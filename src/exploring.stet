@@ -24,6 +24,7 @@ type Explorer {
   block_starts: List<Spot> = [],
   indexed: List<Address> = [],
 }
+  claim @image.size == @owners.size + padding
 
 fn explore(image: [u8], handlers: [Handler]) -> Explorer {
   var explorer = Explorer { image, owners: List.filled(image.size - padding, u16(0)) }
@@ -112,6 +113,13 @@ fn Explorer.routine_at(edit self, address: Address, from: Address?) -> u16 {
 
 // `from` is the instruction that leads here, or none for a vector.
 inline fn Explorer.arrive(edit self, routine: u16, at: Int, from: Address?) {
+  // An address that's new is refused just if the image has no legal instruction there.
+  claim if not (0 <= at < @owners.size and (old @owners)[at] != 0) {
+    succeeds
+      == (isa.vector_table_size <= at < @owners.size
+        and isa.decode(@image[at..@owners.size]) is not none)
+  }
+
   if not isa.vector_table_size <= at < @owners.size {
     fail bad_target(from, at, "outside the code")
   }
@@ -120,6 +128,7 @@ inline fn Explorer.arrive(edit self, routine: u16, at: Int, from: Address?) {
   if @owners[at] != 0 { return @arrive_again(spot) }
 
   word = word_at(@image, spot.address)
+  proof isa.words_agree_with_decoder(@image[at..], @owners.size - at)
   if not word.is_legal(@owners.size - at) { fail bad_target(from, at, "not a legal instruction") }
   if word.is_indexed() { @indexed.push(spot.address) }
   @owners[at] = routine + 1

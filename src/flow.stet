@@ -63,7 +63,13 @@ pub data BadFirmware { message: Text }
 
 const padding = 3
 
-fn word_at(image: [u8], address: Address) -> Word { Word { bits: image.load_le32(address) } }
+fn word_at(image: [u8], address: Address) -> Word {
+  claim if isa.decode(image[address..]) is some(instruction) { result.describes(instruction) }
+
+  word = Word { bits: image.load_le32(address) }
+  proof isa.words_agree_with_decoder(image[address..], 0)
+  word
+}
 
 fn instruction_at(image: [u8], address: Address) -> Instruction {
   isa.decode(image[address..]) else panic("the code that was found is legal")

@@ -177,6 +177,43 @@ pub fn Word.is_legal(self, room: Int) -> Bool {
   0 < @form().size <= room and @bits & @form().zeros == 0
 }
 
+// Whether all that's read from a word is true of the instruction.
+pub spec fn Word.describes(self, instruction: Instruction) -> Bool {
+  has_operands = match instruction {
+    :enable(lines) | :disable(lines) => @lines() == lines
+    :call(address) | :jump(_, address) | :increment(address) | :decrement(address) => {
+      @address() == address and @index() is none
+    }
+    :load(register, operand) | :store(operand, register) => {
+      @register() == register and @address() == operand.address and @index() == operand.index
+    }
+    :nop | :ret | :save | :restore | :compute(_, _, _) => @index() is none
+  }
+
+  has_operands
+    and @is_indexed() == (@index() is not none)
+    and (@opcode() == save_opcode) == (instruction is :save)
+    and (@opcode() == restore_opcode) == (instruction is :restore)
+    and (@opcode() == enable_opcode) == (instruction is :enable(_))
+    and (@opcode() == disable_opcode) == (instruction is :disable(_))
+    and @is_switch() == (instruction is :save | :restore | :enable(_) | :disable(_))
+    and @may_enable() == (instruction is :restore | :enable(_))
+    and @is_jump() == (instruction is :jump(_, _))
+    and @is_call() == (instruction is :call(_))
+    and @form().size == instruction.size()
+    and @form().is_straight == (instruction is not :ret | :call(_) | :jump(_, _))
+    and @form().reads == (instruction is :load(_, _) | :increment(_) | :decrement(_))
+    and @form().writes == (instruction is :store(_, _) | :increment(_) | :decrement(_))
+}
+
+pub proof fn words_agree_with_decoder(bytes: [u8], room: Int) {
+  require 4 <= bytes.size, 0 <= room <= bytes.size
+
+  spec word = Word { bits: bytes.load_le32(0) }
+  claim word.is_legal(room) == (decode(bytes[..room]) is not none)
+  claim if decode(bytes) is some(instruction) { word.describes(instruction) }
+}
+
 pub fn encode(instruction: Instruction) -> List<u8> {
   claim result.size == instruction.size()
   claim decode(result) == instruction
