@@ -3,9 +3,11 @@
 // Each routine is first summed up by its effect on the enable register, whatever that held on
 // entry. A call applies the summary to its own caller's register, so what one caller has enabled
 // never leaks through a shared subroutine into another.
+part proofs/traces
+
 import ./effects { Effect, Enabled }
 import ./flow { BlockId, Flow, PointId, RoutineId, Runner }
-import ./isa { Instruction, Lines }
+import ./isa { Instruction, Lines, Switches, Word }
 import ./marks { Marks }
 import ./outlines { Change, Lanes, Outline }
 import ./priorities { Handler }

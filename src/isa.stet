@@ -71,6 +71,20 @@ pub fn Instruction.size(self) -> Size {
   }
 }
 
+// What one call holds of the interrupt lines.
+pub data Switches { register: Lines, slot: Lines }
+
+// This is PROCESSOR.md's rule for any instruction but a call, which the claims are measured by.
+pub spec fn Switches.after(self, instruction: Instruction) -> Switches {
+  match instruction {
+    :enable(lines) => Switches { ..self, register: @register | lines }
+    :disable(lines) => Switches { ..self, register: @register & ~lines }
+    :save => Switches { ..self, slot: @register }
+    :restore => Switches { ..self, register: @slot }
+    else => self
+  }
+}
+
 // Returns the instruction that the bytes begin with, or none if it's illegal or cut short.
 pub fn decode(bytes: [u8]) -> Instruction? {
   claim if result is some(instruction) { instruction.size() <= bytes.size }

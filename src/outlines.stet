@@ -3,7 +3,7 @@
 // Pairs of lines only matter in working out what a handler starts with. After that, the diagonal of
 // an Effect is enough, and it takes two bytes in place of 32.
 import ./effects { Effect, Enabled }
-import ./isa { Lines, Word }
+import ./isa { Instruction, Lines, Switches, Word }
 
 must not panic
 
@@ -128,6 +128,15 @@ pub fn Lanes.take_first(edit self) -> Lane? {
   lane
 }
 
+pub proof fn changes_follow_effects(a: Effect, b: Effect, before: Enabled) {
+  require b.is_regular()
+
+  claim Change.of(a.then(b)) == Change.of(a).then(Change.of(b))
+  claim Change.of(b).apply(before.lines()) == b.apply(before).lines()
+
+  effects.lines_go_alone(a, b, before)
+}
+
 // For one path, a change gives just what the processor's register would hold.
 pub proof fn one_path_is_exact(register: Lines, kept: Lines, enabled: Lines) {
   claim Change.of(Effect.of(kept, enabled)).apply(register) == (register & kept) | enabled by bits
@@ -141,6 +150,41 @@ pub proof fn changes_combine_exactly(a: Change, b: Change, register: Lines) {
 
 pub proof fn changes_follow_joins(a: Effect, b: Effect) {
   claim Change.of(a.join(b)) == Change.of(a).join(Change.of(b)) by bits
+}
+
+// What the register and the slot can hold, in a routine that's entered with these lines enabled.
+pub spec fn Outline.switches(self, entry: Lines) -> Switches {
+  Switches { register: @now().apply(entry), slot: @saved().apply(entry) }
+}
+
+// An outline goes past an instruction as the processor does, and sees what it leaves enabled.
+pub proof fn steps_are_exact(before: Outline, word: Word, instruction: Instruction, entry: Lines) {
+  require word.describes(instruction)
+
+  spec expected = before.switches(entry).after(instruction)
+  claim before.after(word).switches(entry) == expected
+  claim before.after(word).seen().apply(entry) == before.seen().apply(entry) | expected.register
+}
+
+// A subroutine starts with its own caller's register, and leaves that caller's slot alone.
+pub proof fn calls_are_exact(before: Outline, exit: Outline, entry: Lines) {
+  spec after = before.after_call(exit)
+  spec passed = before.now().apply(entry)
+  claim at_entry.switches(passed) == Switches { register: passed, slot: passed }
+  claim at_entry.seen().apply(passed) == passed
+  claim after.now().apply(entry) == exit.now().apply(passed) by bits
+  claim after.saved() == before.saved() by bits
+  claim after.seen().apply(entry) == before.seen().apply(entry) | exit.seen().apply(passed) by bits
+}
+
+// Paths can be joined before a step or after it, so no line is lost by a join and none is made up.
+pub proof fn joins_are_exact(a: Outline, b: Outline, c: Outline, word: Word) {
+  claim a.join(b).now() == a.now().join(b.now()) by bits
+  claim a.join(b).saved() == a.saved().join(b.saved()) by bits
+  claim a.join(b).seen() == a.seen().join(b.seen()) by bits
+  claim a.join(b).after(word) == a.after(word).join(b.after(word)) by bits
+  claim a.join(b).after_call(c) == a.after_call(c).join(b.after_call(c)) by bits
+  claim a.after_call(b.join(c)) == a.after_call(b).join(a.after_call(c)) by bits
 }
 
 // No runner's lines leak into another's.
