@@ -16,6 +16,12 @@ pub fn Element.may_be(self, other: Element) -> Bool {
 pub data Access { element: Element, byte: u16, reads: Bool, writes: Bool }
 
 fn access_of(word: Word, variable: Variable) -> Access {
+  require variable.holds(word.address())
+  claim word.address() == variable.address + result.element.number * variable.size + result.byte
+  claim result.byte < variable.size and result.element.number < variable.count
+  claim result.element.index == word.index()
+  claim result.reads == word.form().reads and result.writes == word.form().writes
+
   offset = u32(word.address() - variable.address)
   size = u32(variable.size)
   Access {
@@ -24,6 +30,19 @@ fn access_of(word: Word, variable: Variable) -> Access {
     reads: word.form().reads,
     writes: word.form().writes,
   }
+}
+
+spec fn is_in_element(word: Word, variable: Variable, number: Int) -> Bool {
+  0 <= word.address() - variable.address - number * variable.size < variable.size
+}
+
+// Two accesses are told apart just if their addresses are fixed, and lie in different elements.
+pub proof fn elements_are_told_apart(variable: Variable, a: Word, b: Word, number: u16) {
+  require variable.holds(a.address()), variable.holds(b.address())
+  require is_in_element(a, variable, number)
+
+  claim access_of(a, variable).element.may_be(access_of(b, variable).element)
+    == (a.is_indexed() or b.is_indexed() or is_in_element(b, variable, number))
 }
 
 // An access, the point that makes it, and the handlers that run that point.

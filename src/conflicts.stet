@@ -20,10 +20,14 @@ pub fn competes(access: Access, kind: Kind, element: Element) -> Bool {
 
 // Takes the uses of the sequence's variable.
 pub fn competitors(uses: [Site], kind: Kind, element: Element) -> Lines {
-  // Two reads never conflict.
+  // Two reads never conflict, and nor do two elements that can be told apart.
   claim every line in 0..isa.line_count {
-    if kind is :multi_byte_read and isa.includes(result, line) {
-      uses.any(use => isa.includes(use.handlers, line) and use.access.writes)
+    if isa.includes(result, line) {
+      uses.any(use => {
+        isa.includes(use.handlers, line)
+          and use.access.element.may_be(element)
+          and (use.access.writes or kind is :multi_byte_write)
+      })
     }
   }
 

@@ -14,10 +14,14 @@ pub fn Variable.end(self) -> Int { @address + @size * @count }
 pub fn Variable.holds(self, address: Address) -> Bool { @address <= address < @end() }
 
 pub type VariableMap {
-  pub readonly by_address: List<Variable>,  // These are sorted, and don't overlap.
+  pub readonly by_address: List<Variable>,
   names: Map<Address, Text>,
   addresses: Map<Text, Address>,
 }
+  // The variables are in order, and no byte is in two of them.
+  claim every i in 0..@by_address.size {
+    every j in i + 1..@by_address.size { @by_address[i].end() <= @by_address[j].address }
+  }
 
 // Each line is NAME ADDRESS SIZE, with a COUNT after it for an array.
 pub fn parse(text: Str) -> VariableMap {
@@ -31,7 +35,10 @@ pub fn parse(text: Str) -> VariableMap {
   }
 
   listed.sort_by(((variable, _, _)) => variable.address)
-  for (variable, name, row) in listed {
+  for at, (variable, name, row) in listed {
+    invariant map.by_address.size == at
+    invariant if at > 0 { map.by_address[at - 1] == listed[at - 1].0 }
+
     if map.by_address.last() is some(previous) and previous.holds(variable.address) {
       fail row.problem("{name} overlaps {map.name(previous)}")
     }
@@ -58,6 +65,11 @@ fn parse_row(row: syntax.Row) -> (Text, Variable) {
 }
 
 pub fn VariableMap.listed_at(self, address: Address) -> Variable? {
+  claim (result is none) == not @by_address.any(variable => variable.holds(address))
+  claim every variable in @by_address {
+    if variable.holds(address) { result == variable }
+  }
+
   after = @by_address.partition_point(variable => variable.address <= address)
   variable = try @by_address.get(after - 1)
   if variable.holds(address) { variable } else { none }
@@ -66,6 +78,9 @@ pub fn VariableMap.listed_at(self, address: Address) -> Variable? {
 // A byte that the map leaves out is a variable by itself, so its races are still found.
 pub fn VariableMap.at(self, address: Address) -> Variable {
   claim result.holds(address)
+  claim every variable in @by_address {
+    if variable.holds(address) { result == variable }
+  }
 
   @listed_at(address) else Variable { address, size: 1, count: 1 }
 }
