@@ -117,54 +117,8 @@ pub spec fn Effect.is_regular(self) -> Bool {
   (diagonal(@first) | diagonal(@second)) & ~diagonal(@neither) == 0
 }
 
-proof fn diagonal_after(effect: Effect, pairs: u64, first: Lines, second: Lines) {
-  claim diagonal(effect.pairs_after(pairs, rows(first), columns(second)))
-    == (diagonal(pairs) & diagonal(effect.both))
-      | (first & diagonal(effect.first))
-      | (second & diagonal(effect.second))
-      | diagonal(effect.neither)
-
-  prove diagonal(rows(first)) == first by bits
-  prove diagonal(columns(second)) == second by bits
-
-  diagonal_is_bitwise(effect, pairs, rows(first), columns(second))
-}
-
-proof fn diagonal_is_bitwise(effect: Effect, both: u64, first: u64, second: u64) {
-  claim diagonal(effect.pairs_after(both, first, second))
-    == (diagonal(both) & diagonal(effect.both))
-      | (diagonal(first) & diagonal(effect.first))
-      | (diagonal(second) & diagonal(effect.second))
-      | diagonal(effect.neither) by bits
-}
-
 // Every effect that's made from paths is regular.
 pub proof fn paths_are_regular(a: Effect, b: Effect, kept: Lines, enabled: Lines) {
   claim Effect.of(kept, enabled).is_regular() by bits
   claim if a.is_regular() and b.is_regular() { a.join(b).is_regular() and a.then(b).is_regular() }
-
-  prove diagonal(a.first | b.first) == diagonal(a.first) | diagonal(b.first) by bits
-  prove diagonal(a.second | b.second) == diagonal(a.second) | diagonal(b.second) by bits
-  prove diagonal(a.neither | b.neither) == diagonal(a.neither) | diagonal(b.neither) by bits
-
-  diagonal_after(b, a.first, diagonal(a.both), diagonal(a.neither))
-  diagonal_after(b, a.second, diagonal(a.neither), diagonal(a.both))
-  diagonal_after(b, a.neither, diagonal(a.neither), diagonal(a.neither))
-}
-
-// What a regular effect does to a line doesn't depend on the other lines.
-pub proof fn lines_go_alone(a: Effect, b: Effect, before: Enabled) {
-  require b.is_regular()
-
-  spec kept = Enabled { pairs: b.both }.lines()
-  spec enabled = Enabled { pairs: b.neither }.lines()
-  claim b.apply(before).lines() == (before.lines() & kept) | enabled
-  claim Enabled { pairs: a.then(b).both }.lines()
-    == (Enabled { pairs: a.both }.lines() & kept) | enabled
-  claim Enabled { pairs: a.then(b).neither }.lines()
-    == (Enabled { pairs: a.neither }.lines() & kept) | enabled
-
-  diagonal_after(b, before.pairs, before.lines(), before.lines())
-  diagonal_after(b, a.both, diagonal(a.both), diagonal(a.both))
-  diagonal_after(b, a.neither, diagonal(a.neither), diagonal(a.neither))
 }

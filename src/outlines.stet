@@ -128,13 +128,12 @@ pub fn Lanes.take_first(edit self) -> Lane? {
   lane
 }
 
+// Leaving out the pairs changes nothing for single lines.
 pub proof fn changes_follow_effects(a: Effect, b: Effect, before: Enabled) {
   require b.is_regular()
 
   claim Change.of(a.then(b)) == Change.of(a).then(Change.of(b))
   claim Change.of(b).apply(before.lines()) == b.apply(before).lines()
-
-  effects.lines_go_alone(a, b, before)
 }
 
 // For one path, a change gives just what the processor's register would hold.

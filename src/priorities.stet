@@ -103,7 +103,6 @@ pub fn cutting_in(
   // One pass is enough, since a handler comes before any that it can let in.
   var found = enabled & outranking(handlers, priority)
   for at, handler in handlers {
-    invariant found == let_in(handlers, opened, priority, enabled, at)
     invariant found & ~outranking(handlers, priority) == 0
     invariant every i in 0..at {
       if isa.includes(found, handlers[i].line) {

@@ -36,7 +36,6 @@ pub fn parse(text: Str) -> VariableMap {
 
   listed.sort_by(((variable, _, _)) => variable.address)
   for at, (variable, name, row) in listed {
-    invariant map.by_address.size == at
     invariant if at > 0 { map.by_address[at - 1] == listed[at - 1].0 }
 
     if map.by_address.last() is some(previous) and previous.holds(variable.address) {

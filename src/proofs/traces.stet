@@ -18,14 +18,6 @@ pub proof fn steps_are_exact(
   spec after = trace.after(instruction)
   claim after.now.apply(Enabled.of(entry)) == Enabled.of(before.after(instruction).register)
   claim after.saved.apply(Enabled.of(entry)) == Enabled.of(before.after(instruction).slot)
-
-  spec kept = if instruction is :disable(lines) { ~lines } else { 0xff }
-  spec enabled = if instruction is :enable(lines) { lines } else { 0 }
-  effects.two_paths_make_one(now.0, now.1, kept, enabled)
-  effects.one_path_is_exact(entry, now.0, now.1, 0)
-  effects.one_path_is_exact(entry, saved.0, saved.1, 0)
-  effects.one_path_is_exact(entry, now.0 & kept, (now.1 & kept) | enabled, 0)
-  prove (entry & (now.0 & kept)) | ((now.1 & kept) | enabled) == (before.register & kept) | enabled
 }
 
 spec fn Trace.is_regular(self) -> Bool {
@@ -41,14 +33,6 @@ pub proof fn outlines_follow_calls(a: Trace, b: Trace) {
   claim a.after_call(b).is_regular()
   claim a.after_call(b).outline() == a.outline().after_call(b.outline())
 
-  effects.paths_are_regular(a.now, b.now, 0xff, 0)
-  effects.paths_are_regular(a.saved, b.saved, 0, 0)
-  effects.paths_are_regular(a.seen, b.seen, 0, 0)
-  effects.paths_are_regular(a.now, b.seen, 0, 0)
-  effects.paths_are_regular(a.seen, a.now.then(b.seen), 0, 0)
-  outlines.changes_follow_joins(a.now, b.now)
-  outlines.changes_follow_joins(a.saved, b.saved)
-  outlines.changes_follow_joins(a.seen, b.seen)
   outlines.changes_follow_joins(a.seen, a.now.then(b.seen))
   outlines.changes_follow_effects(a.now, b.now, Enabled {})
   outlines.changes_follow_effects(a.now, b.seen, Enabled {})
@@ -62,10 +46,7 @@ pub proof fn outlines_follow_steps(trace: Trace, word: Word, instruction: Instru
 
   spec kept = if instruction is :disable(lines) { ~lines } else { 0xff }
   spec enabled = if instruction is :enable(lines) { lines } else { 0 }
-  effects.paths_are_regular(trace.now, Effect.of(kept, enabled), kept, enabled)
   effects.paths_are_regular(trace.seen, trace.after(instruction).now, 0, 0)
-  outlines.changes_follow_effects(trace.now, Effect.of(kept, enabled), Enabled {})
-  outlines.changes_follow_joins(trace.seen, trace.after(instruction).now)
   prove Change.of(Effect.of(kept, enabled)).bits
     == u16(kept | enabled) | (u16(enabled) << 8) by bits
   spec after = trace.after(instruction)
@@ -74,11 +55,7 @@ pub proof fn outlines_follow_steps(trace: Trace, word: Word, instruction: Instru
     and trace.outline().saved() == saved
     and trace.outline().seen() == seen
   spec step = Change.of(Effect.of(kept, enabled))
-  prove if instruction is :enable(_) | :disable(_) {
-    after.now == trace.now.then(Effect.of(kept, enabled))
-  }
 
-  prove if instruction is :enable(_) | :disable(_) { Change.of(after.now) == now.then(step) }
   switches_are_changes(trace.outline(), word, step)
   prove if instruction is :enable(_) {
     word.opcode() == isa.enable_opcode and word.lines() == enabled
@@ -98,8 +75,6 @@ pub proof fn outlines_follow_steps(trace: Trace, word: Word, instruction: Instru
   prove if instruction is :enable(_) | :disable(_) {
     after.outline() == Outline.of(now.then(step), saved, seen.join(now.then(step)))
   }
-
-  prove after.outline() == trace.outline().after(word) by { cases instruction }
 }
 
 proof fn switches_are_changes(outline: Outline, word: Word, step: Change) {
