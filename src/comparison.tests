@@ -41,6 +41,13 @@ test "both agree on structured code" (seed: Int) { compare(sketches.structured(s
 
 test "both agree on code that spills values" (seed: Int) { compare(sketches.spilling(seed)) }
 
+test "both agree on code that leaves values parked" (seed: Int) { compare(sketches.parking(seed)) }
+
+test "both agree on a fixed set of code that leaves values parked" {
+  set_time_limit(120s)
+  for seed in 0..500 { compare(sketches.parking(seed)) }
+}
+
 test "both agree on code that jumps anywhere" (seed: Int) { compare(sketches.wild(seed)) }
 
 test "both agree on instructions that overlap" (seed: Int) { compare(sketches.overlapping(seed)) }

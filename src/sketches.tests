@@ -223,6 +223,62 @@ pub fn spilling(seed: Int) -> Sample {
   sample_of(sketch.code)
 }
 
+// A byte to park a value in. Address 0 isn't in the map.
+fn Sketch.parking_place(edit self) -> Text {
+  @one_of(["[spare]", "[spare]", "[spare+1]", "[spare+1]", "[spare+2]", "[spare+r9]", "[0]"])
+}
+
+// Parks a value, moves it, puts it back or overwrites it, and leaves it in no register.
+fn Sketch.errand(edit self) -> Text {
+  (from, to) = (@parking_place(), @parking_place())
+  @one_of([
+    "ld r8, [flags]\nst {to}, r8",
+    "ld r8, {from}\nst {to}, r8",
+    "ld r8, {from}\nst [flags], r8",
+    "ld r9, {from}\nld r8, {from}\nst [flags], r8",
+    "st {to}, r8",
+  ])
+}
+
+fn Sketch.add_errands(edit self, routine: Int, errand_count: Int, depth: Int) {
+  for _ in 0..@rng.below(5 - depth) {
+    label = "l{@code.size}"
+    match @rng.below(if depth < 2 { 9 } else { 6 }) {
+      0..=2 => @code.push("call errand{@rng.below(errand_count)}")
+      3 | 4 => @add_call(routine)
+      5 => @code.push("st {@parking_place()}, r8")
+      6 | 7 => {
+        @code.push("jz {label}")
+        @add_errands(routine, errand_count, depth + 1)
+        @code.push("jmp {label}.end\n{label}:")
+        @add_errands(routine, errand_count, depth + 1)
+        @code.push("{label}.end:")
+      }
+      else => {
+        @code.push("{label}:")
+        @add_errands(routine, errand_count, depth + 1)
+        @code.push("jc {label}")
+      }
+    }
+  }
+}
+
+// Values stay parked across branches and loops, in routines that only overwrite them or call
+// others. The checker carries those through in floods.
+pub fn parking(seed: Int) -> Sample {
+  var sketch = Sketch(seed, wiring.usual())
+  errand_count = 3 + sketch.rng.below(6)
+  sketch.code.push("reset: ei 1\ncall f0\nret\nirq0: inc [flags]\nirq1:\nirq2:\nirq3: ret")
+  for routine in 0..sketch.routine_count {
+    sketch.code.push("f{routine}: {if sketch.rng.chance(0.1) { "di 1" } else { "nop" }}")
+    sketch.add_errands(routine, errand_count, 0)
+    sketch.code.push("restore\nret")
+  }
+
+  for number in 0..errand_count { sketch.code.push("errand{number}: {sketch.errand()}\nret") }
+  sample_of(sketch.code)
+}
+
 fn wild_code(seed: Int, wired: Wiring) -> List<Text> {
   var sketch = Sketch(seed, wired)
   spacing = 2 + sketch.routine_count

@@ -47,6 +47,11 @@ test "the value is followed through a temporary, until that's overwritten" {
   ) == "1 2 3 4 5"
 }
 
+test "a temporary can be at either end of memory" {
+  place = each("[0]", "[0xffff]")
+  expect exposed("ld r0, [flags]; st {place}, r0; ld r1, {place}; st [flags], r1") == "1 2 3 4"
+}
+
 test "it isn't followed through a second variable" {
   expect exposed(
     "ld r0, [flags]; st [other], r0; ld r1, [other]; st [spare], r1;"
