@@ -89,6 +89,11 @@ test "both agree where the example of a call takes a strict search" {
   compare(sketches.wild(988))
 }
 
+test "both agree where a doubtful call leads to a routine that breaks an access off" {
+  compare(sketches.structured(3941))
+  compare(sketches.wild(3957))
+}
+
 test "both agree where a value is parked in more bytes than one flood holds" {
   places = List.filled_by(70, n => "[block+{n}]") + List.filled_by(8, n => "[stamp+{n}]")
   sample = sketches.sample_of([
