@@ -66,36 +66,64 @@ though it's protected. [NOTES.md](NOTES.md) has the finer rules.
 - **Dozens of combinations of one value's bytes** arriving at one instruction, as when many bytes
   are each read or skipped. That value's bytes are then grouped by straight runs alone, which can
   report a protected access of another shape, or miss an exposed one.
+- **A recursive call between two bytes,** if the recursion goes through a routine that has only a
+  part of an access, and either has over 16 routines or can go round without the one that has all of
+  it. The bytes are then counted as they come, which can also go either way.
 
 ## What's proved
 
-- Among the uses of a variable that were found, a multi-byte read only conflicts with a handler that
-  writes. No handler that writes the same element is left out, nor one that reads it during a
-  multi-byte write. Working out which element an access touches is only tested.
-- Given the lines that are enabled, only handlers that outrank the running code are said to cut in.
-  Each of those that's enabled is among them, and a disabled one only is if one of them enables it.
-  That every such disabled one is found is only tested, and so is the table of these answers that
-  `check` works from.
-- The arithmetic that sums up paths is exact: for one path it gives just what the enable register
-  would hold, and joining paths neither loses an enabled line nor makes one up. Which sum an
-  instruction or a call leads to is only tested.
-- Every instruction decodes to what was encoded, and no bytes can crash the instruction decoder.
-  Most instructions are read by a quicker way, and that it agrees with the decoder is only tested.
+Each of these is about one stage, given what the stage before it found.
+
+- **Who can cut in.** Given the lines that are enabled, and those that each handler enables, the
+  handlers that are said to cut in are just these: the enabled ones that outrank the running code,
+  and every higher one that one of them enables, however long the chain. That holds for any
+  priorities file that's accepted.
+- **The threats to a sequence.** The table that `check` works from names just the competing ones
+  among those, on every line, for main and the seven lowest handlers. Disabling a threat's lines
+  shuts them all out, and each of those lines would let one in by itself. That nothing cuts into an
+  eighth handler is only tested, and so is putting a race's threats together into its advice.
+- **Each step of the enable register.** Going past an instruction, going past a call whose
+  subroutine has been summed up, and joining paths each give just the lines that the processor could
+  have enabled. Taking those steps along every path, through calls and round recursion, is only
+  tested. So is working out which lines a handler starts with, and which it enables.
+- **What an access touches.** No byte is in two of the map's variables. Given its variable, an
+  access has the right element and byte, and two are told apart just if their addresses are fixed
+  and lie in different elements. That an access lies in the variable that it's filed under is
+  checked on every call. That none is left unfiled is only tested.
+- **What competes.** Among the uses of a variable that were found, a sequence competes with just the
+  handlers that may write its element, and a multi-byte write also with those that may read it.
+  Finding which handlers run each use is only tested.
+- **Reading instructions.** Every instruction decodes to what was encoded, and no bytes can crash
+  the decoder. The quicker way in which most are read agrees with it on legality, size, kind,
+  address and lines, and on the registers of a load or a store. An address that the code newly
+  arrives at is refused just if it's outside the code or has no legal instruction. That every
+  address which the processor can reach is arrived at is only tested, and so is the table of what
+  each instruction does to the registers.
 
 ## What's only tested
 
-Following the code, carrying the enabled lines through it, finding the sequences and their
-stretches, reading the files and writing the report. The main test makes random firmware with known
-sequences, and runs every path and every nested interrupt on a model of the processor. The checker
-has to find just the same races, handlers and stretches, and its advice has to end each race. That
-firmware has values of up to six bytes, taken in any order by straight runs, branches, shared tails,
-one-byte subroutines and loops. Recursion, arrays, lone bytes, larger values and subroutines that
-take several bytes of an access are tested by examples.
+Besides the gaps above: finding the sequences and their stretches, reading the files and writing the
+report. Two tests run random firmware on a model of the processor, which takes every path and every
+nested interrupt with a real enable register, and follows recursion to any depth. The firmware has
+up to eight handlers, on any lines and at any priorities, and switches its lines in six groups.
+
+- **Firmware with known sequences** (src/model.tests). The checker has to find just the same races,
+  stretches, handlers and competing accesses, and advise just the lines that are needed. Its advice
+  has to end each race, unless it comes with a warning. The firmware has recursion, arrays and
+  values of up to 65 bytes. Those are taken in any order by straight runs, branches, shared tails,
+  loops, and subroutines for one byte or several. Some values have lone bytes, and some have
+  comparisons, writes and increments that stop early, but the other accesses to those are straight
+  runs. Other mixtures, where it's doubtful which access a byte belongs to, are tested by examples.
+- **Code of any shape** (src/tangles.tests), with tangled jumps and overlapping instructions. The
+  checker has to refuse just the images that can't be followed, find just the same code, and let
+  each handler cut in at just the same instructions. Each handler that it names has to have an
+  access to the variable that could compete, and be able to run in the stretch. The call that it
+  blames has to expose the stretch. This test can't tell if a sequence is missed.
 
 src/plain/ has a second checker, which is written without regard for speed, and is the easier one to
-read. The two have to print the same on that firmware, and on random code with recursion, spilled
-values, tangled jumps and overlapping instructions. They share the decoder, the readers of the
-files, the rule for priorities and the arithmetic of paths.
+read. The two have to print the same on both kinds of firmware, and on random code that spills
+values or leaves them parked. They share the decoder, the readers of the files, the rule for
+priorities and the arithmetic of paths.
 
 ## Speed
 
@@ -103,7 +131,7 @@ On four cores, `check` takes 15 to 25 ms and up to 16 MB for a full 64 KiB image
 compiled firmware, with 3,000 to 5,000 races. On one core it takes three times as long, in 9 MB.
 test/compiler.py makes such images, and slow/timing.py times any builds on twenty of them.
 
-The eight awkward images in test/full_images.py take from 0.01 seconds to one second each, and up to
+The nine awkward images in test/full_images.py take from 0.01 seconds to one second each, and up to
 140 MB. The time grows with the number of sequences, times the code that each stays open across, and
 code that many routines jump into is analyzed once for each. So is code that's inside many nested
 copying loops: 3,000 of them on one value take 7 seconds and 1 GB. Two images in slow/ are built to

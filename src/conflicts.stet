@@ -26,7 +26,7 @@ pub fn competitors(uses: [Site], kind: Kind, element: Element) -> Lines {
       uses.any(use => {
         isa.includes(use.handlers, line)
           and use.access.element.may_be(element)
-          and (use.access.writes or kind is :multi_byte_write)
+          and (use.access.writes or (use.access.reads and kind is :multi_byte_write))
       })
     }
   }
