@@ -271,3 +271,15 @@ test "the access around a call doesn't put the subroutine's own in doubt" {
   expect stretches_in("call get_low; call sub; call get_low; ret; sub: ei 1; {pairs}; {getters}")
     == "5 6 7|8 9"
 }
+
+test "an access is found though its subroutine ends in a call that never returns" {
+  halt = each("jmp halt", "call halt", "di 1; {low} {high} jmp halt")
+  expect stretches_in("ei 1; {low} call last; last: {high} call halt; halt: {halt}") == "1 2"
+}
+
+test "a byte is lone if a call that never returns comes next" {
+  halt = "call halt; halt: jmp halt"
+  expect stretches_in("{copying("a")} ei 1; {low} {halt}") == "1 2 3 4"
+  expect stretches_in("call get_high; di 1; {low} ei 1; di 1; {high} {halt}; {getters}")
+    == "2 3 4 5"
+}
