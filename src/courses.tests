@@ -283,3 +283,10 @@ test "a byte is lone if a call that never returns comes next" {
   expect stretches_in("call get_high; di 1; {low} ei 1; di 1; {high} {halt}; {getters}")
     == "2 3 4 5"
 }
+
+test "a subroutine's access is still whole if a failed check can halt it" {
+  whole = "whole: {low} jnz failed; {high} ret; failed: call {each("halt", "reset")}"
+  rest = "jmp reset; {whole}; halt: jmp halt; {getters}"
+  expect stretches_in("di 1; call get_low; call whole; call get_high; ei 1; {rest}") == ""
+  expect stretches_in("call get_low; call whole; ei 1; di 1; call get_high; {rest}") == "0 1 2 3 4"
+}

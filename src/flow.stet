@@ -46,6 +46,7 @@ pub type Flow {
   // These link the blocks. A jump's target comes after the block that it falls into.
   pub readonly onward: Graph = Graph(),
   pub readonly backward: Graph = Graph(),
+  leads_to_return: List<Bool> = [],
 
   // Each routine leads to those that it calls, which come before it in the order of the cycles.
   pub readonly callees: Graph = Graph(),
@@ -122,6 +123,7 @@ fn lay_out(take found: Explorer) -> Flow {
 
   for own in starts.chunks_by(spot => spot.routine) { flow.add_routine(edit layout, own) }
   flow.backward = flow.onward.reversed()
+  flow.leads_to_return = flow.backward.reached(flow.returning_blocks())
   flow.link_calls(layout)
   flow.indexed = layout.found.indexed.take()
   swap(edit flow.latecomers, edit layout.found.latecomers)
@@ -193,6 +195,15 @@ fn Flow.link_block(edit self, layout: Layout, routine: u16, last: PointId) {
   @onward.end_node()
 }
 
+fn Flow.returning_blocks(self) -> List<Int> {
+  var found = List<Int>()
+  for id, block in @blocks {
+    if block.returns { found.push(id) }
+  }
+
+  found
+}
+
 fn Flow.link_calls(edit self, layout: Layout) {
   for id, edit routine in @routines {
     routine.call_sites = layout.found.routines[id].calls.map(call => layout.point(call))
@@ -233,6 +244,13 @@ pub inline fn Flow.each_successor<E>(self, point: PointId, visit: fn(PointId) fa
   block = @block_of(point)
   if point < @blocks[block].last { return visit(point + 1) }
   for next in @onward.successors(block) { visit(@blocks[next].first) }
+}
+
+// Whether its routine goes on after a point, but can no longer return.
+pub fn Flow.is_doomed(self, point: PointId) -> Bool {
+  block = @block_of(point)
+  not @leads_to_return[block]
+    and (point < @blocks[block].last or not @onward.successors(block).is_empty())
 }
 
 pub inline fn Flow.each_return(self, routine: RoutineId, visit: fn(BlockId)) {

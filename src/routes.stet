@@ -7,7 +7,12 @@ import ./places { no_link }
 
 pub type LegId = u32
 
-pub type Ending = nothing | call(RoutineId) | return_from(RoutineId) | other_event
+pub type Ending =
+  | nothing
+  | call(RoutineId)
+  | halt  // a call that isn't followed, and never returns
+  | return_from(RoutineId)
+  | other_event
 
 // Code that leads to an event or a return at `point`, or else to the end of a block.
 pub data Leg {
@@ -19,6 +24,8 @@ pub data Leg {
   runs_on: Bool = false,         // The next leg is in the same block.
   begins_endless: Bool = false,  // The point is where a loop with no way out is entered.
 }
+
+pub fn Leg.is_dead_end(self) -> Bool { @next == no_link }
 
 pub type Route {
   pub readonly legs: List<Leg>,
@@ -112,6 +119,7 @@ inline fn Route.end_block(edit self, flow: Flow, block: BlockId, landing: BlockI
     leg.ending = :return_from(flow.blocks[block].routine)
   } else {
     successors = flow.onward.successors(block)
+    if successors.is_empty() and leg.ending is :nothing { leg.ending = :halt }
     if successors.get(0) is some(next) { leg.next = flow.blocks[next].first }
     if successors.get(1) is some(branch) { leg.branch = flow.blocks[branch].first }
   }

@@ -19,6 +19,7 @@ pub type Terrain {
   routines: List<RoutineId> = [],  // These are the ones that aren't outside, nearest first.
   standings: List<Standing>,
   ragged: Marks,  // These break off an access, or have a loop's, or call a routine that does.
+  doomed: Marks,  // These have a touch, or a call of one, after which they go on and never return.
 
   // The touches, the loops' accesses, the calls that lead to either, and the heads of endless
   // loops.
@@ -36,6 +37,7 @@ pub fn Terrain.new(flow: Flow) -> Terrain {
   Terrain {
     standings: List.filled(flow.routines.size, Standing.outside),
     ragged: Marks(flow.routines.size),
+    doomed: Marks(flow.routines.size),
     events: Marks(flow.points.size),
     cycles: Marks(flow.cycles.count),
     route: Route(flow),
@@ -78,6 +80,7 @@ fn Terrain.mark(edit self, firmware: Firmware, touches: Touches) {
   for routine in @routines { @standings[routine] = :outside }
   @routines.clear()
   @ragged.clear()
+  @doomed.clear()
   @events.clear()
   @route.clear(flow)
   @unrouted.clear()
@@ -100,6 +103,7 @@ fn Terrain.mark(edit self, firmware: Firmware, touches: Touches) {
 inline fn Terrain.add_event(edit self, flow: Flow, point: PointId, standing: Standing) {
   @events.add(point)
   routine = flow.routine_of(point)
+  if flow.is_doomed(point) { @doomed.add(routine) }
   if @standings[routine] is not :outside { return }
   @standings[routine] = standing
   @routines.push(routine)
@@ -284,11 +288,18 @@ pub fn Ground.is_event(self, point: PointId) -> Bool {
   @events().has(point) and (@touch_at(point) is not none or @callee_at(point) is not none)
 }
 
+// Whether a call that never returns is where its routine's accesses end. Unless the routine is
+// doomed, the call is only a way out of them, such as a failed check.
+fn Ground.halts(self, call: Leg) -> Bool {
+  call.is_dead_end() and @terrain.doomed.has(@firmware.flow.routine_of(call.point))
+}
+
 // The move at anything but a touch, for a rule that looks ahead. It rejects an access that's still
-// open when its runner ends, or a self-contained routine.
+// open when its runner ends, or a self-contained routine, or when the code halts.
 pub inline fn Ground.between_touches(self, leg: Leg, progress: Progress) -> Move {
   match leg.ending {
-    :call(callee) => if @is_self_contained(callee) { :pass } else { :enter }
+    :call(callee) if not @is_self_contained(callee) => :enter
+    :call(_) | :halt => if progress.is_open() and @halts(leg) { :reject } else { :pass }
     :return_from(routine) => {
       is_end = @is_self_contained(routine) or @firmware.flow.routines[routine].call_sites.is_empty()
       if not is_end { :pass } else if progress.is_open() { :reject } else { :stop }

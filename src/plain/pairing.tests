@@ -160,14 +160,31 @@ fn Ground.next_event(self, start: PointId) -> (PointId, Bool)? {
   }
 }
 
+// Whether this is a call that never returns, and is where its routine's accesses end. If the
+// routine can still return after each of them, the call is only a way out, such as a failed check.
+fn Ground.halts(self, id: PointId) -> Bool {
+  flow = @firmware.flow
+  call = flow.points[id]
+  call.callee is not none
+    and call.next is none
+    and flow.routines[call.routine].points.any(point => {
+      next = flow.points[point].next else return false
+      if not (@is_event(point) or @is_loop_access(point)) { return false }
+      later = graph.reachable([next], at => {
+        [flow.points[at].next, flow.points[at].branch].filter_map(successor => successor)
+      })
+
+      later.all(at => flow.points[at].instruction is not :ret)
+    })
+}
+
 // The move at anything but a touch, for a rule that looks ahead. It rejects an access that's still
-// open when its runner ends, or a self-contained routine.
+// open when its runner ends, or a self-contained routine, or when the code halts.
 fn Ground.between_touches(self, id: PointId, progress: Progress) -> Move {
-  if @callee_at(id) is some(callee) {
-    return if @self_contained.has(callee) { :pass } else { :enter }
-  }
+  if @callee_at(id) is some(callee) and not @self_contained.has(callee) { return :enter }
 
   point = @firmware.flow.points[id]
+  if progress is :open(_) and @halts(id) { return :reject }
   if point.instruction is not :ret { return :pass }
   is_end = @self_contained.has(point.routine)
     or @firmware.flow.routines[point.routine].call_sites.is_empty()
