@@ -285,7 +285,8 @@ test "a byte is lone if a call that never returns comes next" {
 }
 
 test "a subroutine's access is still whole if a failed check can halt it" {
-  whole = "whole: {low} jnz failed; {high} ret; failed: call {each("halt", "reset")}"
+  whole =
+    "whole: {low} jnz failed; {high} ret; failed: {each("call halt", "call reset", "jmp halt")}"
   rest = "jmp reset; {whole}; halt: jmp halt; {getters}"
   expect stretches_in("di 1; call get_low; call whole; call get_high; ei 1; {rest}") == ""
   expect stretches_in("call get_low; call whole; ei 1; di 1; call get_high; {rest}") == "0 1 2 3 4"
