@@ -51,7 +51,7 @@ fn Writer.add_after(edit self, wanted: Done, take code: Text) {
 }
 
 fn Writer.statement(edit self, routine: Int, labels: [Done]) {
-  match @rng.below(7) {
+  match @rng.below(8) {
     0 | 1 if routine + 1 < @signatures.size => {
       callee = @rng.between(routine + 1, @signatures.size - 1)
       @add_after(@signatures[callee].entry, "call b{callee}_0")
@@ -62,8 +62,16 @@ fn Writer.statement(edit self, routine: Int, labels: [Done]) {
       @add_after(labels[label], "jz b{routine}_{label}")
     }
     4 => @add_after(0, "jz {["quit", "halt"][@rng.below(2)]}")
+    5 => @add("call checked")
     else => @read_one_of(@all_bytes())
   }
+}
+
+// This reads the whole value, unless a check on a byte halts it. It can be called at any place.
+fn Writer.checked_read(edit self) -> Step {
+  halt = ["quit", "halt"][@rng.below(2)]
+  reads = List.filled_by(@size, byte => "ld r0, [{@name}+{byte}]; jz {halt};")
+  :code("checked: {reads.join("")} ret")
 }
 
 fn Writer.routine(edit self, routine: Int) -> List<Step> {
@@ -112,7 +120,8 @@ fn check(seed: Int) -> (Int, Bool) {
     writer.signatures.push(signature)
   }
 
-  steps = List.filled_by(writer.signatures.size, routine => writer.routine(routine)).flatten()
+  var steps = List.filled_by(writer.signatures.size, routine => writer.routine(routine)).flatten()
+  steps.push(writer.checked_read())
   var found = 0
   for position, step in steps {
     if step is :code(_) | :gap(0) { continue }
