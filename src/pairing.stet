@@ -135,7 +135,7 @@ pub fn Judge.leaves_unfinished(
 }
 
 inline fn Judge.to_finish(edit self, ground: Ground, leg: Leg, progress: Progress) -> Move {
-  if progress.is_open() and leg.begins_endless { return :reject }
+  if ground.cuts_off(leg, progress) { return :reject }
   if leg.ending is not :other_event { return ground.between_touches(leg, progress) }
   touch = ground.access_at(leg.point) else return :pass
   if touch.in_loop is not none {

@@ -288,23 +288,29 @@ pub fn Ground.is_event(self, point: PointId) -> Bool {
   @events().has(point) and (@touch_at(point) is not none or @callee_at(point) is not none)
 }
 
-// Whether a call that never returns is where its routine's accesses end. Unless the routine is
-// doomed, the call is only a way out of them, such as a failed check.
-fn Ground.halts(self, call: Leg) -> Bool {
-  call.is_dead_end() and @terrain.doomed.has(@firmware.flow.routine_of(call.point))
+// Whether an endless loop, or a call that never returns, leaves an access unfinished. Unless the
+// routine is doomed, it's only a way out of the access, such as a failed check.
+pub inline fn Ground.cuts_off(self, leg: Leg, progress: Progress) -> Bool {
+  is_dead_end = match leg.ending {
+    :call(callee) => leg.is_dead_end() and @is_self_contained(callee)
+    else => leg.ending is :halt
+  }
+
+  (leg.begins_endless or is_dead_end)
+    and progress.is_open()
+    and @terrain.doomed.has(@firmware.flow.routine_of(leg.point))
 }
 
 // The move at anything but a touch, for a rule that looks ahead. It rejects an access that's still
-// open when its runner ends, or a self-contained routine, or when the code halts.
+// open when its runner ends, or a self-contained routine.
 pub inline fn Ground.between_touches(self, leg: Leg, progress: Progress) -> Move {
   match leg.ending {
-    :call(callee) if not @is_self_contained(callee) => :enter
-    :call(_) | :halt => if progress.is_open() and @halts(leg) { :reject } else { :pass }
+    :call(callee) => if @is_self_contained(callee) { :pass } else { :enter }
     :return_from(routine) => {
       is_end = @is_self_contained(routine) or @firmware.flow.routines[routine].call_sites.is_empty()
       if not is_end { :pass } else if progress.is_open() { :reject } else { :stop }
     }
-    :nothing | :other_event => :pass
+    :nothing | :halt | :other_event => :pass
   }
 }
 
@@ -322,10 +328,8 @@ pub inline fn Ground.strictly(
   progress: Progress,
   looks_on: Bool,
 ) -> Move {
-  if progress != idle and leg.begins_endless {
-    return if progress.is_open() { :reject } else { :stop }
-  }
-
+  if @cuts_off(leg, progress) { return :reject }
+  if progress.is_finished() and leg.begins_endless { return :stop }
   if leg.ending is not :other_event { return @between_touches(leg, progress) }
   touch = @access_at(leg.point) else return :pass
   if touch.in_loop is not none {

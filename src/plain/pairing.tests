@@ -160,31 +160,38 @@ fn Ground.next_event(self, start: PointId) -> (PointId, Bool)? {
   }
 }
 
-// Whether this is a call that never returns, and is where its routine's accesses end. If the
-// routine can still return after each of them, the call is only a way out, such as a failed check.
-fn Ground.halts(self, id: PointId) -> Bool {
-  flow = @firmware.flow
-  call = flow.points[id]
-  call.callee is not none
-    and call.next is none
-    and flow.routines[call.routine].points.any(point => {
-      next = flow.points[point].next else return false
-      if not (@is_event(point) or @is_loop_access(point)) { return false }
-      later = graph.reachable([next], at => {
-        [flow.points[at].next, flow.points[at].branch].filter_map(successor => successor)
-      })
+// Whether an endless loop, or a call that never returns, leaves an access unfinished. Unless the
+// routine is doomed, it's only a way out of the access, such as a failed check.
+fn Ground.cuts_off(self, id: PointId, progress: Progress) -> Bool {
+  point = @firmware.flow.points[id]
+  is_entered = @callee_at(id) is some(callee) and not @self_contained.has(callee)
+  is_dead_end = point.callee is not none and point.next is none and not is_entered
+  (@firmware.loops.begins_endless(id) or is_dead_end)
+    and progress is :open(_)
+    and @is_doomed(point.routine)
+}
 
-      later.all(at => flow.points[at].instruction is not :ret)
+// Whether a routine has a touch, or a call of one, after which it goes on and never returns.
+fn Ground.is_doomed(self, routine: RoutineId) -> Bool {
+  flow = @firmware.flow
+  flow.routines[routine].points.any(point => {
+    if not (@is_event(point) or @is_loop_access(point)) { return false }
+    later = graph.reachable([flow.points[point].next else return false], at => {
+      [flow.points[at].next, flow.points[at].branch].filter_map(successor => successor)
     })
+
+    later.all(at => flow.points[at].instruction is not :ret)
+  })
 }
 
 // The move at anything but a touch, for a rule that looks ahead. It rejects an access that's still
-// open when its runner ends, or a self-contained routine, or when the code halts.
+// open when its runner ends, or a self-contained routine.
 fn Ground.between_touches(self, id: PointId, progress: Progress) -> Move {
-  if @callee_at(id) is some(callee) and not @self_contained.has(callee) { return :enter }
+  if @callee_at(id) is some(callee) {
+    return if @self_contained.has(callee) { :pass } else { :enter }
+  }
 
   point = @firmware.flow.points[id]
-  if progress is :open(_) and @halts(id) { return :reject }
   if point.instruction is not :ret { return :pass }
   is_end = @self_contained.has(point.routine)
     or @firmware.flow.routines[point.routine].call_sites.is_empty()
@@ -207,10 +214,8 @@ pub fn Ground.after(self, take so_far: BitSet, touch: Touch) -> Progress {
 // The rule that each byte carries on the access before it, and no access is left unfinished. Unless
 // it `looks_on`, a path is left where what follows can't have belonged to a finished access.
 fn Ground.strictly(self, point: PointId, progress: Progress, looks_on: Bool) -> Move {
-  if @firmware.loops.begins_endless(point) and progress is not :idle {
-    return if progress is :open(_) { :reject } else { :stop }
-  }
-
+  if @cuts_off(point, progress) { return :reject }
+  if progress is :finished(_) and @firmware.loops.begins_endless(point) { return :stop }
   if @is_loop_access(point) {
     return if progress is :finished(_) { :stop } else { :reject }
   }
@@ -289,7 +294,7 @@ pub fn Judge.comes_out_whole(edit self, start: PointId, progress: Progress) -> B
 
 // The rule that follows one access, and rejects it if it's left unfinished.
 pub fn Judge.to_finish(edit self, point: PointId, progress: Progress) -> Move {
-  if @ground.firmware.loops.begins_endless(point) and progress is :open(_) { return :reject }
+  if @ground.cuts_off(point, progress) { return :reject }
   if @ground.is_loop_access(point) {
     return if progress is :open(_) { :reject } else { :stop }
   }
