@@ -99,3 +99,11 @@ test "a handler that only gets into a subroutine's part of an access isn't lost"
   expect races_in(source)
     == ["total: multi-byte read; 1 into main; di 1", "total: multi-byte read; 3 into main; di 3"]
 }
+
+test "a call that ends a stretch gets a warning just if it can enable the line" {
+  rest = "ld r1, [ticks+1]; halt: jmp halt; out: ret; irq0: {writing} ret"
+  opening = firmware_of("reset: ld r0, [ticks]; call last; ret; last: jz out; ei 1; {rest}")
+  expect helpers.report_on(opening).contains("may be undone at 0x0015\n")
+  quiet = firmware_of("reset: ei 1; ld r0, [ticks]; call last; last: {rest}")
+  expect helpers.report_on(quiet).contains("with di 0x01\n\n")
+}
