@@ -80,9 +80,23 @@ fn rivals(edit model: Processor, variable: Variable, race: Race) -> u8 {
   lines
 }
 
+// A call that's warned of has to be able to enable one of the lines. Any that can is warned of if
+// it's an end of the race, and otherwise at least if it can return with the line enabled.
+fn check_warnings(edit model: Processor, stretch: [Int], race: Race) {
+  for at in stretch {
+    before = processor.entering(at, 0)
+    callee = model.callee(before) else continue
+    can_enable = model.registers_in(callee).any(enabled => enabled & race.guard != 0)
+    stays_enabled = model.next_states(before).any(after => after.enabled & race.guard != 0)
+    is_warned_of = race.reopeners.any(run => run.first == at)
+    if is_warned_of or stays_enabled or race.ends.has(u16(at)) { expect is_warned_of == can_enable }
+  }
+}
+
 // Returns how many threats there are.
 fn check_race(checked: Firmware, edit model: Processor, variable: Variable, race: Race) -> Int {
   stretch = helpers.stretch_of(checked, race).map(address => Int(address))
+  check_warnings(edit model, stretch, race)
   for threat in race.threats {
     runner = checked.flow.runners[threat.runner].line else processor.main
     states = model.states_of(runner).keys()
