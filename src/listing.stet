@@ -7,6 +7,9 @@ import ./marks { Marks, Ranking }
 // The addresses of the first and the last of some instructions that follow one another.
 pub data Run { first: Address, last: Address }
 
+// The lines that a subroutine can enable on its way to a return, and on any path at all.
+data Enabling { returning: Lines, anywhere: Lines }
+
 pub type Listing {
   instructions: Ranking,
 
@@ -17,7 +20,7 @@ pub type Listing {
   // These are the addresses where a `di` might be undone, and the lines that each such call
   // enables.
   undoers: Marks,
-  undoing_calls: Map<Address, Lines>,
+  undoing_calls: Map<Address, Enabling>,
 }
 
 pub fn Listing.of(flow: Flow, enables: Enables) -> Listing {
@@ -27,13 +30,14 @@ pub fn Listing.of(flow: Flow, enables: Enables) -> Listing {
     if flow.word(point).may_enable() { undoers.add(flow.address(point)) }
   })
 
-  var undoing_calls = Map<Address, Lines>()
+  var undoing_calls = Map<Address, Enabling>()
   for id, routine in flow.routines {
-    lines = enables.exit_outline(u32(id))?.seen().if_disabled() else 0xff
-    if lines == 0 { continue }
+    anywhere = enables.ceiling(u32(id)).if_disabled()
+    if anywhere == 0 { continue }
+    returning = enables.exit_outline(u32(id))?.seen().if_disabled() else 0
     for call in routine.call_sites {
       undoers.add(flow.address(call))
-      undoing_calls[flow.address(call)] = lines
+      undoing_calls[flow.address(call)] = Enabling { returning, anywhere }
     }
   }
 
@@ -75,12 +79,26 @@ pub fn Listing.length(self, run: Run) -> Int {
   @instructions.below(run.last) - @instructions.below(run.first) + 1
 }
 
-// Visits the instructions in a run that might undo a `di` of these lines.
-pub fn Listing.each_undoer(self, flow: Flow, run: Run, lines: Lines, visit: fn(Address)) {
+// Visits the instructions in a run that might undo a `di` of these lines. A call that's one of the
+// `ends` can make its access on a path that never returns.
+pub fn Listing.each_undoer(
+  self,
+  flow: Flow,
+  run: Run,
+  ends: Marks,
+  lines: Lines,
+  visit: fn(Address),
+) {
   @undoers.each_in(run.first, u32(run.last) + 1, number => {
     address = u16(number)
     word = flow.word_at(address)
-    enabled = if word.is_call() { @undoing_calls[address] } else { word.lines() }
+    enabled = if word.is_call() {
+      call = @undoing_calls[address]
+      if ends.has(address) { call.anywhere } else { call.returning }
+    } else {
+      word.lines()
+    }
+
     if word.opcode() == isa.restore_opcode or enabled & lines != 0 { visit(address) }
   })
 }

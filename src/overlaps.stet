@@ -18,7 +18,7 @@ pub type Overlaps {
   unions: Unions = Unions(),
   members: List<Member> = [],
   extents: List<Extent> = [],
-  ends: Marks = Marks(isa.max_image_size),
+  pub readonly ends: Marks = Marks(isa.max_image_size),
 }
 
 pub fn Overlaps.new() -> Overlaps { Overlaps {} }

@@ -275,6 +275,7 @@ fn Checker.describe_code(self, firmware: Firmware, root: StretchId, edit race: R
     firmware.listing.each_undoer(
       firmware.flow,
       run,
+      @overlaps.ends,
       race.guard,
       address => race.reopeners.push(Run { first: address, last: address }),
     )

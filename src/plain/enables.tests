@@ -144,6 +144,11 @@ fn Enables.anywhere(self, flow: Flow, entries: Entries) -> Enabled {
   enabled
 }
 
+// Returns the lines that a routine can enable, on any path through it or its calls.
+pub fn Enables.opened_by(self, flow: Flow, routine: RoutineId) -> Lines {
+  @anywhere(flow, @spread(flow, routine, Enabled.of(0))).lines()
+}
+
 fn merge_enabled(edit known: Enabled?, enabled: Enabled) -> Bool {
   joined = if known is some(earlier) { earlier.join(enabled) } else { enabled }
   replace(edit known, joined) != joined

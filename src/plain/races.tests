@@ -296,7 +296,12 @@ pub fn Race.reopeners(self, firmware: Firmware) -> List<PointId> {
   @points.filter(id => {
     point = firmware.flow.points[id]
     if point.callee is some(callee) {
-      exit = firmware.enables.exit(callee) else return true
+      if @ends.any(end => firmware.flow.points[end].address == point.address) {
+        return firmware.enables.opened_by(firmware.flow, callee) & guard != 0
+      }
+
+      exit =
+        firmware.enables.exit(callee) else panic("a stretch only goes past a call that returns")
       return exit.seen.apply(Enabled.of(0)).lines() & guard != 0
     }
 
