@@ -107,3 +107,22 @@ test "a call that ends a stretch gets a warning just if it can enable the line" 
   quiet = firmware_of("reset: ei 1; ld r0, [ticks]; call last; last: {rest}")
   expect helpers.report_on(quiet).contains("with di 0x01\n\n")
 }
+
+// This is the usual way to count down: a higher byte only changes if all those below it are zero.
+fn decrementing(name: Str, size: Int) -> Text {
+  tests = List.filled_by(size - 1, n => "ld r0, [{name}+{n}]; cmp r0, 0; jnz byte{n};")
+  steps = List.filled_by(size, n => "byte{n}: dec [{name}+{n}];")
+  tests.join("") + steps.reversed().join("")
+}
+
+test "a decrement that borrows from the next byte isn't paired with its next run" {
+  step = each(decrementing("ticks", 2), decrementing("total", 4))
+  handler = "irq0: inc [ticks]; inc [total]; ret"
+  expect races_in("reset: di 1; {step} ei 1; jmp reset; {handler}") == []
+  twice = "reset: ei 1; call sub; call sub; ret"
+  expect races_in("{twice}; sub: save; di 1; {step} restore; ret; {handler}") == []
+
+  firmware = firmware_of("reset: ei 1; {step} jmp reset; {handler}")
+  [Finding { races: [race], .. }] = findings_in(firmware) else panic("one race")
+  expect stretch_of(firmware, race) == helpers.addresses_in(firmware)[1..=step.count(";")]
+}
