@@ -5,6 +5,9 @@
 // accesses are cut into bursts, each of which touches no byte twice and can only be entered at its
 // start. Of the ways to do that, the one with the fewest bursts wins, and then the one with the
 // shortest.
+//
+// Bursts of writes are then joined if they have each byte once, and are only parted by branches
+// that skip some of them, as in a decrement that borrows.
 import ./bytesets { ByteSet, ByteSets }
 import ./flow { Flow }
 import ./isa { Address }
@@ -14,7 +17,11 @@ import ./marks { Marks, Ranking }
 data Sources { lowest: Address = 0xffff, highest: Address = 0 }
 
 // The ways to arrive at an instruction, other than from the one before it.
-pub type Inlets { targets: Ranking, sources: List<Sources> }
+pub type Inlets {
+  targets: Ranking,
+  sources: List<Sources>,
+  stops: Marks,  // the instructions that never go on to the next one
+}
 
 pub fn Inlets.of(flow: Flow) -> Inlets {
   var marks = Marks(isa.max_image_size)
@@ -26,7 +33,14 @@ pub fn Inlets.of(flow: Flow) -> Inlets {
     known = Sources { lowest: min(known.lowest, from), highest: max(known.highest, from) }
   })
 
-  Inlets { targets, sources }
+  var stops = Marks(isa.max_image_size)
+  for id, block in flow.blocks {
+    is_stop =
+      flow.onward.successors(id).is_empty() or flow.instruction(block.last) is :jump(:always, _)
+    if is_stop { stops.add(flow.address(block.last)) }
+  }
+
+  Inlets { targets, sources, stops }
 }
 
 fn each_inlet(flow: Flow, visit: fn(Address, Address)) {
@@ -37,10 +51,22 @@ fn each_inlet(flow: Flow, visit: fn(Address, Address)) {
   }
 }
 
+fn Inlets.between(self, first: Address, last: Address) -> [Sources] {
+  @sources[@targets.below(u32(first) + 1)..@targets.below(u32(last) + 1)]
+}
+
 // Whether the code from `first` to `last` can only be entered at `first`.
 pub fn Inlets.is_one_way(self, first: Address, last: Address) -> Bool {
-  inside = @sources[@targets.below(u32(first) + 1)..@targets.below(u32(last) + 1)]
-  inside.all(sources => first <= sources.lowest and sources.highest < last)
+  @between(first, last).all(sources => first <= sources.lowest and sources.highest < last)
+}
+
+// The same, but it can also be entered by a branch beyond `floor` that otherwise runs through it.
+fn Inlets.is_only_skipped(self, floor: Address, first: Address, last: Address) -> Bool {
+  @between(first, last).all(sources => {
+    from = sources.lowest
+    sources.highest < last
+      and (first <= from or (floor < from and @stops.first_in(from, last) == last))
+  })
 }
 
 // Where an access stands in its burst.
@@ -48,7 +74,7 @@ pub data Role {
   so_far: ByteSet = bytesets.empty,   // the bytes that the burst has touched, with this access
   to_come: ByteSet = bytesets.empty,  // those that it touches from this access on
   next: Address? = none,              // the burst's next access
-  is_whole: Bool = false,             // The burst has every byte.
+  is_whole: Bool = false,             // The burst has every byte, and can't be entered halfway.
 }
 
 // Whether an access can carry on a sequence that has touched `so_far`. A byte that comes again
@@ -82,25 +108,46 @@ pub fn Cutter.give_roles(
   edit members: [Member],
   edit sets: ByteSets,
   is_indexed: Bool,
+  is_write: Bool,
 ) {
   @cut(inlets, members, sets.size)
   var end = members.size
   while end > 0 {
-    start = @best[end].last_start
+    var start = copy @best[end].last_start
+    is_whole = end - start == sets.size
+    if is_write and not (is_whole or is_indexed) and @can_join(inlets, members[..end], sets.size) {
+      start = end - sets.size
+    }
 
     // An index that doesn't pick a whole element may be stepping through the bytes, as in a loop
     // that copies the variable. Such an access can continue any sequence, and be continued by any.
     add_roles(
       edit members[start..end],
       edit sets,
-      are_bytes_known: not is_indexed or end - start == sets.size,
+      is_whole,
+      are_bytes_known: not is_indexed or is_whole,
     )
     end = start
   }
 }
 
-fn add_roles(edit burst: [Member], edit sets: ByteSets, are_bytes_known: Bool) {
-  var role = Role { is_whole: burst.size == sets.size }
+// Whether the last `size` members are some bursts that make one write.
+fn Cutter.can_join(self, inlets: Inlets, members: [Member], size: Int) -> Bool {
+  start = Size.of(members.size - size) else return false
+  var cut = members.size
+  while cut > start { cut = @best[cut].last_start }
+  floor = members.get(start - 1)?.address else 0
+  for at in start + 1..members.size {
+    if not inlets.is_only_skipped(floor, members[at - 1].address, members[at].address) {
+      return false
+    }
+  }
+
+  cut == start and Set.of(members[start..].map(member => member.byte)).size == size
+}
+
+fn add_roles(edit burst: [Member], edit sets: ByteSets, is_whole: Bool, are_bytes_known: Bool) {
+  var role = Role { is_whole }
   for edit member in reverse burst {
     if are_bytes_known { role.to_come = sets.adding(role.to_come, member.byte) }
     member.role = role

@@ -60,10 +60,16 @@ pub fn Touches.collect(
   }
 
   sets.reset(subject.variable.size)
-  for index in 0..@elements.size { @give_roles(firmware, @elements[index], edit sets) }
+  for index in 0..@elements.size { @give_roles(firmware, @elements[index], kind, edit sets) }
 }
 
-fn Touches.give_roles(edit self, firmware: Firmware, element: Element, edit sets: ByteSets) {
+fn Touches.give_roles(
+  edit self,
+  firmware: Firmware,
+  element: Element,
+  kind: Kind,
+  edit sets: ByteSets,
+) {
   @members.clear()
   for touch in @all {
     if touch.element == element and @members.last()?.address != touch.address {
@@ -76,6 +82,7 @@ fn Touches.give_roles(edit self, firmware: Firmware, element: Element, edit sets
     edit @members,
     edit sets,
     is_indexed: element.index is not none,
+    is_write: kind is :multi_byte_write,
   )
   var member = 0
   for edit touch in @all {

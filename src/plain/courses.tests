@@ -34,10 +34,7 @@ pub fn Course.outlasts(self, touches: Touches, call: PointId, address: Address) 
 
 pub fn chart(firmware: Firmware, inlets: Inlets, touches: Touches) -> Course {
   // A walk would find nothing more if each burst is whole, as most are, or if none can be.
-  is_settled = touches.at.all((_, touch) => {
-    touch.role.next is not none or touch.role.so_far.count() == touches.variable.size
-  })
-
+  is_settled = touches.at.all((_, touch) => touch.role.is_whole)
   is_one_byte = Set.of(touches.at.map((_, touch) => touch.byte)).size == 1
   if is_settled or is_one_byte { return by_bursts(touches) }
   by_paths(firmware, inlets, touches) catch _ { by_bursts(touches) }

@@ -16,12 +16,13 @@ pub fn find(
   firmware: Firmware,
   inlets: Inlets,
   sites: [Site],
+  is_write: Bool,
   is_risky: fn(Element, RoutineId, Effect) -> Bool,
 ) -> List<(Element, Stretch)> {
   variable = sites.first()?.access.variable else return []
   var accessed = sites.map(site => (firmware.flow.points[site.point].address, site.access))
   accessed.dedup()
-  roles = bursts.roles(inlets, accessed, variable.size)
+  roles = bursts.roles(inlets, accessed, variable.size, is_write)
   var steps = Map<PointId, Step>(), in_loops = Map<PointId, LoopId>()
   for site in sites {
     address = firmware.flow.points[site.point].address

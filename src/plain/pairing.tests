@@ -33,11 +33,6 @@ pub fn Touches.add(edit self, point: PointId, address: Address, touch: Touch) {
   if touch.role.next is some(next) { @gaps.push((address, next)) }
 }
 
-// Whether the burst that this role is in has every byte.
-fn Touches.is_whole(self, role: Role) -> Bool {
-  role.so_far.count() + role.to_come.count() - 1 == @variable.size
-}
-
 pub fn Touches.is_in_gap(self, address: Address) -> Bool {
   after = @gaps.partition_point(((first, _)) => first < address)
   @gaps.get(after - 1) is some((_, next)) and address < next
@@ -271,7 +266,7 @@ pub fn Judge.may_begin_anew(edit self, start: PointId, progress: Progress) -> Bo
   flow = @ground.firmware.flow
   if @ground.callee_at(start) is some(callee) and @ground.ragged.has(callee) { return false }
   if @ground.touch_at(start) is some(touch) {
-    if touch.role.so_far.count() > 1 or @ground.touches.is_whole(touch.role) { return false }
+    if touch.role.so_far.count() > 1 or touch.role.is_whole { return false }
   }
 
   (next, is_enabled_between) = @ground.next_event(start) else return false
@@ -311,7 +306,7 @@ pub fn Judge.to_finish(edit self, point: PointId, progress: Progress) -> Move {
 pub fn lone_starts(firmware: Firmware, inlets: Inlets, touches: Touches) -> List<PointId> {
   lone_by_paths(firmware, inlets, touches) catch _ {
     firmware.flow.with_calls_to(touches.at.filter_map((point, touch) => {
-      if touches.is_whole(touch.role) { none } else { point }
+      if touch.role.is_whole { none } else { point }
     }))
   }
 }

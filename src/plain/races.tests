@@ -103,8 +103,8 @@ fn find_stretches(
   writes = sites.filter(site => site.access.writes)
   match kind {
     :read_modify_write => updates.find(firmware, sites, is_risky)
-    :multi_byte_read => multibyte.find(firmware, inlets, reads, is_risky)
-    :multi_byte_write => multibyte.find(firmware, inlets, writes, is_risky)
+    :multi_byte_read => multibyte.find(firmware, inlets, reads, false, is_risky)
+    :multi_byte_write => multibyte.find(firmware, inlets, writes, true, is_risky)
   }
 }
 
