@@ -140,6 +140,17 @@ def ring():
     return code + writer_of(count), words(count), count
 
 
+def moves(count, step):
+    return [line for n in range(count) for line in (f"ld r0, [v0+{step(n)}]", f"st [v0+{n}], r0")]
+
+
+def shifted():
+    """A delay line of 2,000 bytes is moved along by one place, with no loop."""
+    count = 2000
+    code = ["reset: ei 1"] + moves(count - 1, lambda n: n + 1) + ["jmp reset"]
+    return code + ["irq0:", "st [v0+r1], r0", "ret"], [f"v0 0 1 {count}"], 0
+
+
 def check(shape):
     code, variables, race_count = shape()
     peers = 2 if shape is compiled else 1
@@ -156,7 +167,7 @@ def check(shape):
         subprocess.run([PROGRAM, "assemble", "source", "map"], stdout=image, check=True)
     assert os.path.getsize("image") == 0x10000
 
-    for command, exit_code in ("handlers", 0), ("check", 1):
+    for command, exit_code in ("handlers", 0), ("check", 0 if race_count == 0 else 1):
         start = time.monotonic()
         run = subprocess.run(
             [PROGRAM, command, "image", "map", "priorities"],
@@ -164,7 +175,8 @@ def check(shape):
         print(f"{shape.__name__}: {command} took {time.monotonic() - start:.2f} s", flush=True)
         assert run.returncode == exit_code, run.returncode
     summary = run.stdout.splitlines()[-1]
-    assert race_count is None or summary.startswith(f"{race_count:,} race"), summary
+    if race_count is not None:
+        assert summary.startswith(f"{race_count:,} race" if race_count else "No races."), summary
 
     # The cores finish their batches in any order, and pass their memory on to one another.
     for cores in ["1", "7"] if shape is compiled else []:
@@ -175,6 +187,6 @@ def check(shape):
 
 
 # The shapes that are left out here are run by slow/hostile.sh.
-SHAPES = "compiled layered tangled flat deep wide tails shaped nested ring".split()
+SHAPES = "compiled layered tangled flat deep wide tails shaped nested ring shifted".split()
 for name in sys.argv[1:] or SHAPES:
     check(globals()[name])
