@@ -140,15 +140,25 @@ def ring():
     return code + writer_of(count), words(count), count
 
 
-def moves(count, step):
-    return [line for n in range(count) for line in (f"ld r0, [v0+{step(n)}]", f"st [v0+{n}], r0")]
+def moves(order):
+    pairs = zip(order, order[1:])
+    return [line for to, source in pairs for line in (f"ld r0, [v0+{source}]", f"st [v0+{to}], r0")]
 
 
 def shifted():
     """A delay line of 2,000 bytes is moved along by one place, with no loop."""
     count = 2000
-    code = ["reset: ei 1"] + moves(count - 1, lambda n: n + 1) + ["jmp reset"]
+    code = ["reset: ei 1"] + moves(range(count)) + ["jmp reset"]
     return code + ["irq0:", "st [v0+r1], r0", "ret"], [f"v0 0 1 {count}"], 0
+
+
+def shuffled():
+    """A thousand bytes are moved round in a random cycle, so every value comes back."""
+    count = 1000
+    order = random.Random(3).sample(range(count), count)
+    code = ["reset: ei 1", f"ld r1, [v0+{order[0]}]"] + moves(order)
+    code += [f"st [v0+{order[-1]}], r1", "jmp reset"]
+    return code + ["irq0:", "st [v0+r1], r0", "ret"], [f"v0 0 1 {count}"], 1
 
 
 def check(shape):
@@ -187,6 +197,6 @@ def check(shape):
 
 
 # The shapes that are left out here are run by slow/hostile.sh.
-SHAPES = "compiled layered tangled flat deep wide tails shaped nested ring shifted".split()
+SHAPES = "compiled layered tangled flat deep wide tails shaped nested ring shifted shuffled".split()
 for name in sys.argv[1:] or SHAPES:
     check(globals()[name])
