@@ -48,6 +48,11 @@ test "both agree on a fixed set of code that leaves values parked" {
   for seed in 0..500 { compare(sketches.parking(seed)) }
 }
 
+test "both agree where the temporary is large enough for a directory" (seed: Int) {
+  compare(sketches.spilling(seed, "stamp"))
+  compare(sketches.parking(seed, "stamp"))
+}
+
 test "both agree on code that jumps anywhere" (seed: Int) { compare(sketches.wild(seed)) }
 
 test "both agree on instructions that overlap" (seed: Int) { compare(sketches.overlapping(seed)) }

@@ -39,6 +39,27 @@ pub fn holder_at(word: Word) -> u32 {
   if word.is_indexed() { any_byte } else { in_memory | word.address() }
 }
 
+// A large variable's accesses, in the order of their places and then of their points. It saves
+// passing all of them for each byte that a value is parked in.
+pub type Directory { keys: List<u64> }
+
+const max_bytes_without_directory = 4
+
+fn key_of(place: u32, point: PointId) -> u64 { (u64(place) << 32) | point }
+
+fn Directory.of(firmware: Firmware, variable: VariableId) -> Directory {
+  points = firmware.accesses.points_of(variable)
+  Directory {
+    keys: points.map(point => key_of(holder_at(firmware.flow.word(point)), point)).sorted(),
+  }
+}
+
+// Returns the first access to a place in a range, or the range's end.
+pub fn Directory.first_in(self, place: u32, start: PointId, end: PointId) -> PointId {
+  found = @keys.get(@keys.partition_point(key => key < key_of(place, start))) else return end
+  if found < key_of(place, end) { u32.wrap(found) } else { end }
+}
+
 pub type Parking {
   feeders: Feeders,
   spills: Spills,
@@ -46,8 +67,9 @@ pub type Parking {
   sources: Marks,             // the variables whose loads can be stored in this one
   used: Marks,                // those of them that a value has been parked in
   pub readonly sites: Marks,  // the accesses to those
-  values: List<Value> = [],   // the parked values that are still held back
-  released: Marks,            // the variables of the others
+  pub readonly directories: Map<VariableId, Directory> = Map(),
+  values: List<Value> = [],  // the parked values that are still held back
+  released: Marks,           // the variables of the others
 }
 
 pub fn Parking.new(firmware: Firmware) -> Parking {
@@ -68,6 +90,7 @@ pub fn Parking.clear(edit self) {
   @sources.clear()
   @used.clear()
   @sites.clear()
+  @directories.clear()
 }
 
 // Makes it ready for another search of the same variable.
@@ -91,6 +114,10 @@ pub fn Parking.can_feed(
   if not @sources.has(variable) { return false }
   if @used.add(variable) {
     for point in firmware.accesses.points_of(variable) { @sites.add(point) }
+    shape = firmware.accesses.variables[variable]
+    if shape.size * shape.count > max_bytes_without_directory {
+      @directories[variable] = Directory.of(firmware, variable)
+    }
   }
 
   true

@@ -193,7 +193,7 @@ pub fn structured(seed: Int, wired: Wiring = wiring.usual()) -> Sample {
 }
 
 // Short routines that spill values around their calls, so that one's spill can end up in another's.
-pub fn spilling(seed: Int) -> Sample {
+pub fn spilling(seed: Int, temporary: Str = "spare") -> Sample {
   var sketch = Sketch(seed, wiring.usual())
   sketch.code.push("reset: ei 1\ncall f0\njmp reset\nirq0: inc [flags]\nret")
   sketch.code.push("irq1: ret\nirq2: ret\nirq3: ret")
@@ -220,7 +220,7 @@ pub fn spilling(seed: Int) -> Sample {
     sketch.code.push("ret")
   }
 
-  sample_of(sketch.code)
+  sample_of(sketch.code.map(line => line.replace("spare", temporary)))
 }
 
 // A byte to park a value in. Address 0 isn't in the map.
@@ -265,7 +265,7 @@ fn Sketch.add_errands(edit self, routine: Int, errand_count: Int, depth: Int) {
 
 // Values stay parked across branches and loops, in routines that only overwrite them or call
 // others. The checker carries those through in floods.
-pub fn parking(seed: Int) -> Sample {
+pub fn parking(seed: Int, temporary: Str = "spare") -> Sample {
   var sketch = Sketch(seed, wiring.usual())
   errand_count = 3 + sketch.rng.below(6)
   sketch.code.push("reset: ei 1\ncall f0\nret\nirq0: inc [flags]\nirq1:\nirq2:\nirq3: ret")
@@ -276,7 +276,7 @@ pub fn parking(seed: Int) -> Sample {
   }
 
   for number in 0..errand_count { sketch.code.push("errand{number}: {sketch.errand()}\nret") }
-  sample_of(sketch.code)
+  sample_of(sketch.code.map(line => line.replace("spare", temporary)))
 }
 
 fn wild_code(seed: Int, wired: Wiring) -> List<Text> {

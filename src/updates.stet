@@ -1,15 +1,15 @@
 // Finds read-modify-write sequences: a value is read from a variable, and something that's computed
 // from it is written back. On the way it can pass through registers, the carry, and one other
 // variable, such as a compiler's temporary.
-import ./accesses { Element, Subject, VariableId }
+import ./accesses { Element, Subject }
 import ./firmware { Firmware }
 import ./floods { Flood }
 import ./flow { PointId }
 import ./marks
 import ./outlines { Lanes }
-import ./parking { Parking, Value, holder_at, not_parked }
+import ./parking { Parking, Value, any_byte, holder_at, not_parked }
 import ./places { Fact }
-import ./search { First, Goal, Kept, Searcher, Tracker }
+import ./search { First, Goal, Kept, Pace, Searcher, Tracker }
 
 pub type Finder {
   parking: Parking?,  // This is lent to the tracker during a search.
@@ -45,7 +45,7 @@ pub fn Finder.find(
     }
 
     parking.restart()
-    var tracker = WriteBack { firmware, subject, element, parking }
+    var tracker = WriteBack { firmware, subject, element, parking, pace: searcher.pace }
     searcher.run(firmware, edit tracker, @firsts, goal)
     parking = take tracker.parking
   }
@@ -58,12 +58,13 @@ type WriteBack {
   subject: read Subject,
   element: Element,
   parking: Parking,
+  pace: Pace,
 }
 
 WriteBack is Tracker {
   fn next_event(self, fact: Fact, start: PointId, end: PointId) -> PointId {
     value = Value.of(fact)
-    if not value.is_in_register() { return @next_access(u16(value.parked_in), start, end) }
+    if not value.is_in_register() { return @next_access(value, start, end) }
     var point = start
     while point < end and not @firmware.survey.concerns(point, value.holder) { point += 1 }
     point
@@ -94,9 +95,24 @@ WriteBack is Tracker {
   fn ends_in(self, _call: PointId, _fact: Fact) -> Bool { true }
 }
 
-// Returns the first access to a variable in a range, or call that can lead to one.
-fn WriteBack.next_access(self, variable: VariableId, start: PointId, end: PointId) -> PointId {
+// Returns the first access in a range to the variable that a value is parked in, or call that can
+// lead to one. A quick search may skip those that are to other bytes.
+fn WriteBack.next_access(self, value: Value, start: PointId, end: PointId) -> PointId {
   flow = @firmware.flow
+  variable = u16(value.parked_in)
+  can_skip = @pace is :quick and value.holder != any_byte
+  if can_skip and @parking.directories.get(variable) is some(directory) {
+    access = directory.first_in(value.holder, start, directory.first_in(any_byte, start, end))
+    return marks.first_bit(
+      start,
+      access,
+      index => flow.calls.word(index),
+      call => {
+        flow.callee(call) is some(callee) and @firmware.footprints.touches(callee, variable)
+      },
+    )
+  }
+
   marks.first_bit(
     start,
     end,
