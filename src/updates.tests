@@ -84,3 +84,11 @@ test "an element is only written back to itself" {
   expect exposed("ld r0, [buffer]; st [buffer+1], r0", "buffer") == ""
   expect exposed("ld r0, [buffer+r1]; st [buffer+r1], r0", "buffer") == "1 2"
 }
+
+test "r0 to r7 are shared with a subroutine, and the rest are local" {
+  n = each(0..16)
+  expect exposed("call sub; st [flags], r{n}; ret; sub: ld r{n}, [flags]")
+    == if n < 8 { "1 2" } else { "" }
+  expect exposed("ld r{n}, [flags]; call sub; st [flags], r{n}; ret; sub: mov r{n}, 0")
+    == if n < 8 { "" } else { "1 2 3" }
+}
