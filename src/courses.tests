@@ -315,3 +315,10 @@ test "a write whose bytes can be skipped is one access, beside itself or a whole
     expect stretches_in("di 1; {exposed} {rest}") != ""
   }
 }
+
+test "writes in different branches aren't joined, so the first can finish an earlier access" {
+  way_out = each("ret", "jmp out", "call halt")
+  branches = "jz other; st [ticks+1], r0; {way_out}; other: st [ticks], r0; out: ret"
+  rest = "set_low: st [ticks], r0; ret; halt: jmp halt"
+  expect stretches_in("call set_low; ei 1; di 1; {branches}; {rest}") == "0 1 2 3 4"
+}
