@@ -5,7 +5,15 @@
   with the exceptions under "Other rules". That can go either way. "Low, `di`, high, low, `ei`,
   high" is reported as two exposed accesses, though it may be one protected access between two lone
   bytes. "`di`, high, `call` low, `ei`, `call` high" is clean, though it may be a lone byte and then
-  an exposed access. Should every doubtful case be reported both ways?
+  an exposed access. A protected increment that stops early is reported too, if subroutines next
+  read its high byte and then its low one. Should every doubtful case be reported both ways?
+- Two kinds of code can be read as whole accesses in a way that breaks rule 8 or 9. "Low, `loop:`
+  gap, high, low, `jmp loop`" is clean, as a lone byte before whole accesses. "Low, `call` (high,
+  gap, low), high" is reported, as one access inside another. Are those the right readings?
+- Should an indexed element count as whole when it isn't one straight run, as with "`[a+r1]`, `add
+  r1, 1`, `[a+r1]`"? Today it's reported in a main loop even if it's protected.
+- Can an index leave the variable that holds its address? It's taken not to, which can miss a race.
+  The alternatives are to let it reach 255 bytes on, or to refuse an index into a one-byte variable.
 - Do two jumps back to one instruction make one loop or two? They're taken as one, which errs
   towards a report. The exception is a loop with no way out, where the conditional ones make an
   inner loop.
@@ -39,6 +47,10 @@
   left out. In a cycle of up to 16, so does any one that does once the calls of itself are left out.
 - A lone byte before a copying loop is over when that loop is. An access that some path leaves
   unfinished counts as a lone byte, and only the next access after a loop can pair with it.
+- Writes of each byte in turn count as one straight run even if branches can skip some of them, as
+  in a decrement that borrows. Reads don't.
+- An endless loop, or a call that never returns, leaves an access unfinished only in a routine that
+  can't return after one of its bytes. Otherwise it's taken for a failed check, and is ignored.
 - Indexed accesses that take a whole element in one straight run are a whole access, even in a loop.
 - A multi-byte read or a read-modify-write competes with a handler's writes. A multi-byte write also
   competes with its reads. Any byte of the same value counts.
@@ -52,7 +64,7 @@
 - Risky sequences of one variable that share an instruction are reported as one race. The bytes that
   a subroutine adds to an access get no race of their own if protecting that access protects them.
 - If a stretch holds an `ei`, a `restore` or a call that might undo the advised `di`, the report
-  says so.
+  says so. A call in the middle of a stretch is judged just by the paths that return.
 - Code that no vector leads to is ignored, and so are the sequences in a handler that never starts.
 - An image is refused if its code can reach an illegal instruction or leave the image, or if its
   handlers aren't just those in the priorities.

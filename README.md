@@ -22,9 +22,11 @@ for the eight-bit processor in [PROCESSOR.md](PROCESSOR.md).
         timer can cut into main, as in the call at 0x0014
         protect 0x0040-0x0043 (2 instructions) with di 0x01
 
-To mend that, put `save` and `di 0x01` before the stretch, and `restore` after it. A range gives the
-addresses of its first and last instructions. `handlers` says what each handler reads and writes,
-and before which instructions it can cut in.
+To mend that, put `save` and `di 0x01` before the stretch, and `restore` on every way out of it. A
+call has only one save slot, so where that's already in use, share its `save` and `restore`. A
+second pair would leave lines disabled. A range gives the addresses of its first and last
+instructions. `handlers` says what each handler reads and writes, and before which instructions it
+can cut in.
 
 The exit code is 1 if `check` finds a race, 2 if an input is refused, 3 if output is lost, and
 otherwise 0.
@@ -63,6 +65,11 @@ though it's protected. [NOTES.md](NOTES.md) has the finer rules.
   read-modify-write.
 - **A value that passes through two other variables** before it's written back. It's followed
   through any registers, but through one other variable and no further.
+- **An index that leaves its variable,** as when `buffer[i-1]` is compiled to the address before the
+  buffer. The access is filed under the variable that holds that address.
+- **A value that the map leaves out.** Each of its bytes is checked as a variable by itself.
+- **An access that's split across the top of an endless loop,** as in "low, `loop:` high, low, `jmp
+  loop`". That's taken for a lone byte and then whole accesses, so the gap at the top isn't checked.
 - **Dozens of combinations of one value's bytes** arriving at one instruction, as when many bytes
   are each read or skipped. That value's bytes are then grouped by straight runs alone, which can
   report a protected access of another shape, or miss an exposed one.
@@ -118,12 +125,17 @@ up to eight handlers, on any lines and at any priorities, and switches its lines
   checker has to refuse just the images that can't be followed, find just the same code, and let
   each handler cut in at just the same instructions. Each handler that it names has to have an
   access to the variable that could compete, and be able to run in the stretch. The call that it
-  blames has to expose the stretch. This test can't tell if a sequence is missed.
+  blames has to expose the stretch, and a call that ends a stretch has to get a warning just if it
+  can undo the advice. This test can't tell if a sequence is missed.
+
+src/wholes.tests makes code whose reads are whole on every path, though they're spread over any
+blocks and routines, even ones that halt. Each gap inside a read has to be a race if it's exposed.
+It has one handler, and no recursion or indexes.
 
 src/plain/ has a second checker, which is written without regard for speed, and is the easier one to
 read. The two have to print the same on both kinds of firmware, and on random code that spills
-values or leaves them parked. They share the decoder, the readers of the files, the rule for
-priorities and the arithmetic of paths.
+values or leaves them parked. They share the decoder, the table of operations, the readers of the
+files, the rule for priorities and the arithmetic of paths.
 
 ## Speed
 
@@ -131,9 +143,13 @@ On four cores, `check` takes 15 to 25 ms and up to 16 MB for a full 64 KiB image
 compiled firmware, with 3,000 to 5,000 races. On one core it takes three times as long, in 9 MB.
 test/compiler.py makes such images, and slow/timing.py times any builds on twenty of them.
 
-The nine awkward images in test/full_images.py take from 0.01 seconds to one second each, and up to
-140 MB. The time grows with the number of sequences, times the code that each stays open across, and
-code that many routines jump into is analyzed once for each. So is code that's inside many nested
-copying loops: 3,000 of them on one value take 7 seconds and 1 GB. Two images in slow/ are built to
-be slow. One with 41,000 races takes 5 seconds, and one that reads a 10,000-byte value a byte at a
-time, with a branch around each read, takes half a minute and 3 GB.
+The eleven awkward images in test/full_images.py take from 0.01 seconds to two seconds each, and up
+to 140 MB. The time grows with the number of sequences, times the code that each stays open across,
+and code that many routines jump into is analyzed once for each. So is code that's inside many
+nested copying loops: 3,000 of them on one value take 7 seconds and 1 GB. Two images in slow/ are
+built to be slow. One with 41,000 races takes 5 seconds, and one that reads a 10,000-byte value a
+byte at a time, with a branch around each read, takes half a minute and 3 GB.
+
+Two other shapes take a time that grows with the square of their size. If 3,000 routines can each
+jump to the reset code that calls them all, `check` takes most of a minute and 1.2 GB. Shifting an
+array of 10,000 bytes along with no loop takes half a minute.
