@@ -1,13 +1,14 @@
+import ./conflicts { Kind }
 import ./helpers { firmware_of }
 import ./touches { Touches }
 
 // Writes the bytes of each burst in the source, which touches only one variable, as in "01 01".
-fn bursts_in(source: Str) -> Text {
+fn bursts_in(source: Str, kind: Kind = :multi_byte_read) -> Text {
   firmware = firmware_of("reset: {source}; ret")
   var text = ""
   for subject in firmware.accesses.subjects(firmware.flow) {
     var touches = Touches(), sets = ByteSets()
-    touches.collect(firmware, subject, :multi_byte_read, edit sets)
+    touches.collect(firmware, subject, kind, edit sets)
     for touch in touches.all {
       text.add(if touch.role.is_any_byte() { "?" } else { "{touch.byte}" })
       if touch.role.next is none { text.add(" ") }
@@ -51,4 +52,14 @@ test "each element of an array has its own bursts" {
 
 test "an index that doesn't pick a whole element could pick any byte" {
   expect bursts_in("ld r0, [total+r1]; ld r0, [total+1+r1]") == "??"
+}
+
+test "writes are joined by a branch that skips some of them, and nothing else" {
+  (first, last) = ("st [ticks+1], r0;", "st [ticks], r0;")
+  expect bursts_in("jz in; {first} in: {last}", :multi_byte_write) == "10"
+  way_out = each("ret", "jmp reset", "call halt; halt: jmp halt")
+  expect bursts_in("jz in; {first} {way_out}; in: {last}", :multi_byte_write) == "1 0"
+  expect bursts_in("jz in; {first} {first} in: {last}", :multi_byte_write) == "1 1 0"
+  expect bursts_in("{first} in: {last} jz in", :multi_byte_write) == "1 0"
+  expect bursts_in("jz in; {last} in: {last}", :multi_byte_write) == "0 0"
 }
