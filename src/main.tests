@@ -76,9 +76,10 @@ test "check exits with 0 if there are no races" with scenarios {
   })
 }
 
+const values_map = "ticks 0x0100 2\nspeed 0x0104 2\ntotal 0x0108 4\ncopy 0x010c 4\n"
+
 // Checks the source, in which a semicolon ends a line, with the timer on line 0.
-fn check_source(source: Str) -> CommandResult {
-  map = "ticks 0x0100 2\nspeed 0x0104 2\ntotal 0x0108 4\ncopy 0x010c 4\n"
+fn check_source(source: Str, map: Str = values_map) -> CommandResult {
   write_file("image", assembly.assemble(source.replace(";", "\n"), variables.parse(map)))
   write_file("map", map)
   run_command("check image map ranks")
@@ -231,5 +232,22 @@ test "each of eight handlers is a threat to each one below it" with scenarios {
           h{writer} can cut into h{reader}
           protect 0x0015-0x0018 (2 instructions) with di 0x{(1 << writer).hex(2)}
       """)
+  })
+}
+
+const arrays_map =
+  "count 0x0100 1\nbuffer 0x0101 1 8\ntable 0x0110 2 4\nticks 0x0120 2\nstamp 0x0130 7\n"
+
+test "an index that starts just before an array is refused" with scenarios {
+  update = "ld r0, [0x0100+r1]; add r0, 1; st [0x0100+r1], r0"
+  source = "reset: ei 1; loop: {update}; jmp loop; irq0: st [buffer+r2], r0; ret"
+  refusal = refused(
+    "image: 0x0014 indexes 0x0100, which is in count but just before buffer, "
+      + "so there's no telling which it touches"
+  )
+
+  with_tool(() => {
+    expect check_source(source, arrays_map) == refusal
+    expect run_command("handlers image map ranks") == refusal
   })
 }
