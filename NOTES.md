@@ -12,8 +12,6 @@
   gap, low), high" is reported, as one access inside another. Are those the right readings?
 - Should an indexed element count as whole when it isn't one straight run, as with "`[a+r1]`, `add
   r1, 1`, `[a+r1]`"? Today it's reported in a main loop even if it's protected.
-- Can an index leave the variable that holds its address? It's taken not to, which can miss a race.
-  The alternatives are to let it reach 255 bytes on, or to refuse an index into a one-byte variable.
 - Do two jumps back to one instruction make one loop or two? They're taken as one, which errs
   towards a report. The exception is a loop with no way out, where the conditional ones make an
   inner loop.
@@ -54,8 +52,7 @@
 - Indexed accesses that take a whole element in one straight run are a whole access, even in a loop.
 - A multi-byte read or a read-modify-write competes with a handler's writes. A multi-byte write also
   competes with its reads. Any byte of the same value counts.
-- Elements of an array are told apart only if both addresses are fixed. An indexed access is taken
-  to stay inside the variable that holds its address.
+- Elements of an array are told apart only if both addresses are fixed.
 - A byte that the map leaves out is a one-byte variable. An indexed access to one is refused.
 - A handler that the running code has disabled still counts if another handler can cut in and enable
   it. The `di` that's advised then covers that other handler.

@@ -43,6 +43,12 @@ hex or `0b` binary.
 - **Assembly source** has one instruction a line, and perhaps a `label:` before it. It can use the
   map's names, as in `[samples+1+r2]`. The labels `reset` and `irq0` to `irq7` set the vectors.
 
+An indexed access is filed under the variable that holds its address. `check` and `handlers` refuse
+it if that byte isn't in the map, or is just before a variable of more than one byte in all. That's
+how `buffer[i-1]` may be compiled, and the image can't say which variable is meant. If it's the later
+one, subtract from the index instead, so that the address is the variable's own. If it's the earlier
+one, leave a spare byte between the two.
+
 ## Where an access ends
 
 Registers' values aren't tracked, so every branch is taken to go both ways. An access is finished
@@ -65,8 +71,8 @@ though it's protected. [NOTES.md](NOTES.md) has the finer rules.
   read-modify-write.
 - **A value that passes through two other variables** before it's written back. It's followed
   through any registers, but through one other variable and no further.
-- **An index that leaves its variable,** as when `buffer[i-1]` is compiled to the address before the
-  buffer. The access is filed under the variable that holds that address.
+- **An index that leaves its variable,** as when `buffer[i-2]` is compiled to an address two bytes
+  before the buffer. Any index that isn't refused is taken to stay in its variable.
 - **A value that the map leaves out.** Each of its bytes is checked as a variable by itself.
 - **An access that's split across the top of an endless loop,** as in "low, `loop:` high, low, `jmp
   loop`". That's taken for a lone byte and then whole accesses, so the gap at the top isn't checked.

@@ -95,13 +95,20 @@ pub fn collect(flow: Flow, map: VariableMap) -> Accesses {
 fn check_indexes(flow: Flow, map: VariableMap) {
   for address in flow.indexed {
     target = flow.word_at(address).address()
-    if map.listed_at(target) is none {
-      fail BadFirmware {
-        message: "{isa.address_text(address)} indexes {isa.address_text(target)}, "
-          + "which isn't in the map, so there's no telling what it touches",
-      }
+    doubt = doubt_about_index(map, target) else continue
+    fail BadFirmware {
+      message: "{isa.address_text(address)} indexes {isa.address_text(target)}, which {doubt}",
     }
   }
+}
+
+fn doubt_about_index(map: VariableMap, target: Address) -> Text? {
+  own = map.listed_at(target) else return "isn't in the map, so there's no telling what it touches"
+
+  // A compiler may turn buffer[i-1] into an index from the byte before the buffer.
+  next = try map.listed_at(try u16.of(Int(target) + 1))
+  if next == own or next.size * next.count == 1 { return none }
+  "is in {map.name(own)} but just before {map.name(next)}, so there's no telling which it touches"
 }
 
 // Each point's entry is one more than its variable's position, or 0 if it makes no access.

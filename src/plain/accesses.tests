@@ -59,6 +59,17 @@ pub fn collect(flow: Flow, map: VariableMap) -> Accesses {
       }
     }
 
+    for next in map.by_address {
+      is_just_before = next.address == Int(access.operand.address) + 1
+      if access.operand.index is not none and is_just_before and next.end() - next.address > 1 {
+        fail BadFirmware {
+          message: "{isa.address_text(point.address)} indexes {isa.address_text(next.address - 1)}, "
+            + "which is in {map.name(access.variable)} but just before {map.name(next)}, "
+            + "so there's no telling which it touches",
+        }
+      }
+    }
+
     at[id] = access
     sites.push(Site { point: id, access })
   }
