@@ -251,3 +251,18 @@ test "an index that starts just before an array is refused" with scenarios {
     expect run_command("handlers image map ranks") == refusal
   })
 }
+
+test "a value with too many combinations of bytes is refused, if a handler competes"
+    with scenarios {
+  reads = List.filled_by(7, byte => "ld r0, [stamp+{byte}];")
+  options = List.filled_by(7, byte => "jz k{byte}; {reads[byte]} k{byte}:;").join("")
+  source =
+    "reset: jz main; {options} ret; main: call first; call whole; ei 1; di 1; call rest; ret;"
+      + "first: {reads[0]} ret; rest: {reads[1..].join("")} ret; whole: {reads.join("")} ret"
+  with_tool(() => {
+    expect check_source("{source}; irq0: ld r0, [stamp]; ret", arrays_map) == clean
+    expect check_source("{source}; irq0: inc [stamp]; ret", arrays_map)
+      == refused("image: a multi-byte read of stamp has too many combinations of bytes to follow")
+    expect run_command("handlers image map ranks").exit_code == 0
+  })
+}
