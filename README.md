@@ -63,6 +63,14 @@ the stretch is that loop. Any other indexed access that doesn't take a whole ele
 whatever comes next, so one that's in a subroutine, with the loop in its caller, can be reported
 though it's protected. [NOTES.md](NOTES.md) has the finer rules.
 
+## When `check` gives up
+
+If a handler competes with a value's reads or writes, and `check` can't tell where each access ends,
+it refuses the image and names the variable. `handlers` still answers. It gives up on these:
+
+- **Dozens of combinations of one value's bytes** arriving at one instruction, as when seven bytes
+  are each read or skipped.
+
 ## What a clean run doesn't cover
 
 - **A value that's copied in pieces,** by two loops or by several runs of one. A loop is taken to
@@ -76,9 +84,6 @@ though it's protected. [NOTES.md](NOTES.md) has the finer rules.
 - **A value that the map leaves out.** Each of its bytes is checked as a variable by itself.
 - **An access that's split across the top of an endless loop,** as in "low, `loop:` high, low, `jmp
   loop`". That's taken for a lone byte and then whole accesses, so the gap at the top isn't checked.
-- **Dozens of combinations of one value's bytes** arriving at one instruction, as when many bytes
-  are each read or skipped. That value's bytes are then grouped by straight runs alone, which can
-  report a protected access of another shape, or miss an exposed one.
 - **A recursive call between two bytes,** if the recursion goes through a routine that has only a
   part of an access, and either has over 16 routines or can go round without the one that has all of
   it. The bytes are then counted as they come, which can also go either way.

@@ -2,6 +2,7 @@
 import parallel
 import ./accesses { VariableId }
 import ./firmware { Firmware }
+import ./flow { BadFirmware }
 import ./races { Checker }
 import ./wording { Names }
 
@@ -11,7 +12,12 @@ const batch_sites = 50
 data Batch { position: Int, first: VariableId, end: VariableId, sites: Int = 0 }
 
 // One batch's part of the report.
-pub data Section { text: List<u8> = [], races: Int = 0, variables: Int = 0 }
+pub data Section {
+  text: List<u8> = [],
+  races: Int = 0,
+  variables: Int = 0,
+  refusal: BadFirmware? = none,
+}
 
 // A checker goes from one batch to the next, so that its memory is only allocated once.
 type Agenda { batches: List<Batch>, sections: List<Section>, idle: List<Box<Checker>> = [] }
@@ -20,7 +26,7 @@ type Job { batch: Batch, checker: Box<Checker>? }
 
 type Done { position: Int, section: Section, checker: Box<Checker> }
 
-// Returns the sections in the order of their variables.
+// Returns the sections in the order of their variables, or fails for the first that's refused.
 pub fn check_all(firmware: Firmware, at_once: Int) -> List<Section> {
   require at_once > 0
 
@@ -37,6 +43,10 @@ pub fn check_all(firmware: Firmware, at_once: Int) -> List<Section> {
       agenda.idle.push(take done.checker)
     },
   )
+
+  for section in agenda.sections {
+    if section.refusal is some(refusal) { fail refusal }
+  }
 
   take agenda.sections
 }
@@ -65,7 +75,12 @@ fn Agenda.next_job(edit self) -> Job? { Job { batch: try @batches.pop(), checker
 fn Job.run(take self, firmware: Firmware, names: Names) -> Done {
   var checker = (take @checker) else Box.of(Checker(firmware)), section = Section {}
   for id in @batch.first..@batch.end {
-    if not checker.value.check(firmware, id) { continue }
+    has_races = checker.value.check(firmware, id) catch e {
+      section.refusal = e
+      break
+    }
+
+    if not has_races { continue }
     section.races += wording.add_finding(edit section.text, firmware, names, id, edit checker.value)
     section.variables += 1
   }

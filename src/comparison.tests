@@ -16,14 +16,16 @@ pub fn tuned_reports(sample: Sample) -> Text {
   map = variables.parse(sample.map)
   handlers = priorities.parse(sample.priorities)
   checked = firmware.analyze(sample.image, map, handlers) catch e { return e.message }
-  helpers.report_on(checked) + report.handlers_text(checked)
+  races = helpers.report_on(checked) catch e { e.message }
+  races + report.handlers_text(checked)
 }
 
 pub fn plain_reports(sample: Sample) -> Text {
   map = variables.parse(sample.map)
   handlers = priorities.parse(sample.priorities)
   checked = plain_firmware.analyze(sample.image, map, handlers) catch e { return e.message }
-  plain_report.races_text(checked, plain_races.find(checked)) + plain_report.handlers_text(checked)
+  races = plain_report.races_text(checked, plain_races.find(checked)) catch e { e.message }
+  races + plain_report.handlers_text(checked)
 }
 
 fn compare(sample: Sample) { expect tuned_reports(sample) == plain_reports(sample) }

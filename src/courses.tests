@@ -222,11 +222,15 @@ test "subroutines for the bytes can be called in any number of orders" {
   expect stretches_in("{source} jmp reset; {parts}") == ""
 }
 
-test "with too many ways to follow, bursts decide, and an exposed gap is still found" {
-  options = List.filled_by(8, n => "jz over{n}; ld r0, [record+{n}]; over{n}: nop;").join("")
-  last = "ei 1; ld r0, [record+9]; ret"
-  expect stretches_in("ld r0, [record+8]; {options} {last}") == all_up_to(26)
-  expect stretches_in("{copying("a", "record+r1")} ei 1; di 1; {options} ret") == all_up_to(27)[2..]
+test "an exposed gap is found beside optional bytes, unless there are too many ways to follow" {
+  options = List.filled_by(8, n => "jz over{n}; ld r0, [record+{n}]; over{n}: nop;")
+  (few, many) = (options[..5].join(""), options.join(""))
+  (first, last) = ("ld r0, [record+8];", "ei 1; ld r0, [record+9]; ret")
+  expect stretches_in("{first} {few} {last}") == all_up_to(17)
+  expect stretches_in("{first} {many} {last}") fails flow.BadFirmware { .. }
+  copy_loop = "{copying("a", "record+r1")} ei 1; di 1;"
+  expect stretches_in("{copy_loop} {few} ret") == all_up_to(18)[2..]
+  expect stretches_in("{copy_loop} {many} ret") fails flow.BadFirmware { .. }
 }
 
 fn all_up_to(last: Int) -> Text { List.filled_by(last + 1, n => "{n}").join(" ") }

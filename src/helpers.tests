@@ -50,14 +50,18 @@ pub data Finding { variable: Variable, races: List<Race>, competitors: List<Comp
 // Returns a finding for each variable that has a race.
 pub fn findings_in(firmware: Firmware) -> List<Finding> {
   var checker = Checker(firmware), findings = List<Finding>()
-  for id, variable in firmware.accesses.variables {
-    if not checker.check(firmware, u16(id)) { continue }
-    var races = List<Race>()
-    checker.each_race(firmware, race => races.push(race))
-    findings.push(Finding { variable, races, competitors: checker.competitors })
+  for id in 0..firmware.accesses.variables.size {
+    if finding_on(firmware, id, edit checker) is some(finding) { findings.push(finding) }
   }
 
   findings
+}
+
+pub fn finding_on(firmware: Firmware, id: Int, edit checker: Checker) -> Finding? {
+  if not checker.check(firmware, u16(id)) { return none }
+  var races = List<Race>()
+  checker.each_race(firmware, race => races.push(race))
+  Finding { variable: firmware.accesses.variables[id], races, competitors: checker.competitors }
 }
 
 pub fn report_on(firmware: Firmware) -> Text {

@@ -5,6 +5,7 @@ import io
 import system
 import ./assembly
 import ./firmware { Firmware }
+import ./flow { BadFirmware }
 import ./isa
 import ./priorities
 import ./races
@@ -41,15 +42,21 @@ fn load(image_file: cli.File, map_file: cli.File, priorities_file: cli.File) -> 
 
   map = parse_file(map_file, text => variables.parse(text))
   handlers = parse_file(priorities_file, text => priorities.parse(text))
-  firmware.analyze(image, map, handlers) catch e {
-    fail BadInput { message: "{image_file.path()}: {e.message}" }
-  }
+  firmware.analyze(image, map, handlers) catch e { fail bad_image(image_file, e) }
+}
+
+fn bad_image(file: cli.File, problem: BadFirmware) -> BadInput {
+  BadInput { message: "{file.path()}: {problem.message}" }
 }
 
 fn run(command: Command) -> Outcome {
   match command {
     :check(image, map, ranks) => {
-      (output, has_races) = report.races_text(load(image, map, ranks), cores.count())
+      loaded = load(image, map, ranks)
+      (output, has_races) = report.races_text(loaded, cores.count()) catch e {
+        fail bad_image(image, e)
+      }
+
       Outcome { output, has_races }
     }
     :handlers(image, map, ranks) => Outcome {

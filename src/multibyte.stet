@@ -63,7 +63,13 @@ pub fn Finder.find(
   for index in 0..@touches.elements.size {
     if not @touches.has_loops { break }
     @touches.look_at(@touches.elements[index])
-    for point in @lone_starts(firmware) { @lone.add(point) }
+    starts = @lone_starts(firmware) catch e {
+      // A rough answer can't hide a race on an element that no handler competes for.
+      if not danger(@touches.element).is_empty() { fail e }
+      @lone_by_bursts(firmware)
+    }
+
+    for point in starts { @lone.add(point) }
   }
 
   for index in 0..@touches.elements.size {
@@ -87,10 +93,6 @@ fn Finder.survey(edit self, firmware: Firmware) {
 fn Finder.lone_starts(edit self, firmware: Firmware) -> List<PointId> {
   if @touches.element.index is not none { return @lone_by_bursts(firmware) }
   if @touches.are_unbroken(firmware.flow) { return [] }
-  @lone_by_paths(firmware) catch _ { @lone_by_bursts(firmware) }
-}
-
-fn Finder.lone_by_paths(edit self, firmware: Firmware) -> List<PointId> {
   @survey(firmware)
   @judge.lone_starts(
     Ground { firmware, touches: @touches, terrain: @terrain },
@@ -108,10 +110,6 @@ fn Finder.lone_by_bursts(self, firmware: Firmware) -> List<PointId> {
 
 fn Finder.chart(edit self, firmware: Firmware) {
   if not courses.needs_walk(@touches) { return @course.follow_bursts(@judge.sets, @touches) }
-  @chart_by_paths(firmware) catch _ { @course.follow_bursts(@judge.sets, @touches) }
-}
-
-fn Finder.chart_by_paths(edit self, firmware: Firmware) {
   @survey(firmware)
   ground = Ground { firmware, touches: @touches, terrain: @terrain }
   @course.follow_paths(ground, edit @judge, edit @walk, edit @finishing)

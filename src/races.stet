@@ -2,7 +2,7 @@
 import ./accesses { Element, Subject, VariableId }
 import ./conflicts { Kind }
 import ./firmware { Firmware }
-import ./flow { PointId }
+import ./flow { BadFirmware, PointId }
 import ./isa { Address, Lines }
 import ./listing { Run }
 import ./multibyte
@@ -58,7 +58,7 @@ pub fn Checker.new(firmware: Firmware) -> Checker {
   }
 }
 
-// Returns whether the variable has any races.
+// Returns whether the variable has any races, or fails if its accesses can't be followed.
 pub fn Checker.check(edit self, firmware: Firmware, variable: VariableId) -> Bool {
   subject = firmware.accesses.subject(firmware.flow, variable)
   if subject.sites.all(site => site.handlers == 0) { return false }
@@ -142,7 +142,12 @@ fn Checker.add_stretches(
   if kind is :read_modify_write {
     @updates.find(firmware, subject, edit @searcher, danger)
   } else if subject.variable.size > 1 {
-    @multibyte.find(firmware, subject, kind, edit @searcher, danger)
+    @multibyte.find(firmware, subject, kind, edit @searcher, danger) catch _ {
+      name = firmware.map.name(subject.variable)
+      fail BadFirmware {
+        message: "a {kind.title} of {name} has too many combinations of bytes to follow",
+      }
+    }
   }
 }
 

@@ -22,15 +22,15 @@ test "code on another path that takes or skips bytes can't change a verdict" (se
   rng.shuffle(edit bytes)
   options = List.filled_by(option_count, n => "jz over{n}; {bytes[n]} over{n}:;").join("")
   rng.shuffle(edit bytes)
+  (recursion, always_followed) = each(("", 5), ("jz end; call other;", 3))
   split = rng.between(1, 99)
-  source =
-    "reset: jz main; call other; ret; other: {options} {each("", "jz end; call other;")} end: ret;"
-      + "main: call first; call whole; {if is_exposed { gap } else { "" }} call rest; {gap} jmp main;"
-      + "first: {bytes[..split].join("")} ret; rest: {bytes[split..].join("")} ret;"
-      + "whole: {bytes.join("")} ret"
+  source = "reset: jz main; call other; ret; other:; {options} {recursion} end: ret;"
+    + "main: call first; call whole; {if is_exposed { gap } else { "" }} call rest; {gap} jmp main;"
+    + "first: {bytes[..split].join("")} ret; rest: {bytes[split..].join("")} ret;"
+    + "whole: {bytes.join("")} ret"
 
   verdict = verdict_on("{source}; irq0: inc [record]; ret")
-  if option_count < 6 or verdict is not :refused {
+  if option_count <= always_followed or verdict is not :refused {
     expect verdict == if is_exposed { :race } else { :clean }
   }
 

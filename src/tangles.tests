@@ -1,11 +1,12 @@
 // Compares the checker with the model of the processor, on random code of any shape. Nobody knows
 // which sequences such code was meant to have, so these are the rules that hold whatever they are.
+import ./conflicts { Kind }
 import ./firmware { Firmware }
 import ./flow { BadFirmware }
 import ./helpers
 import ./priorities
 import ./processor { Processor, State }
-import ./races { Race }
+import ./races { Checker, Race }
 import ./sketches { Sample }
 import ./variables { Variable }
 import ./wiring
@@ -130,10 +131,20 @@ fn check(sample: Sample) -> Int? {
 
   expect not indexes_unlisted(edit model, map)
   check_openings(checked, edit model)
-  var count = 0
-  for finding in helpers.findings_in(checked) {
-    for race in finding.races {
-      count += check_race(checked, edit model, finding.variable, race)
+  var count = 0, checker = Checker(checked)
+  for id, variable in checked.accesses.variables {
+    finding = helpers.finding_on(checked, id, edit checker) catch e {
+      // It can only give up on a multi-byte access that some handler competes with.
+      kinds = [Kind.multi_byte_read, :multi_byte_write].filter(kind => {
+        e.message.contains("{kind.title} of {map.name(variable)} ")
+      })
+
+      expect kinds.size == 1 and rivals(edit model, variable, Race { kinds }) != 0
+      continue
+    }
+
+    for race in (finding else continue).races {
+      count += check_race(checked, edit model, variable, race)
     }
   }
 

@@ -196,9 +196,7 @@ fn Terrain.presume_whole(
   are_whole = routines.all(routine => {
     question = trial.in_routine(firmware.flow, @route, routine, idle)
     not @rejects(firmware, touches, question, edit sets, edit trial)
-  }) catch _ {
-    false
-  }
+  })
 
   @trial = trial
   if not are_whole {

@@ -13,6 +13,8 @@ PROGRAM = os.environ["PROGRAM"]
 ROOM = 0x10000 - 18
 SECONDS = int(os.environ.get("SECONDS_EACH", 40))  # The machine may be slow or busy.
 
+# A shape returns its code, its map, and its count of races or the reason why `check` refuses it.
+
 
 def words(count):
     return [f"v{n} {2 * n} 2" for n in range(count)]
@@ -87,7 +89,7 @@ def wide(size=256):
     for n in range(count):
         reads += [f"l{n}: jz l{n + 1}", f"ld r0, [v0+{n % size}]"]
     code = ["reset: ei 1"] + reads + [f"l{count}: jmp reset"]
-    return code + writer_of(1), [f"v0 0 {size}"], 1
+    return code + writer_of(1), [f"v0 0 {size}"], "v0 has too many combinations"
 
 
 def widest():
@@ -162,7 +164,7 @@ def shuffled():
 
 
 def check(shape):
-    code, variables, race_count = shape()
+    code, variables, expected = shape()
     peers = 2 if shape is compiled else 1
     handlers = [f"h{n} {n} {1 + n // peers}" for n in range(8) if f"irq{n}:" in code]
 
@@ -177,16 +179,19 @@ def check(shape):
         subprocess.run([PROGRAM, "assemble", "source", "map"], stdout=image, check=True)
     assert os.path.getsize("image") == 0x10000
 
-    for command, exit_code in ("handlers", 0), ("check", 0 if race_count == 0 else 1):
+    is_refused = isinstance(expected, str)
+    for command, exit_code in ("handlers", 0), ("check", 2 if is_refused else int(expected != 0)):
         start = time.monotonic()
         run = subprocess.run(
             [PROGRAM, command, "image", "map", "priorities"],
-            stdout=subprocess.PIPE, text=True, timeout=SECONDS)
+            capture_output=True, text=True, timeout=SECONDS)
         print(f"{shape.__name__}: {command} took {time.monotonic() - start:.2f} s", flush=True)
-        assert run.returncode == exit_code, run.returncode
-    summary = run.stdout.splitlines()[-1]
-    if race_count is not None:
-        assert summary.startswith(f"{race_count:,} race" if race_count else "No races."), summary
+        assert run.returncode == exit_code, (run.returncode, run.stderr)
+    if is_refused:
+        assert expected in run.stderr and not run.stdout, run.stderr
+    elif expected is not None:
+        summary = run.stdout.splitlines()[-1]
+        assert summary.startswith(f"{expected:,} race" if expected else "No races."), summary
 
     # The cores finish their batches in any order, and pass their memory on to one another.
     for cores in ["1", "7"] if shape is compiled else []:

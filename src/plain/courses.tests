@@ -37,7 +37,7 @@ pub fn chart(firmware: Firmware, inlets: Inlets, touches: Touches) -> Course {
   is_settled = touches.at.all((_, touch) => touch.role.is_whole)
   is_one_byte = Set.of(touches.at.map((_, touch) => touch.byte)).size == 1
   if is_settled or is_one_byte { return by_bursts(touches) }
-  by_paths(firmware, inlets, touches) catch _ { by_bursts(touches) }
+  by_paths(firmware, inlets, touches)
 }
 
 pub fn by_bursts(touches: Touches) -> Course {

@@ -17,6 +17,7 @@ pub fn find(
   inlets: Inlets,
   sites: [Site],
   is_write: Bool,
+  has_rivals: fn(Element) -> Bool,
   is_risky: fn(Element, RoutineId, Effect) -> Bool,
 ) -> List<(Element, Stretch)> {
   variable = sites.first()?.access.variable else return []
@@ -40,9 +41,16 @@ pub fn find(
     touches.add(point, firmware.flow.points[point].address, step.touch)
   }
 
-  lone = if in_loops.is_empty() { Set() } else { lone_starts(firmware, inlets, by_element) }
+  lone = if in_loops.is_empty() {
+    Set()
+  } else {
+    lone_starts(firmware, inlets, by_element, has_rivals)
+  }
+
   var found = List<(Element, Stretch)>()
   for element, touches in by_element {
+    if not has_rivals(element) { continue }
+
     // Two accesses with one index register needn't be to one element, so paths can't tell more.
     course = if element.index is none {
       courses.chart(firmware, inlets, touches)
@@ -78,12 +86,13 @@ fn lone_starts(
   firmware: Firmware,
   inlets: Inlets,
   by_element: Map<Element, Touches>,
+  has_rivals: fn(Element) -> Bool,
 ) -> Set<PointId> {
   var lone = Set<PointId>()
   for element, touches in by_element {
     lone.extend(
       if element.index is none {
-        pairing.lone_starts(firmware, inlets, touches)
+        pairing.lone_starts(firmware, inlets, touches, has_rivals(element))
       } else {
         firmware.flow.with_calls_to(touches.at.filter_map((point, touch) => {
           if touch.role.is_any_byte() and not touches.in_loops.has(point) { point } else { none }

@@ -83,7 +83,7 @@ fn Ground.presume_whole(edit self, cycle: [RoutineId], group: [RoutineId]) {
   before = copy @self_contained
   @self_contained.extend(group)
   var walk = Walk()
-  is_wrong = group.any(routine => @breaks_off(routine, edit walk)) catch _ { true }
+  is_wrong = group.any(routine => @breaks_off(routine, edit walk))
   if is_wrong { @self_contained = before }
 }
 
@@ -302,9 +302,15 @@ pub fn Judge.to_finish(edit self, point: PointId, progress: Progress) -> Move {
 }
 
 // Returns the touches and the calls that can come next after a loop's access, and begin one that's
-// left unfinished.
-pub fn lone_starts(firmware: Firmware, inlets: Inlets, touches: Touches) -> List<PointId> {
-  lone_by_paths(firmware, inlets, touches) catch _ {
+// left unfinished. A rough answer will do if no handler competes for the element.
+pub fn lone_starts(
+  firmware: Firmware,
+  inlets: Inlets,
+  touches: Touches,
+  has_rivals: Bool,
+) -> List<PointId> {
+  lone_by_paths(firmware, inlets, touches) catch e {
+    if has_rivals { fail e }
     firmware.flow.with_calls_to(touches.at.filter_map((point, touch) => {
       if touch.role.is_whole { none } else { point }
     }))

@@ -6,7 +6,7 @@ import ./bursts { Inlets }
 import ./conflicts { Kind, Use }
 import /src/effects { Effect, Enabled }
 import ./firmware { Firmware }
-import ./flow { PointId, RoutineId, Runner }
+import ./flow { BadFirmware, PointId, RoutineId, Runner }
 import /src/isa { Address, Lines }
 import ./multibyte
 import ./search { Stretch }
@@ -60,9 +60,12 @@ fn check_variable(
   for kind in Kind.all {
     rivals = Map.of(elements, element => (element, conflicts.competitors(uses, kind, element)))
     if rivals.all((_, lines) => lines == 0) { continue }
-    stretches = find_stretches(firmware, inlets, sites, kind, (element, routine, exposure) => {
-      not threats_to(firmware, routine, exposure, rivals_of(rivals, element)).is_empty()
-    })
+    stretches = find_stretches(firmware, inlets, sites, kind, rivals) catch _ {
+      name = firmware.map.name(variable)
+      fail BadFirmware {
+        message: "a {kind.title} of {name} has too many combinations of bytes to follow",
+      }
+    }
 
     var found = List<Sequence>()
     for (element, stretch) in take stretches {
@@ -97,15 +100,25 @@ fn find_stretches(
   inlets: Inlets,
   sites: [Site],
   kind: Kind,
-  is_risky: fn(Element, RoutineId, Effect) -> Bool,
+  rivals: Map<Element, Lines>,
 ) -> List<(Element, Stretch)> {
-  reads = sites.filter(site => site.access.reads)
-  writes = sites.filter(site => site.access.writes)
-  match kind {
-    :read_modify_write => updates.find(firmware, sites, is_risky)
-    :multi_byte_read => multibyte.find(firmware, inlets, reads, false, is_risky)
-    :multi_byte_write => multibyte.find(firmware, inlets, writes, true, is_risky)
+  if kind is :read_modify_write {
+    return updates.find(firmware, sites, (element, routine, exposure) => {
+      not threats_to(firmware, routine, exposure, rivals_of(rivals, element)).is_empty()
+    })
   }
+
+  is_write = kind is :multi_byte_write
+  multibyte.find(
+    firmware,
+    inlets,
+    sites.filter(site => if is_write { site.access.writes } else { site.access.reads }),
+    is_write,
+    has_rivals: element => rivals_of(rivals, element) != 0,
+    is_risky: (element, routine, exposure) => {
+      not threats_to(firmware, routine, exposure, rivals_of(rivals, element)).is_empty()
+    },
+  )
 }
 
 fn threats_to(
