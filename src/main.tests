@@ -266,3 +266,22 @@ test "a value with too many combinations of bytes is refused, if a handler compe
     expect run_command("handlers image map ranks").exit_code == 0
   })
 }
+
+// A ring of this many routines runs between two bytes, and the last one enables the timer.
+fn ring_of(length: Int) -> Text {
+  links = List.filled_by(length - 3, n => "g{n + 2}: call g{n + 3}; ret;").join("")
+  "reset: call f; ret; f: ld r0, [ticks]; call g1; ret; g1: call g2; ld r1, [ticks+1]; ret; {links}"
+    + "g{length - 1}: jz done; ei 1; di 1; call f; done: ret"
+}
+
+test "a long recursion between two bytes is refused, if a handler competes" with scenarios {
+  with_tool(() => {
+    expect check_source("{ring_of(16)}; irq0: inc [ticks]; ret", arrays_map).exit_code == 1
+    expect check_source("{ring_of(17)}; irq0: ld r0, [ticks]; ret", arrays_map) == clean
+    expect check_source("{ring_of(17)}; irq0: inc [ticks]; ret", arrays_map) == refused(
+      "image: a multi-byte read of ticks is open across the call at 0x0019, "
+        + "whose recursion is too long or too tangled to follow"
+    )
+    expect run_command("handlers image map ranks").exit_code == 0
+  })
+}
