@@ -70,6 +70,9 @@ it refuses the image and names the variable. `handlers` still answers. It gives 
 
 - **Dozens of combinations of one value's bytes** arriving at one instruction, as when seven bytes
   are each read or skipped.
+- **Recursion between two bytes,** if it goes through a routine that has only a part of an access,
+  and either has over 16 routines or can go round without the one that has all of it. A lone byte or
+  a copying loop counts as such a part. The message gives the address of the call.
 
 ## What a clean run doesn't cover
 
@@ -84,9 +87,6 @@ it refuses the image and names the variable. `handlers` still answers. It gives 
 - **A value that the map leaves out.** Each of its bytes is checked as a variable by itself.
 - **An access that's split across the top of an endless loop,** as in "low, `loop:` high, low, `jmp
   loop`". That's taken for a lone byte and then whole accesses, so the gap at the top isn't checked.
-- **A recursive call between two bytes,** if the recursion goes through a routine that has only a
-  part of an access, and either has over 16 routines or can go round without the one that has all of
-  it. The bytes are then counted as they come, which can also go either way.
 
 ## What's proved
 

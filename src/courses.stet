@@ -89,7 +89,7 @@ pub fn Course.follow_paths(
 ) {
   flow = ground.firmware.flow
   @clear(ground.touches)
-  judge.ahead.clear()
+  judge.clear()
   @events = ground.events()
   for head in ground.firmware.loops.endless_heads {
     if not ground.is_event(head) { @events.remove(head) }
@@ -142,6 +142,7 @@ fn Course.step(
   if is_carried_round and judge.comes_out_whole(ground, point, idle) { return :restart }
 
   move = if leg.ending is :call(callee) {
+    judge.check_call(ground, leg, progress)
     outlasts = progress.is_open()
       and is_outlasted(ground, edit judge, edit finishing, point, callee, progress)
     @step_call(point, progress, ground.is_self_contained(callee), outlasts)

@@ -9,7 +9,7 @@ import ./routes { Leg }
 import ./terrain { Ground }
 import ./touches { Touch }
 import ./walks { Move, Progress, Question, Walk, idle }
-import ./isa
+import ./isa { Address }
 import ./marks
 
 fn is_disable(flow: Flow, point: PointId) -> Bool {
@@ -55,7 +55,50 @@ fn next_event(ground: Ground, start: PointId) -> (PointId, Bool)? {
 }
 
 // Says whether a touch carries on the access before it.
-pub data Judge { sets: ByteSets = ByteSets(), ahead: Walk }
+pub data Judge { sets: ByteSets = ByteSets(), ahead: Walk, beyond: Walk }
+
+pub fn Judge.clear(edit self) {
+  @ahead.clear()
+  @beyond.clear()
+}
+
+pub data TangledCall { address: Address }
+
+// Fails if an access is open at a call into tangled recursion, and could be carried on after it.
+// There's then no telling whether the bytes inside the call are part of that access.
+pub fn Judge.check_call(edit self, ground: Ground, leg: Leg, progress: Progress) {
+  check_call(ground, @sets, edit @beyond, leg, progress)
+}
+
+fn check_call(ground: Ground, sets: ByteSets, edit beyond: Walk, call: Leg, progress: Progress) {
+  is_tangled = call.ending is :call(callee) and ground.is_tangled(callee)
+  if not is_tangled or not progress.is_open() or call.is_dead_end() { return }
+  flow = ground.firmware.flow
+  question = beyond.from_leg(flow, ground.route(), call.next, progress)
+  if beyond.rejects(
+    flow,
+    ground.route(),
+    question,
+    (leg, open) => to_next_byte(ground, sets, leg, open),
+  ) {
+    fail TangledCall { address: flow.address(call.point) }
+  }
+}
+
+// The rule that rejects an access if it could be carried on, were any tangled routines
+// self-contained.
+fn to_next_byte(ground: Ground, sets: ByteSets, leg: Leg, progress: Progress) -> Move {
+  if leg.ending is :call(callee) and not ground.is_self_contained(callee) {
+    return if ground.is_tangled(callee) { :visit(progress) } else { :enter }
+  }
+
+  // A whole burst leaves the same bytes to come however it's shared out, unless it's left early.
+  touch = ground.touch_at(leg.point) else return :pass
+  flow = ground.firmware.flow
+  block_end = flow.address(flow.blocks[flow.block_of(leg.point)].last)
+  if touch.role.is_whole and (touch.role.next else block_end) <= block_end { return :pass }
+  if sets.has(progress.so_far(), touch.byte) { :stop } else { :reject }
+}
 
 // A burst keeps its bytes together, as in "high, low, high", unless sharing them out makes every
 // access whole, as in "high, low, high, low", or the code itself parts them.
@@ -115,6 +158,7 @@ pub fn Judge.comes_out_whole(
 ) -> Bool {
   question = @ahead.from_event(ground.firmware.flow, ground.route(), start, progress)
   not @ahead.rejects(ground.firmware.flow, ground.route(), question, (leg, reached) => {
+    check_call(ground, @sets, edit @beyond, leg, reached)
     ground.strictly(edit @sets, leg, reached, looks_on: false)
   })
 }
@@ -157,7 +201,7 @@ pub fn Judge.lone_starts(
   edit finishing: Walk,
 ) -> List<PointId> {
   flow = ground.firmware.flow
-  @ahead.clear()
+  @clear()
   onward.clear(can_reject: false)
   finishing.clear()
   var lone = List<PointId>()

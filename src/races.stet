@@ -8,11 +8,13 @@ import ./listing { Run }
 import ./multibyte
 import ./outlines { Lane, Lanes }
 import ./overlaps { Overlaps }
+import ./pairing { TangledCall }
 import ./parts { Parts }
 import ./search { Pace, Searcher }
 import ./stretches { StretchId }
 import ./threats { Threats }
 import ./updates
+import ./walks { TooManyWays }
 
 // The handlers that can disturb a sequence when one runner runs it.
 pub data Threat {
@@ -142,11 +144,15 @@ fn Checker.add_stretches(
   if kind is :read_modify_write {
     @updates.find(firmware, subject, edit @searcher, danger)
   } else if subject.variable.size > 1 {
-    @multibyte.find(firmware, subject, kind, edit @searcher, danger) catch _ {
-      name = firmware.map.name(subject.variable)
-      fail BadFirmware {
-        message: "a {kind.title} of {name} has too many combinations of bytes to follow",
+    @multibyte.find(firmware, subject, kind, edit @searcher, danger) catch e {
+      reason: Text = match e {
+        TooManyWays(_) => "has too many combinations of bytes"
+        TangledCall(call) => "is open across the call at {isa.address_text(call.address)}, "
+          + "whose recursion is too long or too tangled"
       }
+
+      name = firmware.map.name(subject.variable)
+      fail BadFirmware { message: "a {kind.title} of {name} {reason} to follow" }
     }
   }
 }

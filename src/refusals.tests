@@ -164,3 +164,36 @@ test "plenty of the random recursion is judged, and plenty is refused" {
   expect verdicts.count(verdict => verdict is :clean) > 150
   expect verdicts.count(verdict => verdict is :refused) > 20
 }
+
+const low = "ld r0, [ticks];"
+const high = "ld r1, [ticks+1];"
+const others = "get_low: {low} ret; get_high: {high} ret; irq0: inc [ticks]; inc [total]; ret"
+
+// f has a whole read, and g has its second byte. Both are in a ring of this many routines.
+fn ring_of(length: Int) -> Text {
+  links = List.filled_by(length - 3, n => "link{n}: call link{n + 1}; ret;").join("")
+  "g: call link0; {high} ret; {links} link{length - 3}: jz end; call f; end: {low} ret"
+}
+
+test "recursion that can go round without the routine that has the whole read is refused" {
+  rest = "g: jz end; {high} {low} call g; {low} call f; {gap} end: {high} ret"
+  expect verdict_on("reset: call f; ret; f: {low} call g; ret; {rest}; {others}") == :refused
+}
+
+test "a read around a long recursion is refused, however it's finished" {
+  outer = each(
+    "call get_low; call f; {gap} call get_high; ret",
+    "call get_low; call wrapper; {gap} call f; call get_high; ret; wrapper: {low} {high} call f; ret",
+    "call get_low; turn: call f; {gap} {high} jz out; {low} jmp turn; out: ret",
+  )
+
+  source = "reset: {outer}; f: {low} call g; {high} ret"
+  expect verdict_on("{source}; {ring_of(17)}; {others}") == :refused
+}
+
+test "recursion that isn't between two bytes isn't refused" {
+  expect verdict_on("reset: call f; {gap} jmp reset; f: call g; ret; {ring_of(17)}; {others}")
+    == :clean
+  peek = "f: {each(low, high)} jz end; call f; end: ret"
+  expect verdict_on("reset: call f; {gap} {low} {high} {gap} jmp reset; {peek}; {others}") == :clean
+}

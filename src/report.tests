@@ -1,5 +1,6 @@
 import random
 import ./helpers { findings_in, firmware_of, handlers_in, image_of, report_on, sample_map }
+import ./races
 
 test "a handler touches what its subroutines do, and cuts in where it's enabled" {
   source = """
@@ -80,11 +81,28 @@ fn wild_source(edit rng: random.Rng) -> Text {
   source + "ret"
 }
 
-test "any legal code gets a report, in which no handler cuts into its equal or better" (seed: Int) {
+test "legal code is refused for recursion, or no handler cuts into its equal or better" (
+  seed: Int,
+) {
   var rng = random.new(seed)
   checked = firmware_of(wild_source(edit rng))
-  findings = findings_in(checked)
-  expect (report_on(checked) == "No races.\n") == findings.is_empty()
+  var checker = races.Checker(checked), findings = List<helpers.Finding>(), refusals = List<Text>()
+  for id in 0..checked.accesses.variables.size {
+    finding = helpers.finding_on(checked, id, edit checker) catch e {
+      refusals.push(e.message)
+      continue
+    }
+
+    findings.push(finding else continue)
+  }
+
+  text = report_on(checked) catch e { e.message }
+  if refusals.first() is some(refusal) {
+    expect text == refusal and text.contains("recursion")
+  } else {
+    expect (text == "No races.\n") == findings.is_empty()
+  }
+
   expect handlers_text(checked).starts_with("high")
   for finding in findings {
     expect not finding.competitors.is_empty()
@@ -107,5 +125,6 @@ test "a damaged image is refused or reported on, without a crash" (
   var image = image_of(source)
   for (position, byte) in damage { image[Int(position) % image.size] = byte }
   checked = firmware.analyze(image, sample_map(), handlers_in(source)) catch _ { return }
-  expect not report_on(checked).is_empty()
+  text = report_on(checked) catch e { e.message }
+  expect not text.is_empty()
 }

@@ -18,8 +18,9 @@ type Standing =
 pub type Terrain {
   routines: List<RoutineId> = [],  // These are the ones that aren't outside, nearest first.
   standings: List<Standing>,
-  ragged: Marks,  // These break off an access, or have a loop's, or call a routine that does.
-  doomed: Marks,  // These have a touch, or a call of one, after which they go on and never return.
+  ragged: Marks,   // These break off an access, or have a loop's, or call a routine that does.
+  doomed: Marks,   // These have a touch, or a call of one, after which they go on and never return.
+  tangled: Marks,  // These lead into recursion in which no routine is known to be self-contained.
 
   // The touches, the loops' accesses, the calls that lead to either, and the heads of endless
   // loops.
@@ -38,6 +39,7 @@ pub fn Terrain.new(flow: Flow) -> Terrain {
     standings: List.filled(flow.routines.size, Standing.outside),
     ragged: Marks(flow.routines.size),
     doomed: Marks(flow.routines.size),
+    tangled: Marks(flow.routines.size),
     events: Marks(flow.points.size),
     cycles: Marks(flow.cycles.count),
     route: Route(flow),
@@ -55,15 +57,34 @@ pub fn Terrain.survey(
 ) {
   @mark(firmware, touches)
   is_done = @judge_quickly(firmware, touches, edit sets, edit walk) catch _ { false }
-  if is_done { return }
+  if is_done { return @mark_tangles(firmware.flow) }
 
   // In a cycle, the order of judging can change the answers. It can also decide whether a walk gets
   // to where there are too many ways.
   @mark(firmware, touches)
   for routine in copy @routines { @add_to_route(firmware, routine) }
   walk.clear()
-  for cycle in @usual_order(firmware.flow) {
+  for cycle in cycles_among(firmware.flow, @routines) {
     @judge_cycle(firmware, touches, cycle, edit sets, edit walk)
+  }
+
+  @mark_tangles(firmware.flow)
+}
+
+// Only some choices of a cycle's routines are presumed whole. If none of those breaks the cycle,
+// its routines and their callers may be self-contained though they don't seem so.
+fn Terrain.mark_tangles(edit self, flow: Flow) {
+  @tangled.clear()
+  recursive = @routines.filter(routine => {
+    @standings[routine] is :active and flow.callees.is_on_cycle(flow.cycles, routine)
+  })
+
+  if recursive.is_empty() { return }
+  var due = cycles_among(flow, recursive).filter(cycle => is_recursive(flow, cycle)).flatten()
+  while due.pop() is some(routine) {
+    if @standings[routine] is :active and @tangled.add(routine) {
+      due.extend(flow.callers.successors(routine))
+    }
   }
 }
 
@@ -145,13 +166,20 @@ fn Terrain.judge_quickly(
 }
 
 // A routine comes after those that it calls, unless they call it too.
-fn Terrain.usual_order(self, flow: Flow) -> List<List<RoutineId>> {
+fn cycles_among(flow: Flow, routines: [RoutineId]) -> List<List<RoutineId>> {
+  members = Set.of(routines)
   var calls = List<(RoutineId, RoutineId)>()
-  for callee in @routines {
-    for caller in flow.callers.successors(callee) { calls.push((caller, callee)) }
+  for callee in routines {
+    for caller in flow.callers.successors(callee) {
+      if members.has(caller) { calls.push((caller, callee)) }
+    }
   }
 
-  graph.strongly_connected_components(@routines, calls)
+  graph.strongly_connected_components(routines, calls)
+}
+
+fn is_recursive(flow: Flow, cycle: [RoutineId]) -> Bool {
+  cycle.size > 1 or flow.callees.successors(cycle[0]).has(cycle[0])
 }
 
 // A routine can be whole though others in its cycle only have a part of its access. Trying each by
@@ -167,8 +195,7 @@ fn Terrain.judge_cycle(
   edit sets: ByteSets,
   edit walk: Walk,
 ) {
-  is_recursive = cycle.size > 1 or firmware.flow.callees.successors(cycle[0]).has(cycle[0])
-  if is_recursive and not cycle.any(routine => @ragged.has(routine)) {
+  if is_recursive(firmware.flow, cycle) and not cycle.any(routine => @ragged.has(routine)) {
     if @presume_whole(firmware, touches, cycle, edit sets) { return }
     if 1 < cycle.size <= max_small_cycle {
       for routine in cycle { _ = @presume_whole(firmware, touches, [routine], edit sets) }
@@ -260,6 +287,8 @@ pub fn Ground.is_self_contained(self, routine: RoutineId) -> Bool {
 }
 
 pub fn Ground.is_ragged(self, routine: RoutineId) -> Bool { @terrain.ragged.has(routine) }
+
+pub fn Ground.is_tangled(self, routine: RoutineId) -> Bool { @terrain.tangled.has(routine) }
 
 // Returns a point's touch of any element.
 pub inline fn Ground.access_at(self, point: PointId) -> read Touch? {

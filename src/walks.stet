@@ -124,6 +124,18 @@ pub fn Walk.from_event(
   }
 }
 
+// The same, from the start of a leg.
+pub fn Walk.from_leg(
+  edit self,
+  flow: Flow,
+  route: Route,
+  leg: LegId,
+  progress: Progress,
+) -> Question {
+  @make_room(flow, route)
+  Question { node: @node_at(flow, route, 2 * leg, any_caller, progress) }
+}
+
 // Asks about the code from a routine's entry as far as its returns.
 pub fn Walk.in_routine(
   edit self,

@@ -130,16 +130,22 @@ def nested():
     return code + writer_of(count), words(count), count
 
 
-def ring():
+def ring(before=("call low", "jz e0", "call high"), after=()):
     """Three thousand routines call one another in a ring, and one has half of each of 100 reads."""
     count, length = 100, 3000
     code = ["reset: ei 1", "call high", "call f0", "jmp reset"]
-    for n in range(length):
-        code += [f"f{n}: jz e{n}", f"call f{(n + 1) % length}", f"e{n}:"]
-        code += ["call low", "ret"] if n == 0 else ["ret"]
+    code += ["f0:", *before, "call f1", "e0:", *after, "ret"]
+    for n in range(1, length):
+        code += [f"f{n}: jz e{n}", f"call f{(n + 1) % length}", f"e{n}: ret"]
     for name, byte in ("low", 0), ("high", 1):
         code += [f"{name}:"] + [f"ld r0, [v{n}+{byte}]" for n in range(count)] + ["ret"]
-    return code + writer_of(count), words(count), count
+    return code + writer_of(count), words(count), 2 * count
+
+
+def knot():
+    """The same ring, but its half of each read comes after the recursive call."""
+    code, variables, _ = ring(before=["jz e0"], after=["call low"])
+    return code, variables, "v0 is open across the call"
 
 
 def moves(order):
@@ -202,6 +208,7 @@ def check(shape):
 
 
 # The shapes that are left out here are run by slow/hostile.sh.
-SHAPES = "compiled layered tangled flat deep wide tails shaped nested ring shifted shuffled".split()
+SHAPES = """compiled layered tangled flat deep wide tails shaped nested ring knot shifted
+    shuffled""".split()
 for name in sys.argv[1:] or SHAPES:
     check(globals()[name])

@@ -127,6 +127,7 @@ fn Charter.step_call(edit self, call: PointId, callee: RoutineId, progress: Prog
   @calls.push((call, callee, inner))
   if progress is not :open(_) { return :enter }
   @open_before.add(call)
+  @judge.check_call(call, progress)
 
   // A burst isn't broken off by a subroutine that begins an access of its own.
   outlasts = is_self_contained

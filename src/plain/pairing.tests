@@ -103,6 +103,21 @@ fn Ground.judge(edit self, routine: RoutineId, edit walk: Walk) {
   }
 }
 
+// Whether a routine can get into recursion, and go round it, with none that's self-contained.
+pub fn Ground.is_tangled(self, routine: RoutineId) -> Bool {
+  not @self_contained.has(routine) and @partial_routines_from([routine])
+    .any(inner => { @partial_routines_from(@partial_callees(inner)).has(inner) })
+}
+
+fn Ground.partial_routines_from(self, starts: [RoutineId]) -> Set<RoutineId> {
+  graph.reachable(starts, routine => @partial_callees(routine))
+}
+
+fn Ground.partial_callees(self, routine: RoutineId) -> List<RoutineId> {
+  callees = @firmware.flow.routines[routine].points.filter_map(point => @callee_at(point))
+  callees.filter(callee => not @self_contained.has(callee))
+}
+
 pub fn Ground.touch_at(self, point: PointId) -> read Touch? {
   if not @firmware.accesses.is_of(point, @touches.variable.address) { return none }
   @touches.at.get(point)
@@ -224,9 +239,46 @@ fn Ground.strictly(self, point: PointId, progress: Progress, looks_on: Bool) -> 
 }
 
 // Says whether a touch carries on the access before it.
-pub type Judge { ground: read Ground, inlets: read Inlets, ahead: Walk = Walk() }
+pub type Judge {
+  ground: read Ground,
+  inlets: read Inlets,
+  ahead: Walk = Walk(),
+  beyond: Walk = Walk(),
+}
 
 pub fn Judge.new(ground: Ground, inlets: Inlets) -> Judge { Judge { ground, inlets } }
+
+pub data TangledCall { address: Address }
+
+pub fn Judge.check_call(edit self, call: PointId, progress: Progress) {
+  @ground.check_call(edit @beyond, call, progress)
+}
+
+// Fails if an access is open at a call into tangled recursion, and could be carried on after it.
+fn Ground.check_call(self, edit beyond: Walk, call: PointId, progress: Progress) {
+  flow = @firmware.flow
+  if not (progress is :open(_) and @callee_at(call) is some(callee) and @is_tangled(callee)) {
+    return
+  }
+
+  next = flow.points[call].next else return
+  if beyond.rejects_from(flow, next, progress, (point, open) => @to_next_byte(point, open)) {
+    fail TangledCall { address: flow.points[call].address }
+  }
+}
+
+fn Ground.to_next_byte(self, point: PointId, progress: Progress) -> Move {
+  flow = @firmware.flow
+  if @callee_at(point) is some(callee) and not @self_contained.has(callee) {
+    return if @is_tangled(callee) { :visit(progress) } else { :enter }
+  }
+
+  touch = @touch_at(point) else return :pass
+  certain = graph.reachable([point], id => [flow.only_after(id)].filter_map(next => next))
+  can_be_left = touch.role.next is some(next) and certain.all(id => flow.points[id].address != next)
+  if touch.role.is_whole and not can_be_left { return :pass }
+  if bytes_of(progress).has(touch.byte) { :stop } else { :reject }
+}
 
 // A burst keeps its bytes together, as in "high, low, high", unless sharing them out makes every
 // access whole, as in "high, low, high, low", or the code itself parts them.
@@ -283,6 +335,7 @@ pub fn Judge.may_begin_anew(edit self, start: PointId, progress: Progress) -> Bo
 pub fn Judge.comes_out_whole(edit self, start: PointId, progress: Progress) -> Bool {
   ground = @ground
   not @ahead.rejects_from(ground.firmware.flow, start, progress, (point, reached) => {
+    ground.check_call(edit @beyond, point, reached)
     ground.strictly(point, reached, looks_on: false)
   })
 }

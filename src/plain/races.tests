@@ -9,8 +9,10 @@ import ./firmware { Firmware }
 import ./flow { BadFirmware, PointId, RoutineId, Runner }
 import /src/isa { Address, Lines }
 import ./multibyte
+import ./pairing { TangledCall }
 import ./search { Stretch }
 import ./updates
+import ./walks { TooManyWays }
 import /src/variables { Variable }
 
 // The handlers that can disturb a sequence when one runner runs it.
@@ -60,11 +62,15 @@ fn check_variable(
   for kind in Kind.all {
     rivals = Map.of(elements, element => (element, conflicts.competitors(uses, kind, element)))
     if rivals.all((_, lines) => lines == 0) { continue }
-    stretches = find_stretches(firmware, inlets, sites, kind, rivals) catch _ {
-      name = firmware.map.name(variable)
-      fail BadFirmware {
-        message: "a {kind.title} of {name} has too many combinations of bytes to follow",
+    stretches = find_stretches(firmware, inlets, sites, kind, rivals) catch e {
+      reason: Text = match e {
+        TooManyWays(_) => "has too many combinations of bytes"
+        TangledCall(call) => "is open across the call at {isa.address_text(call.address)}, "
+          + "whose recursion is too long or too tangled"
       }
+
+      name = firmware.map.name(variable)
+      fail BadFirmware { message: "a {kind.title} of {name} {reason} to follow" }
     }
 
     var found = List<Sequence>()
