@@ -285,3 +285,27 @@ test "a long recursion between two bytes is refused, if a handler competes" with
     expect run_command("handlers image map ranks").exit_code == 0
   })
 }
+
+const table_timer = "irq0: inc [table]; ret"
+
+test "an indexed write that begins in either of two branches is one access" with scenarios {
+  write = "jz top; st [table+r1], r0; jmp high; top: st [table+r1], r2; high: st [table+1+r1], r3"
+  with_tool(() => {
+    expect check_source(
+      "reset: ei 1; loop: di 1; {write}; ei 1; jmp loop; {table_timer}",
+      arrays_map,
+    ) == clean
+    exposed = check_source("reset: ei 1; loop: {write}; jmp loop; {table_timer}", arrays_map)
+    expect exposed == one_race("""
+      table (4 elements of 2 bytes at 0x0110)
+        competing accesses
+          0x0029  inc [table]                   by timer
+        multi-byte write in the routine at 0x0012
+          0x0017  st [table+r1], r0
+          0x001e  st [table+r1], r2
+          0x0022  st [table+1+r1], r3
+          timer can cut into main
+          protect 0x0017-0x0022 (4 instructions) with di 0x01
+      """)
+  })
+}
