@@ -60,6 +60,7 @@ pub data Program {
 
 type Writer {
   rng: Rng,
+  indexing: Rng,  // This picks the shapes of indexed accesses.
   program: Program,
   subroutines: List<List<u16>> = [],  // the entries of those that have been written
 
@@ -80,7 +81,7 @@ pub fn generate(seed: Int) -> Program {
   first_copier = rng.below(subroutine_count + 1)
   recursion_chance = [0.0, 0.2, 0.6][rng.below(3)]
   program = Program { shapes, wired: wiring.drawn(seed) }
-  var writer = Writer { rng, program, first_copier, recursion_chance }
+  var writer = Writer { rng, indexing: random.new(~seed), program, first_copier, recursion_chance }
   for _ in 0..subroutine_count {
     entries: List<u16> = if writer.rng.chance(0.2) {
       writer.shared_tail()
@@ -232,8 +233,8 @@ fn Plan.operand(self, byte: Int) -> Operand {
   Operand { address, index: if @element is none { 2 } else { none } }
 }
 
-// An indexed element is only a whole access in one straight run.
-fn Plan.is_straight(self) -> Bool { @element is none or @variable.habit != :any_shape }
+// An indexed element is only a whole access in one routine.
+fn Plan.can_spread(self) -> Bool { @element is not none and @variable.habit is :any_shape }
 
 fn Plan.intent(self, firsts: [Int], lasts: [Int], stretch: [Int]) -> Intent {
   Intent { kind: @kind, variable: @variable, element: @element, firsts, lasts, stretch }
@@ -257,9 +258,13 @@ fn Writer.touch_bytes(
     if not leads.is_empty() { @block(2, true) }
     var touches: List<Int> = [@here()]
     var stretch = positions(start, @here() + 1)
-    if plan.is_straight() {
-      @add(access)
-    } else if @rng.chance(0.25) {
+    forks = if plan.can_spread() {
+      @rng.chance(0.25)
+    } else {
+      plan.element is none and @indexing.chance(0.4)
+    }
+
+    if forks {
       fork = @here()
       for instruction in [:jump(:zero, fork + 3), access, :jump(:always, fork + 4), access] {
         @add(instruction)
@@ -267,7 +272,7 @@ fn Writer.touch_bytes(
 
       touches = [fork + 1, fork + 3]
       stretch.extend(touches)
-    } else if @rng.chance(0.4) {
+    } else if plan.can_spread() and @rng.chance(0.4) {
       others = left.split_off(left.size - @rng.below(min(max_taken, left.size + 1)))
       @call_accessor(plan, [access] + others)
     } else {
@@ -322,7 +327,7 @@ fn Writer.stopping_run(edit self, plan: Plan) {
 // Two subroutines each begin an access in their own way, and jump to the code that finishes it.
 fn Writer.shared_tail(edit self) -> List<u16> {
   var plan = @multi_byte_plan(), entries = List<u16>(), jumps = List<Int>(), leads = List<Lead>()
-  while plan.is_straight() { plan = @multi_byte_plan() }
+  while not plan.can_spread() { plan = @multi_byte_plan() }
   split = 1 + @rng.below(plan.bytes.size - 1)
   for _ in 0..2 {
     entries.push(@here())

@@ -3,6 +3,7 @@
 // Each label and each return is given the bytes that have been read so far, and whatever leads
 // there first reads those that it takes. So on every path each read is finished before the next
 // begins, though it may begin in one routine and end in any other, even one that never returns.
+// Indexed reads each stay in one routine.
 import random { Rng }
 import ./helpers { findings_in, firmware_of }
 
@@ -18,6 +19,7 @@ type Writer {
   rng: Rng,
   name: Text,
   size: Int,
+  index: Text,
   signatures: List<Signature> = [Signature {}],
   done: Done = 0,
   block: List<Step> = [],
@@ -35,7 +37,7 @@ fn Writer.read_one_of(edit self, wanted: Done) {
   left = List.filled_by(@size, byte => byte).filter(byte => ((wanted & ~@done) >> byte) & 1 == 1)
   byte = left[@rng.below(left.size)]
   if @rng.chance(0.5) { @block.push(:gap(@done)) }
-  @add("ld r0, [{@name}+{byte}]")
+  @add("ld r0, [{@name}+{byte}{@index}]")
   @done |= u8(1) << byte
   if @done == @all_bytes() { @done = 0 }
   if @rng.chance(0.3) { @block.push(:gap(@done)) }
@@ -70,7 +72,7 @@ fn Writer.statement(edit self, routine: Int, labels: [Done]) {
 // This reads the whole value, unless a check on a byte halts it. It can be called at any place.
 fn Writer.checked_read(edit self) -> Step {
   halt = ["quit", "halt"][@rng.below(2)]
-  reads = List.filled_by(@size, byte => "ld r0, [{@name}+{byte}]; jz {halt};")
+  reads = List.filled_by(@size, byte => "ld r0, [{@name}+{byte}{@index}]; jz {halt};")
   :code("checked: {reads.join("")} ret")
 }
 
@@ -111,13 +113,13 @@ fn has_race(steps: [Step], is_open: fn(Int) -> Bool) -> Bool? {
 }
 
 // Returns how many exposed gaps were found, and whether the gaps between reads were found safe.
-fn check(seed: Int) -> (Int, Bool) {
+fn check(seed: Int, index: Str) -> (Int, Bool) {
   var rng = random.new(seed)
   (name, size) = if rng.chance(0.7) { ("ticks", 2) } else { ("total", 4) }
-  var writer = Writer { rng, name, size }
+  var writer = Writer { rng, name, size, index }
   for _ in 0..writer.rng.below(4) {
     signature = Signature { entry: writer.some_bytes(), exit: writer.some_bytes() }
-    writer.signatures.push(signature)
+    writer.signatures.push(if index.is_empty() { signature } else { Signature {} })
   }
 
   var steps = List.filled_by(writer.signatures.size, routine => writer.routine(routine)).flatten()
@@ -141,11 +143,12 @@ fn check(seed: Int) -> (Int, Bool) {
   (found, between_reads == false)
 }
 
-test "a gap is a race just if it's inside a read" (seed: Int) { _ = check(seed) }
+test "a gap is a race just if it's inside a read" (seed: Int) { _ = check(seed, each("", "+r1")) }
 
 test "the random reads have plenty of gaps, inside them and between them" {
   set_time_limit(120s)
-  outcomes = List.filled_by(400, seed => check(seed))
+  index = each("", "+r1")
+  outcomes = List.filled_by(400, seed => check(seed, index))
   expect outcomes.sum(((found, _)) => found) > 1000
   expect outcomes.count(((_, is_clean)) => is_clean) > 200
 }
