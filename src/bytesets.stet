@@ -68,6 +68,10 @@ pub fn ByteSets.common(edit self, a: ByteSet, b: ByteSet) -> ByteSet {
   @number(both)
 }
 
+pub fn ByteSets.others(edit self, set: ByteSet) -> ByteSet {
+  if @is_small() { set ^ ((u32(1) << @size) - 1) } else { @number(@large[set].complement(@size)) }
+}
+
 test "small and large values have the same sets" (first: List<u8>, second: List<u8>, byte: u8) {
   var sets = ByteSets(), a = empty, b = empty
   sets.reset(each(max_small_size, max_small_size + 1))
@@ -78,6 +82,8 @@ test "small and large values have the same sets" (first: List<u8>, second: List<
   expect (a == b) == (xs == ys) and sets.overlap(a, b) == xs.has_any(ys)
   expect sets.count(both) == xs.intersection(ys).size
   expect sets.has(a, byte % 31) == xs.has(byte % 31)
+  rest = sets.others(a)
+  expect not sets.overlap(a, rest) and sets.count(rest) == sets.size - xs.size
   for x in 0..31 { a = sets.adding(a, u16(x)) }
   expect sets.is_full(a) == (sets.size == 31)
 }

@@ -55,6 +55,13 @@ test "both agree where the temporary is large enough for a directory" (seed: Int
   compare(sketches.parking(seed, "stamp"))
 }
 
+test "both agree on indexed bytes" (seed: Int) { compare(sketches.indexing(seed)) }
+
+test "both agree on a fixed set of indexed bytes" {
+  set_time_limit(120s)
+  for seed in 0..2000 { compare(sketches.indexing(seed)) }
+}
+
 test "both agree on code that jumps anywhere" (seed: Int) { compare(sketches.wild(seed)) }
 
 test "both agree on instructions that overlap" (seed: Int) { compare(sketches.overlapping(seed)) }

@@ -46,7 +46,7 @@ pub type Flow {
   // These link the blocks. A jump's target comes after the block that it falls into.
   pub readonly onward: Graph = Graph(),
   pub readonly backward: Graph = Graph(),
-  leads_to_return: List<Bool> = [],
+  pub readonly leads_to_return: List<Bool> = [],
 
   // Each routine leads to those that it calls, which come before it in the order of the cycles.
   pub readonly callees: Graph = Graph(),
@@ -244,6 +244,18 @@ pub inline fn Flow.each_successor<E>(self, point: PointId, visit: fn(PointId) fa
   block = @block_of(point)
   if point < @blocks[block].last { return visit(point + 1) }
   for next in @onward.successors(block) { visit(@blocks[next].first) }
+}
+
+pub fn Flow.successors(self, point: PointId) -> List<PointId> {
+  var found = List<PointId>()
+  @each_successor(point, next => found.push(next))
+  found
+}
+
+pub fn Flow.predecessors(self, point: PointId) -> List<PointId> {
+  block = @block_of(point)
+  if point > @blocks[block].first { return [point - 1] }
+  @backward.successors(block).map(earlier => @blocks[earlier].last)
 }
 
 // Whether its routine goes on after a point, but can no longer return.

@@ -17,6 +17,9 @@ pub type Loops {
   spans: List<Span> = [],
   is_endless_head: List<Bool>,
   pub readonly endless_heads: List<PointId> = [],
+
+  // A block ranks above those that it leads to, unless it jumps back to the head of a loop.
+  pub readonly ranks: List<u32> = [],
 }
 
 pub fn Loops.of(flow: Flow) -> Loops {
@@ -35,6 +38,7 @@ pub fn Loops.of(flow: Flow) -> Loops {
   }
 
   loops.spans = spans_of(loops.parents)
+  loops.ranks = take nest.ranks
   loops
 }
 

@@ -1,5 +1,6 @@
 // Finds the reads of a variable that take several instructions, or the writes.
 import ./accesses { Element, Subject }
+import ./bridges
 import ./bytesets { ByteSet, ByteSets }
 import ./conflicts { Kind }
 import ./courses { Course }
@@ -78,6 +79,7 @@ pub fn Finder.find(
     @touches.look_at(goal.element)
     @chart(firmware)
     @search(firmware, goal, edit searcher)
+    bridges.cross(firmware, @touches, @sites, goal, edit searcher)
   }
 }
 

@@ -1,7 +1,7 @@
 // How values move among the registers, and a quick survey of which can end up in memory.
 //
 // The survey lets a subroutine return to any of its callers, so it allows more than can happen.
-// It's only used to drop values that can't be written back, which would otherwise be followed
+// That's only used to drop values that can't be written back, which would otherwise be followed
 // through most of an image.
 import ./flow { BlockId, Flow, PointId }
 import ./isa { Instruction, Register, Word }
@@ -99,14 +99,20 @@ test "the table has each instruction's transfer" (instruction: Instruction, next
   expect transfers[code_of(word)] == transfer(instruction)
 }
 
-pub type Survey { codes: List<Code>, useful: List<Holders> }
+pub type Survey {
+  codes: List<Code>,
+  useful: List<Holders>,
+  overwritten: List<Holders>,  // what each routine may have changed for its caller when it returns
+}
 
 pub fn Survey.of(flow: Flow) -> Survey {
   var survey = Survey {
     codes: flow.points.map(point => code_of(flow.word_at(point.address))),
     useful: List.filled(flow.points.size, u32(0)),
+    overwritten: List.filled(flow.routines.size, u32(0)),
   }
 
+  survey.find_overwritten(flow)
   var agenda = Agenda {
     is_due: List.filled(flow.blocks.size, false),
     returned: List.filled(flow.routines.size, u32(0)),
@@ -126,6 +132,30 @@ pub fn Survey.of(flow: Flow) -> Survey {
 }
 
 pub fn Survey.transfer_at(self, point: PointId) -> Transfer { transfers[@codes[point]] }
+
+fn Survey.find_overwritten(edit self, flow: Flow) {
+  var due = List.filled_by(flow.blocks.size, id => {
+    var outputs = u32(0)
+    for point in flow.blocks[id].first..=flow.blocks[id].last {
+      outputs |= @transfer_at(point).outputs
+    }
+
+    (u32(id), outputs & ~locals)
+  })
+
+  while due.pop() is some((block, outputs)) {
+    routine = flow.blocks[block].routine
+    if not flow.leads_to_return[block] or outputs & ~@overwritten[routine] == 0 { continue }
+    @overwritten[routine] |= outputs
+    for call in flow.routines[routine].call_sites { due.push((flow.block_of(call), outputs)) }
+  }
+}
+
+// Whether a register may have changed after an instruction, or after the whole of a call.
+pub fn Survey.overwrites(self, flow: Flow, point: PointId, register: Register) -> Bool {
+  outputs = flow.callee(point).map(callee => @overwritten[callee]) else @transfer_at(point).outputs
+  outputs & holder(register) != 0
+}
 
 // Whether an instruction uses or changes any of these holders, or passes them to a subroutine.
 pub fn Survey.concerns(self, point: PointId, holders: Holders) -> Bool {

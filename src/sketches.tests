@@ -279,6 +279,39 @@ pub fn parking(seed: Int, temporary: Str = "spare") -> Sample {
   sample_of(sketch.code.map(line => line.replace("spare", temporary)))
 }
 
+// Bytes of one value, mostly through one index, among branches, calls and changes of that index.
+pub fn indexing(seed: Int) -> Sample {
+  var sketch = Sketch(seed, wiring.usual())
+  (name, reach) = [("ticks", 2), ("pairs", 4), ("angle", 3)][sketch.rng.below(3)]
+  (index, is_load) = (sketch.one_of(["r1", "r9"]), sketch.rng.chance(0.5))
+  sketch.code.push(
+    "reset: ei 1\ncall f0\ncall f1\njmp reset\nirq0: inc [{name}]\nirq1:\nirq2:\nirq3: ret"
+  )
+  for routine in 0..2 {
+    count = 4 + sketch.rng.below(12)
+    sketch.code.push("f{routine}:")
+    for line in 0..count {
+      place =
+        "[{name}+{sketch.rng.below(reach)}{if sketch.rng.chance(0.95) { "+{index}" } else { "" }}]"
+      near = "l{routine}_{min(line + 2 + sketch.rng.below(2), count)}"
+      far = "l{sketch.rng.below(2)}_{sketch.rng.below(4)}"
+      statement: Text = match sketch.rng.below(16) {
+        0..=7 => if is_load { "ld r0, {place}" } else { "st {place}, r2" }
+        8 | 9 => "{sketch.one_of(["add", "add", "sub", "mov"])} {index}, {sketch.one_of(["1", "1", "2", "255"])}"
+        10 | 11 => sketch.one_of(["ei 1", "di 1"])
+        12..=14 => "{sketch.one_of(["jz", "jz", "jmp"])} {near}"
+        else => sketch.one_of(["call f1", "jz {far}", "jmp {far}"])
+      }
+
+      sketch.code.push("l{routine}_{line}: {statement}")
+    }
+
+    sketch.code.push("l{routine}_{count}: ret")
+  }
+
+  sample_of(sketch.code)
+}
+
 fn wild_code(seed: Int, wired: Wiring) -> List<Text> {
   var sketch = Sketch(seed, wired)
   spacing = 2 + sketch.routine_count

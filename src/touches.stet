@@ -5,6 +5,7 @@ import ./bytesets { ByteSets }
 import ./conflicts { Kind }
 import ./firmware { Firmware }
 import ./flow { Flow, PointId }
+import ./indexed
 import ./isa { Address }
 import ./loops { LoopId }
 
@@ -17,6 +18,11 @@ pub data Touch {
 
   // If a loop steps this access through the variable's bytes, this is the innermost one.
   in_loop: LoopId? = none,
+
+  // These are for indexed accesses that aren't bursts.
+  is_joined: Bool = false,  // Its role is in such an access.
+  begins_bridge: Bool = false,
+  ends_bridge: Bool = false,
 }
 
 pub type Touches {
@@ -44,7 +50,7 @@ pub fn Touches.collect(
   kind: Kind,
   edit sets: ByteSets,
 ) {
-  (@variable, @has_loops) = (subject.id, false)
+  @variable = subject.id
   @all.clear()
   @elements.clear()
   @positions.clear()
@@ -60,18 +66,44 @@ pub fn Touches.collect(
   }
 
   sets.reset(subject.variable.size)
-  for index in 0..@elements.size { @give_roles(firmware, @elements[index], kind, edit sets) }
+  @cut(firmware, kind, edit sets)
+  indexed.join(firmware, edit @all, edit sets)
+  if @all.any(touch => touch.is_joined) { @cut(firmware, kind, edit sets) }
+
+  @has_loops = false
+  for edit touch in @all {
+    if not touch.role.is_any_byte() { continue }
+    touch.in_loop = firmware.loops.around(firmware.flow.block_of(touch.point))
+    if touch.in_loop is not none { @has_loops = true }
+  }
+}
+
+// Cuts the touches that aren't joined into bursts. None has a joined touch of its element inside
+// it.
+fn Touches.cut(edit self, firmware: Firmware, kind: Kind, edit sets: ByteSets) {
+  for index in 0..@elements.size {
+    element = @elements[index]
+    var start = 0
+    while start < @all.size {
+      count = @all[start..].find_where(touch => touch.is_joined and touch.element == element)
+        else (@all.size - start)
+      @give_roles(firmware, element, start, start + count, kind, edit sets)
+      start += count + 1
+    }
+  }
 }
 
 fn Touches.give_roles(
   edit self,
   firmware: Firmware,
   element: Element,
+  start: Int,
+  end: Int,
   kind: Kind,
   edit sets: ByteSets,
 ) {
   @members.clear()
-  for touch in @all {
+  for touch in @all[start..end] {
     if touch.element == element and @members.last()?.address != touch.address {
       @members.push(Member { address: touch.address, byte: touch.byte })
     }
@@ -85,13 +117,10 @@ fn Touches.give_roles(
     is_write: kind is :multi_byte_write,
   )
   var member = 0
-  for edit touch in @all {
+  for edit touch in @all[start..end] {
     if touch.element != element { continue }
     if @members[member].address != touch.address { member += 1 }
     touch.role = @members[member].role
-    if not touch.role.is_any_byte() { continue }
-    touch.in_loop = firmware.loops.around(firmware.flow.block_of(touch.point))
-    if touch.in_loop is not none { @has_loops = true }
   }
 }
 

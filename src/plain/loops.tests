@@ -16,18 +16,12 @@ pub type Loops {
   parents: List<LoopId?> = [],
   spans: List<Span> = [],
   is_endless_head: SideTable<PointId, Bool>,
+  pub readonly ranks: Map<PointId, Int> = Map(),  // These fall along a path, until it goes round.
 }
 
 pub fn Loops.of(flow: Flow) -> Loops {
   var loops = Loops { is_endless_head: SideTable<PointId, Bool>.filled(flow.points, false) }
-  for routine in flow.routines {
-    jumps_back = routine.points.any(id => {
-      flow.points[id].instruction is :jump(_, target) and target <= flow.points[id].address
-    })
-
-    if jumps_back { loops.add_routine(flow, routine) }
-  }
-
+  for routine in flow.routines { loops.add_routine(flow, routine) }
   loops.spans = spans_of(loops.parents)
   loops
 }
@@ -88,6 +82,7 @@ fn Loops.add_routine(edit self, flow: Flow, routine: Routine) {
   order = onward.postorder([0])
   var ranks = List.filled(order.size, 0)
   for rank, position in order { ranks[position] = rank }
+  for position, rank in ranks { @ranks[routine.points[position]] = rank }
   var nest = Nest { points: routine.points, backward: onward.reversed(), ranks }
   for head in order {
     latches = nest.backward.successors(head)

@@ -6,6 +6,7 @@ import ./courses { Course }
 import /src/effects { Effect }
 import ./firmware { Firmware }
 import ./flow { PointId, RoutineId }
+import ./indexed { Joints, Use }
 import ./loops { LoopId }
 import ./pairing { Touch, Touches }
 import ./search { Stretch, Tracker }
@@ -21,13 +22,19 @@ pub fn find(
   is_risky: fn(Element, RoutineId, Effect) -> Bool,
 ) -> List<(Element, Stretch)> {
   variable = sites.first()?.access.variable else return []
-  var accessed = sites.map(site => (firmware.flow.points[site.point].address, site.access))
-  accessed.dedup()
-  roles = bursts.roles(inlets, accessed, variable.size, is_write)
+  joints = indexed.join(firmware, inlets, in_bursts(firmware, inlets, sites, is_write))
+
+  // The rest are cut again, into bursts that have no joined touch of their element inside them.
+  var roles = copy joints.roles
+  for _, own in sites.group_by(site => site.access.element()) {
+    for rest in own.split_where(site => joints.roles.has(site.point)) {
+      for use in in_bursts(firmware, inlets, rest, is_write) { roles[use.point] = use.role }
+    }
+  }
+
   var steps = Map<PointId, Step>(), in_loops = Map<PointId, LoopId>()
   for site in sites {
-    address = firmware.flow.points[site.point].address
-    role = roles.get(address) else panic("each access has a role")
+    role = roles.get(site.point) else panic("each access has a role")
     touch = Touch { byte: site.access.byte(), role }
     steps[site.point] = Step { element: site.access.element(), touch }
     if role.is_any_byte() and firmware.loops.around(site.point) is some(innermost) {
@@ -75,9 +82,30 @@ pub fn find(
 
       for stretch in take stretches { found.push((element, stretch)) }
     }
+
+    firsts = touches.at.keys()
+      .filter(point => joints.bridge_starts.has(point))
+      .map(point => (point, Bridge.same_element))
+    crossing = Crossing { touches, joints }
+    stretches = search.stretches(firmware, crossing, firsts, (routine, exposure) => {
+      is_risky(element, routine, exposure)
+    })
+
+    for stretch in take stretches { found.push((element, stretch)) }
   }
 
   found
+}
+
+fn in_bursts(firmware: Firmware, inlets: Inlets, sites: [Site], is_write: Bool) -> List<Use> {
+  size = sites.first()?.access.variable.size else return []
+  var accessed = sites.map(site => (firmware.flow.points[site.point].address, site.access))
+  accessed.dedup()
+  roles = bursts.roles(inlets, accessed, size, is_write)
+  sites.map(site => {
+    address = firmware.flow.points[site.point].address
+    Use { point: site.point, address, access: site.access, role: roles[address] }
+  })
 }
 
 // Returns the accesses that needn't be part of a whole one or of a loop, and the calls that can
@@ -200,4 +228,29 @@ fn NextByte.step_to_next_byte(self, point: PointId, step: Step, keep: fn(Wait)) 
   }
 
   step.element.may_be(@element) and @course.continues(point, step.touch, @so_far)
+}
+
+// What a gap in an indexed access is waiting for.
+type Bridge = same_element
+
+type Crossing { touches: read Touches, joints: read Joints }
+
+Crossing is Tracker {
+  Fact = Bridge
+
+  fn step(self, point: PointId, bridge: Bridge, keep: fn(Bridge)) -> Bool {
+    if @touches.at.has(point) { return @joints.bridge_ends.has(point) }
+    keep(bridge)
+    false
+  }
+
+  fn ignores(self, _point: PointId, _bridge: Bridge) -> Bool { false }
+
+  fn enters(self, _callee: RoutineId, _bridge: Bridge) -> Bool { false }
+
+  fn survives(self, _call: PointId, _bridge: Bridge) -> Bool { true }
+
+  fn begins_in(self, _call: PointId, _bridge: Bridge) -> Bool { false }
+
+  fn ends_in(self, _call: PointId, _bridge: Bridge) -> Bool { false }
 }

@@ -1,0 +1,141 @@
+// Joins indexed touches into whole accesses, where their bursts alone don't make them so.
+//
+// Candidates that share touches are settled together. If taking them as they come leaves no byte
+// over, those are the accesses. Otherwise a byte is lone, and there's no telling which. The touches
+// then keep their bursts' roles, and each candidate that's likely enough has its gaps checked too.
+import graph { UnionFind }
+import ./bytesets { ByteSets }
+import ./bursts { Role }
+import ./candidates { Candidate, Series }
+import ./firmware { Firmware }
+import ./flow { RoutineId }
+import ./isa { Register }
+import ./touches { Touch }
+
+// Takes touches that have their bursts' roles.
+pub fn join(firmware: Firmware, edit touches: [Touch], edit sets: ByteSets) {
+  var groups = Map<(RoutineId, Register), List<Int>>()
+  for position, touch in touches {
+    index = touch.element.index else continue
+    groups.get_or_insert((firmware.flow.routine_of(touch.point), index), []).push(position)
+  }
+
+  for (_, index), positions in groups {
+    if positions.size < sets.size
+        or positions.all(at => is_plainly_whole(firmware, touches[at], index)) {
+      continue
+    }
+
+    series = Series(firmware, positions.map(at => touches[at]), index, sets.size)
+    var settled = copy series.touches
+    for _, rivals in overlapping(series.candidates()) {
+      settle(series, rivals, edit settled, edit sets)
+    }
+
+    for position, touch in settled { touches[positions[position]] = touch }
+  }
+}
+
+// Whether a touch is in a whole burst, and comes to its next with no branch or change of the index.
+fn is_plainly_whole(firmware: Firmware, touch: Touch, index: Register) -> Bool {
+  flow = firmware.flow
+  if not touch.role.is_whole { return false }
+  next = touch.role.next else return true
+  for point in touch.point..=flow.blocks[flow.block_of(touch.point)].last {
+    if flow.address(point) == next { return true }
+    if firmware.survey.overwrites(flow, point, index) { break }
+  }
+
+  false
+}
+
+fn overlapping(found: [Candidate]) -> Map<Size, List<Candidate>> {
+  var groups = UnionFind()
+  for candidate in found {
+    for part in candidate.parts { _ = groups.union(part.touch, candidate.parts[0].touch) }
+  }
+
+  found.group_by(candidate => groups.find(candidate.parts[0].touch))
+}
+
+fn settle(series: Series, rivals: [Candidate], edit touches: [Touch], edit sets: ByteSets) {
+  accesses = as_they_come(rivals) else {
+    // A run whose index changes may only seem whole, so it only counts if no byte is left over.
+    firm = rivals.filter(rival => rival.shape is not :loose)
+    if firm.size < rivals.size {
+      for _, fewer in overlapping(firm) { settle(series, fewer, edit touches, edit sets) }
+    } else {
+      for candidate in likely(series, firm) { add_bridges(candidate, edit touches) }
+    }
+
+    return
+  }
+
+  if accesses.all(access => access.shape is :run | :loose) { return }
+  for access in accesses {
+    if access.shape is :loose { continue }
+    add_bridges(access, edit touches)
+    add_roles(access, edit touches, edit sets)
+  }
+}
+
+// Takes each candidate that agrees with those before it, and returns them if no touch is left over.
+fn as_they_come(rivals: [Candidate]) -> List<Candidate>? {
+  var places = Map<Int, (Int, u16)>(), taken = List<Candidate>()
+  for rival in rivals {
+    clashes = rival.parts.any(
+      part => places.get(part.touch) is some(place) and place != (part.rank, part.byte)
+    )
+    if clashes { continue }
+    for part in rival.parts { places[part.touch] = (part.rank, part.byte) }
+    taken.push(rival)
+  }
+
+  if rivals.all(rival => rival.parts.all(part => places.has(part.touch))) { taken } else { none }
+}
+
+// Leaves out what the bursts have settled, and any candidate that would take a byte from a straight
+// run whose bytes are at least as close.
+fn likely(series: Series, rivals: [Candidate]) -> List<Candidate> {
+  var runs = Map<Int, (Int, Int)>()
+  for rival in rivals {
+    last = series.touches[rival.last().touch].role
+    if rival.shape is not :run or not last.is_whole or last.next is not none { continue }
+    run_length = length(series, rival)
+    for part in rival.parts { runs[part.touch] = (part.rank, run_length) }
+  }
+
+  rivals.filter(rival => {
+    own_length = length(series, rival)
+    rival.shape is not :run and rival.parts.all(part => {
+      (rank, run_length) = runs.get(part.touch) else return true
+      rank == part.rank or own_length < run_length
+    })
+  })
+}
+
+fn length(series: Series, candidate: Candidate) -> Int {
+  addresses = candidate.parts.map(part => series.touches[part.touch].address).sorted()
+  addresses[addresses.size - 1] - addresses[0]
+}
+
+fn add_bridges(candidate: Candidate, edit touches: [Touch]) {
+  for part in candidate.parts {
+    if part.rank < candidate.last().rank { touches[part.touch].begins_bridge = true }
+    if part.rank > 0 { touches[part.touch].ends_bridge = true }
+  }
+}
+
+fn add_roles(access: Candidate, edit touches: [Touch], edit sets: ByteSets) {
+  for part in access.parts {
+    before = part.leader.map(leader => touches[leader].role.so_far) else bytesets.empty
+    edit touch = touches[part.touch]
+    touch.role = Role {
+      so_far: sets.adding(before, part.byte),
+      to_come: sets.others(before),
+      is_whole: true,
+    }
+
+    touch.is_joined = true
+  }
+}

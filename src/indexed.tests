@@ -1,0 +1,94 @@
+import ./helpers { findings_in, firmware_of, positions_text, stretch_of }
+
+// Returns the stretch of each race in main, while a handler on line 0 changes every element.
+fn stretches_in(source: Str) -> Text {
+  firmware =
+    firmware_of("reset:; {source}; irq0: inc [total]; inc [record]; st [samples+r1], r0; ret")
+  races = findings_in(firmware).flat_map(finding => finding.races)
+  positions_text(firmware, races.map(race => stretch_of(firmware, race)))
+}
+
+fn is_whole(access: Str, routines: Str = "") -> Bool {
+  stretches_in("di 1; {access}; ei 1; jmp reset; {routines}") == ""
+}
+
+const low = "ld r0, [samples+r1];"
+const high = "ld r2, [samples+1+r1];"
+const gap = "ei 1; di 1;"
+
+// This takes four instructions.
+fn either(name: Str, access: Str) -> Text {
+  "jz {name}1; {access} jmp {name}2; {name}1: {access} {name}2:;"
+}
+
+fn shapes(name: Str) -> List<Text> {
+  [
+    low + high,
+    high + low,
+    "{low} mov r1, r3; {high}",
+    either(name, low) + high,
+    either(name, high) + low,
+    low + either(name, high),
+    "jmp {name}2; {name}1: {low} jmp {name}3; {name}2: {high} jmp {name}1; {name}3:;",
+  ]
+}
+
+test "protected accesses aren't paired with one another, whatever their shapes and orders" {
+  expect is_whole(each(shapes("a")) + gap + each(shapes("b")) + gap + each(shapes("c")))
+}
+
+test "an exposed access is one race, from its first byte to its last" {
+  expect stretches_in("ei 1; {either("a", low)} {high} {high} {either("b", low)} jmp reset")
+    == "2 3 4 5|6 7 8 10"
+}
+
+test "branches don't make an access whole if the index can change between them" {
+  change = each(
+    "mov r1, r3;",
+    "add r1, 1;",
+    "ld r1, [flags];",
+    "jc same; xor r1, 1; same:;",
+    "call outer;",
+  )
+  expect not is_whole(
+    either("a", low) + change + high,
+    "outer: call inner; ret; inner: mov r1, 0; ret",
+  )
+  expect not is_whole(either("a", "ld r1, [samples+r1];") + high)
+}
+
+test "an index isn't changed by what leaves its register alone" {
+  routines = "sub: mov r9, 0; jz failed; ret; failed: mov r1, 0; jmp failed"
+  between = each("cmp r1, 2;", "mov r3, r1;", "st [flags], r1;", "call sub;")
+  access = either("a", low) + between + "ld r1, [samples+1+r1]"
+  expect is_whole(access, routines) and is_whole(access.replace("r1", "r9"), routines)
+}
+
+test "branches have to take each byte of one element, in one routine and through one register" {
+  expect not is_whole("jz other; {low} jmp out; other: {high} out:")
+  last = each("ld r2, [samples+3+r1]", "ld r2, [samples+1+r3]", "call get_high")
+  expect not is_whole(either("a", low) + last, "get_high: {high} ret")
+}
+
+test "an access can be left early, or go on in a shared tail or a loop's next turn" {
+  expect is_whole("{either("a", low)} jnz out; {high} out:")
+  expect is_whole("call one; {gap} call two", "one: {low} jmp tail; two: {low} tail: {high} ret")
+  expect is_whole("{low} turn: {high} {gap} jz out; {low} jmp turn; out:")
+}
+
+test "another access between two bytes doesn't hide the gap after it" {
+  inner = each("{low} {high}", low, "again: ld r0, [samples+r3]; jnz again;")
+  expect stretches_in("{either("a", low)} call sub; {gap} {high} ret; sub:; {inner} ret")
+    == "1 2 3 4 5 6 7"
+}
+
+test "a lone byte doesn't put a loop's accesses out of step" {
+  expect stretches_in(
+    "{high} turn:; {either("a", low)} {high} {gap} {each("jmp", "jnz")} turn; ret"
+  ) == ""
+}
+
+test "a lone byte doesn't hide a gap in branches, or take a byte from a closer run" {
+  expect stretches_in("{high} {either("a", low)} {gap} {high} ret") != ""
+  expect stretches_in("{low} {high} {gap} {either("a", low)} ret") == ""
+}
