@@ -309,3 +309,24 @@ test "an indexed write that begins in either of two branches is one access" with
       """)
   })
 }
+
+test "an indexed read that steps its index to the next byte is one access" with scenarios {
+  read = "ld r0, [table+r1]; add r1, 1; ld r2, [table+r1]"
+  with_tool(() => {
+    expect check_source(
+      "reset: ei 1; loop: di 1; {read}; ei 1; jmp loop; {table_timer}",
+      arrays_map,
+    ) == clean
+    exposed = check_source("reset: ei 1; loop: {read}; jmp loop; {table_timer}", arrays_map)
+    expect exposed == one_race("""
+      table (4 elements of 2 bytes at 0x0110)
+        competing accesses
+          0x0022  inc [table]                   by timer
+        multi-byte read in the routine at 0x0012
+          0x0014  ld r0, [table+r1]
+          0x001b  ld r2, [table+r1]
+          timer can cut into main
+          protect 0x0014-0x001b (3 instructions) with di 0x01
+      """)
+  })
+}
