@@ -2,10 +2,11 @@
 // knows the right answer without sharing the checker's way of recognizing them.
 import random { Rng }
 import ./conflicts { Kind }
-import ./isa { Instruction, Operand, Register }
+import ./isa { Instruction, Operand, Operation, Register }
 import ./wiring { Wiring }
 
 const subroutine_count = 4
+const element_index: Register = 9  // It's local, so no call changes it.
 
 // An image can't always say which access a lone byte belongs to, and an access that stops early
 // leaves one. So a value that has them keeps to the shapes for which NOTES.md leaves no doubt.
@@ -230,7 +231,7 @@ fn Writer.multi_byte_plan(edit self) -> Plan {
 
 fn Plan.operand(self, byte: Int) -> Operand {
   address = u16(@variable.address + @variable.size * (@element else 0) + byte)
-  Operand { address, index: if @element is none { 2 } else { none } }
+  Operand { address, index: if @element is none { element_index } else { none } }
 }
 
 // An indexed element is only a whole access in one routine.
@@ -293,7 +294,36 @@ fn Writer.multi_byte(edit self) {
   plan = @multi_byte_plan()
   if plan.variable.habit is :stops_early { return @stopping_run(plan) }
   if plan.variable.habit is :polled { @add(:disable(@lines())) }
+  if plan.element is none and @indexing.chance(0.4) { return @stepping_run(plan) }
   _ = @touch_bytes(plan, plan.bytes, [], max_taken: min(plan.bytes.size - 1, 4))
+}
+
+// Each byte is picked partly by its address and partly by the index, or by the index alone.
+fn Writer.stepping_run(edit self, plan: Plan) {
+  is_by_index = @indexing.chance(0.5)
+  var last: (Int, Int)? = none
+  for byte in plan.bytes {
+    var named = if is_by_index { 0 } else { byte }
+    if last is some((first, shift)) {
+      @block(2, true)
+      if not is_by_index {
+        named = @indexing.below(plan.variable.size * plan.variable.count)
+      }
+
+      step = byte - named - shift
+      (operation, amount) = if @indexing.chance(0.5) {
+        (Operation.add, step)
+      } else {
+        (Operation.subtract, -step)
+      }
+
+      @add(:compute(operation, element_index, :constant(u8.wrap(amount))))
+      @program.intents.push(plan.intent([first], [@here()], positions(first, @here() + 1)))
+    }
+
+    last = (Int(@here()), byte - named)
+    @add(touch(plan.kind, plan.operand(named)))
+  }
 }
 
 // This is a comparison that stops at the first byte that differs, a write that may leave some bytes
