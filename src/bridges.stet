@@ -18,8 +18,13 @@ pub fn cross(
 ) {
   var firsts = List<First>()
   for touch in touches.all {
-    if touch.begins_bridge and touches.owns(touch) {
+    if not touches.owns(touch) { continue }
+    if touch.begins_bridge {
       firsts.push(First { point: touch.point, fact: same_element })
+    }
+
+    for next in touch.steps_to {
+      firsts.push(First { point: touch.point, fact: (u64(touch.address) << 16) | next })
     }
   }
 
@@ -28,7 +33,8 @@ pub fn cross(
   searcher.run(firmware, edit tracker, firsts, goal)
 }
 
-// A bridge through branches waits for the next touch of its own element.
+// A bridge through branches waits for the next touch of its own element. Any other fact has the
+// addresses of a bridge's two ends, which are in one straight run.
 const same_element: Fact = 0
 
 type Crossing { firmware: read Firmware, touches: read Touches, sites: read Marks }
@@ -39,15 +45,19 @@ Crossing is Tracker {
   }
 
   fn step(edit self, point: PointId, wait: Fact, edit kept: Kept) -> Bool {
-    if @touches.position(@firmware, point) is some(at) and @touches.owns(@touches.all[at]) {
+    if wait != same_element {
+      if @firmware.flow.address(point) == u16.wrap(wait) { return true }
+    } else if @touches.position(@firmware, point) is some(at) and @touches.owns(@touches.all[at]) {
       return @touches.all[at].ends_bridge
     }
 
-    kept.add(wait)
+    if @is_alive(point, wait) { kept.add(wait) }
     false
   }
 
-  fn is_alive(self, _point: PointId, _wait: Fact) -> Bool { true }
+  fn is_alive(self, point: PointId, wait: Fact) -> Bool {
+    wait == same_element or wait >> 16 < @firmware.flow.address(point) <= u16.wrap(wait)
+  }
 
   fn can_skip_blocks(self, _wait: Fact) -> Bool { true }
 

@@ -1,6 +1,8 @@
 // Finds the groups of indexed touches that take every byte of one element.
 //
 // These candidates can overlap, as "high, low" does with both accesses in "low, high, low, high".
+part stepping
+
 import bitset { BitSet }
 import graph
 import ./firmware { Firmware }
@@ -11,11 +13,15 @@ import ./touches { Touch }
 pub type Shape =
   | run       // one straight run, in which the index doesn't change
   | loose     // one straight run, whatever happens to the index
+  | stepped   // one straight run, in which constants are added to the index or subtracted
   | branches  // any other paths, on which the index doesn't change
 
 // One of a candidate's touches, by its position in the series. `rank` is how many bytes come before
 // it, and `leader` is a touch that can have the last of those.
 pub data Part { touch: Int, byte: u16, rank: Int, leader: Int? }
+
+// Two candidates can share a touch, as paths through one access do, if they agree about it.
+pub fn Part.agrees_with(self, other: Part) -> Bool { @byte == other.byte and @rank == other.rank }
 
 // The parts are in the order of their ranks, and only one has the highest.
 pub data Candidate { shape: Shape, parts: List<Part> }
@@ -52,6 +58,7 @@ pub fn Series.candidates(self) -> List<Candidate> {
     found.push(Candidate { shape: if parts == run { :run } else { :branches }, parts })
   }
 
+  found.append(@stepped_runs())
   found.sort_by(candidate => @order_of(candidate.last().touch))
   found
 }

@@ -6,7 +6,7 @@
 import graph { UnionFind }
 import ./bytesets { ByteSets }
 import ./bursts { Role }
-import ./candidates { Candidate, Series }
+import ./candidates { Candidate, Part, Series }
 import ./firmware { Firmware }
 import ./flow { RoutineId }
 import ./isa { Register }
@@ -81,13 +81,12 @@ fn settle(series: Series, rivals: [Candidate], edit touches: [Touch], edit sets:
 
 // Takes each candidate that agrees with those before it, and returns them if no touch is left over.
 fn as_they_come(rivals: [Candidate]) -> List<Candidate>? {
-  var places = Map<Int, (Int, u16)>(), taken = List<Candidate>()
+  var places = Map<Int, Part>(), taken = List<Candidate>()
   for rival in rivals {
-    clashes = rival.parts.any(
-      part => places.get(part.touch) is some(place) and place != (part.rank, part.byte)
-    )
+    clashes =
+      rival.parts.any(part => places.get(part.touch) is some(place) and not part.agrees_with(place))
     if clashes { continue }
-    for part in rival.parts { places[part.touch] = (part.rank, part.byte) }
+    for part in rival.parts { places[part.touch] = part }
     taken.push(rival)
   }
 
@@ -97,19 +96,19 @@ fn as_they_come(rivals: [Candidate]) -> List<Candidate>? {
 // Leaves out what the bursts have settled, and any candidate that would take a byte from a straight
 // run whose bytes are at least as close.
 fn likely(series: Series, rivals: [Candidate]) -> List<Candidate> {
-  var runs = Map<Int, (Int, Int)>()
+  var runs = Map<Int, (Part, Int)>()
   for rival in rivals {
     last = series.touches[rival.last().touch].role
     if rival.shape is not :run or not last.is_whole or last.next is not none { continue }
     run_length = length(series, rival)
-    for part in rival.parts { runs[part.touch] = (part.rank, run_length) }
+    for part in rival.parts { runs[part.touch] = (part, run_length) }
   }
 
   rivals.filter(rival => {
     own_length = length(series, rival)
     rival.shape is not :run and rival.parts.all(part => {
-      (rank, run_length) = runs.get(part.touch) else return true
-      rank == part.rank or own_length < run_length
+      (in_run, run_length) = runs.get(part.touch) else return true
+      part.agrees_with(in_run) or own_length < run_length
     })
   })
 }
@@ -121,6 +120,12 @@ fn length(series: Series, candidate: Candidate) -> Int {
 
 fn add_bridges(candidate: Candidate, edit touches: [Touch]) {
   for part in candidate.parts {
+    if candidate.shape is :stepped {
+      address = touches[part.touch].address
+      touches[part.leader else continue].steps_to.push_unique(address)
+      continue
+    }
+
     if part.rank < candidate.last().rank { touches[part.touch].begins_bridge = true }
     if part.rank > 0 { touches[part.touch].ends_bridge = true }
   }
@@ -129,6 +134,10 @@ fn add_bridges(candidate: Candidate, edit touches: [Touch]) {
 fn add_roles(access: Candidate, edit touches: [Touch], edit sets: ByteSets) {
   for part in access.parts {
     before = part.leader.map(leader => touches[leader].role.so_far) else bytesets.empty
+    if access.shape is :stepped and part.leader is some(leader) {
+      touches[part.touch].stepped_from = touches[leader].element
+    }
+
     edit touch = touches[part.touch]
     touch.role = Role {
       so_far: sets.adding(before, part.byte),

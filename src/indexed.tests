@@ -26,6 +26,11 @@ fn shapes(name: Str) -> List<Text> {
     low + high,
     high + low,
     "{low} mov r1, r3; {high}",
+    "{low} add r1, 1; {low}",
+    "{low} add r1, 1; {low} add r1, 1;",
+    "{high} sub r1, 1; {high}",
+    "add r1, 1; {low} sub r1, 1; {low}",
+    "add r1, 3; {low} sub r1, 1; {low}",
     either(name, low) + high,
     either(name, high) + low,
     low + either(name, high),
@@ -91,4 +96,56 @@ test "a lone byte doesn't put a loop's accesses out of step" {
 test "a lone byte doesn't hide a gap in branches, or take a byte from a closer run" {
   expect stretches_in("{high} {either("a", low)} {gap} {high} ret") != ""
   expect stretches_in("{low} {high} {gap} {either("a", low)} ret") == ""
+}
+
+test "steps of the index count towards the address" {
+  expect is_whole(
+    each(
+      "{low} add r1, 3; sub r1, 2; {low}",
+      "{low} sub r1, 255; {low}",
+      "{high} add r1, 255; {high}",
+      "{low} sub r1, 1; ld r2, [samples+2+r1]; {gap} ld r0, [samples+r3]; ld r2, [samples+1+r3]",
+      "{low} wait: jz wait; call sub; add r1, 1; jnz out; {low} out:",
+    ),
+    "sub: ret",
+  )
+}
+
+test "steps don't make an access whole unless they're constant, in one run, and reach each byte" {
+  expect not is_whole(
+    each(
+      "{low} add r1, 2; {low}",
+      "{high} add r1, 1; {high}",
+      "{low} adc r1, 1; {low}",
+      "{low} add r1, r3; {low}",
+      "{low} add r3, 1; {low}",
+      "{low} jz same; add r1, 1; same: {low}",
+      "{low} more: add r1, 1; jz more; {low}",
+      "{low} call sub; add r1, 1; {low}",
+      "ld r1, [samples+r1]; add r1, 1; {low}",
+      "jz other; {low} jmp last; other: {low} last: add r1, 1; {low}",
+    ),
+    "sub: mov r1, 0; ret",
+  )
+}
+
+test "an element of any size is whole, whichever way its index steps" {
+  bytes = List.filled(100, Text("st [record+r1], r0;")).join(each("add r1, 1;", "sub r1, 1;"))
+  expect is_whole(bytes)
+  expect stretches_in("ei 1; {bytes} jmp reset") == List.filled_by(199, n => "{n + 1}").join(" ")
+}
+
+test "two elements that are taken by turns each have their own gap" {
+  turns = "{low} add r1, 2; {low} sub r1, 1; {low} add r1, 2; {low}"
+  expect is_whole(turns)
+  expect stretches_in("{low} add r1, 2; {gap} {low} sub r1, 1; {low} add r1, 2; {low} ret")
+    == "0 1 2 3 4 5 6"
+}
+
+test "a lone byte doesn't hide the gap in a closer stepped run" {
+  expect stretches_in("{high} {"nop;".repeat(6)} {low} add r1, 1; ei 1; {low} ret") == "7 8 9 10"
+}
+
+test "a stepped run that's left early still pairs with a lone byte" {
+  expect stretches_in("{low} add r1, 1; jz other; {low} ret; other: ei 1; {low} ret") == "0 1 2 5 6"
 }

@@ -235,7 +235,7 @@ NextByte is Tracker {
 }
 
 fn NextByte.step_to_next_byte(self, touch: Touch, edit kept: Kept) -> Bool {
-  if not @touches.owns(touch) {
+  if not @touches.owns(touch) and touch.stepped_from != @touches.element {
     // A lone byte becomes part of the loop that it pairs with.
     if touch.in_loop is some(id)
         and @so_far != bytesets.empty

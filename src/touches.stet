@@ -20,9 +20,11 @@ pub data Touch {
   in_loop: LoopId? = none,
 
   // These are for indexed accesses that aren't bursts.
-  is_joined: Bool = false,  // Its role is in such an access.
-  begins_bridge: Bool = false,
+  is_joined: Bool = false,      // Its role is in such an access.
+  begins_bridge: Bool = false,  // A bridge leads through branches to the next touch of its element.
   ends_bridge: Bool = false,
+  steps_to: List<Address> = [],   // Bridges lead to these, past steps of the index.
+  stepped_from: Element? = none,  // what the touch before it names, if it's joined by such steps
 }
 
 pub type Touches {

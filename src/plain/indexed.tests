@@ -1,7 +1,7 @@
 // Joins indexed touches into whole accesses, where their bursts alone don't make them so.
 import bitset { BitSet }
 import graph
-import ./accesses { Access }
+import ./accesses { Access, Element }
 import ./bursts { Inlets, Role }
 import ./firmware { Firmware }
 import ./flow { PointId }
@@ -14,9 +14,11 @@ pub data Joints {
   roles: Map<PointId, Role> = Map(),
   bridge_starts: Set<PointId> = Set(),
   bridge_ends: Set<PointId> = Set(),
+  steps: List<(PointId, PointId)> = [],  // the bridges in stepped runs
+  stepped_from: Map<PointId, Element> = Map(),
 }
 
-type Shape = loose | run | branches
+type Shape = loose | run | stepped | branches
 
 data Place { byte: Int, to_come: BitSet }
 
@@ -56,6 +58,13 @@ fn Series.readings(self) -> List<Reading> {
     if @run_to(last) is some(reading) { found.push(reading) }
     if @paths_to(last) is some(reading) { found.push(reading) }
   }
+
+  var stances = List<Stance>()
+  for at in 0..@uses.size {
+    stances.push(@stance_of(at, stances) else Stance { origin: at })
+  }
+
+  for first in 0..@uses.size { found.append(@steps_from(first, stances)) }
 
   found.sorted_by(reading => -@firmware.loops.ranks[@uses[reading.last].point])
 }
@@ -188,6 +197,71 @@ fn Series.paths_to(self, last: Int) -> Reading? {
   Reading { shape, last, places }
 }
 
+// What has been added to a use's index since its straight run began, and in how many of the gaps.
+data Stance { origin: Int, shift: Int = 0, steps: Int = 0 }
+
+fn Series.target(self, at: Int) -> Int { @uses[at].access.operand.address }
+
+fn Series.stance_of(self, at: Int, stances: [Stance]) -> Stance? {
+  flow = @firmware.flow
+  earlier =
+    try @uses[..at].find_last_where(use => @inlets.is_one_way(use.address, @uses[at].address))
+  (first, last) = (@uses[earlier].point, @uses[at].point)
+  before =
+    graph.reachable(@predecessors(last), id => if id == first { [] } else { @predecessors(id) })
+  entry = flow.routines[flow.points[last].routine].entry()
+  if entry != first and (entry == last or before.has(entry)) { return none }
+
+  var sums = Map.of_pairs([(first, 0)]), due: List<PointId> = [first]
+  while due.pop() is some(id) {
+    after = sums[id] + try @step_at(id)
+    for next in @successors(id)
+        .filter(next => next != first and (next == last or before.has(next))) {
+      if before.has(next) and not sums.has(next) { due.push(next) }
+      if sums.get_or_insert(next, after) != after { return none }
+    }
+  }
+
+  is_near = (@target(at) + sums[last] - @target(earlier)).abs() < @size
+  Stance {
+    origin: stances[earlier].origin,
+    shift: stances[earlier].shift
+      + if is_near { sums[last] } else { (sums[last] + 128).floor_mod(256) - 128 },
+    steps: stances[earlier].steps + Int(before.any(id => @changes_index(id))),
+  }
+}
+
+fn Series.step_at(self, id: PointId) -> Int? {
+  if not @changes_index(id) { return 0 }
+  match @firmware.flow.points[id].instruction {
+    :compute(:add, _, :constant(amount)) => Int(amount)
+    :compute(:subtract, _, :constant(amount)) => -Int(amount)
+    else => none
+  }
+}
+
+fn Series.steps_from(self, first: Int, stances: [Stance]) -> List<Reading> {
+  reaches = List.filled_by(
+    @uses.size,
+    at => @target(at) + stances[at].shift - @uses[at].access.variable.address,
+  )
+  run = List
+    .filled_by(@uses.size - first, n => first + n)
+    .filter(at => stances[at].origin == stances[first].origin)
+  near = run.filter(at => (reaches[at] - reaches[first]).abs() < @size)
+  lowest = near.first_items(@size).min_by(at => stances[at].shift) else panic("it's near itself")
+  [first, lowest].filter_map(anchor => {
+    offsets = reaches.map(reach => reach - stances[anchor].shift)
+    own = run.filter(at => offsets[at].floor_div(@size) == offsets[first].floor_div(@size))
+    members = own.first_items(@size)
+    is_whole = Set.of(members.map(at => offsets[at])).size == @size
+      and members.has(anchor)
+      and @each_follows(members, (a, b) => @inlets.is_one_way(a.address, b.address))
+    if not is_whole or stances[members[@size - 1]].steps <= stances[first].steps { return none }
+    in_turn(:stepped, members.map(at => (at, offsets[at].floor_mod(@size))))
+  })
+}
+
 fn Reading.agrees_with(self, other: Reading) -> Bool {
   @places.all((at, own) => {
     place = other.places.get(at) else return true
@@ -217,6 +291,10 @@ fn Series.settle(self, rivals: [Reading], edit joints: Joints) {
     if accesses.all(access => access.shape is :loose | :run) { return }
     for access in accesses.filter(access => access.shape != :loose) {
       @add_bridges(access, edit joints)
+      for (from, to) in steps_in(access) {
+        joints.stepped_from[@uses[to].point] = @uses[from].access.element()
+      }
+
       for at, Place { byte, to_come } in access.places {
         var so_far = to_come.complement(@size)
         so_far.add(byte)
@@ -241,7 +319,15 @@ fn Series.settle(self, rivals: [Reading], edit joints: Joints) {
   }
 }
 
+fn steps_in(reading: Reading) -> List<(Int, Int)> {
+  if reading.shape != :stepped { return [] }
+  members = reading.places.keys()
+  List.filled_by(members.size - 1, n => (members[n], members[n + 1]))
+}
+
 fn Series.add_bridges(self, reading: Reading, edit joints: Joints) {
+  for (from, to) in steps_in(reading) { joints.steps.push((@uses[from].point, @uses[to].point)) }
+  if reading.shape == :stepped { return }
   for at, place in reading.places {
     if place.to_come.count() > 1 { joints.bridge_starts.add(@uses[at].point) }
     if place.to_come.count() < @size { joints.bridge_ends.add(@uses[at].point) }

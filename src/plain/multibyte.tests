@@ -36,7 +36,12 @@ pub fn find(
   for site in sites {
     role = roles.get(site.point) else panic("each access has a role")
     touch = Touch { byte: site.access.byte(), role }
-    steps[site.point] = Step { element: site.access.element(), touch }
+    steps[site.point] = Step {
+      element: site.access.element(),
+      touch,
+      stepped_from: joints.stepped_from.get(site.point),
+    }
+
     if role.is_any_byte() and firmware.loops.around(site.point) is some(innermost) {
       in_loops[site.point] = innermost
     }
@@ -83,10 +88,15 @@ pub fn find(
       for stretch in take stretches { found.push((element, stretch)) }
     }
 
-    firsts = touches.at.keys()
-      .filter(point => joints.bridge_starts.has(point))
-      .map(point => (point, Bridge.same_element))
-    crossing = Crossing { touches, joints }
+    var firsts = List<(PointId, Bridge)>()
+    for point, _ in touches.at {
+      if joints.bridge_starts.has(point) { firsts.push((point, :same_element)) }
+      for (from, to) in joints.steps.filter(step => step.0 == point) {
+        firsts.push((point, :step(from, to)))
+      }
+    }
+
+    crossing = Crossing { firmware, touches, joints }
     stretches = search.stretches(firmware, crossing, firsts, (routine, exposure) => {
       is_risky(element, routine, exposure)
     })
@@ -151,7 +161,7 @@ fn groups_of(
   groups
 }
 
-type Step { element: Element, touch: Touch }
+type Step { element: Element, touch: Touch, stepped_from: Element? }
 
 // What an access is waiting for. One that a loop repeats waits for the next turn for as long as
 // it's in that loop, and apart from that only pairs with a lone byte.
@@ -218,7 +228,7 @@ NextByte is Tracker {
 }
 
 fn NextByte.step_to_next_byte(self, point: PointId, step: Step, keep: fn(Wait)) -> Bool {
-  if step.element != @element {
+  if step.element != @element and step.stepped_from != @element {
     // A lone byte becomes part of the loop that it pairs with.
     is_lone =
       not @so_far.is_empty() and not @touches.is_in_gap(@firmware.flow.points[point].address)
@@ -231,14 +241,23 @@ fn NextByte.step_to_next_byte(self, point: PointId, step: Step, keep: fn(Wait)) 
 }
 
 // What a gap in an indexed access is waiting for.
-type Bridge = same_element
+type Bridge = same_element | step(PointId, PointId)
 
-type Crossing { touches: read Touches, joints: read Joints }
+type Crossing { firmware: read Firmware, touches: read Touches, joints: read Joints }
 
 Crossing is Tracker {
   Fact = Bridge
 
   fn step(self, point: PointId, bridge: Bridge, keep: fn(Bridge)) -> Bool {
+    if bridge is :step(from, to) {
+      flow = @firmware.flow
+      if flow.points[from].address < flow.points[point].address < flow.points[to].address {
+        keep(bridge)
+      }
+
+      return point == to
+    }
+
     if @touches.at.has(point) { return @joints.bridge_ends.has(point) }
     keep(bridge)
     false
