@@ -297,20 +297,21 @@ test "a subroutine's access is still whole if a failed check can halt it" {
 }
 
 // Returns the code for each of total's bytes, in any order. Branches can skip any but the last.
-fn skipping_write(edit rng: random.Rng) -> List<Text> {
+fn skipping_write(edit rng: random.Rng, index: Str) -> List<Text> {
   var order: List<Int> = [0, 1, 2, 3]
   rng.shuffle(edit order)
   List.filled_by(4, position => {
     targets = List.filled_by(3 - position, n => position + 1 + n).filter(_ => rng.chance(0.4))
     jumps = targets.map(target => "jz byte{target};").join("")
-    "byte{position}: {jumps} st [total+{order[position]}], r0;"
+    "byte{position}: {jumps} st [total+{order[position]}{index}], r0;"
   })
 }
 
 test "a write whose bytes can be skipped is one access, beside itself or a whole one" (seed: Int) {
   var rng = random.new(seed)
-  bytes = skipping_write(edit rng)
-  var whole = List.filled_by(4, n => "st [total+{n}], r0;")
+  index = each("", "+r1")
+  bytes = skipping_write(edit rng, index)
+  var whole = List.filled_by(4, n => "st [total+{n}{index}], r0;")
   rng.shuffle(edit whole)
   rest = "ei 1; di 1; {each("", whole.join(""))} ei 1; jmp reset"
   expect stretches_in("di 1; {bytes.join("")} {rest}") == ""

@@ -149,3 +149,11 @@ test "a lone byte doesn't hide the gap in a closer stepped run" {
 test "a stepped run that's left early still pairs with a lone byte" {
   expect stretches_in("{low} add r1, 1; jz other; {low} ret; other: ei 1; {low} ret") == "0 1 2 5 6"
 }
+
+test "a write is whole though branches skip some of its bytes, as in a decrement that borrows" {
+  (first, last) = ("st [samples+1+r1], r2;", "st [samples+r1], r0")
+  expect is_whole("jnz last; {first} last: {last}")
+  expect stretches_in("ei 1; jnz last; {first} last: {last}; jmp reset") == "2 3"
+  expect not is_whole("jnz last; {first} mov r1, r3; last: {last}")
+  expect not is_whole("jnz last; {high} last: {low}")
+}
