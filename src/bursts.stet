@@ -61,7 +61,7 @@ pub fn Inlets.is_one_way(self, first: Address, last: Address) -> Bool {
 }
 
 // The same, but it can also be entered by a branch beyond `floor` that otherwise runs through it.
-fn Inlets.is_only_skipped(self, floor: Address, first: Address, last: Address) -> Bool {
+pub fn Inlets.is_only_skipped(self, floor: Address, first: Address, last: Address) -> Bool {
   @between(first, last).all(sources => {
     from = sources.lowest
     sources.highest < last

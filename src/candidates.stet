@@ -47,15 +47,22 @@ pub fn Series.new(
 }
 
 // These are in the order that they finish.
-pub fn Series.candidates(self) -> List<Candidate> {
+pub fn Series.candidates(self, is_write: Bool) -> List<Candidate> {
   leaders = List.filled_by(@touches.size, touch => @leaders_of(touch))
   previous = @previous_in_element()
   var found = List<Candidate>()
   for last in 0..@touches.size {
-    run = @run_to(last, previous)
-    if run is some(parts) { found.push(Candidate { shape: :loose, parts }) }
-    parts = @paths_to(last, leaders) else continue
-    found.push(Candidate { shape: if parts == run { :run } else { :branches }, parts })
+    paths = @paths_to(last, leaders)
+    row = @row_to(last, previous)
+    is_run =
+      row is some(parts) and parts.all(part => @is_one_way(part.leader else part.touch, part.touch))
+    if row is some(parts) and (is_run or (is_write and @is_only_skipped(parts, previous))) {
+      found.push(Candidate { shape: if is_run { :loose } else { :branches }, parts })
+    }
+
+    if paths is some(parts) {
+      found.push(Candidate { shape: if is_run and paths == row { :run } else { :branches }, parts })
+    }
   }
 
   found.append(@stepped_runs())
@@ -83,17 +90,32 @@ fn Series.previous_in_element(self) -> List<Int?> {
   previous
 }
 
-fn Series.run_to(self, last: Int, previous: [Int?]) -> List<Part>? {
+// Goes back from a touch by address, and returns the parts if they have each byte once.
+fn Series.row_to(self, last: Int, previous: [Int?]) -> List<Part>? {
   var parts = List<Part>(), bytes = BitSet(), leader: Int? = last
   for rank in reverse 0..@size {
     touch = try leader
     leader = if rank > 0 { previous[touch] } else { none }
-    if leader is some(earlier) and not @is_one_way(earlier, touch) { return none }
     if not bytes.add(@touches[touch].byte) { return none }
     parts.push(Part { touch, byte: @touches[touch].byte, rank, leader })
   }
 
   parts.reversed()
+}
+
+// Whether a row has one index, and is only entered halfway by branches that skip some of its bytes.
+fn Series.is_only_skipped(self, row: [Part], previous: [Int?]) -> Bool {
+  flow = @firmware.flow
+  floor = previous[row[0].touch].map(touch => @touches[touch].address) else 0
+  row.all(part => {
+    (from, to) = (@touches[part.leader else return true], @touches[part.touch])
+    if not @firmware.inlets.is_only_skipped(floor, from.address, to.address) { return false }
+    onward = graph.reachable([from.point], point => {
+      flow.successors(point).filter(next => from.address < flow.address(next) < to.address)
+    })
+
+    not onward.any(point => @firmware.survey.overwrites(flow, point, @index))
+  })
 }
 
 // Returns a point's touch, if it names the same element as another.

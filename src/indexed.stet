@@ -13,7 +13,7 @@ import ./isa { Register }
 import ./touches { Touch }
 
 // Takes touches that have their bursts' roles.
-pub fn join(firmware: Firmware, edit touches: [Touch], edit sets: ByteSets) {
+pub fn join(firmware: Firmware, edit touches: [Touch], edit sets: ByteSets, is_write: Bool) {
   var groups = Map<(RoutineId, Register), List<Int>>()
   for position, touch in touches {
     index = touch.element.index else continue
@@ -28,7 +28,7 @@ pub fn join(firmware: Firmware, edit touches: [Touch], edit sets: ByteSets) {
 
     series = Series(firmware, positions.map(at => touches[at]), index, sets.size)
     var settled = copy series.touches
-    for _, rivals in overlapping(series.candidates()) {
+    for _, rivals in overlapping(series.candidates(is_write)) {
       settle(series, rivals, edit settled, edit sets)
     }
 

@@ -69,7 +69,7 @@ pub fn Touches.collect(
 
   sets.reset(subject.variable.size)
   @cut(firmware, kind, edit sets)
-  indexed.join(firmware, edit @all, edit sets)
+  indexed.join(firmware, edit @all, edit sets, is_write: kind is :multi_byte_write)
   if @all.any(touch => touch.is_joined) { @cut(firmware, kind, edit sets) }
 
   @has_loops = false

@@ -41,7 +41,7 @@ pub fn Inlets.is_one_way(self, first: Address, last: Address) -> Bool {
 }
 
 // The same, but it can also be entered by a branch beyond `floor` that otherwise runs through it.
-fn Inlets.is_only_skipped(self, floor: Address, first: Address, last: Address) -> Bool {
+pub fn Inlets.is_only_skipped(self, floor: Address, first: Address, last: Address) -> Bool {
   @by_target.all(((target, jump)) => {
     if not first < target <= last { return true }
     from = jump else return false

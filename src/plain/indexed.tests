@@ -26,14 +26,20 @@ data Place { byte: Int, to_come: BitSet }
 data Reading { shape: Shape, last: Int, places: Map<Int, Place> }
 
 // One routine's uses of one index register, in the order of their addresses.
-type Series { firmware: read Firmware, inlets: read Inlets, uses: read List<Use>, size: Int }
+type Series {
+  firmware: read Firmware,
+  inlets: read Inlets,
+  uses: read List<Use>,
+  size: Int,
+  is_write: Bool,
+}
 
-pub fn join(firmware: Firmware, inlets: Inlets, all: [Use]) -> Joints {
+pub fn join(firmware: Firmware, inlets: Inlets, all: [Use], is_write: Bool) -> Joints {
   var joints = Joints {}
   groups = all.group_by(use => (firmware.flow.points[use.point].routine, use.access.operand.index))
   for (_, index), uses in groups {
     if index is none { continue }
-    series = Series { firmware, inlets, uses, size: uses[0].access.variable.size }
+    series = Series { firmware, inlets, uses, size: uses[0].access.variable.size, is_write }
     series.settle_all(series.readings(), edit joints)
   }
 
@@ -101,14 +107,24 @@ fn Series.each_follows(self, members: [Int], follows: fn(Use, Use) -> Bool) -> B
 fn Series.run_to(self, last: Int) -> Reading? {
   siblings = @siblings_to(last)
   members = siblings.last_items(@size)
-  bytes = Set.of(members.map(at => @uses[at].access.byte()))
-  is_run = bytes.size == @size
-    and @each_follows(members, (a, b) => @inlets.is_one_way(a.address, b.address))
-  if is_run {
-    in_turn(:loose, members.map(at => (at, @uses[at].access.byte())))
-  } else {
-    none
+  if Set.of(members.map(at => @uses[at].access.byte())).size < @size { return none }
+  turns = members.map(at => (at, @uses[at].access.byte()))
+  if @each_follows(members, (a, b) => @inlets.is_one_way(a.address, b.address)) {
+    return in_turn(:loose, turns)
   }
+
+  flow = @firmware.flow
+  floor = siblings.get(siblings.size - @size - 1).map(at => @uses[at].address) else 0
+  is_only_skipped = @each_follows(members, (a, b) => {
+    onward = graph.reachable(
+      [a.point],
+      id => @successors(id).filter(next => a.address < flow.points[next].address < b.address),
+    )
+    @inlets.is_only_skipped(floor, a.address, b.address)
+      and not onward.any(id => @changes_index(id))
+  })
+
+  if @is_write and is_only_skipped { in_turn(:branches, turns) } else { none }
 }
 
 fn Series.successors(self, id: PointId) -> List<PointId> {

@@ -22,7 +22,7 @@ pub fn find(
   is_risky: fn(Element, RoutineId, Effect) -> Bool,
 ) -> List<(Element, Stretch)> {
   variable = sites.first()?.access.variable else return []
-  joints = indexed.join(firmware, inlets, in_bursts(firmware, inlets, sites, is_write))
+  joints = indexed.join(firmware, inlets, in_bursts(firmware, inlets, sites, is_write), is_write)
 
   // The rest are cut again, into bursts that have no joined touch of their element inside them.
   var roles = copy joints.roles
