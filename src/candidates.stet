@@ -7,7 +7,7 @@ import bitset { BitSet }
 import graph
 import ./firmware { Firmware }
 import ./flow { PointId }
-import ./isa { Register }
+import ./isa { Address, Register, Word }
 import ./touches { Touch }
 
 pub type Shape =
@@ -30,7 +30,7 @@ pub fn Candidate.last(self) -> Part { @parts[@parts.size - 1] }
 
 // One routine's touches through one index register, in the order of their addresses.
 pub type Series {
-  pub readonly firmware: read Firmware,
+  firmware: read Firmware,
   pub readonly touches: List<Touch>,
   positions: Set<PointId>,
   index: Register,
@@ -68,6 +68,30 @@ pub fn Series.candidates(self, is_write: Bool) -> List<Candidate> {
   found.append(@stepped_runs())
   found.sort_by(candidate => @order_of(candidate.last().touch))
   found
+}
+
+// Returns a candidate's lowest address and its highest.
+fn Series.span(self, candidate: Candidate) -> (Address, Address) {
+  addresses = candidate.parts.map(part => @touches[part.touch].address).sorted()
+  (addresses[0], addresses[addresses.size - 1])
+}
+
+pub fn Series.length(self, candidate: Candidate) -> Int {
+  (lowest, highest) = @span(candidate)
+  highest - lowest
+}
+
+// Returns the instructions in a candidate's span that change the enable register or the save slot.
+pub fn Series.switches_in(self, candidate: Candidate) -> List<Word> {
+  flow = @firmware.flow
+  (lowest, highest) = @span(candidate)
+  (first, end) = flow.points_of(flow.routine_of(@touches[0].point))
+  var words = List<Word>()
+  flow.switches.each_in(first, end, point => if lowest < flow.address(point) < highest {
+    words.push(flow.word(point))
+  })
+
+  words
 }
 
 // This rises along any path, except where it goes back round a loop.

@@ -59,13 +59,13 @@ fn overlapping(found: [Candidate]) -> Map<Size, List<Candidate>> {
 }
 
 fn settle(series: Series, rivals: [Candidate], edit touches: [Touch], edit sets: ByteSets) {
-  accesses = as_they_come(rivals) else {
-    // A run whose index changes may only seem whole, so it only counts if no byte is left over.
-    firm = rivals.filter(rival => rival.shape is not :loose)
+  accesses = as_they_come(rivals)
+  if parts_in(accesses).size < parts_in(rivals).size {
+    firm = firmest(series, rivals, accesses)
     if firm.size < rivals.size {
       for _, fewer in overlapping(firm) { settle(series, fewer, edit touches, edit sets) }
     } else {
-      for candidate in likely(series, firm) { add_bridges(candidate, edit touches) }
+      for candidate in likely(series, rivals) { add_bridges(candidate, edit touches) }
     }
 
     return
@@ -79,18 +79,49 @@ fn settle(series: Series, rivals: [Candidate], edit touches: [Touch], edit sets:
   }
 }
 
-// Takes each candidate that agrees with those before it, and returns them if no touch is left over.
-fn as_they_come(rivals: [Candidate]) -> List<Candidate>? {
-  var places = Map<Int, Part>(), taken = List<Candidate>()
+// Each part is known by its touch.
+type Parts = Map<Int, Part>
+
+fn parts_in(found: [Candidate]) -> Parts {
+  var parts = Parts()
+  for candidate in found {
+    for part in candidate.parts { parts[part.touch] = part }
+  }
+
+  parts
+}
+
+fn clashes(candidate: Candidate, parts: Parts) -> Bool {
+  candidate.parts.any(own => parts.get(own.touch) is some(other) and not own.agrees_with(other))
+}
+
+// Takes each candidate that agrees with those before it.
+fn as_they_come(rivals: [Candidate]) -> List<Candidate> {
+  var parts = Parts(), taken = List<Candidate>()
   for rival in rivals {
-    clashes =
-      rival.parts.any(part => places.get(part.touch) is some(place) and not part.agrees_with(place))
-    if clashes { continue }
-    for part in rival.parts { places[part.touch] = part }
+    if clashes(rival, parts) { continue }
+    for part in rival.parts { parts[part.touch] = part }
     taken.push(rival)
   }
 
-  if rivals.all(rival => rival.parts.all(part => places.has(part.touch))) { taken } else { none }
+  taken
+}
+
+// With a byte left over, a run whose index may change no longer counts. If there are none of those,
+// nor does one that's parted by an `ei`, and would take a byte from an unbroken access.
+fn firmest(series: Series, rivals: [Candidate], accesses: [Candidate]) -> List<Candidate> {
+  if rivals.any(rival => rival.shape is :loose) {
+    return rivals.filter(rival => rival.shape is not :loose)
+  }
+
+  unbroken = parts_in(
+    accesses.filter(access => access.shape is not :run and series.switches_in(access).is_empty())
+  )
+  rivals.filter(rival => {
+    rival.shape is :branches
+      or not clashes(rival, unbroken)
+      or not series.switches_in(rival).any(word => word.may_enable())
+  })
 }
 
 // Leaves out what the bursts have settled, and any candidate that would take a byte from a straight
@@ -100,22 +131,17 @@ fn likely(series: Series, rivals: [Candidate]) -> List<Candidate> {
   for rival in rivals {
     last = series.touches[rival.last().touch].role
     if rival.shape is not :run or not last.is_whole or last.next is not none { continue }
-    run_length = length(series, rival)
+    run_length = series.length(rival)
     for part in rival.parts { runs[part.touch] = (part, run_length) }
   }
 
   rivals.filter(rival => {
-    own_length = length(series, rival)
+    own_length = series.length(rival)
     rival.shape is not :run and rival.parts.all(part => {
       (in_run, run_length) = runs.get(part.touch) else return true
       part.agrees_with(in_run) or own_length < run_length
     })
   })
-}
-
-fn length(series: Series, candidate: Candidate) -> Int {
-  addresses = candidate.parts.map(part => series.touches[part.touch].address).sorted()
-  addresses[addresses.size - 1] - addresses[0]
 }
 
 fn add_bridges(candidate: Candidate, edit touches: [Touch]) {

@@ -157,3 +157,14 @@ test "a write is whole though branches skip some of its bytes, as in a decrement
   expect not is_whole("jnz last; {first} mov r1, r3; last: {last}")
   expect not is_whole("jnz last; {high} last: {low}")
 }
+
+test "a finished access isn't paired with a lone byte that follows its ei" {
+  lone = each(low, high, "add r1, 1; {low}")
+  whole = each(either("a", low) + high, "{low} add r1, 1; {low}", "{high} sub r1, 1; {high}")
+  expect stretches_in("di 1; {whole} ei 1; {lone} ret") == ""
+}
+
+test "the gap before a last byte is reported if the first may as well be the lone one" {
+  expect stretches_in("di 1; {low} {either("a", high)} ei 1; {low} ret") != ""
+  expect stretches_in("{either("a", high)} di 1; {low} ei 1; {high} ret") != ""
+}

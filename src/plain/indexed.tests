@@ -5,7 +5,7 @@ import ./accesses { Access, Element }
 import ./bursts { Inlets, Role }
 import ./firmware { Firmware }
 import ./flow { PointId }
-import /src/isa { Address }
+import /src/isa { Address, Instruction }
 
 pub data Use { point: PointId, address: Address, access: Access, role: Role }
 
@@ -285,12 +285,17 @@ fn Reading.agrees_with(self, other: Reading) -> Bool {
   })
 }
 
-fn exact_cover(rivals: [Reading]) -> List<Reading>? {
+fn as_they_come(rivals: [Reading]) -> List<Reading> {
   var taken = List<Reading>()
   for rival in rivals {
     if taken.all(other => other.agrees_with(rival)) { taken.push(rival) }
   }
 
+  taken
+}
+
+fn exact_cover(rivals: [Reading]) -> List<Reading>? {
+  taken = as_they_come(rivals)
   is_exact =
     rivals.all(rival => rival.places.all((at, _) => taken.any(each => each.places.has(at))))
   if is_exact { taken } else { none }
@@ -299,6 +304,15 @@ fn exact_cover(rivals: [Reading]) -> List<Reading>? {
 fn Series.length(self, reading: Reading) -> Int {
   members = reading.places.keys().sorted()
   @uses[members[members.size - 1]].address - @uses[members[0]].address
+}
+
+fn Series.code_in(self, reading: Reading) -> List<Instruction> {
+  flow = @firmware.flow
+  start = @uses[reading.places.keys().sorted()[0]]
+  points = flow.routines[flow.points[start.point].routine].points.map(id => flow.points[id])
+  points
+    .filter(point => 0 < Int(point.address) - start.address < @length(reading))
+    .map(point => point.instruction)
 }
 
 fn Series.settle(self, rivals: [Reading], edit joints: Joints) {
@@ -322,6 +336,20 @@ fn Series.settle(self, rivals: [Reading], edit joints: Joints) {
   }
 
   if certain != rivals { return @settle_all(certain, edit joints) }
+
+  // An `ei` marks the end of an access that has nothing of the kind inside it.
+  unbroken = as_they_come(rivals).filter(access => {
+    access.shape != :run
+      and @code_in(access).all(code => code is not :enable(_) | :disable(_) | :save | :restore)
+  })
+
+  kept = rivals.filter(rival => {
+    is_parted =
+      rival.shape != :branches and @code_in(rival).any(code => code is :enable(_) | :restore)
+    not is_parted or unbroken.all(access => access.agrees_with(rival))
+  })
+
+  if kept != rivals { return @settle_all(kept, edit joints) }
 
   // Some byte is lone. Each new shape is checked, unless a straight run has a better claim.
   runs = certain.filter(
