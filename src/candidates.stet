@@ -18,7 +18,11 @@ pub type Shape =
 
 // One of a candidate's touches, by its position in the series. `rank` is how many bytes come before
 // it, and `leader` is a touch that can have the last of those.
-pub data Part { touch: Int, byte: u16, rank: Int, leader: Int? }
+pub data Part { touch: u16, byte: u16, rank: u16, leader: u16? }
+
+fn Part.new(touch: Int, byte: Int, rank: Int, leader: Int?) -> Part {
+  Part { touch: u16(touch), byte: u16(byte), rank: u16(rank), leader: leader.map(at => u16(at)) }
+}
 
 // Two candidates can share a touch, as paths through one access do, if they agree about it.
 pub fn Part.agrees_with(self, other: Part) -> Bool { @byte == other.byte and @rank == other.rank }
@@ -121,7 +125,7 @@ fn Series.row_to(self, last: Int, previous: [Int?]) -> List<Part>? {
     touch = try leader
     leader = if rank > 0 { previous[touch] } else { none }
     if not bytes.add(@touches[touch].byte) { return none }
-    parts.push(Part { touch, byte: @touches[touch].byte, rank, leader })
+    parts.push(Part(touch, @touches[touch].byte, rank, leader))
   }
 
   parts.reversed()
@@ -178,12 +182,7 @@ fn Series.paths_to(self, last: Int, leaders: [List<Int>]) -> List<Part>? {
   var parts = List<Part>(), layer = Map.of_pairs([(last, BitSet.of([@touches[last].byte]))])
   for rank in reverse 1..@size {
     for touch, to_come in replace(edit layer, Map()) {
-      parts.push(Part {
-        touch,
-        byte: @touches[touch].byte,
-        rank,
-        leader: try leaders[touch].first(),
-      })
+      parts.push(Part(touch, @touches[touch].byte, rank, try leaders[touch].first()))
 
       for leader in leaders[touch] {
         var bytes = copy to_come
@@ -199,7 +198,7 @@ fn Series.paths_to(self, last: Int, leaders: [List<Int>]) -> List<Part>? {
   }
 
   for touch, _ in layer {
-    parts.push(Part { touch, byte: @touches[touch].byte, rank: 0, leader: none })
+    parts.push(Part(touch, @touches[touch].byte, rank: 0, leader: none))
   }
 
   is_each_once = Set.of(parts.map(part => part.touch)).size == parts.size

@@ -97,7 +97,7 @@ fn Series.run_from(self, first: Int, anchor: Int, stances: [Stance]) -> List<Par
       break
     }
 
-    parts.push(Part { touch, byte: u16(byte), rank: parts.size, leader })
+    parts.push(Part(touch, byte, parts.size, leader))
     if parts.size == @size { break }
   }
 

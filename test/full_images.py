@@ -122,6 +122,25 @@ def shaped():
     return code + writer_of(count), words(count), 3 * count // 2
 
 
+def indexed():
+    """Thousands of reads share an index, and step it or branch. Half of them are protected."""
+    count = 1900
+    low, high = "ld r0, [v0+r1]", "ld r2, [v0+1+r1]"
+    code = ["reset: ei 1"]
+    for n in range(count):
+        by_branches = [f"jz a{n}", low, f"jmp b{n}", f"a{n}: {low}", f"b{n}: {high}"]
+        for read in [low, "add r1, 1", low], by_branches:
+            code += ["di 1"] + read + ["ei 1"] if n % 2 else read
+    return code + ["jmp reset"] + writer_of(1), ["v0 0 2 100"], count
+
+
+def stepped():
+    """One run steps through 256 bytes again and again, so an element could begin at any read."""
+    count = 36
+    code = ["reset: ei 1"] + ["ld r0, [v0+r1]", "add r1, 1"] * 256 * count + ["jmp reset"]
+    return code + writer_of(1), ["v0 0 256"], count
+
+
 def nested():
     """Each of 1,000 loops is inside the last, and copies a value of its own."""
     count = 1000
@@ -208,7 +227,7 @@ def check(shape):
 
 
 # The shapes that are left out here are run by slow/hostile.sh.
-SHAPES = """compiled layered tangled flat deep wide tails shaped nested ring knot shifted
-    shuffled""".split()
+SHAPES = """compiled layered tangled flat deep wide tails shaped indexed stepped nested ring knot
+    shifted shuffled""".split()
 for name in sys.argv[1:] or SHAPES:
     check(globals()[name])
