@@ -92,12 +92,18 @@ fn to_next_byte(ground: Ground, sets: ByteSets, leg: Leg, progress: Progress) ->
     return if ground.is_tangled(callee) { :visit(progress) } else { :enter }
   }
 
-  // A whole burst leaves the same bytes to come however it's shared out, unless it's left early.
+  // A whole burst that began with these bytes finishes its own access, whatever it has called.
   touch = ground.touch_at(leg.point) else return :pass
+  so_far = progress.so_far()
+  is_the_rest = touch.role.continues(sets, so_far)
+    and sets.count(so_far) + sets.count(touch.role.to_come) == sets.size
+  if touch.role.is_whole and is_the_rest { return :stop }
+
+  // Any other leaves the same bytes to come however it's shared out, unless it's left early.
   flow = ground.firmware.flow
   block_end = flow.address(flow.blocks[flow.block_of(leg.point)].last)
   if touch.role.is_whole and (touch.role.next else block_end) <= block_end { return :pass }
-  if sets.has(progress.so_far(), touch.byte) { :stop } else { :reject }
+  if sets.has(so_far, touch.byte) { :stop } else { :reject }
 }
 
 // A burst keeps its bytes together, as in "high, low, high", unless sharing them out makes every

@@ -197,3 +197,9 @@ test "recursion that isn't between two bytes isn't refused" {
   peek = "f: {each(low, high)} jz end; call f; end: ret"
   expect verdict_on("reset: call f; {gap} {low} {high} {gap} jmp reset; {peek}; {others}") == :clean
 }
+
+test "a straight run around any recursion is judged by its own bytes" {
+  peek = "f: {low} jz end; call f; end: ret"
+  source = "reset: {low} call f; {gap} {high} call get_high; call get_low; ret; {peek}; {others}"
+  expect verdict_on(source) == :race
+}

@@ -274,6 +274,11 @@ fn Ground.to_next_byte(self, point: PointId, progress: Progress) -> Move {
   }
 
   touch = @touch_at(point) else return :pass
+  if touch.role.is_whole
+      and touch.role.to_come == bytes_of(progress).complement(@touches.variable.size) {
+    return :stop
+  }
+
   certain = graph.reachable([point], id => [flow.only_after(id)].filter_map(next => next))
   can_be_left = touch.role.next is some(next) and certain.all(id => flow.points[id].address != next)
   if touch.role.is_whole and not can_be_left { return :pass }
