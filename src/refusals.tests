@@ -158,6 +158,10 @@ test "recursion through parts of reads is judged rightly, or refused" (seed: Int
   _ = check_recursion(seed)
 }
 
+test "recursion is refused where it only misleads a burst, or a look ahead" {
+  expect check_recursion(each(14338, 18453, 19847, 21255, 25587, 31358, 42497, 57575)) == :refused
+}
+
 test "plenty of the random recursion is judged, and plenty is refused" {
   set_time_limit(120s)
   verdicts = List.filled_by(300, seed => check_recursion(seed))
