@@ -1,20 +1,10 @@
 # Notes
 
 ## Open questions
-- Which access does a lone byte belong to? An image can't say, so bytes are counted as they come,
-  with the exceptions under "Other rules". That can go either way. "Low, `di`, high, low, `ei`,
-  high" is reported as two exposed accesses, though it may be one protected access between two lone
-  bytes. "`di`, high, `call` low, `ei`, `call` high" is clean, though it may be a lone byte and then
-  an exposed access. A protected increment that stops early is reported too, if subroutines next
-  read its high byte and then its low one. Should every doubtful case be reported both ways?
-- Two kinds of code can be read as whole accesses in a way that breaks rule 8 or 9. "Low, `loop:`
-  gap, high, low, `jmp loop`" is clean, as a lone byte before whole accesses. "Low, `call` (high,
-  gap, low), high" is reported, as one access inside another. Are those the right readings?
-- Should an indexed element count as whole when it isn't one straight run, as with "`[a+r1]`, `add
-  r1, 1`, `[a+r1]`"? Today it's reported in a main loop even if it's protected.
-- Do two jumps back to one instruction make one loop or two? They're taken as one, which errs
-  towards a report. The exception is a loop with no way out, where the conditional ones make an
-  inner loop.
+- Where does an element begin, when its index is stepped? The index is taken to be a whole number of
+  elements at the first byte, or else where it's lowest. So "`[a+r1]`, `sub r1, 1`, `[a+r1]`" is a
+  whole access, and "`[a+1+r1]`, `add r1, 1`, `[a+1+r1]`" isn't.
+- Does an indexed address wrap round? It's taken not to, so 0xffff isn't just before address 0.
 
 ## Rules that must always hold
 1. If any path reaches a sequence with a competing interrupt enabled, I'm told about it.
@@ -24,9 +14,9 @@
 5. A shared subroutine is judged call by call: one careless caller exposes it, and doesn't get a
    careful caller blamed.
 6. Protecting the stretch that I'm shown ends the race, and the stretch has nothing to spare.
-7. Firmware that can't be followed is refused, and never passed as clean.
-8. If each whole access to a value is protected from its first byte to its last, I'm told of no
-   multi-byte race on it, whatever their shapes, however often they run and in whatever order.
+7. Firmware that the checker can't follow, or gives up on, is refused, and never passed as clean.
+8. If each whole access to a value or an element is protected from its first byte to its last, I'm
+   told of no multi-byte race on it, whatever their shapes, however often they run and in any order.
 9. If a competing handler can cut in between two bytes of such an access, on any path, I'm told.
 
 ## Other rules
@@ -43,13 +33,21 @@
   the call. An endless loop that begins with whole accesses isn't paired with a byte from before.
 - Recursive subroutines make only whole accesses if they do so once their calls of one another are
   left out. In a cycle of up to 16, so does any one that does once the calls of itself are left out.
+  Recursion that can go round without any such subroutine is refused only if an access is open at a
+  call into it, and a later byte, outside any whole straight run, could carry that access on.
 - A lone byte before a copying loop is over when that loop is. An access that some path leaves
   unfinished counts as a lone byte, and only the next access after a loop can pair with it.
 - Writes of each byte in turn count as one straight run even if branches can skip some of them, as
   in a decrement that borrows. Reads don't.
 - An endless loop, or a call that never returns, leaves an access unfinished only in a routine that
   can't return after one of its bytes. Otherwise it's taken for a failed check, and is ignored.
-- Indexed accesses that take a whole element in one straight run are a whole access, even in a loop.
+- Indexed bytes in branches are only whole if every path to the last has all the others, or they're
+  writes that count as one straight run. A call changes an index if it can write that register on a
+  path that returns, even by adding a constant.
+- If a lone indexed byte leaves it doubtful which bytes make a stepped or branching access, they're
+  paired as other indexed accesses are. That access's gaps are checked too, unless it would take a
+  byte from a straight run that's at least as close. But an `ei` or a `restore` in a straight run
+  ends such an access, if nothing inside the access switches or saves the lines.
 - A multi-byte read or a read-modify-write competes with a handler's writes. A multi-byte write also
   competes with its reads. Any byte of the same value counts.
 - Elements of an array are told apart only if both addresses are fixed.

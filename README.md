@@ -45,9 +45,9 @@ hex or `0b` binary.
 
 An indexed access is filed under the variable that holds its address. `check` and `handlers` refuse
 it if that byte isn't in the map, or is just before a variable of more than one byte in all. That's
-how `buffer[i-1]` may be compiled, and the image can't say which variable is meant. If it's the later
-one, subtract from the index instead, so that the address is the variable's own. If it's the earlier
-one, leave a spare byte between the two.
+how `buffer[i-1]` may be compiled, and the image can't say which variable is meant. If it's the
+later one, subtract from the index instead, so that the address is the variable's own. If it's the
+earlier one, leave a spare byte between the two.
 
 ## Where an access ends
 
@@ -55,13 +55,33 @@ Registers' values aren't tracked, so every branch is taken to go both ways. An a
 once it has touched every byte of the value, whether in one run, in separate branches, in a shared
 tail or in separate subroutines. It isn't paired with the next one.
 
-If an indexed read or write is repeated by a loop in its own routine, the access is over once the
-code leaves the innermost loop around it. It isn't then paired with a later run of that loop, with
-another such loop, or with an access that takes the whole value. A lone byte before or after the
-loop still pairs with it. If a competing handler can cut in between two turns, that's a race, and
-the stretch is that loop. Any other indexed access that doesn't take a whole element pairs with
-whatever comes next, so one that's in a subroutine, with the loop in its caller, can be reported
-though it's protected. [NOTES.md](NOTES.md) has the finer rules.
+Indexed reads, or writes, that take every byte of an element through one index register are a whole
+access, in any order and even in a loop, if they have one of these shapes:
+
+- One straight run, whose addresses name each byte.
+- One straight run, in which the index changes only by `add` or `sub` of a constant. That counts
+  towards the address, as in "`[table+r1]`, `add r1, 1`, `[table+r1]`".
+- Different branches of one routine, with no change of the index between them.
+
+If any other indexed read or write is repeated by a loop in its own routine, the access is over once
+the code leaves the innermost loop around it. It isn't then paired with a later run of that loop,
+with another such loop, or with an access that takes the whole value. A lone byte before or after
+the loop still pairs with it. If a competing handler can cut in between two turns, that's a race,
+and the stretch is that loop. With no such loop it pairs with whatever comes next, so one that's in
+a subroutine, with the loop in its caller, can be reported though it's protected.
+
+Some code can be read in two ways, and either could be wrong. [NOTES.md](NOTES.md) has the finer
+rules.
+
+- **Lone bytes** are mostly counted as they come. "Low, `di`, high, low, `ei`, high" is reported as
+  two exposed accesses, though it may be one protected access between two lone bytes. "`di`, high,
+  `call` low, `ei`, `call` high" is clean, though it may be a lone byte and then an exposed access.
+- **A subroutine that looks whole is taken to be.** "Low, `call` (high, gap, low), high" is
+  reported, as one access inside another.
+- **A protected increment that stops early** is reported if subroutines next read its high byte and
+  then its low one.
+- **Two jumps back to one instruction make one loop,** which errs towards a report. In a loop with
+  no way out, though, the conditional ones make an inner loop.
 
 ## When `check` gives up
 
@@ -129,24 +149,28 @@ up to eight handlers, on any lines and at any priorities, and switches its lines
   stretches, handlers and competing accesses, and advise just the lines that are needed. Its advice
   has to end each race, unless it comes with a warning. The firmware has recursion, arrays and
   values of up to 65 bytes. Those are taken in any order by straight runs, branches, shared tails,
-  loops, and subroutines for one byte or several. Some values have lone bytes, and some have
-  comparisons, writes and increments that stop early, but the other accesses to those are straight
-  runs. Other mixtures, where it's doubtful which access a byte belongs to, are tested by examples.
+  loops, and subroutines for one byte or several. An index may step from byte to byte. Some values
+  have lone bytes, and some have comparisons, writes and increments that stop early, but the other
+  accesses to those are straight runs. Other mixtures, where it's doubtful which access a byte
+  belongs to, are tested by examples.
 - **Code of any shape** (src/tangles.tests), with tangled jumps and overlapping instructions. The
   checker has to refuse just the images that can't be followed, find just the same code, and let
   each handler cut in at just the same instructions. Each handler that it names has to have an
   access to the variable that could compete, and be able to run in the stretch. The call that it
   blames has to expose the stretch, and a call that ends a stretch has to get a warning just if it
-  can undo the advice. This test can't tell if a sequence is missed.
+  can undo the advice. This test can't tell if a sequence is missed, or if `check` gives up on a
+  value needlessly.
 
 src/wholes.tests makes code whose reads are whole on every path, though they're spread over any
 blocks and routines, even ones that halt. Each gap inside a read has to be a race if it's exposed.
-It has one handler, and no recursion or indexes.
+It has one handler and no recursion, and its indexed reads each stay in one routine.
+src/refusals.tests does the same with recursion, and with bytes that are each taken or skipped. Each
+answer has to be right, or a refusal.
 
 src/plain/ has a second checker, which is written without regard for speed, and is the easier one to
 read. The two have to print the same on both kinds of firmware, and on random code that spills
-values or leaves them parked. They share the decoder, the table of operations, the readers of the
-files, the rule for priorities and the arithmetic of paths.
+values, leaves them parked or indexes stray bytes. They share the decoder, the table of operations,
+the readers of the files, the rule for priorities and the arithmetic of paths.
 
 ## Speed
 
@@ -154,13 +178,13 @@ On four cores, `check` takes 15 to 25 ms and up to 16 MB for a full 64 KiB image
 compiled firmware, with 3,000 to 5,000 races. On one core it takes three times as long, in 9 MB.
 test/compiler.py makes such images, and slow/timing.py times any builds on twenty of them.
 
-The eleven awkward images in test/full_images.py take from 0.01 seconds to two seconds each, and up
-to 140 MB. The time grows with the number of sequences, times the code that each stays open across,
-and code that many routines jump into is analyzed once for each. So is code that's inside many
-nested copying loops: 3,000 of them on one value take 7 seconds and 1 GB. Two images in slow/ are
-built to be slow. One with 41,000 races takes 5 seconds, and one that reads a 10,000-byte value a
-byte at a time, with a branch around each read, takes half a minute and 3 GB.
+The fourteen awkward images in test/full_images.py take from 0.01 seconds to two seconds each, and
+up to 140 MB. The time grows with the number of sequences, times the code that each stays open
+across, and code that many routines jump into is analyzed once for each. So is code that's inside
+many nested copying loops: 3,000 of them on one value take 7 seconds and 1 GB. An image in slow/
+with 41,000 races takes 5 seconds.
 
-Two other shapes take a time that grows with the square of their size. If 3,000 routines can each
+Three other shapes take a time that grows with the square of their size. If 3,000 routines can each
 jump to the reset code that calls them all, `check` takes most of a minute and 1.2 GB. Shifting an
-array of 10,000 bytes along with no loop takes half a minute.
+array of 10,000 bytes along with no loop takes half a minute. If one routine has 9,000 indexed reads
+of one value, with a branch around each, that takes 3 seconds.
