@@ -4,6 +4,8 @@
 - Where does an element begin, when its index is stepped? The index is taken to be a whole number of
   elements at the first byte, or else where it's lowest. So "`[a+r1]`, `sub r1, 1`, `[a+r1]`" is a
   whole access, and "`[a+1+r1]`, `add r1, 1`, `[a+1+r1]`" isn't.
+- Should an access that stops early pair with a whole one through another index register? Its lone
+  byte does, so the two are reported even if each is protected.
 - Does an indexed address wrap round? It's taken not to, so 0xffff isn't just before address 0.
 
 ## Rules that must always hold
