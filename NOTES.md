@@ -1,15 +1,13 @@
 # Notes
 
 ## Open questions
-- Where does an element begin, when its index is stepped? The index is taken to be a whole number of
-  elements at the first byte, or else where it's lowest. So "`[a+r1]`, `sub r1, 1`, `[a+r1]`" is a
-  whole access, and "`[a+1+r1]`, `add r1, 1`, `[a+1+r1]`" isn't.
-- Should an access that stops early pair with a whole one through another index register? Its lone
-  byte does, so the two are reported even if each is protected.
-- Does an indexed address wrap round? It's taken not to, so 0xffff isn't just before address 0.
+- Should a label with no instruction of its own, at the end of a routine, name the routine that
+  follows? It does, since it's the first of a tie. So that routine's entries change if the two are
+  moved apart, and its races are then shown again.
 
 ## Rules that must always hold
-1. If any path reaches a sequence with a competing interrupt enabled, I'm told about it.
+1. If any path reaches a sequence with a competing interrupt enabled, I'm told about it, unless I've
+   accepted its race.
 2. I'm never told about a handler that couldn't be enabled there.
 3. I'm never told about a handler that doesn't outrank the running code.
 4. Two reads never conflict.
@@ -19,7 +17,12 @@
 7. Firmware that the checker can't follow, or gives up on, is refused, and never passed as clean.
 8. If each whole access to a value or an element is protected from its first byte to its last, I'm
    told of no multi-byte race on it, whatever their shapes, however often they run and in any order.
-9. If a competing handler can cut in between two bytes of such an access, on any path, I'm told.
+9. If a competing handler can cut in between two bytes of such an access, on any path, I'm told,
+   unless I've accepted that race.
+10. A race is left out only if each of its entries has a line that holds. Accepting never overrides
+    a refusal.
+11. What `accept` prints gives a clean run, and still does once labeled routines merely move, given
+    fresh labels.
 
 ## Other rules
 - A multi-byte access is a read of one byte of a value and the next read of another, or the same for
@@ -50,6 +53,12 @@
   paired as other indexed accesses are. That access's gaps are checked too, unless it would take a
   byte from a straight run that's at least as close. But an `ei` or a `restore` in a straight run
   ends such an access, if nothing inside the access switches or saves the lines.
+- A stepped index is taken to be a whole number of elements at the first byte, or else where it's
+  lowest. So "`[a+r1]`, `sub r1, 1`, `[a+r1]`" is a whole access, and "`[a+1+r1]`, `add r1, 1`,
+  `[a+1+r1]`" isn't.
+- The lone byte of an access that stops early pairs with a whole access through another index
+  register, so the two are reported even if each is protected.
+- An indexed address doesn't wrap round, so 0xffff isn't just before address 0.
 - A multi-byte read or a read-modify-write competes with a handler's writes. A multi-byte write also
   competes with its reads. Any byte of the same value counts.
 - Elements of an array are told apart only if both addresses are fixed.
@@ -65,3 +74,8 @@
 - Code that no vector leads to is ignored, and so are the sequences in a handler that never starts.
 - An image is refused if its code can reach an illegal instruction or leave the image, or if its
   handlers aren't just those in the priorities.
+- A label in a labels file is a name as in assembly source, and may have any address up to 0xffff.
+- An accepted line is malformed only if it hasn't six words or its COUNT is wrong. Any word will do
+  for a name, so `18` for the routine at `0x0012` makes the line stale.
+- A handler that only lets another in, as in "let in by uart", adds no entry.
+- The numbers in a draft, and after `Accepted:` and `Stale:`, have no commas.
