@@ -3,8 +3,16 @@ import ./isa { Address, Condition, Instruction, Operand, Operation, Register, So
 import ./syntax { Row }
 import ./variables { VariableMap }
 
+pub fn assemble(source: Str, map: VariableMap) -> List<u8> { image_and_labels(source, map).0 }
+
+// Has a line NAME ADDRESS for each label, in the order of the source.
+pub fn labels_text(source: Str, map: VariableMap) -> Text {
+  (_, labels) = image_and_labels(source, map)
+  labels.map((name, address) => "{name} {isa.address_text(address)}\n").join("")
+}
+
 // The labels `reset` and `irq0` to `irq7` fill the vector table.
-pub fn assemble(source: Str, map: VariableMap) -> List<u8> {
+fn image_and_labels(source: Str, map: VariableMap) -> (List<u8>, Map<Text, Address>) {
   // No instruction's size depends on a label, so a first pass can place them all.
   var labels = Map<Text, Address>(), statements = List<Row>(), size = isa.vector_table_size
   for row in syntax.rows(source) {
@@ -31,7 +39,7 @@ pub fn assemble(source: Str, map: VariableMap) -> List<u8> {
     image.append(isa.encode(parse_instruction(row, map, label => labels.get(label))))
   }
 
-  image
+  (image, labels)
 }
 
 fn too_large(row: Row) -> syntax.BadLine { row.problem("the code doesn't fit in 64 KiB") }

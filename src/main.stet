@@ -21,6 +21,8 @@ type Command =
   | handlers(image: cli.File, map: cli.File, priorities: cli.File)
   // write an image to standard output
   | assemble(source: cli.File, map: cli.File)
+  // list each label's address
+  | labels(source: cli.File, map: cli.File)
 
 Command is cli.Cli
 
@@ -65,6 +67,10 @@ fn run(command: Command) -> Outcome {
     :assemble(source, map_file) => {
       map = parse_file(map_file, text => variables.parse(text))
       Outcome { output: [parse_file(source, text => assembly.assemble(text, map))] }
+    }
+    :labels(source, map_file) => {
+      map = parse_file(map_file, text => variables.parse(text))
+      Outcome { output: [parse_file(source, text => assembly.labels_text(text, map)).into_bytes()] }
     }
   }
 }

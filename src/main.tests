@@ -330,3 +330,28 @@ test "an indexed read that steps its index to the next byte is one access" with 
       """)
   })
 }
+
+const reviewed_map = "ticks 0x0100 2\nevents 0x0104 1\nspeed 0x0106 2\n"
+
+const two_races =
+  "reset: ei 1; loop: nop; call now; ld r0, [events]; and r0, 0x7e; st [events], r0;"
+    + "jmp loop; now:; get_ticks: {exposed_read}; irq0: inc [ticks]; inc [events]; ret"
+
+test "labels lists each label in the order of the source" with scenarios {
+  with_tool(() => {
+    write_file("source", two_races.replace(";", "\n"))
+    write_file("map", reviewed_map)
+    expect run_command("labels source map") == CommandResult {
+      stdout: "reset 0x0012\nloop 0x0014\nnow 0x0024\nget_ticks 0x0024\nirq0 0x002b\n",
+    }
+  })
+}
+
+test "labels refuses what assemble refuses" with scenarios {
+  source = each("ret", "reset: jmp away", "reset:\nreset:", "reset: inc [tocks]")
+  with_tool(() => {
+    write_file("source", source)
+    refusal = run_command("assemble source map")
+    expect refusal.exit_code == 2 and run_command("labels source map") == refusal
+  })
+}
