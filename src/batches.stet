@@ -3,6 +3,7 @@ import parallel
 import ./accesses { VariableId }
 import ./firmware { Firmware }
 import ./flow { BadFirmware }
+import ./labels { Labels }
 import ./races { Checker }
 import ./wording { Names }
 
@@ -27,7 +28,7 @@ type Job { batch: Batch, checker: Box<Checker>? }
 type Done { position: Int, section: Section, checker: Box<Checker> }
 
 // Returns the sections in the order of their variables, or fails for the first that's refused.
-pub fn check_all(firmware: Firmware, at_once: Int) -> List<Section> {
+pub fn check_all(firmware: Firmware, labels: Labels, at_once: Int) -> List<Section> {
   require at_once > 0
 
   names = Names.of(firmware.flow)
@@ -37,7 +38,7 @@ pub fn check_all(firmware: Firmware, at_once: Int) -> List<Section> {
     Agenda { batches, sections },
     at_once,
     next: (edit agenda) => agenda.next_job(),
-    run: (take job) => job.run(firmware, names),
+    run: (take job) => job.run(firmware, names, labels),
     finish: (edit agenda, take done) => {
       agenda.sections[done.position] = take done.section
       agenda.idle.push(take done.checker)
@@ -72,7 +73,7 @@ fn batches_of(firmware: Firmware) -> List<Batch> {
 
 fn Agenda.next_job(edit self) -> Job? { Job { batch: try @batches.pop(), checker: @idle.pop() } }
 
-fn Job.run(take self, firmware: Firmware, names: Names) -> Done {
+fn Job.run(take self, firmware: Firmware, names: Names, labels: Labels) -> Done {
   var checker = (take @checker) else Box.of(Checker(firmware)), section = Section {}
   for id in @batch.first..@batch.end {
     has_races = checker.value.check(firmware, id) catch e {
@@ -81,7 +82,14 @@ fn Job.run(take self, firmware: Firmware, names: Names) -> Done {
     }
 
     if not has_races { continue }
-    section.races += wording.add_finding(edit section.text, firmware, names, id, edit checker.value)
+    section.races += wording.add_finding(
+      edit section.text,
+      firmware,
+      names,
+      labels,
+      id,
+      edit checker.value,
+    )
     section.variables += 1
   }
 

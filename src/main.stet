@@ -7,6 +7,7 @@ import ./assembly
 import ./firmware { Firmware }
 import ./flow { BadFirmware }
 import ./isa
+import ./labels { Labels }
 import ./priorities
 import ./races
 import ./report
@@ -16,13 +17,17 @@ import ./variables
 // Finds the accesses in firmware that an interrupt handler could disturb.
 type Command =
   // list the sequences that a handler could disturb
-  | check(image: cli.File, map: cli.File, priorities: cli.File)
+  | check(image: cli.File, map: cli.File, priorities: cli.File, CheckOptions)
   // say what each handler touches, and where it can cut in
   | handlers(image: cli.File, map: cli.File, priorities: cli.File)
   // write an image to standard output
   | assemble(source: cli.File, map: cli.File)
   // list each label's address
   | labels(source: cli.File, map: cli.File)
+
+data CheckOptions {
+  labels: cli.File?,  // name routines and calls by these labels
+}
 
 Command is cli.Cli
 
@@ -47,15 +52,20 @@ fn load(image_file: cli.File, map_file: cli.File, priorities_file: cli.File) -> 
   firmware.analyze(image, map, handlers) catch e { fail bad_image(image_file, e) }
 }
 
+fn load_labels(file: cli.File?) -> Labels {
+  parse_file(file else return Labels(), text => labels.parse(text))
+}
+
 fn bad_image(file: cli.File, problem: BadFirmware) -> BadInput {
   BadInput { message: "{file.path()}: {problem.message}" }
 }
 
 fn run(command: Command) -> Outcome {
   match command {
-    :check(image, map, ranks) => {
+    :check(image, map, ranks, options) => {
       loaded = load(image, map, ranks)
-      (output, has_races) = report.races_text(loaded, cores.count()) catch e {
+      names = load_labels(options.labels)
+      (output, has_races) = report.races_text(loaded, names, cores.count()) catch e {
         fail bad_image(image, e)
       }
 

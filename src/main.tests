@@ -78,10 +78,15 @@ test "check exits with 0 if there are no races" with scenarios {
 
 const values_map = "ticks 0x0100 2\nspeed 0x0104 2\ntotal 0x0108 4\ncopy 0x010c 4\n"
 
-// Checks the source, in which a semicolon ends a line, with the timer on line 0.
-fn check_source(source: Str, map: Str = values_map) -> CommandResult {
+// In the source, a semicolon ends a line.
+fn write_firmware(source: Str, map: Str) {
   write_file("image", assembly.assemble(source.replace(";", "\n"), variables.parse(map)))
   write_file("map", map)
+}
+
+// Checks the source, with the timer on line 0.
+fn check_source(source: Str, map: Str = values_map) -> CommandResult {
+  write_firmware(source, map)
   run_command("check image map ranks")
 }
 
@@ -353,5 +358,41 @@ test "labels refuses what assemble refuses" with scenarios {
     write_file("source", source)
     refusal = run_command("assemble source map")
     expect refusal.exit_code == 2 and run_command("labels source map") == refusal
+  })
+}
+
+test "check names the routines and the calls that have a label at or before them" with scenarios {
+  with_tool(() => {
+    write_firmware(two_races, reviewed_map)
+    write_file("labels", "# reset has none\nirq0 0x002b\nnow 36\nget_ticks 0x0024\nloop 0x0014\n")
+    expect run_command("check image map ranks --labels labels") == CommandResult {
+      exit_code: 1,
+      stdout: """
+        ticks (2 bytes at 0x0100)
+          competing accesses
+            0x002b  inc [ticks]                   by timer
+          multi-byte read in the routine at 0x0024 (now)
+            0x0024  ld r0, [ticks]
+            0x0027  ld r1, [ticks+1]
+            timer can cut into main, as in the call at 0x0015 (loop+1)
+            protect 0x0024-0x0027 (2 instructions) with di 0x01
+
+        events (1 byte at 0x0104)
+          competing accesses
+            0x002e  inc [events]                  by timer
+          read-modify-write in the routine at 0x0012
+            0x0018  ld r0, [events]
+            0x001e  st [events], r0
+            timer can cut into main
+            protect 0x0018-0x001e (3 instructions) with di 0x01
+
+        2 races in 2 variables.
+
+        """,
+    }
+
+    write_file("labels", "now 36\nnow 36")
+    expect run_command("check image map ranks --labels labels")
+      == refused("labels:2: now is listed twice")
   })
 }

@@ -3,15 +3,20 @@ import ./accesses { Access, Subject }
 import ./batches
 import ./firmware { Firmware }
 import ./isa { Address, Line, address_text }
+import ./labels { Labels }
 import ./listing { Run }
 import ./outlines
 import ./wording
 
 // Returns the pieces of the report, and whether it has any races.
-pub fn races_text(firmware: Firmware, core_count: Int = 1) -> (List<List<u8>>, Bool) {
+pub fn races_text(
+  firmware: Firmware,
+  labels: Labels = Labels(),
+  core_count: Int = 1,
+) -> (List<List<u8>>, Bool) {
   require core_count > 0
 
-  sections = batches.check_all(firmware, at_once: core_count)
+  sections = batches.check_all(firmware, labels, at_once: core_count)
   races = sections.sum(section => section.races)
   variables = sections.sum(section => section.variables)
   var pieces = List<List<u8>>()

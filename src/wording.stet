@@ -1,8 +1,9 @@
-// Words one variable's races. A report can be megabytes long, so nothing here builds a Text.
+// Words one variable's races. A report can be megabytes long, so only names are built as Texts.
 import ./accesses { VariableId }
 import ./firmware { Firmware }
 import ./flow { Flow }
 import ./isa { Address, Lines }
+import ./labels { Labels }
 import ./listing { Run }
 import ./races { Checker, Race, Threat }
 import ./variables { Variable }
@@ -62,7 +63,13 @@ pub fn add_runs(edit out: List<u8>, flow: Flow, runs: [Run]) {
   }
 }
 
-type Wording { firmware: read Firmware, names: read Names, variable: Variable, name: Text }
+type Wording {
+  firmware: read Firmware,
+  names: read Names,
+  labels: read Labels,
+  variable: Variable,
+  name: Text,
+}
 
 // The instructions in a list of competing accesses are padded to this width.
 const listing_width = 36
@@ -72,11 +79,12 @@ pub fn add_finding(
   edit out: List<u8>,
   firmware: Firmware,
   names: Names,
+  labels: Labels,
   id: VariableId,
   edit checker: Checker,
 ) -> Int {
   variable = firmware.accesses.variables[id]
-  wording = Wording { firmware, names, variable, name: firmware.map.name(variable) }
+  wording = Wording { firmware, names, labels, variable, name: firmware.map.name(variable) }
   wording.add_heading(edit out)
   for competitor in checker.competitors {
     out.extend("    ")
@@ -126,7 +134,7 @@ fn Wording.add_race(self, edit out: List<u8>, race: Race) {
 
   for index, routine in race.routines {
     if index > 0 { out.extend(" and ") }
-    add_address(edit out, routine)
+    @add_named_address(edit out, routine)
   }
 
   for end in race.ends {
@@ -136,6 +144,14 @@ fn Wording.add_race(self, edit out: List<u8>, race: Race) {
 
   for threat in race.threats { @add_threat(edit out, threat) }
   @add_advice(edit out, race)
+}
+
+fn Wording.add_named_address(self, edit out: List<u8>, address: Address) {
+  add_address(edit out, address)
+  name = @labels.name_of(address) else return
+  out.extend(" (")
+  out.extend(name)
+  out.push(')')
 }
 
 fn Wording.add_threat(self, edit out: List<u8>, threat: Threat) {
@@ -151,7 +167,7 @@ fn Wording.add_threat(self, edit out: List<u8>, threat: Threat) {
 
   if threat.call is some(call) {
     out.extend(", as in the call at ")
-    add_address(edit out, call)
+    @add_named_address(edit out, call)
   }
 }
 
