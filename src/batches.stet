@@ -1,11 +1,10 @@
-// Shares the variables out among the cores, and words the races of each batch.
+// Shares the variables out among the cores, and collects what each batch finds.
 import parallel
 import ./accesses { VariableId }
+import ./entries { Entry }
 import ./firmware { Firmware }
 import ./flow { BadFirmware }
-import ./labels { Labels }
 import ./races { Checker }
-import ./wording { Names }
 
 // A batch has at most this many sites, unless they're all one variable's.
 const batch_sites = 50
@@ -17,6 +16,7 @@ pub data Section {
   text: List<u8> = [],
   races: Int = 0,
   variables: Int = 0,
+  counts: List<(Entry, Int)> = [],  // how many races have each entry of interest
   refusal: BadFirmware? = none,
 }
 
@@ -28,17 +28,21 @@ type Job { batch: Batch, checker: Box<Checker>? }
 type Done { position: Int, section: Section, checker: Box<Checker> }
 
 // Returns the sections in the order of their variables, or fails for the first that's refused.
-pub fn check_all(firmware: Firmware, labels: Labels, at_once: Int) -> List<Section> {
+// `add` is called for each variable that has races, with the checker that has just found them.
+pub fn check_all(
+  firmware: Firmware,
+  at_once: Int,
+  add: pure fn(edit Section, VariableId, edit Checker),
+) -> List<Section> {
   require at_once > 0
 
-  names = Names.of(firmware.flow)
   batches = batches_of(firmware)
   sections = List.filled(batches.size, Section {})
   agenda = parallel.work_through(
     Agenda { batches, sections },
     at_once,
     next: (edit agenda) => agenda.next_job(),
-    run: (take job) => job.run(firmware, names, labels),
+    run: (take job) => job.run(firmware, add),
     finish: (edit agenda, take done) => {
       agenda.sections[done.position] = take done.section
       agenda.idle.push(take done.checker)
@@ -73,7 +77,7 @@ fn batches_of(firmware: Firmware) -> List<Batch> {
 
 fn Agenda.next_job(edit self) -> Job? { Job { batch: try @batches.pop(), checker: @idle.pop() } }
 
-fn Job.run(take self, firmware: Firmware, names: Names, labels: Labels) -> Done {
+fn Job.run(take self, firmware: Firmware, add: fn(edit Section, VariableId, edit Checker)) -> Done {
   var checker = (take @checker) else Box.of(Checker(firmware)), section = Section {}
   for id in @batch.first..@batch.end {
     has_races = checker.value.check(firmware, id) catch e {
@@ -81,16 +85,7 @@ fn Job.run(take self, firmware: Firmware, names: Names, labels: Labels) -> Done 
       break
     }
 
-    if not has_races { continue }
-    section.races += wording.add_finding(
-      edit section.text,
-      firmware,
-      names,
-      labels,
-      id,
-      edit checker.value,
-    )
-    section.variables += 1
+    if has_races { add(edit section, id, edit checker.value) }
   }
 
   section.text.shrink_to_fit()

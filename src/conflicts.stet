@@ -2,10 +2,10 @@
 import ./accesses { Access, Element, Site }
 import ./isa { Lines }
 
-pub table Kind      | title: Str {
-  read_modify_write | "read-modify-write"
-  multi_byte_read   | "multi-byte read"
-  multi_byte_write  | "multi-byte write"
+pub table Kind      | title: Str          | word: Str {
+  read_modify_write | "read-modify-write" | "update"
+  multi_byte_read   | "multi-byte read"   | "read"
+  multi_byte_write  | "multi-byte write"  | "write"
 }
 
 // Whether a sequence of this kind can begin with the access.

@@ -18,6 +18,8 @@ import ./variables
 type Command =
   // list the sequences that a handler could disturb
   | check(image: cli.File, map: cli.File, priorities: cli.File, CheckOptions)
+  // print the lines that would accept every race
+  | accept(image: cli.File, map: cli.File, priorities: cli.File, AcceptOptions)
   // say what each handler touches, and where it can cut in
   | handlers(image: cli.File, map: cli.File, priorities: cli.File)
   // write an image to standard output
@@ -27,6 +29,10 @@ type Command =
 
 data CheckOptions {
   labels: cli.File?,  // name routines and calls by these labels
+}
+
+data AcceptOptions {
+  labels: cli.File?,  // name routines by these labels
 }
 
 Command is cli.Cli
@@ -70,6 +76,12 @@ fn run(command: Command) -> Outcome {
       }
 
       Outcome { output, has_races }
+    }
+    :accept(image, map, ranks, options) => {
+      loaded = load(image, map, ranks)
+      names = load_labels(options.labels)
+      draft = report.draft_text(loaded, names, cores.count()) catch e { fail bad_image(image, e) }
+      Outcome { output: [draft.into_bytes()] }
     }
     :handlers(image, map, ranks) => Outcome {
       output: [report.handlers_text(load(image, map, ranks)).into_bytes()],

@@ -396,3 +396,42 @@ test "check names the routines and the calls that have a label at or before them
       == refused("labels:2: now is listed twice")
   })
 }
+
+const two_reads = "ld r0, [ticks]; ld r1, [ticks+1]; nop; ld r2, [ticks]; ld r3, [ticks+1]"
+
+test "accept prints each entry with its count" with scenarios {
+  source = "reset: ei 3; loop: {two_reads}; call faster; jmp loop;"
+    + "faster: ld r0, [speed]; ld r1, [speed+1]; add r0, 1; adc r1, 0;"
+    + "st [speed], r0; st [speed+1], r1; ret;"
+    + "irq0: inc [ticks]; inc [speed]; ret; irq1: dec [ticks]; ret"
+  with_tool(() => {
+    write_firmware(source, reviewed_map)
+    write_file("ranks", "timer 0 2\nuart 1 1\n")
+    write_file("labels", "faster 0x0027\n")
+    expect run_command("accept image map ranks --labels labels") == CommandResult {
+      stdout: """
+        speed read faster timer main 1
+        speed update faster timer main 1
+        speed write faster timer main 1
+        ticks read 0x0012 timer main 2
+        ticks read 0x0012 uart main 2
+
+        """,
+    }
+  })
+}
+
+test "accept prints nothing if there are no races" with scenarios {
+  with_tool(() => {
+    write_firmware("reset: ret; irq0: ret", reviewed_map)
+    expect run_command("accept image map ranks") == CommandResult {}
+  })
+}
+
+test "accept refuses what check refuses" with scenarios {
+  source = each(ring_of(17), "reset: jmp 0x7000", "reset: ld r0, [count+r1]; ret")
+  with_tool(() => {
+    refusal = check_source("{source}; irq0: inc [ticks]; ret", arrays_map)
+    expect refusal.exit_code == 2 and run_command("accept image map ranks") == refusal
+  })
+}

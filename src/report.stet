@@ -1,12 +1,14 @@
 // Words the results for people.
 import ./accesses { Access, Subject }
 import ./batches
+import ./entries { Tally }
 import ./firmware { Firmware }
 import ./isa { Address, Line, address_text }
 import ./labels { Labels }
 import ./listing { Run }
 import ./outlines
-import ./wording
+import ./races { Checker }
+import ./wording { Names }
 
 // Returns the pieces of the report, and whether it has any races.
 pub fn races_text(
@@ -16,7 +18,19 @@ pub fn races_text(
 ) -> (List<List<u8>>, Bool) {
   require core_count > 0
 
-  sections = batches.check_all(firmware, labels, at_once: core_count)
+  names = Names.of(firmware.flow)
+  sections = batches.check_all(firmware, core_count, (edit section, id, edit checker) => {
+    section.races += wording.add_finding(
+      edit section.text,
+      firmware,
+      names,
+      labels,
+      id,
+      edit checker,
+    )
+    section.variables += 1
+  })
+
   races = sections.sum(section => section.races)
   variables = sections.sum(section => section.variables)
   var pieces = List<List<u8>>()
@@ -28,6 +42,31 @@ pub fn races_text(
 fn summary(races: Int, variables: Int) -> Text {
   if races == 0 { return "No races.\n" }
   "{races.with_noun("race")} in {variables.with_noun("variable")}.\n"
+}
+
+// Returns a line for each entry, with the number of races that have it.
+pub fn draft_text(firmware: Firmware, labels: Labels, core_count: Int = 1) -> Text {
+  require core_count > 0
+
+  sections = batches.check_all(firmware, core_count, (edit section, id, edit checker) => {
+    variable = firmware.map.name(firmware.accesses.variables[id])
+    section.counts.append(tally_of(firmware, labels, variable, edit checker).counts.into_list())
+  })
+
+  var lines = List<Text>()
+  for section in take sections {
+    for (entry, count) in section.counts { lines.push("{entry} {count}\n") }
+  }
+
+  lines.sort()
+  lines.join("")
+}
+
+// An entry names its variable, so no other variable's races can add to these counts.
+fn tally_of(firmware: Firmware, labels: Labels, variable: Str, edit checker: Checker) -> Tally {
+  var tally = Tally()
+  checker.each_race(firmware, race => tally.add(entries.of(race, variable, firmware.flow, labels)))
+  tally
 }
 
 // Says what each handler touches, and where it can cut in.

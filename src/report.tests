@@ -128,3 +128,18 @@ test "a damaged image is refused or reported on, without a crash" (
   text = report_on(checked) catch e { e.message }
   expect not text.is_empty()
 }
+
+test "a draft names what the report does, but not a handler that only lets another in" {
+  firmware = firmware_of("""
+    reset: ei 1; call one; call two; ret
+    one:   nop
+    two:   ld r0, [0x99]; st [0x99], r0; ret
+    irq0:  ei 2; ret
+    irq1:  inc [0x99]; ret
+    """)
+  expect draft_text(firmware, labels.parse("One 0x1b")) == """
+    0x0099 update One middle main 1
+    0x0099 update One+1 middle main 1
+
+    """
+}
