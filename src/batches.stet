@@ -16,6 +16,7 @@ pub data Section {
   text: List<u8> = [],
   races: Int = 0,
   variables: Int = 0,
+  accepted: Int = 0,
   counts: List<(Entry, Int)> = [],  // how many races have each entry of interest
   refusal: BadFirmware? = none,
 }

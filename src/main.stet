@@ -3,6 +3,7 @@ import cli
 import cores
 import io
 import system
+import ./acceptance
 import ./assembly
 import ./firmware { Firmware }
 import ./flow { BadFirmware }
@@ -29,6 +30,7 @@ type Command =
 
 data CheckOptions {
   labels: cli.File?,  // name routines and calls by these labels
+  accept: cli.File?,  // leave out the races that this file accepts
 }
 
 data AcceptOptions {
@@ -39,7 +41,7 @@ Command is cli.Cli
 
 type BadInput { message: Text }
 
-type Outcome { output: List<List<u8>>, has_races: Bool = false }
+type Outcome { output: List<List<u8>>, has_problems: Bool = false }
 
 fn parse_file<T: Owned>(file: cli.File, parse: fn(Str) -> T fails syntax.BadLine) -> T {
   text = io.read_text(file.path()) catch e { fail BadInput { message: "{e.unquoted()}" } }
@@ -71,11 +73,12 @@ fn run(command: Command) -> Outcome {
     :check(image, map, ranks, options) => {
       loaded = load(image, map, ranks)
       names = load_labels(options.labels)
-      (output, has_races) = report.races_text(loaded, names, cores.count()) catch e {
+      accepted = options.accept.map(file => parse_file(file, text => acceptance.parse(text)))
+      (output, has_problems) = report.races_text(loaded, names, accepted, cores.count()) catch e {
         fail bad_image(image, e)
       }
 
-      Outcome { output, has_races }
+      Outcome { output, has_problems }
     }
     :accept(image, map, ranks, options) => {
       loaded = load(image, map, ranks)
@@ -108,5 +111,5 @@ fn main() -> u8 {
     return report_error(3, "the output is incomplete: {e.text()}")
   }
 
-  if outcome.has_races { 1 } else { 0 }
+  if outcome.has_problems { 1 } else { 0 }
 }

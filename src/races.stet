@@ -223,11 +223,32 @@ fn Checker.list_competitors(edit self, subject: Subject) {
 
 // Visits the races of the variable that was last checked, in the order of their addresses.
 pub fn Checker.each_race(edit self, firmware: Firmware, visit: fn(Race)) {
+  @each_root_and_race(firmware, (_, race) => visit(race))
+}
+
+// Forgets some of those races, and what only competes with them.
+pub fn Checker.drop_races(
+  edit self,
+  firmware: Firmware,
+  variable: VariableId,
+  is_dropped: fn(Race) -> Bool,
+) {
+  var roots = List<StretchId>()
+  @each_root_and_race(firmware, (root, race) => if is_dropped(race) { roots.push(root) })
+  for root in roots {
+    @overlaps.each_from(root, id => { @sequences[id].is_kept = false })
+  }
+
+  @list_competitors(firmware.accesses.subject(firmware.flow, variable))
+}
+
+fn Checker.each_root_and_race(edit self, firmware: Firmware, visit: fn(StretchId, Race)) {
   var race = replace(edit @race, Race {})
   @overlaps.each_group(root => {
+    if not @sequences[root].is_kept { return }
     @describe_sequences(firmware, root, edit race)
     @describe_code(firmware, root, edit race)
-    visit(race)
+    visit(root, race)
   })
 
   @race = race

@@ -1,6 +1,7 @@
 // Words the results for people.
-import ./accesses { Access, Subject }
-import ./batches
+import ./acceptance { Accepted }
+import ./accesses { Access, Subject, VariableId }
+import ./batches { Section }
 import ./entries { Tally }
 import ./firmware { Firmware }
 import ./isa { Address, Line, address_text }
@@ -10,16 +11,22 @@ import ./outlines
 import ./races { Checker }
 import ./wording { Names }
 
-// Returns the pieces of the report, and whether it has any races.
+// Returns the pieces of the report, and whether it shows a race or a stale line.
 pub fn races_text(
   firmware: Firmware,
   labels: Labels = Labels(),
+  accepted: Accepted? = none,
   core_count: Int = 1,
 ) -> (List<List<u8>>, Bool) {
   require core_count > 0
 
   names = Names.of(firmware.flow)
   sections = batches.check_all(firmware, core_count, (edit section, id, edit checker) => {
+    if accepted is some(file) {
+      left = drop_accepted(edit section, firmware, labels, file, id, edit checker)
+      if left == 0 { return }
+    }
+
     section.races += wording.add_finding(
       edit section.text,
       firmware,
@@ -32,11 +39,44 @@ pub fn races_text(
   })
 
   races = sections.sum(section => section.races)
-  variables = sections.sum(section => section.variables)
+  var ending = summary(races, sections.sum(section => section.variables)), has_problems = races > 0
+  if accepted is some(file) {
+    ending.add("Accepted: {sections.sum(section => section.accepted)}.\n")
+    for stale in file.stale_lines(Map.of_pairs(sections.flat_map(section => section.counts))) {
+      ending.add("Stale: line {stale.line_number}, found {stale.found}.\n")
+      has_problems = true
+    }
+  }
+
   var pieces = List<List<u8>>()
   for section in take sections { pieces.push(take section.text) }
-  pieces.push(summary(races, variables).into_bytes())
-  (pieces, races > 0)
+  pieces.push(ending.into_bytes())
+  (pieces, has_problems)
+}
+
+// Returns how many of the variable's races are left to show.
+fn drop_accepted(
+  edit section: Section,
+  firmware: Firmware,
+  labels: Labels,
+  accepted: Accepted,
+  id: VariableId,
+  edit checker: Checker,
+) -> Int {
+  variable = firmware.map.name(firmware.accesses.variables[id])
+  tally = tally_of(firmware, labels, variable, edit checker)
+  for entry, count in tally.counts {
+    if accepted.lines.has(entry) { section.counts.push((entry, count)) }
+  }
+
+  var left = 0
+  checker.drop_races(firmware, id, race => {
+    is_accepted = accepted.accepts(entries.of(race, variable, firmware.flow, labels), tally)
+    if is_accepted { section.accepted += 1 } else { left += 1 }
+    is_accepted
+  })
+
+  left
 }
 
 fn summary(races: Int, variables: Int) -> Text {
