@@ -143,3 +143,27 @@ test "a draft names what the report does, but not a handler that only lets anoth
 
     """
 }
+
+test "a variable lists only what competes with the races that are still shown" {
+  firmware = firmware_of("""
+    reset: ei 3; call set; di 1; ld r0, [ticks]; ld r1, [ticks+1]; ret
+    set:   st [ticks], r2; st [ticks+1], r3; ret
+    irq0:
+    irq1:  ld r0, [ticks]; st [ticks+1], r1; ret
+    """)
+  accepted = acceptance.parse("ticks write set low main 1\nticks write set middle main 1")
+  expect races_text(firmware, labels.parse("set 0x20"), accepted).0.flatten().utf8_lossy() == """
+    ticks (2 bytes at 0x0020)
+      competing accesses
+        0x002a  st [ticks+1], r1              by middle
+      multi-byte read in the routine at 0x0012
+        0x0019  ld r0, [ticks]
+        0x001c  ld r1, [ticks+1]
+        middle can cut into main
+        protect 0x0019-0x001c (2 instructions) with di 0x02
+
+    1 race in 1 variable.
+    Accepted: 1.
+
+    """
+}

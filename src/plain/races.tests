@@ -31,11 +31,23 @@ pub data Race {
   points: List<PointId> = [],
   ends: List<PointId> = [],
   threats: List<Threat> = [],  // There's at most one for each runner.
+  competitors: List<Competitor> = [],
 }
 
 pub data Competitor { point: PointId, handlers: Lines }
 
-pub data Finding { variable: Variable, races: List<Race>, competitors: List<Competitor> }
+pub data Finding { variable: Variable, races: List<Race> }
+
+// Returns the accesses that compete with any of the races, in address order.
+pub fn Finding.competitors(self, firmware: Firmware) -> List<Competitor> {
+  var by_address = Map<Address, Competitor>()
+  for competitor in @races.flat_map(race => race.competitors) {
+    address = firmware.flow.points[competitor.point].address
+    by_address.get_or_insert(address, competitor).handlers |= competitor.handlers
+  }
+
+  by_address.values().sorted_by(competitor => firmware.flow.points[competitor.point].address)
+}
 
 // Returns a finding for each variable that has a race, in the order of their addresses.
 pub fn find(firmware: Firmware) -> List<Finding> {
@@ -90,11 +102,7 @@ fn check_variable(
   }
 
   if sequences.is_empty() { return none }
-  Finding {
-    variable,
-    races: merge(firmware, sequences),
-    competitors: competitors_of(firmware, sites, sequences),
-  }
+  Finding { variable, races: merge(firmware, sites, sequences) }
 }
 
 fn rivals_of(rivals: Map<Element, Lines>, element: Element) -> Lines {
@@ -235,7 +243,7 @@ fn exposing_call(firmware: Firmware, stretch: Stretch, threat: Threat) -> PointI
   })
 }
 
-fn merge(firmware: Firmware, sequences: [Sequence]) -> List<Race> {
+fn merge(firmware: Firmware, sites: [Site], sequences: [Sequence]) -> List<Race> {
   code = firmware.flow
   var groups = UnionFind(), owners = Map<Address, Int>()
   for index, sequence in sequences {
@@ -246,7 +254,9 @@ fn merge(firmware: Firmware, sequences: [Sequence]) -> List<Race> {
 
   var by_group = Map<Int, Race>()
   for index, sequence in sequences {
-    by_group.get_or_insert(groups.find(index), Race {}).add(sequence)
+    edit race = by_group.get_or_insert(groups.find(index), Race {})
+    race.add(sequence)
+    race.competitors.append(competitors_of(firmware, sites, sequence))
   }
 
   var races = by_group.values()
@@ -277,29 +287,18 @@ fn Race.add(edit self, sequence: Sequence) {
   }
 }
 
-// Returns the accesses that compete with any of the sequences, by handlers that can cut into it.
-fn competitors_of(firmware: Firmware, sites: [Site], sequences: [Sequence]) -> List<Competitor> {
-  var cutting_in = Map<(Kind, Element), Lines>()
-  for sequence in sequences {
-    for threat in sequence.threats {
-      cutting_in.get_or_insert((sequence.kind, sequence.element), 0) |= threat.handlers
-    }
-  }
-
-  var by_address = Map<Address, Competitor>()
+// Returns the accesses that compete with the sequence, by handlers that can cut into it.
+fn competitors_of(firmware: Firmware, sites: [Site], sequence: Sequence) -> List<Competitor> {
+  var cutting_in = u8(0), competitors = List<Competitor>()
+  for threat in sequence.threats { cutting_in |= threat.handlers }
   for site in sites {
-    for (kind, element), lines in cutting_in {
-      handlers = lines & firmware.accesses.handlers[site.point]
-      if handlers == 0 or not conflicts.competes(site.access, kind, element) { continue }
-      address = firmware.flow.points[site.point].address
-      by_address.get_or_insert(address, Competitor {
-        point: site.point,
-        handlers,
-      }).handlers |= handlers
+    handlers = cutting_in & firmware.accesses.handlers[site.point]
+    if handlers != 0 and conflicts.competes(site.access, sequence.kind, sequence.element) {
+      competitors.push(Competitor { point: site.point, handlers })
     }
   }
 
-  by_address.values()
+  competitors
 }
 
 // Returns the lines to disable for the whole of the stretch.

@@ -3,22 +3,28 @@ import ./accesses { Access }
 import /src/assembly
 import ./firmware { Firmware }
 import ./flow { Flow, PointId }
-import /src/isa { Line, Lines, address_text }
+import /src/isa { Address, Line, Lines, address_text }
 import ./races { Finding, Race, Threat }
+import ./review { Review }
 import /src/variables { Variable }
 
-pub fn races_text(firmware: Firmware, findings: [Finding]) -> Text {
+pub fn races_text(firmware: Firmware, findings: [Finding], review: Review = Review {}) -> Text {
+  (shown, ending) = review.apply(firmware, findings)
+  findings_text(firmware, shown, review) + ending
+}
+
+fn findings_text(firmware: Firmware, findings: [Finding], review: Review) -> Text {
   if findings.is_empty() { return "No races.\n" }
   var text = ""
   for finding in findings {
     text.add(heading(firmware, finding.variable))
     text.add("  competing accesses\n")
-    for competitor in finding.competitors {
+    for competitor in finding.competitors(firmware) {
       line = listing(firmware, competitor.point).pad_end(36)
       text.add("    {line}  by {names(firmware.flow, competitor.handlers)}\n")
     }
 
-    for race in finding.races { text.add(race_text(firmware, race)) }
+    for race in finding.races { text.add(race_text(firmware, race, review)) }
     text.add("\n")
   }
 
@@ -32,14 +38,19 @@ fn heading(firmware: Firmware, variable: Variable) -> Text {
   "{firmware.map.name(variable)} ({shape} at {address_text(variable.address)})\n"
 }
 
-fn race_text(firmware: Firmware, race: Race) -> Text {
+fn named(address: Address, review: Review) -> Text {
+  name = review.name_of(address) else return address_text(address)
+  "{address_text(address)} ({name})"
+}
+
+fn race_text(firmware: Firmware, race: Race, review: Review) -> Text {
   flow = firmware.flow
   kinds = race.kinds.map(kind => kind.title).join(" and ")
-  routines = race.routines.map(id => address_text(flow.routines[id].address)).join(" and ")
+  routines = race.routines.map(id => named(flow.routines[id].address, review)).join(" and ")
   var text =
     "  {kinds} in the routine{if race.routines.size > 1 { "s" } else { "" }} at {routines}\n"
   for point in race.ends { text.add("    {listing(firmware, point)}\n") }
-  for threat in race.threats { text.add("    {threat_text(flow, threat)}\n") }
+  for threat in race.threats { text.add("    {threat_text(flow, threat, review)}\n") }
 
   length = race.points.size.with_noun("instruction")
   guard = assembly.instruction_text(:disable(race.guard()), firmware.map)
@@ -52,12 +63,12 @@ fn race_text(firmware: Firmware, race: Race) -> Text {
   text
 }
 
-fn threat_text(flow: Flow, threat: Threat) -> Text {
+fn threat_text(flow: Flow, threat: Threat, review: Review) -> Text {
   var text = "{names(flow, threat.handlers)} can cut into {flow.runners[threat.runner].name}"
   others = threat.guard & ~threat.handlers
   if others != 0 { text.add(", let in by {names(flow, others)}") }
   if threat.call is some(call) {
-    text.add(", as in the call at {address_text(flow.points[call].address)}")
+    text.add(", as in the call at {named(flow.points[call].address, review)}")
   }
 
   text
