@@ -1,6 +1,10 @@
 # Notes
 
 ## Open questions
+- May `check`'s answers change, so that they never depend on where routines lie? Today they rarely
+  do: where one routine jumps into another, where routines are recursive, and for a value near the
+  limit on combinations. Rule 11 gives way there, since answers were to stay as before. Such a move
+  gives a race that's shown, a stale line or a refusal.
 - Should a label with no instruction of its own, at the end of a routine, name the routine that
   follows? It does, since it's the first of a tie. So that routine's entries change if the two are
   moved apart, and its races are then shown again.
@@ -22,7 +26,7 @@
 10. A race is left out only if each of its entries has a line that holds. Accepting never overrides
     a refusal.
 11. What `accept` prints gives a clean run, and still does once labeled routines merely move, given
-    fresh labels.
+    fresh labels, unless the move changes what `check` itself finds.
 
 ## Other rules
 - A multi-byte access is a read of one byte of a value and the next read of another, or the same for

@@ -5,7 +5,7 @@ import ./assembly
 import ./variables
 import ./wiring { Wiring }
 
-pub data Sample { image: List<u8>, map: Text, priorities: Text }
+pub data Sample { image: List<u8>, map: Text, priorities: Text, source: Text? = none }
 
 data Shape { name: Text, address: Int, size: Int, count: Int = 1 }
 
@@ -26,8 +26,13 @@ const shapes: List<Shape> = [
 
 pub fn sample_of(code: [Text], wired: Wiring = wiring.usual()) -> Sample {
   map = shapes.map(shape => "{shape.name} {shape.address} {shape.size} {shape.count}").join("\n")
-  image = assembly.assemble(code.join("\n"), variables.parse(map))
-  Sample { image, map, priorities: wired.text() }
+  source = code.join("\n")
+  Sample {
+    image: assembly.assemble(source, variables.parse(map)),
+    map,
+    priorities: wired.text(),
+    source,
+  }
 }
 
 // The chances differ from one sample to the next, so that each feature is sometimes common.
