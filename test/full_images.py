@@ -188,6 +188,30 @@ def shuffled():
     return code + ["irq0:", "st [v0+r1], r0", "ret"], [f"v0 0 1 {count}"], 1
 
 
+def timed(shape, title, exit_code, *arguments):
+    start = time.monotonic()
+    run = subprocess.run([PROGRAM, *arguments], capture_output=True, text=True, timeout=SECONDS)
+    print(f"{shape.__name__}: {title} took {time.monotonic() - start:.2f} s", flush=True)
+    assert run.returncode == exit_code, (run.returncode, run.stderr)
+    return run
+
+
+def accept_all(shape, checked):
+    """A draft accepts each race that `check` reported, or is refused in the same words."""
+    with open("labels", "w") as labels:
+        subprocess.run([PROGRAM, "labels", "source", "map"], stdout=labels, check=True)
+    inputs = ["image", "map", "priorities", "--labels", "labels"]
+    draft = timed(shape, "accept", 2 if checked.returncode == 2 else 0, "accept", *inputs)
+    assert draft.stderr == checked.stderr, draft.stderr
+    if checked.returncode == 2:
+        return
+    with open("accepted", "w") as accepted:
+        accepted.write(draft.stdout)
+    run = timed(shape, "check --accept", 0, "check", *inputs, "--accept", "accepted")
+    count = checked.stdout.count("\n    protect ")
+    assert run.stdout == f"No races.\nAccepted: {count}.\n", run.stdout[-200:]
+
+
 def check(shape):
     code, variables, expected = shape()
     peers = 2 if shape is compiled else 1
@@ -206,17 +230,13 @@ def check(shape):
 
     is_refused = isinstance(expected, str)
     for command, exit_code in ("handlers", 0), ("check", 2 if is_refused else int(expected != 0)):
-        start = time.monotonic()
-        run = subprocess.run(
-            [PROGRAM, command, "image", "map", "priorities"],
-            capture_output=True, text=True, timeout=SECONDS)
-        print(f"{shape.__name__}: {command} took {time.monotonic() - start:.2f} s", flush=True)
-        assert run.returncode == exit_code, (run.returncode, run.stderr)
+        run = timed(shape, command, exit_code, command, "image", "map", "priorities")
     if is_refused:
         assert expected in run.stderr and not run.stdout, run.stderr
     elif expected is not None:
         summary = run.stdout.splitlines()[-1]
         assert summary.startswith(f"{expected:,} race" if expected else "No races."), summary
+    accept_all(shape, run)
 
     # The cores finish their batches in any order, and pass their memory on to one another.
     for cores in ["1", "7"] if shape is compiled else []:

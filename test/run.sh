@@ -18,6 +18,24 @@ expect_exit 0 "$PROGRAM" assemble pump.asm pump.map > pump.bin
 expect_exit 1 "$PROGRAM" check pump.bin pump.map pump.priorities > report
 diff pump.report report
 
+expect_exit 0 "$PROGRAM" labels pump.asm pump.map > pump.labels
+inputs="pump.bin pump.map pump.priorities --labels pump.labels"
+expect_exit 0 "$PROGRAM" accept $inputs > draft
+diff - draft <<END
+events update post timer uart 1
+events update reset timer main 1
+events update reset uart main 1
+ticks read now timer main 1
+END
+
+(echo nop; cat pump.asm) > moved.asm
+expect_exit 0 "$PROGRAM" assemble moved.asm pump.map > pump.bin
+expect_exit 0 "$PROGRAM" labels moved.asm pump.map > pump.labels
+for accepted in draft pump.accepted; do
+  expect_exit 0 "$PROGRAM" check $inputs --accept $accepted > report
+  printf 'No races.\nAccepted: 3.\n' | diff - report
+done
+
 head -c 100 pump.bin > short.bin
 expect_exit 2 "$PROGRAM" check short.bin pump.map pump.priorities 2> errors
 grep -q 'not a legal instruction' errors
