@@ -28,8 +28,59 @@ second pair would leave lines disabled. A range gives the addresses of its first
 instructions. `handlers` says what each handler reads and writes, and before which instructions it
 can cut in.
 
-The exit code is 1 if `check` finds a race, 2 if an input is refused, 3 if output is lost, and
-otherwise 0.
+The exit code is 1 if `check` shows a race or a stale line, 2 if an input is refused, 3 if output is
+lost, and otherwise 0.
+
+## Accepting races that you've reviewed
+
+First list the labels, so that routines have names which outlast a rebuild, and make a draft:
+
+    tmp/irqrace labels demo/pump.asm demo/pump.map > tmp/pump.labels
+    tmp/irqrace check tmp/pump.bin demo/pump.map demo/pump.priorities --labels tmp/pump.labels
+    tmp/irqrace accept tmp/pump.bin demo/pump.map demo/pump.priorities --labels tmp/pump.labels \
+      > tmp/pump.accepted
+
+The report now says "the routine at 0x0040 (now)" and "the call at 0x0014 (reset+2)". A name is the
+nearest label at or before the address, with any distance in bytes. Ties go to the first in the
+file, and with no such label the address stays bare. The draft is:
+
+    events update post timer uart 1
+    events update reset timer main 1
+    events update reset uart main 1
+    ticks read now timer main 1
+
+A line is `VARIABLE KIND ROUTINE HANDLER INTERRUPTED COUNT`, and its first five words are an
+*entry*. A race has an entry for each combination of its kinds, its routines, and its handlers with
+the code that they cut into. KIND is `read` or `write` for a multi-byte access, and `update` for a
+read-modify-write. ROUTINE is a name, or an address if there's none. Entries are compared as text.
+COUNT is how many races you expect to have that entry.
+
+Keep the lines for the races that are harmless, with comments that say why, as in
+[demo/pump.accepted](demo/pump.accepted). After each build, list the labels again and run:
+
+    tmp/irqrace check tmp/pump.bin demo/pump.map demo/pump.priorities --labels tmp/pump.labels \
+      --accept tmp/pump.accepted
+
+With all four lines, that exits with 0 and prints:
+
+    No races.
+    Accepted: 3.
+
+- A line **holds** if at most COUNT races have its entry, accepted or not. If more do, it accepts
+  none of them, since any could be new.
+- A race is **left out** if each of its entries has a line that holds. Any other is printed whole.
+  The competing accesses and the total cover just the races that are shown.
+- A line is **stale** if fewer than COUNT races have its entry, since the spare room could hide a
+  later race. It's listed last, as in `Stale: line 3, found 0.` Lower its count or delete it.
+- Accepting never overrides a refusal.
+
+**A line can't tell a race from another that replaces it with the same entries.** Nor does it notice
+a new caller or competing access that adds no entry.
+
+The lines outlast a move of labeled routines, with two exceptions that need a fresh look. A label at
+the very end of one routine names whichever comes next. And rarely, the routines' order or distance
+changes what `check` itself finds: where one jumps into another, where they're recursive, or where a
+value has nearly too many combinations of bytes to follow.
 
 ## The inputs
 
@@ -42,6 +93,8 @@ hex or `0b` binary.
   higher one outranks a lower one.
 - **Assembly source** has one instruction a line, and perhaps a `label:` before it. It can use the
   map's names, as in `[samples+1+r2]`. The labels `reset` and `irq0` to `irq7` set the vectors.
+- **The labels** have a line `NAME ADDRESS` for each, in any order, and **the accepted races** have
+  the lines above. Either file may be empty, and neither may repeat a label or an entry.
 
 An indexed access is filed under the variable that holds its address. `check` and `handlers` refuse
 it if that byte isn't in the map, or is just before a variable of more than one byte in all. That's
@@ -137,6 +190,13 @@ Each of these is about one stage, given what the stage before it found.
   arrives at is refused just if it's outside the code or has no legal instruction. That every
   address which the processor can reach is arrived at is only tested, and so is the table of what
   each instruction does to the registers.
+- **What's accepted.** Given each race's entries and the file's lines, a race is accepted just if
+  each of its entries has a line, and at most that line's COUNT of the races have it. Given the
+  counts, some line is called stale just if one has room to spare. If none has, a further race isn't
+  accepted. Working out the entries, counting every race once, and leaving just the accepted ones
+  out of the report are only tested. So are the numbers in `Stale:`, and the draft.
+- **Names.** Among the labels that were read, the one chosen for an address is the nearest at or
+  before it, if there's any. That ties go to the first, and the name's text, are only tested.
 
 ## What's only tested
 
@@ -172,11 +232,16 @@ read. The two have to print the same on both kinds of firmware, and on random co
 values, leaves them parked or indexes stray bytes. They share the decoder, the table of operations,
 the readers of the files, the rule for priorities and the arithmetic of paths.
 
+src/reviews.tests compares the two with random labels, and with drafts that have lines missing or
+wrong. It also checks that a draft gives a clean run after its routines are shuffled and spaced out.
+If any call one another in a cycle or jump into one another, they're only moved together.
+
 ## Speed
 
 On four cores, `check` takes 15 to 25 ms and up to 16 MB for a full 64 KiB image that's shaped like
 compiled firmware, with 3,000 to 5,000 races. On one core it takes three times as long, in 9 MB.
 test/compiler.py makes such images, and slow/timing.py times any builds on twenty of them.
+Accepting all of such an image's races takes up to twice as long as reporting them, and 24 MB.
 
 The fourteen awkward images in test/full_images.py take from 0.01 seconds to two seconds each, and
 up to 140 MB. The time grows with the number of sequences, times the code that each stays open
