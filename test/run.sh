@@ -29,8 +29,9 @@ ticks read now timer main 1
 END
 
 (echo nop; cat pump.asm) > moved.asm
-expect_exit 0 "$PROGRAM" assemble moved.asm pump.map > pump.bin
-expect_exit 0 "$PROGRAM" labels moved.asm pump.map > pump.labels
+expect_exit 0 "$PROGRAM" assemble moved.asm pump.map > moved.bin
+expect_exit 0 "$PROGRAM" labels moved.asm pump.map > moved.labels
+inputs="moved.bin pump.map pump.priorities --labels moved.labels"
 for accepted in draft pump.accepted; do
   expect_exit 0 "$PROGRAM" check $inputs --accept $accepted > report
   printf 'No races.\nAccepted: 3.\n' | diff - report
