@@ -47,8 +47,6 @@ pub proof fn outlines_follow_steps(trace: Trace, word: Word, instruction: Instru
   spec kept = if instruction is :disable(lines) { ~lines } else { 0xff }
   spec enabled = if instruction is :enable(lines) { lines } else { 0 }
   effects.paths_are_regular(trace.seen, trace.after(instruction).now, 0, 0)
-  prove Change.of(Effect.of(kept, enabled)).bits
-    == u16(kept | enabled) | (u16(enabled) << 8) by bits
   spec after = trace.after(instruction)
   spec (now, saved, seen) = (Change.of(trace.now), Change.of(trace.saved), Change.of(trace.seen))
   prove trace.outline().now() == now
@@ -57,13 +55,6 @@ pub proof fn outlines_follow_steps(trace: Trace, word: Word, instruction: Instru
   spec step = Change.of(Effect.of(kept, enabled))
 
   switches_are_changes(trace.outline(), word, step)
-  prove if instruction is :enable(_) {
-    word.opcode() == isa.enable_opcode and word.lines() == enabled
-  }
-
-  prove if instruction is :disable(_) {
-    word.opcode() == isa.disable_opcode and ~word.lines() == kept
-  }
 
   prove if instruction is :enable(_) { step.bits == 0xff | (u16(word.lines()) << 8) }
   prove if instruction is :disable(_) { step.bits == 0xff ^ u16(word.lines()) }
