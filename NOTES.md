@@ -1,13 +1,10 @@
 # Notes
 
 ## Open questions
-- May `check`'s answers change, so that they never depend on where routines lie? Today they rarely
-  do: where one routine jumps into another, where routines are recursive, and for a value near the
-  limit on combinations. Rule 11 gives way there, since answers were to stay as before. Such a move
-  gives a race that's shown, a stale line or a refusal.
-- Should a label with no instruction of its own, at the end of a routine, name the routine that
-  follows? It does, since it's the first of a tie. So that routine's entries change if the two are
-  moved apart, and its races are then shown again.
+- May the advised `di` hold up an observer that doesn't write the value, but enables a higher
+  handler that competes for it? It does, and the race says "let in by trace". An observer was to be
+  named and disabled only if it writes the value, but then the other handler would still cut into
+  the protected stretch, and that would break rule 6.
 
 ## Rules that must always hold
 1. If any path reaches a sequence with a competing interrupt enabled, I'm told about it, unless I've
@@ -27,6 +24,8 @@
     a refusal.
 11. What `accept` prints gives a clean run, and still does once labeled routines merely move, given
     fresh labels, unless the move changes what `check` itself finds.
+12. An observer's reads never make someone else's sequence a race.
+13. A race with an observer's write is still reported.
 
 ## Other rules
 - A multi-byte access is a read of one byte of a value and the next read of another, or the same for
@@ -64,7 +63,9 @@
   register, so the two are reported even if each is protected.
 - An indexed address doesn't wrap round, so 0xffff isn't just before address 0.
 - A multi-byte read or a read-modify-write competes with a handler's writes. A multi-byte write also
-  competes with its reads. Any byte of the same value counts.
+  competes with its reads, unless it's an observer. Any byte of the same value counts.
+- A race names an observer as cutting in only if it may write that element. Its line is in the
+  advised `di` only then, or if it lets in a handler that competes.
 - Elements of an array are told apart only if both addresses are fixed.
 - A byte that the map leaves out is a one-byte variable. An indexed access to one is refused.
 - A handler that the running code has disabled still counts if another handler can cut in and enable
@@ -83,3 +84,8 @@
   for a name, so `18` for the routine at `0x0012` makes the line stale.
 - A handler that only lets another in, as in "let in by uart", adds no entry.
 - The numbers in a draft, and after `Accepted:` and `Stale:`, have no commas.
+- Rarely, `check`'s answer depends on where routines lie: where one jumps into another, where
+  they're recursive, and for a value near the limit on combinations. Such a move gives a race that's
+  shown, a stale line or a refusal.
+- A label with no instruction of its own, at the end of a routine, names the routine that follows.
+  So that routine's entries change if the two are moved apart, and its races are then shown again.
