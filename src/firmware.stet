@@ -5,6 +5,7 @@ import ./calm
 import ./enables { Enables }
 import ./flow { Flow }
 import ./footprints { Footprints }
+import ./isa { Lines }
 import ./listing { Listing }
 import ./loops { Loops }
 import ./priorities { Handler }
@@ -15,6 +16,7 @@ import ./variables { VariableMap }
 
 pub data Firmware {
   map: VariableMap,
+  observers: Lines,
   flow: Flow,
   loops: Loops,
   shortcuts: Shortcuts,
@@ -43,6 +45,7 @@ pub fn analyze(image: [u8], take map: VariableMap, handlers: [Handler]) -> Firmw
   listing = Listing.of(code, enabled)
   Firmware {
     map,
+    observers: priorities.observers(handlers),
     flow: code,
     loops,
     shortcuts,

@@ -531,3 +531,43 @@ test "accepting never overrides a refusal" with scenarios {
     expect check_accepting(source, "ticks read f timer main 1", arrays_map) == refusal
   })
 }
+
+const setting_speed = "reset: ei 3; loop: st [speed], r0; st [speed+1], r1; jmp loop"
+const getting_speed = "ld r0, [speed]; ld r1, [speed+1]; ret"
+const traced_ranks = "timer 0 2\ntrace 1 1 observer\n"
+
+// Main writes `speed`, with both of the handlers enabled.
+fn run_traced(command: Str, handlers: Str, ranks: Str = traced_ranks) -> CommandResult {
+  write_firmware("{setting_speed}; {handlers}", reviewed_map)
+  write_file("ranks", ranks)
+  run_command("{command} image map ranks")
+}
+
+test "handlers marks an observer, and lists what it reads" with scenarios {
+  with_tool(() => {
+    expect run_traced("handlers", "irq0: inc [ticks]; ret; irq1: {getting_speed}")
+      == CommandResult {
+        stdout: """
+          timer (line 0, priority 2) at 0x001d
+            reads ticks
+            writes ticks
+            can cut into main at 0x0014-0x001a
+            can cut into trace at 0x0021-0x0027
+          trace (line 1, priority 1, observer) at 0x0021
+            reads speed
+            writes nothing
+            can cut into main at 0x0014-0x001a
+
+          """,
+      }
+  })
+}
+
+test "any other fourth word in the priorities is refused, and so is a fifth" with scenarios {
+  command = each("check", "accept", "handlers")
+  ranks = "timer 0 2\ntrace 1 1 {each("observe", "observer too")}\n"
+  with_tool(() => {
+    expect run_traced(command, "irq0: {getting_speed}; irq1: {getting_speed}", ranks)
+      == refused("ranks:2: expected NAME LINE PRIORITY [observer]")
+  })
+}

@@ -4,7 +4,8 @@ import ./syntax
 
 pub const main_priority = 0
 
-pub data Handler { name: Text, line: Line, priority: Int }
+// An observer's reads are taken to be harmless.
+pub data Handler { name: Text, line: Line, priority: Int, is_observer: Bool = false }
 
 // No two handlers share a line, and none outranks a later one.
 pub spec fn are_in_order(handlers: [Handler]) -> Bool {
@@ -13,7 +14,8 @@ pub spec fn are_in_order(handlers: [Handler]) -> Bool {
   }
 }
 
-// Each line is NAME LINE PRIORITY. The handlers are returned with the lowest priority first.
+// Each line is NAME LINE PRIORITY, and may end with the word `observer`. The handlers are returned
+// with the lowest priority first.
 pub fn parse(text: Str) -> List<Handler> {
   claim if succeeds { are_in_order(result) }
   claim if succeeds {
@@ -24,12 +26,19 @@ pub fn parse(text: Str) -> List<Handler> {
   for row in syntax.rows(text) {
     invariant handlers.all_distinct(handler => handler.line)
 
-    [name, line, priority] =
-      row.text.words().list() else fail row.problem("expected NAME LINE PRIORITY")
+    words = row.text.words().list()
+    [name, line, priority, ..] = words else fail row.problem("expected NAME LINE PRIORITY")
+    is_observer = match words[3..] {
+      [] => false
+      ["observer"] => true
+      else => fail row.problem("expected NAME LINE PRIORITY [observer]")
+    }
+
     handler = Handler {
       name: row.name(name),
       line: row.number(line, "a line", 0, isa.line_count - 1),
       priority: row.number(priority, "a priority", main_priority + 1, Int.max_value()),
+      is_observer,
     }
 
     if name == "main" { fail row.problem("main is the name of the reset code") }
@@ -45,6 +54,20 @@ pub fn parse(text: Str) -> List<Handler> {
   sorted = handlers.sorted_by(handler => (handler.priority, handler.line))
   proof permutation_distinct(sorted, listed, handler => handler.line)
   sorted
+}
+
+pub fn observers(handlers: [Handler]) -> Lines {
+  claim every line in 0..isa.line_count {
+    isa.includes(result, line)
+      == handlers.any(handler => handler.line == line and handler.is_observer)
+  }
+
+  var lines = u8(0)
+  for handler in handlers {
+    if handler.is_observer { lines |= isa.only(handler.line) }
+  }
+
+  lines
 }
 
 // Returns the lines of the handlers that may cut into code that runs at this priority.

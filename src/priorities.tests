@@ -14,13 +14,22 @@ test "a handler lets in the higher ones that it enables, and they let in others"
   expect cutting_in(handlers, opened, 1, 0b1100) == 0
 }
 
+test "any number of handlers may be observers" {
+  expect observers(parse("observer 0 1\ntimer 1 1 # observer")) == 0
+  expect observers(parse("trace 7 2 observer # For the plot.\ntimer 0 3\nlog 2 1\tobserver"))
+    == 0b1000_0100
+}
+
 fn problem_in(text: Str) -> Text {
   _ = parse(text) catch e { return "{e.line_number}: {e.message}" }
   "no problem"
 }
 
 test "priorities that can't be right are refused" {
-  expect problem_in(each("a 1", "a 1 1 1")) == "1: expected NAME LINE PRIORITY"
+  expect problem_in("a 1") == "1: expected NAME LINE PRIORITY"
+  expect problem_in("a 1 1 {each("1", "observe", "Observer", "observer 1", "observer observer")}")
+    == "1: expected NAME LINE PRIORITY [observer]"
+  expect problem_in("a 1 observer").starts_with("1: a priority has to be a number from 1 to ")
   expect problem_in("a 8 1") == "1: a line has to be a number from 0 to 7, and not '8'"
   expect problem_in("a 0 0").starts_with("1: a priority has to be a number from 1 to ")
   expect problem_in("main 0 1") == "1: main is the name of the reset code"

@@ -117,7 +117,8 @@ pub fn handlers_text(firmware: Firmware) -> Text {
   for handler in reverse flow.runners {
     line = handler.line else continue
     entry = address_text(flow.routines[handler.routine].address)
-    text.add("{handler.name} (line {line}, priority {handler.priority}) at {entry}\n")
+    mark = if isa.includes(firmware.observers, line) { ", observer" } else { "" }
+    text.add("{handler.name} (line {line}, priority {handler.priority}{mark}) at {entry}\n")
     text.add("  reads {touched_text(firmware, subjects, line, access => access.reads)}\n")
     text.add("  writes {touched_text(firmware, subjects, line, access => access.writes)}\n")
     text.add(openings_text(firmware, line))

@@ -10,6 +10,7 @@ import /src/variables { VariableMap }
 
 pub data Firmware {
   map: VariableMap,
+  observers: List<Handler>,
   flow: Flow,
   loops: Loops,
   accesses: Accesses,
@@ -25,5 +26,15 @@ pub fn analyze(image: [u8], take map: VariableMap, handlers: [Handler]) -> Firmw
   survey = Survey.of(code, touched)
   enabled = enables.analyze(code, handlers)
   loops = Loops.of(code)
-  Firmware { map, flow: code, loops, accesses: touched, footprints, survey, enables: enabled }
+  observers = handlers.filter(handler => handler.is_observer)
+  Firmware {
+    map,
+    observers,
+    flow: code,
+    loops,
+    accesses: touched,
+    footprints,
+    survey,
+    enables: enabled,
+  }
 }

@@ -93,7 +93,9 @@ pub fn handlers_text(firmware: Firmware) -> Text {
   for handler in reverse flow.runners {
     line = handler.line else continue
     entry = address_text(flow.routines[handler.routine].address)
-    text.add("{handler.name} (line {line}, priority {handler.priority}) at {entry}\n")
+    text.add("{handler.name} (line {line}, priority {handler.priority}")
+    if firmware.observers.any(observer => observer.line == line) { text.add(", observer") }
+    text.add(") at {entry}\n")
     text.add("  reads {touched_text(firmware, line, access => access.reads)}\n")
     text.add("  writes {touched_text(firmware, line, access => access.writes)}\n")
     text.add(openings_text(firmware, line))
