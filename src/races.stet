@@ -67,7 +67,7 @@ pub fn Checker.check(edit self, firmware: Firmware, variable: VariableId) -> Boo
 
   if not @search(firmware, subject, :quick) { return false }
   if @depends_on_order(firmware) { _ = @search(firmware, subject, :strict) }
-  @list_competitors(subject)
+  @list_competitors(firmware, subject)
   true
 }
 
@@ -109,18 +109,22 @@ fn Checker.depends_on_order(self, firmware: Firmware) -> Bool {
   depends
 }
 
+fn rivals_of(firmware: Firmware, subject: Subject, kind: Kind, element: Element) -> Lines {
+  conflicts.competitors(subject.sites, firmware.observers, kind, element)
+}
+
 fn Checker.add_sequences(edit self, firmware: Firmware, subject: Subject, kind: Kind) {
   // An indexed element could be any, so it has every element's competitors.
-  if conflicts.competitors(subject.sites, kind, Element { number: 0, index: 0 }) == 0 { return }
+  if rivals_of(firmware, subject, kind, Element { number: 0, index: 0 }) == 0 { return }
   first_piece = @searcher.found.pieces.size
   @add_stretches(firmware, subject, kind, element => {
-    firmware.openers.of_any(conflicts.competitors(subject.sites, kind, element))
+    firmware.openers.of_any(rivals_of(firmware, subject, kind, element))
   })
 
   // Each element's stretches come together.
   while @searcher.found.all.get(@sequences.size)?.element is some(element) {
     first = @sequences.size
-    rivals = conflicts.competitors(subject.sites, kind, element)
+    rivals = rivals_of(firmware, subject, kind, element)
     for stretch in @searcher.found.all[first..] {
       if stretch.element != element { break }
       enabled = firmware.enables.enabled(stretch.routine, stretch.exposure)
@@ -193,7 +197,7 @@ fn Checker.drop_parts(
 }
 
 // Lists the accesses that compete with any of the sequences, by handlers that can cut into it.
-fn Checker.list_competitors(edit self, subject: Subject) {
+fn Checker.list_competitors(edit self, firmware: Firmware, subject: Subject) {
   var cutting_in = List<(Kind, Element, Lines)>()
   for id, sequence in @sequences {
     if not sequence.is_kept { continue }
@@ -209,7 +213,7 @@ fn Checker.list_competitors(edit self, subject: Subject) {
     if site.handlers == 0 { continue }
     var handlers = u8(0)
     for (kind, element, lines) in cutting_in {
-      if conflicts.competes(site.access, kind, element) { handlers |= lines & site.handlers }
+      handlers |= lines & conflicts.competing(site, firmware.observers, kind, element)
     }
 
     if handlers == 0 { continue }
@@ -239,7 +243,7 @@ pub fn Checker.drop_races(
     @overlaps.each_from(root, id => { @sequences[id].is_kept = false })
   }
 
-  @list_competitors(firmware.accesses.subject(firmware.flow, variable))
+  @list_competitors(firmware, firmware.accesses.subject(firmware.flow, variable))
 }
 
 fn Checker.each_root_and_race(edit self, firmware: Firmware, visit: fn(StretchId, Race)) {

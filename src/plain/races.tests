@@ -61,14 +61,21 @@ pub fn find(firmware: Firmware) -> List<Finding> {
 
 type Sequence { kind: Kind, element: Element, stretch: Stretch, threats: List<Threat> }
 
+// Returns the handlers that make an access, but not the observers if it's only a read.
+fn competing_by(firmware: Firmware, site: Site) -> Lines {
+  var lines = firmware.accesses.handlers[site.point]
+  if site.access.writes { return lines }
+  for observer in firmware.observers { lines &= ~isa.only(observer.line) }
+  lines
+}
+
 fn check_variable(
   firmware: Firmware,
   inlets: Inlets,
   variable: Variable,
   sites: [Site],
 ) -> Finding? {
-  uses =
-    sites.map(site => Use { access: site.access, handlers: firmware.accesses.handlers[site.point] })
+  uses = sites.map(site => Use { access: site.access, handlers: competing_by(firmware, site) })
   elements = Set.of(sites.map(site => site.access.element())).keys()
   var sequences = List<Sequence>()
   for kind in Kind.all {
@@ -292,7 +299,7 @@ fn competitors_of(firmware: Firmware, sites: [Site], sequence: Sequence) -> List
   var cutting_in = u8(0), competitors = List<Competitor>()
   for threat in sequence.threats { cutting_in |= threat.handlers }
   for site in sites {
-    handlers = cutting_in & firmware.accesses.handlers[site.point]
+    handlers = cutting_in & competing_by(firmware, site)
     if handlers != 0 and conflicts.competes(site.access, sequence.kind, sequence.element) {
       competitors.push(Competitor { point: site.point, handlers })
     }
