@@ -10,7 +10,7 @@ import ./priorities
 import ./report
 import ./sketches { Sample }
 import ./variables
-import ./wiring
+import ./wiring { Wiring }
 
 pub fn tuned_reports(sample: Sample) -> Text {
   map = variables.parse(sample.map)
@@ -76,18 +76,21 @@ test "both agree on a fixed set of each kind" {
   }
 }
 
-fn compare_on_any_lines(seed: Int) {
-  wired = wiring.drawn(seed)
+fn compare_wired(seed: Int, wired: Wiring) {
   compare(sketches.structured(seed, wired))
   compare(sketches.wild(seed, wired))
   compare(sketches.overlapping(seed, wired))
 }
 
-test "both agree with handlers on any lines" (seed: Int) { compare_on_any_lines(seed) }
+test "both agree with handlers on any lines" (seed: Int) { compare_wired(seed, wiring.drawn(seed)) }
 
 test "both agree on a fixed set with handlers on any lines" {
   set_time_limit(120s)
-  for seed in 0..100 { compare_on_any_lines(seed) }
+  for seed in 0..100 { compare_wired(seed, wiring.drawn(seed)) }
+}
+
+test "both agree where some handlers are observers" (seed: Int) {
+  compare_wired(seed, wiring.drawn(seed).with_observers(seed))
 }
 
 test "both agree where an endless loop begins with a call that only touches another element" {

@@ -30,6 +30,7 @@ fn Model.of(program: Program) -> Model {
   for handler in program.wired.handlers {
     for at in model.processor.code_of(handler.line) {
       (operand, writes) = model.access_at(at) else continue
+      if handler.is_observer and not writes { continue }
       model.uses.push(Use { at, handler: handler.line, operand, writes })
     }
   }
@@ -275,6 +276,28 @@ test "the generated firmware has plenty of risky sequences of each sort, and of 
     expect intents.count(intent => intent.variable.size > 32) > 20
     expect intents.any(intent => not intent.calls.is_empty())
   }
+}
+
+fn observed(seed: Int) -> Program {
+  program = generator.generate(seed)
+  Program { ..program, wired: program.wired.with_observers(seed) }
+}
+
+test "with observers, the races are just those that don't rest on their reads" (seed: Int) {
+  _ = compare(observed(seed))
+}
+
+test "observers end some of the generated races, leave plenty, and add none" {
+  set_time_limit(120s)
+  var ended = 0, left = 0
+  for seed in 0..200 {
+    (before, after) = (compare(generator.generate(seed)).0, compare(observed(seed)).0)
+    expect after.all(intent => before.has(intent))
+    ended += before.size - after.size
+    left += after.size
+  }
+
+  expect ended > 20 and left > 200
 }
 
 test "an accessor's gap is judged by each routine that shares its call" {

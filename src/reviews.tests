@@ -82,6 +82,10 @@ test "the plain checker names, drafts and accepts the same" (seed: Int) {
   for sample in samples(seed) { compare(sample, seed) }
 }
 
+test "the plain checker drafts and accepts the same where there are observers" (seed: Int) {
+  compare(sketches.structured(seed, wiring.drawn(seed).with_observers(seed)), seed)
+}
+
 test "the plain checker agrees on a fixed set" {
   set_time_limit(120s)
   for seed in 0..100 {

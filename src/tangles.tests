@@ -9,7 +9,7 @@ import ./processor { Processor, State }
 import ./races { Checker, Race }
 import ./sketches { Sample }
 import ./variables { Variable }
-import ./wiring
+import ./wiring { Wiring }
 
 // Returns each address, with the handlers that can cut into the runner there, if any can.
 fn real_openings(edit model: Processor, runner: Int) -> Map<Int, u8> {
@@ -68,7 +68,8 @@ fn rivals(edit model: Processor, variable: Variable, race: Race) -> u8 {
       address = match model.instruction(at) {
         :store(operand, _) => operand.address
         :increment(address) | :decrement(address) => address
-        :load(_, operand) if race.kinds.has(:multi_byte_write) => operand.address
+        :load(_, operand) if race.kinds.has(:multi_byte_write) and not handler.is_observer =>
+          operand.address
         else => continue
       }
 
@@ -159,8 +160,7 @@ fn indexes_unlisted(edit model: Processor, map: variables.VariableMap) -> Bool {
   }))
 }
 
-fn check_each_kind(seed: Int) -> List<Int?> {
-  wired = wiring.drawn(seed)
+fn check_each_kind(seed: Int, wired: Wiring) -> List<Int?> {
   [
     check(sketches.structured(seed, wired)),
     check(sketches.wild(seed, wired)),
@@ -169,12 +169,16 @@ fn check_each_kind(seed: Int) -> List<Int?> {
 }
 
 test "handlers cut in just where the processor lets them, and no threat is made up" (seed: Int) {
-  _ = check_each_kind(seed)
+  _ = check_each_kind(seed, wiring.drawn(seed))
+}
+
+test "an observer is no threat to a variable that it doesn't write" (seed: Int) {
+  _ = check_each_kind(seed, wiring.drawn(seed).with_observers(seed))
 }
 
 test "the random code has plenty of threats, and of images that are refused" {
   set_time_limit(120s)
-  counts = List.filled_by(100, seed => check_each_kind(seed)).flatten()
+  counts = List.filled_by(100, seed => check_each_kind(seed, wiring.drawn(seed))).flatten()
   expect counts.sum(count => count else 0) > 1000
   expect counts.count(count => count is none) > 10
 }

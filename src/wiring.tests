@@ -33,8 +33,22 @@ pub fn drawn(seed: Int) -> Wiring {
   Wiring { handlers: handlers.sorted_by(handler => handler.line), banks }
 }
 
+// The same handlers, of which one or more are observers.
+pub fn Wiring.with_observers(self, seed: Int) -> Wiring {
+  var rng = random.stream(seed, 4), handlers = @handlers
+  for edit handler in handlers { handler.is_observer = rng.chance(0.4) }
+  surely = rng.below(handlers.size)
+  handlers[surely].is_observer = true
+  Wiring { ..self, handlers }
+}
+
 pub fn Wiring.text(self) -> Text {
-  @handlers.map(handler => "{handler.name} {handler.line} {handler.priority}").join("\n")
+  @handlers
+    .map(handler => {
+      mark = if handler.is_observer { " observer" } else { "" }
+      "{handler.name} {handler.line} {handler.priority}{mark}"
+    })
+    .join("\n")
 }
 
 pub fn Wiring.some_lines(self, edit rng: Rng) -> u8 {
