@@ -42,6 +42,15 @@ def layered():
     return code + [f"f{count}: ret"] + writer_of(count), words(count), count // 2
 
 
+def sampled():
+    """Main writes 5,000 values. An observer reads them all, and writes every tenth."""
+    count = 5000
+    code = ["reset: ei 1"] + [f"st [v{n}+{byte}], r0" for n in range(count) for byte in (0, 1)]
+    code += ["jmp reset", "irq0:"]
+    code += [f"ld r0, [v{n}+{byte}]" for n in range(count) for byte in (0, 1)]
+    return code + [f"inc [v{n}]" for n in range(0, count, 10)] + ["ret"], words(count), count // 10
+
+
 def tangled(registers=range(8, 16)):
     """Eight handlers and main share random subroutines, which mix their variables at random."""
     rng = random.Random(2)
@@ -215,7 +224,8 @@ def accept_all(shape, checked):
 def check(shape):
     code, variables, expected = shape()
     peers = 2 if shape is compiled else 1
-    handlers = [f"h{n} {n} {1 + n // peers}" for n in range(8) if f"irq{n}:" in code]
+    mark = " observer" if shape is sampled else ""
+    handlers = [f"h{n} {n} {1 + n // peers}{mark}" for n in range(8) if f"irq{n}:" in code]
 
     # The rest of the image is code too, which main runs first.
     spare = ROOM - sum(compiler.size_of(line) for line in code)
@@ -248,6 +258,6 @@ def check(shape):
 
 # The shapes that are left out here are run by slow/hostile.sh.
 SHAPES = """compiled layered tangled flat deep wide tails shaped indexed stepped nested ring knot
-    shifted shuffled""".split()
+    shifted shuffled sampled""".split()
 for name in sys.argv[1:] or SHAPES:
     check(globals()[name])
