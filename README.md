@@ -82,6 +82,29 @@ the very end of one routine names whichever comes next. And rarely, the routines
 changes what `check` itself finds: where one jumps into another, where they're recursive, or where a
 value has nearly too many combinations of bytes to follow.
 
+## Observers
+
+If a handler only samples variables, and a torn sample does no harm, end its line in the priorities
+with `observer`. Any number of handlers may have it.
+
+    trace 1 1 observer
+
+- Its reads compete with nothing, also in the subroutines that it calls. They make no race, and
+  aren't listed among the competing accesses. A read that it shares is listed for the others alone.
+- Its writes compete as any handler's do, and so do its `inc` and `dec`.
+- Its own sequences are checked as any handler's are.
+- Entries follow the report, so a line that you accepted for its reads becomes stale.
+- `handlers` lists all that it reads, and marks it, as in
+  `trace (line 1, priority 1, observer) at 0x0021`.
+
+**All of an observer's reads are taken to be harmless, even those of its own settings.** If main
+writes a two-byte sampling period, you aren't told that the observer can see it half written.
+
+An observer's line is in the advised `di` only if it writes the value, with one exception. If it
+enables a higher handler that competes, the race says "let in by trace" and the `di` has its line,
+since nothing else would keep that handler out. To avoid that, have the observer end its own
+protected stretches with `restore`, and not with `ei`.
+
 ## The inputs
 
 The image is raw bytes. In the other files, `#` begins a comment, and a number is in decimal, `0x`
@@ -89,8 +112,8 @@ hex or `0b` binary.
 
 - **The map** has a line `NAME ADDRESS SIZE` for each variable, or `NAME ADDRESS SIZE COUNT` for an
   array of COUNT elements. So a 16-byte buffer is `1 16`, and not one value of size 16.
-- **The priorities** have a line `NAME LINE PRIORITY` for each handler. Priorities begin at 1, and a
-  higher one outranks a lower one.
+- **The priorities** have a line `NAME LINE PRIORITY` for each handler, which may end with
+  `observer`. Priorities begin at 1, and a higher one outranks a lower one.
 - **Assembly source** has one instruction a line, and perhaps a `label:` before it. It can use the
   map's names, as in `[samples+1+r2]`. The labels `reset` and `irq0` to `irq7` set the vectors.
 - **The labels** have a line `NAME ADDRESS` for each, in any order, and **the accepted races** have
@@ -157,6 +180,7 @@ it refuses the image and names the variable. `handlers` still answers. It gives 
   through any registers, but through one other variable and no further.
 - **An index that leaves its variable,** as when `buffer[i-2]` is compiled to an address two bytes
   before the buffer. Any index that isn't refused is taken to stay in its variable.
+- **Anything that an observer reads** while other code is writing it.
 - **A value that the map leaves out.** Each of its bytes is checked as a variable by itself.
 - **An access that's split across the top of an endless loop,** as in "low, `loop:` high, low, `jmp
   loop`". That's taken for a lone byte and then whole accesses, so the gap at the top isn't checked.
@@ -182,8 +206,10 @@ Each of these is about one stage, given what the stage before it found.
   and lie in different elements. That an access lies in the variable that it's filed under is
   checked on every call. That none is left unfiled is only tested.
 - **What competes.** Among the uses of a variable that were found, a sequence competes with just the
-  handlers that may write its element, and a multi-byte write also with those that may read it.
-  Finding which handlers run each use is only tested.
+  handlers that may write its element, and a multi-byte write also with those that may read it and
+  aren't observers. The lines that count as observers' are just those of the handlers that were read
+  as such. Finding which handlers run each use is only tested, and so is the list of competing
+  accesses.
 - **Reading instructions.** Every instruction decodes to what was encoded, and no bytes can crash
   the decoder. The quicker way in which most are read agrees with it on legality, size, kind,
   address and lines, and on the registers of a load or a store. An address that the code newly
@@ -232,6 +258,10 @@ read. The two have to print the same on both kinds of firmware, and on random co
 values, leaves them parked or indexes stray bytes. They share the decoder, the table of operations,
 the readers of the files, the rule for priorities and the arithmetic of paths.
 
+The model's two tests and that comparison also run with some handlers as observers.
+src/observers.tests adds one to random firmware. Reading every variable mustn't change the report,
+and its writes have to be reported as any handler's are.
+
 src/reviews.tests compares the two with random labels, and with drafts that have lines missing or
 wrong. It also checks that a draft gives a clean run after its routines are shuffled and spaced out.
 If any call one another in a cycle or jump into one another, they're only moved together.
@@ -243,7 +273,7 @@ compiled firmware, with 3,000 to 5,000 races. On one core it takes three times a
 test/compiler.py makes such images, and slow/timing.py times any builds on twenty of them.
 Accepting all of such an image's races takes up to twice as long as reporting them, and 24 MB.
 
-The fourteen awkward images in test/full_images.py take from 0.01 seconds to two seconds each, and
+The fifteen awkward images in test/full_images.py take from 0.01 seconds to two seconds each, and
 up to 140 MB. The time grows with the number of sequences, times the code that each stays open
 across, and code that many routines jump into is analyzed once for each. So is code that's inside
 many nested copying loops: 3,000 of them on one value take 7 seconds and 1 GB. An image in slow/
