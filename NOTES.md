@@ -5,6 +5,10 @@
   handler that competes for it? It does, and the race says "let in by trace". An observer was to be
   named and disabled only if it writes the value, but then the other handler would still cut into
   the protected stretch, and that would break rule 6.
+- May `check`'s answers change, so that a value's lone bytes pair up the same whatever other code
+  reads it? Today, adding reads of its other bytes anywhere, even in an observer, can rarely drop a
+  doubtful race, change the call that's given as an example, or get tangled recursion refused. That
+  stays, since answers with no observer were to be as before.
 
 ## Rules that must always hold
 1. If any path reaches a sequence with a competing interrupt enabled, I'm told about it, unless I've

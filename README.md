@@ -259,8 +259,10 @@ values, leaves them parked or indexes stray bytes. They share the decoder, the t
 the readers of the files, the rule for priorities and the arithmetic of paths.
 
 The model's two tests and that comparison also run with some handlers as observers.
-src/observers.tests adds one to random firmware. Reading every variable mustn't change the report,
-and its writes have to be reported as any handler's are.
+src/observers.tests adds one to random firmware. Running reads of every variable mustn't change the
+report, and its writes have to be reported as any handler's are. On a fixed set, adding those reads
+to the image mustn't put anything more at risk. Like any code's, they can rarely change how a
+value's lone bytes pair up (see [NOTES.md](NOTES.md)).
 
 src/reviews.tests compares the two with random labels, and with drafts that have lines missing or
 wrong. It also checks that a draft gives a clean run after its routines are shuffled and spaced out.

@@ -1,18 +1,29 @@
-// Adds a handler to random firmware, and compares the reports with and without its being an
-// observer. It outranks the others, so that its own sequences are safe.
-import ./firmware
+// Adds a handler called trace to random firmware. It outranks the others, so that its own sequences
+// are safe.
+import ./firmware { Firmware }
 import ./helpers
+import ./isa { Address, Line }
 import ./priorities
 import ./sketches { Sample }
 import ./variables
 
-// Main enables the handler's line, 7, which the rest of a sketch leaves alone.
-fn report_with(sample: Sample, handler: Str, mark: Str) -> Text {
+// Main enables trace's line, 7. Line 6 is never enabled, and its handler is the subroutine
+// `sample`. That keeps those reads in each image that's compared, since any code's reads can change
+// how a value's lone bytes pair up (see NOTES.md).
+fn traced(sample: Sample, trace: Str, mark: Str, reads: Str) -> Firmware {
   source = sample.source else panic("a sketch has its source")
-  traced =
-    sketches.sample_of([source.replace("reset:", "reset: ei 0x80\n"), "irq7:", handler, "ret"])
-  handlers = priorities.parse("{sample.priorities}\ntrace 7 9 {mark}")
-  checked = firmware.analyze(traced.image, variables.parse(sample.map), handlers)
+  code = sketches.sample_of([
+    source.replace("reset:", "reset: ei 0x80\n"),
+    "irq6:\nsample:\n{reads}\nret",
+    "irq7:\n{trace}\nret",
+  ])
+
+  handlers = priorities.parse("{sample.priorities}\nidle 6 8\ntrace 7 9 {mark}")
+  firmware.analyze(code.image, variables.parse(sample.map), handlers)
+}
+
+fn report_with(sample: Sample, trace: Str, mark: Str) -> Text {
+  checked = traced(sample, trace, mark, sampling(sample))
   helpers.report_on(checked) catch e { e.message }
 }
 
@@ -30,33 +41,71 @@ fn samples(seed: Int) -> List<Sample> {
 
 fn sampling(sample: Sample) -> Text { for_every_byte(sample, address => "ld r0, [{address}]") }
 
+fn check_reads(sample: Sample) {
+  expect report_with(sample, "call sample", "observer") == report_with(sample, "", "")
+}
+
 test "an observer that reads every variable changes no report" (seed: Int) {
-  for sample in samples(seed) {
-    expect report_with(sample, sampling(sample), "observer") == report_with(sample, "", "")
-  }
+  for sample in samples(seed) { check_reads(sample) }
+}
+
+fn check_writes(sample: Sample) {
+  writes = for_every_byte(sample, address => match address % 3 {
+    0 => "st [{address}], r0"
+    1 => "inc [{address}]"
+    else => "dec [{address}]"
+  })
+
+  expect report_with(sample, "{writes}\ncall sample", "observer") == report_with(sample, writes, "")
 }
 
 test "an observer's writes are reported as any handler's are, whatever else it reads" (seed: Int) {
-  for sample in samples(seed) {
-    writes = for_every_byte(sample, address => {
-      if address % 3 == 0 {
-        "st [{address}], r0"
-      } else if address % 3 == 1 {
-        "inc [{address}]"
-      } else {
-        "dec [{address}]"
-      }
-    })
-
-    expect report_with(sample, "{writes}\n{sampling(sample)}", "observer")
-      == report_with(sample, writes, "")
-  }
+  for sample in samples(seed) { check_writes(sample) }
 }
 
 test "those reads often change the report if the handler isn't an observer" {
   changed = List.filled_by(20, seed => samples(seed)).flatten().count(sample => {
-    report_with(sample, sampling(sample), "") != report_with(sample, "", "")
+    report_with(sample, "call sample", "") != report_with(sample, "", "")
   })
 
   expect changed > 15
+}
+
+// Returns each variable's address with each instruction that has to be protected for it.
+fn at_risk(checked: Firmware) -> Set<(Address, Address)> {
+  var found = Set<(Address, Address)>()
+  for finding in helpers.findings_in(checked) {
+    for race in finding.races {
+      for at in helpers.stretch_of(checked, race) { found.put((finding.variable.address, at)) }
+    }
+  }
+
+  found
+}
+
+// Here the reads aren't in the other image at all.
+fn check_new_reads(sample: Sample) {
+  before = at_risk(traced(sample, "", "", ""))
+  expect before.has_all(at_risk(traced(sample, "call sample", "observer", sampling(sample))))
+}
+
+test "adding an observer's reads to an image puts nothing more at risk" {
+  set_time_limit(120s)
+  for seed in 0..300 {
+    check_new_reads(sketches.spilling(seed))
+    check_new_reads(sketches.indexing(seed))
+  }
+}
+
+test "nor does it where they change how lone bytes pair up, or which call is the example" {
+  sample = sketches.wild(each(644, 1198, 2161, 3024, 4608, 5010, 5776, 10_807))
+  check_reads(sample)
+  check_new_reads(sample)
+}
+
+test "where they lead the checker into tangled recursion, it refuses as it does for any handler's" {
+  sample = sketches.indexing(each(24_629, 28_938))
+  refusal = report_with(sample, "call sample", "observer")
+  expect refusal.ends_with("too tangled to follow")
+  expect refusal == report_with(sample, "call sample", "")
 }
