@@ -187,42 +187,46 @@ it refuses the image and names the variable. `handlers` still answers. It gives 
 
 ## What's proved
 
-Each of these is about one stage, given what the stage before it found.
+Each rule here is proved of one stage of the checker, given what the stages before it found.
+**It isn't proved that a clean run means no races, or that a reported race is real,** since finding
+the sequences is only tested. [REVIEWS.md](REVIEWS.md) lists the cases where that was seen to go
+wrong.
 
-- **Who can cut in.** Given the lines that are enabled, and those that each handler enables, the
-  handlers that are said to cut in are just these: the enabled ones that outrank the running code,
-  and every higher one that one of them enables, however long the chain. That holds for any
-  priorities file that's accepted.
-- **The threats to a sequence.** The table that `check` works from names just the competing ones
-  among those, on every line, for main and the seven lowest handlers. Disabling a threat's lines
-  shuts them all out, and each of those lines would let one in by itself. That nothing cuts into an
-  eighth handler is only tested, and so is putting a race's threats together into its advice.
-- **Each step of the enable register.** Going past an instruction, going past a call whose
-  subroutine has been summed up, and joining paths each give just the lines that the processor could
-  have enabled. Taking those steps along every path, through calls and round recursion, is only
-  tested. So is working out which lines a handler starts with, and which it enables.
-- **What an access touches.** No byte is in two of the map's variables. Given its variable, an
-  access has the right element and byte, and two are told apart just if their addresses are fixed
-  and lie in different elements. That an access lies in the variable that it's filed under is
-  checked on every call. That none is left unfiled is only tested.
-- **What competes.** Among the uses of a variable that were found, a sequence competes with just the
-  handlers that may write its element, and a multi-byte write also with those that may read it and
-  aren't observers. The lines that count as observers' are just those of the handlers that were read
-  as such. Finding which handlers run each use is only tested, and so is the list of competing
-  accesses.
+- **Who can cut in.** A handler is said to cut in just if it's enabled and outranks the running
+  code, or if a lower handler that cuts in enables it, however long that chain. This holds for any
+  priorities. Working out which lines each handler enables is only tested.
+- **Who is named, and which lines to disable.** The handlers that are held against a sequence are
+  just those that compete with it and can cut in. Keeping the lines that are chosen for it disabled
+  shuts them all out, and none of those lines can be spared. Combining these into a race's advice
+  is only tested, and so is the warning that the stretch may undo it. With eight handlers, it's only
+  tested that nothing cuts into the highest.
+- **Which lines are enabled, one step at a time.** After an instruction, or where paths meet, the
+  lines are just those that the processor could have enabled. The same goes for a call, given what
+  its subroutine does to them. Following every path, through calls and round recursion, is only
+  tested. So is working out which lines a handler starts with.
+- **What an access touches.** No byte is in two of the map's variables. An access to a fixed address
+  has the right element and byte of its variable. For an indexed one, that's proved only of the
+  address in the instruction. Two accesses to a variable are told apart just if both addresses are
+  fixed, and lie in different elements. That an address lies in the variable that it's filed under
+  is checked on every call. That no access is left unfiled is only tested.
+- **What competes.** A sequence competes with just the handlers that may write its element. A
+  multi-byte write also competes with those that may read it, unless they're observers. Finding each
+  handler's accesses is only tested, and so is the printed list of them. It isn't proved that an
+  observer's reads leave the report alone: they can change which sequences are found in other code,
+  and so add a race or hide one.
 - **Reading instructions.** Every instruction decodes to what was encoded, and no bytes can crash
-  the decoder. The quicker way in which most are read agrees with it on legality, size, kind,
-  address and lines, and on the registers of a load or a store. An address that the code newly
-  arrives at is refused just if it's outside the code or has no legal instruction. That every
-  address which the processor can reach is arrived at is only tested, and so is the table of what
-  each instruction does to the registers.
-- **What's accepted.** Given each race's entries and the file's lines, a race is accepted just if
-  each of its entries has a line, and at most that line's COUNT of the races have it. Given the
-  counts, some line is called stale just if one has room to spare. If none has, a further race isn't
-  accepted. Working out the entries, counting every race once, and leaving just the accepted ones
-  out of the report are only tested. So are the numbers in `Stale:`, and the draft.
-- **Names.** Among the labels that were read, the one chosen for an address is the nearest at or
-  before it, if there's any. That ties go to the first, and the name's text, are only tested.
+  the decoder. The checker's quicker way of reading one agrees with the decoder on its legality,
+  size, kind, address and lines, and on the registers of a load or a store. When the checker first
+  comes to an address, it refuses it just if it's outside the code or has no legal instruction. It's
+  only tested that it comes to every address that the processor can, and that the opcodes and their
+  effects on the registers are those in PROCESSOR.md.
+- **What's accepted.** A race is accepted just if each of its entries has a line that holds. The
+  file is said to have a stale line just if some line has room to spare. If none has, one more race,
+  on top of those that were counted, isn't accepted. Working out the entries, counting every race
+  once, and leaving just the accepted ones out of the report are only tested. So are which lines
+  `Stale:` lists, its numbers, and the draft.
+- **Names.** The label that's chosen for an address is the nearest at or before it, if there's any.
+  That ties go to the first in the file, and how the name is written, are only tested.
 
 ## What's only tested
 
