@@ -698,3 +698,15 @@ test "a value that can't be followed isn't refused for an observer's reads" with
     expect check_source(source, "stamp 0x0100 8") == clean
   })
 }
+
+test "an option that's given twice is refused" with scenarios {
+  (command, option) = each(("check", "--accept"), ("check", "--labels"), ("accept", "--labels"))
+  with_tool(() => {
+    write_firmware("reset: ei 1; ret; irq0: inc [b]; ret", "b 0x0100 1")
+    write_file("old", if option == "--accept" { "b update 0x0012 timer main 1\n" } else { "" })
+    write_file("new", "")
+    result = run_command("{command} image map ranks {option} old {option}{each(" ", "=")}new")
+    expect result.exit_code == 2 and result.stdout == ""
+    expect result.stderr.contains("{option} was given twice")
+  })
+}
