@@ -28,8 +28,8 @@ second pair would leave lines disabled. A range gives the addresses of its first
 instructions. `handlers` says what each handler reads and writes, and before which instructions it
 can cut in.
 
-The exit code is 1 if `check` shows a race or a stale line, 2 if an input is refused, 3 if output is
-lost, and otherwise 0.
+The exit code is 1 if `check` shows a race or a stale line, 2 if an input is refused or an option is
+given twice, 3 if output is lost, and otherwise 0.
 
 ## Accepting races that you've reviewed
 
