@@ -710,3 +710,48 @@ test "an option that's given twice is refused" with scenarios {
     expect result.stderr.contains("{option} was given twice")
   })
 }
+
+const small_map = "b 0x0100 1\nx 0x0110 2\n"
+
+const multiplying = "mul: mov r2, 0; mov r8, 8; bit: ror r0, r0; jnc next; add r2, r1;"
+  + "next: add r1, r1; sub r8, 1; jnz bit; ret; irq0: inc [b]; ret"
+
+const tripling = "ld r0, [b]; mov r1, 3; call mul; st [b], r2"
+
+test "a multiplication by shifts and adds is an update" with scenarios {
+  with_tool(() => {
+    expect check_source("reset: ei 1; {tripling}; ret; {multiplying}", small_map) == one_race("""
+      b (1 byte at 0x0100)
+        competing accesses
+          0x0037  inc [b]                       by timer
+        read-modify-write in the routine at 0x0012
+          0x0014  ld r0, [b]
+          0x001d  st [b], r2
+          timer can cut into main
+          protect 0x0014-0x001d (4 instructions) with di 0x01
+      """)
+  })
+}
+
+test "a division by subtraction is an update" with scenarios {
+  source = "reset: ei 1; ld r0, [b]; mov r2, 0; again: sub r0, 10; jc done; add r2, 1; jmp again;"
+    + "done: st [b], r2; ret; irq0: inc [b]; ret"
+  with_tool(() => {
+    expect check_source(source, small_map) == one_race("""
+      b (1 byte at 0x0100)
+        competing accesses
+          0x002a  inc [b]                       by timer
+        read-modify-write in the routine at 0x0012
+          0x0014  ld r0, [b]
+          0x0026  st [b], r2
+          timer can cut into main
+          protect 0x0014-0x0026 (7 instructions) with di 0x01
+      """)
+  })
+}
+
+test "a protected multiplication is clean, and so is clearing a flag that's set" with scenarios {
+  clearing = "ld r0, [b]; or r0, 0; jz loop; mov r0, 0; st [b], r0"
+  source = "reset: ei 1; loop: di 1; {tripling}; ei 1; {clearing}; jmp loop; {multiplying}"
+  with_tool(() => { expect check_source(source, small_map) == clean })
+}
