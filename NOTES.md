@@ -32,6 +32,9 @@
 13. A race with an observer's write is still reported.
 
 ## Other rules
+- A branch's ways meet wherever a path by one first joins a path by the other, even if one of them
+  can also leave early. Ways that both go round a loop meet at its top.
+- An `inc` or a `dec` loads the zero flag, so an update can begin with one.
 - A multi-byte access is a read of one byte of a value and the next read of another, or the same for
   writes. It's finished once it has touched every byte, and a byte that comes again begins a new
   one. If a straight run can be told in more than one way, as in "high, low, high", the two that are

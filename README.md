@@ -125,6 +125,14 @@ how `buffer[i-1]` may be compiled, and the image can't say which variable is mea
 later one, subtract from the index instead, so that the address is the variable's own. If it's the
 earlier one, leave a spare byte between the two.
 
+## What makes an update
+
+A read-modify-write goes from a load to a store of something that depends on it. If a branch tests
+what was loaded, then any register or flag that's changed between the branch and where its ways meet
+again depends on the load from there on. So multiplying by shifts and adds is an update, and so is
+storing a 0 or a 1 that was chosen by testing the variable. Ways that return from a subroutine meet
+as they return. **If the ways never meet, nothing depends on the test.**
+
 ## Where an access ends
 
 Registers' values aren't tracked, so every branch is taken to go both ways. An access is finished
@@ -174,8 +182,9 @@ it refuses the image and names the variable. `handlers` still answers. It gives 
 
 - **A value that's copied in pieces,** by two loops or by several runs of one. A loop is taken to
   copy all of it, so a handler that cuts in between the loops isn't reported.
-- **A test followed by a write of a constant,** as in "if the flag is set, clear it". That isn't a
-  read-modify-write.
+- **A test that only decides whether a write happens,** as in "if `b` is set, clear it", "if it isn't
+  zero, `dec` it" or "if r1 is larger, store r1". That isn't a read-modify-write, even if each way
+  has a write of its own.
 - **A value that passes through two other variables** before it's written back. It's followed
   through any registers, but through one other variable and no further.
 - **An index that leaves its variable,** as when `buffer[i-2]` is compiled to an address two bytes
@@ -256,6 +265,9 @@ blocks and routines, even ones that halt. Each gap inside a read has to be a rac
 It has one handler and no recursion, and its indexed reads each stay in one routine.
 src/refusals.tests does the same with recursion, and with bytes that are each taken or skipped. Each
 answer has to be right, or a refusal.
+
+src/outcomes.tests runs random arithmetic on real values, with any jumps and calls. If what's stored
+can differ with what was loaded, that has to be a race when it's exposed, and clean when it isn't.
 
 src/plain/ has a second checker, which is written without regard for speed, and is the easier one to
 read. The two have to print the same on both kinds of firmware, and on random code that spills

@@ -44,6 +44,8 @@ Crossing is Tracker {
     @sites.first_in(start, end)
   }
 
+  fn ends_before(self, _point: PointId, _wait: Fact, edit _kept: Kept) -> Bool { false }
+
   fn step(edit self, point: PointId, wait: Fact, edit kept: Kept) -> Bool {
     if wait != same_element {
       if @firmware.flow.address(point) == u16.wrap(wait) { return true }

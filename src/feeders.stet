@@ -1,10 +1,12 @@
-// Finds the loads whose values can reach some stores by registers alone, by going back from them.
+// Finds the loads whose values can reach some stores by registers and branches alone, by going back
+// from them.
 //
 // A subroutine is let return to any of its callers, so this allows more than can happen. It's only
 // used to drop values that can't be written back.
-import ./flow { BlockId, Flow, PointId }
+import ./firmware { Firmware }
+import ./flow { BlockId, Flow, PointId, RoutineId }
 import ./marks { Marks }
-import ./registers { Holders, Survey, locals }
+import ./registers { Holders, locals }
 
 // These holders are wanted after a block's points before `end`.
 data Want { block: BlockId, end: PointId, holders: Holders }
@@ -34,14 +36,16 @@ pub fn Feeders.clear(edit self) {
 }
 
 // Adds the loads that feed an access, if it's a store.
-pub fn Feeders.add(edit self, flow: Flow, survey: Survey, access: PointId) {
-  holders = survey.transfer_at(access).stored
+pub fn Feeders.add(edit self, firmware: Firmware, access: PointId) {
+  holders = firmware.survey.transfer_at(access).stored
   if holders == 0 { return }
-  @due.push(Want { block: flow.block_of(access), end: access, holders })
-  while @due.pop() is some(want) { @go_back(flow, survey, want) }
+  @due.push(Want { block: firmware.flow.block_of(access), end: access, holders })
+  while @due.pop() is some(want) { @go_back(firmware, want) }
 }
 
-fn Feeders.go_back(edit self, flow: Flow, survey: Survey, want: Want) {
+fn Feeders.go_back(edit self, firmware: Firmware, want: Want) {
+  flow = firmware.flow
+  survey = firmware.survey
   block = flow.blocks[want.block]
   var holders = want.holders
   for point in reverse block.first..want.end {
@@ -50,6 +54,7 @@ fn Feeders.go_back(edit self, flow: Flow, survey: Survey, want: Want) {
       returned = @want(u32(flow.blocks.size) + callee, holders & ~locals)
       if returned != 0 {
         flow.each_return(callee, id => @want_after(flow, id, returned))
+        @want_tests(firmware, callee, none, returned)
       }
 
       holders &= locals
@@ -66,6 +71,7 @@ fn Feeders.go_back(edit self, flow: Flow, survey: Survey, want: Want) {
   fresh = @want(want.block, holders)
   if fresh == 0 { return }
   for earlier in flow.backward.successors(want.block) { @want_after(flow, earlier, fresh) }
+  @want_tests(firmware, block.routine, want.block, fresh)
   routine = flow.routines[block.routine]
   if routine.entry != block.first or fresh & ~locals == 0 { return }
   for call in routine.call_sites {
@@ -75,6 +81,20 @@ fn Feeders.go_back(edit self, flow: Flow, survey: Survey, want: Want) {
 
 fn Feeders.want_after(edit self, flow: Flow, block: BlockId, holders: Holders) {
   @due.push(Want { block, end: flow.blocks[block].last + 1, holders })
+}
+
+// What's changed on the ways to a meeting depends on whatever their branch tested.
+fn Feeders.want_tests(
+  edit self,
+  firmware: Firmware,
+  routine: RoutineId,
+  block: BlockId?,
+  holders: Holders,
+) {
+  flow = firmware.flow
+  firmware.meetings.each_deciding(flow, routine, block, holders, branch => {
+    @want_after(flow, branch, firmware.survey.transfer_at(flow.blocks[branch].last).tested)
+  })
 }
 
 // Returns the holders that weren't wanted there before.

@@ -1,11 +1,10 @@
-import ./helpers { flow_of }
+import ./helpers { firmware_of }
 
 // Returns the positions of the loads that feed the source's one store.
 fn feeding(source: Str) -> List<PointId> {
-  flow = flow_of("reset: {source}")
-  survey = Survey.of(flow)
-  var feeders = Feeders(flow)
-  for point in 0..u32(flow.points.size) { feeders.add(flow, survey, point) }
+  firmware = firmware_of("reset: {source}")
+  var feeders = Feeders(firmware.flow)
+  for point in 0..u32(firmware.flow.points.size) { feeders.add(firmware, point) }
   feeders.loads.sorted()
 }
 

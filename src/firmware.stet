@@ -8,6 +8,7 @@ import ./footprints { Footprints }
 import ./isa { Lines }
 import ./listing { Listing }
 import ./loops { Loops }
+import ./meetings { Meetings }
 import ./priorities { Handler }
 import ./registers { Survey }
 import ./shortcuts { Shortcuts }
@@ -23,6 +24,7 @@ pub data Firmware {
   accesses: Accesses,
   footprints: Footprints,
   survey: Survey,
+  meetings: Meetings,
   enables: Enables,
   is_calm: List<Bool>,  // for each routine
   openers: Openers,
@@ -39,6 +41,7 @@ pub fn analyze(image: [u8], take map: VariableMap, handlers: [Handler]) -> Firmw
   survey = Survey.of(code)
   enabled = enables.analyze(code, handlers)
   loops = Loops.of(code)
+  meetings = Meetings.of(code, loops, survey)
   shortcuts = Shortcuts.of(code, loops)
   openers = Openers.of(code, enabled)
   inlets = Inlets.of(code)
@@ -52,6 +55,7 @@ pub fn analyze(image: [u8], take map: VariableMap, handlers: [Handler]) -> Firmw
     accesses: touched,
     footprints,
     survey,
+    meetings,
     enables: enabled,
     is_calm: calm.routines_in(code),
     openers,

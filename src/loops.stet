@@ -14,6 +14,7 @@ data Span { start: Int, end: Int }
 pub type Loops {
   innermost: List<LoopId?>,  // for each block
   parents: List<LoopId?> = [],
+  pub readonly heads: List<BlockId> = [],
   spans: List<Span> = [],
   is_endless_head: List<Bool>,
   pub readonly endless_heads: List<PointId> = [],
@@ -64,6 +65,16 @@ fn spans_of(parents: [LoopId?]) -> List<Span> {
 // Returns the innermost loop around a block.
 pub fn Loops.around(self, block: BlockId) -> LoopId? { @innermost[block] }
 
+// The same, but loops that share a head count as one, which is the outer of them.
+pub fn Loops.whole_around(self, block: BlockId) -> LoopId? { @whole(try @around(block)) }
+
+// Returns the next such loop outside this one.
+pub fn Loops.whole_outside(self, id: LoopId) -> LoopId? { @whole(try @parents[id]) }
+
+fn Loops.whole(self, id: LoopId) -> LoopId {
+  if @parents[id] is some(outer) and @heads[outer] == @heads[id] { outer } else { id }
+}
+
 pub fn Loops.holds(self, outer: LoopId, block: BlockId) -> Bool {
   inner = @around(block) else return false
   @spans[outer].start <= @spans[inner].start < @spans[outer].end
@@ -103,6 +114,7 @@ fn Loops.add_loops_at(edit self, flow: Flow, edit nest: Nest, head: BlockId) {
 fn Loops.add_loop(edit self, edit nest: Nest, head: BlockId, take due: List<BlockId>) {
   id = u32(@parents.size)
   @parents.push(none)
+  @heads.push(head)
   var entries = List<BlockId>()
   due.push(head)
   while due.pop() is some(block) {

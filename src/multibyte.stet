@@ -183,6 +183,8 @@ NextByte is Tracker {
     )
   }
 
+  fn ends_before(self, _point: PointId, _wait: Fact, edit _kept: Kept) -> Bool { false }
+
   fn step(edit self, point: PointId, wait: Fact, edit kept: Kept) -> Bool {
     position = @touches.position(@firmware, point)
     if LoopId.of(wait) is some(id) {

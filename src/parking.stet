@@ -7,11 +7,16 @@ import ./floods { Flood }
 import ./flow { PointId }
 import ./isa { Word }
 import ./marks { Marks }
+import ./meetings { MeetingId }
 import ./places { Fact }
 import ./spills { Spills }
 
-// A holder is a register's bit or the carry's, or else a byte's address with this added.
+// A holder is a register's bit or a flag's, or else a byte's address with this added.
 const in_memory: u32 = 1 << 31
+
+// Between a branch that has tested it and a meeting of the ways, a value is held by the choice of
+// way. Its holder is then the meeting's number with this added.
+const in_choice: u32 = 1 << 30
 
 // An indexed store could have put the value in any byte of its variable.
 pub const any_byte: u32 = in_memory | (1 << 16)
@@ -27,7 +32,17 @@ pub fn Value.of(fact: Fact) -> Value {
   Value { holder: u32.wrap(fact), parked_in: u32(fact >> 32) }
 }
 
-pub fn Value.is_in_register(self) -> Bool { @holder < in_memory }
+pub fn Value.is_in_register(self) -> Bool { @holder < in_choice }
+
+pub fn Value.is_in_memory(self) -> Bool { @holder >= in_memory }
+
+pub fn Value.awaiting(self, meeting: MeetingId) -> Value {
+  Value { ..self, holder: in_choice | meeting }
+}
+
+pub fn Value.awaited(self) -> MeetingId? {
+  if in_choice <= @holder < in_memory { @holder - in_choice } else { none }
+}
 
 pub fn Value.is_surely_in(self, place: u32) -> Bool { place != any_byte and place == @holder }
 
@@ -107,7 +122,7 @@ pub fn Parking.can_feed(
   subject: Subject,
 ) -> Bool {
   if not replace(edit @has_sources, true) {
-    for site in subject.sites { @feeders.add(firmware.flow, firmware.survey, site.point) }
+    for site in subject.sites { @feeders.add(firmware, site.point) }
     for load in @feeders.loads { @sources.add(firmware.accesses.variable_at(load)) }
   }
 
@@ -148,9 +163,7 @@ pub fn Parking.release(edit self, firmware: Firmware, edit flood: Flood) {
     is_spilled = @values[start..].all(value => value.holder != any_byte)
       and @spills.trace(firmware, variable, edit @feeders)
     if not is_spilled {
-      for point in firmware.accesses.points_of(variable) {
-        @feeders.add(firmware.flow, firmware.survey, point)
-      }
+      for point in firmware.accesses.points_of(variable) { @feeders.add(firmware, point) }
     }
 
     var facts = @values[start..].map(value => value.fact())

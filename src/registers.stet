@@ -6,17 +6,23 @@
 import ./flow { BlockId, Flow, PointId }
 import ./isa { Instruction, Register, Word }
 
-// A set with a bit for each register, and one more for the carry.
+// A set with a bit for each register, and one for each flag.
 pub type Holders = u32
 
 pub const carry: Holders = 1 << 16
+pub const zero: Holders = 1 << 17
 pub const locals: Holders = 0xff00  // Each call has r8 to r15 to itself.
 
 pub fn holder(register: Register) -> Holders { u32(1) << register }
 
 // An instruction overwrites its outputs with something that's computed from its inputs. A store
-// sends `stored` to memory.
-pub data Transfer { inputs: Holders = 0, outputs: Holders = 0, stored: Holders = 0 }
+// sends `stored` to memory, and a branch goes by what's `tested`.
+pub data Transfer {
+  inputs: Holders = 0,
+  outputs: Holders = 0,
+  stored: Holders = 0,
+  tested: Holders = 0,
+}
 
 pub fn transfer(instruction: Instruction) -> Transfer {
   match instruction {
@@ -30,6 +36,7 @@ pub fn transfer(instruction: Instruction) -> Transfer {
       if cancels and source == :register(target) { inputs = 0 }
       if operation.reads_carry { inputs |= carry }
       if operation.writes_carry { outputs |= carry }
+      if operation != :move { outputs |= zero }
       if operation != :compare { outputs |= holder(target) }
       Transfer { inputs, outputs }
     }
@@ -41,8 +48,10 @@ pub fn transfer(instruction: Instruction) -> Transfer {
     }
     :store(_, source) => Transfer { stored: holder(source) }
     :ret => Transfer { outputs: locals }
-    :nop | :save | :restore | :enable(_) | :disable(_) | :call(_) | :jump(_, _) => Transfer {}
-    :increment(_) | :decrement(_) => Transfer {}
+    :increment(_) | :decrement(_) => Transfer { outputs: zero }
+    :jump(:zero | :not_zero, _) => Transfer { tested: zero }
+    :jump(:carry | :not_carry, _) => Transfer { tested: carry }
+    :nop | :save | :restore | :enable(_) | :disable(_) | :call(_) | :jump(:always, _) => Transfer {}
   }
 }
 
@@ -51,14 +60,18 @@ pub fn Transfer.forward(self, held: Holders) -> Holders {
   if held & @inputs == 0 { held & ~@outputs } else { held | @outputs }
 }
 
-// Returns what can reach a store from before the instruction, if `useful` can from after it.
+// Returns what can reach a store or a branch from before the instruction, if `useful` can from
+// after it.
 fn Transfer.backward(self, useful: Holders) -> Holders {
-  // A value that's dropped as useless is neither stored here, nor moved to a useful holder.
+  // A value that's dropped as useless is neither stored or tested here, nor moved to a useful
+  // holder.
   claim every held: Holders {
-    if held & result == 0 { held & @stored == 0 and @forward(held) & useful == 0 }
+    if held & result == 0 {
+      held & (@stored | @tested) == 0 and @forward(held) & useful == 0
+    }
   }
 
-  @stored | (useful & ~@outputs) | if useful & @outputs == 0 { 0 } else { @inputs }
+  @stored | @tested | (useful & ~@outputs) | if useful & @outputs == 0 { 0 } else { @inputs }
 }
 
 // An instruction's transfer only depends on its opcode and on one byte that names registers. Those
@@ -91,7 +104,7 @@ const transfers = List.filled_by(code_count, code => transfer(instruction_of(cod
 
 const concerned = List.filled_by(code_count, code => {
   if instruction_of(code) is :call(_) { return ~locals }
-  transfers[code].inputs | transfers[code].outputs | transfers[code].stored
+  transfers[code].inputs | transfers[code].outputs | transfers[code].stored | transfers[code].tested
 })
 
 test "the table has each instruction's transfer" (instruction: Instruction, next: [u8; 3]) {
@@ -151,10 +164,13 @@ fn Survey.find_overwritten(edit self, flow: Flow) {
   }
 }
 
-// Whether a register may have changed after an instruction, or after the whole of a call.
+// Returns what may have changed after an instruction, or after the whole of a call.
+pub fn Survey.changed_by(self, flow: Flow, point: PointId) -> Holders {
+  flow.callee(point).map(callee => @overwritten[callee]) else @transfer_at(point).outputs
+}
+
 pub fn Survey.overwrites(self, flow: Flow, point: PointId, register: Register) -> Bool {
-  outputs = flow.callee(point).map(callee => @overwritten[callee]) else @transfer_at(point).outputs
-  outputs & holder(register) != 0
+  @changed_by(flow, point) & holder(register) != 0
 }
 
 // Whether an instruction uses or changes any of these holders, or passes them to a subroutine.
@@ -162,7 +178,7 @@ pub fn Survey.concerns(self, point: PointId, holders: Holders) -> Bool {
   concerned[@codes[point]] & holders != 0
 }
 
-// Returns the holders whose values can reach a store from just before this point.
+// Returns the holders whose values can reach a store or a branch from just before this point.
 pub fn Survey.useful_at(self, point: PointId) -> Holders { @useful[point] }
 
 type Agenda {

@@ -18,13 +18,9 @@ import ./stretches { Piece, Stretch, Stretches }
 import ./tracing { Tracing }
 import ./unions { Unions }
 
-// A value can stay in its register, and spread to another and to the carry.
-pub type Kept { facts: [Fact; 3] = [0; 3], count: Size = 0 }
+pub type Kept { facts: List<Fact> = [] }
 
-pub fn Kept.add(edit self, fact: Fact) {
-  @facts[@count] = fact
-  @count += 1
-}
+pub fn Kept.add(edit self, fact: Fact) { @facts.push(fact) }
 
 pub trait Tracker {
   // Returns the first event in a range of points, or the range's end. An event is a call that has
@@ -33,6 +29,9 @@ pub trait Tracker {
 
   // Whether that range may take in several blocks.
   can_skip_blocks(self, fact: Fact) -> Bool
+
+  // Whether the fact ends just before an event. Any that take its place there are added to `kept`.
+  ends_before(self, point: PointId, fact: Fact, edit kept: Kept) -> Bool
 
   // Adds to `kept` each fact that holds after an event because this one held before it. Returns
   // whether the event is the last access of a sequence. It's never a call.
@@ -157,6 +156,7 @@ type Search<T: Tracing + Plain + Equal> {
   tie: u32? = none,
   nodes: Table<Node<T>> = Table<Node<T>>(),
   due: List<u32> = [],
+  kept: Kept = Kept {},
   waiting: List<u32> = [],  // the nodes whose facts are held back
   flood: Flood,
   links: List<Link> = [],
@@ -257,13 +257,22 @@ fn Search.advance(
   fact: Fact,
   trace: T,
 ) {
+  firmware.flow.each_successor(@node(id).last, point => @lead(tracker, id, point, fact, trace))
+}
+
+inline fn Search.lead(
+  edit self,
+  tracker: any Tracker,
+  id: u32,
+  point: PointId,
+  fact: Fact,
+  trace: T,
+) {
   context = @place(id).context
-  firmware.flow.each_successor(@node(id).last, point => {
-    next = @reach(tracker, Place { point, context, fact }, trace) else return
-    if context != own_context { return }
-    previous = replace(edit @node(next).last_link, u32(@links.size))
-    @links.push(Link { from: id, previous })
-  })
+  next = @reach(tracker, Place { point, context, fact }, trace) else return
+  if context != own_context { return }
+  previous = replace(edit @node(next).last_link, u32(@links.size))
+  @links.push(Link { from: id, previous })
 }
 
 inline fn visit<T: Tracing + Plain + Equal, K: Tracker>(
@@ -296,18 +305,22 @@ inline fn visit<T: Tracing + Plain + Equal, K: Tracker>(
   }
 
   returns = block.returns and last == block.last
+  search.kept.facts.clear()
   if event > last {
     search.go_on(firmware, tracker, id, fact, trace.across(firmware, last, last + 1), returns)
+  } else if tracker.ends_before(last, fact, edit search.kept) {
+    for position in 0..search.kept.facts.size {
+      search.lead(tracker, id, last, search.kept.facts[position], trace)
+    }
   } else if flow.callee(last) is some(callee) {
     search.enter(firmware, tracker, id, callee, trace)
     if tracker.survives(last, fact) {
       search.advance(firmware, tracker, id, fact, trace.across(firmware, last, last + 1))
     }
   } else {
-    var kept = Kept {}
-    is_last = tracker.step(last, fact, edit kept)
-    for next in kept.facts[..kept.count] {
-      search.go_on(firmware, tracker, id, next, trace, returns)
+    is_last = tracker.step(last, fact, edit search.kept)
+    for position in 0..search.kept.facts.size {
+      search.go_on(firmware, tracker, id, search.kept.facts[position], trace, returns)
     }
 
     if is_last { search.finish(id, trace) }

@@ -42,11 +42,11 @@ pub fn Spills.trace(
       store = spill_for(firmware, load) else return false
       @scope.add(flow.routine_of(load))
       flow.calls.each_in(store, load, call => @add_call(firmware, variable, call))
-      feeders.add(flow, firmware.survey, store)
+      feeders.add(firmware, store)
     }
 
     for point in points {
-      if @called.has(flow.routine_of(point)) { feeders.add(flow, firmware.survey, point) }
+      if @called.has(flow.routine_of(point)) { feeders.add(firmware, point) }
     }
   }
 
@@ -80,7 +80,7 @@ fn Spills.may_scatter(edit self, firmware: Firmware, variable: VariableId) -> Bo
   flow = firmware.flow
   @scattered.clear()
   for point in firmware.accesses.points_of(variable) {
-    if flow.word(point).is_indexed() { @scattered.add(flow, firmware.survey, point) }
+    if flow.word(point).is_indexed() { @scattered.add(firmware, point) }
   }
 
   @scattered.loads.any(load => firmware.accesses.is_of(load, variable))

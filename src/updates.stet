@@ -1,14 +1,17 @@
 // Finds read-modify-write sequences: a value is read from a variable, and something that's computed
-// from it is written back. On the way it can pass through registers, the carry, and one other
-// variable, such as a compiler's temporary.
+// from it is written back. On the way it can pass through registers, flags, and one other
+// variable, such as a compiler's temporary. If a branch tests it, it also passes to whatever is
+// changed before the ways meet again.
 import ./accesses { Element, Subject }
 import ./firmware { Firmware }
 import ./floods { Flood }
 import ./flow { PointId }
 import ./marks
+import ./meetings { Meeting }
 import ./outlines { Lanes }
 import ./parking { Parking, Value, any_byte, holder_at, not_parked }
 import ./places { Fact }
+import ./registers { Holders }
 import ./search { First, Goal, Kept, Pace, Searcher, Tracker }
 
 pub type Finder {
@@ -32,14 +35,14 @@ pub fn Finder.find(
   @elements.clear()
   for position, first in subject.sites {
     element = first.access.element
-    if first.access.writes or @elements.has(element) { continue }
+    if not first.access.reads or @elements.has(element) { continue }
     @elements.push(element)
     goal = Goal { element, danger: danger(element) }
     if goal.danger.is_empty() { continue }
 
     @firsts.clear()
     for site in subject.sites[position..] {
-      if site.access.writes or site.access.element != element { continue }
+      if not site.access.reads or site.access.element != element { continue }
       value = Value { holder: firmware.survey.transfer_at(site.point).outputs }
       @firsts.push(First { point: site.point, fact: value.fact() })
     }
@@ -64,10 +67,26 @@ type WriteBack {
 WriteBack is Tracker {
   fn next_event(self, fact: Fact, start: PointId, end: PointId) -> PointId {
     value = Value.of(fact)
-    if not value.is_in_register() { return @next_access(value, start, end) }
+    if value.is_in_memory() { return @next_access(value, start, end) }
+    if value.awaited() is some(id) { return @end_of_wait(@firmware.meetings.get(id), start, end) }
+
     var point = start
     while point < end and not @firmware.survey.concerns(point, value.holder) { point += 1 }
     point
+  }
+
+  fn ends_before(self, point: PointId, fact: Fact, edit kept: Kept) -> Bool {
+    value = Value.of(fact)
+    meeting = @firmware.meetings.get(value.awaited() else return false)
+    flow = @firmware.flow
+    is_here = if meeting.block is some(block) {
+      flow.blocks[block].first == point
+    } else {
+      flow.instruction(point) is :ret
+    }
+
+    if is_here { keep_in(meeting.changed, value, edit kept) }
+    true
   }
 
   fn step(edit self, point: PointId, fact: Fact, edit kept: Kept) -> Bool {
@@ -82,7 +101,7 @@ WriteBack is Tracker {
     not value.is_in_register() or value.holder & @firmware.survey.useful_at(point) != 0
   }
 
-  fn can_skip_blocks(self, _fact: Fact) -> Bool { true }
+  fn can_skip_blocks(self, fact: Fact) -> Bool { Value.of(fact).awaited() is none }
 
   fn holds_back(self, fact: Fact) -> Bool { @parking.holds_back(Value.of(fact)) }
 
@@ -93,6 +112,16 @@ WriteBack is Tracker {
   fn begins_in(self, _call: PointId, _fact: Fact) -> Bool { true }
 
   fn ends_in(self, _call: PointId, _fact: Fact) -> Bool { true }
+}
+
+// Takes a block's points. Returns where the ways meet in it or have gone past that, or else its
+// end.
+fn WriteBack.end_of_wait(self, meeting: Meeting, start: PointId, end: PointId) -> PointId {
+  block = @firmware.flow.block_of(start)
+  loops = @firmware.loops
+  is_past = meeting.within is some(id) and (loops.heads[id] == block or not loops.holds(id, block))
+  if is_past or meeting.block == block { return start }
+  if @firmware.flow.blocks[block].returns { end - 1 } else { end }
 }
 
 // Returns the first access in a range to the variable that a value is parked in, or call that can
@@ -124,15 +153,26 @@ fn WriteBack.next_access(self, value: Value, start: PointId, end: PointId) -> Po
   )
 }
 
+fn keep_in(holders: Holders, value: Value, edit kept: Kept) {
+  var left = holders
+  while left != 0 {
+    kept.add(Value { ..value, holder: u32(1) << left.trailing_zeros() }.fact())
+    left &= left - 1
+  }
+}
+
 // Returns whether the instruction writes the value back.
 fn WriteBack.step_register(edit self, point: PointId, value: Value, edit kept: Kept) -> Bool {
   if value.holder & @firmware.survey.useful_at(point) == 0 { return false }
   transfer = @firmware.survey.transfer_at(point)
-  var holders = transfer.forward(value.holder)
-  while holders != 0 {
-    lowest = u32(1) << holders.trailing_zeros()
-    kept.add(Value { ..value, holder: lowest }.fact())
-    holders ^= lowest
+  keep_in(transfer.forward(value.holder), value, edit kept)
+  if value.holder & transfer.tested != 0 {
+    for id in @firmware.meetings.after(@firmware.flow.block_of(point)) {
+      meeting = @firmware.meetings.get(id)
+      first = meeting.block.map(block => @firmware.flow.blocks[block].first)
+      is_useless = first is some(at) and meeting.changed & @firmware.survey.useful_at(at) == 0
+      if not is_useless { kept.add(value.awaiting(id).fact()) }
+    }
   }
 
   if value.holder & transfer.stored == 0 { return false }

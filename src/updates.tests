@@ -92,3 +92,57 @@ test "r0 to r7 are shared with a subroutine, and the rest are local" {
   expect exposed("ld r{n}, [flags]; call sub; st [flags], r{n}; ret; sub: mov r{n}, 0")
     == if n < 8 { "" } else { "1 2 3" }
 }
+
+// This takes two instructions.
+const testing = "ld r0, [flags]; cmp r0, 9"
+
+test "what's changed before a branch's ways meet again depends on what it tested" {
+  choice = "{each("jz", "jnz", "jc", "jnc")} one; mov r1, 0; jmp both; one: mov r1, 1"
+  expect exposed("{testing}; {choice}; both: st [flags], r1") == "1 2 3 4 5 6 7"
+  expect exposed("{testing}; {choice}; both: st [flags], r2") == ""
+  expect exposed("{testing}; {choice}; both: mov r1, 0; st [flags], r1") == ""
+}
+
+test "a test that only decides whether a write happens isn't an update" {
+  write = each("mov r0, 0; st [flags], r0", "dec [flags]", "st [flags], r1")
+  expect exposed("{testing}; jz over; {write}; over: nop") == ""
+  expect exposed("turn: ld r1, [other]; {testing}; jz turn; {write}; jmp turn") == ""
+  expect exposed("wait: {testing}; jz wait; {write}") == ""
+}
+
+test "a branch only tests the flag that it names, as that was last set" {
+  rest = "over; mov r1, 0; over: st [flags], r1"
+  expect exposed("{testing}; {each("or r2, 0", "inc [other]")}; jz {rest}") == ""
+  expect exposed("{testing}; {each("or r2, 0", "inc [other]")}; jc {rest}") == "1 2 3 4 5 6"
+  expect exposed("ld r0, [flags]; mov r2, r0; jz {rest}") == ""
+}
+
+test "an increment or a decrement loads the zero flag, also from a temporary" {
+  expect exposed("turn: add r1, 3; dec [flags]; jnz turn; st [flags], r1") == "1 2 3 4"
+  counting = "st [other], r0; turn: add r1, 3; dec [other]; jnz turn"
+  expect exposed("ld r0, [flags]; {counting}; st [flags], r1") == "1 2 3 4 5 6"
+}
+
+test "ways that return apart meet in the caller, whose local registers they can't change" {
+  n = each(1, 8)
+  choice = "sub: {testing}; jz one; mov r{n}, 0; ret; one: mov r{n}, 1"
+  expect exposed("call sub; st [flags], r{n}; ret; {choice}") == if n < 8 { "1 2" } else { "" }
+}
+
+test "a call changes what its subroutine does" {
+  rest = "jz over; call sub; over: st [flags], r1; ret; sub:"
+  expect exposed("{testing}; {rest} mov r1, 0") == "1 2 3 4 5"
+  expect exposed("{testing}; {rest} mov r2, 0") == ""
+}
+
+test "ways still meet if one of them can leave early, but not if it must" {
+  rest = "over: st [flags], r1; out: ret; halt: jmp halt"
+  way_out = each("out", "halt")
+  expect exposed("{testing}; jz over; add r1, 1; jc {way_out}; {rest}") == "1 2 3 4 5 6"
+  expect exposed("{testing}; jz over; add r1, 1; jmp {way_out}; {rest}") == ""
+}
+
+test "a branch that tests a choice passes it on" {
+  choice = "jz over; or r2, 0; over: jz done; mov r1, 0; done: st [flags], r1"
+  expect exposed("{testing}; {choice}") == "1 2 3 4 5 6 7"
+}

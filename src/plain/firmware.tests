@@ -4,6 +4,7 @@ import ./enables { Enables }
 import ./flow { Flow }
 import ./footprints { Footprints }
 import ./loops { Loops }
+import ./meetings { Meetings }
 import /src/priorities { Handler }
 import ./registers { Survey }
 import /src/variables { VariableMap }
@@ -16,6 +17,7 @@ pub data Firmware {
   accesses: Accesses,
   footprints: Footprints,
   survey: Survey,
+  meetings: Meetings,
   enables: Enables,
 }
 
@@ -23,9 +25,10 @@ pub fn analyze(image: [u8], take map: VariableMap, handlers: [Handler]) -> Firmw
   code = flow.follow(image, handlers)
   touched = accesses.collect(code, map)
   footprints = Footprints.of(code, touched)
-  survey = Survey.of(code, touched)
   enabled = enables.analyze(code, handlers)
   loops = Loops.of(code)
+  met = meetings.of_branches(code, loops)
+  survey = Survey.of(code, touched, met)
   observers = handlers.filter(handler => handler.is_observer)
   Firmware {
     map,
@@ -35,6 +38,7 @@ pub fn analyze(image: [u8], take map: VariableMap, handlers: [Handler]) -> Firmw
     accesses: touched,
     footprints,
     survey,
+    meetings: met,
     enables: enabled,
   }
 }

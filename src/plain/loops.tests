@@ -14,6 +14,7 @@ data Span { start: Int, end: Int }
 pub type Loops {
   innermost: Map<PointId, LoopId> = Map(),
   parents: List<LoopId?> = [],
+  heads: List<PointId> = [],
   spans: List<Span> = [],
   is_endless_head: SideTable<PointId, Bool>,
   pub readonly ranks: Map<PointId, Int> = Map(),  // These fall along a path, until it goes round.
@@ -51,6 +52,17 @@ pub fn Loops.around(self, point: PointId) -> LoopId? { @innermost.get(point) }
 pub fn Loops.holds(self, outer: LoopId, point: PointId) -> Bool {
   inner = @around(point) else return false
   @spans[outer].start <= @spans[inner].start < @spans[outer].end
+}
+
+// Returns the heads of the loops around a point, from the innermost out.
+pub fn Loops.heads_around(self, point: PointId) -> List<PointId> {
+  var heads = List<PointId>(), around = @around(point)
+  while around is some(id) {
+    heads.push_unique(@heads[id])
+    around = @parents[id]
+  }
+
+  heads
 }
 
 // Whether this is where a loop with no way out is entered, as a main loop is.
@@ -108,6 +120,7 @@ fn Loops.add_routine(edit self, flow: Flow, routine: Routine) {
 fn Loops.add_loop(edit self, edit nest: Nest, head: Int, latches: [Int]) {
   id = u32(@parents.size)
   @parents.push(none)
+  @heads.push(nest.points[head])
   var due = copy latches, entries = List<Int>()
   due.push(head)
   while due.pop() is some(position) {

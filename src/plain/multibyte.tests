@@ -198,6 +198,8 @@ NextByte is Tracker {
     is_lone
   }
 
+  fn ends_before(self, _point: PointId, _wait: Wait) -> List<Wait>? { none }
+
   fn ignores(self, point: PointId, wait: Wait) -> Bool {
     if wait is :next_turn(id) and not @firmware.loops.holds(id, point) { return false }
     not @firmware.accesses.is_of(point, @touches.variable.address)
@@ -262,6 +264,8 @@ Crossing is Tracker {
     keep(bridge)
     false
   }
+
+  fn ends_before(self, _point: PointId, _bridge: Bridge) -> List<Bridge>? { none }
 
   fn ignores(self, _point: PointId, _bridge: Bridge) -> Bool { false }
 

@@ -8,19 +8,26 @@ import graph { Graph }
 import ./accesses { Accesses }
 import ./flow { Flow, PointId }
 import /src/isa { Address, Instruction, Register }
+import ./meetings { Meetings }
 import ./worklist { Worklist }
 
-// A set with a bit for each register, and one more for the carry.
+// A set with a bit for each register, and one for each flag.
 pub type Holders = u32
 
 pub const carry: Holders = 1 << 16
+pub const zero: Holders = 1 << 17
 pub const locals: Holders = 0xff00  // Each call has r8 to r15 to itself.
 
 pub fn holder(register: Register) -> Holders { u32(1) << register }
 
 // An instruction overwrites its outputs with something that's computed from its inputs. A store
-// sends `stored` to memory.
-pub data Transfer { inputs: Holders = 0, outputs: Holders = 0, stored: Holders = 0 }
+// sends `stored` to memory, and a branch goes by what's `tested`.
+pub data Transfer {
+  inputs: Holders = 0,
+  outputs: Holders = 0,
+  stored: Holders = 0,
+  tested: Holders = 0,
+}
 
 pub fn transfer(instruction: Instruction) -> Transfer {
   match instruction {
@@ -34,6 +41,7 @@ pub fn transfer(instruction: Instruction) -> Transfer {
       if cancels and source == :register(target) { inputs = 0 }
       if operation.reads_carry { inputs |= carry }
       if operation.writes_carry { outputs |= carry }
+      if operation != :move { outputs |= zero }
       if operation != :compare { outputs |= holder(target) }
       Transfer { inputs, outputs }
     }
@@ -45,8 +53,10 @@ pub fn transfer(instruction: Instruction) -> Transfer {
     }
     :store(_, source) => Transfer { stored: holder(source) }
     :ret => Transfer { outputs: locals }
-    :nop | :save | :restore | :enable(_) | :disable(_) | :call(_) | :jump(_, _) => Transfer {}
-    :increment(_) | :decrement(_) => Transfer {}
+    :increment(_) | :decrement(_) => Transfer { outputs: zero }
+    :jump(:zero | :not_zero, _) => Transfer { tested: zero }
+    :jump(:carry | :not_carry, _) => Transfer { tested: carry }
+    :nop | :save | :restore | :enable(_) | :disable(_) | :call(_) | :jump(:always, _) => Transfer {}
   }
 }
 
@@ -55,28 +65,29 @@ pub fn Transfer.forward(self, held: Holders) -> Holders {
   if held & @inputs == 0 { held & ~@outputs } else { held | @outputs }
 }
 
-// Returns what can reach a store from before the instruction, if `useful` can from after it.
+// Returns what can reach a store or a branch from before the instruction, if `useful` can from
+// after it.
 fn Transfer.backward(self, useful: Holders) -> Holders {
-  @stored | (useful & ~@outputs) | if useful & @outputs == 0 { 0 } else { @inputs }
+  @stored | @tested | (useful & ~@outputs) | if useful & @outputs == 0 { 0 } else { @inputs }
 }
 
 pub type Survey {
-  useful: List<Holders>,  // For each node, these are the holders whose values can reach a store.
+  useful: List<Holders>,  // For each node, these are the holders whose values can reach either.
   // These are the variables where each one's loads are stored.
   feeds: Map<Address, BitSet> = Map(),
 }
 
-pub fn Survey.of(flow: Flow, accesses: Accesses) -> Survey {
+pub fn Survey.of(flow: Flow, accesses: Accesses, meetings: Meetings) -> Survey {
   var survey = Survey { useful: useful_holders(flow) }
   for variable, sites in accesses.by_variable {
-    loads = sites.map(site => site.point).filter(id => flow.points[id].instruction is :load(_, _))
-    survey.feeds[variable.address] = survey.stores_from(flow, accesses, loads)
+    loads = sites.filter(site => site.access.reads).map(site => site.point)
+    survey.feeds[variable.address] = survey.stores_from(flow, accesses, meetings, loads)
   }
 
   survey
 }
 
-// Returns the holders whose values can reach a store from just before this point.
+// Returns the holders whose values can reach a store or a branch from just before this point.
 pub fn Survey.useful_at(self, point: PointId) -> Holders { @useful[Int(point)] }
 
 // Whether a value that's loaded from one variable can be stored in another, by registers alone.
@@ -112,7 +123,7 @@ fn useful_holders(flow: Flow) -> List<Holders> {
   earlier = edges.reversed()
   var useful = List.filled(count, u32(0)), due = Worklist<Int>()
   for node, point in flow.points {
-    if point.instruction is :store(_, _) { due.add(node) }
+    if point.instruction is :store(_, _) | :jump(_, _) { due.add(node) }
   }
 
   while due.next() is some(node) {
@@ -126,24 +137,36 @@ fn useful_holders(flow: Flow) -> List<Holders> {
   useful
 }
 
-fn Survey.stores_from(self, flow: Flow, accesses: Accesses, loads: [PointId]) -> BitSet {
+fn Survey.stores_from(
+  self,
+  flow: Flow,
+  accesses: Accesses,
+  meetings: Meetings,
+  loads: [PointId],
+) -> BitSet {
   var targets = BitSet(), held = Map<Int, Holders>(), due = List<(Int, Holders)>()
   for load in loads {
-    due.push((Int(load), transfer(flow.points[load].instruction).outputs))
+    outputs = transfer(flow.points[load].instruction).outputs
+    each_edge(flow, Int(load), (next, kept) => due.push((next, outputs & kept)))
   }
 
-  // Each item is a node, and the holders that have newly been found to have the value after it.
-  while due.pop() is some((node, after)) {
-    each_edge(flow, node, (next, kept) => {
-      fresh = after & kept & @useful[next] & ~(held.get(next) else 0)
-      if fresh == 0 { return }
-      held.get_or_insert(next, 0) |= fresh
-      step = transfer_at(flow, next)
-      due.push((next, step.forward(fresh)))
-      if fresh & step.stored != 0 and accesses.at[PointId.at(flow.points, next)] is some(access) {
-        targets.add(access.variable.address)
-      }
-    })
+  // Each item is a node, and some holders that have the value just before it.
+  while due.pop() is some((node, before)) {
+    fresh = before & @useful[node] & ~(held.get(node) else 0)
+    if fresh == 0 { continue }
+    held.get_or_insert(node, 0) |= fresh
+    step = transfer_at(flow, node)
+    each_edge(flow, node, (next, kept) => due.push((next, step.forward(fresh) & kept)))
+    if fresh & step.stored != 0 and accesses.at[PointId.at(flow.points, node)] is some(access) {
+      targets.add(access.variable.address)
+    }
+
+    if fresh & step.tested == 0 { continue }
+    branch = PointId.at(flow.points, node)
+    returns = flow.points.size + Int(flow.points[branch].routine)
+    for meeting in meetings[branch] {
+      due.push((meeting.point.map(point => Int(point)) else returns, meeting.changed))
+    }
   }
 
   targets

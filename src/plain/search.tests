@@ -17,6 +17,9 @@ pub trait Tracker {
   // Returns whether the instruction is the last access of a sequence. It's never a call.
   step(self, point: PointId, fact: Self.Fact, keep: fn(Self.Fact)) -> Bool
 
+  // Returns the facts that take this one's place, if it ends just before an instruction.
+  ends_before(self, point: PointId, fact: Self.Fact) -> List<Self.Fact>?
+
   // Whether `step` is sure to do nothing but keep the fact. This only saves time.
   ignores(self, point: PointId, fact: Self.Fact) -> Bool
 
@@ -139,6 +142,15 @@ fn visit<T: Tracker>(edit search: Search<T.Fact>, firmware: Firmware, tracker: T
   place = search.nodes[id].place
   (last, trace) = skip_ahead(firmware, tracker, place, search.nodes[id].trace)
   search.nodes[id].last = last
+  if tracker.ends_before(last, place.fact) is some(facts) {
+    origin: Origin = if place.inherited is none { :node(id) } else { :inherited }
+    for fact in facts {
+      search.reach(Place { ..place, point: last, fact }, trace, origin)
+    }
+
+    return
+  }
+
   point = firmware.flow.points[last]
   if point.callee is some(callee) {
     if tracker.enters(callee, place.fact) {
@@ -176,6 +188,7 @@ fn skip_ahead<T: Tracker>(
   loop {
     point = firmware.flow.points[id]
     next = firmware.flow.only_after(id) else break
+    if tracker.ends_before(id, place.fact) is not none { break }
     if point.callee is some(callee) {
       if tracker.enters(callee, place.fact) { break }
       trace = trace.after_call(firmware.enables.exit(callee) else panic("it has a next point"))
