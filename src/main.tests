@@ -755,3 +755,39 @@ test "a protected multiplication is clean, and so is clearing a flag that's set"
   source = "reset: ei 1; loop: di 1; {tripling}; ei 1; {clearing}; jmp loop; {multiplying}"
   with_tool(() => { expect check_source(source, small_map) == clean })
 }
+
+const counting_x = "inc [x]; jnz done; inc [x+1]; done: ei 1; ret"
+
+test "an increment that stops early takes no byte from the read before it" with scenarios {
+  source = "reset: ei 1; call low; di 1; ld r1, [x+1]; {counting_x}; low: ld r0, [x]; ret"
+  with_tool(() => {
+    expect check_source("{source}; irq0: inc [x]; ret", small_map) == one_race("""
+      x (2 bytes at 0x0110)
+        competing accesses
+          0x002c  inc [x]                       by timer
+        multi-byte read in the routine at 0x0012
+          0x0014  call 0x0028
+          0x0019  ld r1, [x+1]
+          timer can cut into main
+          protect 0x0014-0x0019 (3 instructions) with di 0x01
+      """)
+  })
+}
+
+test "nor does it take one from the write before it" with scenarios {
+  source = "reset: ei 1; jz other; st [x], r0; jmp high; other: st [x], r2;"
+    + "high: di 1; st [x+1], r1; {counting_x}; irq0: inc [x]; ret"
+  with_tool(() => {
+    expect check_source(source, small_map) == one_race("""
+      x (2 bytes at 0x0110)
+        competing accesses
+          0x0031  inc [x]                       by timer
+        multi-byte write in the routine at 0x0012
+          0x0017  st [x], r0
+          0x001d  st [x], r2
+          0x0022  st [x+1], r1
+          timer can cut into main
+          protect 0x0017-0x0022 (5 instructions) with di 0x01
+      """)
+  })
+}
