@@ -43,7 +43,8 @@
   they're closer, unless an `ei` or a `restore` parts them and no `di` parts the first two.
 - A byte from another branch or subroutine doesn't take a byte away from a straight run, unless that
   makes every access whole, or it leads into the run with no `di` and an `ei` or a `restore`
-  follows.
+  follows. For this, an access that can stop early counts as whole. But an `ei` or a `restore` before
+  its branch leaves two lone bytes, unless the branch tests the first.
 - A subroutine that makes only whole accesses takes no part in its caller's, which stays open across
   the call. An endless loop that begins with whole accesses isn't paired with a byte from before.
 - Recursive subroutines make only whole accesses if they do so once their calls of one another are

@@ -137,7 +137,7 @@ as they return. **If the ways never meet, nothing depends on the test.**
 
 Registers' values aren't tracked, so every branch is taken to go both ways. An access is finished
 once it has touched every byte of the value, whether in one run, in separate branches, in a shared
-tail or in separate subroutines. It isn't paired with the next one.
+tail or in separate subroutines. It isn't paired with the next one, even if that stops early, as an increment or a comparison may.
 
 Indexed reads, or writes, that take every byte of an element through one index register are a whole
 access, in any order and even in a loop, if they have one of these shapes:
@@ -264,7 +264,8 @@ src/wholes.tests makes code whose reads are whole on every path, though they're 
 blocks and routines, even ones that halt. Each gap inside a read has to be a race if it's exposed.
 It has one handler and no recursion, and its indexed reads each stay in one routine.
 src/refusals.tests does the same with recursion, and with bytes that are each taken or skipped. Each
-answer has to be right, or a refusal.
+answer has to be right, or a refusal. src/mixtures.tests puts whole accesses among ones that stop
+early, and each exposed gap has to be inside a race's stretch.
 
 src/outcomes.tests runs random arithmetic on real values, with any jumps and calls. If what's stored
 can differ with what was loaded, that has to be a race when it's exposed, and clean when it isn't.

@@ -327,3 +327,27 @@ test "writes in different branches aren't joined, so the first can finish an ear
   rest = "set_low: st [ticks], r0; ret; halt: jmp halt"
   expect stretches_in("call set_low; ei 1; di 1; {branches}; {rest}") == "0 1 2 3 4"
 }
+
+// Each of these takes three instructions.
+const stopping: List<Text> = [
+  "inc [ticks]; jnz done; inc [ticks+1]; done:",
+  "{low} jnz done; {high} done:",
+  "{low} jnz done; call get_high; done:",
+]
+
+test "stopping early takes no byte from the access before, wherever its di is" {
+  rest = "{each(stopping)} ei 1; {each("ret", "jmp reset")}; {getters}"
+  expect stretches_in("ei 1; call get_low; di 1; {high} {rest}") == "1 2 3"
+  expect stretches_in("ei 1; call get_low; {high} di 1; {rest}") == "1 2"
+  expect stretches_in("di 1; call get_low; {high} ei 1; di 1; {rest}") == ""
+}
+
+test "a lone byte isn't paired by a later one that's optional, or by a loop's next turn" {
+  later = each(
+    "ei 1; jz out; call get_high; out: ret",
+    "turn: jz out; {high} {low} ei 1; di 1; jmp turn; out: ret",
+    "turn: {high} {low} ei 1; di 1; jnz turn; ret",
+    "call sub; ret; sub: jz out; {high} {low} call sub; out: ret",
+  )
+  expect stretches_in("ei 1; call get_low; di 1; {high} {low} {later}; {getters}") == ""
+}

@@ -40,7 +40,7 @@ pub fn Finder.new(firmware: Firmware) -> Finder {
     sites: Marks(flow.points.size),
     terrain: Terrain(flow),
     course: Course(flow),
-    judge: Judge { ahead: Walk(flow), beyond: Walk(flow) },
+    judge: Judge(flow),
     walk: Walk(flow),
     finishing: Walk(flow),
     lone: Marks(flow.points.size),

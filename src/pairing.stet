@@ -3,9 +3,12 @@
 // Bursts only know the code in address order, so they can't tell that a byte finishes an access
 // which began in another branch or another subroutine. Here an access is finished once it has
 // touched every byte, and the bursts only settle what can be told in more than one way.
+part stops
+
+import graph
 import ./bytesets { ByteSet, ByteSets }
-import ./flow { Flow, PointId }
-import ./routes { Leg }
+import ./flow { BlockId, Flow, PointId }
+import ./routes { Leg, LegId }
 import ./terrain { Ground }
 import ./touches { Touch }
 import ./walks { Move, Progress, Question, Walk, idle }
@@ -55,11 +58,16 @@ fn next_event(ground: Ground, start: PointId) -> (PointId, Bool)? {
 }
 
 // Says whether a touch carries on the access before it.
-pub data Judge { sets: ByteSets = ByteSets(), ahead: Walk, beyond: Walk }
+pub type Judge { pub sets: ByteSets = ByteSets(), ahead: Walk, beyond: Walk, unstopped: Walk }
+
+pub fn Judge.new(flow: Flow) -> Judge {
+  Judge { ahead: Walk(flow), beyond: Walk(flow), unstopped: Walk(flow, asks_at_branches: true) }
+}
 
 pub fn Judge.clear(edit self) {
   @ahead.clear()
   @beyond.clear()
+  @unstopped.clear()
 }
 
 pub data TangledCall { address: Address }
@@ -113,6 +121,7 @@ pub fn Judge.continues(edit self, ground: Ground, touch: Touch, so_far: ByteSet)
   touch.role.continues(@sets, so_far)
     or @comes_out_whole(ground, touch.point, Progress.open(so_far))
     or (@is_enabled_before_repeat(ground, touch.point, so_far) and is_led_into(ground, touch))
+    or @is_whole_but_for_stops(ground, touch.point, Progress.open(so_far))
 }
 
 // Whether an `ei` or a `restore` comes after this touch, before one of these bytes comes again.

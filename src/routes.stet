@@ -27,6 +27,8 @@ pub data Leg {
 
 pub fn Leg.is_dead_end(self) -> Bool { @next == no_link }
 
+pub fn Leg.is_branch(self) -> Bool { @branch != no_link }
+
 pub type Route {
   pub readonly legs: List<Leg>,
   leg_at: List<LegId> = [],   // for each event, and each point where a block's first leg begins

@@ -33,6 +33,7 @@ pub type Move =
   | become(Progress)   // the same, with this progress
   | enter              // follow a call, and go on with whatever comes back
   | visit(Progress)    // follow a call with this progress, and step over it too
+  | take_only(LegId)   // go on by one of a branch's ways
   | restart            // take this instruction again, with nothing open
   | fork_into          // restart, and enter too
   | fork_as(Progress)  // restart, and become this too
@@ -78,6 +79,7 @@ data Caller { node: u32, leg: LegId, next: u32 = no_link }
 
 pub type Walk {
   can_reject: Bool = true,  // Otherwise there's no need for links.
+  asks_at_branches: Bool,
   nodes: List<Node> = [],
   newest_nodes: List<u32> = [],  // for each slot
   links: List<Link> = [],
@@ -89,8 +91,13 @@ pub type Walk {
   rejecting: List<u32> = [],
 }
 
-pub fn Walk.new(flow: Flow) -> Walk {
-  Walk { nodes: flow.roomy_list(), links: flow.roomy_list(), callers: flow.roomy_list() }
+pub fn Walk.new(flow: Flow, asks_at_branches: Bool = false) -> Walk {
+  Walk {
+    asks_at_branches,
+    nodes: flow.roomy_list(),
+    links: flow.roomy_list(),
+    callers: flow.roomy_list(),
+  }
 }
 
 pub fn Walk.clear(edit self, can_reject: Bool = true) {
@@ -182,7 +189,8 @@ inline fn Walk.visit<E>(
 ) {
   context = @nodes[id].context
   var leg = @nodes[id].slot / 2, progress = copy @nodes[id].progress
-  while route.legs[leg].ending is not :nothing {
+  while route.legs[leg].ending is not :nothing
+      or (@asks_at_branches and route.legs[leg].is_branch()) {
     match rule(route.legs[leg], progress) {
       :pass if route.legs[leg].runs_on => {
         leg += 1
@@ -192,6 +200,7 @@ inline fn Walk.visit<E>(
       :become(after) => progress = after
       :enter => return @enter(flow, route, id, leg)
       :visit(inner) => _ = @follow_call(flow, route, id, leg, inner)
+      :take_only(way) => return @link(id, @node_at(flow, route, 2 * way, context, progress))
       :restart => return @restart(flow, route, id, leg)
       :fork_into => {
         @restart(flow, route, id, leg)

@@ -6,7 +6,7 @@ import ./footprints { Footprints }
 import ./loops { Loops }
 import ./meetings { Meetings }
 import /src/priorities { Handler }
-import ./registers { Survey }
+import ./registers { Holders, Survey }
 import /src/variables { VariableMap }
 
 pub data Firmware {
@@ -17,6 +17,7 @@ pub data Firmware {
   accesses: Accesses,
   footprints: Footprints,
   survey: Survey,
+  overwritten: List<Holders>,  // for each routine
   meetings: Meetings,
   enables: Enables,
 }
@@ -27,7 +28,8 @@ pub fn analyze(image: [u8], take map: VariableMap, handlers: [Handler]) -> Firmw
   footprints = Footprints.of(code, touched)
   enabled = enables.analyze(code, handlers)
   loops = Loops.of(code)
-  met = meetings.of_branches(code, loops)
+  overwritten = meetings.overwritten_by_routines(code)
+  met = meetings.of_branches(code, loops, overwritten)
   survey = Survey.of(code, touched, met)
   observers = handlers.filter(handler => handler.is_observer)
   Firmware {
@@ -38,6 +40,7 @@ pub fn analyze(image: [u8], take map: VariableMap, handlers: [Handler]) -> Firmw
     accesses: touched,
     footprints,
     survey,
+    overwritten,
     meetings: met,
     enables: enabled,
   }

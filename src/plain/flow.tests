@@ -151,6 +151,10 @@ fn bad_target(from: Address?, target: Int, problem: Str) -> BadFirmware {
   BadFirmware { message: "{origin} leads to {address_text(target)}, which is {problem}" }
 }
 
+pub fn Flow.successors(self, id: PointId) -> List<PointId> {
+  [@points[id].next, @points[id].branch].filter_map(next => next)
+}
+
 // Returns the point that follows this one, unless paths part or meet between them.
 pub fn Flow.only_after(self, id: PointId) -> PointId? {
   next = try @points[id].next

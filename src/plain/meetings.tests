@@ -17,8 +17,7 @@ type Node = at(PointId) | next_turn(PointId) | returned
 
 type Ways { onward: Map<Node, List<Node>> = Map(), changes: Map<Node, Holders> = Map() }
 
-pub fn of_branches(flow: Flow, loops: Loops) -> Meetings {
-  overwritten = overwritten_by_routines(flow)
+pub fn of_branches(flow: Flow, loops: Loops, overwritten: [Holders]) -> Meetings {
   var meetings = Meetings()
   for routine in flow.routines {
     ways = ways_in(flow, loops, routine, overwritten)
@@ -34,14 +33,14 @@ pub fn of_branches(flow: Flow, loops: Loops) -> Meetings {
   meetings
 }
 
-fn changed_by(flow: Flow, id: PointId, overwritten: [Holders]) -> Holders {
+pub fn changed_by(flow: Flow, id: PointId, overwritten: [Holders]) -> Holders {
   point = flow.points[id]
   point.callee.map(callee => overwritten[Int(callee)])
     else registers.transfer(point.instruction).outputs
 }
 
 // Returns what each routine may have changed for its caller when it returns.
-fn overwritten_by_routines(flow: Flow) -> List<Holders> {
+pub fn overwritten_by_routines(flow: Flow) -> List<Holders> {
   returning = flow.routines.map(routine => routine.points.filter(id => {
     graph.first_reachable(
       [id],

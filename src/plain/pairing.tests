@@ -11,6 +11,8 @@ import ./flow { PointId, RoutineId }
 import /src/isa { Address }
 import ./loops { LoopId }
 import /src/variables { Variable }
+import ./meetings
+import ./registers
 import ./walks { Move, Progress, Walk }
 
 pub data Touch { byte: Int, role: Role }
@@ -244,6 +246,7 @@ pub type Judge {
   inlets: read Inlets,
   ahead: Walk = Walk(),
   beyond: Walk = Walk(),
+  unstopped: Walk = Walk(),
 }
 
 pub fn Judge.new(ground: Ground, inlets: Inlets) -> Judge { Judge { ground, inlets } }
@@ -292,6 +295,86 @@ pub fn Judge.continues(edit self, point: PointId, touch: Touch, so_far: BitSet) 
   touch.role.continues(so_far)
     or @comes_out_whole(point, :open(copy so_far.key()))
     or (@is_enabled_before_repeat(point, so_far) and @is_led_into(point))
+    or @is_whole_but_for_stops(point, :open(copy so_far.key()))
+}
+
+// Whether every access would come out whole, were none to stop early.
+fn Judge.is_whole_but_for_stops(edit self, start: PointId, progress: Progress) -> Bool {
+  ground = @ground
+  not @unstopped.rejects_from(ground.firmware.flow, start, progress, (point, reached) => {
+    move = ground.strictly(point, reached, looks_on: false)
+    if move is not :pass or reached is not :open(_) { return move }
+    :take_only(ground.way_on(point, bytes_of(reached)) else return move)
+  })
+}
+
+// If a branch can stop an access early, returns the way that goes on to a byte which the other
+// skips. A byte of the next turn, of a loop or of a recursion, doesn't count.
+fn Ground.way_on(self, branch: PointId, so_far: BitSet) -> PointId? {
+  flow = @firmware.flow
+  ranks = @firmware.loops.ranks
+  (next, target) = (try flow.points[branch].next, try flow.points[branch].branch)
+  if @begins_turn(branch) or @is_parted_from_byte(branch) { return none }
+  for (way, other) in [(next, target), (target, next)] {
+    shared = graph.reachable([other], id => if id == branch { [] } else { flow.successors(id) })
+    own = graph.reachable([branch], id => {
+      if id != branch and (shared.has(id) or @has_part(id)) { return [] }
+      flow.successors(id)
+        .filter(later => ranks[later] < ranks[id] and (id != branch or later == way))
+    })
+
+    has_next_byte = own.difference(shared).any(id => {
+      if @touch_at(id) is some(touch) { return not so_far.has(touch.byte) }
+      @has_part(id) and not @can_recur(id)
+    })
+
+    if has_next_byte { return way }
+  }
+
+  none
+}
+
+fn Ground.has_part(self, point: PointId) -> Bool {
+  @touch_at(point) is not none
+    or (@callee_at(point) is some(callee) and not @self_contained.has(callee))
+}
+
+// Whether this is a call that can lead back to its own routine.
+fn Ground.can_recur(self, call: PointId) -> Bool {
+  @firmware.flow.routines_reaching([call]).has(@firmware.flow.points[call].callee else return false)
+}
+
+// Whether a branch comes before all the bytes of a loop's turn, or of a recursive routine.
+fn Ground.begins_turn(self, branch: PointId) -> Bool {
+  flow = @firmware.flow
+  last = @last_before(branch, id => @is_event(id))
+  if @firmware.loops.around(branch) is some(id) {
+    return not (last is some(point) and @firmware.loops.holds(id, point))
+  }
+
+  last is none and flow.routines[flow.points[branch].routine].points.any(id => @can_recur(id))
+}
+
+// Whether an `ei` or a `restore` has come since the last byte, and the branch doesn't test a byte.
+fn Ground.is_parted_from_byte(self, branch: PointId) -> Bool {
+  flow = @firmware.flow
+  last = @last_before(branch, id => {
+    @is_event(id) or flow.points[id].instruction is :enable(_) | :restore
+  })
+
+  if @is_event(last else return false) { return false }
+  routine = flow.routines[flow.points[branch].routine]
+  var point = branch, tested = registers.transfer(flow.points[branch].instruction).tested
+  while point != routine.entry() and not flow.points[point].is_join {
+    point = routine.points.first_where(id => flow.successors(id).has(point))
+      else panic("something leads to it")
+    changed = meetings.changed_by(flow, point, @firmware.overwritten)
+    if tested & changed == 0 { continue }
+    if @is_event(point) { return false }
+    tested = (tested & ~changed) | registers.transfer(flow.points[point].instruction).inputs
+  }
+
+  true
 }
 
 // Whether an `ei` or a `restore` comes after this touch, before one of these bytes comes again.

@@ -9,14 +9,15 @@ import ./flow { Flow, PointId, RoutineId }
 pub type Progress = idle | open(List<u64>) | finished(Int)
 
 pub type Move =
-  | pass              // go on, and step over a call
-  | become(Progress)  // the same, with this progress
-  | enter             // follow a call, and go on with whatever comes back
-  | visit(Progress)   // follow a call with this progress, and step over it too
-  | restart           // take this instruction again, with nothing open
-  | fork(Move)        // do that, and make this move too
-  | stop              // leave this path
-  | reject            // the same, and reject every path that leads here
+  | pass                // go on, and step over a call
+  | become(Progress)    // the same, with this progress
+  | enter               // follow a call, and go on with whatever comes back
+  | visit(Progress)     // follow a call with this progress, and step over it too
+  | take_only(PointId)  // go on by one of a branch's ways
+  | restart             // take this instruction again, with nothing open
+  | fork(Move)          // do that, and make this move too
+  | stop                // leave this path
+  | reject              // the same, and reject every path that leads here
 
 // Optional accesses can leave any subset of a value's bytes touched, so a walk has to give up
 // somewhere. It allows a point this many nodes, and one more for each call of its routine, since
@@ -125,6 +126,7 @@ fn Walk.make_move(edit self, flow: Flow, id: Int, place: Place, move: Move) {
       _ = @follow_call(flow, id, Place { ..place, progress: @number(progress) })
       @advance(flow, id, place)
     }
+    :take_only(point) => @link(flow, id, Place { ..place, point })
     :restart => @link(flow, id, Place { ..place, progress: @number(:idle) })
     :fork(other) => {
       @make_move(flow, id, place, :restart)
