@@ -791,3 +791,31 @@ test "nor does it take one from the write before it" with scenarios {
       """)
   })
 }
+
+test "an observer's call of a subroutine doesn't make main's protected read a race" with scenarios {
+  source = "reset: ei 3; loop: di 1; ld r0, [x+1]; cmp r0, 0; call low; ei 1; jmp loop;"
+    + "low: jnz done; ld r0, [x]; done: ret; irq0: inc [x]; ret; irq1: xor r0, r0; call low; ret"
+  with_tool(() => {
+    write_file("ranks", each("timer 0 2\ntrace 1 1 observer", "timer 0 1\ntrace 1 2 observer"))
+    expect check_source(source, small_map) == clean
+  })
+}
+
+test "an observer's call of a subroutine doesn't hide main's exposed read" with scenarios {
+  source = "reset: ei 3; ld r0, [x]; di 1; call f; ei 1; ret;"
+    + "f: ld r1, [x+1]; ld r0, [x]; ld r1, [x+1]; ret;"
+    + "irq0: inc [x]; ret; irq1: call f; ld r0, [x]; ret"
+  with_tool(() => {
+    write_file("ranks", "timer 0 1\ntrace 1 2 observer")
+    expect check_source(source, small_map) == one_race("""
+      x (2 bytes at 0x0110)
+        competing accesses
+          0x0029  inc [x]                       by timer
+        multi-byte read in the routine at 0x0012
+          0x0014  ld r0, [x]
+          0x0019  call 0x001f
+          timer can cut into main
+          protect 0x0014-0x0019 (3 instructions) with di 0x01
+      """)
+  })
+}
