@@ -1,5 +1,6 @@
 // Adds a handler called trace to random firmware. It outranks the others, so that its own sequences
 // are safe.
+import random
 import ./firmware { Firmware }
 import ./helpers
 import ./isa { Address, Line }
@@ -108,4 +109,53 @@ test "where they lead the checker into tangled recursion, it refuses as it does 
   refusal = report_with(sample, "call sample", "observer")
   expect refusal.ends_with("too tangled to follow")
   expect refusal == report_with(sample, "call sample", "")
+}
+
+// Returns code that reads some bytes, and calls or jumps to any of the sample's labels.
+fn meddling(sample: Sample, seed: Int) -> Text {
+  var rng = random.new(seed), code = ""
+  source = sample.source else panic("a sketch has its source")
+  labels = source.lines().filter(line => line.contains(":")).map(line => line.cut(':').0)
+  reads = source.lines()
+    .map(line => line.cut_last(':').1 else line)
+    .filter(line => { line.trim().starts_with("ld ") })
+
+  for _ in 0..1 + rng.below(5) {
+    label = labels[rng.below(labels.size)]
+    line: Text = match rng.below(5) {
+      0 | 1 => rng.choice(reads) else "nop"
+      2 | 3 => "call {label}"
+      else => "jz {label}"
+    }
+
+    code.add("{line}\n")
+  }
+
+  code
+}
+
+// The observer's line is never enabled, so all that it could change is what's found in other code.
+// It writes every byte in any case, so the writes in the code that it shares add no competitor.
+fn report_beside(sample: Sample, observer: Str) -> Text {
+  source = sample.source else panic("a sketch has its source")
+  writes = for_every_byte(sample, address => "st [{address}], r0")
+  code = sketches.sample_of([source, "irq6:\n{writes}\n{observer}\nret"])
+  handlers = priorities.parse("{sample.priorities}\nidle 6 9 observer")
+  checked = firmware.analyze(code.image, variables.parse(sample.map), handlers)
+  helpers.report_on(checked) catch e { e.message }
+}
+
+fn check_meddling(seed: Int) {
+  for sample in samples(seed) {
+    expect report_beside(sample, meddling(sample, seed)) == report_beside(sample, "")
+  }
+}
+
+test "whatever an observer reads or calls, other code gets the same report" (seed: Int) {
+  check_meddling(seed)
+}
+
+test "it does in a fixed set" {
+  set_time_limit(120s)
+  for seed in 0..300 { check_meddling(seed) }
 }
