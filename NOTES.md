@@ -1,15 +1,5 @@
 # Notes
 
-## Open questions
-- May the advised `di` hold up an observer that doesn't write the value, but enables a higher
-  handler that competes for it? It does, and the race says "let in by trace". An observer was to be
-  named and disabled only if it writes the value, but then the other handler would still cut into
-  the protected stretch, and that would break rule 6.
-- May `check`'s answers change, so that a value's lone bytes pair up the same whatever other code
-  reads it? Today, adding reads of its other bytes anywhere, even in an observer, can rarely drop a
-  doubtful race, change the call that's given as an example, or get tangled recursion refused. That
-  stays, since answers with no observer were to be as before.
-
 ## Rules that must always hold
 1. If any path reaches a sequence with a competing interrupt enabled, I'm told about it, unless I've
    accepted its race.
@@ -28,7 +18,7 @@
     a refusal.
 11. What `accept` prints gives a clean run, and still does once labeled routines merely move, given
     fresh labels, unless the move changes what `check` itself finds.
-12. An observer's reads never make someone else's sequence a race.
+12. An observer's reads neither make nor hide a race in other code.
 13. A race with an observer's write is still reported.
 
 ## Other rules
@@ -72,6 +62,9 @@
 - An indexed address doesn't wrap round, so 0xffff isn't just before address 0.
 - A multi-byte read or a read-modify-write competes with a handler's writes. A multi-byte write also
   competes with its reads, unless it's an observer. Any byte of the same value counts.
+- Reads of a value in any code but an observer can, rarely, change how its lone bytes pair up
+  elsewhere. That can drop a doubtful race, change the call that's given as an example, or get
+  tangled recursion refused. An observer's own bytes pair up as if the image had no other code.
 - A race names an observer as cutting in only if it may write that element. Its line is in the
   advised `di` only then, or if it lets in a handler that competes.
 - Elements of an array are told apart only if both addresses are fixed.

@@ -89,8 +89,8 @@ with `observer`. Any number of handlers may have it.
 
     trace 1 1 observer
 
-- Its reads compete with nothing, also in the subroutines that it calls. They make no race, and
-  aren't listed among the competing accesses. A read that it shares is listed for the others alone.
+- Its reads compete with nothing, also in the subroutines that it calls. They neither make
+  nor hide a race in other code, and aren't listed among the competing accesses. A read that it shares is listed for the others alone.
 - Its writes compete as any handler's do, and so do its `inc` and `dec`.
 - Its own sequences are checked as any handler's are.
 - Entries follow the report, so a line that you accepted for its reads becomes stale.
@@ -220,9 +220,8 @@ wrong.
   is checked on every call. That no access is left unfiled is only tested.
 - **What competes.** A sequence competes with just the handlers that may write its element. A
   multi-byte write also competes with those that may read it, unless they're observers. Finding each
-  handler's accesses is only tested, and so is the printed list of them. It isn't proved that an
-  observer's reads leave the report alone: they can change which sequences are found in other code,
-  and so add a race or hide one.
+  handler's accesses is only tested, and so is the printed list of them. So is that an
+  observer's reads don't change which sequences are found in other code.
 - **Reading instructions.** Every instruction decodes to what was encoded, and no bytes can crash
   the decoder. The checker's quicker way of reading one agrees with the decoder on its legality,
   size, kind, address and lines, and on the registers of a load or a store. When the checker first
@@ -277,9 +276,8 @@ the readers of the files, the rule for priorities and the arithmetic of paths.
 
 The model's two tests and that comparison also run with some handlers as observers.
 src/observers.tests adds one to random firmware. Running reads of every variable mustn't change the
-report, and its writes have to be reported as any handler's are. On a fixed set, adding those reads
-to the image mustn't put anything more at risk. Like any code's, they can rarely change how a
-value's lone bytes pair up (see [NOTES.md](NOTES.md)).
+report, and its writes have to be reported as any handler's are. Whatever it reads, and whatever
+shared code it calls or jumps into, the other code's report has to stay the same.
 
 src/reviews.tests compares the two with random labels, and with drafts that have lines missing or
 wrong. It also checks that a draft gives a clean run after its routines are shuffled and spaced out.

@@ -165,6 +165,12 @@ pub fn Accesses.points_of(self, variable: VariableId) -> [PointId] {
   @points[@first_sites[variable]..@first_sites[variable + 1]]
 }
 
+// Returns a variable's number, if the code touches it.
+pub fn Accesses.id_of(self, variable: Variable) -> VariableId? {
+  id = @variables.partition_point(other => other.address < variable.address)
+  if @variables.get(id) == variable { u16(id) } else { none }
+}
+
 // Returns the variable that an access is to.
 pub fn Accesses.variable_at(self, point: PointId) -> VariableId { @owners[@site_at[point]] }
 

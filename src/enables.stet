@@ -79,6 +79,30 @@ pub type Enables {
 pub fn analyze(flow: Flow, handlers: [Handler]) -> Enables {
   proved require priorities.are_in_order(handlers)
 
+  var (enables, anywhere) = sum_up_routines(flow, handlers)
+  enables.start_runners(flow, anywhere)
+  enables.spread(flow)
+  enables
+}
+
+// The same, for the code of the runners in some lanes. `in_whole` has its routines' numbers here.
+pub fn Enables.of_part(self, part: Flow, in_whole: [RoutineId], lanes: Lanes) -> Enables {
+  var (enables, _) = sum_up_routines(part, @handlers)
+  enables.opened = @opened
+  for routine, id in in_whole {
+    _ = enables.enter(
+      u32(routine),
+      @summaries[id].runners.meet(lanes),
+      @summaries[id].entry.meet(lanes),
+    )
+  }
+
+  enables
+}
+
+fn sum_up_routines(flow: Flow, handlers: [Handler]) -> (Enables, List<Effect>) {
+  proved require priorities.are_in_order(handlers)
+
   var enables = Enables {
     handlers: copy handlers,
     at_blocks: List<TraceId?>.filled(flow.blocks.size, none),
@@ -89,9 +113,7 @@ pub fn analyze(flow: Flow, handlers: [Handler]) -> Enables {
   anywhere = enables.trace_routines(flow)
   enables.outline_routines(flow, anywhere)
   enables.outline_points(flow)
-  enables.start_runners(flow, anywhere)
-  enables.spread(flow)
-  enables
+  (enables, anywhere)
 }
 
 // Returns what each routine can have done to the enable register, at any place in it or its calls.

@@ -26,9 +26,9 @@ type Explorer {
 }
   claim @image.size == @owners.size + padding
 
-fn explore(image: [u8], handlers: [Handler]) -> Explorer {
+fn explore(image: [u8], handlers: [Handler], is_wanted: fn(Line?) -> Bool) -> Explorer {
   var explorer = Explorer { image, owners: List.filled(image.size - padding, u16(0)) }
-  explorer.add_runners(handlers)
+  explorer.add_runners(handlers, is_wanted)
   var turn = List<Spot>()
   while not explorer.due.is_empty() {
     swap(edit turn, edit explorer.due)
@@ -40,16 +40,14 @@ fn explore(image: [u8], handlers: [Handler]) -> Explorer {
   explorer
 }
 
-fn Explorer.add_runners(edit self, handlers: [Handler]) {
-  reset = @routine_at(@image.load_le16(0), none)
-  @runners.push(Runner {
-    name: "main",
-    line: none,
-    priority: priorities.main_priority,
-    routine: reset,
-  })
+fn Explorer.add_runners(edit self, handlers: [Handler], is_wanted: fn(Line?) -> Bool) {
+  if is_wanted(none) {
+    routine = @routine_at(@image.load_le16(0), none)
+    @runners.push(Runner { name: "main", line: none, priority: priorities.main_priority, routine })
+  }
 
   for line in 0..isa.line_count {
+    if not is_wanted(u8(line)) { continue }
     vector = @image.load_le16(2 + 2 * line)
     handler = handlers.first_where(each => each.line == line) else {
       if vector == 0 { continue }

@@ -1,14 +1,17 @@
 // All that's known about an image before its sequences are looked for.
+part views
+
 import ./accesses { Accesses }
 import ./bursts { Inlets }
 import ./calm
 import ./enables { Enables }
-import ./flow { Flow }
+import ./flow { Flow, PointId, RoutineId }
 import ./footprints { Footprints }
 import ./isa { Lines }
 import ./listing { Listing }
 import ./loops { Loops }
 import ./meetings { Meetings }
+import ./outlines { Lanes }
 import ./priorities { Handler }
 import ./registers { Survey }
 import ./shortcuts { Shortcuts }
@@ -30,6 +33,8 @@ pub data Firmware {
   openers: Openers,
   inlets: Inlets,
   listing: Listing,
+  lanes: Lanes = Lanes.all(0xff),  // the runners whose sequences are looked for
+  views: List<View> = [],  // If there are observers, these are searched in place of the whole.
 }
 
 pub fn analyze(image: [u8], take map: VariableMap, handlers: [Handler]) -> Firmware {
@@ -37,18 +42,31 @@ pub fn analyze(image: [u8], take map: VariableMap, handlers: [Handler]) -> Firmw
 
   code = flow.follow(image, handlers)
   touched = accesses.collect(code, map)
+  enabled = enables.analyze(code, handlers)
+  openers = Openers.of(code, enabled)
+  var whole = put_together(code, map, touched, enabled, openers, priorities.observers(handlers))
+  whole.views = views_of(whole, image, handlers)
+  whole
+}
+
+fn put_together(
+  take code: Flow,
+  take map: VariableMap,
+  take touched: Accesses,
+  take enabled: Enables,
+  openers: Openers,
+  observers: Lines,
+) -> Firmware {
   footprints = Footprints.of(code, touched)
   survey = Survey.of(code)
-  enabled = enables.analyze(code, handlers)
   loops = Loops.of(code)
   meetings = Meetings.of(code, loops, survey)
   shortcuts = Shortcuts.of(code, loops)
-  openers = Openers.of(code, enabled)
   inlets = Inlets.of(code)
   listing = Listing.of(code, enabled)
   Firmware {
     map,
-    observers: priorities.observers(handlers),
+    observers,
     flow: code,
     loops,
     shortcuts,

@@ -76,13 +76,16 @@ fn instruction_at(image: [u8], address: Address) -> Instruction {
   isa.decode(image[address..]) else panic("the code that was found is legal")
 }
 
-pub fn follow(image: [u8], handlers: [Handler]) -> Flow {
+pub fn follow(image: [u8], handlers: [Handler]) -> Flow { follow_some(image, handlers, _ => true) }
+
+// Follows just the runners whose lines are wanted. Main has none.
+pub fn follow_some(image: [u8], handlers: [Handler], is_wanted: fn(Line?) -> Bool) -> Flow {
   if not isa.vector_table_size <= image.size <= isa.max_image_size {
     fail BadFirmware { message: "an image has from 18 to 65,536 bytes, and not {image.size}" }
   }
 
   padded = concat([image, [u8(0); padding]])
-  var flow = lay_out(explore(padded, handlers))
+  var flow = lay_out(explore(padded, handlers, is_wanted))
   flow.image = padded
   flow
 }

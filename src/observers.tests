@@ -9,13 +9,13 @@ import ./sketches { Sample }
 import ./variables
 
 // Main enables trace's line, 7. Line 6 is never enabled, and its handler is the subroutine
-// `sample`. That keeps those reads in each image that's compared, since any code's reads can change
-// how a value's lone bytes pair up (see NOTES.md).
-fn traced(sample: Sample, trace: Str, mark: Str, reads: Str) -> Firmware {
+// `sample`. That keeps those accesses in each image that's compared, since any but an observer's
+// can change how a value's lone bytes pair up (see NOTES.md).
+fn traced(sample: Sample, trace: Str, mark: Str, accesses: Str) -> Firmware {
   source = sample.source else panic("a sketch has its source")
   code = sketches.sample_of([
     source.replace("reset:", "reset: ei 0x80\n"),
-    "irq6:\nsample:\n{reads}\nret",
+    "irq6:\nsample:\n{accesses}\nret",
     "irq7:\n{trace}\nret",
   ])
 
@@ -23,9 +23,12 @@ fn traced(sample: Sample, trace: Str, mark: Str, reads: Str) -> Firmware {
   firmware.analyze(code.image, variables.parse(sample.map), handlers)
 }
 
-fn report_with(sample: Sample, trace: Str, mark: Str) -> Text {
-  checked = traced(sample, trace, mark, sampling(sample))
+fn report_of(checked: Firmware) -> Text {
   helpers.report_on(checked) catch e { e.message }
+}
+
+fn report_with(sample: Sample, trace: Str, mark: Str) -> Text {
+  report_of(traced(sample, trace, mark, sampling(sample)))
 }
 
 fn for_every_byte(sample: Sample, access: fn(Int) -> Text) -> Text {
@@ -57,7 +60,8 @@ fn check_writes(sample: Sample) {
     else => "dec [{address}]"
   })
 
-  expect report_with(sample, "{writes}\ncall sample", "observer") == report_with(sample, writes, "")
+  observing = traced(sample, "call sample\n{sampling(sample)}", "observer", writes)
+  expect report_of(observing) == report_of(traced(sample, "call sample", "", writes))
 }
 
 test "an observer's writes are reported as any handler's are, whatever else it reads" (seed: Int) {
@@ -87,10 +91,10 @@ fn at_risk(checked: Firmware) -> Set<(Address, Address)> {
 // Here the reads aren't in the other image at all.
 fn check_new_reads(sample: Sample) {
   before = at_risk(traced(sample, "", "", ""))
-  expect before.has_all(at_risk(traced(sample, "call sample", "observer", sampling(sample))))
+  expect at_risk(traced(sample, sampling(sample), "observer", "")) == before
 }
 
-test "adding an observer's reads to an image puts nothing more at risk" {
+test "adding an observer's reads to an image changes nothing that's at risk" {
   set_time_limit(120s)
   for seed in 0..300 {
     check_new_reads(sketches.spilling(seed))
@@ -98,14 +102,15 @@ test "adding an observer's reads to an image puts nothing more at risk" {
   }
 }
 
-test "nor does it where they change how lone bytes pair up, or which call is the example" {
+test "nor does it where other code's would change how lone bytes pair up, or the example of a call" {
   sample = sketches.wild(each(644, 1198, 2161, 3024, 4608, 5010, 5776, 10_807))
   check_reads(sample)
   check_new_reads(sample)
 }
 
-test "where they lead the checker into tangled recursion, it refuses as it does for any handler's" {
+test "only other code's reads can lead the checker into tangled recursion" {
   sample = sketches.indexing(each(24_629, 28_938))
+  check_new_reads(sample)
   refusal = report_with(sample, "call sample", "observer")
   expect refusal.ends_with("too tangled to follow")
   expect refusal == report_with(sample, "call sample", "")
@@ -141,8 +146,7 @@ fn report_beside(sample: Sample, observer: Str) -> Text {
   writes = for_every_byte(sample, address => "st [{address}], r0")
   code = sketches.sample_of([source, "irq6:\n{writes}\n{observer}\nret"])
   handlers = priorities.parse("{sample.priorities}\nidle 6 9 observer")
-  checked = firmware.analyze(code.image, variables.parse(sample.map), handlers)
-  helpers.report_on(checked) catch e { e.message }
+  report_of(firmware.analyze(code.image, variables.parse(sample.map), handlers))
 }
 
 fn check_meddling(seed: Int) {

@@ -1,12 +1,12 @@
 // Puts the sequences, the enabled interrupts and the competing accesses together.
 import ./accesses { Element, Subject, VariableId }
 import ./conflicts { Kind }
-import ./firmware { Firmware }
-import ./flow { BadFirmware, PointId }
+import ./firmware { Firmware, View }
+import ./flow { BadFirmware, PointId, RoutineId }
 import ./isa { Address, Lines }
 import ./listing { Run }
 import ./multibyte
-import ./outlines { Lane, Lanes }
+import ./outlines { Change, Lane, Lanes }
 import ./overlaps { Overlaps }
 import ./pairing { TangledCall }
 import ./parts { Parts }
@@ -38,10 +38,17 @@ pub data Race {
 
 pub data Competitor { address: Address, handlers: Lines }
 
-// What's known about the stretch with the same number.
-data Sequence { kind: Kind, threats: Threats, is_kept: Bool = true }
+// What's known about the stretch with the same number. If it was found in one of the firmware's
+// views, `origin` has that view's position and the routine's number there.
+data Sequence {
+  kind: Kind,
+  threats: Threats,
+  is_kept: Bool = true,
+  origin: (u8, RoutineId)? = none,
+}
 
-// Checks one variable at a time, and keeps its memory for the next.
+// Checks one variable at a time, and keeps its memory for the next. What's made for the whole
+// firmware has room for any of its views.
 pub type Checker {
   pub readonly competitors: List<Competitor> = [],
   searcher: Searcher,
@@ -75,7 +82,21 @@ fn Checker.search(edit self, firmware: Firmware, subject: Subject, pace: Pace) -
   @searcher.pace = pace
   @searcher.found.clear()
   @sequences.clear()
-  for kind in Kind.all { @add_sequences(firmware, subject, kind) }
+  for kind in Kind.all {
+    // An indexed element could be any, so it has every element's competitors.
+    if rivals_of(firmware, subject, kind, Element { number: 0, index: 0 }) == 0 { continue }
+    if firmware.observers == 0 {
+      @add_sequences(
+        firmware,
+        subject,
+        kind,
+        element => rivals_of(firmware, subject, kind, element),
+      )
+    }
+
+    for position in 0..firmware.views.size { @add_from_view(firmware, u8(position), subject, kind) }
+  }
+
   if not @sequences.any(sequence => sequence.is_kept) { return false }
 
   @overlaps.group(firmware, @searcher.found, id => @sequences[id].is_kept)
@@ -113,18 +134,41 @@ fn rivals_of(firmware: Firmware, subject: Subject, kind: Kind, element: Element)
   conflicts.competitors(subject.sites, firmware.observers, kind, element)
 }
 
-fn Checker.add_sequences(edit self, firmware: Firmware, subject: Subject, kind: Kind) {
-  // An indexed element could be any, so it has every element's competitors.
-  if rivals_of(firmware, subject, kind, Element { number: 0, index: 0 }) == 0 { return }
+// The sequences are the view's own, but any handler's code can compete with them.
+fn Checker.add_from_view(edit self, whole: Firmware, position: u8, subject: Subject, kind: Kind) {
+  view = whole.views[position]
+  id = view.firmware.accesses.id_of(subject.variable) else return
+  own = view.firmware.accesses.subject(view.firmware.flow, id)
+  (first, first_piece) = (@sequences.size, @searcher.found.pieces.size)
+  @add_sequences(view.firmware, own, kind, element => rivals_of(whole, subject, kind, element))
+  for number in first..@sequences.size {
+    edit stretch = @searcher.found.all[number]
+    @sequences[number].origin = (position, stretch.routine)
+    stretch.routine = view.in_whole[stretch.routine]
+  }
+
+  for edit piece in @searcher.found.pieces[first_piece..] {
+    piece.first = view.point_in(whole.flow, piece.first)
+    piece.last = view.point_in(whole.flow, piece.last)
+  }
+}
+
+fn Checker.add_sequences(
+  edit self,
+  firmware: Firmware,
+  subject: Subject,
+  kind: Kind,
+  rivals_for: fn(Element) -> Lines,
+) {
   first_piece = @searcher.found.pieces.size
   @add_stretches(firmware, subject, kind, element => {
-    firmware.openers.of_any(rivals_of(firmware, subject, kind, element))
+    firmware.openers.of_any(rivals_for(element)).meet(firmware.lanes)
   })
 
   // Each element's stretches come together.
   while @searcher.found.all.get(@sequences.size)?.element is some(element) {
     first = @sequences.size
-    rivals = rivals_of(firmware, subject, kind, element)
+    rivals = rivals_for(element)
     for stretch in @searcher.found.all[first..] {
       if stretch.element != element { break }
       enabled = firmware.enables.enabled(stretch.routine, stretch.exposure)
@@ -292,10 +336,21 @@ fn Checker.describe_sequences(self, firmware: Firmware, root: StretchId, edit ra
 
 fn Checker.exposing_call(self, firmware: Firmware, id: StretchId, runner: Lane) -> Address? {
   stretch = @searcher.found.all[id]
-  guard = @sequences[id].threats.guard
-  call = try firmware.flow.routines[stretch.routine].call_sites.first_where(call => {
-    exposure = firmware.enables.outline(call).now().then(stretch.exposure)
-    firmware.enables.enabled(firmware.flow.routine_of(call), exposure).meet(guard).at(runner) != 0
+  guard = @sequences[id].threats.guard.meet(Lanes.only(runner, 0xff))
+  (position, routine) = @sequences[id].origin
+    else return first_exposing(firmware, stretch.routine, stretch.exposure, guard)
+  first_exposing(firmware.views[position].firmware, routine, stretch.exposure, guard)
+}
+
+fn first_exposing(
+  firmware: Firmware,
+  routine: RoutineId,
+  inside: Change,
+  guard: Lanes,
+) -> Address? {
+  call = try firmware.flow.routines[routine].call_sites.first_where(call => {
+    exposure = firmware.enables.outline(call).now().then(inside)
+    not firmware.enables.enabled(firmware.flow.routine_of(call), exposure).meet(guard).is_empty()
   })
 
   firmware.flow.address(call)

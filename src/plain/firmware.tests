@@ -3,6 +3,7 @@ import ./accesses { Accesses }
 import ./enables { Enables }
 import ./flow { Flow }
 import ./footprints { Footprints }
+import /src/isa { Line }
 import ./loops { Loops }
 import ./meetings { Meetings }
 import /src/priorities { Handler }
@@ -20,10 +21,33 @@ pub data Firmware {
   overwritten: List<Holders>,  // for each routine
   meetings: Meetings,
   enables: Enables,
+
+  // If there are observers, sequences are looked for in the other runners' code, and in each
+  // observer's, as if the image had nothing else.
+  views: List<Firmware> = [],
 }
 
 pub fn analyze(image: [u8], take map: VariableMap, handlers: [Handler]) -> Firmware {
-  code = flow.follow(image, handlers)
+  all: List<Line?> = [none, 0, 1, 2, 3, 4, 5, 6, 7]
+  var whole = analyze_some(image, map, handlers, all)
+  if whole.observers.is_empty() { return whole }
+  others = all.filter(line => not whole.observers.any(observer => observer.line == line))
+  whole.views.push(analyze_some(image, map, handlers, others))
+  for runner in copy whole.flow.runners {
+    if others.has(runner.line) { continue }
+    whole.views.push(analyze_some(image, map, handlers, [runner.line]))
+  }
+
+  whole
+}
+
+fn analyze_some(
+  image: [u8],
+  take map: VariableMap,
+  handlers: [Handler],
+  lines: [Line?],
+) -> Firmware {
+  code = flow.follow(image, handlers, lines)
   touched = accesses.collect(code, map)
   footprints = Footprints.of(code, touched)
   enabled = enables.analyze(code, handlers)

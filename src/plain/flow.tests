@@ -46,13 +46,14 @@ pub fn Point.each_successor<E>(self, visit: fn(PointId) fails E) {
   if @branch is some(target) { visit(target) }
 }
 
-pub fn follow(image: [u8], handlers: [Handler]) -> Flow {
+// Follows the runners whose lines are listed. Main has none.
+pub fn follow(image: [u8], handlers: [Handler], lines: [Line?]) -> Flow {
   if not isa.vector_table_size <= image.size <= isa.max_image_size {
     fail BadFirmware { message: "an image has from 18 to 65,536 bytes, and not {image.size}" }
   }
 
   var flow = Flow {}
-  flow.add_runners(image, handlers)
+  flow.add_runners(image, handlers, lines)
 
   // Linking a point adds its successors to the end of the list, where they get their turn.
   var linked = 0
@@ -64,16 +65,14 @@ pub fn follow(image: [u8], handlers: [Handler]) -> Flow {
   flow
 }
 
-fn Flow.add_runners(edit self, image: [u8], handlers: [Handler]) {
-  reset = @routine_at(image, image.load_le16(0), none)
-  @runners.push(Runner {
-    name: "main",
-    line: none,
-    priority: priorities.main_priority,
-    routine: reset,
-  })
+fn Flow.add_runners(edit self, image: [u8], handlers: [Handler], lines: [Line?]) {
+  if lines.has(none) {
+    routine = @routine_at(image, image.load_le16(0), none)
+    @runners.push(Runner { name: "main", line: none, priority: priorities.main_priority, routine })
+  }
 
   for line in 0..isa.line_count {
+    if not lines.has(u8(line)) { continue }
     vector = image.load_le16(2 + 2 * line)
     handler = handlers.first_where(each => each.line == line) else {
       if vector == 0 { continue }
@@ -149,6 +148,15 @@ fn Flow.point_at(edit self, image: [u8], routine: RoutineId, at: Int, from: Addr
 fn bad_target(from: Address?, target: Int, problem: Str) -> BadFirmware {
   origin = if from is some(address) { address_text(address) } else { "a vector" }
   BadFirmware { message: "{origin} leads to {address_text(target)}, which is {problem}" }
+}
+
+// Returns this flow's number for one of another's routines, and for one of its points.
+pub fn Flow.same_routine(self, other: Flow, id: RoutineId) -> RoutineId {
+  @routine_ids[other.routines[id].address]
+}
+
+pub fn Flow.same_point(self, other: Flow, id: PointId) -> PointId {
+  @point_ids[(@same_routine(other, other.points[id].routine), other.points[id].address)]
 }
 
 pub fn Flow.successors(self, id: PointId) -> List<PointId> {

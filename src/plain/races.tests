@@ -51,9 +51,8 @@ pub fn Finding.competitors(self, firmware: Firmware) -> List<Competitor> {
 
 // Returns a finding for each variable that has a race, in the order of their addresses.
 pub fn find(firmware: Firmware) -> List<Finding> {
-  inlets = Inlets.of(firmware.flow)
   findings = parallel.map(firmware.accesses.by_variable.entry_list(), entry => {
-    check_variable(firmware, inlets, entry.key, entry.value)
+    check_variable(firmware, entry.key, entry.value)
   })
 
   findings.filter_map(finding => finding)
@@ -69,47 +68,78 @@ fn competing_by(firmware: Firmware, site: Site) -> Lines {
   lines
 }
 
-fn check_variable(
-  firmware: Firmware,
-  inlets: Inlets,
-  variable: Variable,
-  sites: [Site],
-) -> Finding? {
+fn check_variable(firmware: Firmware, variable: Variable, sites: [Site]) -> Finding? {
   uses = sites.map(site => Use { access: site.access, handlers: competing_by(firmware, site) })
   elements = Set.of(sites.map(site => site.access.element())).keys()
   var sequences = List<Sequence>()
   for kind in Kind.all {
     rivals = Map.of(elements, element => (element, conflicts.competitors(uses, kind, element)))
     if rivals.all((_, lines) => lines == 0) { continue }
-    stretches = find_stretches(firmware, inlets, sites, kind, rivals) catch e {
-      reason: Text = match e {
-        TooManyWays(_) => "has too many combinations of bytes"
-        TangledCall(call) => "is open across the call at {isa.address_text(call.address)}, "
-          + "whose recursion is too long or too tangled"
-      }
-
-      name = firmware.map.name(variable)
-      fail BadFirmware { message: "a {kind.title} of {name} {reason} to follow" }
+    if firmware.views.is_empty() {
+      sequences.append(
+        sequences_in(Scope { whole: firmware, view: firmware }, variable, kind, rivals)
+      )
     }
 
-    var found = List<Sequence>()
-    for (element, stretch) in take stretches {
-      var threats =
-        threats_to(firmware, stretch.routine, stretch.exposure, rivals_of(rivals, element))
-      for edit threat in threats { threat.call = exposing_call(firmware, stretch, threat) }
-      found.push(Sequence { kind, element, stretch, threats })
+    for view in firmware.views {
+      sequences.append(sequences_in(Scope { whole: firmware, view }, variable, kind, rivals))
     }
-
-    // Only a value of over two bytes can have a sequence that's just a part of an access.
-    if kind != :read_modify_write and variable.size > 2 {
-      drop_parts(firmware, sites, kind, rivals, edit found)
-    }
-
-    sequences.append(found)
   }
 
   if sequences.is_empty() { return none }
   Finding { variable, races: merge(firmware, sites, sequences) }
+}
+
+// Sequences are looked for in the view, but the whole says what's enabled when its runners run.
+data Scope { whole: read Firmware, view: read Firmware }
+
+fn Scope.has(self, runner: Runner) -> Bool {
+  @view.flow.runners.any(own => own.line == runner.line)
+}
+
+fn Scope.enabled(self, runner: Int, routine: RoutineId, exposure: Effect) -> Lines {
+  @whole.enables.enabled(runner, @whole.flow.same_routine(@view.flow, routine), exposure)
+}
+
+// Returns the sequences with the whole's numbers for their points.
+fn sequences_in(
+  scope: Scope,
+  variable: Variable,
+  kind: Kind,
+  rivals: Map<Element, Lines>,
+) -> List<Sequence> {
+  sites = scope.view.accesses.by_variable.get(variable) else return []
+  stretches = find_stretches(scope, sites, kind, rivals) catch e {
+    reason: Text = match e {
+      TooManyWays(_) => "has too many combinations of bytes"
+      TangledCall(call) => "is open across the call at {isa.address_text(call.address)}, "
+        + "whose recursion is too long or too tangled"
+    }
+
+    name = scope.whole.map.name(variable)
+    fail BadFirmware { message: "a {kind.title} of {name} {reason} to follow" }
+  }
+
+  var found = List<Sequence>()
+  for (element, stretch) in take stretches {
+    var threats = threats_to(scope, stretch.routine, stretch.exposure, rivals_of(rivals, element))
+    for edit threat in threats { threat.call = exposing_call(scope, stretch, threat) }
+    found.push(Sequence { kind, element, stretch, threats })
+  }
+
+  // Only a value of over two bytes can have a sequence that's just a part of an access.
+  if kind != :read_modify_write and variable.size > 2 {
+    drop_parts(scope, sites, kind, rivals, edit found)
+  }
+
+  for edit sequence in found {
+    edit stretch = sequence.stretch
+    stretch.routine = scope.whole.flow.same_routine(scope.view.flow, stretch.routine)
+    for edit point in stretch.points { point = scope.whole.flow.same_point(scope.view.flow, point) }
+    for edit point in stretch.ends { point = scope.whole.flow.same_point(scope.view.flow, point) }
+  }
+
+  found
 }
 
 fn rivals_of(rivals: Map<Element, Lines>, element: Element) -> Lines {
@@ -117,41 +147,39 @@ fn rivals_of(rivals: Map<Element, Lines>, element: Element) -> Lines {
 }
 
 fn find_stretches(
-  firmware: Firmware,
-  inlets: Inlets,
+  scope: Scope,
   sites: [Site],
   kind: Kind,
   rivals: Map<Element, Lines>,
 ) -> List<(Element, Stretch)> {
   if kind is :read_modify_write {
-    return updates.find(firmware, sites, (element, routine, exposure) => {
-      not threats_to(firmware, routine, exposure, rivals_of(rivals, element)).is_empty()
+    return updates.find(scope.view, sites, (element, routine, exposure) => {
+      not threats_to(scope, routine, exposure, rivals_of(rivals, element)).is_empty()
     })
   }
 
   is_write = kind is :multi_byte_write
   multibyte.find(
-    firmware,
-    inlets,
+    scope.view,
+    Inlets.of(scope.view.flow),
     sites.filter(site => if is_write { site.access.writes } else { site.access.reads }),
     is_write,
-    has_rivals: element => rivals_of(rivals, element) != 0,
+    has_rivals: element => scope.whole.flow.runners.any(runner => {
+      scope.has(runner)
+        and scope.whole.enables.cutting_in(runner, 0xff) & rivals_of(rivals, element) != 0
+    }),
     is_risky: (element, routine, exposure) => {
-      not threats_to(firmware, routine, exposure, rivals_of(rivals, element)).is_empty()
+      not threats_to(scope, routine, exposure, rivals_of(rivals, element)).is_empty()
     },
   )
 }
 
-fn threats_to(
-  firmware: Firmware,
-  routine: RoutineId,
-  exposure: Effect,
-  rivals: Lines,
-) -> List<Threat> {
-  enables = firmware.enables
+fn threats_to(scope: Scope, routine: RoutineId, exposure: Effect, rivals: Lines) -> List<Threat> {
+  enables = scope.whole.enables
   var threats = List<Threat>()
-  for index, runner in firmware.flow.runners {
-    enabled = enables.enabled(index, routine, exposure)
+  for index, runner in scope.whole.flow.runners {
+    if not scope.has(runner) { continue }
+    enabled = scope.enabled(index, routine, exposure)
     handlers = enables.cutting_in(runner, enabled) & rivals
     if handlers == 0 { continue }
 
@@ -171,13 +199,13 @@ fn threats_to(
 // Leaves out each sequence in a subroutine that has only some of an element's bytes, if protecting
 // the sequences that its calls are part of would protect it too.
 fn drop_parts(
-  firmware: Firmware,
+  scope: Scope,
   sites: [Site],
   kind: Kind,
   rivals: Map<Element, Lines>,
   edit sequences: List<Sequence>,
 ) {
-  code = firmware.flow
+  code = scope.view.flow
   if sequences.all(each => code.routines[each.stretch.routine].call_sites.is_empty()) { return }
   var by_byte = Map<(Element, Int), List<PointId>>()
   for site in sites {
@@ -198,7 +226,7 @@ fn drop_parts(
     }
   }
 
-  sequences.retain(each => not parts.covers(firmware, each, rivals_of(rivals, each.element)))
+  sequences.retain(each => not parts.covers(scope, each, rivals_of(rivals, each.element)))
 }
 
 type Parts {
@@ -212,8 +240,8 @@ type Parts {
 }
 
 // Follows the sequence up through each call that exposes it, to a caller that has more bytes.
-fn Parts.covers(self, firmware: Firmware, sequence: Sequence, rivals: Lines) -> Bool {
-  code = firmware.flow
+fn Parts.covers(self, scope: Scope, sequence: Sequence, rivals: Lines) -> Bool {
+  code = scope.view.flow
   own_bytes = @bytes.get((sequence.element, sequence.stretch.routine)) else return false
   if own_bytes == @size { return false }
   var due: List<(RoutineId, Effect)> = [(sequence.stretch.routine, sequence.stretch.exposure)]
@@ -222,8 +250,8 @@ fn Parts.covers(self, firmware: Firmware, sequence: Sequence, rivals: Lines) -> 
     if code.runners.any(runner => runner.routine == routine) { return false }
     for call in code.routines[routine].call_sites {
       caller = code.points[call].routine
-      exposure = firmware.enables.trace(call).now.then(inside)
-      threats = threats_to(firmware, caller, exposure, rivals)
+      exposure = scope.view.enables.trace(call).now.then(inside)
+      threats = threats_to(scope, caller, exposure, rivals)
       if threats.is_empty() { continue }
       if @bytes.get((sequence.element, caller)) == own_bytes {
         if seen.add((caller, exposure)) { due.push((caller, exposure)) }
@@ -242,12 +270,14 @@ fn Threat.includes(self, other: Threat) -> Bool {
   @runner == other.runner and other.handlers & ~@handlers == 0 and other.guard & ~@guard == 0
 }
 
-fn exposing_call(firmware: Firmware, stretch: Stretch, threat: Threat) -> PointId? {
-  firmware.flow.routines[stretch.routine].call_sites.first_where(call => {
-    exposure = firmware.enables.trace(call).now.then(stretch.exposure)
-    caller = firmware.flow.points[call].routine
-    firmware.enables.enabled(threat.runner, caller, exposure) & threat.guard != 0
+fn exposing_call(scope: Scope, stretch: Stretch, threat: Threat) -> PointId? {
+  code = scope.view.flow
+  call = try code.routines[stretch.routine].call_sites.first_where(call => {
+    exposure = scope.view.enables.trace(call).now.then(stretch.exposure)
+    scope.enabled(threat.runner, code.points[call].routine, exposure) & threat.guard != 0
   })
+
+  scope.whole.flow.same_point(code, call)
 }
 
 fn merge(firmware: Firmware, sites: [Site], sequences: [Sequence]) -> List<Race> {
