@@ -2,6 +2,7 @@
 """Checks images that fill all 64 KiB, in an ordinary shape and in several awkward ones."""
 import os
 import random
+import re
 import subprocess
 import sys
 import time
@@ -197,6 +198,29 @@ def shuffled():
     return code + ["irq0:", "st [v0+r1], r0", "ret"], [f"v0 0 1 {count}"], 1
 
 
+def structure():
+    """The compiled image again, but the map lists its first 150 variables as one array of bytes."""
+    code, variables, _ = compiler.firmware(0)
+    start, end = (int(variables[n].split()[1], 16) for n in (0, 150))
+    addresses = dict(line.split()[:2] for line in variables[:150])
+    code = [re.sub(r"\bv\d+", lambda name: addresses.get(name[0], name[0]), line) for line in code]
+    return code, [f"ram {start} 1 {end - start}"] + variables[150:], None
+
+
+def settings():
+    """A getter and a setter pick one of many variables by comparisons."""
+    count = 750
+    code = ["reset: ei 1", "turn: call get", "add r0, 1", "call set", "jmp turn"]
+    code += ["irq0:", "call set", "ret"]
+    for name, access in ("get", "ld r0, [v{}]"), ("set", "st [v{}], r0"):
+        code.append(f"{name}:")
+        for n in range(count):
+            code += [f"cmp r1, {n % 256}", f"jnz {name}{n}", f"cmp r2, {n // 256}", f"jnz {name}{n}"]
+            code += [access.format(n), "ret", f"{name}{n}:"]
+        code.append("ret")
+    return code, [f"v{n} {0x100 + n} 1" for n in range(count)], count
+
+
 def timed(shape, title, exit_code, *arguments):
     start = time.monotonic()
     run = subprocess.run([PROGRAM, *arguments], capture_output=True, text=True, timeout=SECONDS)
@@ -223,7 +247,7 @@ def accept_all(shape, checked):
 
 def check(shape):
     code, variables, expected = shape()
-    peers = 2 if shape is compiled else 1
+    peers = 2 if shape in (compiled, structure) else 1
     mark = " observer" if shape is sampled else ""
     handlers = [f"h{n} {n} {1 + n // peers}{mark}" for n in range(8) if f"irq{n}:" in code]
 
@@ -249,7 +273,7 @@ def check(shape):
     accept_all(shape, run)
 
     # The cores finish their batches in any order, and pass their memory on to one another.
-    for cores in ["1", "7"] if shape is compiled else []:
+    for cores in ["1", "7"] if shape in (compiled, structure) else []:
         again = subprocess.run(
             run.args, env={**os.environ, "STET_CORES": cores},
             stdout=subprocess.PIPE, text=True, timeout=SECONDS)
@@ -258,6 +282,6 @@ def check(shape):
 
 # The shapes that are left out here are run by slow/hostile.sh.
 SHAPES = """compiled layered tangled flat deep wide tails shaped indexed stepped nested ring knot
-    shifted shuffled sampled""".split()
+    shifted shuffled sampled structure settings""".split()
 for name in sys.argv[1:] or SHAPES:
     check(globals()[name])
