@@ -3,3 +3,6 @@
 # Run it in an empty folder, with the built program's path in PROGRAM.
 set -e
 SECONDS_EACH=600 "$(dirname "$0")/../test/full_images.py" scrambled widest
+
+# Draws more of the images in which values spread.
+"$(dirname "$0")/../test/spreading.py" 10
