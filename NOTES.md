@@ -1,5 +1,12 @@
 # Notes
 
+## Open questions
+- Where a value spreads to too many places, I follow it roughly, so as to answer in seconds and drop
+  no race. That can add races and lengthen stretches, against rule 6. Should the report say so?
+- "`ld r0, [a+1]`, `st [a+r1], r0`, gap, `ld r0, [a+4]`, `st [a+1], r0`" is reported only as far as
+  the indexed store, which is taken as the write-back. Following it further would also report loops
+  whose updates of an array are each protected. Is that limit acceptable?
+
 ## Rules that must always hold
 1. If any path reaches a sequence with a competing interrupt enabled, I'm told about it, unless I've
    accepted its race.
@@ -8,7 +15,8 @@
 4. Two reads never conflict.
 5. A shared subroutine is judged call by call: one careless caller exposes it, and doesn't get a
    careful caller blamed.
-6. Protecting the stretch that I'm shown ends the race, and the stretch has nothing to spare.
+6. Protecting the stretch that I'm shown ends the race. The stretch has nothing to spare, unless its
+   value had to be followed roughly.
 7. Firmware that the checker can't follow, or gives up on, is refused, and never passed as clean.
 8. If each whole access to a value or an element is protected from its first byte to its last, I'm
    told of no multi-byte race on it, whatever their shapes, however often they run and in any order.
@@ -25,6 +33,8 @@
 - A branch's ways meet wherever a path by one first joins a path by the other, even if one of them
   can also leave early. Ways that both go round a loop meet at its top.
 - An `inc` or a `dec` loads the zero flag, so an update can begin with one.
+- Whether a value is followed roughly depends on the image and the map, and never on the machine. An
+  element's share of the steps is smaller in a map with more variables.
 - A multi-byte access is a read of one byte of a value and the next read of another, or the same for
   writes. It's finished once it has touched every byte, and a byte that comes again begins a new
   one. If a straight run can be told in more than one way, as in "high, low, high", the two that are
@@ -33,8 +43,8 @@
   they're closer, unless an `ei` or a `restore` parts them and no `di` parts the first two.
 - A byte from another branch or subroutine doesn't take a byte away from a straight run, unless that
   makes every access whole, or it leads into the run with no `di` and an `ei` or a `restore`
-  follows. For this, an access that can stop early counts as whole. But an `ei` or a `restore` before
-  its branch leaves two lone bytes, unless the branch tests the first.
+  follows. For this, an access that can stop early counts as whole. But an `ei` or a `restore`
+  before its branch leaves two lone bytes, unless the branch tests the first.
 - A subroutine that makes only whole accesses takes no part in its caller's, which stays open across
   the call. An endless loop that begins with whole accesses isn't paired with a byte from before.
 - Recursive subroutines make only whole accesses if they do so once their calls of one another are
@@ -86,7 +96,7 @@
 - A handler that only lets another in, as in "let in by uart", adds no entry.
 - The numbers in a draft, and after `Accepted:` and `Stale:`, have no commas.
 - Rarely, `check`'s answer depends on where routines lie: where one jumps into another, where
-  they're recursive, and for a value near the limit on combinations. Such a move gives a race that's
-  shown, a stale line or a refusal.
+  they're recursive, and for a value near the limit on combinations or on steps. Such a move gives a
+  race that's shown, a stale line or a refusal.
 - A label with no instruction of its own, at the end of a routine, names the routine that follows.
   So that routine's entries change if the two are moved apart, and its races are then shown again.

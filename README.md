@@ -80,7 +80,7 @@ a new caller or competing access that adds no entry.
 The lines outlast a move of labeled routines, with two exceptions that need a fresh look. A label at
 the very end of one routine names whichever comes next. And rarely, the routines' order or distance
 changes what `check` itself finds: where one jumps into another, where they're recursive, or where a
-value has nearly too many combinations of bytes to follow.
+value has nearly too many combinations of bytes, or places, to follow.
 
 ## Observers
 
@@ -90,7 +90,8 @@ with `observer`. Any number of handlers may have it.
     trace 1 1 observer
 
 - Its reads compete with nothing, also in the subroutines that it calls. They neither make
-  nor hide a race in other code, and aren't listed among the competing accesses. A read that it shares is listed for the others alone.
+  nor hide a race in other code, and aren't listed among the competing accesses. A read that it
+  shares is listed for the others alone.
 - Its writes compete as any handler's do, and so do its `inc` and `dec`.
 - Its own sequences are checked as any handler's are.
 - Entries follow the report, so a line that you accepted for its reads becomes stale.
@@ -133,11 +134,19 @@ again depends on the load from there on. So multiplying by shifts and adds is an
 storing a 0 or a 1 that was chosen by testing the variable. Ways that return from a subroutine meet
 as they return. **If the ways never meet, nothing depends on the test.**
 
+On its way, the value can be parked in one other variable, or in other elements of its own array.
+If it can spread to hundreds of places, as in a large array or a table of settings, following each
+would take minutes. So after a fixed number of steps, `check` follows it **roughly**: an indexed
+load sees whatever was ever parked in its variable, and once the value is in more than a few places,
+it's never taken to be overwritten. That drops no race, but it can add some and lengthen their
+stretches. The report doesn't say where that happened.
+
 ## Where an access ends
 
 Registers' values aren't tracked, so every branch is taken to go both ways. An access is finished
 once it has touched every byte of the value, whether in one run, in separate branches, in a shared
-tail or in separate subroutines. It isn't paired with the next one, even if that stops early, as an increment or a comparison may.
+tail or in separate subroutines. It isn't paired with the next one, even if that stops early, as an
+increment or a comparison may.
 
 Indexed reads, or writes, that take every byte of an element through one index register are a whole
 access, in any order and even in a loop, if they have one of these shapes:
@@ -182,11 +191,13 @@ it refuses the image and names the variable. `handlers` still answers. It gives 
 
 - **A value that's copied in pieces,** by two loops or by several runs of one. A loop is taken to
   copy all of it, so a handler that cuts in between the loops isn't reported.
-- **A test that only decides whether a write happens,** as in "if `b` is set, clear it", "if it isn't
-  zero, `dec` it" or "if r1 is larger, store r1". That isn't a read-modify-write, even if each way
-  has a write of its own.
+- **A test that only decides whether a write happens,** as in "if `b` is set, clear it", "if it
+  isn't zero, `dec` it" or "if r1 is larger, store r1". That isn't a read-modify-write, even if each
+  way has a write of its own.
 - **A value that passes through two other variables** before it's written back. It's followed
   through any registers, but through one other variable and no further.
+- **A value that's parked in its own array, where it may have come from.** If the load or the store
+  is indexed, that store is taken as the write-back, and the value is followed no further.
 - **An index that leaves its variable,** as when `buffer[i-2]` is compiled to an address two bytes
   before the buffer. Any index that isn't refused is taken to stay in its variable.
 - **Anything that an observer reads** while other code is writing it.
@@ -199,7 +210,7 @@ it refuses the image and names the variable. `handlers` still answers. It gives 
 Each rule here is proved of one stage of the checker, given what the stages before it found.
 **It isn't proved that a clean run means no races, or that a reported race is real,** since finding
 the sequences is only tested. [REVIEWS.md](REVIEWS.md) lists the cases where that was seen to go
-wrong.
+wrong. Its numbered bugs are mended.
 
 - **Who can cut in.** A handler is said to cut in just if it's enabled and outranks the running
   code, or if a lower handler that cuts in enables it, however long that chain. This holds for any
@@ -274,6 +285,10 @@ read. The two have to print the same on both kinds of firmware, and on random co
 values, leaves them parked or indexes stray bytes. They share the decoder, the table of operations,
 the readers of the files, the rule for priorities and the arithmetic of paths.
 
+The second checker never searches roughly. src/races.tests forces rough searches on random firmware,
+and they have to keep every instruction and handler of every race. test/spreading.py draws full
+images that need them, and each has to be answered with the updates that it's known to have.
+
 The model's two tests and that comparison also run with some handlers as observers.
 src/observers.tests adds one to random firmware. Running reads of every variable mustn't change the
 report, and its writes have to be reported as any handler's are. Whatever it reads, and whatever
@@ -288,15 +303,20 @@ If any call one another in a cycle or jump into one another, they're only moved 
 On four cores, `check` takes 15 to 25 ms and up to 16 MB for a full 64 KiB image that's shaped like
 compiled firmware, with 3,000 to 5,000 races. On one core it takes three times as long, in 9 MB.
 test/compiler.py makes such images, and slow/timing.py times any builds on twenty of them.
-Accepting all of such an image's races takes up to twice as long as reporting them, and 24 MB.
+Accepting all of such an image's races takes up to twice as long as reporting them, and 24 MB. With
+observers, `check` takes up to twice as long too.
 
-The fifteen awkward images in test/full_images.py take from 0.01 seconds to two seconds each, and
+If the map lists 400 bytes of such an image as one array, or if a getter and a setter pick one of
+750 variables, `check` takes about a second. Larger arrays, and tables that fill the image, took up
+to 7 seconds and 300 MB.
+
+The other fifteen awkward images in test/full_images.py take from 0.01 to four seconds each, and
 up to 140 MB. The time grows with the number of sequences, times the code that each stays open
 across, and code that many routines jump into is analyzed once for each. So is code that's inside
 many nested copying loops: 3,000 of them on one value take 7 seconds and 1 GB. An image in slow/
-with 41,000 races takes 5 seconds.
+with 61,000 races takes 12 seconds.
 
 Three other shapes take a time that grows with the square of their size. If 3,000 routines can each
 jump to the reset code that calls them all, `check` takes most of a minute and 1.2 GB. Shifting an
-array of 10,000 bytes along with no loop takes half a minute. If one routine has 9,000 indexed reads
+array of 10,000 bytes along with no loop takes 8 seconds. If one routine has 9,000 indexed reads
 of one value, with a branch around each, that takes 3 seconds.

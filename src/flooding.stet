@@ -10,13 +10,13 @@ fn follow_floods(
   edit found: Stretches,
 ) {
   flow = firmware.flow
-  while not search.waiting.is_empty() {
+  while not (search.waiting.is_empty() or search.is_spent()) {
     search.flood.clear()
     tracker.release(edit search.flood)
     var next = u32(0)
     while search.flood.next_due(flow, next) is some(cycle) {
       for routine in flow.cycles.members(cycle) {
-        sum_up(edit search, firmware, edit tracker, routine)
+        if not search.is_spent() { sum_up(edit search, firmware, edit tracker, routine) }
       }
 
       next = cycle + 1
@@ -31,6 +31,7 @@ fn follow_floods(
     next = 0
     while search.flood.next_due(flow, next) is some(cycle) {
       for routine in flow.cycles.members(cycle) {
+        if search.is_spent() { continue }
         start_at_calls(edit search, firmware, edit tracker, routine, goal, edit found)
       }
 

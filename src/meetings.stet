@@ -72,8 +72,9 @@ type Ways {
   flow: read Flow,
   loops: read Loops,
   onward: Graph = Graph(),
-  ranks: List<Int> = [],  // A node ranks above those that it leads to.
+  depths: List<Int>,  // the longest path to each node
   changes: List<Holders>,
+  to_return: List<Holders?>,  // what can be changed from each node on, if it leads to a return
   arrivals: List<Arrival?>,
   due: Heap<u32> = Heap(),
 }
@@ -84,6 +85,8 @@ fn Ways.new(flow: Flow, loops: Loops, survey: Survey) -> Ways {
     flow,
     loops,
     changes: List.filled(count, u32(0)),
+    depths: List.filled(count, 0),
+    to_return: List<Holders?>.filled(count, none),
     arrivals: List<Arrival?>.filled(count, none),
   }
 
@@ -98,15 +101,29 @@ fn Ways.new(flow: Flow, loops: Loops, survey: Survey) -> Ways {
 
   ways.onward = Graph.from_edges(count, edges) else panic("each edge joins two of the nodes")
   order = ways.onward.reverse_toposort() catch _ { panic("no edge goes back round a loop") }
-  ways.ranks = List.filled(count, 0)
-  for rank, node in order { ways.ranks[node] = rank }
+  for node in reverse order {
+    for next in ways.onward.successors(node) {
+      ways.depths[next] = max(ways.depths[next], ways.depths[node] + 1)
+    }
+  }
+
+  ways.to_return[ways.returned()] = 0
+  for node in order {
+    for next in ways.onward.successors(node) {
+      later = ways.to_return[next] else continue
+      ways.to_return[node] = later | ways.changes[node] | (ways.to_return[node] else 0)
+    }
+  }
+
   ways
 }
 
 fn Ways.next_turn(self, id: LoopId) -> Int { @flow.blocks.size + id }
 
+fn Ways.returned(self) -> u32 { u32(@changes.size - 1) }
+
 fn Ways.add_edges(edit self, block: BlockId, edit edges: List<(Int, Int)>) {
-  if @flow.blocks[block].returns { edges.push((block, @changes.size - 1)) }
+  if @flow.blocks[block].returns { edges.push((block, @returned())) }
   for next in @flow.onward.successors(block) {
     goes_round = @loops.ranks[next] >= @loops.ranks[block]
     var target = Int(next), around = @loops.whole_around(block)
@@ -134,20 +151,29 @@ fn Ways.meetings_of(edit self, branch: BlockId) -> List<Meeting> {
   [first, second] = @onward.successors(branch) else return found
   @arrive(first, Arrival { origin: -1, changed: 0 })
   @arrive(second, Arrival { origin: -2, changed: 0 })
-  while @due.pop((a, b) => @ranks[a] > @ranks[b]) is some(node) {
+  while @due.pop((a, b) => @depths[a] < @depths[b]) is some(node) {
     arrival = @arrivals[node].take() else panic("a node is due once a path has come to it")
-    if arrival.is_meeting and @meeting_at(branch, node, arrival.changed) is some(meeting) {
-      found.push(meeting)
+    if arrival.is_meeting { found.push(@meeting_at(branch, node, arrival.changed)) }
+    origin = if arrival.is_meeting { Int(node) } else { arrival.origin }
+
+    // With one way left, there's nothing more for it to meet but those that have returned.
+    if @due.is_empty() {
+      later = @to_return[node] else break
+      @arrive(@returned(), Arrival { origin, changed: arrival.changed | later })
+      break
     }
 
-    if @due.is_empty() { break }
-    origin = if arrival.is_meeting { Int(node) } else { arrival.origin }
     for edge in 0..@onward.successors(node).size {
       next = @onward.successors(node)[edge]
       @arrive(next, Arrival { origin, changed: arrival.changed | @changes[node] })
     }
   }
 
+  if @arrivals[@returned()].take() is some(arrival) and arrival.is_meeting {
+    found.push(Meeting { block: none, within: none, changed: arrival.changed & ~locals })
+  }
+
+  found.retain(meeting => meeting.changed != 0)
   found.sort_by(meeting => {
     (meeting.block.map(id => Int(@flow.address(@flow.blocks[id].first))) else -1, meeting.changed)
   })
@@ -161,17 +187,11 @@ fn Ways.arrive(edit self, node: u32, arrival: Arrival) {
     if known.origin != arrival.origin { known.is_meeting = true }
   } else {
     @arrivals[node] = arrival
-    @due.push(node, (a, b) => @ranks[a] > @ranks[b])
+    if node != @returned() { @due.push(node, (a, b) => @depths[a] < @depths[b]) }
   }
 }
 
-fn Ways.meeting_at(self, branch: BlockId, node: u32, changed: Holders) -> Meeting? {
-  if node == @changes.size - 1 {
-    if changed & ~locals == 0 { return none }
-    return Meeting { block: none, within: none, changed: changed & ~locals }
-  }
-
-  if changed == 0 { return none }
+fn Ways.meeting_at(self, branch: BlockId, node: u32, changed: Holders) -> Meeting {
   block = if node < @flow.blocks.size { node } else { @loops.heads[node - @flow.blocks.size] }
   var within = @loops.whole_around(branch)
   while within is some(id) and not @loops.holds(id, block) { within = @loops.whole_outside(id) }

@@ -9,10 +9,11 @@ import ./isa { Word }
 import ./marks { Marks }
 import ./meetings { MeetingId }
 import ./places { Fact }
+import ./search { Kept, Pace }
 import ./spills { Spills }
 
 // A holder is a register's bit or a flag's, or else a byte's address with this added.
-const in_memory: u32 = 1 << 31
+pub const in_memory: u32 = 1 << 31
 
 // Between a branch that has tested it and a meeting of the ways, a value is held by the choice of
 // way. Its holder is then the meeting's number with this added.
@@ -62,7 +63,7 @@ const max_bytes_without_directory = 4
 
 fn key_of(place: u32, point: PointId) -> u64 { (u64(place) << 32) | point }
 
-fn Directory.of(firmware: Firmware, variable: VariableId) -> Directory {
+pub fn Directory.of(firmware: Firmware, variable: VariableId) -> Directory {
   points = firmware.accesses.points_of(variable)
   Directory {
     keys: points.map(point => key_of(holder_at(firmware.flow.word(point)), point)).sorted(),
@@ -75,14 +76,46 @@ pub fn Directory.first_in(self, place: u32, start: PointId, end: PointId) -> Poi
   if found < key_of(place, end) { u32.wrap(found) } else { end }
 }
 
+pub inline fn Directory.each_at(self, place: u32, visit: fn(PointId)) {
+  for key in @keys[@keys.partition_point(key => key < key_of(place, 0))..] {
+    if key >> 32 != place { break }
+    visit(u32.wrap(key))
+  }
+}
+
+// How a search follows a value while it's parked.
+pub trait Memory {
+  // Returns the first access or call in a range that matters to the value, or the range's end.
+  next_access(self, firmware: Firmware, value: Value, start: PointId, end: PointId) -> PointId
+
+  // Adds to `kept` what comes of storing a value, if that might get back to the subject.
+  park(
+    edit self,
+    firmware: Firmware,
+    subject: Subject,
+    value: Value,
+    parked: Value,
+    edit kept: Kept,
+  )
+
+  // Whether one of those accesses, which loads this place, can take the value.
+  is_loaded(self, value: Value, load: PointId, place: u32) -> Bool
+
+  // These are as for a Tracker.
+  holds_back(self, value: Value) -> Bool
+  release(edit self, firmware: Firmware, edit flood: Flood)
+}
+
 pub type Parking {
   feeders: Feeders,
   spills: Spills,
+  pace: Pace = :quick,
   has_sources: Bool = false,
-  sources: Marks,             // the variables whose loads can be stored in this one
-  used: Marks,                // those of them that a value has been parked in
-  pub readonly sites: Marks,  // the accesses to those
-  pub readonly directories: Map<VariableId, Directory> = Map(),
+  last_count: Int = 0,
+  sources: Marks,  // the variables whose loads can be stored in this one
+  used: Marks,     // those of them that a value has been parked in
+  sites: Marks,    // the accesses to those
+  directories: Map<VariableId, Directory> = Map(),
   values: List<Value> = [],  // the parked values that are still held back
   released: Marks,           // the variables of the others
 }
@@ -109,23 +142,26 @@ pub fn Parking.clear(edit self) {
 }
 
 // Makes it ready for another search of the same variable.
-pub fn Parking.restart(edit self) {
+pub fn Parking.restart(edit self, pace: Pace) {
+  @pace = pace
   @values.clear()
   @released.clear()
 }
 
-// Whether a value that's loaded from a variable can be stored in the subject, by registers alone.
-pub fn Parking.can_feed(
-  edit self,
-  firmware: Firmware,
-  variable: VariableId,
-  subject: Subject,
-) -> Bool {
-  if not replace(edit @has_sources, true) {
-    for site in subject.sites { @feeders.add(firmware, site.point) }
-    for load in @feeders.loads { @sources.add(firmware.accesses.variable_at(load)) }
-  }
+pub fn Parking.find_sources(edit self, firmware: Firmware, subject: Subject) {
+  if replace(edit @has_sources, true) { return }
+  for site in subject.sites { @feeders.add(firmware, site.point) }
+  for load in @feeders.loads { @sources.add(firmware.accesses.variable_at(load)) }
+  @last_count = @feeders.loads.size
+}
 
+// After `find_sources`, returns the loads that can be stored in the subject without being parked.
+pub fn Parking.last_loads(self) -> [PointId] { @feeders.loads[..@last_count] }
+
+// Whether a value that's loaded from a variable can be stored in the subject, by registers and
+// branches alone.
+fn Parking.can_feed(edit self, firmware: Firmware, variable: VariableId, subject: Subject) -> Bool {
+  @find_sources(firmware, subject)
   if not @sources.has(variable) { return false }
   if @used.add(variable) {
     for point in firmware.accesses.points_of(variable) { @sites.add(point) }
@@ -138,19 +174,62 @@ pub fn Parking.can_feed(
   true
 }
 
-pub fn Parking.add(edit self, value: Value) { @values.push(value) }
+pub Parking is Memory {
+  // A quick search may skip the accesses that are to other bytes of the variable.
+  fn next_access(self, firmware: Firmware, value: Value, start: PointId, end: PointId) -> PointId {
+    flow = firmware.flow
+    variable = u16(value.parked_in)
+    can_skip = @pace is :quick and value.holder != any_byte
+    if can_skip and @directories.get(variable) is some(directory) {
+      access = directory.first_in(value.holder, start, directory.first_in(any_byte, start, end))
+      return marks.first_bit(
+        start,
+        access,
+        index => flow.calls.word(index),
+        call => {
+          flow.callee(call) is some(callee) and firmware.footprints.touches(callee, variable)
+        },
+      )
+    }
 
-pub fn Parking.holds_back(self, value: Value) -> Bool {
-  value.parked_in != not_parked and not @released.has(value.parked_in)
-}
+    marks.first_bit(
+      start,
+      end,
+      index => @sites.word(index) | flow.calls.word(index),
+      point => {
+        callee = flow.callee(point) else return firmware.accesses.is_of(point, variable)
+        firmware.footprints.touches(callee, variable)
+      },
+    )
+  }
 
-// Whether what this load takes from where a value is parked can be stored back in either variable.
-pub fn Parking.may_lead_back(self, load: PointId) -> Bool {
-  @released.is_empty() or @feeders.is_load.has(load)
+  fn park(
+    edit self,
+    firmware: Firmware,
+    subject: Subject,
+    value: Value,
+    parked: Value,
+    edit kept: Kept,
+  ) {
+    if not @can_feed(firmware, u16(parked.parked_in), subject) { return }
+    if value.parked_in == not_parked { @values.push(parked) }
+    kept.add(parked.fact())
+  }
+
+  // It's no use unless it can be stored back, in the subject or where it was parked.
+  fn is_loaded(self, value: Value, load: PointId, place: u32) -> Bool {
+    value.may_be_in(place) and (@released.is_empty() or @feeders.is_load.has(load))
+  }
+
+  fn holds_back(self, value: Value) -> Bool {
+    value.parked_in != not_parked and not @released.has(value.parked_in)
+  }
+
+  fn release(edit self, firmware: Firmware, edit flood: Flood) { @fill(firmware, edit flood) }
 }
 
 // Lets the values go on from as many variables as the flood has room for.
-pub fn Parking.release(edit self, firmware: Firmware, edit flood: Flood) {
+fn Parking.fill(edit self, firmware: Firmware, edit flood: Flood) {
   if @released.is_empty() {
     @values.sort_by(value => value.fact())
     @values.dedup()

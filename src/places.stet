@@ -61,7 +61,10 @@ fn Table.grow(edit self) {
 }
 
 pub fn Table.clear(edit self) {
-  if 32 * @entries.size > @buckets.size {
+  // Small searches would be slowed by the cache misses in a huge one's buckets.
+  if @buckets.size > max(16 * @entries.size, 1 << 16) {
+    @buckets.clear()
+  } else if 32 * @entries.size > @buckets.size {
     @buckets.fill(no_link)
   } else {
     for position in 0..@entries.size { @buckets[@bucket_of(@entries[position].place)] = no_link }

@@ -73,13 +73,20 @@ pub fn Checker.check(edit self, firmware: Firmware, variable: VariableId) -> Boo
   if subject.sites.all(site => site.handlers == 0) { return false }
 
   if not @search(firmware, subject, :quick) { return false }
-  if @depends_on_order(firmware) { _ = @search(firmware, subject, :strict) }
+  if not @updates.has_run_out and @depends_on_order(firmware) {
+    _ = @search(firmware, subject, :strict)
+
+    // Any call that exposes a race will do as its example.
+    if @updates.has_run_out { _ = @search(firmware, subject, :quick) }
+  }
+
   @list_competitors(firmware, subject)
   true
 }
 
 fn Checker.search(edit self, firmware: Firmware, subject: Subject, pace: Pace) -> Bool {
   @searcher.pace = pace
+  @updates.has_run_out = false
   @searcher.found.clear()
   @sequences.clear()
   for kind in Kind.all {

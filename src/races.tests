@@ -1,4 +1,7 @@
 import ./helpers { Finding, findings_in, firmware_of, stretch_of }
+import ./priorities
+import ./sketches { Sample }
+import ./variables
 
 // Writes each race as its variable, its kinds, who cuts into whom, and the lines to disable.
 fn races_in(source: Str) -> List<Text> {
@@ -125,4 +128,64 @@ test "a decrement that borrows from the next byte isn't paired with its next run
   firmware = firmware_of("reset: ei 1; {step} jmp reset; {handler}")
   [Finding { races: [race], .. }] = findings_in(firmware) else panic("one race")
   expect stretch_of(firmware, race) == helpers.addresses_in(firmware)[1..=step.count(";")]
+}
+
+// Returns each variable's address with each instruction to protect, runner, and handler that cuts
+// in.
+fn at_risk(checked: Firmware, edit checker: Checker) -> Set<(Address, Address, Int, Int)> {
+  var found = Set<(Address, Address, Int, Int)>()
+  for id, variable in checked.accesses.variables {
+    finding = helpers.finding_on(checked, id, edit checker) catch _ { continue }
+    for race in (finding else continue).races {
+      for at in helpers.stretch_of(checked, race) {
+        for threat in race.threats {
+          for line in 0..isa.line_count {
+            if isa.includes(threat.handlers, line) {
+              found.put((variable.address, at, threat.runner, line))
+            }
+          }
+        }
+      }
+    }
+  }
+
+  found
+}
+
+// Returns whether a search with so few steps and places finds more than the usual one.
+fn is_rougher(sample: Sample, steps: Int, places: Int) -> Bool {
+  checked =
+    firmware.analyze(sample.image, variables.parse(sample.map), priorities.parse(sample.priorities))
+  var checker = Checker(checked)
+  exact = at_risk(checked, edit checker)
+  (checker.updates.max_steps, checker.updates.max_places) = (steps, places)
+  rough = at_risk(checked, edit checker)
+  expect rough.has_all(exact)
+  rough != exact
+}
+
+fn parking_samples(seed: Int) -> List<Sample> {
+  [
+    sketches.structured(seed),
+    sketches.wild(seed),
+    sketches.parking(seed),
+    sketches.parking(seed, "queue"),
+    sketches.spilling(seed),
+  ]
+}
+
+test "a search that runs out of steps drops no race" (seed: Int) {
+  (steps, places) = each((0, 0), (0, 2), (0, 32), (40, 1))
+  for sample in parking_samples(seed) { _ = is_rougher(sample, steps, places) }
+}
+
+test "it adds none while the value is in few places, and no indexed load can see it" {
+  set_time_limit(120s)
+  var rougher = 0
+  for seed in 0..400 {
+    expect not is_rougher(sketches.spilling(seed), steps: 0, places: 32)
+    rougher += parking_samples(seed).count(sample => is_rougher(sample, steps: 0, places: 1))
+  }
+
+  expect rougher > 20
 }

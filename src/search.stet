@@ -94,25 +94,37 @@ pub fn Searcher.new(flow: Flow) -> Searcher {
   }
 }
 
-// Adds the stretches that begin with these accesses to those that have been found.
+// Adds the stretches that begin with these accesses to those that have been found, and returns how
+// many steps that took. If it would take more than `max_steps`, it adds none.
 pub fn Searcher.run<K: Tracker>(
   edit self,
   firmware: Firmware,
   edit tracker: K,
   firsts: [First],
   goal: Goal,
-) {
+  max_steps: Int = Int.max_value(),
+) -> ignorable Int? {
+  @quick.max_steps = max_steps
+  @strict.max_steps = max_steps
   match @pace {
     :quick => {
       @quick.tie = u32(@found.all.size)
       explore(edit @quick, firmware, edit tracker, firsts)
       follow_floods(edit @quick, firmware, edit tracker, goal, edit @flooded)
+      if @quick.is_spent() {
+        @flooded.clear()
+        return none
+      }
+
       @quick.gather(firmware, goal, edit @found)
       @found.move_from(edit @flooded)
+      @quick.steps
     }
     :strict => {
       explore(edit @strict, firmware, edit tracker, firsts)
+      if @strict.is_spent() { return none }
       @strict.gather(firmware, goal, edit @found)
+      @strict.steps
     }
   }
 }
@@ -154,6 +166,8 @@ data Finish { node: u32, exposure: Change }
 type Search<T: Tracing + Plain + Equal> {
   pace: Pace,
   tie: u32? = none,
+  steps: Int = 0,  // Each takes a fact to a point.
+  max_steps: Int = 0,
   nodes: Table<Node<T>> = Table<Node<T>>(),
   due: List<u32> = [],
   kept: Kept = Kept {},
@@ -172,8 +186,10 @@ type Search<T: Tracing + Plain + Equal> {
 }
 
 fn Search.clear(edit self) {
+  @steps = 0
   @nodes.clear()
   @due.clear()
+  @waiting.clear()
   @flood.clear()
   @links.clear()
   @summaries.clear()
@@ -182,6 +198,8 @@ fn Search.clear(edit self) {
   @starts.clear()
   @finishes.clear()
 }
+
+fn Search.is_spent(self) -> Bool { @steps > @max_steps }
 
 fn Search.node(self, id: u32) -> edit Node<T> { @nodes.entries[id].value }
 
@@ -205,7 +223,7 @@ fn drain<T: Tracing + Plain + Equal, K: Tracker>(
   edit tracker: K,
 ) {
   var visited = 0
-  while visited < search.due.size {
+  while visited < search.due.size and not search.is_spent() {
     id = search.due[visited]
     visited += 1
     if search.pace is :quick and tracker.holds_back(search.place(id).fact) {
@@ -233,6 +251,7 @@ fn Search.start(edit self, firmware: Firmware, tracker: any Tracker, first: Firs
 
 inline fn Search.reach(edit self, tracker: any Tracker, place: Place, trace: T) -> u32? {
   if @pace is :quick and not tracker.is_alive(place.point, place.fact) { return none }
+  @steps += 1
   (id, is_new) = @nodes.find_or_add(place, Node { trace, last: place.point })
   if is_new {
     @due.push(id)

@@ -7,8 +7,8 @@ import ./flow { BlockId, Flow, PointId }
 import ./loops { Loops }
 
 // `landing` is the first point of the block `to`, or no_landing if there's no shortcut. `horizon`
-// is the point after the last block of the chain.
-data Shortcut { to: BlockId, landing: PointId, horizon: PointId }
+// is the point after the chain's `last` block.
+data Shortcut { to: BlockId, landing: PointId, last: BlockId, horizon: PointId }
 
 const no_landing: PointId = 0xffff_ffff
 
@@ -22,6 +22,7 @@ pub fn Shortcuts.of(flow: Flow, loops: Loops) -> Shortcuts {
     from: List.filled_by(flow.blocks.size, id => Shortcut {
       to: u32(id),
       landing: no_landing,
+      last: u32(id),
       horizon: flow.blocks[id].last + 1,
     }),
   }
@@ -31,6 +32,7 @@ pub fn Shortcuts.of(flow: Flow, loops: Loops) -> Shortcuts {
     shortcuts.from[id] = Shortcut {
       to,
       landing: flow.blocks[to].first,
+      last: shortcuts.from[to].last,
       horizon: shortcuts.from[to].horizon,
     }
   }
@@ -73,6 +75,7 @@ pub fn Shortcuts.horizon(self, block: BlockId) -> PointId { @from[block].horizon
 
 // Follows the chain from a block for as long as it lands before a point, and returns where it ends.
 pub inline fn Shortcuts.follow(self, start: BlockId, before: PointId) -> BlockId {
+  if before >= @horizon(start) { return @from[start].last }
   var block = start
   while @from[block].landing < before { block = @from[block].to }
   block

@@ -54,6 +54,27 @@ pub fn Stretches.add_alike(edit self, stretch: Stretch, pieces: [Piece]) {
   }
 }
 
+// Joins each stretch's pieces that overlap or touch, and gives each end a piece of its own.
+pub fn Stretches.merge_pieces(edit self) {
+  var pieces = @pieces.take(), ends = Set<Piece>()
+  pieces.sort_by_int(piece => (Int(piece.stretch) << 32) + piece.first)
+  for piece in pieces {
+    piece.each_end(point => {
+      ends.put(Piece { stretch: piece.stretch, first: point, last: point, first_is_end: true })
+    })
+
+    if edit @pieces.last() is some(last)
+        and last.stretch == piece.stretch
+        and piece.first <= last.last + 1 {
+      last.last = max(last.last, piece.last)
+    } else {
+      @pieces.push(Piece { stretch: piece.stretch, first: piece.first, last: piece.last })
+    }
+  }
+
+  @pieces.append(ends.keys())
+}
+
 pub inline fn Piece.each_end(self, visit: fn(PointId)) {
   if @first_is_end { visit(@first) }
   if @last_is_end { visit(@last) }

@@ -2,27 +2,47 @@
 // from it is written back. On the way it can pass through registers, flags, and one other
 // variable, such as a compiler's temporary. If a branch tests it, it also passes to whatever is
 // changed before the ways meet again.
+import parallel
 import ./accesses { Element, Subject }
+import ./drifts { Drift }
 import ./firmware { Firmware }
 import ./floods { Flood }
 import ./flow { PointId }
-import ./marks
 import ./meetings { Meeting }
 import ./outlines { Lanes }
-import ./parking { Parking, Value, any_byte, holder_at, not_parked }
+import ./parking { Memory, Parking, Value, holder_at, not_parked }
 import ./places { Fact }
 import ./registers { Holders }
-import ./search { First, Goal, Kept, Pace, Searcher, Tracker }
+import ./search { First, Goal, Kept, Searcher, Tracker }
+import ./stretches { Stretches }
+
+// The steps that are allowed for an image, for one of its variables, and for one search. They keep
+// the time to seconds, and a search to about 100 MB. An element that needs more is searched
+// roughly.
+const image_steps = 40_000_000
+const variable_steps = 10_000_000
+const search_steps = 1_000_000
+
+// A rough search follows a value into this many places, or fewer if it's one of a batch.
+const rough_places = 32
+const rough_places_in_batch = 8
+
+// A variable's rough searches are shared out among the cores, this many at a time.
+const rough_batch_size = 32
 
 pub type Finder {
-  parking: Parking?,  // This is lent to the tracker during a search.
+  pub max_steps: Int = search_steps,
+  pub max_places: Int = rough_places,
+  pub has_run_out: Bool = false,  // A search has run out of steps since this was last cleared.
+  parking: Parking?,              // This is lent to the tracker during a search.
   firsts: List<First> = [],
   elements: List<Element> = [],
 }
 
 pub fn Finder.new(firmware: Firmware) -> Finder { Finder { parking: Parking(firmware) } }
 
-// `danger` gives the lines that let in a handler which competes for an element.
+// `danger` gives the lines that let in a handler which competes for an element. A strict search
+// that runs out of steps is left unfinished.
 pub fn Finder.find(
   edit self,
   firmware: Firmware,
@@ -30,44 +50,90 @@ pub fn Finder.find(
   edit searcher: Searcher,
   danger: fn(Element) -> Lanes,
 ) {
-  var parking = @parking.take() else panic("a search gives it back")
+  var parking = @parking.take() else panic("a search gives it back"), rough = List<Goal>()
   parking.clear()
   @elements.clear()
-  for position, first in subject.sites {
-    element = first.access.element
-    if not first.access.reads or @elements.has(element) { continue }
-    @elements.push(element)
+  for site in subject.sites {
+    if site.access.reads { @elements.push_unique(site.access.element) }
+  }
+
+  // The first elements can use more than their share of the steps, but some are kept for each.
+  share = @elements.size * (image_steps / firmware.accesses.variables.size)
+  var steps_left = if searcher.pace is :quick { min(share, variable_steps) } else { variable_steps }
+  reserve = steps_left / max(4 * @elements.size, 1)
+  for position, element in @elements {
     goal = Goal { element, danger: danger(element) }
     if goal.danger.is_empty() { continue }
 
-    @firsts.clear()
-    for site in subject.sites[position..] {
-      if not site.access.reads or site.access.element != element { continue }
-      value = Value { holder: firmware.survey.transfer_at(site.point).outputs }
-      @firsts.push(First { point: site.point, fact: value.fact() })
-    }
+    list_firsts(firmware, subject, element, edit @firsts)
+    parking.restart(searcher.pace)
+    allowed = min(steps_left - reserve * (@elements.size - position - 1), @max_steps)
+    var tracker = WriteBack { firmware, subject, element, memory: parking }
+    steps = searcher.run(firmware, edit tracker, @firsts, goal, allowed)
+    parking = take tracker.memory
+    steps_left -= steps else allowed
+    if steps is none { rough.push(goal) }
+  }
 
-    parking.restart()
-    var tracker = WriteBack { firmware, subject, element, parking, pace: searcher.pace }
-    searcher.run(firmware, edit tracker, @firsts, goal)
-    parking = take tracker.parking
+  if not rough.is_empty() { @has_run_out = true }
+  if not rough.is_empty() and searcher.pace is :quick {
+    parking.find_sources(firmware, subject)
+    places = if rough.size < rough_batch_size { @max_places } else { rough_places_in_batch }
+    var batches = parallel.map(rough.chunks(rough_batch_size).map(goals => copy goals), goals => {
+      find_roughly(firmware, subject, goals, parking.last_loads(), places)
+    })
+
+    for edit found in batches { searcher.found.move_from(edit found) }
   }
 
   @parking = parking
 }
 
-type WriteBack {
+fn list_firsts(firmware: Firmware, subject: Subject, element: Element, edit firsts: List<First>) {
+  firsts.clear()
+  for site in subject.sites {
+    if not site.access.reads or site.access.element != element { continue }
+    value = Value { holder: firmware.survey.transfer_at(site.point).outputs }
+    firsts.push(First { point: site.point, fact: value.fact() })
+  }
+}
+
+// `last_loads` are those that can be stored in any of the subject's elements.
+fn find_roughly(
+  firmware: Firmware,
+  subject: Subject,
+  goals: [Goal],
+  last_loads: [PointId],
+  max_places: Int,
+) -> Stretches {
+  var searcher = Searcher(firmware.flow)
+  var drift = Drift(firmware, max_places)
+  var firsts = List<First>()
+  var found = Stretches {}
+  for goal in goals {
+    list_firsts(firmware, subject, goal.element, edit firsts)
+    drift.aim(firmware, subject, goal.element, last_loads)
+    var tracker = WriteBack { firmware, subject, element: goal.element, memory: drift }
+    searcher.run(firmware, edit tracker, firsts, goal)
+    drift = take tracker.memory
+    searcher.found.merge_pieces()
+    found.move_from(edit searcher.found)
+  }
+
+  found
+}
+
+type WriteBack<M: Memory> {
   firmware: read Firmware,
   subject: read Subject,
   element: Element,
-  parking: Parking,
-  pace: Pace,
+  memory: M,
 }
 
-WriteBack is Tracker {
+WriteBack<M: Memory> is Tracker {
   fn next_event(self, fact: Fact, start: PointId, end: PointId) -> PointId {
     value = Value.of(fact)
-    if value.is_in_memory() { return @next_access(value, start, end) }
+    if value.is_in_memory() { return @memory.next_access(@firmware, value, start, end) }
     if value.awaited() is some(id) { return @end_of_wait(@firmware.meetings.get(id), start, end) }
 
     var point = start
@@ -103,9 +169,9 @@ WriteBack is Tracker {
 
   fn can_skip_blocks(self, fact: Fact) -> Bool { Value.of(fact).awaited() is none }
 
-  fn holds_back(self, fact: Fact) -> Bool { @parking.holds_back(Value.of(fact)) }
+  fn holds_back(self, fact: Fact) -> Bool { @memory.holds_back(Value.of(fact)) }
 
-  fn release(edit self, edit flood: Flood) { @parking.release(@firmware, edit flood) }
+  fn release(edit self, edit flood: Flood) { @memory.release(@firmware, edit flood) }
 
   fn survives(self, _call: PointId, _fact: Fact) -> Bool { false }
 
@@ -122,35 +188,6 @@ fn WriteBack.end_of_wait(self, meeting: Meeting, start: PointId, end: PointId) -
   is_past = meeting.within is some(id) and (loops.heads[id] == block or not loops.holds(id, block))
   if is_past or meeting.block == block { return start }
   if @firmware.flow.blocks[block].returns { end - 1 } else { end }
-}
-
-// Returns the first access in a range to the variable that a value is parked in, or call that can
-// lead to one. A quick search may skip those that are to other bytes.
-fn WriteBack.next_access(self, value: Value, start: PointId, end: PointId) -> PointId {
-  flow = @firmware.flow
-  variable = u16(value.parked_in)
-  can_skip = @pace is :quick and value.holder != any_byte
-  if can_skip and @parking.directories.get(variable) is some(directory) {
-    access = directory.first_in(value.holder, start, directory.first_in(any_byte, start, end))
-    return marks.first_bit(
-      start,
-      access,
-      index => flow.calls.word(index),
-      call => {
-        flow.callee(call) is some(callee) and @firmware.footprints.touches(callee, variable)
-      },
-    )
-  }
-
-  marks.first_bit(
-    start,
-    end,
-    index => @parking.sites.word(index) | flow.calls.word(index),
-    point => {
-      callee = flow.callee(point) else return @firmware.accesses.is_of(point, variable)
-      @firmware.footprints.touches(callee, variable)
-    },
-  )
 }
 
 fn keep_in(holders: Holders, value: Value, edit kept: Kept) {
@@ -181,11 +218,9 @@ fn WriteBack.step_register(edit self, point: PointId, value: Value, edit kept: K
   }
 
   target = @firmware.accesses.variable_at(point)
-  can_park = value.parked_in == not_parked or value.parked_in == target
-  if can_park and @parking.can_feed(@firmware, target, @subject) {
+  if value.parked_in == not_parked or value.parked_in == target {
     parked = Value { holder: holder_at(@firmware.flow.word(point)), parked_in: target }
-    if value.parked_in == not_parked { @parking.add(parked) }
-    kept.add(parked.fact())
+    @memory.park(@firmware, @subject, value, parked, edit kept)
   }
 
   false
@@ -194,7 +229,7 @@ fn WriteBack.step_register(edit self, point: PointId, value: Value, edit kept: K
 fn WriteBack.step_parked(self, point: PointId, value: Value, edit kept: Kept) {
   place = holder_at(@firmware.flow.word(point))
   transfer = @firmware.survey.transfer_at(point)
-  if transfer.outputs != 0 and value.may_be_in(place) and @parking.may_lead_back(point) {
+  if transfer.outputs != 0 and @memory.is_loaded(value, point, place) {
     kept.add(Value { ..value, holder: transfer.outputs }.fact())
   }
 

@@ -215,7 +215,8 @@ def settings():
     for name, access in ("get", "ld r0, [v{}]"), ("set", "st [v{}], r0"):
         code.append(f"{name}:")
         for n in range(count):
-            code += [f"cmp r1, {n % 256}", f"jnz {name}{n}", f"cmp r2, {n // 256}", f"jnz {name}{n}"]
+            skip = f"jnz {name}{n}"
+            code += [f"cmp r1, {n % 256}", skip, f"cmp r2, {n // 256}", skip]
             code += [access.format(n), "ret", f"{name}{n}:"]
         code.append("ret")
     return code, [f"v{n} {0x100 + n} 1" for n in range(count)], count
