@@ -34,7 +34,7 @@
   can also leave early. Ways that both go round a loop meet at its top.
 - An `inc` or a `dec` loads the zero flag, so an update can begin with one.
 - Whether a value is followed roughly depends on the image and the map, and never on the machine. An
-  element's share of the steps is smaller in a map with more variables.
+  element's share of the steps is smaller if the code touches more variables.
 - A multi-byte access is a read of one byte of a value and the next read of another, or the same for
   writes. It's finished once it has touched every byte, and a byte that comes again begins a new
   one. If a straight run can be told in more than one way, as in "high, low, high", the two that are
