@@ -1,12 +1,5 @@
 # Notes
 
-## Open questions
-- Where a value spreads to too many places, I follow it roughly, so as to answer in seconds and drop
-  no race. That can add races and lengthen stretches, against rule 6. Should the report say so?
-- "`ld r0, [a+1]`, `st [a+r1], r0`, gap, `ld r0, [a+4]`, `st [a+1], r0`" is reported only as far as
-  the indexed store, which is taken as the write-back. Following it further would also report loops
-  whose updates of an array are each protected. Is that limit acceptable?
-
 ## Rules that must always hold
 1. If any path reaches a sequence with a competing interrupt enabled, I'm told about it, unless I've
    accepted its race.
@@ -15,8 +8,8 @@
 4. Two reads never conflict.
 5. A shared subroutine is judged call by call: one careless caller exposes it, and doesn't get a
    careful caller blamed.
-6. Protecting the stretch that I'm shown ends the race. The stretch has nothing to spare, unless its
-   value had to be followed roughly.
+6. Protecting the stretch that I'm shown ends the race. The stretch has nothing to spare, unless the
+   report says that its variable was followed roughly.
 7. Firmware that the checker can't follow, or gives up on, is refused, and never passed as clean.
 8. If each whole access to a value or an element is protected from its first byte to its last, I'm
    told of no multi-byte race on it, whatever their shapes, however often they run and in any order.
@@ -28,6 +21,12 @@
     fresh labels, unless the move changes what `check` itself finds.
 12. An observer's reads neither make nor hide a race in other code.
 13. A race with an observer's write is still reported.
+14. An image that can be followed exactly in about half a second and 150 MB is, however unevenly its
+    variables share the work. So is an ordinary full image. The choice never depends on the machine.
+15. A variable that isn't said to be followed roughly has just the races and stretches that
+    following it exactly gives.
+16. Large blocks and tables of settings are answered in seconds and under a gigabyte, with no race
+    dropped.
 
 ## Other rules
 - A branch's ways meet wherever a path by one first joins a path by the other, even if one of them
