@@ -139,7 +139,12 @@ If it can spread to hundreds of places, as in a large array or a table of settin
 would take minutes. So after a fixed number of steps, `check` follows it **roughly**: an indexed
 load sees whatever was ever parked in its variable, and once the value is in more than a few places,
 it's never taken to be overwritten. That drops no race, but it can add some and lengthen their
-stretches. The report doesn't say where that happened.
+stretches. If any of a variable's elements was followed roughly, this is under its heading:
+
+      followed roughly, so a race may be false or its stretch too long
+
+That line changes no total, entry, draft or exit code, and a variable with no race shown still prints
+nothing. A variable without it has just the races and stretches that following it exactly gives.
 
 ## Where an access ends
 

@@ -84,6 +84,9 @@ pub fn Checker.check(edit self, firmware: Firmware, variable: VariableId) -> Boo
   true
 }
 
+// Whether any element of the variable that was last checked was followed roughly.
+pub fn Checker.was_rough(self) -> Bool { @updates.has_run_out }
+
 fn Checker.search(edit self, firmware: Firmware, subject: Subject, pace: Pace) -> Bool {
   @searcher.pace = pace
   @updates.has_run_out = false

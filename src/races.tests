@@ -1,7 +1,9 @@
 import ./helpers { Finding, findings_in, firmware_of, stretch_of }
+import ./labels { Labels }
 import ./priorities
 import ./sketches { Sample }
 import ./variables
+import ./wording { Names }
 
 // Writes each race as its variable, its kinds, who cuts into whom, and the lines to disable.
 fn races_in(source: Str) -> List<Text> {
@@ -188,4 +190,27 @@ test "it adds none while the value is in few places, and no indexed load can see
   }
 
   expect rougher > 20
+}
+
+test "a variable is said to be rough, under its heading, if any of its elements was" {
+  // The second element's search is short, and so is the next variable's.
+  checked = firmware_of(
+    "reset: ei 1; ld r0, [buffer]; {"add r0, 1;".repeat(20)} st [buffer], r0;"
+      + "ld r0, [buffer+1]; st [buffer+1], r0; ld r0, [record]; st [record], r0; ret;"
+      + "irq0: st [buffer+r1], r0; inc [record]; ret"
+  )
+  var checker = Checker(checked), openings = List<Text>()
+  checker.updates.max_steps = 10
+  for id in 0..u16(2) {
+    var text = List<u8>()
+    expect checker.check(checked, id)
+    _ = wording.add_finding(edit text, checked, Names.of(checked.flow), Labels(), id, edit checker)
+    openings.push(text.utf8_lossy().cut_text("  competing accesses\n").0)
+  }
+
+  expect openings == [
+    "buffer (16 elements of 1 byte at 0x0040)\n"
+      + "  followed roughly, so a race may be false or its stretch too long\n",
+    "record (100 bytes at 0x0200)\n",
+  ]
 }

@@ -86,6 +86,11 @@ pub fn add_finding(
   variable = firmware.accesses.variables[id]
   wording = Wording { firmware, names, labels, variable, name: firmware.map.name(variable) }
   wording.add_heading(edit out)
+  if checker.was_rough() {
+    out.extend("  followed roughly, so a race may be false or its stretch too long\n")
+  }
+
+  out.extend("  competing accesses\n")
   for competitor in checker.competitors {
     out.extend("    ")
     end = out.size + listing_width
@@ -117,7 +122,7 @@ fn Wording.add_heading(self, edit out: List<u8>) {
   add_count(edit out, @variable.size, "byte")
   out.extend(" at ")
   add_address(edit out, @variable.address)
-  out.extend(")\n  competing accesses\n")
+  out.extend(")\n")
 }
 
 fn Wording.add_race(self, edit out: List<u8>, race: Race) {

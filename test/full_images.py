@@ -13,6 +13,7 @@ import compiler
 PROGRAM = os.environ["PROGRAM"]
 ROOM = 0x10000 - 18
 SECONDS = int(os.environ.get("SECONDS_EACH", 40))  # The machine may be slow or busy.
+ROUGH = "  followed roughly, so a race may be false or its stretch too long"
 
 # A shape returns its code, its map, and its count of races or the reason why `check` refuses it.
 
@@ -271,6 +272,8 @@ def check(shape):
     elif expected is not None:
         summary = run.stdout.splitlines()[-1]
         assert summary.startswith(f"{expected:,} race" if expected else "No races."), summary
+    if shape is settings:
+        assert run.stdout.count(f")\n{ROUGH}\n  competing accesses\n") == expected
     accept_all(shape, run)
 
     # The cores finish their batches in any order, and pass their memory on to one another.
