@@ -819,3 +819,37 @@ test "an observer's call of a subroutine doesn't hide main's exposed read" with 
       """)
   })
 }
+
+// Main copies b into 300 variables and stores their sum, before it enables the timer. It then
+// zeroes them and does so again. But first it clears some variables that have nothing to do with b.
+fn summing(cleared: Int, ending: Str) -> Text {
+  clears = List.filled_by(cleared, n => "st [{0x42c + n}], r8;").join("")
+  copies = List.filled_by(300, n => "st [{0x200 + n}], r0;").join("")
+  adds = List.filled_by(300, n => "ld r1, [{0x200 + n}]; add r2, r1;").join("")
+  sum = "{copies} mov r2, 0; {adds} st [b], r2;"
+  "irq0: inc [b]; ret; reset: {clears} ld r0, [b]; {sum} ei 1; mov r0, 0; {sum} {ending}"
+}
+
+test "clearing unrelated variables doesn't make a false race" with scenarios {
+  with_tool(() => {
+    expect check_source(summing(each(0, 700), "ret"), "b 0x0100 1") == clean
+  })
+}
+
+test "nor does it lengthen a real race's stretch, or add to its count" with scenarios {
+  source = summing(700, "ld r3, [b]; or r3, 1; st [b], r3; ret")
+  with_tool(() => {
+    expect check_source(source, "b 0x0100 1") == one_race("""
+      b (1 byte at 0x0100)
+        competing accesses
+          0x0012  inc [b]                       by timer
+        read-modify-write in the routine at 0x0016
+          0x1b1e  ld r3, [b]
+          0x1b24  st [b], r3
+          timer can cut into main
+          protect 0x1b1e-0x1b24 (3 instructions) with di 0x01
+      """)
+    expect run_command("accept image map ranks")
+      == CommandResult { stdout: "b update 0x0016 timer main 1\n" }
+  })
+}
