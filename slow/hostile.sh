@@ -6,3 +6,6 @@ SECONDS_EACH=600 "$(dirname "$0")/../test/full_images.py" scrambled widest
 
 # Draws more of the images in which values spread.
 "$(dirname "$0")/../test/spreading.py" 10
+
+# Draws more of the images that have to be followed exactly.
+"$(dirname "$0")/../test/exactness.py" 20
