@@ -32,8 +32,11 @@
 - A branch's ways meet wherever a path by one first joins a path by the other, even if one of them
   can also leave early. Ways that both go round a loop meet at its top.
 - An `inc` or a `dec` loads the zero flag, so an update can begin with one.
-- Whether a value is followed roughly depends on the image and the map, and never on the machine. An
-  element's share of the steps is smaller if the code touches more variables.
+- An image is followed exactly if that takes at most 64 million steps, no variable takes over 16
+  million, and no search takes over 160 MB. The steps of a variable that takes over 32 MB count
+  double. Each observer's code has those limits to itself.
+- Past those limits, each element gets a share of the steps, which is smaller if the code touches
+  more variables. So one large block can get other variables followed roughly too.
 - A multi-byte access is a read of one byte of a value and the next read of another, or the same for
   writes. It's finished once it has touched every byte, and a byte that comes again begins a new
   one. If a straight run can be told in more than one way, as in "high, low, high", the two that are
@@ -95,7 +98,7 @@
 - A handler that only lets another in, as in "let in by uart", adds no entry.
 - The numbers in a draft, and after `Accepted:` and `Stale:`, have no commas.
 - Rarely, `check`'s answer depends on where routines lie: where one jumps into another, where
-  they're recursive, and for a value near the limit on combinations or on steps. Such a move gives a
-  race that's shown, a stale line or a refusal.
+  they're recursive, for a value near the limit on combinations, and in an image that's near or past
+  the limits on steps. Such a move gives a race that's shown, a stale line or a refusal.
 - A label with no instruction of its own, at the end of a routine, names the routine that follows.
   So that routine's entries change if the two are moved apart, and its races are then shown again.

@@ -79,8 +79,9 @@ a new caller or competing access that adds no entry.
 
 The lines outlast a move of labeled routines, with two exceptions that need a fresh look. A label at
 the very end of one routine names whichever comes next. And rarely, the routines' order or distance
-changes what `check` itself finds: where one jumps into another, where they're recursive, or where a
-value has nearly too many combinations of bytes, or places, to follow.
+changes what `check` itself finds: where one jumps into another, where they're recursive, where a
+value has nearly too many combinations of bytes, or where the image is too slow to follow exactly,
+or nearly so.
 
 ## Observers
 
@@ -136,10 +137,13 @@ as they return. **If the ways never meet, nothing depends on the test.**
 
 On its way, the value can be parked in one other variable, or in other elements of its own array.
 If it can spread to hundreds of places, as in a large array or a table of settings, following each
-would take minutes. So after a fixed number of steps, `check` follows it **roughly**: an indexed
-load sees whatever was ever parked in its variable, and once the value is in more than a few places,
-it's never taken to be overwritten. That drops no race, but it can add some and lengthen their
-stretches. If any of a variable's elements was followed roughly, this is under its heading:
+would take minutes. `check` first tries to follow the whole image exactly, and that's enough for any
+image that takes about half a second and 150 MB. It gives up after a fixed amount of work, which is
+the same on any machine. Each variable then gets just a share of the work, and one that needs more
+is followed **roughly**: an indexed load sees whatever was ever parked in its variable, and once the
+value is in more than a few places, it's never taken to be overwritten. That drops no race, but it
+can add some and lengthen their stretches. If any of a variable's elements was followed roughly,
+this is under its heading:
 
       followed roughly, so a race may be false or its stretch too long
 
@@ -293,6 +297,9 @@ the readers of the files, the rule for priorities and the arithmetic of paths.
 The second checker never searches roughly. src/races.tests forces rough searches on random firmware,
 and they have to keep every instruction and handler of every race. test/spreading.py draws full
 images that need them, and each has to be answered with the updates that it's known to have.
+test/exactness.py draws ordinary images, and ones in which a few values do all the work, and none
+may be followed roughly. src/budgets.tests uses small limits: an image has to be followed exactly
+just if it's within them, and a variable that isn't said to be rough has to be reported exactly.
 
 The model's two tests and that comparison also run with some handlers as observers.
 src/observers.tests adds one to random firmware. Running reads of every variable mustn't change the
@@ -311,17 +318,22 @@ test/compiler.py makes such images, and slow/timing.py times any builds on twent
 Accepting all of such an image's races takes up to twice as long as reporting them, and 24 MB. With
 observers, `check` takes up to twice as long too.
 
-If the map lists 400 bytes of such an image as one array, or if a getter and a setter pick one of
-750 variables, `check` takes about a second. Larger arrays, and tables that fill the image, took up
-to 7 seconds and 300 MB.
+Where values travel further, as in the images of test/modules.py, it takes 0.1 to 0.6 seconds and up
+to 100 MB.
+
+If the map lists 400 bytes of a compiled image as one array, or if a getter and a setter pick one of
+750 variables, `check` takes two to four seconds. Larger arrays, and tables that fill the image,
+took up to 13 seconds and 550 MB, or 700 MB with 64 threads. One to six of those seconds, and much
+of the memory, go on finding that the image can't be followed exactly. At most eight variables are
+checked at once.
 
 The other fifteen awkward images in test/full_images.py take from 0.01 to four seconds each, and
 up to 140 MB. The time grows with the number of sequences, times the code that each stays open
 across, and code that many routines jump into is analyzed once for each. So is code that's inside
 many nested copying loops: 3,000 of them on one value take 7 seconds and 1 GB. An image in slow/
-with 61,000 races takes 12 seconds.
+with 61,000 races takes 24 seconds.
 
 Three other shapes take a time that grows with the square of their size. If 3,000 routines can each
 jump to the reset code that calls them all, `check` takes most of a minute and 1.2 GB. Shifting an
-array of 10,000 bytes along with no loop takes 8 seconds. If one routine has 9,000 indexed reads
+array of 10,000 bytes along with no loop takes 16 seconds. If one routine has 9,000 indexed reads
 of one value, with a branch around each, that takes 3 seconds.

@@ -1,18 +1,30 @@
 // Shares the variables out among the cores, and collects what each batch finds.
 import parallel
 import ./accesses { VariableId }
+import ./budgets { Budget, Limits, Terms }
 import ./entries { Entry }
 import ./firmware { Firmware }
 import ./flow { BadFirmware }
+import ./outlines { Lanes }
 import ./races { Checker }
+import ./search { Cost }
 
 // A batch has at most this many sites, unless they're all one variable's.
 const batch_sites = 50
 
-data Batch { position: Int, first: VariableId, end: VariableId, sites: Int = 0 }
+// A job hands back the rest of its batch after this many steps, in case the budget has run out.
+const job_steps = 1_000_000
 
-// One batch's part of the report.
+// These keep the memory under a gigabyte, however many cores there are.
+const max_jobs = 8
+const max_large_jobs = 2
+
+// A batch is large if its first variable has turned out to be.
+data Batch { first: VariableId, end: VariableId, sites: Int = 0, is_large: Bool = false }
+
+// One job's part of the report.
 pub data Section {
+  first: VariableId,
   text: List<u8> = [],
   races: Int = 0,
   variables: Int = 0,
@@ -21,40 +33,55 @@ pub data Section {
   refusal: BadFirmware? = none,
 }
 
-// A checker goes from one batch to the next, so that its memory is only allocated once.
-type Agenda { batches: List<Batch>, sections: List<Section>, idle: List<Box<Checker>> = [] }
+// A checker goes from one batch to the next, so that its memory is only allocated once. A large
+// batch has one of its own, so that its memory isn't kept.
+type Agenda {
+  budget: Budget,
+  batches: List<Batch>,
+  large_jobs: Int = 0,
+  sections: List<Section> = [],
+  idle: List<Box<Checker>> = [],
+}
 
-type Job { batch: Batch, checker: Box<Checker>? }
+type Job { batch: Batch, terms: Terms, checker: Box<Checker>? }
 
-type Done { position: Int, section: Section, checker: Box<Checker> }
+// There's no checker if the batch was large.
+type Done {
+  section: Section,
+  costs: List<(Lanes, Cost)> = [],
+  rest: Batch? = none,
+  checker: Box<Checker>? = none,
+}
 
 // Returns the sections in the order of their variables, or fails for the first that's refused.
 // `add` is called for each variable that has races, with the checker that has just found them.
 pub fn check_all(
   firmware: Firmware,
-  at_once: Int,
+  limits: Limits,
+  core_count: Int,
   add: pure fn(edit Section, VariableId, edit Checker),
 ) -> List<Section> {
-  require at_once > 0
+  require core_count > 0
 
-  batches = batches_of(firmware)
-  sections = List.filled(batches.size, Section {})
-  agenda = parallel.work_through(
-    Agenda { batches, sections },
-    at_once,
-    next: (edit agenda) => agenda.next_job(),
-    run: (take job) => job.run(firmware, add),
-    finish: (edit agenda, take done) => {
-      agenda.sections[done.position] = take done.section
-      agenda.idle.push(take done.checker)
-    },
-  )
+  var budget = Budget(limits)
+  loop {
+    var agenda = parallel.work_through(
+      Agenda { budget, batches: batches_of(firmware) },
+      min(core_count, max_jobs),
+      next: (edit agenda) => agenda.next_job(),
+      run: (take job) => job.run(firmware, add),
+      finish: (edit agenda, take done) => agenda.finish(done),
+    )
 
-  for section in agenda.sections {
-    if section.refusal is some(refusal) { fail refusal }
+    budget = agenda.budget.retry()
+    if agenda.budget.is_overspent() { continue }
+    agenda.sections.sort_by_int(section => section.first)
+    for section in agenda.sections {
+      if section.refusal is some(refusal) { fail refusal }
+    }
+
+    return take agenda.sections
   }
-
-  take agenda.sections
 }
 
 // The batches are taken from the end, so that no core is left with a long one when the rest are
@@ -64,7 +91,7 @@ fn batches_of(firmware: Firmware) -> List<Batch> {
   for id in 0..u16(firmware.accesses.variables.size) {
     count = firmware.accesses.points_of(id).size
     if not (batches.last() is some(last) and last.sites + count <= batch_sites) {
-      batches.push(Batch { position: batches.size, first: id, end: id })
+      batches.push(Batch { first: id, end: id })
     }
 
     edit batch = batches[batches.size - 1]
@@ -76,19 +103,53 @@ fn batches_of(firmware: Firmware) -> List<Batch> {
   batches
 }
 
-fn Agenda.next_job(edit self) -> Job? { Job { batch: try @batches.pop(), checker: @idle.pop() } }
+// The other batches wait behind a large one, since it may well use up the budget.
+fn Agenda.next_job(edit self) -> Job? {
+  is_large = (try @batches.last()).is_large
+  if @budget.is_overspent() or (is_large and @large_jobs == max_large_jobs) { return none }
+  if is_large { @large_jobs += 1 }
+  Job {
+    batch: try @batches.pop(),
+    terms: @budget.terms(is_large),
+    checker: if is_large { none } else { @idle.pop() },
+  }
+}
+
+fn Agenda.finish(edit self, take done: Done) {
+  @sections.push(take done.section)
+  for (view, cost) in done.costs { @budget.charge(view, cost) }
+  if done.rest is some(rest) { @batches.push(rest) }
+  match take done.checker {
+    some(checker) => @idle.push(checker)
+    none => @large_jobs -= 1
+  }
+}
 
 fn Job.run(take self, firmware: Firmware, add: fn(edit Section, VariableId, edit Checker)) -> Done {
-  var checker = (take @checker) else Box.of(Checker(firmware)), section = Section {}
+  var checker = (take @checker) else Box.of(Checker(firmware))
+  var done = Done { section: Section { first: @batch.first } }
   for id in @batch.first..@batch.end {
-    has_races = checker.value.check(firmware, id) catch e {
-      section.refusal = e
+    if done.costs.sum(((_, cost)) => cost.steps) > job_steps {
+      done.rest = Batch { first: id, end: @batch.end }
       break
     }
 
-    if has_races { add(edit section, id, edit checker.value) }
+    has_races = checker.value.check(firmware, id, @terms) catch e {
+      done.section.refusal = e
+      break
+    }
+
+    costs = checker.value.costs()
+    if not @batch.is_large and costs.any(((_, cost)) => cost.bytes > @terms.allowance.bytes) {
+      done.rest = Batch { first: id, end: @batch.end, is_large: true }
+      break
+    }
+
+    done.costs.extend(costs)
+    if has_races { add(edit done.section, id, edit checker.value) }
   }
 
-  section.text.shrink_to_fit()
-  Done { position: @batch.position, section, checker }
+  done.section.text.shrink_to_fit()
+  if not @batch.is_large { done.checker = checker }
+  done
 }

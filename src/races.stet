@@ -1,5 +1,6 @@
 // Puts the sequences, the enabled interrupts and the competing accesses together.
 import ./accesses { Element, Subject, VariableId }
+import ./budgets { Terms }
 import ./conflicts { Kind }
 import ./firmware { Firmware, View }
 import ./flow { BadFirmware, PointId, RoutineId }
@@ -10,7 +11,7 @@ import ./outlines { Change, Lane, Lanes }
 import ./overlaps { Overlaps }
 import ./pairing { TangledCall }
 import ./parts { Parts }
-import ./search { Pace, Searcher }
+import ./search { Cost, Pace, Searcher }
 import ./stretches { StretchId }
 import ./threats { Threats }
 import ./updates
@@ -67,8 +68,16 @@ pub fn Checker.new(firmware: Firmware) -> Checker {
   }
 }
 
-// Returns whether the variable has any races, or fails if its accesses can't be followed.
-pub fn Checker.check(edit self, firmware: Firmware, variable: VariableId) -> Bool {
+// Returns whether the variable has any races, or fails if its accesses can't be followed. The
+// answer only stands if none of its `costs` exceeds the allowance.
+pub fn Checker.check(
+  edit self,
+  firmware: Firmware,
+  variable: VariableId,
+  terms: Terms = Terms {},
+) -> Bool {
+  @updates.terms = terms
+  @updates.costs.clear()
   subject = firmware.accesses.subject(firmware.flow, variable)
   if subject.sites.all(site => site.handlers == 0) { return false }
 
@@ -84,12 +93,16 @@ pub fn Checker.check(edit self, firmware: Firmware, variable: VariableId) -> Boo
   true
 }
 
+// What the variable that was last checked has cost in each view that was tried exactly.
+pub fn Checker.costs(self) -> [(Lanes, Cost)] { @updates.costs }
+
 // Whether any element of the variable that was last checked was followed roughly.
 pub fn Checker.was_rough(self) -> Bool { @updates.has_run_out }
 
 fn Checker.search(edit self, firmware: Firmware, subject: Subject, pace: Pace) -> Bool {
   @searcher.pace = pace
   @updates.has_run_out = false
+  if pace is :quick { @updates.costs.clear() }
   @searcher.found.clear()
   @sequences.clear()
   for kind in Kind.all {

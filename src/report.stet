@@ -2,6 +2,7 @@
 import ./acceptance { Accepted }
 import ./accesses { Access, Subject, VariableId }
 import ./batches { Section }
+import ./budgets { Limits }
 import ./entries { Tally }
 import ./firmware { Firmware }
 import ./isa { Address, Line, address_text }
@@ -17,11 +18,12 @@ pub fn races_text(
   labels: Labels = Labels(),
   accepted: Accepted? = none,
   core_count: Int = 1,
+  limits: Limits = Limits {},
 ) -> (List<List<u8>>, Bool) {
   require core_count > 0
 
   names = Names.of(firmware.flow)
-  sections = batches.check_all(firmware, core_count, (edit section, id, edit checker) => {
+  sections = batches.check_all(firmware, limits, core_count, (edit section, id, edit checker) => {
     if accepted is some(file) {
       left = drop_accepted(edit section, firmware, labels, file, id, edit checker)
       if left == 0 { return }
@@ -88,10 +90,15 @@ fn summary(races: Int, variables: Int) -> Text {
 pub fn draft_text(firmware: Firmware, labels: Labels, core_count: Int = 1) -> Text {
   require core_count > 0
 
-  sections = batches.check_all(firmware, core_count, (edit section, id, edit checker) => {
-    variable = firmware.map.name(firmware.accesses.variables[id])
-    section.counts.append(tally_of(firmware, labels, variable, edit checker).counts.into_list())
-  })
+  sections = batches.check_all(
+    firmware,
+    Limits {},
+    core_count,
+    (edit section, id, edit checker) => {
+      variable = firmware.map.name(firmware.accesses.variables[id])
+      section.counts.append(tally_of(firmware, labels, variable, edit checker).counts.into_list())
+    },
+  )
 
   var lines = List<Text>()
   for section in take sections {

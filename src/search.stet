@@ -70,6 +70,16 @@ inline fn Goal.is_risky(self, firmware: Firmware, routine: RoutineId, exposure: 
   not firmware.enables.enabled(routine, exposure).meet(@danger).is_empty()
 }
 
+// A step takes a fact to a point. The bytes are worked out from the sizes of a search's tables, so
+// that they're the same on any machine.
+pub data Cost { steps: Int = 0, bytes: Int = 0 }
+
+const unlimited = Cost { steps: Int.max_value(), bytes: Int.max_value() }
+
+pub fn Cost.of_steps(steps: Int) -> Cost { Cost { ..unlimited, steps } }
+
+pub fn Cost.exceeds(self, limit: Cost) -> Bool { @steps > limit.steps or @bytes > limit.bytes }
+
 pub type Searcher {
   pub pace: Pace = :quick,
   pub found: Stretches = Stretches {},
@@ -94,18 +104,18 @@ pub fn Searcher.new(flow: Flow) -> Searcher {
   }
 }
 
-// Adds the stretches that begin with these accesses to those that have been found, and returns how
-// many steps that took. If it would take more than `max_steps`, it adds none.
+// Adds the stretches that begin with these accesses to those that have been found, and returns what
+// that cost. If the cost exceeds the limit, the search was cut short, and has added none.
 pub fn Searcher.run<K: Tracker>(
   edit self,
   firmware: Firmware,
   edit tracker: K,
   firsts: [First],
   goal: Goal,
-  max_steps: Int = Int.max_value(),
-) -> ignorable Int? {
-  @quick.max_steps = max_steps
-  @strict.max_steps = max_steps
+  limit: Cost = unlimited,
+) -> ignorable Cost {
+  @quick.limit = limit
+  @strict.limit = limit
   match @pace {
     :quick => {
       @quick.tie = u32(@found.all.size)
@@ -113,18 +123,17 @@ pub fn Searcher.run<K: Tracker>(
       follow_floods(edit @quick, firmware, edit tracker, goal, edit @flooded)
       if @quick.is_spent() {
         @flooded.clear()
-        return none
+      } else {
+        @quick.gather(firmware, goal, edit @found)
+        @found.move_from(edit @flooded)
       }
 
-      @quick.gather(firmware, goal, edit @found)
-      @found.move_from(edit @flooded)
-      @quick.steps
+      @quick.cost()
     }
     :strict => {
       explore(edit @strict, firmware, edit tracker, firsts)
-      if @strict.is_spent() { return none }
-      @strict.gather(firmware, goal, edit @found)
-      @strict.steps
+      if not @strict.is_spent() { @strict.gather(firmware, goal, edit @found) }
+      @strict.cost()
     }
   }
 }
@@ -166,8 +175,8 @@ data Finish { node: u32, exposure: Change }
 type Search<T: Tracing + Plain + Equal> {
   pace: Pace,
   tie: u32? = none,
-  steps: Int = 0,  // Each takes a fact to a point.
-  max_steps: Int = 0,
+  steps: Int = 0,
+  limit: Cost = unlimited,
   nodes: Table<Node<T>> = Table<Node<T>>(),
   due: List<u32> = [],
   kept: Kept = Kept {},
@@ -199,7 +208,12 @@ fn Search.clear(edit self) {
   @finishes.clear()
 }
 
-fn Search.is_spent(self) -> Bool { @steps > @max_steps }
+inline fn Search.cost(self) -> Cost {
+  tables = 56 * (@nodes.entries.size + @summaries.entries.size) + 48 * @exits.entries.size
+  Cost { steps: @steps, bytes: tables + 16 * @callers.size + 8 * @links.size }
+}
+
+inline fn Search.is_spent(self) -> Bool { @cost().exceeds(@limit) }
 
 fn Search.node(self, id: u32) -> edit Node<T> { @nodes.entries[id].value }
 

@@ -4,6 +4,7 @@
 // changed before the ways meet again.
 import parallel
 import ./accesses { Element, Subject }
+import ./budgets { Terms }
 import ./drifts { Drift }
 import ./firmware { Firmware }
 import ./floods { Flood }
@@ -13,13 +14,11 @@ import ./outlines { Lanes }
 import ./parking { Memory, Parking, Value, holder_at, not_parked }
 import ./places { Fact }
 import ./registers { Holders }
-import ./search { First, Goal, Kept, Searcher, Tracker }
+import ./search { Cost, First, Goal, Kept, Pace, Searcher, Tracker }
 import ./stretches { Stretches }
 
-// The steps that are allowed for an image, for one of its variables, and for one search. They keep
-// the time to seconds, and a search to about 100 MB. An element that needs more is searched
-// roughly.
-const image_steps = 40_000_000
+// The most steps for a rationed variable, and for one of its searches. An element that needs more
+// is searched roughly. A strict search is always rationed.
 const variable_steps = 10_000_000
 const search_steps = 1_000_000
 
@@ -33,16 +32,18 @@ const rough_batch_size = 32
 pub type Finder {
   pub max_steps: Int = search_steps,
   pub max_places: Int = rough_places,
-  pub has_run_out: Bool = false,  // A search has run out of steps since this was last cleared.
-  parking: Parking?,              // This is lent to the tracker during a search.
+  pub has_run_out: Bool = false,  // A search has run out since this was last cleared.
+  pub terms: Terms = Terms {},
+  pub costs: List<(Lanes, Cost)> = [],  // Each view that's tried exactly is added to these.
+  parking: Parking?,                    // This is lent to the tracker during a search.
   firsts: List<First> = [],
   elements: List<Element> = [],
 }
 
 pub fn Finder.new(firmware: Firmware) -> Finder { Finder { parking: Parking(firmware) } }
 
-// `danger` gives the lines that let in a handler which competes for an element. A strict search
-// that runs out of steps is left unfinished.
+// `danger` gives the lines that let in a handler which competes for an element. Only a quick search
+// that's rationed goes on roughly if it runs out. Any other is left unfinished.
 pub fn Finder.find(
   edit self,
   firmware: Firmware,
@@ -57,25 +58,32 @@ pub fn Finder.find(
     if site.access.reads { @elements.push_unique(site.access.element) }
   }
 
-  // The first elements can use more than their share of the steps, but some are kept for each.
-  share = @elements.size * (image_steps / firmware.accesses.variables.size)
-  var steps_left = if searcher.pace is :quick { min(share, variable_steps) } else { variable_steps }
-  reserve = steps_left / max(4 * @elements.size, 1)
+  is_rationed = searcher.pace is :strict or firmware.lanes.meet(@terms.exact).is_empty()
+  var total = Cost {}
   for position, element in @elements {
     goal = Goal { element, danger: danger(element) }
     if goal.danger.is_empty() { continue }
 
     list_firsts(firmware, subject, element, edit @firsts)
     parking.restart(searcher.pace)
-    allowed = min(steps_left - reserve * (@elements.size - position - 1), @max_steps)
+    limit = if is_rationed {
+      Cost.of_steps(@ration(firmware, searcher.pace, position, total.steps))
+    } else {
+      Cost { ..@terms.allowance, steps: @terms.allowance.steps - total.steps }
+    }
+
     var tracker = WriteBack { firmware, subject, element, memory: parking }
-    steps = searcher.run(firmware, edit tracker, @firsts, goal, allowed)
+    cost = searcher.run(firmware, edit tracker, @firsts, goal, limit)
     parking = take tracker.memory
-    steps_left -= steps else allowed
-    if steps is none { rough.push(goal) }
+    total.steps += if is_rationed { min(cost.steps, limit.steps) } else { cost.steps }
+    total.bytes = max(total.bytes, cost.bytes)
+    if not cost.exceeds(limit) { continue }
+    @has_run_out = true
+    if not is_rationed { break }
+    rough.push(goal)
   }
 
-  if not rough.is_empty() { @has_run_out = true }
+  if not is_rationed { @costs.push((firmware.lanes, total)) }
   if not rough.is_empty() and searcher.pace is :quick {
     parking.find_sources(firmware, subject)
     places = if rough.size < rough_batch_size { @max_places } else { rough_places_in_batch }
@@ -87,6 +95,15 @@ pub fn Finder.find(
   }
 
   @parking = parking
+}
+
+// Returns the steps for the element at a position, given what those before it have spent. The first
+// can use more than their share, but some are kept for each.
+fn Finder.ration(self, firmware: Firmware, pace: Pace, position: Int, spent: Int) -> Int {
+  share = @elements.size * (@terms.rationed_steps / firmware.accesses.variables.size)
+  steps = if pace is :quick { min(share, variable_steps) } else { variable_steps }
+  reserve = steps / (4 * @elements.size)
+  min(steps - spent - reserve * (@elements.size - position - 1), @max_steps)
 }
 
 fn list_firsts(firmware: Firmware, subject: Subject, element: Element, edit firsts: List<First>) {
