@@ -284,8 +284,8 @@ def check(shape):
         assert again.stdout == run.stdout, f"the report differs on {cores} cores"
 
 
-# The shapes that are left out here are run by slow/hostile.sh.
+# The shapes that are left out here are run by test/rough_images.sh and slow/hostile.sh.
 SHAPES = """compiled layered tangled flat deep wide tails shaped indexed stepped nested ring knot
-    shifted shuffled sampled structure settings""".split()
+    shifted shuffled sampled""".split()
 for name in sys.argv[1:] or SHAPES:
     check(globals()[name])
