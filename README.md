@@ -147,7 +147,7 @@ this is under its heading:
 
       followed roughly, so a race may be false or its stretch too long
 
-That line changes no total, entry, draft or exit code, and a variable with no race shown still prints
+That line changes no total, entry, draft or exit code, and a variable with no race shown prints
 nothing. A variable without it has just the races and stretches that following it exactly gives.
 
 ## Where an access ends
@@ -331,7 +331,7 @@ The other fifteen awkward images in test/full_images.py take from 0.01 to four s
 up to 140 MB. The time grows with the number of sequences, times the code that each stays open
 across, and code that many routines jump into is analyzed once for each. So is code that's inside
 many nested copying loops: 3,000 of them on one value take 7 seconds and 1 GB. An image in slow/
-with 61,000 races takes 24 seconds.
+with 61,000 races takes 25 to 30 seconds.
 
 Three other shapes take a time that grows with the square of their size. If 3,000 routines can each
 jump to the reset code that calls them all, `check` takes most of a minute and 1.2 GB. Shifting an
