@@ -12,35 +12,39 @@
    report says that its variable was followed roughly.
 7. Firmware that the checker can't follow, or gives up on, is refused, and never passed as clean.
 8. If each whole access to a value or an element is protected from its first byte to its last, I'm
-   told of no multi-byte race on it, whatever their shapes, however often they run and in any order.
+   told of no multi-byte race on it, however often they run and in any order. That holds whatever
+   their shapes, but for those in README.md under "Safe code that's still reported".
 9. If a competing handler can cut in between two bytes of such an access, on any path, I'm told,
    unless I've accepted that race.
 10. A race is left out only if each of its entries has a line that holds. Accepting never overrides
     a refusal.
 11. What `accept` prints gives a clean run, and still does once labeled routines merely move, given
-    fresh labels, unless the move changes what `check` itself finds.
-12. An observer's reads neither make nor hide a race in other code.
-13. A race with an observer's write is still reported.
-14. An image that can be followed exactly in about half a second and 150 MB is, however unevenly its
-    variables share the work. So is an ordinary full image. The choice never depends on the machine.
-15. A variable that isn't said to be followed roughly has just the races and stretches that
+    fresh labels. In the rare cases that README.md lists under "Accepting races that you've
+    reviewed", a move gives a race that's shown, a stale line or a refusal.
+12. An observer's reads neither make nor hide a race in other code, but a race with its write is
+    still reported.
+13. An ordinary full image is followed exactly, and so is any that can be in about half a second and
+    150 MB, however unevenly its variables share the work. The choice never depends on the machine.
+    Large blocks and tables of settings are answered in seconds and under a gigabyte, with no race
+    dropped. A variable that isn't said to be followed roughly has just the races and stretches that
     following it exactly gives.
-16. Large blocks and tables of settings are answered in seconds and under a gigabyte, with no race
-    dropped.
 
 ## Other rules
+
+### Updates
 - A branch's ways meet wherever a path by one first joins a path by the other, even if one of them
   can also leave early. Ways that both go round a loop meet at its top.
 - An `inc` or a `dec` loads the zero flag, so an update can begin with one.
 - An image is followed exactly if that takes at most 64 million steps, no variable takes over 16
   million, and no search takes over 160 MB. The steps of a variable that takes over 32 MB count
-  double. Each observer's code has those limits to itself.
-- Past those limits, each element gets a share of the steps, which is smaller if the code touches
-  more variables. So one large block can get other variables followed roughly too.
+  double, and each observer's code has those limits to itself. Past them, each element gets a share
+  of the steps, which is smaller if the code touches more variables. So one large block can get
+  other variables followed roughly too.
+
+### Which bytes make one access
 - A multi-byte access is a read of one byte of a value and the next read of another, or the same for
-  writes. It's finished once it has touched every byte, and a byte that comes again begins a new
-  one. If a straight run can be told in more than one way, as in "high, low, high", the two that are
-  closest together are paired.
+  writes. A byte that comes again begins a new one. If a straight run can be told in more than one
+  way, as in "high, low, high", the two that are closest together are paired.
 - If "high, low, high" isn't one straight run, the first two are paired. So are the last two if
   they're closer, unless an `ei` or a `restore` parts them and no `di` parts the first two.
 - A byte from another branch or subroutine doesn't take a byte away from a straight run, unless that
@@ -59,6 +63,11 @@
   in a decrement that borrows. Reads don't.
 - An endless loop, or a call that never returns, leaves an access unfinished only in a routine that
   can't return after one of its bytes. Otherwise it's taken for a failed check, and is ignored.
+- Reads of a value in any code but an observer can, rarely, change how its lone bytes pair up
+  elsewhere. That can drop a doubtful race, change the call that's given as an example, or get
+  tangled recursion refused. An observer's own bytes pair up as if the image had no other code.
+
+### Indexed accesses
 - Indexed bytes in branches are only whole if every path to the last has all the others, or they're
   writes that count as one straight run. A call changes an index if it can write that register on a
   path that returns, even by adding a constant.
@@ -72,33 +81,22 @@
 - The lone byte of an access that stops early pairs with a whole access through another index
   register, so the two are reported even if each is protected.
 - An indexed address doesn't wrap round, so 0xffff isn't just before address 0.
-- A multi-byte read or a read-modify-write competes with a handler's writes. A multi-byte write also
-  competes with its reads, unless it's an observer. Any byte of the same value counts.
-- Reads of a value in any code but an observer can, rarely, change how its lone bytes pair up
-  elsewhere. That can drop a doubtful race, change the call that's given as an example, or get
-  tangled recursion refused. An observer's own bytes pair up as if the image had no other code.
-- A race names an observer as cutting in only if it may write that element. Its line is in the
-  advised `di` only then, or if it lets in a handler that competes.
-- Elements of an array are told apart only if both addresses are fixed.
-- A byte that the map leaves out is a one-byte variable. An indexed access to one is refused.
+
+### The report
 - A handler that the running code has disabled still counts if another handler can cut in and enable
-  it. The `di` that's advised then covers that other handler.
+  it. The `di` that's advised then covers that other handler, which adds no entry.
 - A sequence that begins or ends inside a call is reported in the innermost routine that holds all
   of it, and its stretch includes that whole call.
 - Risky sequences of one variable that share an instruction are reported as one race. The bytes that
   a subroutine adds to an access get no race of their own if protecting that access protects them.
 - If a stretch holds an `ei`, a `restore` or a call that might undo the advised `di`, the report
   says so. A call in the middle of a stretch is judged just by the paths that return.
+- The numbers in a draft, and after `Accepted:` and `Stale:`, have no commas.
+
+### The inputs
 - Code that no vector leads to is ignored, and so are the sequences in a handler that never starts.
 - An image is refused if its code can reach an illegal instruction or leave the image, or if its
   handlers aren't just those in the priorities.
 - A label in a labels file is a name as in assembly source, and may have any address up to 0xffff.
-- An accepted line is malformed only if it hasn't six words or its COUNT is wrong. Any word will do
-  for a name, so `18` for the routine at `0x0012` makes the line stale.
-- A handler that only lets another in, as in "let in by uart", adds no entry.
-- The numbers in a draft, and after `Accepted:` and `Stale:`, have no commas.
-- Rarely, `check`'s answer depends on where routines lie: where one jumps into another, where
-  they're recursive, for a value near the limit on combinations, and in an image that's near or past
-  the limits on steps. Such a move gives a race that's shown, a stale line or a refusal.
-- A label with no instruction of its own, at the end of a routine, names the routine that follows.
-  So that routine's entries change if the two are moved apart, and its races are then shown again.
+- An accepted line is malformed only if it hasn't six words, or its KIND or its COUNT is wrong. Any
+  word will do for a name, so `18` for the routine at `0x0012` makes the line stale.
