@@ -198,28 +198,54 @@ it refuses the image and names the variable. `handlers` still answers. It gives 
 
 ## What a clean run doesn't cover
 
-- **A value that's copied in pieces,** by two loops or by several runs of one. A loop is taken to
-  copy all of it, so a handler that cuts in between the loops isn't reported.
-- **A test that only decides whether a write happens,** as in "if `b` is set, clear it", "if it
-  isn't zero, `dec` it" or "if r1 is larger, store r1". That isn't a read-modify-write, even if each
-  way has a write of its own.
-- **A value that passes through two other variables** before it's written back. It's followed
-  through any registers, but through one other variable and no further.
-- **A value that's parked in its own array, where it may have come from.** If the load or the store
-  is indexed, that store is taken as the write-back, and the value is followed no further.
+These pass as clean, though a handler could do harm.
+
+- **A value that's copied in pieces.** A loop is taken to copy all of a value, so a handler that
+  cuts in between two loops, or two runs of one, isn't reported. Nor is one that changes a value
+  while a lower handler sends it one byte per interrupt.
+- **Some unusual loops.** The gap between turns is missed if each turn straddles two elements, or if
+  each byte has a retry loop of its own. So is the gap at the top of an endless loop, in "low,
+  `loop:` high, low, `jmp loop`", which is taken for a lone byte and then whole accesses.
+- **Two accesses that are interleaved.** In "low, low, high, high", the advice covers only the
+  middle two, and the run is clean once it's followed. Protect all four.
+- **A lone byte after a late `ei`.** "`di`, high, `call` low, `ei`, `call` high" is taken for a
+  protected access and then a lone byte, though it may be a lone byte and then an exposed access.
+- **Adding to a queue,** as in "`ld r1, [head]`, `st [buffer+r1], r0`, `inc [head]`", while a
+  handler changes `head`. What was loaded is never written back, so it isn't an update.
+- **A test that only decides whether a write happens.** "If `b` is set, clear it", "if it isn't
+  zero, `dec` it" and "if r1 is larger, store r1" aren't updates, even if each way has a write.
+- **A value that passes through two other variables** before it's written back. One that's parked in
+  its own array by an indexed load or store is taken as written back there, and followed no further.
 - **An index that leaves its variable,** as when `buffer[i-2]` is compiled to an address two bytes
   before the buffer. Any index that isn't refused is taken to stay in its variable.
-- **Anything that an observer reads** while other code is writing it.
 - **A value that the map leaves out.** Each of its bytes is checked as a variable by itself.
-- **An access that's split across the top of an endless loop,** as in "low, `loop:` high, low, `jmp
-  loop`". That's taken for a lone byte and then whole accesses, so the gap at the top isn't checked.
+- **Anything that an observer reads** while other code is writing it, even its own settings.
+- **A new race that hides behind an accepted one.** It can lie inside that race's stretch, or take
+  its place with the same entries. A new careless caller or competing access that adds no entry goes
+  unnoticed too.
+
+## Safe code that's still reported
+
+- **An update that's parked by an index,** as when it's spilled to a software stack or made by two
+  copying loops. An indexed store isn't known to overwrite the value from the last turn, so the
+  advice is to protect the whole loop around the update.
+- **A `ror` that takes in an earlier carry.** That happens to a protected shift in a loop, and to a
+  protected multiplication after an exposed `cmp` of the value.
+- **An element whose bytes don't plainly share an index,** in a loop. That's so if it's read through
+  two index registers, if the index is stepped by a register, or if each byte has a subroutine.
+- **An increment or a comparison that stops early,** if the next access is a copying loop or is
+  indexed, or begins with the skipped byte in a branch or a subroutine.
+- **An access that takes its first byte and then loops over the rest,** after a copying loop.
+- **Bytes that can be paired in two ways.** "Low, `di`, high, low, `ei`, high" is reported as two
+  exposed accesses, and "low, `call` (high, gap, low), high" as one access inside another.
+- **Code that's only safe because of its values,** as when a variable is cleared by `and r0, 0`, or
+  when a handler writes `[big+600]`, which no `[big+r1]` can reach.
 
 ## What's proved
 
 Each rule here is proved of one stage of the checker, given what the stages before it found.
 **It isn't proved that a clean run means no races, or that a reported race is real,** since finding
-the sequences is only tested. [REVIEWS.md](REVIEWS.md) lists the cases where that was seen to go
-wrong. Its numbered bugs are mended.
+the sequences is only tested. The two lists above give the cases where that's known to go wrong.
 
 - **Who can cut in.** A handler is said to cut in just if it's enabled and outranks the running
   code, or if a lower handler that cuts in enables it, however long that chain. This holds for any
@@ -337,3 +363,6 @@ Three other shapes take a time that grows with the square of their size. If 3,00
 jump to the reset code that calls them all, `check` takes most of a minute and 1.2 GB. Shifting an
 array of 10,000 bytes along with no loop takes 16 seconds. If one routine has 9,000 indexed reads
 of one value, with a branch around each, that takes 3 seconds.
+
+A chain of hundreds of tail calls, in which each routine ends by jumping to the next, can take
+minutes and gigabytes.
