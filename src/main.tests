@@ -853,3 +853,140 @@ test "nor does it lengthen a real race's stretch, or add to its count" with scen
       == CommandResult { stdout: "b update 0x0016 timer main 1\n" }
   })
 }
+
+const flags_map = "ticks 0x0100 2\nflags 0x0104 1\nspare 0x0106 1\n"
+
+test "assemble encodes indexes, registers and jumps, and fills in the vectors" with scenarios {
+  source =
+    "reset: ei 2; loop: ld r3, [ticks+1+r2]; adc r3, r9; jnz loop; ret;" + "irq1: dec [flags]; ret"
+  vectors: List<u8> = [0x12, 0, 0, 0, 0x1e, 0, 0, 0, 0, 0, 0, 0, 0, 0, 0, 0, 0, 0]
+  code: List<u8> = [5, 2, 0x63, 1, 1, 2, 0x22, 0x39, 0x12, 0x14, 0, 2, 9, 4, 1, 2]
+  with_tool(() => {
+    write_file("source", source.replace(";", "\n"))
+    write_file("map", flags_map)
+    expect run_command("assemble source map")
+      == CommandResult { stdout: (vectors + code).utf8_lossy() }
+  })
+}
+
+test "a handler that another one lets in is named with it" with scenarios {
+  source = "reset: ei 2; {exposed_read}; irq1: ei 1; ret; irq0: inc [ticks]; ret"
+  with_tool(() => {
+    write_file("ranks", "timer 0 2\nuart 1 1\n")
+    expect check_source(source, flags_map) == one_race("""
+      ticks (2 bytes at 0x0100)
+        competing accesses
+          0x001e  inc [ticks]                   by timer
+        multi-byte read in the routine at 0x0012
+          0x0014  ld r0, [ticks]
+          0x0017  ld r1, [ticks+1]
+          timer can cut into main, let in by uart
+          protect 0x0014-0x0017 (2 instructions) with di 0x02
+      """)
+  })
+}
+
+test "a handler of the same priority is no threat, and an unlisted byte goes by its address"
+    with scenarios {
+  source = "reset: ei 7; ret; irq1: ld r0, [0x0120]; or r0, 1; st [0x0120], r0; ret;"
+    + "irq2: inc [0x0120]; ret; irq0: dec [0x0120]; ret"
+  with_tool(() => {
+    write_file("ranks", "timer 0 2\nuart 1 1\nadc 2 1\n")
+    expect check_source(source, flags_map) == one_race("""
+      0x0120 (1 byte at 0x0120)
+        competing accesses
+          0x0023  dec [0x0120]                  by timer
+        read-modify-write in the routine at 0x0015
+          0x0015  ld r0, [0x0120]
+          0x001b  st [0x0120], r0
+          timer can cut into uart
+          protect 0x0015-0x001b (3 instructions) with di 0x01
+      """)
+  })
+}
+
+test "a two-byte increment is one race of three kinds" with scenarios {
+  source = "reset: ei 1; ld r0, [ticks]; add r0, 1; st [ticks], r0;"
+    + "ld r0, [ticks+1]; adc r0, 0; st [ticks+1], r0; ret; irq0: inc [ticks]; ret"
+  with_tool(() => {
+    expect check_source(source, flags_map) == one_race("""
+      ticks (2 bytes at 0x0100)
+        competing accesses
+          0x0027  inc [ticks]                   by timer
+        read-modify-write and multi-byte read and multi-byte write in the routine at 0x0012
+          0x0014  ld r0, [ticks]
+          0x001a  st [ticks], r0
+          0x001d  ld r0, [ticks+1]
+          0x0023  st [ticks+1], r0
+          timer can cut into main
+          protect 0x0014-0x0023 (6 instructions) with di 0x01
+      """)
+  })
+}
+
+test "a call that enables the timer exposes a parked value, and gets a warning" with scenarios {
+  source = "reset: ld r0, [flags]; st [spare], r0; call pause; ld r1, [spare]; st [flags], r1; ret;"
+    + "pause: save; ei 1; mov r0, 0; restore; ret; irq0: inc [flags]; ret"
+  with_tool(() => {
+    expect check_source(source, flags_map) == one_race("""
+      flags (1 byte at 0x0104)
+        competing accesses
+          0x002a  inc [flags]                   by timer
+        read-modify-write in the routine at 0x0012
+          0x0012  ld r0, [flags]
+          0x001e  st [flags], r1
+          timer can cut into main
+          protect 0x0012-0x001e (5 instructions) with di 0x01
+          and take care, since that may be undone at 0x0018
+      """)
+  })
+}
+
+test "handlers says which handler is never enabled" with scenarios {
+  source = "reset: ei 1; nop; di 1; ret; irq0: inc [ticks]; ret; irq1: ld r0, [flags]; ret"
+  with_tool(() => {
+    write_firmware(source, flags_map)
+    write_file("ranks", "timer 0 2\nuart 1 1\n")
+    expect run_command("handlers image map ranks") == CommandResult {
+      stdout: """
+        timer (line 0, priority 2) at 0x0018
+          reads ticks
+          writes ticks
+          can cut into main at 0x0014-0x0015
+        uart (line 1, priority 1) at 0x001c
+          reads flags
+          writes nothing
+          is never enabled where it could cut in
+
+        """,
+    }
+  })
+}
+
+test "check refuses a branch out of the image" with scenarios {
+  with_tool(() => {
+    expect check_source("reset: ei 1; jz 0x7000; ret; irq0: inc [ticks]; ret", flags_map)
+      == refused("image: 0x0014 leads to 0x7000, which is outside the code")
+  })
+}
+
+test "a value that's copied to 3,000 places is followed roughly" with scenarios {
+  places = List.filled_by(3000, n => 0x200 + n / 128 * 256 + n % 128)
+  copies = places.map(place => "st [{place}], r0;").join("")
+  adds = places.map(place => "ld r1, [{place}]; add r2, r1;").join("")
+  source =
+    "irq0: inc [flags]; ret; reset: ei 1; ld r0, [flags]; {copies} {adds} st [flags], r2; ret"
+  with_tool(() => {
+    expect check_source(source, flags_map) == one_race("""
+      flags (1 byte at 0x0104)
+        followed roughly, so a race may be false or its stretch too long
+        competing accesses
+          0x0012  inc [flags]                   by timer
+        read-modify-write in the routine at 0x0016
+          0x0018  ld r0, [flags]
+          0x5ddb  st [flags], r2
+          timer can cut into main
+          protect 0x0018-0x5ddb (9,002 instructions) with di 0x01
+      """)
+  })
+}
