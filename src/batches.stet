@@ -45,12 +45,12 @@ type Agenda {
 
 type Job { batch: Batch, terms: Terms, checker: Box<Checker>? }
 
-// There's no checker if the batch was large.
 type Done {
   section: Section,
+  was_large: Bool,
   costs: List<(Lanes, Cost)> = [],
   rest: Batch? = none,
-  checker: Box<Checker>? = none,
+  checker: Box<Checker>? = none,  // if it's to be used again
 }
 
 // Returns the sections in the order of their variables, or fails for the first that's refused.
@@ -119,15 +119,13 @@ fn Agenda.finish(edit self, take done: Done) {
   @sections.push(take done.section)
   for (view, cost) in done.costs { @budget.charge(view, cost) }
   if done.rest is some(rest) { @batches.push(rest) }
-  match take done.checker {
-    some(checker) => @idle.push(checker)
-    none => @large_jobs -= 1
-  }
+  if done.was_large { @large_jobs -= 1 }
+  if take done.checker is some(checker) { @idle.push(checker) }
 }
 
 fn Job.run(take self, firmware: Firmware, add: fn(edit Section, VariableId, edit Checker)) -> Done {
   var checker = (take @checker) else Box.of(Checker(firmware))
-  var done = Done { section: Section { first: @batch.first } }
+  var done = Done { section: Section { first: @batch.first }, was_large: @batch.is_large }
   for id in @batch.first..@batch.end {
     if done.costs.sum(((_, cost)) => cost.steps) > job_steps {
       done.rest = Batch { first: id, end: @batch.end }
@@ -140,7 +138,7 @@ fn Job.run(take self, firmware: Firmware, add: fn(edit Section, VariableId, edit
     }
 
     costs = checker.value.costs()
-    if not @batch.is_large and costs.any(((_, cost)) => cost.bytes > @terms.allowance.bytes) {
+    if costs.any(((_, cost)) => @terms.is_outgrown_by(cost)) {
       done.rest = Batch { first: id, end: @batch.end, is_large: true }
       break
     }

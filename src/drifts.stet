@@ -14,9 +14,6 @@ import ./marks { Marks }
 import ./parking { Directory, Memory, Value, any_byte, holder_at }
 import ./search { Kept }
 
-// With more bytes than this to come back from, a value is adrift as soon as it's parked.
-const max_last_places = 256
-
 // Only an indexed load sees a value that has been in some byte of a variable.
 const some_byte: u32 = parking.in_memory | (2 << 16)
 
@@ -25,6 +22,7 @@ const adrift = Value { holder: any_byte, parked_in: 2 << 16 }
 // What's known about the ways back to one of a variable's elements.
 pub type Drift {
   max_places: Int,
+  max_last_places: Int,  // With more bytes to come back from, a value is adrift at once.
   element: Element = Element { number: 0, index: none },
   feeders: Feeders,
   directories: Map<VariableId, Directory> = Map(),
@@ -43,10 +41,11 @@ pub type Drift {
   room: Int = 0,  // for places other than adrift
 }
 
-pub fn Drift.new(firmware: Firmware, max_places: Int) -> Drift {
+pub fn Drift.new(firmware: Firmware, max_places: Int, max_last_places: Int) -> Drift {
   no_variables = Marks(firmware.accesses.variables.size)
   Drift {
     max_places,
+    max_last_places,
     feeders: Feeders(firmware.flow),
     sources: no_variables,
     traced: no_variables,
@@ -82,7 +81,7 @@ pub fn Drift.aim(
     count += Int(addresses.add(firmware.flow.word(load).address()))
   }
 
-  @room = if count > max_last_places { 0 } else { @max_places }
+  @room = if count > @max_last_places { 0 } else { @max_places }
 }
 
 // Whether a load can see a parked value. A store that may be to the element parks nothing.

@@ -1,5 +1,6 @@
 // The map and the priorities that most tests share.
 import ./assembly
+import ./budgets { Terms }
 import ./firmware { Firmware }
 import ./flow { Flow, PointId, RoutineId }
 import ./isa { Address }
@@ -57,8 +58,13 @@ pub fn findings_in(firmware: Firmware) -> List<Finding> {
   findings
 }
 
-pub fn finding_on(firmware: Firmware, id: Int, edit checker: Checker) -> Finding? {
-  if not checker.check(firmware, u16(id)) { return none }
+pub fn finding_on(
+  firmware: Firmware,
+  id: Int,
+  edit checker: Checker,
+  terms: Terms = Terms {},
+) -> Finding? {
+  if not checker.check(firmware, u16(id), terms) { return none }
   var races = List<Race>()
   checker.each_race(firmware, race => races.push(race))
   Finding { variable: firmware.accesses.variables[id], races, competitors: checker.competitors }

@@ -14,7 +14,7 @@ import ./parts { Parts }
 import ./search { Cost, Pace, Searcher }
 import ./stretches { StretchId }
 import ./threats { Threats }
-import ./updates
+import ./updates { Effort }
 import ./walks { TooManyWays }
 
 // The handlers that can disturb a sequence when one runner runs it.
@@ -52,6 +52,8 @@ data Sequence {
 // firmware has room for any of its views.
 pub type Checker {
   pub readonly competitors: List<Competitor> = [],
+  terms: Terms = Terms {},
+  effort: Effort = Effort {},
   searcher: Searcher,
   updates: updates.Finder,
   multibyte: multibyte.Finder,
@@ -69,24 +71,24 @@ pub fn Checker.new(firmware: Firmware) -> Checker {
 }
 
 // Returns whether the variable has any races, or fails if its accesses can't be followed. The
-// answer only stands if none of its `costs` exceeds the allowance.
+// answer only stands if none of its `costs` exceeds the ceiling.
 pub fn Checker.check(
   edit self,
   firmware: Firmware,
   variable: VariableId,
   terms: Terms = Terms {},
 ) -> Bool {
-  @updates.terms = terms
-  @updates.costs.clear()
+  (@terms, @effort) = (terms, Effort {})
   subject = firmware.accesses.subject(firmware.flow, variable)
   if subject.sites.all(site => site.handlers == 0) { return false }
 
-  if not @search(firmware, subject, :quick) { return false }
-  if not @updates.has_run_out and @depends_on_order(firmware) {
-    _ = @search(firmware, subject, :strict)
-
-    // Any call that exposes a race will do as its example.
-    if @updates.has_run_out { _ = @search(firmware, subject, :quick) }
+  @effort = @search(firmware, subject, :quick)
+  if not @has_races() { return false }
+  if @effort.ending is :exact and @depends_on_order(firmware) {
+    // If the strict search gives up, any call that exposes a race will do as its example.
+    if @search(firmware, subject, :strict).ending is :gave_up {
+      _ = @search(firmware, subject, :quick)
+    }
   }
 
   @list_competitors(firmware, subject)
@@ -94,15 +96,16 @@ pub fn Checker.check(
 }
 
 // What the variable that was last checked has cost in each view that was tried exactly.
-pub fn Checker.costs(self) -> [(Lanes, Cost)] { @updates.costs }
+pub fn Checker.costs(self) -> [(Lanes, Cost)] { @effort.costs }
 
 // Whether any element of the variable that was last checked was followed roughly.
-pub fn Checker.was_rough(self) -> Bool { @updates.has_run_out }
+pub fn Checker.was_rough(self) -> Bool { @effort.ending is :rough }
 
-fn Checker.search(edit self, firmware: Firmware, subject: Subject, pace: Pace) -> Bool {
+fn Checker.has_races(self) -> Bool { @sequences.any(sequence => sequence.is_kept) }
+
+fn Checker.search(edit self, firmware: Firmware, subject: Subject, pace: Pace) -> Effort {
+  var effort = Effort {}
   @searcher.pace = pace
-  @updates.has_run_out = false
-  if pace is :quick { @updates.costs.clear() }
   @searcher.found.clear()
   @sequences.clear()
   for kind in Kind.all {
@@ -113,17 +116,21 @@ fn Checker.search(edit self, firmware: Firmware, subject: Subject, pace: Pace) -
         firmware,
         subject,
         kind,
+        edit effort,
         element => rivals_of(firmware, subject, kind, element),
       )
     }
 
-    for position in 0..firmware.views.size { @add_from_view(firmware, u8(position), subject, kind) }
+    for position in 0..firmware.views.size {
+      @add_from_view(firmware, u8(position), subject, kind, edit effort)
+    }
   }
 
-  if not @sequences.any(sequence => sequence.is_kept) { return false }
+  if @has_races() {
+    @overlaps.group(firmware, @searcher.found, id => @sequences[id].is_kept)
+  }
 
-  @overlaps.group(firmware, @searcher.found, id => @sequences[id].is_kept)
-  true
+  effort
 }
 
 // Whether any race would give another call as its example if its tied stretches changed places.
@@ -158,12 +165,25 @@ fn rivals_of(firmware: Firmware, subject: Subject, kind: Kind, element: Element)
 }
 
 // The sequences are the view's own, but any handler's code can compete with them.
-fn Checker.add_from_view(edit self, whole: Firmware, position: u8, subject: Subject, kind: Kind) {
+fn Checker.add_from_view(
+  edit self,
+  whole: Firmware,
+  position: u8,
+  subject: Subject,
+  kind: Kind,
+  edit effort: Effort,
+) {
   view = whole.views[position]
   id = view.firmware.accesses.id_of(subject.variable) else return
   own = view.firmware.accesses.subject(view.firmware.flow, id)
   (first, first_piece) = (@sequences.size, @searcher.found.pieces.size)
-  @add_sequences(view.firmware, own, kind, element => rivals_of(whole, subject, kind, element))
+  @add_sequences(
+    view.firmware,
+    own,
+    kind,
+    edit effort,
+    element => rivals_of(whole, subject, kind, element),
+  )
   for number in first..@sequences.size {
     edit stretch = @searcher.found.all[number]
     @sequences[number].origin = (position, stretch.routine)
@@ -181,10 +201,11 @@ fn Checker.add_sequences(
   firmware: Firmware,
   subject: Subject,
   kind: Kind,
+  edit effort: Effort,
   rivals_for: fn(Element) -> Lines,
 ) {
   first_piece = @searcher.found.pieces.size
-  @add_stretches(firmware, subject, kind, element => {
+  @add_stretches(firmware, subject, kind, edit effort, element => {
     firmware.openers.of_any(rivals_for(element)).meet(firmware.lanes)
   })
 
@@ -210,10 +231,11 @@ fn Checker.add_stretches(
   firmware: Firmware,
   subject: Subject,
   kind: Kind,
+  edit effort: Effort,
   danger: fn(Element) -> Lanes,
 ) {
   if kind is :read_modify_write {
-    @updates.find(firmware, subject, edit @searcher, danger)
+    @updates.find(firmware, subject, @terms, edit @searcher, edit effort, danger)
   } else if subject.variable.size > 1 {
     @multibyte.find(firmware, subject, kind, edit @searcher, danger) catch e {
       reason: Text = match e {

@@ -1,3 +1,4 @@
+import ./budgets { Limits, RoughLimits }
 import ./helpers { Finding, findings_in, firmware_of, stretch_of }
 import ./labels { Labels }
 import ./priorities
@@ -134,10 +135,14 @@ test "a decrement that borrows from the next byte isn't paired with its next run
 
 // Returns each variable's address with each instruction to protect, runner, and handler that cuts
 // in.
-fn at_risk(checked: Firmware, edit checker: Checker) -> Set<(Address, Address, Int, Int)> {
+fn at_risk(
+  checked: Firmware,
+  limits: Limits,
+  edit checker: Checker,
+) -> Set<(Address, Address, Int, Int)> {
   var found = Set<(Address, Address, Int, Int)>()
   for id, variable in checked.accesses.variables {
-    finding = helpers.finding_on(checked, id, edit checker) catch _ { continue }
+    finding = helpers.finding_on(checked, id, edit checker, Terms { limits }) catch _ { continue }
     for race in (finding else continue).races {
       for at in helpers.stretch_of(checked, race) {
         for threat in race.threats {
@@ -159,9 +164,9 @@ fn is_rougher(sample: Sample, steps: Int, places: Int) -> Bool {
   checked =
     firmware.analyze(sample.image, variables.parse(sample.map), priorities.parse(sample.priorities))
   var checker = Checker(checked)
-  exact = at_risk(checked, edit checker)
-  (checker.updates.max_steps, checker.updates.max_places) = (steps, places)
-  rough = at_risk(checked, edit checker)
+  exact = at_risk(checked, Limits {}, edit checker)
+  tight = Limits { rationed_element_steps: steps, rough: RoughLimits { places } }
+  rough = at_risk(checked, tight, edit checker)
   expect rough.has_all(exact)
   rough != exact
 }
@@ -200,10 +205,10 @@ test "a variable is said to be rough, under its heading, if any of its elements 
       + "irq0: st [buffer+r1], r0; inc [record]; ret"
   )
   var checker = Checker(checked), openings = List<Text>()
-  checker.updates.max_steps = 10
+  terms = Terms { limits: Limits { rationed_element_steps: 10 } }
   for id in 0..u16(2) {
     var text = List<u8>()
-    expect checker.check(checked, id)
+    expect checker.check(checked, id, terms)
     _ = wording.add_finding(edit text, checked, Names.of(checked.flow), Labels(), id, edit checker)
     openings.push(text.utf8_lossy().cut_text("  competing accesses\n").0)
   }

@@ -208,9 +208,22 @@ fn Search.clear(edit self) {
   @finishes.clear()
 }
 
+// About how many bytes a quick search needs for each item that it stores. The first three include
+// their share of a table's buckets. These decide which variables are followed roughly, so they stay
+// as they are even if the records change.
+const node_bytes = 56
+const summary_bytes = 56
+const exit_bytes = 48
+const caller_bytes = 16
+const link_bytes = 8
+
 inline fn Search.cost(self) -> Cost {
-  tables = 56 * (@nodes.entries.size + @summaries.entries.size) + 48 * @exits.entries.size
-  Cost { steps: @steps, bytes: tables + 16 * @callers.size + 8 * @links.size }
+  bytes = node_bytes * @nodes.entries.size
+    + summary_bytes * @summaries.entries.size
+    + exit_bytes * @exits.entries.size
+    + caller_bytes * @callers.size
+    + link_bytes * @links.size
+  Cost { steps: @steps, bytes }
 }
 
 inline fn Search.is_spent(self) -> Bool { @cost().exceeds(@limit) }

@@ -4,7 +4,7 @@
 // changed before the ways meet again.
 import parallel
 import ./accesses { Element, Subject }
-import ./budgets { Terms }
+import ./budgets { Limits, RoughLimits, Terms }
 import ./drifts { Drift }
 import ./firmware { Firmware }
 import ./floods { Flood }
@@ -14,96 +14,152 @@ import ./outlines { Lanes }
 import ./parking { Memory, Parking, Value, holder_at, not_parked }
 import ./places { Fact }
 import ./registers { Holders }
-import ./search { Cost, First, Goal, Kept, Pace, Searcher, Tracker }
+import ./search { Cost, First, Goal, Kept, Searcher, Tracker }
 import ./stretches { Stretches }
 
-// The most steps for a rationed variable, and for one of its searches. An element that needs more
-// is searched roughly. A strict search is always rationed.
-const variable_steps = 10_000_000
-const search_steps = 1_000_000
+// How a search for a variable's updates has ended. Where views differ, the later case counts.
+pub type Ending =
+  | exact      // It found just the updates that there are.
+  | rough      // Some element overran its ration, and was followed roughly.
+  | gave_up    // A strict search overran its ration, so it has left some updates out.
+  | abandoned  // An exact try went over its ceiling, so the variable has to be checked again.
 
-// A rough search follows a value into this many places, or fewer if it's one of a batch.
-const rough_places = 32
-const rough_places_in_batch = 8
+// How the searches of one variable have gone. There's a cost for each view that was tried exactly.
+pub data Effort { ending: Ending = :exact, costs: List<(Lanes, Cost)> = [] }
 
-// A variable's rough searches are shared out among the cores, this many at a time.
-const rough_batch_size = 32
+fn Effort.note(edit self, ending: Ending) {
+  if Int(ending) > Int(@ending) { @ending = ending }
+}
 
 pub type Finder {
-  pub max_steps: Int = search_steps,
-  pub max_places: Int = rough_places,
-  pub has_run_out: Bool = false,  // A search has run out since this was last cleared.
-  pub terms: Terms = Terms {},
-  pub costs: List<(Lanes, Cost)> = [],  // Each view that's tried exactly is added to these.
-  parking: Parking?,                    // This is lent to the tracker during a search.
+  parking: Parking?,  // This is lent to the tracker during a search.
   firsts: List<First> = [],
-  elements: List<Element> = [],
+  elements: List<Element> = [],  // those that are read
 }
 
 pub fn Finder.new(firmware: Firmware) -> Finder { Finder { parking: Parking(firmware) } }
 
-// `danger` gives the lines that let in a handler which competes for an element. Only a quick search
-// that's rationed goes on roughly if it runs out. Any other is left unfinished.
+// Adds the updates to what the searcher has found, and notes how that went in `effort`. `danger`
+// gives the lines that let in a handler which competes for an element.
 pub fn Finder.find(
   edit self,
   firmware: Firmware,
   subject: Subject,
+  terms: Terms,
   edit searcher: Searcher,
+  edit effort: Effort,
   danger: fn(Element) -> Lanes,
 ) {
-  var parking = @parking.take() else panic("a search gives it back"), rough = List<Goal>()
+  @begin(subject)
+  limits = terms.limits
+  if searcher.pace is :strict {
+    steps = limits.rationed_variable_steps
+    left = @search_on_ration(firmware, subject, limits, steps, edit searcher, danger)
+    if not left.is_empty() { effort.note(:gave_up) }
+  } else if terms.is_exact(firmware.lanes) {
+    cost = @try_exactly(firmware, subject, terms.ceiling(), edit searcher, danger)
+    effort.costs.push((firmware.lanes, cost))
+    if cost.exceeds(terms.ceiling()) { effort.note(:abandoned) }
+  } else {
+    steps = limits.share(@elements.size, firmware.accesses.variables.size)
+    left = @search_on_ration(firmware, subject, limits, steps, edit searcher, danger)
+    if left.is_empty() { return }
+    @search_roughly(firmware, subject, left, limits.rough, edit searcher.found)
+    effort.note(:rough)
+  }
+}
+
+fn Finder.begin(edit self, subject: Subject) {
+  edit parking = @parking else panic("a search gives it back")
   parking.clear()
   @elements.clear()
   for site in subject.sites {
     if site.access.reads { @elements.push_unique(site.access.element) }
   }
-
-  is_rationed = searcher.pace is :strict or firmware.lanes.meet(@terms.exact).is_empty()
-  var total = Cost {}
-  for position, element in @elements {
-    goal = Goal { element, danger: danger(element) }
-    if goal.danger.is_empty() { continue }
-
-    list_firsts(firmware, subject, element, edit @firsts)
-    parking.restart(searcher.pace)
-    limit = if is_rationed {
-      Cost.of_steps(@ration(firmware, searcher.pace, position, total.steps))
-    } else {
-      Cost { ..@terms.allowance, steps: @terms.allowance.steps - total.steps }
-    }
-
-    var tracker = WriteBack { firmware, subject, element, memory: parking }
-    cost = searcher.run(firmware, edit tracker, @firsts, goal, limit)
-    parking = take tracker.memory
-    total.steps += if is_rationed { min(cost.steps, limit.steps) } else { cost.steps }
-    total.bytes = max(total.bytes, cost.bytes)
-    if not cost.exceeds(limit) { continue }
-    @has_run_out = true
-    if not is_rationed { break }
-    rough.push(goal)
-  }
-
-  if not is_rationed { @costs.push((firmware.lanes, total)) }
-  if not rough.is_empty() and searcher.pace is :quick {
-    parking.find_sources(firmware, subject)
-    places = if rough.size < rough_batch_size { @max_places } else { rough_places_in_batch }
-    var batches = parallel.map(rough.chunks(rough_batch_size).map(goals => copy goals), goals => {
-      find_roughly(firmware, subject, goals, parking.last_loads(), places)
-    })
-
-    for edit found in batches { searcher.found.move_from(edit found) }
-  }
-
-  @parking = parking
 }
 
-// Returns the steps for the element at a position, given what those before it have spent. The first
+// Returns what all the elements have cost, and stops as soon as that exceeds the ceiling.
+fn Finder.try_exactly(
+  edit self,
+  firmware: Firmware,
+  subject: Subject,
+  ceiling: Cost,
+  edit searcher: Searcher,
+  danger: fn(Element) -> Lanes,
+) -> Cost {
+  var total = Cost {}
+  for position in 0..@elements.size {
+    goal = Goal { element: @elements[position], danger: danger(@elements[position]) }
+    if goal.danger.is_empty() { continue }
+    limit = Cost { ..ceiling, steps: ceiling.steps - total.steps }
+    cost = @search(firmware, subject, goal, limit, edit searcher)
+    total = Cost { steps: total.steps + cost.steps, bytes: max(total.bytes, cost.bytes) }
+    if total.exceeds(ceiling) { break }
+  }
+
+  total
+}
+
+// Shares the steps out among the elements, and returns the goals of those that overran. The first
 // can use more than their share, but some are kept for each.
-fn Finder.ration(self, firmware: Firmware, pace: Pace, position: Int, spent: Int) -> Int {
-  share = @elements.size * (@terms.rationed_steps / firmware.accesses.variables.size)
-  steps = if pace is :quick { min(share, variable_steps) } else { variable_steps }
-  reserve = steps / (4 * @elements.size)
-  min(steps - spent - reserve * (@elements.size - position - 1), @max_steps)
+fn Finder.search_on_ration(
+  edit self,
+  firmware: Firmware,
+  subject: Subject,
+  limits: Limits,
+  steps: Int,
+  edit searcher: Searcher,
+  danger: fn(Element) -> Lanes,
+) -> List<Goal> {
+  var spent = 0, left = List<Goal>()
+  for position in 0..@elements.size {
+    goal = Goal { element: @elements[position], danger: danger(@elements[position]) }
+    if goal.danger.is_empty() { continue }
+    kept_for_later = steps / (4 * @elements.size) * (@elements.size - position - 1)
+    ration = min(steps - spent - kept_for_later, limits.rationed_element_steps)
+    cost = @search(firmware, subject, goal, Cost.of_steps(ration), edit searcher)
+    spent += min(cost.steps, ration)
+    if cost.steps > ration { left.push(goal) }
+  }
+
+  left
+}
+
+// Follows one element's value exactly. If the cost exceeds the limit, nothing has been added.
+fn Finder.search(
+  edit self,
+  firmware: Firmware,
+  subject: Subject,
+  goal: Goal,
+  limit: Cost,
+  edit searcher: Searcher,
+) -> Cost {
+  list_firsts(firmware, subject, goal.element, edit @firsts)
+  memory = @parking.take() else panic("a search gives it back")
+  var tracker = WriteBack { firmware, subject, element: goal.element, memory }
+  tracker.memory.restart(searcher.pace)
+  cost = searcher.run(firmware, edit tracker, @firsts, goal, limit)
+  @parking = take tracker.memory
+  cost
+}
+
+fn Finder.search_roughly(
+  edit self,
+  firmware: Firmware,
+  subject: Subject,
+  goals: [Goal],
+  limits: RoughLimits,
+  edit found: Stretches,
+) {
+  edit parking = @parking else panic("a search gives it back")
+  parking.find_sources(firmware, subject)
+  places = if goals.size < limits.batch_size { limits.places } else { limits.places_in_batch }
+  var results = parallel.map(goals.chunks(limits.batch_size).map(batch => copy batch), batch => {
+    drift = Drift(firmware, places, limits.last_places)
+    follow_drift(firmware, subject, batch, parking.last_loads(), drift)
+  })
+
+  for edit result in results { found.move_from(edit result) }
 }
 
 fn list_firsts(firmware: Firmware, subject: Subject, element: Element, edit firsts: List<First>) {
@@ -116,15 +172,14 @@ fn list_firsts(firmware: Firmware, subject: Subject, element: Element, edit firs
 }
 
 // `last_loads` are those that can be stored in any of the subject's elements.
-fn find_roughly(
+fn follow_drift(
   firmware: Firmware,
   subject: Subject,
   goals: [Goal],
   last_loads: [PointId],
-  max_places: Int,
+  take drift: Drift,
 ) -> Stretches {
   var searcher = Searcher(firmware.flow)
-  var drift = Drift(firmware, max_places)
   var firsts = List<First>()
   var found = Stretches {}
   for goal in goals {

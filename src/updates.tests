@@ -7,8 +7,8 @@ fn exposed(source: Str, name: Str = "flags") -> Text {
   variable = firmware.map.at(firmware.map.address_of(name) else panic("it's in the map"))
   id = firmware.accesses.variables.find(variable) else panic("the source uses it")
   subject = firmware.accesses.subject(firmware.flow, u16(id))
-  var finder = Finder(firmware), searcher = Searcher(firmware.flow)
-  finder.find(firmware, subject, edit searcher, _ => Lanes.only(0, 1))
+  var finder = Finder(firmware), searcher = Searcher(firmware.flow), effort = Effort {}
+  finder.find(firmware, subject, Terms {}, edit searcher, edit effort, _ => Lanes.only(0, 1))
   stretches_text(firmware, searcher.found)
 }
 
