@@ -1,7 +1,7 @@
 // All that's known about an image before its sequences are looked for.
 part views
 
-import ./accesses { Accesses }
+import ./accesses { Accesses, Subject }
 import ./bursts { Inlets }
 import ./calm
 import ./enables { Enables }
@@ -34,7 +34,7 @@ pub data Firmware {
   inlets: Inlets,
   listing: Listing,
   lanes: Lanes = Lanes.all(0xff),  // the runners whose sequences are looked for
-  views: List<View> = [],  // If there are observers, these are searched in place of the whole.
+  views: List<View> = [],          // Sequences are looked for in each of these.
 }
 
 pub fn analyze(image: [u8], take map: VariableMap, handlers: [Handler]) -> Firmware {

@@ -2,12 +2,12 @@
 import ./accesses { Element, Subject, VariableId }
 import ./budgets { Terms }
 import ./conflicts { Kind }
-import ./firmware { Firmware, View }
+import ./firmware { Firmware }
 import ./flow { BadFirmware, PointId, RoutineId }
 import ./isa { Address, Lines }
 import ./listing { Run }
 import ./multibyte
-import ./outlines { Change, Lane, Lanes }
+import ./outlines { Lane, Lanes }
 import ./overlaps { Overlaps }
 import ./pairing { TangledCall }
 import ./parts { Parts }
@@ -39,13 +39,13 @@ pub data Race {
 
 pub data Competitor { address: Address, handlers: Lines }
 
-// What's known about the stretch with the same number. If it was found in one of the firmware's
-// views, `origin` has that view's position and the routine's number there.
+// What's known about the stretch with the same number.
 data Sequence {
   kind: Kind,
   threats: Threats,
   is_kept: Bool = true,
-  origin: (u8, RoutineId)? = none,
+  view: u8,            // the position of the view that it was found in
+  routine: RoutineId,  // its routine's number there
 }
 
 // Checks one variable at a time, and keeps its memory for the next. What's made for the whole
@@ -111,18 +111,12 @@ fn Checker.search(edit self, firmware: Firmware, subject: Subject, pace: Pace) -
   for kind in Kind.all {
     // An indexed element could be any, so it has every element's competitors.
     if rivals_of(firmware, subject, kind, Element { number: 0, index: 0 }) == 0 { continue }
-    if firmware.observers == 0 {
-      @add_sequences(
-        firmware,
-        subject,
-        kind,
-        edit effort,
-        element => rivals_of(firmware, subject, kind, element),
-      )
-    }
-
-    for position in 0..firmware.views.size {
-      @add_from_view(firmware, u8(position), subject, kind, edit effort)
+    for position, view in firmware.views {
+      view.with_subject(subject, own => {
+        @add_from_view(firmware, u8(position), own, kind, edit effort, element => {
+          rivals_of(firmware, subject, kind, element)
+        })
+      })
     }
   }
 
@@ -172,33 +166,25 @@ fn Checker.add_from_view(
   subject: Subject,
   kind: Kind,
   edit effort: Effort,
+  rivals_for: fn(Element) -> Lines,
 ) {
   view = whole.views[position]
-  id = view.firmware.accesses.id_of(subject.variable) else return
-  own = view.firmware.accesses.subject(view.firmware.flow, id)
   (first, first_piece) = (@sequences.size, @searcher.found.pieces.size)
-  @add_sequences(
-    view.firmware,
-    own,
-    kind,
-    edit effort,
-    element => rivals_of(whole, subject, kind, element),
-  )
-  for number in first..@sequences.size {
-    edit stretch = @searcher.found.all[number]
-    @sequences[number].origin = (position, stretch.routine)
-    stretch.routine = view.in_whole[stretch.routine]
+  @add_sequences(view.firmware(whole), position, subject, kind, edit effort, rivals_for)
+  for edit stretch in @searcher.found.all[first..] {
+    stretch.routine = view.routine_in_whole(stretch.routine)
   }
 
   for edit piece in @searcher.found.pieces[first_piece..] {
-    piece.first = view.point_in(whole.flow, piece.first)
-    piece.last = view.point_in(whole.flow, piece.last)
+    piece.first = view.point_in_whole(whole.flow, piece.first)
+    piece.last = view.point_in_whole(whole.flow, piece.last)
   }
 }
 
 fn Checker.add_sequences(
   edit self,
   firmware: Firmware,
+  view: u8,
   subject: Subject,
   kind: Kind,
   edit effort: Effort,
@@ -216,7 +202,8 @@ fn Checker.add_sequences(
     for stretch in @searcher.found.all[first..] {
       if stretch.element != element { break }
       enabled = firmware.enables.enabled(stretch.routine, stretch.exposure)
-      @sequences.push(Sequence { kind, threats: firmware.openers.threats(rivals, enabled) })
+      threats = firmware.openers.threats(rivals, enabled)
+      @sequences.push(Sequence { kind, threats, view, routine: stretch.routine })
     }
 
     // Only a value of over two bytes can have a sequence that's just a part of an access.
@@ -379,22 +366,12 @@ fn Checker.describe_sequences(self, firmware: Firmware, root: StretchId, edit ra
   }
 }
 
-fn Checker.exposing_call(self, firmware: Firmware, id: StretchId, runner: Lane) -> Address? {
-  stretch = @searcher.found.all[id]
-  guard = @sequences[id].threats.guard.meet(Lanes.only(runner, 0xff))
-  (position, routine) = @sequences[id].origin
-    else return first_exposing(firmware, stretch.routine, stretch.exposure, guard)
-  first_exposing(firmware.views[position].firmware, routine, stretch.exposure, guard)
-}
-
-fn first_exposing(
-  firmware: Firmware,
-  routine: RoutineId,
-  inside: Change,
-  guard: Lanes,
-) -> Address? {
-  call = try firmware.flow.routines[routine].call_sites.first_where(call => {
-    exposure = firmware.enables.outline(call).now().then(inside)
+fn Checker.exposing_call(self, whole: Firmware, id: StretchId, runner: Lane) -> Address? {
+  sequence = @sequences[id]
+  firmware = whole.views[sequence.view].firmware(whole)
+  guard = sequence.threats.guard.meet(Lanes.only(runner, 0xff))
+  call = try firmware.flow.routines[sequence.routine].call_sites.first_where(call => {
+    exposure = firmware.enables.outline(call).now().then(@searcher.found.all[id].exposure)
     not firmware.enables.enabled(firmware.flow.routine_of(call), exposure).meet(guard).is_empty()
   })
 

@@ -3,13 +3,16 @@
 // the other runners are searched together as if it had no observers.
 part of firmware
 
+// The code that's searched together. With no observers, the only view is the whole firmware.
+pub type View = whole | excerpt(Excerpt)
+
 // `firmware` has just the code that some runners can get to. They keep their lanes, and their
 // routines are laid out as in the whole.
-pub data View { firmware: Firmware, in_whole: List<RoutineId> }
+pub type Excerpt { firmware: Firmware, in_whole: List<RoutineId> }
 
 fn views_of(whole: Firmware, image: [u8], handlers: [Handler]) -> List<View> {
+  if whole.observers == 0 { return [:whole] }
   var views = List<View>()
-  if whole.observers == 0 { return views }
   groups = whole.flow.runners.group_by(runner => {
     if runner.line is some(line) and isa.includes(whole.observers, line) { line } else { -1 }
   })
@@ -32,14 +35,34 @@ fn views_of(whole: Firmware, image: [u8], handlers: [Handler]) -> List<View> {
 
     // allow(repeated-copy): there are at most nine views, and each names variables in a refusal.
     firmware = put_together(code, whole.map, touched, enabled, whole.openers, whole.observers)
-    views.push(View { firmware: Firmware { ..firmware, lanes }, in_whole })
+    views.push(:excerpt(Excerpt { firmware: Firmware { ..firmware, lanes }, in_whole }))
   }
 
   views
 }
 
-// Returns the number that one of the view's points has in the whole.
-pub fn View.point_in(self, whole: Flow, point: PointId) -> PointId {
-  routine = @firmware.flow.routine_of(point)
-  point - @firmware.flow.points_of(routine).0 + whole.points_of(@in_whole[routine]).0
+pub fn View.firmware(self, whole: Firmware) -> read Firmware {
+  match self {
+    :whole => whole
+    :excerpt(excerpt) => excerpt.firmware
+  }
+}
+
+// Visits one of the whole firmware's subjects as it is in this view, unless nothing here touches
+// it.
+pub inline fn View.with_subject<E>(self, subject: Subject, visit: fn(Subject) fails E) {
+  :excerpt(excerpt) = self else return visit(subject)
+  id = excerpt.firmware.accesses.id_of(subject.variable) else return
+  visit(excerpt.firmware.accesses.subject(excerpt.firmware.flow, id))
+}
+
+pub inline fn View.routine_in_whole(self, routine: RoutineId) -> RoutineId {
+  :excerpt(excerpt) = self else return routine
+  excerpt.in_whole[routine]
+}
+
+pub inline fn View.point_in_whole(self, whole: Flow, point: PointId) -> PointId {
+  :excerpt(excerpt) = self else return point
+  routine = excerpt.firmware.flow.routine_of(point)
+  point - excerpt.firmware.flow.points_of(routine).0 + whole.points_of(excerpt.in_whole[routine]).0
 }
