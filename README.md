@@ -320,7 +320,7 @@ read. The two have to print the same on both kinds of firmware, and on random co
 values, leaves them parked or indexes stray bytes. They share the decoder, the table of operations,
 the readers of the files, the rule for priorities and the arithmetic of paths.
 
-The second checker never searches roughly. src/races.tests forces rough searches on random firmware,
+The second checker never searches roughly. src/checker.tests forces rough searches on random firmware,
 and they have to keep every instruction and handler of every race. test/spreading.py draws full
 images that need them, and each has to be answered with the updates that it's known to have.
 test/exactness.py draws ordinary images, and ones in which a few values do all the work, and none

@@ -2,11 +2,11 @@
 import parallel
 import ./accesses { VariableId }
 import ./budgets { Budget, Limits, Terms }
+import ./checker { Checker }
 import ./entries { Entry }
 import ./firmware { Firmware }
 import ./flow { BadFirmware }
 import ./outlines { Lanes }
-import ./races { Checker }
 import ./search { Cost }
 
 // A batch has at most this many sites, unless they're all one variable's.

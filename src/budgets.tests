@@ -1,8 +1,8 @@
 // Small limits stand in for large images.
+import ./checker { Checker }
 import ./firmware { Firmware }
 import ./helpers
 import ./priorities
-import ./races { Checker }
 import ./report
 import ./sketches
 import ./variables

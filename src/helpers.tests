@@ -1,11 +1,13 @@
 // The map and the priorities that most tests share.
 import ./assembly
 import ./budgets { Terms }
+import ./checker { Checker }
+import ./competitors { Competitor }
 import ./firmware { Firmware }
 import ./flow { Flow, PointId, RoutineId }
 import ./isa { Address }
 import ./priorities { Handler }
-import ./races { Checker, Competitor, Race }
+import ./races { Race }
 import ./report
 import ./stretches { Stretches }
 import ./variables { Variable, VariableMap }

@@ -10,7 +10,6 @@ import ./flow { BadFirmware }
 import ./isa
 import ./labels { Labels }
 import ./priorities
-import ./races
 import ./report
 import ./syntax
 import ./variables

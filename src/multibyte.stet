@@ -6,16 +6,17 @@ import ./conflicts { Kind }
 import ./courses { Course }
 import ./firmware { Firmware }
 import ./floods { Flood }
-import ./flow { PointId }
+import ./flow { BadFirmware, PointId }
+import ./isa
 import ./loops { LoopId }
 import ./marks { Marks }
 import ./outlines { Lanes }
-import ./pairing { Judge }
+import ./pairing { Judge, TangledCall }
 import ./places { Fact }
 import ./search { First, Goal, Kept, Searcher, Tracker }
 import ./terrain { Ground, Terrain }
 import ./touches { Touch, Touches }
-import ./walks { Walk }
+import ./walks { TooManyWays, Walk }
 
 pub type Finder {
   sites: Marks,
@@ -47,8 +48,29 @@ pub fn Finder.new(firmware: Firmware) -> Finder {
   }
 }
 
-// `danger` gives the lines that let in a handler which competes for an element.
+// Adds the accesses to what the searcher has found, or refuses the firmware if there's no telling
+// where they end. `danger` gives the lines that let in a handler which competes for an element.
 pub fn Finder.find(
+  edit self,
+  firmware: Firmware,
+  subject: Subject,
+  kind: Kind,
+  edit searcher: Searcher,
+  danger: fn(Element) -> Lanes,
+) {
+  @follow_elements(firmware, subject, kind, edit searcher, danger) catch e {
+    reason: Text = match e {
+      TooManyWays(_) => "has too many combinations of bytes"
+      TangledCall(call) => "is open across the call at {isa.address_text(call.address)}, "
+        + "whose recursion is too long or too tangled"
+    }
+
+    name = firmware.map.name(subject.variable)
+    fail BadFirmware { message: "a {kind.title} of {name} {reason} to follow" }
+  }
+}
+
+fn Finder.follow_elements(
   edit self,
   firmware: Firmware,
   subject: Subject,

@@ -1,6 +1,7 @@
 // Finds the sequences that need no race of their own. Such a one is in a subroutine that has only
 // some of an element's bytes, and protecting the sequences that its calls are part of protects it.
-import ./accesses { Element, Site }
+import ./accesses { Element, Site, Subject }
+import ./conflicts { Kind }
 import ./firmware { Firmware }
 import ./flow { Flow, PointId, RoutineId }
 import ./isa { Lines }
@@ -9,15 +10,29 @@ import ./stretches { Stretch }
 import ./threats { Threats }
 
 // What's known about the reads of one element, or its writes.
-pub data Parts {
+pub type Parts {
   size: Int,
   rivals: Lines,
   bytes: List<u32>,                   // how many of the bytes each routine can touch
   threats: List<(PointId, Threats)>,  // of the sequences that begin or end at each call, in order
 }
 
+pub fn Parts.of(
+  flow: Flow,
+  subject: Subject,
+  kind: Kind,
+  element: Element,
+  rivals: Lines,
+  take threats: List<(PointId, Threats)>,
+) -> Parts {
+  threats.sort_by_int(((point, _)) => point)
+  sites =
+    subject.sites.filter(site => site.access.element == element and kind.is_made_by(site.access))
+  Parts { size: subject.variable.size, rivals, bytes: count_bytes(flow, sites), threats }
+}
+
 // Counts the different bytes that each routine touches, itself or through its calls.
-pub fn count_bytes(flow: Flow, take sites: List<Site>) -> List<u32> {
+fn count_bytes(flow: Flow, take sites: List<Site>) -> List<u32> {
   var counts = List.filled(flow.routines.size, u32(0)), due = List<(RoutineId, u64)>()
   sites.sort_by(site => site.access.byte / 64)
   for column in sites.chunks_by(site => site.access.byte / 64) {

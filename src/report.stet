@@ -3,13 +3,13 @@ import ./acceptance { Accepted }
 import ./accesses { Access, Subject, VariableId }
 import ./batches { Section }
 import ./budgets { Limits }
+import ./checker { Checker }
 import ./entries { Tally }
 import ./firmware { Firmware }
 import ./isa { Address, Line, address_text }
 import ./labels { Labels }
 import ./listing { Run }
 import ./outlines
-import ./races { Checker }
 import ./wording { Names }
 
 // Returns the pieces of the report, and whether it shows a race or a stale line.

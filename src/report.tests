@@ -1,6 +1,5 @@
 import random
 import ./helpers { findings_in, firmware_of, handlers_in, image_of, report_on, sample_map }
-import ./races
 
 test "a handler touches what its subroutines do, and cuts in where it's enabled" {
   source = """
@@ -86,7 +85,7 @@ test "legal code is refused for recursion, or no handler cuts into its equal or 
 ) {
   var rng = random.new(seed)
   checked = firmware_of(wild_source(edit rng))
-  var checker = races.Checker(checked), findings = List<helpers.Finding>(), refusals = List<Text>()
+  var checker = Checker(checked), findings = List<helpers.Finding>(), refusals = List<Text>()
   for id in 0..checked.accesses.variables.size {
     finding = helpers.finding_on(checked, id, edit checker) catch e {
       refusals.push(e.message)

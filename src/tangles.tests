@@ -1,12 +1,13 @@
 // Compares the checker with the model of the processor, on random code of any shape. Nobody knows
 // which sequences such code was meant to have, so these are the rules that hold whatever they are.
+import ./checker { Checker }
 import ./conflicts { Kind }
 import ./firmware { Firmware }
 import ./flow { BadFirmware }
 import ./helpers
 import ./priorities
 import ./processor { Processor, State }
-import ./races { Checker, Race }
+import ./races { Race }
 import ./sketches { Sample }
 import ./variables { Variable }
 import ./wiring { Wiring }

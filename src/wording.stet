@@ -1,11 +1,12 @@
 // Words one variable's races. A report can be megabytes long, so only names are built as Texts.
 import ./accesses { VariableId }
+import ./checker { Checker }
 import ./firmware { Firmware }
 import ./flow { Flow }
 import ./isa { Address, Lines }
 import ./labels { Labels }
 import ./listing { Run }
-import ./races { Checker, Race, Threat }
+import ./races { Race, Threat }
 import ./variables { Variable }
 
 // The names of each set of handlers, as in "timer and uart".

@@ -1,5 +1,6 @@
 import ./budgets { Limits, RoughLimits }
 import ./helpers { Finding, findings_in, firmware_of, stretch_of }
+import ./isa { Address }
 import ./labels { Labels }
 import ./priorities
 import ./sketches { Sample }
