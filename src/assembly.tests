@@ -1,3 +1,5 @@
+import ./helpers { problem_in }
+
 fn sample_map() -> VariableMap { variables.parse("ticks 0x100 2\nr1 0x102 2 4") }
 
 test "labels fill the vector table, and can be used before they're defined" {
@@ -16,28 +18,28 @@ test "an instruction's text assembles to that instruction" (instruction: Instruc
   expect isa.decode(image[isa.vector_table_size..]) == instruction
 }
 
-fn problem_in(source: Str) -> Text {
-  map = sample_map()
-  _ = assemble(source, map) catch e { return "{e.line_number}: {e.message}" }
-  "no problem"
-}
+fn assembled(source: Str) -> List<u8> { assemble(source, sample_map()) }
 
 test "mistakes in the source are reported with their lines" {
-  expect problem_in("ret") == "1: there's no label called reset"
-  expect problem_in("reset:\nreset:") == "2: reset is defined twice"
-  expect problem_in("reset:\njmp away") == "2: there's no label called away"
-  expect problem_in("reset: ret 1") == "1: 'ret 1' isn't an instruction"
-  expect problem_in("reset: add r0") == "1: add takes a register and a source"
-  expect problem_in("reset: mov r16, 0") == "1: 'r16' isn't a register"
-  expect problem_in("reset: ei 256") == "1: a byte has to be a number from 0 to 255, and not '256'"
-  expect problem_in("reset: inc ticks") == "1: 'ticks' has to be in square brackets"
-  expect problem_in("reset: inc [tocks]") == "1: tocks isn't in the map"
-  expect problem_in("reset: inc [ticks+r0]") == "1: only ld and st take an index register"
-  expect problem_in("reset: inc [0xffff+1]").starts_with("1: an address or offset has to be")
+  expect problem_in("ret", assembled) == "1: there's no label called reset"
+  expect problem_in("reset:\nreset:", assembled) == "2: reset is defined twice"
+  expect problem_in("reset:\njmp away", assembled) == "2: there's no label called away"
+  expect problem_in("reset: ret 1", assembled) == "1: 'ret 1' isn't an instruction"
+  expect problem_in("reset: add r0", assembled) == "1: add takes a register and a source"
+  expect problem_in("reset: mov r16, 0", assembled) == "1: 'r16' isn't a register"
+  expect problem_in("reset: ei 256", assembled)
+    == "1: a byte has to be a number from 0 to 255, and not '256'"
+  expect problem_in("reset: inc ticks", assembled) == "1: 'ticks' has to be in square brackets"
+  expect problem_in("reset: inc [tocks]", assembled) == "1: tocks isn't in the map"
+  expect problem_in("reset: inc [ticks+r0]", assembled)
+    == "1: only ld and st take an index register"
+  expect problem_in("reset: inc [0xffff+1]", assembled)
+    .starts_with("1: an address or offset has to be")
 }
 
 test "the code may fill 64 KiB, and no more" {
   full = "reset:" + " inc [ticks]\n".repeat(21_839) + "ret\n"
   expect assemble(full, sample_map()).size == 65_536
-  expect problem_in(full + each("ret", "end:")) == "21841: the code doesn't fit in 64 KiB"
+  expect problem_in(full + each("ret", "end:"), assembled)
+    == "21841: the code doesn't fit in 64 KiB"
 }

@@ -5,19 +5,12 @@ import ./helpers
 import ./priorities
 import ./report
 import ./sketches
-import ./variables
 
 const rough_line = "  followed roughly, so a race may be false or its stretch too long\n"
 
 fn images(seed: Int) -> List<Firmware> {
   [sketches.structured(seed), sketches.parking(seed, "queue"), sketches.spilling(seed)].map(
-    sample => {
-      firmware.analyze(
-        sample.image,
-        variables.parse(sample.map),
-        priorities.parse(sample.priorities),
-      )
-    }
+    sample => sample.analyzed()
   )
 }
 

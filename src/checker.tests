@@ -2,9 +2,7 @@ import ./budgets { Limits, RoughLimits }
 import ./helpers { Finding, findings_in, firmware_of, stretch_of }
 import ./isa { Address }
 import ./labels { Labels }
-import ./priorities
 import ./sketches { Sample }
-import ./variables
 import ./wording { Names }
 
 // Writes each race as its variable, its kinds, who cuts into whom, and the lines to disable.
@@ -162,8 +160,7 @@ fn at_risk(
 
 // Returns whether a search with so few steps and places finds more than the usual one.
 fn is_rougher(sample: Sample, steps: Int, places: Int) -> Bool {
-  checked =
-    firmware.analyze(sample.image, variables.parse(sample.map), priorities.parse(sample.priorities))
+  checked = sample.analyzed()
   var checker = Checker(checked)
   exact = at_risk(checked, Limits {}, edit checker)
   tight = Limits { rationed_element_steps: steps, rough: RoughLimits { places } }

@@ -1,6 +1,5 @@
 // Compares the checker with the plain one in plain/, which is written without regard for speed.
 // They have to print the same, down to which call is given as an example.
-import ./firmware
 import ./generator
 import ./helpers
 import ./plain/firmware as plain_firmware
@@ -13,9 +12,7 @@ import ./variables
 import ./wiring { Wiring }
 
 pub fn tuned_reports(sample: Sample) -> Text {
-  map = variables.parse(sample.map)
-  handlers = priorities.parse(sample.priorities)
-  checked = firmware.analyze(sample.image, map, handlers) catch e { return e.message }
+  checked = sample.analyzed() catch e { return e.message }
   races = helpers.report_on(checked) catch e { e.message }
   races + report.handlers_text(checked)
 }
@@ -30,14 +27,7 @@ pub fn plain_reports(sample: Sample) -> Text {
 
 fn compare(sample: Sample) { expect tuned_reports(sample) == plain_reports(sample) }
 
-test "both agree on the model's firmware" (seed: Int) {
-  program = generator.generate(seed)
-  compare(Sample {
-    image: program.image(),
-    map: program.map_text(),
-    priorities: program.wired.text(),
-  })
-}
+test "both agree on the model's firmware" (seed: Int) { compare(generator.generate(seed).sample()) }
 
 test "both agree on structured code" (seed: Int) { compare(sketches.structured(seed)) }
 

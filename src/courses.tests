@@ -1,16 +1,5 @@
 import random
-import ./helpers { findings_in, firmware_of, positions_text, stretch_of }
-
-// Returns the stretch of each race in main, while a handler on line 0 changes every variable.
-fn stretches_in(source: Str) -> Text {
-  firmware = firmware_of(
-    "reset: {source}; irq0: inc [ticks]; inc [total]; inc [record]; st [samples+r1], r0; ret"
-  )
-  stretches = findings_in(firmware)
-    .flat_map(finding => { finding.races.map(race => stretch_of(firmware, race)) })
-
-  positions_text(firmware, stretches)
-}
+import ./helpers { stretches_in }
 
 const low = "ld r0, [ticks];"
 const high = "ld r1, [ticks+1];"

@@ -49,31 +49,31 @@ test "the runners are in order of priority" {
   expect flow.runners.map(runner => runner.name) == ["main", "low", "middle", "peer", "high"]
 }
 
-fn problem_in(image: [u8], handlers: [Handler] = []) -> Text {
+fn refusal_of(image: [u8], handlers: [Handler] = []) -> Text {
   _ = follow(image, handlers) catch e { return e.message }
   "no problem"
 }
 
 test "firmware that can't be followed is refused" {
-  expect problem_in([]) == "an image has from 18 to 65,536 bytes, and not 0"
-  expect problem_in(List.filled(65_537, u8(1))).ends_with("and not 65537")
-  expect problem_in(List.filled(18, u8(0))) == "a vector leads to 0x0000, which is outside the code"
-  expect problem_in(image_of("reset: nop")) == "0x0012 leads to 0x0013, which is outside the code"
-  expect problem_in(image_of("reset: jz 4; ret"))
+  expect refusal_of([]) == "an image has from 18 to 65,536 bytes, and not 0"
+  expect refusal_of(List.filled(65_537, u8(1))).ends_with("and not 65537")
+  expect refusal_of(List.filled(18, u8(0))) == "a vector leads to 0x0000, which is outside the code"
+  expect refusal_of(image_of("reset: nop")) == "0x0012 leads to 0x0013, which is outside the code"
+  expect refusal_of(image_of("reset: jz 4; ret"))
     == "0x0012 leads to 0x0004, which is outside the code"
-  expect problem_in(image_of("reset: nop") + [0xff])
+  expect refusal_of(image_of("reset: nop") + [0xff])
     == "0x0012 leads to 0x0013, which is not a legal instruction"
-  expect problem_in(image_of("reset: nop") + [0x10, 18]).ends_with("not a legal instruction")
+  expect refusal_of(image_of("reset: nop") + [0x10, 18]).ends_with("not a legal instruction")
 }
 
 test "code doesn't run on from the last address to the first" {
-  expect problem_in(image_of("reset: jmp 0xffff") + List.filled(65_536 - 21, u8(1)))
+  expect refusal_of(image_of("reset: jmp 0xffff") + List.filled(65_536 - 21, u8(1)))
     == "0xffff leads to 0x10000, which is outside the code"
 }
 
 test "the priorities have to match the vectors" {
-  expect problem_in(image_of("reset:; irq1: ret"))
+  expect refusal_of(image_of("reset:; irq1: ret"))
     == "line 1 has a handler, but it's given no priority"
-  expect problem_in(image_of("reset: ret"), handlers_in("irq1:"))
+  expect refusal_of(image_of("reset: ret"), handlers_in("irq1:"))
     == "middle has a priority, but line 1 has no handler"
 }

@@ -3,6 +3,7 @@
 import random { Rng }
 import ./conflicts { Kind }
 import ./isa { Instruction, Operand, Operation, Register }
+import ./sketches { Sample }
 import ./wiring { Wiring }
 
 const subroutine_count = 4
@@ -426,6 +427,10 @@ fn Writer.update(edit self) {
   @add(:compute(:bit_or, 0, :constant(1)))
   @access(plan, :store(plan.operand(0), 0), 0.5)
   @program.intents.push(plan.intent([first], [@here() - 1], positions(first, @here())))
+}
+
+pub fn Program.sample(self) -> Sample {
+  Sample { image: @image(), map: @map_text(), priorities: @wired.text() }
 }
 
 pub fn Program.map_text(self) -> Text {

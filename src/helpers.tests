@@ -1,4 +1,4 @@
-// The map and the priorities that most tests share.
+// The map, the priorities and the helpers that most tests share.
 import ./assembly
 import ./budgets { Terms }
 import ./checker { Checker }
@@ -10,6 +10,7 @@ import ./priorities { Handler }
 import ./races { Race }
 import ./report
 import ./stretches { Stretches }
+import ./syntax { BadLine }
 import ./variables { Variable, VariableMap }
 
 pub fn sample_map() -> VariableMap {
@@ -86,13 +87,22 @@ pub fn stretch_of(firmware: Firmware, race: Race) -> List<Address> {
 }
 
 // Writes the instructions in each stretch, counted from 0, as in "1 2|4".
-pub fn positions_text(firmware: Firmware, stretches: [List<Address>]) -> Text {
+fn positions_text(firmware: Firmware, stretches: [List<Address>]) -> Text {
   addresses = addresses_in(firmware)
   stretches
     .map(stretch => Set.of(stretch).filter_map(address => addresses.find(address)).sorted())
     .sorted()
     .map(positions => positions.map(position => "{position}").join(" "))
     .join("|")
+}
+
+// Writes the stretch of each race in main's code, with a handler that writes each multi-byte value.
+pub fn stretches_in(source: Str) -> Text {
+  firmware = firmware_of(
+    "reset:; {source}; irq0: inc [ticks]; inc [total]; inc [record]; st [samples+r1], r0; ret"
+  )
+  races = findings_in(firmware).flat_map(finding => finding.races)
+  positions_text(firmware, races.map(race => stretch_of(firmware, race)))
 }
 
 pub fn stretches_text(firmware: Firmware, found: Stretches) -> Text {
@@ -104,4 +114,10 @@ pub fn stretches_text(firmware: Firmware, found: Stretches) -> Text {
   }
 
   positions_text(firmware, stretches)
+}
+
+// Returns the number of the line that a file's reader refuses, and why.
+pub fn problem_in<T: Owned>(text: Str, parse: fn(Str) -> T fails BadLine) -> Text {
+  _ = parse(text) catch e { return "{e.line_number}: {e.message}" }
+  "no problem"
 }

@@ -1,12 +1,4 @@
-import ./helpers { findings_in, firmware_of, positions_text, stretch_of }
-
-// Returns the stretch of each race in main, while a handler on line 0 changes every element.
-fn stretches_in(source: Str) -> Text {
-  firmware =
-    firmware_of("reset:; {source}; irq0: inc [total]; inc [record]; st [samples+r1], r0; ret")
-  races = findings_in(firmware).flat_map(finding => finding.races)
-  positions_text(firmware, races.map(race => stretch_of(firmware, race)))
-}
+import ./helpers { stretches_in }
 
 fn is_whole(access: Str, routines: Str = "") -> Bool {
   stretches_in("di 1; {access}; ei 1; jmp reset; {routines}") == ""

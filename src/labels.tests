@@ -1,3 +1,5 @@
+import ./helpers { problem_in }
+
 test "an address is named after the nearest label at or before it" {
   labels = parse("# Any order.\nlast 0xffff\nzebra 36\n\nant 0x24 # A tie.\nreset 0b10010")
   expect labels.name_of(17) is none
@@ -20,16 +22,11 @@ test "a tie goes to the first in the file" (addresses: List<u8>) {
   }
 }
 
-fn problem_in(text: Str) -> Text {
-  _ = parse(text) catch e { return "{e.line_number}: {e.message}" }
-  "no problem"
-}
-
 test "mistakes are reported with their lines" {
-  expect problem_in(each("now", "now 1 2")) == "1: expected NAME ADDRESS"
-  expect problem_in("now+2 1") == "1: 'now+2' isn't a name"
-  expect problem_in("0x0012 0x0040") == "1: '0x0012' isn't a name"
-  expect problem_in("now 65536")
+  expect problem_in(each("now", "now 1 2"), parse) == "1: expected NAME ADDRESS"
+  expect problem_in("now+2 1", parse) == "1: 'now+2' isn't a name"
+  expect problem_in("0x0012 0x0040", parse) == "1: '0x0012' isn't a name"
+  expect problem_in("now 65536", parse)
     == "1: an address has to be a number from 0 to 65535, and not '65536'"
-  expect problem_in("now 1\n\nnow {each(1, 2)}") == "3: now is listed twice"
+  expect problem_in("now 1\n\nnow {each(1, 2)}", parse) == "3: now is listed twice"
 }

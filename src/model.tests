@@ -5,10 +5,8 @@ import ./firmware { Firmware }
 import ./generator { Habit, Intent, Program }
 import ./helpers
 import ./isa { Operand }
-import ./priorities
 import ./processor { Processor, State }
 import ./races { Race }
-import ./variables
 
 // An access by a handler's code.
 data Use { at: Int, handler: Int, operand: Operand, writes: Bool }
@@ -230,8 +228,7 @@ fn compare(program: Program) -> (List<Intent>, List<Intent>) {
     }
   }
 
-  handlers = priorities.parse(program.wired.text())
-  checked = firmware.analyze(program.image(), variables.parse(program.map_text()), handlers)
+  checked = program.sample().analyzed()
   var actual = Verdicts {}
   for finding in helpers.findings_in(checked) {
     if checked.map.listed_at(finding.variable.address) is none { continue }  // It's a temporary.

@@ -4,7 +4,6 @@ import random
 import ./firmware { Firmware }
 import ./helpers
 import ./isa { Address, Line }
-import ./priorities
 import ./sketches { Sample }
 import ./variables
 
@@ -19,8 +18,8 @@ fn traced(sample: Sample, trace: Str, mark: Str, accesses: Str) -> Firmware {
     "irq7:\n{trace}\nret",
   ])
 
-  handlers = priorities.parse("{sample.priorities}\nidle 6 8\ntrace 7 9 {mark}")
-  firmware.analyze(code.image, variables.parse(sample.map), handlers)
+  handlers = "{sample.priorities}\nidle 6 8\ntrace 7 9 {mark}"
+  Sample { ..sample, image: code.image, priorities: handlers }.analyzed()
 }
 
 fn report_of(checked: Firmware) -> Text {
@@ -145,8 +144,8 @@ fn report_beside(sample: Sample, observer: Str) -> Text {
   source = sample.source else panic("a sketch has its source")
   writes = for_every_byte(sample, address => "st [{address}], r0")
   code = sketches.sample_of([source, "irq6:\n{writes}\n{observer}\nret"])
-  handlers = priorities.parse("{sample.priorities}\nidle 6 9 observer")
-  report_of(firmware.analyze(code.image, variables.parse(sample.map), handlers))
+  handlers = "{sample.priorities}\nidle 6 9 observer"
+  report_of(Sample { ..sample, image: code.image, priorities: handlers }.analyzed())
 }
 
 fn check_meddling(seed: Int) {

@@ -1,3 +1,5 @@
+import ./helpers { problem_in }
+
 test "only a higher priority outranks" {
   handlers = parse("uart 7 1\ntimer 0 20 # the fastest\nadc 3 1")
   expect handlers.map(handler => handler.name) == ["adc", "uart", "timer"]
@@ -20,19 +22,17 @@ test "any number of handlers may be observers" {
     == 0b1000_0100
 }
 
-fn problem_in(text: Str) -> Text {
-  _ = parse(text) catch e { return "{e.line_number}: {e.message}" }
-  "no problem"
-}
-
 test "priorities that can't be right are refused" {
-  expect problem_in("a 1") == "1: expected NAME LINE PRIORITY"
-  expect problem_in("a 1 1 {each("1", "observe", "Observer", "observer 1", "observer observer")}")
-    == "1: expected NAME LINE PRIORITY [observer]"
-  expect problem_in("a 1 observer").starts_with("1: a priority has to be a number from 1 to ")
-  expect problem_in("a 8 1") == "1: a line has to be a number from 0 to 7, and not '8'"
-  expect problem_in("a 0 0").starts_with("1: a priority has to be a number from 1 to ")
-  expect problem_in("main 0 1") == "1: main is the name of the reset code"
-  expect problem_in("a 0 1\na 1 1") == "2: a is listed twice"
-  expect problem_in("a 0 1\nb 0 1") == "2: line 0 is a's"
+  expect problem_in("a 1", parse) == "1: expected NAME LINE PRIORITY"
+  expect problem_in(
+    "a 1 1 {each("1", "observe", "Observer", "observer 1", "observer observer")}",
+    parse,
+  ) == "1: expected NAME LINE PRIORITY [observer]"
+  expect problem_in("a 1 observer", parse)
+    .starts_with("1: a priority has to be a number from 1 to ")
+  expect problem_in("a 8 1", parse) == "1: a line has to be a number from 0 to 7, and not '8'"
+  expect problem_in("a 0 0", parse).starts_with("1: a priority has to be a number from 1 to ")
+  expect problem_in("main 0 1", parse) == "1: main is the name of the reset code"
+  expect problem_in("a 0 1\na 1 1", parse) == "2: a is listed twice"
+  expect problem_in("a 0 1\nb 0 1", parse) == "2: line 0 is a's"
 }

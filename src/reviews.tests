@@ -28,10 +28,6 @@ fn samples(seed: Int) -> List<Sample> {
   ]
 }
 
-fn analyzed(sample: Sample) -> Firmware {
-  firmware.analyze(sample.image, variables.parse(sample.map), priorities.parse(sample.priorities))
-}
-
 // The addresses are coarse, so that there are ties.
 fn some_labels(edit rng: Rng, image_size: Int) -> List<(Text, Address)> {
   List.filled_by(rng.below(12), n => ("n{n}", u16(rng.below(image_size) / 18 * 18)))
@@ -58,7 +54,7 @@ fn compare(sample: Sample, seed: Int) {
   var rng = random.stream(seed, 2)
   var review = Review { labels: some_labels(edit rng, sample.image.size) }
   names = labels.parse(review.labels.map(((name, address)) => "{name} {address}").join("\n"))
-  tuned = analyzed(sample)
+  tuned = sample.analyzed()
   plain = plain_firmware.analyze(sample.image, tuned.map, priorities.parse(sample.priorities))
   draft = report.draft_text(tuned, names) catch e { e.message }
   findings = plain_races.find(plain) catch e {
@@ -128,7 +124,7 @@ fn moved(edit rng: Rng, source: Str, flow: Flow) -> Text {
 fn built(source: Str, sample: Sample) -> (Firmware, Labels) {
   map = variables.parse(sample.map)
   image = assembly.assemble(source, map)
-  (analyzed(Sample { ..sample, image }), labels.parse(assembly.labels_text(source, map)))
+  (Sample { ..sample, image }.analyzed(), labels.parse(assembly.labels_text(source, map)))
 }
 
 // Returns whether the move took a value over the limit on combinations, which is very rare.

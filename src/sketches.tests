@@ -2,10 +2,19 @@
 // has lone bytes, arrays, large values, shared temporaries, recursion and tangled jumps.
 import random { Rng }
 import ./assembly
+import ./firmware { Firmware }
+import ./priorities
 import ./variables
 import ./wiring { Wiring }
 
 pub data Sample { image: List<u8>, map: Text, priorities: Text, source: Text? = none }
+
+// It only fails if the image is refused. A mistake in the other two is the test's own.
+pub fn Sample.analyzed(self) -> Firmware {
+  map = variables.parse(@map) catch e { panic("{e.message}") }
+  handlers = priorities.parse(@priorities) catch e { panic("{e.message}") }
+  firmware.analyze(@image, map, handlers)
+}
 
 data Shape { name: Text, address: Int, size: Int, count: Int = 1 }
 

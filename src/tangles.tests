@@ -122,11 +122,11 @@ fn check(sample: Sample) -> Int? {
   map = variables.parse(sample.map)
   handlers = priorities.parse(sample.priorities)
   var model = processor.run(sample.image, handlers) catch _ {
-    expect firmware.analyze(sample.image, map, handlers) fails BadFirmware { .. }
+    expect sample.analyzed() fails BadFirmware { .. }
     return none
   }
 
-  checked = firmware.analyze(sample.image, map, handlers) catch _ {
+  checked = sample.analyzed() catch _ {
     expect indexes_unlisted(edit model, map)
     return none
   }

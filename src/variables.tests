@@ -1,3 +1,5 @@
+import ./helpers { problem_in }
+
 const sample = "# name address size count\nsamples 0x0102 2 4\nticks 256 2\nlast 0xffff 1"
 
 test "each byte belongs to the variable that covers it" {
@@ -22,20 +24,17 @@ test "operands are written with their variables' names" {
   expect map.operand_text(Operand { address: 0x20 }) == "[0x0020]"
 }
 
-fn problem_in(text: Str) -> Text {
-  _ = parse(text) catch e { return "{e.line_number}: {e.message}" }
-  "no problem"
-}
-
 test "a map that can't be right is refused" {
-  expect problem_in(each("a 1", "a 1 1 1 1")) == "1: expected NAME ADDRESS SIZE [COUNT]"
-  expect problem_in("1a 1 1") == "1: '1a' isn't a name"
-  expect problem_in("a 65536 1")
+  expect problem_in(each("a 1", "a 1 1 1 1"), parse) == "1: expected NAME ADDRESS SIZE [COUNT]"
+  expect problem_in("1a 1 1", parse) == "1: '1a' isn't a name"
+  expect problem_in("a 65536 1", parse)
     == "1: an address has to be a number from 0 to 65535, and not '65536'"
-  expect problem_in("a 1 0") == "1: a size has to be a number from 1 to 65536, and not '0'"
-  expect problem_in("a 1 1 0") == "1: a count has to be a number from 1 to 65536, and not '0'"
-  expect problem_in(each("a 0xffff 2", "a 0 65536 65536")) == "1: a runs past the end of memory"
-  expect problem_in("a 1 1\n\na 2 1") == "3: a is listed twice"
-  expect problem_in(each("a 7 1\nb 0 2 4", "a 0 1\nb 0 1")).contains("overlaps")
-  expect problem_in(each("a 8 1\nb 0 2 4", "a 0 65536", "")) == "no problem"
+  expect problem_in("a 1 0", parse) == "1: a size has to be a number from 1 to 65536, and not '0'"
+  expect problem_in("a 1 1 0", parse)
+    == "1: a count has to be a number from 1 to 65536, and not '0'"
+  expect problem_in(each("a 0xffff 2", "a 0 65536 65536"), parse)
+    == "1: a runs past the end of memory"
+  expect problem_in("a 1 1\n\na 2 1", parse) == "3: a is listed twice"
+  expect problem_in(each("a 7 1\nb 0 2 4", "a 0 1\nb 0 1"), parse).contains("overlaps")
+  expect problem_in(each("a 8 1\nb 0 2 4", "a 0 65536", ""), parse) == "no problem"
 }
