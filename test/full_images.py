@@ -3,16 +3,13 @@
 import os
 import random
 import re
-import subprocess
 import sys
-import time
 
 sys.dont_write_bytecode = True
 import compiler
+from images import Image
 
-PROGRAM = os.environ["PROGRAM"]
 ROOM = 0x10000 - 18
-SECONDS = int(os.environ.get("SECONDS_EACH", 40))  # The machine may be slow or busy.
 ROUGH = "  followed roughly, so a race may be false or its stretch too long"
 
 # A shape returns its code, its map, and its count of races or the reason why `check` refuses it.
@@ -223,28 +220,13 @@ def settings():
     return code, [f"v{n} {0x100 + n} 1" for n in range(count)], count
 
 
-def timed(shape, title, exit_code, *arguments):
-    start = time.monotonic()
-    run = subprocess.run([PROGRAM, *arguments], capture_output=True, text=True, timeout=SECONDS)
-    print(f"{shape.__name__}: {title} took {time.monotonic() - start:.2f} s", flush=True)
-    assert run.returncode == exit_code, (run.returncode, run.stderr)
-    return run
-
-
-def accept_all(shape, checked):
+def accept_all(image, name, checked):
     """A draft accepts each race that `check` reported, or is refused in the same words."""
-    with open("labels", "w") as labels:
-        subprocess.run([PROGRAM, "labels", "source", "map"], stdout=labels, check=True)
-    inputs = ["image", "map", "priorities", "--labels", "labels"]
-    draft = timed(shape, "accept", 2 if checked.returncode == 2 else 0, "accept", *inputs)
+    is_refused = checked.returncode == 2
+    draft = image.run_labeled(2 if is_refused else 0, "accept", title=f"{name}: accept")
     assert draft.stderr == checked.stderr, draft.stderr
-    if checked.returncode == 2:
-        return
-    with open("accepted", "w") as accepted:
-        accepted.write(draft.stdout)
-    run = timed(shape, "check --accept", 0, "check", *inputs, "--accept", "accepted")
-    count = checked.stdout.count("\n    protect ")
-    assert run.stdout == f"No races.\nAccepted: {count}.\n", run.stdout[-200:]
+    if not is_refused:
+        image.expect_accepted(draft.stdout, checked.stdout, title=f"{name}: check --accept")
 
 
 def check(shape):
@@ -257,16 +239,12 @@ def check(shape):
     spare = ROOM - sum(compiler.size_of(line) for line in code)
     assert spare >= 0, spare
     code[0:1] = ["reset:"] + ["nop"] * spare + [code[0].partition(":")[2]]
-    for name, lines in ("source", code), ("map", variables), ("priorities", handlers):
-        with open(name, "w") as file:
-            file.write("\n".join(lines))
-    with open("image", "wb") as image:
-        subprocess.run([PROGRAM, "assemble", "source", "map"], stdout=image, check=True)
-    assert os.path.getsize("image") == 0x10000
+    image = Image(code, variables, handlers)
+    assert os.path.getsize(image.binary) == 0x10000
 
-    is_refused = isinstance(expected, str)
-    for command, exit_code in ("handlers", 0), ("check", 2 if is_refused else int(expected != 0)):
-        run = timed(shape, command, exit_code, command, "image", "map", "priorities")
+    name, is_refused = shape.__name__, isinstance(expected, str)
+    image.run(0, "handlers", title=f"{name}: handlers")
+    run = image.run(2 if is_refused else int(expected != 0), "check", title=f"{name}: check")
     if is_refused:
         assert expected in run.stderr and not run.stdout, run.stderr
     elif expected is not None:
@@ -274,13 +252,11 @@ def check(shape):
         assert summary.startswith(f"{expected:,} race" if expected else "No races."), summary
     if shape is settings:
         assert run.stdout.count(f")\n{ROUGH}\n  competing accesses\n") == expected
-    accept_all(shape, run)
+    accept_all(image, name, run)
 
     # The cores finish their batches in any order, and pass their memory on to one another.
-    for cores in ["1", "7"] if shape in (compiled, structure) else []:
-        again = subprocess.run(
-            run.args, env={**os.environ, "STET_CORES": cores},
-            stdout=subprocess.PIPE, text=True, timeout=SECONDS)
+    for cores in [1, 7] if shape in (compiled, structure) else []:
+        again = image.run(run.returncode, "check", cores=cores)
         assert again.stdout == run.stdout, f"the report differs on {cores} cores"
 
 

@@ -2,40 +2,18 @@
 """Checks full images in which a value can spread to hundreds or thousands of places. Each has to be
 answered in time, with every update that it's known to have. The argument is how many of each sort
 to draw."""
-import os
 import random
 import re
-import subprocess
 import sys
-import time
 
 sys.dont_write_bytecode = True
 import compiler
-
-PROGRAM = os.environ["PROGRAM"]
-SECONDS = int(os.environ.get("SECONDS_EACH", 40))  # The machine may be slow or busy.
+from images import Image, write
 
 
-def write(name, lines):
-    with open(name, "w") as file:
-        file.write("\n".join(lines))
-
-
-def assemble(code, variables, priorities):
-    for name, lines in ("source", code), ("map", variables), ("priorities", priorities):
-        write(name, lines)
-    with open("image", "wb") as image:
-        subprocess.run([PROGRAM, "assemble", "source", "map"], stdout=image, check=True)
-
-
-def updates(title, variables):
+def updates(title, image):
     """Returns the addresses to protect for each variable's races that are just updates."""
-    write("map", variables)
-    start = time.monotonic()
-    run = subprocess.run([PROGRAM, "check", "image", "map", "priorities"],
-                         capture_output=True, text=True, timeout=SECONDS)
-    print(f"{title} took {time.monotonic() - start:.2f} s", flush=True)
-    assert run.returncode == 1, (run.returncode, run.stderr)
+    run = image.run(1, "check", title=title)
     found = {}
     for section in run.stdout.split("\n\n")[:-1]:
         addresses = found[section.split()[0]] = set()
@@ -61,9 +39,10 @@ def blocks(rng):
         start, end = (int(variables[n].split()[1], 16) for n in (low, high))
         merged.append(f"ram{low} {start} 1 {end - start}")
         arrays[f"ram{low}"] = variables[low:high]
-    assemble(code, variables, priorities)
-    before = updates("the usual map", variables)
-    after = updates(f"{count} variables in {len(arrays)} arrays", merged)
+    image = Image(code, variables, priorities)
+    before = updates("the usual map", image)
+    write(image.map, merged)
+    after = updates(f"{count} variables in {len(arrays)} arrays", image)
     for name in one_byte_names(merged):
         assert before.get(name, set()) <= after.get(name, set()), name
 
@@ -71,8 +50,9 @@ def blocks(rng):
         # An indexed store to a value's own array is its write-back, so no update goes on past it.
         names = "|".join(line.split()[0] for line in members)
         store = re.compile(rf"st \[({names})\+[^]]*r\d+\], r\d+")
-        assemble([store.sub("nop\nnop\nnop\nnop", line) for line in code], variables, priorities)
-        before = updates(f"the usual map, with no indexed stores to {array}", variables)
+        without = [store.sub("nop\nnop\nnop\nnop", line) for line in code]
+        title = f"the usual map, with no indexed stores to {array}"
+        before = updates(title, Image(without, variables, priorities))
         for name in one_byte_names(members):
             assert before.get(name, set()) <= after.get(array, set()), name
 
@@ -92,8 +72,8 @@ def table(rng):
             code += [line.format(name) for line in leave] + [f"{name}{n}:"]
         code.append(f"{name}end: ret")
     variables = [f"v 256 1 {count}"] if is_array else [f"v{n} {256 + n} 1" for n in range(count)]
-    assemble(code, variables, ["uart 0 1"])
-    found = updates(f"{count} settings in {len(variables)} variables", variables)
+    image = Image(code, variables, ["uart 0 1"])
+    found = updates(f"{count} settings in {len(variables)} variables", image)
     assert len(found) == len(variables), len(found)
     assert all(addresses == set(range(0x14, 0x1e)) for addresses in found.values())
 
