@@ -103,7 +103,7 @@ fn report_error(exit_code: u8, message: Str) -> u8 {
   io.report(exit_code, "irqrace: {system.unquoted_line(message)}")
 }
 
-fn main() -> u8 {
+pub fn main() -> u8 {
   command = cli.read<Command>("irqrace", reject_repeats: true) catch e { return cli.report(e) }
   outcome = run(command) catch e { return report_error(2, e.message) }
   io.with_stdout(add => for piece in outcome.output { add(piece) }) catch e {
