@@ -1,7 +1,6 @@
 // Follows the gaps inside an indexed access that isn't a burst. A bridge goes from one of its
 // touches to the next in the same routine, whatever else is touched or called on the way.
 import ./firmware { Firmware }
-import ./floods { Flood }
 import ./flow { PointId }
 import ./marks { Marks }
 import ./places { Fact }
@@ -44,8 +43,6 @@ Crossing is Tracker {
     @sites.first_in(start, end)
   }
 
-  fn ends_before(self, _point: PointId, _wait: Fact, edit _kept: Kept) -> Bool { false }
-
   fn step(edit self, point: PointId, wait: Fact, edit kept: Kept) -> Bool {
     if wait != same_element {
       if @firmware.flow.address(point) == u16.wrap(wait) { return true }
@@ -62,10 +59,6 @@ Crossing is Tracker {
   }
 
   fn can_skip_blocks(self, _wait: Fact) -> Bool { true }
-
-  fn holds_back(self, _wait: Fact) -> Bool { false }
-
-  fn release(edit self, edit _flood: Flood) {}
 
   fn survives(self, _call: PointId, _wait: Fact) -> Bool { true }
 

@@ -8,16 +8,11 @@
 import ./accesses { Element, Subject, VariableId }
 import ./feeders { Feeders }
 import ./firmware { Firmware }
-import ./floods { Flood }
 import ./flow { PointId }
 import ./marks { Marks }
-import ./parking { Directory, Memory, Value, any_byte, holder_at }
+import ./memory { Directory, Memory }
 import ./search { Kept }
-
-// Only an indexed load sees a value that has been in some byte of a variable.
-const some_byte: u32 = parking.in_memory | (2 << 16)
-
-const adrift = Value { holder: any_byte, parked_in: 2 << 16 }
+import ./values { Holder, Value, adrift, any_byte, holder_at, some_byte }
 
 // What's known about the ways back to one of a variable's elements.
 pub type Drift {
@@ -119,7 +114,7 @@ fn Drift.trace_back(edit self, firmware: Firmware, subject: Subject, variable: V
 
 // Returns what stands for a value that's parked in a place, if it can get back from there.
 fn Drift.place_for(edit self, firmware: Firmware, subject: Subject, value: Value) -> Value? {
-  variable = u16(value.parked_in)
+  variable = value.variable()
   if not @sources.has(variable) { return none }
   if @places.has(value) { return value }
   has_room = @places.size < @room
@@ -141,7 +136,7 @@ fn Drift.add_place(edit self, firmware: Firmware, place: Value) {
 
 fn Drift.accesses_to(self, firmware: Firmware, place: Value) -> List<PointId> {
   if place == adrift { return @last_loads }
-  firmware.accesses.points_of(u16(place.parked_in)).filter(point => {
+  firmware.accesses.points_of(place.variable()).filter(point => {
     at = holder_at(firmware.flow.word(point))
     if not @loads.has(point) { return place.is_surely_in(at) }
     place.holder == any_byte or place.holder == if at == any_byte { some_byte } else { at }
@@ -166,9 +161,5 @@ pub Drift is Memory {
     }
   }
 
-  fn is_loaded(self, _value: Value, _load: PointId, _place: u32) -> Bool { true }
-
-  fn holds_back(self, _value: Value) -> Bool { false }
-
-  fn release(edit self, _firmware: Firmware, edit _flood: Flood) {}
+  fn is_loaded(self, _value: Value, _load: PointId, _place: Holder) -> Bool { true }
 }

@@ -5,7 +5,6 @@ import ./bytesets { ByteSet, ByteSets }
 import ./conflicts { Kind }
 import ./courses { Course }
 import ./firmware { Firmware }
-import ./floods { Flood }
 import ./flow { BadFirmware, PointId }
 import ./isa
 import ./loops { LoopId }
@@ -205,8 +204,6 @@ NextByte is Tracker {
     )
   }
 
-  fn ends_before(self, _point: PointId, _wait: Fact, edit _kept: Kept) -> Bool { false }
-
   fn step(edit self, point: PointId, wait: Fact, edit kept: Kept) -> Bool {
     position = @touches.position(@firmware, point)
     if LoopId.of(wait) is some(id) {
@@ -234,10 +231,6 @@ NextByte is Tracker {
   }
 
   fn can_skip_blocks(self, wait: Fact) -> Bool { wait >= next_byte }
-
-  fn holds_back(self, _wait: Fact) -> Bool { false }
-
-  fn release(edit self, edit _flood: Flood) {}
 
   fn survives(self, call: PointId, wait: Fact) -> Bool {
     match wait {

@@ -1,110 +1,18 @@
-// Where a value can be parked on its way back to one variable. Most variables' values never are, so
-// nothing is worked out until it's asked for.
+// The exact way to follow a parked value on its way back to one variable. Most variables' values
+// are never parked, so nothing is worked out until it's asked for.
 import ./accesses { Subject, VariableId }
 import ./feeders { Feeders }
 import ./firmware { Firmware }
 import ./floods { Flood }
 import ./flow { PointId }
-import ./isa { Word }
 import ./marks { Marks }
-import ./meetings { MeetingId }
+import ./memory { Directory, Memory }
 import ./places { Fact }
 import ./search { Kept, Pace }
 import ./spills { Spills }
-
-// A holder is a register's bit or a flag's, or else a byte's address with this added.
-pub const in_memory: u32 = 1 << 31
-
-// Between a branch that has tested it and a meeting of the ways, a value is held by the choice of
-// way. Its holder is then the meeting's number with this added.
-const in_choice: u32 = 1 << 30
-
-// An indexed store could have put the value in any byte of its variable.
-pub const any_byte: u32 = in_memory | (1 << 16)
-
-pub const not_parked: u32 = 1 << 16
-
-// Something that's computed from what was read, and the variable that it has been parked in.
-pub data Value { holder: u32, parked_in: u32 = not_parked }
-
-pub fn Value.fact(self) -> Fact { (u64(@parked_in) << 32) | @holder }
-
-pub fn Value.of(fact: Fact) -> Value {
-  Value { holder: u32.wrap(fact), parked_in: u32(fact >> 32) }
-}
-
-pub fn Value.is_in_register(self) -> Bool { @holder < in_choice }
-
-pub fn Value.is_in_memory(self) -> Bool { @holder >= in_memory }
-
-pub fn Value.awaiting(self, meeting: MeetingId) -> Value {
-  Value { ..self, holder: in_choice | meeting }
-}
-
-pub fn Value.awaited(self) -> MeetingId? {
-  if in_choice <= @holder < in_memory { @holder - in_choice } else { none }
-}
-
-pub fn Value.is_surely_in(self, place: u32) -> Bool { place != any_byte and place == @holder }
-
-pub fn Value.may_be_in(self, place: u32) -> Bool {
-  place == @holder or place == any_byte or @holder == any_byte
-}
-
-pub fn holder_at(word: Word) -> u32 {
-  if word.is_indexed() { any_byte } else { in_memory | word.address() }
-}
-
-// A large variable's accesses, in the order of their places and then of their points. It saves
-// passing all of them for each byte that a value is parked in.
-pub type Directory { keys: List<u64> }
+import ./values { Holder, Value, any_byte, holder_at }
 
 const max_bytes_without_directory = 4
-
-fn key_of(place: u32, point: PointId) -> u64 { (u64(place) << 32) | point }
-
-pub fn Directory.of(firmware: Firmware, variable: VariableId) -> Directory {
-  points = firmware.accesses.points_of(variable)
-  Directory {
-    keys: points.map(point => key_of(holder_at(firmware.flow.word(point)), point)).sorted(),
-  }
-}
-
-// Returns the first access to a place in a range, or the range's end.
-pub fn Directory.first_in(self, place: u32, start: PointId, end: PointId) -> PointId {
-  found = @keys.get(@keys.partition_point(key => key < key_of(place, start))) else return end
-  if found < key_of(place, end) { u32.wrap(found) } else { end }
-}
-
-pub inline fn Directory.each_at(self, place: u32, visit: fn(PointId)) {
-  for key in @keys[@keys.partition_point(key => key < key_of(place, 0))..] {
-    if key >> 32 != place { break }
-    visit(u32.wrap(key))
-  }
-}
-
-// How a search follows a value while it's parked.
-pub trait Memory {
-  // Returns the first access or call in a range that matters to the value, or the range's end.
-  next_access(self, firmware: Firmware, value: Value, start: PointId, end: PointId) -> PointId
-
-  // Adds to `kept` what comes of storing a value, if that might get back to the subject.
-  park(
-    edit self,
-    firmware: Firmware,
-    subject: Subject,
-    value: Value,
-    parked: Value,
-    edit kept: Kept,
-  )
-
-  // Whether one of those accesses, which loads this place, can take the value.
-  is_loaded(self, value: Value, load: PointId, place: u32) -> Bool
-
-  // These are as for a Tracker.
-  holds_back(self, value: Value) -> Bool
-  release(edit self, firmware: Firmware, edit flood: Flood)
-}
 
 pub type Parking {
   feeders: Feeders,
@@ -178,7 +86,7 @@ pub Parking is Memory {
   // A quick search may skip the accesses that are to other bytes of the variable.
   fn next_access(self, firmware: Firmware, value: Value, start: PointId, end: PointId) -> PointId {
     flow = firmware.flow
-    variable = u16(value.parked_in)
+    variable = value.variable()
     can_skip = @pace is :quick and value.holder != any_byte
     if can_skip and @directories.get(variable) is some(directory) {
       access = directory.first_in(value.holder, start, directory.first_in(any_byte, start, end))
@@ -211,18 +119,18 @@ pub Parking is Memory {
     parked: Value,
     edit kept: Kept,
   ) {
-    if not @can_feed(firmware, u16(parked.parked_in), subject) { return }
-    if value.parked_in == not_parked { @values.push(parked) }
+    if not @can_feed(firmware, parked.variable(), subject) { return }
+    if not value.has_been_parked() { @values.push(parked) }
     kept.add(parked.fact())
   }
 
   // It's no use unless it can be stored back, in the subject or where it was parked.
-  fn is_loaded(self, value: Value, load: PointId, place: u32) -> Bool {
+  fn is_loaded(self, value: Value, load: PointId, place: Holder) -> Bool {
     value.may_be_in(place) and (@released.is_empty() or @feeders.is_load.has(load))
   }
 
   fn holds_back(self, value: Value) -> Bool {
-    value.parked_in != not_parked and not @released.has(value.parked_in)
+    value.has_been_parked() and not @released.has(value.parked_in)
   }
 
   fn release(edit self, firmware: Firmware, edit flood: Flood) { @fill(firmware, edit flood) }
@@ -236,7 +144,7 @@ fn Parking.fill(edit self, firmware: Firmware, edit flood: Flood) {
   }
 
   while @values.last() is some(last) {
-    variable = u16(last.parked_in)
+    variable = last.variable()
     start = @values.partition_point(value => value.parked_in < variable)
     known = @feeders.loads.size
     is_spilled = @values[start..].all(value => value.holder != any_byte)

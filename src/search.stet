@@ -30,9 +30,6 @@ pub trait Tracker {
   // Whether that range may take in several blocks.
   can_skip_blocks(self, fact: Fact) -> Bool
 
-  // Whether the fact ends just before an event. Any that take its place there are added to `kept`.
-  ends_before(self, point: PointId, fact: Fact, edit kept: Kept) -> Bool
-
   // Adds to `kept` each fact that holds after an event because this one held before it. Returns
   // whether the event is the last access of a sequence. It's never a call.
   step(edit self, point: PointId, fact: Fact, edit kept: Kept) -> Bool
@@ -48,10 +45,15 @@ pub trait Tracker {
   begins_in(self, call: PointId, fact: Fact) -> Bool
   ends_in(self, call: PointId, fact: Fact) -> Bool
 
+  // Only the tracker of updates needs the rest.
+
+  // Whether the fact ends just before an event. Any that take its place there are added to `kept`.
+  ends_before(self, point: PointId, fact: Fact, edit kept: Kept) -> Bool { false }
+
   // A quick search lets a tracker hold facts back until all the others have been followed. It then
   // releases some of them at a time, and can add those to a flood.
-  holds_back(self, fact: Fact) -> Bool
-  release(edit self, edit flood: Flood)
+  holds_back(self, fact: Fact) -> Bool { false }
+  release(edit self, edit flood: Flood) {}
 }
 
 // Both paces find the same stretches. But a race's example of a call comes from the first of its

@@ -10,12 +10,14 @@ import ./firmware { Firmware }
 import ./floods { Flood }
 import ./flow { PointId }
 import ./meetings { Meeting }
+import ./memory { Memory }
 import ./outlines { Lanes }
-import ./parking { Memory, Parking, Value, holder_at, not_parked }
+import ./parking { Parking }
 import ./places { Fact }
 import ./registers { Holders }
 import ./search { Cost, First, Goal, Kept, Searcher, Tracker }
 import ./stretches { Stretches }
+import ./values { Value, holder_at }
 
 // How a search for a variable's updates has ended. Where views differ, the later case counts.
 pub type Ending =
@@ -290,7 +292,7 @@ fn WriteBack.step_register(edit self, point: PointId, value: Value, edit kept: K
   }
 
   target = @firmware.accesses.variable_at(point)
-  if value.parked_in == not_parked or value.parked_in == target {
+  if value.can_be_parked_in(target) {
     parked = Value { holder: holder_at(@firmware.flow.word(point)), parked_in: target }
     @memory.park(@firmware, @subject, value, parked, edit kept)
   }
