@@ -332,7 +332,7 @@ src/observers.tests adds one to random firmware. Running reads of every variable
 report, and its writes have to be reported as any handler's are. Whatever it reads, and whatever
 shared code it calls or jumps into, the other code's report has to stay the same.
 
-src/reviews.tests compares the two with random labels, and with drafts that have lines missing or
+src/accepting.tests compares the two with random labels, and with drafts that have lines missing or
 wrong. It also checks that a draft gives a clean run after its routines are shuffled and spaced out.
 If any call one another in a cycle or jump into one another, they're only moved together.
 

@@ -21,11 +21,11 @@ pub fn Chain.add(edit self, position: u32) -> u32? {
   none
 }
 
-pub data Entry<V: Plain> { place: Place, older: u32, value: V }
+pub data Item<V: Plain> { place: Place, older: u32, value: V }
 
 pub type Table<V: Plain> {
-  pub entries: List<Entry<V>> = [],  // These are in the order that they were added.
-  buckets: List<u32> = [],           // There's a power of two of these.
+  pub items: List<Item<V>> = [],  // These are in the order that they were added.
+  buckets: List<u32> = [],        // There's a power of two of these.
 }
 
 pub fn Table.new() -> Table<V> { Table<V> {} }
@@ -37,40 +37,40 @@ fn Table.bucket_of(self, place: Place) -> Int {
 
 // Returns the place's position, and whether it has just been added, with this value.
 pub inline fn Table.find_or_add(edit self, place: Place, value: V) -> (u32, Bool) {
-  if 2 * @entries.size >= @buckets.size { @grow() }
+  if 2 * @items.size >= @buckets.size { @grow() }
   bucket = @bucket_of(place)
   older = @buckets[bucket]
   var position = older
   while position != no_link {
-    if @entries[position].place == place { return (position, false) }
-    position = @entries[position].older
+    if @items[position].place == place { return (position, false) }
+    position = @items[position].older
   }
 
-  added = u32(@entries.size)
+  added = u32(@items.size)
   @buckets[bucket] = added
-  @entries.push(Entry { place, older, value })
+  @items.push(Item { place, older, value })
   (added, true)
 }
 
 fn Table.grow(edit self) {
   @buckets = List.filled(max(2 * @buckets.size, 512), no_link)
-  for position in 0..u32(@entries.size) {
-    bucket = @bucket_of(@entries[position].place)
-    @entries[position].older = replace(edit @buckets[bucket], position)
+  for position in 0..u32(@items.size) {
+    bucket = @bucket_of(@items[position].place)
+    @items[position].older = replace(edit @buckets[bucket], position)
   }
 }
 
 pub fn Table.clear(edit self) {
   // Small searches would be slowed by the cache misses in a huge one's buckets.
-  if @buckets.size > max(16 * @entries.size, 1 << 16) {
+  if @buckets.size > max(16 * @items.size, 1 << 16) {
     @buckets.clear()
-  } else if 32 * @entries.size > @buckets.size {
+  } else if 32 * @items.size > @buckets.size {
     @buckets.fill(no_link)
   } else {
-    for position in 0..@entries.size { @buckets[@bucket_of(@entries[position].place)] = no_link }
+    for position in 0..@items.size { @buckets[@bucket_of(@items[position].place)] = no_link }
   }
 
-  @entries.clear()
+  @items.clear()
 }
 
 test "a table agrees with a Set, however often it's cleared" (rounds: [u8; 4], fact: Fact) {

@@ -4,7 +4,7 @@
 // next. Each subroutine is followed once for each fact that enters it, and what comes of that is
 // applied at each call. A sequence belongs to the innermost routine that holds both of its ends,
 // where either end may be a call.
-part flooding
+part sweeps
 
 import ./accesses { Element }
 import ./enables { Trace }
@@ -98,7 +98,7 @@ pub fn Searcher.new(flow: Flow) -> Searcher {
     callers: flow.roomy_list(),
   }
 
-  quick.nodes.entries = flow.roomy_list()
+  quick.nodes.items = flow.roomy_list()
   Searcher {
     found: Stretches { pieces: flow.roomy_list() },
     quick,
@@ -220,9 +220,9 @@ const caller_bytes = 16
 const link_bytes = 8
 
 inline fn Search.cost(self) -> Cost {
-  bytes = node_bytes * @nodes.entries.size
-    + summary_bytes * @summaries.entries.size
-    + exit_bytes * @exits.entries.size
+  bytes = node_bytes * @nodes.items.size
+    + summary_bytes * @summaries.items.size
+    + exit_bytes * @exits.items.size
     + caller_bytes * @callers.size
     + link_bytes * @links.size
   Cost { steps: @steps, bytes }
@@ -230,9 +230,9 @@ inline fn Search.cost(self) -> Cost {
 
 inline fn Search.is_spent(self) -> Bool { @cost().exceeds(@limit) }
 
-fn Search.node(self, id: u32) -> edit Node<T> { @nodes.entries[id].value }
+fn Search.node(self, id: u32) -> edit Node<T> { @nodes.items[id].value }
 
-fn Search.place(self, id: u32) -> Place { @nodes.entries[id].place }
+fn Search.place(self, id: u32) -> Place { @nodes.items[id].place }
 
 fn explore<T: Tracing + Plain + Equal, K: Tracker>(
   edit search: Search<T>,
@@ -242,7 +242,7 @@ fn explore<T: Tracing + Plain + Equal, K: Tracker>(
 ) {
   search.clear()
   for first in firsts { search.begin(firmware, tracker, first) }
-  search.direct_count = search.nodes.entries.size
+  search.direct_count = search.nodes.items.size
   drain(edit search, firmware, edit tracker)
 }
 
@@ -428,7 +428,7 @@ fn Search.enter(
 
   var next = @summary(context).exits.first
   while next != no_link {
-    exit = @exits.entries[next]
+    exit = @exits.items[next]
     @advance(firmware, tracker, id, exit.place.fact, trace.through_call(exit.value.trace))
     next = exit.value.next
   }
@@ -458,7 +458,7 @@ fn Search.context_for(
   context
 }
 
-fn Search.summary(self, context: u32) -> edit Summary<T> { @summaries.entries[context].value }
+fn Search.summary(self, context: u32) -> edit Summary<T> { @summaries.items[context].value }
 
 fn Search.leave(
   edit self,
@@ -472,8 +472,8 @@ fn Search.leave(
   routine = firmware.flow.routine_of(@node(id).last)
   (exit, is_new) = @exits.find_or_add(Place { point: routine, context, fact }, Exit { trace })
   if not is_new {
-    joined = @exits.entries[exit].value.trace.joined(trace)
-    if replace(edit @exits.entries[exit].value.trace, joined) == joined { return }
+    joined = @exits.items[exit].value.trace.joined(trace)
+    if replace(edit @exits.items[exit].value.trace, joined) == joined { return }
   }
 
   // If the sequence began in this routine, then to each caller it begins at the call.
@@ -497,7 +497,7 @@ fn Search.leave(
   }
 
   if is_new and @summary(context).exits.add(exit) is some(previous) {
-    @exits.entries[previous].value.next = exit
+    @exits.items[previous].value.next = exit
   }
 
   if @pace is :strict { return @make_callers_due(context) }
@@ -531,7 +531,7 @@ fn Search.finish(edit self, id: u32, trace: T) {
 // Walks back from the risky last accesses, which leaves out every path that doesn't lead to one.
 fn Search.gather(edit self, firmware: Firmware, goal: Goal, edit found: Stretches) {
   @finishes.retain(finish => {
-    routine = firmware.flow.routine_of(@nodes.entries[finish.node].value.last)
+    routine = firmware.flow.routine_of(@nodes.items[finish.node].value.last)
     goal.is_risky(firmware, routine, finish.exposure)
   })
 
@@ -541,20 +541,20 @@ fn Search.gather(edit self, firmware: Firmware, goal: Goal, edit found: Stretche
   @stretch_ids.grow_by(@finishes.size, no_link)
 
   // From here on, a node's group is its stretch, and its link is its piece.
-  for id, edit entry in @nodes.entries {
-    if entry.value.group == no_link { continue }
-    edit stretch = @stretch_ids[@groups.root(entry.value.group)]
+  for id, edit item in @nodes.items {
+    if item.value.group == no_link { continue }
+    edit stretch = @stretch_ids[@groups.root(item.value.group)]
     if stretch == no_link {
       stretch = u32(found.all.size)
       found.all.push(Stretch {
-        routine: firmware.flow.routine_of(entry.place.point),
+        routine: firmware.flow.routine_of(item.place.point),
         element: goal.element,
         tie: if id < @direct_count { none } else { @tie },
       })
     }
 
-    (entry.value.group, entry.value.last_link) = (stretch, u32(found.pieces.size))
-    found.pieces.push(Piece { stretch, first: entry.place.point, last: entry.value.last })
+    (item.value.group, item.value.last_link) = (stretch, u32(found.pieces.size))
+    found.pieces.push(Piece { stretch, first: item.place.point, last: item.value.last })
   }
 
   @add_ends(edit found)

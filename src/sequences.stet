@@ -4,10 +4,10 @@ import ./budgets { Terms }
 import ./conflicts { Kind }
 import ./firmware { Firmware, View }
 import ./flow { PointId, RoutineId }
+import ./fragments { Fragments }
 import ./isa { Lines }
 import ./multibyte
 import ./outlines { Lanes }
-import ./parts { Parts }
 import ./search { Pace, Searcher }
 import ./stretches { StretchId, Stretches }
 import ./threats { Threats }
@@ -123,15 +123,15 @@ fn Sequences.add_sequences(edit self, query: Query, first_piece: Int) {
       @all.push(Sequence { kind, threats, view, routine: stretch.routine })
     }
 
-    // Only a value of over two bytes can have a sequence that's just a part of an access.
+    // Only a value of over two bytes can have a sequence that's just a fragment of an access.
     if kind != :read_modify_write and subject.variable.size > 2 and element.index is none {
-      @drop_parts(query, rivals, first, first_piece)
+      @drop_fragments(query, rivals, first, first_piece)
     }
   }
 }
 
 // Takes the sequences from `first` on, which are all of one element.
-fn Sequences.drop_parts(edit self, query: Query, rivals: Lines, first: Int, first_piece: Int) {
+fn Sequences.drop_fragments(edit self, query: Query, rivals: Lines, first: Int, first_piece: Int) {
   Query { kind, firmware, subject, .. } = query
   var threats = List<(PointId, Threats)>()
   for piece in @searcher.found.pieces[first_piece..] {
@@ -141,10 +141,10 @@ fn Sequences.drop_parts(edit self, query: Query, rivals: Lines, first: Int, firs
     })
   }
 
-  // A part is only covered by a sequence with a call for an end.
+  // A fragment is only covered by a sequence with a call for an end.
   if threats.is_empty() { return }
   element = @searcher.found.all[first].element
-  known = Parts.of(firmware.flow, subject, kind, element, rivals, threats)
+  known = Fragments.of(firmware.flow, subject, kind, element, rivals, threats)
   for id in first..@all.size {
     @all[id].is_kept = not known.covers(firmware, @searcher.found.all[id])
   }

@@ -89,10 +89,10 @@ fn Search.outcome_of(self, context: u32) -> Outcome? {
   var outcome = Outcome {}, next = @summary(context).exits.first
   if @summary(context).finish is not none { outcome.finished = ~0 }
   while next != no_link {
-    bit = @flood.bit_of(@exits.entries[next].place.fact)
+    bit = @flood.bit_of(@exits.items[next].place.fact)
     if bit == 0 { return none }
     outcome.returned |= bit
-    next = @exits.entries[next].value.next
+    next = @exits.items[next].value.next
   }
 
   outcome
@@ -152,9 +152,9 @@ inline fn Search.starts_in(self, flow: Flow, call: PointId) -> stages.Facts {
 // Visits the nodes that are due, and tells the flood of those whose sequences begin in their
 // routines.
 fn drain_own(edit search: Search<Outline>, firmware: Firmware, edit tracker: any Tracker) {
-  known = u32(search.nodes.entries.size)
+  known = u32(search.nodes.items.size)
   drain(edit search, firmware, edit tracker)
-  for id in known..u32(search.nodes.entries.size) { search.note_busy(firmware.flow, id) }
+  for id in known..u32(search.nodes.items.size) { search.note_busy(firmware.flow, id) }
 }
 
 // Paths that meet are judged together, so a fact that has a node of its own can't be flooded beside

@@ -1,5 +1,5 @@
-// Finds the sequences that need no race of their own. Such a one is in a subroutine that has only
-// some of an element's bytes, and protecting the sequences that its calls are part of protects it.
+// Finds the sequences that need no race of their own. Such a fragment is in a subroutine that has
+// only some of an element's bytes, and protecting the sequences that hold its calls protects it.
 import ./accesses { Element, Site, Subject }
 import ./conflicts { Kind }
 import ./firmware { Firmware }
@@ -10,25 +10,25 @@ import ./stretches { Stretch }
 import ./threats { Threats }
 
 // What's known about the reads of one element, or its writes.
-pub type Parts {
+pub type Fragments {
   size: Int,
   rivals: Lines,
   bytes: List<u32>,                   // how many of the bytes each routine can touch
   threats: List<(PointId, Threats)>,  // of the sequences that begin or end at each call, in order
 }
 
-pub fn Parts.of(
+pub fn Fragments.of(
   flow: Flow,
   subject: Subject,
   kind: Kind,
   element: Element,
   rivals: Lines,
   take threats: List<(PointId, Threats)>,
-) -> Parts {
+) -> Fragments {
   threats.sort_by_int(((point, _)) => point)
   sites =
     subject.sites.filter(site => site.access.element == element and kind.is_made_by(site.access))
-  Parts { size: subject.variable.size, rivals, bytes: count_bytes(flow, sites), threats }
+  Fragments { size: subject.variable.size, rivals, bytes: count_bytes(flow, sites), threats }
 }
 
 // Counts the different bytes that each routine touches, itself or through its calls.
@@ -56,7 +56,7 @@ fn count_bytes(flow: Flow, take sites: List<Site>) -> List<u32> {
 }
 
 // Follows the sequence up through each call that exposes it, to a caller that has more bytes.
-pub fn Parts.covers(self, firmware: Firmware, stretch: Stretch) -> Bool {
+pub fn Fragments.covers(self, firmware: Firmware, stretch: Stretch) -> Bool {
   flow = firmware.flow
   own_bytes = @bytes[stretch.routine]
   if own_bytes == 0 or own_bytes == @size { return false }
@@ -81,7 +81,7 @@ pub fn Parts.covers(self, firmware: Firmware, stretch: Stretch) -> Bool {
 }
 
 // Whether each runner's threat is a part of the threat to some sequence with an end at this call.
-fn Parts.are_known_at(self, call: PointId, threats: Threats) -> Bool {
+fn Fragments.are_known_at(self, call: PointId, threats: Threats) -> Bool {
   var unknown = threats.guard.in_use()
   for (point, known) in @threats[@threats.partition_point(((point, _)) => point < call)..] {
     if point != call { break }
