@@ -1,4 +1,4 @@
-// Assembly language: source text to an image, and an instruction back to text.
+// Turns assembly source into an image, and lists its labels.
 import ./isa { Address, Condition, Instruction, Operand, Operation, Register, Source }
 import ./syntax { Row }
 import ./variables { VariableMap }
@@ -117,23 +117,4 @@ fn parse_direct(row: Row, text: Str, map: VariableMap) -> Address {
   operand = parse_operand(row, text, map)
   if operand.index is not none { fail row.problem("only ld and st take an index register") }
   operand.address
-}
-
-pub fn instruction_text(instruction: Instruction, map: VariableMap) -> Text {
-  match instruction {
-    :nop => "nop"
-    :ret => "ret"
-    :save => "save"
-    :restore => "restore"
-    :enable(lines) => "ei 0x{lines.hex(2)}"
-    :disable(lines) => "di 0x{lines.hex(2)}"
-    :call(target) => "call {isa.address_text(target)}"
-    :increment(address) => "inc {map.operand_text(Operand { address })}"
-    :decrement(address) => "dec {map.operand_text(Operand { address })}"
-    :jump(condition, target) => "{condition.mnemonic} {isa.address_text(target)}"
-    :compute(operation, target, :register(source)) => "{operation.mnemonic} r{target}, r{source}"
-    :compute(operation, target, :constant(value)) => "{operation.mnemonic} r{target}, {value}"
-    :load(register, operand) => "ld r{register}, {map.operand_text(operand)}"
-    :store(operand, register) => "st {map.operand_text(operand)}, r{register}"
-  }
 }

@@ -12,12 +12,6 @@ test "a variable may have a register's name" {
   expect assemble("reset: st [r1+1+r1], r1", sample_map()).last_items(4) == [0x71, 0x03, 0x01, 1]
 }
 
-test "an instruction's text assembles to that instruction" (instruction: Instruction) {
-  map = sample_map()
-  image = assemble("reset: {instruction_text(instruction, map)}", map)
-  expect isa.decode(image[isa.vector_table_size..]) == instruction
-}
-
 fn assembled(source: Str) -> List<u8> { assemble(source, sample_map()) }
 
 test "mistakes in the source are reported with their lines" {

@@ -1,4 +1,5 @@
-// What the variable map, the priorities and assembly source have in common.
+// What the five kinds of text file have in common: the variable map, the priorities, assembly
+// source, the labels and the accepted races.
 
 // A line that has something on it, without its comment, which runs from # to the end of the line.
 pub data Row { line_number: Int, text: Str }

@@ -1,5 +1,5 @@
 // The variable map, which says which bytes of data memory belong together.
-import ./isa { Address, Operand }
+import ./isa { Address }
 import ./syntax
 
 const memory_size = 0x10000
@@ -88,13 +88,4 @@ pub fn VariableMap.address_of(self, name: Str) -> Address? { @addresses.get(name
 
 pub fn VariableMap.name(self, variable: Variable) -> Text {
   @names.get(variable.address) else isa.address_text(variable.address)
-}
-
-// Writes an operand as the assembler reads it, as in [samples+1+r2].
-pub fn VariableMap.operand_text(self, operand: Operand) -> Text {
-  variable = @at(operand.address)
-  var text = "[{@name(variable)}"
-  if operand.address > variable.address { text.add("+{operand.address - variable.address}") }
-  if operand.index is some(index) { text.add("+r{index}") }
-  text + "]"
 }

@@ -17,13 +17,6 @@ test "a byte that isn't listed is a variable by itself" {
   expect map.at(address) == Variable { address, size: 1, count: 1 }
 }
 
-test "operands are written with their variables' names" {
-  map = parse(sample)
-  expect map.operand_text(Operand { address: 0x100 }) == "[ticks]"
-  expect map.operand_text(Operand { address: 0x103, index: 2 }) == "[samples+1+r2]"
-  expect map.operand_text(Operand { address: 0x20 }) == "[0x0020]"
-}
-
 test "a map that can't be right is refused" {
   expect problem_in(each("a 1", "a 1 1 1 1"), parse) == "1: expected NAME ADDRESS SIZE [COUNT]"
   expect problem_in("1a 1 1", parse) == "1: '1a' isn't a name"

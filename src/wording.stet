@@ -192,7 +192,8 @@ fn Wording.add_advice(self, edit out: List<u8>, race: Race) {
   out.push('\n')
 }
 
-// Writes a call, or an access to the variable, as assembly.instruction_text does.
+// Writes a call, or an access to the variable, as the assembler reads it. The tests compare this
+// with plain/disassembly.tests.
 fn Wording.add_instruction(self, edit out: List<u8>, address: Address) {
   word = @firmware.flow.word_at(address)
   add_address(edit out, address)

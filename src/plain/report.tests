@@ -1,6 +1,6 @@
 // Words the results for people.
 import ./accesses { Access }
-import /src/assembly
+import ./disassembly { instruction_text }
 import ./firmware { Firmware }
 import ./flow { Flow, PointId }
 import /src/isa { Address, Line, Lines, address_text }
@@ -53,7 +53,7 @@ fn race_text(firmware: Firmware, race: Race, review: Review) -> Text {
   for threat in race.threats { text.add("    {threat_text(flow, threat, review)}\n") }
 
   length = race.points.size.with_noun("instruction")
-  guard = assembly.instruction_text(:disable(race.guard()), firmware.map)
+  guard = instruction_text(:disable(race.guard()), firmware.map)
   text.add("    protect {ranges_text(flow, race.points)} ({length}) with {guard}\n")
   reopeners = race.reopeners(firmware)
   if not reopeners.is_empty() {
@@ -76,7 +76,7 @@ fn threat_text(flow: Flow, threat: Threat, review: Review) -> Text {
 
 fn listing(firmware: Firmware, id: PointId) -> Text {
   point = firmware.flow.points[id]
-  "{address_text(point.address)}  {assembly.instruction_text(point.instruction, firmware.map)}"
+  "{address_text(point.address)}  {instruction_text(point.instruction, firmware.map)}"
 }
 
 fn names(flow: Flow, lines: Lines) -> Text {
