@@ -289,7 +289,7 @@ report. Two tests run random firmware on a model of the processor, which takes e
 nested interrupt with a real enable register, and follows recursion to any depth. The firmware has
 up to eight handlers, on any lines and at any priorities, and switches its lines in six groups.
 
-- **Firmware with known sequences** (src/model.tests). The checker has to find just the same races,
+- **Firmware with known sequences** (src/trials/model.tests). The checker has to find just the same races,
   stretches, handlers and competing accesses, and advise just the lines that are needed. Its advice
   has to end each race, unless it comes with a warning. The firmware has recursion, arrays and
   values of up to 65 bytes. Those are taken in any order by straight runs, branches, shared tails,
@@ -297,7 +297,7 @@ up to eight handlers, on any lines and at any priorities, and switches its lines
   have lone bytes, and some have comparisons, writes and increments that stop early, but the other
   accesses to those are straight runs. Other mixtures, where it's doubtful which access a byte
   belongs to, are tested by examples.
-- **Code of any shape** (src/tangles.tests), with tangled jumps and overlapping instructions. The
+- **Code of any shape** (src/trials/tangles.tests), with tangled jumps and overlapping instructions. The
   checker has to refuse just the images that can't be followed, find just the same code, and let
   each handler cut in at just the same instructions. Each handler that it names has to have an
   access to the variable that could compete, and be able to run in the stretch. The call that it
@@ -305,14 +305,14 @@ up to eight handlers, on any lines and at any priorities, and switches its lines
   can undo the advice. This test can't tell if a sequence is missed, or if `check` gives up on a
   value needlessly.
 
-src/wholes.tests makes code whose reads are whole on every path, though they're spread over any
+src/trials/wholes.tests makes code whose reads are whole on every path, though they're spread over any
 blocks and routines, even ones that halt. Each gap inside a read has to be a race if it's exposed.
 It has one handler and no recursion, and its indexed reads each stay in one routine.
-src/refusals.tests does the same with recursion, and with bytes that are each taken or skipped. Each
-answer has to be right, or a refusal. src/mixtures.tests puts whole accesses among ones that stop
+src/trials/refusals.tests does the same with recursion, and with bytes that are each taken or skipped. Each
+answer has to be right, or a refusal. src/trials/mixtures.tests puts whole accesses among ones that stop
 early, and each exposed gap has to be inside a race's stretch.
 
-src/outcomes.tests runs random arithmetic on real values, with any jumps and calls. If what's stored
+src/trials/outcomes.tests runs random arithmetic on real values, with any jumps and calls. If what's stored
 can differ with what was loaded, that has to be a race when it's exposed, and clean when it isn't.
 
 src/plain/ has a second checker, which is written without regard for speed, and is the easier one to
@@ -320,19 +320,19 @@ read. The two have to print the same on both kinds of firmware, and on random co
 values, leaves them parked or indexes stray bytes. They share the decoder, the table of operations,
 the readers of the files, the rule for priorities and the arithmetic of paths.
 
-The second checker never searches roughly. src/checker.tests forces rough searches on random firmware,
+The second checker never searches roughly. src/races/checker.tests forces rough searches on random firmware,
 and they have to keep every instruction and handler of every race. test/spreading.py draws full
 images that need them, and each has to be answered with the updates that it's known to have.
 test/exactness.py draws ordinary images, and ones in which a few values do all the work, and none
-may be followed roughly. src/budgets.tests uses small limits: an image has to be followed exactly
+may be followed roughly. src/search/budgets.tests uses small limits: an image has to be followed exactly
 just if it's within them, and a variable that isn't said to be rough has to be reported exactly.
 
 The model's two tests and that comparison also run with some handlers as observers.
-src/observers.tests adds one to random firmware. Running reads of every variable mustn't change the
+src/trials/observers.tests adds one to random firmware. Running reads of every variable mustn't change the
 report, and its writes have to be reported as any handler's are. Whatever it reads, and whatever
 shared code it calls or jumps into, the other code's report has to stay the same.
 
-src/accepting.tests compares the two with random labels, and with drafts that have lines missing or
+src/trials/accepting.tests compares the two with random labels, and with drafts that have lines missing or
 wrong. It also checks that a draft gives a clean run after its routines are shuffled and spaced out.
 If any call one another in a cycle or jump into one another, they're only moved together.
 

@@ -3,16 +3,16 @@ import cli
 import cores
 import io
 import system
-import ./acceptance
-import ./assembly
-import ./firmware { Firmware }
-import ./flow { BadFirmware }
-import ./isa
-import ./labels { Labels }
-import ./priorities
-import ./report
-import ./syntax
-import ./variables
+import ./code/firmware { Firmware }
+import ./code/flow { BadFirmware }
+import ./inputs/assembly
+import ./inputs/isa
+import ./inputs/labels { Labels }
+import ./inputs/priorities
+import ./inputs/syntax
+import ./inputs/variables
+import ./report/acceptance
+import ./report/report
 
 // Finds the accesses in firmware that an interrupt handler could disturb.
 type Command =

@@ -1,7 +1,7 @@
 // The command line and the exit codes. The tests of each subject are in scenarios/.
 import server/scenarios { CommandResult, run_command, write_file }
-import ./helpers { image_of }
 import ./scenarios/tool { refused, with_tool, write_firmware }
+import ./testing/helpers { image_of }
 
 const demo_source: [u8] = embed "../demo/pump.asm"
 const demo_map: [u8] = embed "../demo/pump.map"

@@ -1,8 +1,8 @@
 // Says what each instruction touches in data memory, and which handlers can run it.
 import graph
+import /src/inputs/isa { Address, Instruction, Line, Lines, Operand, Register }
+import /src/inputs/variables { Variable, VariableMap }
 import ./flow { BadFirmware, Flow, PointId, RoutineId }
-import /src/isa { Address, Instruction, Line, Lines, Operand, Register }
-import /src/variables { Variable, VariableMap }
 
 // An element of an array, counted on from `number` by the index register if there is one.
 pub data Element { number: Int, index: Register? }

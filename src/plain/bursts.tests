@@ -9,9 +9,9 @@
 // Bursts of writes are then joined if they have each byte once, and are only parted by branches
 // that skip some of them, as in a decrement that borrows.
 import bitset { BitSet }
+import /src/inputs/isa { Address }
 import ./accesses { Access, Element }
 import ./flow { Flow }
-import /src/isa { Address }
 
 // The ways to arrive at an instruction, other than from the one before it.
 pub type Inlets {

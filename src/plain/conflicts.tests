@@ -1,6 +1,6 @@
 // Which handlers' accesses compete with a sequence.
+import /src/inputs/isa { Lines }
 import ./accesses { Access, Element }
-import /src/isa { Lines }
 
 pub table Kind      | title: Str {
   read_modify_write | "read-modify-write"

@@ -1,9 +1,9 @@
 // Works out where the accesses to one element begin and end, by counting its bytes along each path.
 import bitset { BitSet }
+import /src/inputs/isa { Address }
 import ./bursts { Inlets }
 import ./firmware { Firmware }
 import ./flow { PointId, RoutineId }
-import /src/isa { Address }
 import ./pairing { Ground, Judge, Touch, Touches, bytes_of }
 import ./walks { Move, Progress, Walk }
 

@@ -1,8 +1,8 @@
 // Writes an instruction as the assembler reads it. The plain report uses this, so comparing the two
 // reports checks the command's own, quicker way, which is Wording.add_instruction.
-import /src/assembly
-import /src/isa { Instruction, Operand }
-import /src/variables { VariableMap }
+import /src/inputs/assembly
+import /src/inputs/isa { Instruction, Operand }
+import /src/inputs/variables { VariableMap }
 
 pub fn instruction_text(instruction: Instruction, map: VariableMap) -> Text {
   match instruction {

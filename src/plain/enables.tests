@@ -3,10 +3,10 @@
 // Each routine is first summed up by its effect on the enable register, whatever that held on
 // entry. A call applies the summary to its own caller's register, so what one caller has enabled
 // never leaks through a shared subroutine into another.
-import /src/effects { Effect, Enabled }
+import /src/inputs/isa { Instruction, Lines }
+import /src/inputs/priorities { Handler }
+import /src/interrupts/effects { Effect, Enabled }
 import ./flow { Flow, PointId, RoutineId, Runner }
-import /src/isa { Instruction, Lines }
-import /src/priorities { Handler }
 import ./worklist { Worklist }
 
 // What some paths that arrive at an instruction have done since their routine was entered.

@@ -1,14 +1,14 @@
 // All that's known about an image before its sequences are looked for.
+import /src/inputs/isa { Line }
+import /src/inputs/priorities { Handler }
+import /src/inputs/variables { VariableMap }
 import ./accesses { Accesses }
 import ./enables { Enables }
 import ./flow { Flow }
 import ./footprints { Footprints }
-import /src/isa { Line }
 import ./loops { Loops }
 import ./meetings { Meetings }
-import /src/priorities { Handler }
 import ./registers { Holders, Survey }
-import /src/variables { VariableMap }
 
 pub data Firmware {
   map: VariableMap,

@@ -1,7 +1,7 @@
 // Follows an image's jumps and calls from its vectors, to find all the code that can run.
 import graph
-import /src/isa { Address, Instruction, Line, address_text }
-import /src/priorities { Handler }
+import /src/inputs/isa { Address, Instruction, Line, address_text }
+import /src/inputs/priorities { Handler }
 
 pub type PointId = index of Flow.points
 pub type RoutineId = index of Flow.routines

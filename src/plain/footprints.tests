@@ -1,9 +1,9 @@
 // Which variables each routine touches, itself or through its calls. A search steps over a call
 // whose subroutine leaves its variable alone, and so visits only a small part of most images.
 import graph { Graph }
+import /src/inputs/isa { Address }
 import ./accesses { Accesses }
 import ./flow { Flow, RoutineId }
-import /src/isa { Address }
 
 pub type Footprints {
   numbers: Map<Address, Int>,  // The variables that the code touches are numbered from 0.

@@ -1,11 +1,11 @@
 // Joins indexed touches into whole accesses, where their bursts alone don't make them so.
 import bitset { BitSet }
 import graph
+import /src/inputs/isa { Address, Instruction }
 import ./accesses { Access, Element }
 import ./bursts { Inlets, Role }
 import ./firmware { Firmware }
 import ./flow { PointId }
-import /src/isa { Address, Instruction }
 
 pub data Use { point: PointId, address: Address, access: Access, role: Role }
 

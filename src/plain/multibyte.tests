@@ -1,9 +1,9 @@
 // Finds the reads of a variable that take several instructions, or the writes.
 import bitset { BitSet }
+import /src/interrupts/effects { Effect }
 import ./accesses { Element, Site }
 import ./bursts { Inlets }
 import ./courses { Course }
-import /src/effects { Effect }
 import ./firmware { Firmware }
 import ./flow { PointId, RoutineId }
 import ./indexed { Joints, Use }

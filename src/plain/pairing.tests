@@ -5,12 +5,12 @@
 // touched every byte, and the bursts only settle what can be told in more than one way.
 import bitset { BitSet }
 import graph
+import /src/inputs/isa { Address }
+import /src/inputs/variables { Variable }
 import ./bursts { Inlets, Role }
 import ./firmware { Firmware }
 import ./flow { PointId, RoutineId }
-import /src/isa { Address }
 import ./loops { LoopId }
-import /src/variables { Variable }
 import ./meetings
 import ./registers
 import ./walks { Move, Progress, Walk }

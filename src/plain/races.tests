@@ -1,19 +1,19 @@
 // Puts the sequences, the enabled interrupts and the competing accesses together.
 import graph { UnionFind }
 import parallel
+import /src/inputs/isa { Address, Lines }
+import /src/inputs/variables { Variable }
+import /src/interrupts/effects { Effect, Enabled }
 import ./accesses { Element, Site }
 import ./bursts { Inlets }
 import ./conflicts { Kind, Use }
-import /src/effects { Effect, Enabled }
 import ./firmware { Firmware }
 import ./flow { BadFirmware, PointId, RoutineId, Runner }
-import /src/isa { Address, Lines }
 import ./multibyte
 import ./pairing { TangledCall }
 import ./search { Stretch }
 import ./updates
 import ./walks { TooManyWays }
-import /src/variables { Variable }
 
 // The handlers that can disturb a sequence when one runner runs it.
 pub data Threat {

@@ -5,9 +5,9 @@
 // through most of an image.
 import bitset { BitSet }
 import graph { Graph }
+import /src/inputs/isa { Address, Instruction, Register }
 import ./accesses { Accesses }
 import ./flow { Flow, PointId }
-import /src/isa { Address, Instruction, Register }
 import ./meetings { Meetings }
 import ./worklist { Worklist }
 

@@ -1,12 +1,12 @@
 // Words the results for people.
+import /src/inputs/isa { Address, Line, Lines, address_text }
+import /src/inputs/variables { Variable }
 import ./accesses { Access }
 import ./disassembly { instruction_text }
 import ./firmware { Firmware }
 import ./flow { Flow, PointId }
-import /src/isa { Address, Line, Lines, address_text }
 import ./races { Finding, Race, Threat }
 import ./review { Review }
-import /src/variables { Variable }
 
 pub fn races_text(firmware: Firmware, findings: [Finding], review: Review = Review {}) -> Text {
   (shown, ending) = review.apply(firmware, findings)

@@ -1,6 +1,6 @@
 // Labels and accepted races, with every race of the firmware counted together.
+import /src/inputs/isa { Address, address_text }
 import ./firmware { Firmware }
-import /src/isa { Address, address_text }
 import ./races { Finding, Race }
 
 // Both are in the order of their files.

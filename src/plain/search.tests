@@ -5,7 +5,7 @@
 // applied at each call. A sequence belongs to the innermost routine that holds both of its ends,
 // where either end may be a call.
 import graph { Graph, UnionFind }
-import /src/effects { Effect }
+import /src/interrupts/effects { Effect }
 import ./enables { Trace }
 import ./firmware { Firmware }
 import ./flow { PointId, RoutineId }

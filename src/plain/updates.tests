@@ -2,11 +2,11 @@
 // from it is written back. On the way it can pass through registers, flags, and one other
 // variable, such as a compiler's temporary. If a branch tests it, it also passes to whatever is
 // changed before the ways meet again.
+import /src/inputs/isa { Address, Operand }
+import /src/interrupts/effects { Effect }
 import ./accesses { Element, Site }
-import /src/effects { Effect }
 import ./firmware { Firmware }
 import ./flow { PointId, RoutineId }
-import /src/isa { Address, Operand }
 import ./meetings { Meeting }
 import ./registers { Holders }
 import ./search { Stretch, Tracker }

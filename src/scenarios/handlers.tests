@@ -1,6 +1,6 @@
 // The command `handlers`, and which handlers `check` says can cut in.
 import server/scenarios { CommandResult, run_command, write_file }
-import /src/helpers { image_of }
+import /src/testing/helpers { image_of }
 import ./tool { check_source, exposed_read, flags_map, one_race, with_tool, write_firmware }
 
 test "handlers describes each handler" with scenarios {

@@ -1,6 +1,6 @@
 // Images that can't be followed, or that `check` gives up on.
 import server/scenarios { run_command, write_file }
-import /src/helpers { image_of }
+import /src/testing/helpers { image_of }
 import ./tool { arrays_map, check_source, clean, flags_map, refused, ring_of, with_tool }
 
 test "an image that can't be followed is refused" with scenarios {

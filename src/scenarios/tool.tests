@@ -1,9 +1,9 @@
 // What the scenarios share. They run the real main on a simulated machine, whose files `image`,
 // `map` and `ranks` are the three inputs.
 import server/scenarios { CommandResult, run_command, write_file }
-import /src/assembly
+import /src/inputs/assembly
+import /src/inputs/variables
 import /src/main
-import /src/variables
 
 pub const values_map = "ticks 0x0100 2\nspeed 0x0104 2\ntotal 0x0108 4\ncopy 0x010c 4\n"
 
