@@ -33,18 +33,24 @@
 
 ### Updates
 - A branch's ways meet wherever a path by one first joins a path by the other, even if one of them
-  can also leave early. Ways that both go round a loop meet at its top.
+  can also leave early. Ways that both go round a loop meet at its top, and ways that return meet as
+  they return. If they never meet, nothing depends on the test.
 - An `inc` or a `dec` loads the zero flag, so an update can begin with one.
 - An image is followed exactly if that takes at most 64 million steps, no variable takes over 16
   million, and no search takes over 160 MB. The steps of a variable that takes over 32 MB count
   double, and each observer's code has those limits to itself. Past them, each element gets a share
   of the steps, which is smaller if the code touches more variables. So one large block can get
   other variables followed roughly too.
+- In a rough search, an indexed load sees whatever was ever parked in its variable, and a value
+  that's in more than a few places is never taken to be overwritten. A variable is said to be rough
+  if any of its elements is, and has a race that's shown. Saying so changes no total, entry, draft
+  or exit code.
 
 ### Which bytes make one access
 - A multi-byte access is a read of one byte of a value and the next read of another, or the same for
-  writes. A byte that comes again begins a new one. If a straight run can be told in more than one
-  way, as in "high, low, high", the two that are closest together are paired.
+  writes. A byte that comes again begins a new one. A whole access isn't paired with the next, even
+  if that stops early, as an increment or a comparison may. If a straight run can be told in more
+  than one way, as in "high, low, high", the two that are closest together are paired.
 - If "high, low, high" isn't one straight run, the first two are paired. So are the last two if
   they're closer, unless an `ei` or a `restore` parts them and no `di` parts the first two.
 - A byte from another branch or subroutine doesn't take a byte away from a straight run, unless that
@@ -55,8 +61,10 @@
   the call. An endless loop that begins with whole accesses isn't paired with a byte from before.
 - Recursive subroutines make only whole accesses if they do so once their calls of one another are
   left out. In a cycle of up to 16, so does any one that does once the calls of itself are left out.
-  Recursion that can go round without any such subroutine is refused only if an access is open at a
-  call into it, and a later byte, outside any whole straight run, could carry that access on.
+- Recursion that goes through a part of an access is refused if it has over 16 routines, or can go
+  round without one that makes only whole accesses. A lone byte or a copying loop counts as such a
+  part. But that's only so if an access is open at a call into it, and a later byte, outside any
+  whole straight run, could carry that access on. The message gives the address of the call.
 - A lone byte before a copying loop is over when that loop is. An access that some path leaves
   unfinished counts as a lone byte, and only the next access after a loop can pair with it.
 - Writes of each byte in turn count as one straight run even if branches can skip some of them, as
@@ -68,6 +76,18 @@
   tangled recursion refused. An observer's own bytes pair up as if the image had no other code.
 
 ### Indexed accesses
+- Indexed reads, or writes, that take every byte of an element through one register are a whole
+  access, in any order and even in a loop, if they have one of three shapes. They can be a straight
+  run whose addresses name each byte, or one whose index changes only by `add` or `sub` of a
+  constant, which counts towards the address. Or they can be in different branches of one routine,
+  with no change of the index between them.
+- Any other indexed read or write that a loop repeats in its own routine is over once the code
+  leaves the innermost such loop. It isn't then paired with a later run of that loop, another such
+  loop or a whole access, though a lone byte before or after the loop still pairs with it. A gap
+  between two turns is a race, whose stretch is that loop. With no such loop, it pairs with whatever
+  comes next.
+- Two jumps back to one instruction make one loop. In a loop with no way out, though, the
+  conditional ones make an inner loop.
 - Indexed bytes in branches are only whole if every path to the last has all the others, or they're
   writes that count as one straight run. A call changes an index if it can write that register on a
   path that returns, even by adding a constant.
@@ -91,6 +111,7 @@
   a subroutine adds to an access get no race of their own if protecting that access protects them.
 - If a stretch holds an `ei`, a `restore` or a call that might undo the advised `di`, the report
   says so. A call in the middle of a stretch is judged just by the paths that return.
+- A read that an observer shares with other handlers is listed for the others alone.
 - The numbers in a draft, and after `Accepted:` and `Stale:`, have no commas.
 
 ### The inputs
